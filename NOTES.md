@@ -1,0 +1,15 @@
+# Notes
+
+## Open questions
+- Does a change that a task didn't ask to hear about count as "a different event for the same file"? We say no: only what's in the task's own queue keeps two repeats apart. A move always does, heard or not.
+- Should one slow task be able to use up its user's queued bytes? We say yes, since the spec's limit is per user. That user's other tasks then get overflow notices until it reads or exits.
+- The spec doesn't limit a name's length. We allow 255 bytes, as Linux does, so that a reader can choose a buffer that is always large enough.
+
+## Rules that must always hold
+1. I hear about changes in the order that they happened.
+2. A repeat is merged only into a record that I haven't read, and never across a different event for the same file.
+3. Both halves of a move carry the same number, and no other move has it.
+4. I only ever read whole records.
+5. If I miss a change that I was watching for, I get an overflow notice.
+6. No user holds more watches or queued bytes than their limits allow.
+7. My task never sleeps while it has something to read.
