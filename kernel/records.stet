@@ -1,0 +1,98 @@
+// The packed form of an event. Numbers are little-endian.
+//
+//   offset  size  field
+//        0     4  watch
+//        4     1  kind, as its position in Kind
+//        5     1  1 for a folder, and otherwise 0
+//        6     1  the name's size in bytes
+//        7     1  0
+//        8     8  cookie
+//       16        the name, and then zeros up to a multiple of 8
+
+pub const header_size = 16
+pub const max_name_size = 255
+
+pub type Kind =
+  | created
+  | modified
+  | attributes_changed
+  | deleted
+  | moved_from
+  | moved_to
+  | self_moved
+  | self_deleted
+  | overflow
+
+// Tells one task's watches apart. They count up from 1, and an overflow notice has 0.
+pub type WatchId = distinct u32
+
+pub data Event {
+  watch: WatchId,
+  kind: Kind,
+  // The entry of a watched folder that changed. It's empty if the watched file itself did.
+  name: Str = "",
+  is_folder: Bool = false,
+  // The number that the records of one move share. It's 0 in all other records.
+  cookie: u64 = 0,
+}
+
+pub fn record_size(name_size: Size) -> Size {
+  require name_size <= max_name_size
+
+  header_size + (name_size + 7) / 8 * 8
+}
+
+// Returns the size of the record that starts at the given offset.
+pub fn size_at(bytes: [u8], start: Int) -> Size { record_size(bytes[start + 6]) }
+
+// Writes an event over a space of exactly its record's size.
+pub fn pack(event: Event, edit record: [u8]) {
+  require event.name.size <= max_name_size and record.size == record_size(event.name.size)
+
+  // The padding is all in the last word. With no name that's the cookie's, so this comes first.
+  record.store_le64(record.size - 8, 0)
+  record.store_le32(0, u32(event.watch))
+  record[4] = u8(Int(event.kind))
+  record[5] = u8(Int(event.is_folder))
+  record[6] = u8(event.name.size)
+  record[7] = 0
+  record.store_le64(8, event.cookie)
+  record[header_size..header_size + event.name.size].copy_from(event.name.bytes)
+}
+
+// Returns the first event, or none if the bytes don't begin with a whole record.
+pub fn unpack(bytes: [u8]) -> Event? {
+  claim never panics
+
+  if bytes.size < header_size or bytes.size < size_at(bytes, 0) or bytes[5] > 1 { return none }
+  Event {
+    watch: WatchId(bytes.load_le32(0)),
+    kind: try Kind.all.get(bytes[4]),
+    name: try bytes[header_size..header_size + Int(bytes[6])].utf8(),
+    is_folder: bytes[5] == 1,
+    cookie: bytes.load_le64(8),
+  }
+}
+
+// The bytes at this offset aren't a whole record, so they aren't what a read returned.
+pub data BadRecord { offset: Size }
+
+pub BadRecord is Shown {
+  fn text(self) -> Text { "there's no whole record at byte {@offset}" }
+}
+
+// Goes through packed records. Each event borrows its name from them.
+pub type Events { bytes: [u8], offset: Size } where offset <= bytes.size
+
+pub fn Events.new(bytes: [u8]) -> Events { Events { bytes, offset: 0 } }
+
+pub Events is Iterator {
+  fn next(edit self) -> Event? fails BadRecord {
+    claim never panics
+
+    if @offset == @bytes.size { return none }
+    event = unpack(@bytes[@offset..]) else fail BadRecord { offset: @offset }
+    @offset += record_size(event.name.size)
+    event
+  }
+}

@@ -1,0 +1,48 @@
+type Name = Text where it.size <= max_name_size
+
+fn packed(event: Event) -> List<u8> {
+  var record = List.filled(record_size(event.name.size), u8(0xff))
+  pack(event, edit record)
+  record
+}
+
+fn arrival() -> Event {
+  Event { watch: WatchId(0x0102), kind: :moved_to, name: "vases", is_folder: true, cookie: 0x0304 }
+}
+
+test record_size {
+  0   => 16
+  1   => 24
+  8   => 24
+  9   => 32
+  255 => 272
+}
+
+test "a record has the documented layout, with no stale bytes in its padding" {
+  record = packed(arrival())
+  expect record[..16] == [2, 1, 0, 0, 5, 1, 5, 0, 4, 3, 0, 0, 0, 0, 0, 0]
+  expect record[16..] == ['v', 'a', 's', 'e', 's', 0, 0, 0]
+}
+
+test "events read back as they were packed" (
+  watch: WatchId,
+  kind: Kind,
+  name: Name,
+  is_folder: Bool,
+  cookie: u64,
+) {
+  event = Event { watch, kind, name, is_folder, cookie }
+  bytes = packed(event) + packed(arrival())
+  expect Events(bytes).list() == [event, arrival()]
+}
+
+test "a record that's cut short is refused" {
+  bytes = packed(arrival()) + packed(arrival())
+  expect Events(bytes[..each(25..48)]).list() fails BadRecord { offset: 24 }
+}
+
+test "a record with a bad kind, flag, size or name is refused" {
+  var bytes = packed(arrival())
+  bytes[each(4, 5, 6, 16)] = 0xff
+  expect Events(bytes).list() fails BadRecord { offset: 0 }
+}
