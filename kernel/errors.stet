@@ -1,0 +1,25 @@
+// Why a call was refused. A call that's refused changes nothing.
+pub type Error =
+  | no_such_file
+  | bad_name
+  | already_exists
+  | not_a_folder
+  | is_a_folder
+  | not_empty
+  | is_root
+  | inside_itself
+
+pub Error is Shown {
+  fn text(self) -> Text {
+    match self {
+      :no_such_file => "there's no such file"
+      :bad_name => "a name has 1 to 255 bytes, has no / or NUL, and isn't . or .."
+      :already_exists => "the folder already has a file with that name"
+      :not_a_folder => "the file isn't a folder"
+      :is_a_folder => "a folder can't be written, or replaced by a file"
+      :not_empty => "the folder isn't empty"
+      :is_root => "the root can't be moved or removed"
+      :inside_itself => "a folder can't be moved inside itself"
+    }
+  }
+}
