@@ -8,6 +8,7 @@ pub type Error =
   | not_empty
   | is_root
   | inside_itself
+  | buffer_too_small(Size)
 
 pub Error is Shown {
   fn text(self) -> Text {
@@ -20,6 +21,7 @@ pub Error is Shown {
       :not_empty => "the folder isn't empty"
       :is_root => "the root can't be moved or removed"
       :inside_itself => "a folder can't be moved inside itself"
+      :buffer_too_small(needed) => "the next read needs a buffer of {needed} bytes"
     }
   }
 }
