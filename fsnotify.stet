@@ -4,7 +4,9 @@ pub module
 
 import ./kernel/errors
 import ./kernel/records
-import ./kernel/tree { Tree }
+import ./kernel/task_table { TaskTable }
+import ./kernel/tree { Slot, Tree }
+import ./kernel/watch_table { Watch, WatchTable, mask_of }
 
 pub type BadRecord = records.BadRecord
 pub type Error = errors.Error
@@ -13,15 +15,47 @@ pub type Events = records.Events
 pub type FileId = tree.FileId
 pub type FileStatus = tree.FileStatus
 pub type Kind = records.Kind
+pub type TaskId = task_table.TaskId
 pub type WatchId = records.WatchId
 
 // The folder at the top of every kernel's tree.
 pub const root: FileId = tree.root
 
-// A tree of files. Use an id only with the kernel that it came from.
-pub type Kernel { files: Tree }
+// A tree of files, and the tasks that watch it. Use an id only with the kernel that it came from.
+pub type Kernel { files: Tree, watches: WatchTable, tasks: TaskTable }
 
-pub fn Kernel.new() -> Kernel { Kernel { files: Tree() } }
+pub fn Kernel.new() -> Kernel {
+  Kernel { files: Tree(), watches: WatchTable(), tasks: TaskTable() }
+}
+
+pub fn Kernel.spawn(edit self) -> TaskId { @tasks.spawn() }
+
+// Ends a task, along with its watches and whatever it hadn't read.
+pub fn Kernel.exit(edit self, task: TaskId) fails Error {
+  for file in @tasks.exit(task) { @watches.remove(file, task) }
+}
+
+// Watches a file, or a folder and its entries. If the task already watches it, this replaces that
+// watch's kinds and returns its id. :self_deleted and :overflow are sent whatever the kinds are.
+pub fn Kernel.watch(edit self, task: TaskId, file: FileId, kinds: [Kind] = Kind.all) -> WatchId
+    fails Error {
+  slot = @files.slot_of(file)
+  id = @watches.find(slot, task) else @tasks.add_watch(task, slot)
+  @watches.put(slot, Watch { task, id, mask: mask_of(kinds) | mask_of([:self_deleted]) })
+  id
+}
+
+// Ends a watch. What it has already queued can still be read.
+pub fn Kernel.unwatch(edit self, task: TaskId, watch: WatchId) fails Error {
+  file = @tasks.remove_watch(task, watch)
+  @watches.remove(file, task)
+}
+
+// Moves as many whole records as fit into the buffer, and returns their size, or 0 if there's
+// nothing to read. Go through them with Events(buffer[..size]).
+pub fn Kernel.read(edit self, task: TaskId, edit buffer: [u8]) -> Size fails Error {
+  @tasks.read(task, edit buffer)
+}
 
 // Looks up a path from the root, such as "photos/vase.jpg". Extra slashes are ignored.
 pub fn Kernel.find(self, path: Str) -> FileId? { @files.id_of(try @files.find(path)) }
@@ -45,6 +79,7 @@ pub fn Kernel.create_folder(edit self, folder: FileId, name: Str) -> FileId fail
 
 fn Kernel.create(edit self, folder: FileId, name: Str, is_folder: Bool) -> FileId fails Error {
   slot = @files.add(@files.slot_of(folder), name, is_folder)
+  @notify_folder(slot, :created)
   @files.id_of(slot)
 }
 
@@ -52,19 +87,33 @@ fn Kernel.create(edit self, folder: FileId, name: Str, is_folder: Bool) -> FileI
 pub fn Kernel.write(edit self, file: FileId) fails Error {
   slot = @files.slot_of(file)
   @files.write(slot)
+  @notify_folder(slot, :modified)
+  @notify_file(slot, :modified)
 }
 
 // The attributes stand for a mode, an owner or the like, and mean nothing to the kernel.
 pub fn Kernel.set_attributes(edit self, file: FileId, attributes: u32) fails Error {
   slot = @files.slot_of(file)
   @files.set_attributes(slot, attributes)
+  @notify_folder(slot, :attributes_changed)
+  @notify_file(slot, :attributes_changed)
 }
 
 // Removes a file or an empty folder.
 pub fn Kernel.remove(edit self, file: FileId) fails Error {
   slot = @files.slot_of(file)
   @files.check_remove(slot)
-  @files.remove(slot)
+  @delete(slot)
+}
+
+fn Kernel.delete(edit self, file: Slot) {
+  @notify_folder(file, :deleted)
+  @notify_file(file, :self_deleted)
+  for watch in @watches.remove_all(file) {
+    _ = @tasks.remove_watch(watch.task, watch.id) catch _ { panic("a task lists all its watches") }
+  }
+
+  @files.remove(file)
 }
 
 // Moves or renames a file or a folder. As in POSIX, a file replaces any file that has the name, and
@@ -74,8 +123,28 @@ pub fn Kernel.move(edit self, file: FileId, folder: FileId, name: Str) fails Err
   destination = @files.slot_of(folder)
   if @files.check_move(slot, destination, name) is some(occupant) {
     if occupant == slot { return }
-    @files.remove(occupant)
+    @delete(occupant)
   }
 
   @files.move(slot, destination, name)
+}
+
+// Tells the watches on the folder that the file is in.
+fn Kernel.notify_folder(edit self, file: Slot, kind: Kind) {
+  folder = @files.parent(file) else return
+  if @watches.is_wanted(folder, kind) { @broadcast(folder, file, kind) }
+}
+
+// Tells the watches on the file itself.
+fn Kernel.notify_file(edit self, file: Slot, kind: Kind) {
+  if @watches.is_wanted(file, kind) { @broadcast(file, file, kind) }
+}
+
+fn Kernel.broadcast(edit self, watched: Slot, file: Slot, kind: Kind) {
+  name = if watched == file { "" } else { @files.name(file) }
+  is_folder = @files.is_folder(file)
+  for watch in @watches.on(watched) {
+    if not watch.wants(kind) { continue }
+    @tasks.deliver(watch.task, Event { watch: watch.id, kind, name, is_folder })
+  }
 }

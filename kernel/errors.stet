@@ -9,6 +9,9 @@ pub type Error =
   | is_root
   | inside_itself
   | buffer_too_small(Size)
+  | no_such_task
+  | no_such_watch
+  | out_of_watch_ids
 
 pub Error is Shown {
   fn text(self) -> Text {
@@ -22,6 +25,9 @@ pub Error is Shown {
       :is_root => "the root can't be moved or removed"
       :inside_itself => "a folder can't be moved inside itself"
       :buffer_too_small(needed) => "the next read needs a buffer of {needed} bytes"
+      :no_such_task => "there's no such task"
+      :no_such_watch => "the task has no such watch"
+      :out_of_watch_ids => "the task has used every number that a watch can have"
     }
   }
 }

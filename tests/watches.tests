@@ -1,0 +1,78 @@
+import fsnotify { Kernel, root }
+import ./helpers { read_lines }
+
+test "a folder's watch hears about the folder and its entries, in order, but nothing deeper" {
+  var kernel = Kernel()
+  task = kernel.spawn()
+  _ = kernel.watch(task, root)
+  vase = kernel.create_file(root, "vase")
+  greek = kernel.create_folder(root, "greek")
+  kernel.write(vase)
+  kernel.write(kernel.create_file(greek, "coin"))
+  kernel.set_attributes(greek, 1)
+  kernel.set_attributes(root, 1)
+  kernel.remove(vase)
+  expect read_lines(edit kernel, task) == [
+    "1 created vase",
+    "1 created greek/",
+    "1 modified vase",
+    "1 attributes_changed greek/",
+    "1 attributes_changed/",
+    "1 deleted vase",
+  ]
+}
+
+test "each task hears only the kinds that it last asked for" {
+  var kernel = Kernel()
+  first = kernel.spawn()
+  second = kernel.spawn()
+  watch = kernel.watch(first, root, [:modified])
+  expect kernel.watch(first, root, [:created]) == watch
+  _ = kernel.watch(second, root, [:deleted])
+  vase = kernel.create_file(root, "vase")
+  kernel.write(vase)
+  kernel.remove(vase)
+  expect read_lines(edit kernel, first) == ["1 created vase"]
+  expect read_lines(edit kernel, second) == ["1 deleted vase"]
+}
+
+test "a watch ends with its file, and says so whatever it asked for" {
+  var kernel = Kernel()
+  task = kernel.spawn()
+  vase = kernel.create_file(root, "vase")
+  watch = kernel.watch(task, vase, [:modified])
+  kernel.write(vase)
+  kernel.remove(vase)
+  kernel.write(kernel.create_file(root, "vase"))
+  expect read_lines(edit kernel, task) == ["1 modified", "1 self_deleted"]
+  expect kernel.unwatch(task, watch) fails :no_such_watch
+}
+
+test "an ended watch's records can still be read, and its number isn't used again" {
+  var kernel = Kernel()
+  task = kernel.spawn()
+  watch = kernel.watch(task, root)
+  _ = kernel.create_file(root, "vase")
+  kernel.unwatch(task, watch)
+  _ = kernel.create_file(root, "coin")
+  _ = kernel.watch(task, root)
+  _ = kernel.create_file(root, "mask")
+  expect read_lines(edit kernel, task) == ["1 created vase", "2 created mask"]
+}
+
+test "a task's exit ends its watches and nobody else's" {
+  var kernel = Kernel()
+  leaving = kernel.spawn()
+  staying = kernel.spawn()
+  watch = kernel.watch(leaving, root)
+  _ = kernel.watch(staying, root)
+  kernel.exit(leaving)
+  newcomer = kernel.spawn()
+  _ = kernel.create_file(root, "vase")
+  expect read_lines(edit kernel, staying) == ["1 created vase"]
+  expect read_lines(edit kernel, newcomer).is_empty()
+  expect read_lines(edit kernel, leaving) fails :no_such_task
+  expect kernel.watch(leaving, root) fails :no_such_task
+  expect kernel.unwatch(leaving, watch) fails :no_such_task
+  expect kernel.exit(leaving) fails :no_such_task
+}
