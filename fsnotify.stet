@@ -21,8 +21,12 @@ pub type WatchId = records.WatchId
 // The folder at the top of every kernel's tree.
 pub const root: FileId = tree.root
 
+// A read with a buffer of this size never fails as too small, since it holds both halves of any
+// move.
+pub const safe_buffer_size: Size = 2 * records.max_record_size
+
 // A tree of files, and the tasks that watch it. Use an id only with the kernel that it came from.
-pub type Kernel { files: Tree, watches: WatchTable, tasks: TaskTable }
+pub type Kernel { files: Tree, watches: WatchTable, tasks: TaskTable, last_cookie: u64 = 0 }
 
 pub fn Kernel.new() -> Kernel {
   Kernel { files: Tree(), watches: WatchTable(), tasks: TaskTable() }
@@ -52,7 +56,8 @@ pub fn Kernel.unwatch(edit self, task: TaskId, watch: WatchId) fails Error {
 }
 
 // Moves as many whole records as fit into the buffer, and returns their size, or 0 if there's
-// nothing to read. Go through them with Events(buffer[..size]).
+// nothing to read. Go through them with Events(buffer[..size]). The halves of a move are never
+// split between two reads.
 pub fn Kernel.read(edit self, task: TaskId, edit buffer: [u8]) -> Size fails Error {
   @tasks.read(task, edit buffer)
 }
@@ -126,25 +131,29 @@ pub fn Kernel.move(edit self, file: FileId, folder: FileId, name: Str) fails Err
     @delete(occupant)
   }
 
+  @last_cookie += 1
+  @notify_folder(slot, :moved_from, @last_cookie)
   @files.move(slot, destination, name)
+  @notify_folder(slot, :moved_to, @last_cookie)
+  @notify_file(slot, :self_moved, @last_cookie)
 }
 
 // Tells the watches on the folder that the file is in.
-fn Kernel.notify_folder(edit self, file: Slot, kind: Kind) {
+fn Kernel.notify_folder(edit self, file: Slot, kind: Kind, cookie: u64 = 0) {
   folder = @files.parent(file) else return
-  if @watches.is_wanted(folder, kind) { @broadcast(folder, file, kind) }
+  if @watches.is_wanted(folder, kind) { @broadcast(folder, file, kind, cookie) }
 }
 
 // Tells the watches on the file itself.
-fn Kernel.notify_file(edit self, file: Slot, kind: Kind) {
-  if @watches.is_wanted(file, kind) { @broadcast(file, file, kind) }
+fn Kernel.notify_file(edit self, file: Slot, kind: Kind, cookie: u64 = 0) {
+  if @watches.is_wanted(file, kind) { @broadcast(file, file, kind, cookie) }
 }
 
-fn Kernel.broadcast(edit self, watched: Slot, file: Slot, kind: Kind) {
+fn Kernel.broadcast(edit self, watched: Slot, file: Slot, kind: Kind, cookie: u64) {
   name = if watched == file { "" } else { @files.name(file) }
   is_folder = @files.is_folder(file)
   for watch in @watches.on(watched) {
     if not watch.wants(kind) { continue }
-    @tasks.deliver(watch.task, Event { watch: watch.id, kind, name, is_folder })
+    @tasks.deliver(watch.task, Event { watch: watch.id, kind, name, is_folder, cookie })
   }
 }

@@ -24,7 +24,7 @@ pub fn EventQueue.push(edit self, event: Event) {
 pub fn EventQueue.read(edit self, edit buffer: [u8]) -> Size fails Error {
   unread = @storage[@head..@tail]
   size = readable_size(unread, buffer.size)
-  if size == 0 and not unread.is_empty() { fail :buffer_too_small(records.size_at(unread, 0)) }
+  if size == 0 and not unread.is_empty() { fail :buffer_too_small(unit_end(unread, 0)) }
 
   buffer[..size].copy_from(unread[..size])
   @head += size
@@ -37,10 +37,21 @@ fn readable_size(unread: [u8], room: Size) -> Size {
 
   var size = 0
   loop {
-    end = size + records.size_at(unread, size)
+    end = unit_end(unread, size)
     if end > room { return size }
     size = end
   }
+}
+
+// Returns the next place after start where a read may stop, which isn't between a move's halves.
+fn unit_end(unread: [u8], start: Size) -> Size {
+  end = start + records.size_at(unread, start)
+  is_paired = records.kind_at(unread, start) is :moved_from
+    and end < unread.size
+    and records.kind_at(unread, end) is :moved_to
+    and records.cookie_at(unread, end) == records.cookie_at(unread, start)
+
+  if is_paired { end + records.size_at(unread, end) } else { end }
 }
 
 // Leaves at least half of the storage free, so that moving records costs constant time per push.

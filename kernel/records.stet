@@ -11,6 +11,7 @@
 
 pub const header_size = 16
 pub const max_name_size = 255
+pub const max_record_size: Size = record_size(max_name_size)
 
 pub type Kind =
   | created
@@ -44,6 +45,10 @@ pub fn record_size(name_size: Size) -> Size {
 
 // Returns the size of the record that starts at the given offset.
 pub fn size_at(bytes: [u8], start: Int) -> Size { record_size(bytes[start + 6]) }
+
+pub fn kind_at(bytes: [u8], start: Int) -> Kind { Kind.all[bytes[start + 4]] }
+
+pub fn cookie_at(bytes: [u8], start: Int) -> u64 { bytes.load_le64(start + 8) }
 
 // Writes an event over a space of exactly its record's size.
 pub fn pack(event: Event, edit record: [u8]) {
