@@ -2,6 +2,7 @@
 
 pub module
 
+import ./kernel/accounts
 import ./kernel/errors
 import ./kernel/records
 import ./kernel/task_table { TaskTable }
@@ -15,7 +16,10 @@ pub type Events = records.Events
 pub type FileId = tree.FileId
 pub type FileStatus = tree.FileStatus
 pub type Kind = records.Kind
+pub type Limits = accounts.Limits
 pub type TaskId = task_table.TaskId
+pub type Usage = accounts.Usage
+pub type UserId = task_table.UserId
 pub type WatchId = records.WatchId
 
 // The folder at the top of every kernel's tree.
@@ -32,7 +36,12 @@ pub fn Kernel.new() -> Kernel {
   Kernel { files: Tree(), watches: WatchTable(), tasks: TaskTable() }
 }
 
-pub fn Kernel.spawn(edit self) -> TaskId { @tasks.spawn() }
+// The limits are shared by all of the user's tasks.
+pub fn Kernel.add_user(edit self, limits: Limits) -> UserId { @tasks.add_user(limits) }
+
+pub fn Kernel.usage(self, user: UserId) -> Usage fails Error { @tasks.usage(user) }
+
+pub fn Kernel.spawn(edit self, user: UserId) -> TaskId fails Error { @tasks.spawn(user) }
 
 // Ends a task, along with its watches and whatever it hadn't read.
 pub fn Kernel.exit(edit self, task: TaskId) fails Error {

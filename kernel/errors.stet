@@ -12,6 +12,8 @@ pub type Error =
   | no_such_task
   | no_such_watch
   | out_of_watch_ids
+  | no_such_user
+  | too_many_watches
 
 pub Error is Shown {
   fn text(self) -> Text {
@@ -28,6 +30,8 @@ pub Error is Shown {
       :no_such_task => "there's no such task"
       :no_such_watch => "the task has no such watch"
       :out_of_watch_ids => "the task has used every number that a watch can have"
+      :no_such_user => "there's no such user"
+      :too_many_watches => "the user has as many watches as max_watches allows"
     }
   }
 }

@@ -1,28 +1,51 @@
-// The simulated tasks, each with its queue and the list of what it watches.
+// The simulated tasks, each with its queue and the list of what it watches, and the accounts of
+// the users that own them.
 
 import idmap { Id, IdMap }
+import ./accounts { Account, Limits, Usage }
 import ./errors { Error }
 import ./event_queue { EventQueue }
 import ./records { Event, WatchId }
 import ./tree { Slot }
 
-type Task { queue: EventQueue, watched: Map<WatchId, Slot> = Map(), last_watch: u32 = 0 }
+pub type UserId { index: Size }
+
+pub UserId is Equal
+
+type Task {
+  user: UserId,
+  queue: EventQueue,
+  watched: Map<WatchId, Slot> = Map(),
+  last_watch: u32 = 0,
+}
 
 pub type TaskId { key: Id<Task> }
 
 pub TaskId is Equal
 
-pub type TaskTable { tasks: IdMap<Task> }
+pub type TaskTable { tasks: IdMap<Task>, accounts: List<Account> }
 
-pub fn TaskTable.new() -> TaskTable { TaskTable { tasks: IdMap.new() } }
+pub fn TaskTable.new() -> TaskTable { TaskTable { tasks: IdMap.new(), accounts: [] } }
 
-pub fn TaskTable.spawn(edit self) -> TaskId {
-  TaskId { key: @tasks.add(Task { queue: EventQueue() }) }
+pub fn TaskTable.add_user(edit self, limits: Limits) -> UserId {
+  @accounts.push(Account(limits))
+  UserId { index: @accounts.size - 1 }
+}
+
+pub fn TaskTable.usage(self, user: UserId) -> Usage fails Error {
+  @accounts.get(user.index)?.usage else fail :no_such_user
+}
+
+pub fn TaskTable.spawn(edit self, user: UserId) -> TaskId fails Error {
+  if user.index >= @accounts.size { fail :no_such_user }
+  TaskId { key: @tasks.add(Task { user, queue: EventQueue() }) }
 }
 
 // Returns the files that the task was watching.
 pub fn TaskTable.exit(edit self, id: TaskId) -> List<Slot> fails Error {
   task = @tasks.remove(id.key) else fail :no_such_task
+  edit account = @accounts[task.user.index]
+  account.refund_watches(task.watched.size)
   task.watched.values()
 }
 
@@ -30,8 +53,10 @@ pub fn TaskTable.add_watch(edit self, id: TaskId, file: Slot) -> WatchId fails E
   edit task = @tasks.get(id.key) else fail :no_such_task
 
   // A number is never used twice, since an ended watch's records may still be unread.
-  task.last_watch = task.last_watch.checked_add(1) else fail :out_of_watch_ids
-  watch = WatchId(task.last_watch)
+  number = task.last_watch.checked_add(1) else fail :out_of_watch_ids
+  @accounts[task.user.index].charge_watch()
+  task.last_watch = number
+  watch = WatchId(number)
   task.watched[watch] = file
   watch
 }
@@ -39,7 +64,9 @@ pub fn TaskTable.add_watch(edit self, id: TaskId, file: Slot) -> WatchId fails E
 // Returns the file that the watch was on.
 pub fn TaskTable.remove_watch(edit self, id: TaskId, watch: WatchId) -> Slot fails Error {
   edit task = @tasks.get(id.key) else fail :no_such_task
-  task.watched.swap_remove(watch) else fail :no_such_watch
+  file = task.watched.swap_remove(watch) else fail :no_such_watch
+  @accounts[task.user.index].refund_watches(1)
+  file
 }
 
 pub fn TaskTable.deliver(edit self, id: TaskId, event: Event) {

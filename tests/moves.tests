@@ -1,11 +1,11 @@
 import fsnotify { Kernel, root, safe_buffer_size }
-import ./helpers { read_lines }
+import ./helpers { new_task, read_lines }
 
 test "a move's records share a number that no other move has, and a watch follows its file" {
   var kernel = Kernel()
   greek = kernel.create_folder(root, "greek")
   vase = kernel.create_file(root, "scan")
-  task = kernel.spawn()
+  task = new_task(edit kernel)
   for file in [root, greek, vase] { _ = kernel.watch(task, file) }
   kernel.move(vase, greek, "vase")
   kernel.write(vase)
@@ -26,7 +26,7 @@ test "a file is heard from when it moves into a watched folder until it moves ou
   var kernel = Kernel()
   greek = kernel.create_folder(root, "greek")
   vase = kernel.create_file(root, "vase")
-  task = kernel.spawn()
+  task = new_task(edit kernel)
   _ = kernel.watch(task, greek)
   for folder in [greek, root] {
     kernel.move(vase, folder, "vase")
@@ -41,7 +41,7 @@ test "a file that a move replaces is reported as deleted first" {
   var kernel = Kernel()
   vase = kernel.create_file(root, "vase")
   retake = kernel.create_file(root, "retake")
-  task = kernel.spawn()
+  task = new_task(edit kernel)
   for file in [root, vase] { _ = kernel.watch(task, file) }
   kernel.move(retake, root, "vase")
   expect read_lines(edit kernel, task)
@@ -51,7 +51,7 @@ test "a file that a move replaces is reported as deleted first" {
 test "a move that's refused, or goes nowhere, isn't reported" {
   var kernel = Kernel()
   greek = kernel.create_folder(root, "greek")
-  task = kernel.spawn()
+  task = new_task(edit kernel)
   _ = kernel.watch(task, root)
   kernel.move(greek, root, "greek")
   expect kernel.move(greek, greek, "inner") fails :inside_itself
@@ -60,7 +60,7 @@ test "a move that's refused, or goes nowhere, isn't reported" {
 
 test "a read takes both halves of a move or neither" {
   var kernel = Kernel()
-  task = kernel.spawn()
+  task = new_task(edit kernel)
   _ = kernel.watch(task, root)
   kernel.move(kernel.create_file(root, "scan"), root, "vase")
   expect read_lines(edit kernel, task, 71) == ["1 created scan"]
@@ -71,7 +71,7 @@ test "a read takes both halves of a move or neither" {
 test "the safe buffer size is just enough for the longest move" {
   var kernel = Kernel()
   file = kernel.create_file(root, "a".repeat(255))
-  task = kernel.spawn()
+  task = new_task(edit kernel)
   _ = kernel.watch(task, root)
   kernel.move(file, root, "b".repeat(255))
   expect read_lines(edit kernel, task, safe_buffer_size - 1) fails :buffer_too_small(544)

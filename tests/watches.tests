@@ -1,9 +1,9 @@
 import fsnotify { Kernel, root }
-import ./helpers { read_lines }
+import ./helpers { new_task, read_lines }
 
 test "a folder's watch hears about the folder and its entries, in order, but nothing deeper" {
   var kernel = Kernel()
-  task = kernel.spawn()
+  task = new_task(edit kernel)
   _ = kernel.watch(task, root)
   vase = kernel.create_file(root, "vase")
   greek = kernel.create_folder(root, "greek")
@@ -24,8 +24,8 @@ test "a folder's watch hears about the folder and its entries, in order, but not
 
 test "each task hears only the kinds that it last asked for" {
   var kernel = Kernel()
-  first = kernel.spawn()
-  second = kernel.spawn()
+  first = new_task(edit kernel)
+  second = new_task(edit kernel)
   watch = kernel.watch(first, root, [:modified])
   expect kernel.watch(first, root, [:created]) == watch
   _ = kernel.watch(second, root, [:deleted])
@@ -38,7 +38,7 @@ test "each task hears only the kinds that it last asked for" {
 
 test "a watch ends with its file, and says so whatever it asked for" {
   var kernel = Kernel()
-  task = kernel.spawn()
+  task = new_task(edit kernel)
   vase = kernel.create_file(root, "vase")
   watch = kernel.watch(task, vase, [:modified])
   kernel.write(vase)
@@ -50,7 +50,7 @@ test "a watch ends with its file, and says so whatever it asked for" {
 
 test "an ended watch's records can still be read, and its number isn't used again" {
   var kernel = Kernel()
-  task = kernel.spawn()
+  task = new_task(edit kernel)
   watch = kernel.watch(task, root)
   _ = kernel.create_file(root, "vase")
   kernel.unwatch(task, watch)
@@ -62,12 +62,12 @@ test "an ended watch's records can still be read, and its number isn't used agai
 
 test "a task's exit ends its watches and nobody else's" {
   var kernel = Kernel()
-  leaving = kernel.spawn()
-  staying = kernel.spawn()
+  leaving = new_task(edit kernel)
+  staying = new_task(edit kernel)
   watch = kernel.watch(leaving, root)
   _ = kernel.watch(staying, root)
   kernel.exit(leaving)
-  newcomer = kernel.spawn()
+  newcomer = new_task(edit kernel)
   _ = kernel.create_file(root, "vase")
   expect read_lines(edit kernel, staying) == ["1 created vase"]
   expect read_lines(edit kernel, newcomer).is_empty()

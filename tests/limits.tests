@@ -1,0 +1,41 @@
+import fsnotify { Kernel, Limits, root }
+import ./helpers { new_task, read_lines }
+
+test "a user's tasks share a limit on watches, which doesn't bind other users" {
+  var kernel = Kernel()
+  user = kernel.add_user(Limits { max_watches: 1 })
+  first = kernel.spawn(user)
+  second = kernel.spawn(user)
+  watch = kernel.watch(first, root)
+  expect kernel.watch(second, root) fails :too_many_watches
+  expect kernel.watch(first, root, [:created]) == watch
+  expect kernel.watch(new_task(edit kernel), root) succeeds
+  _ = kernel.create_file(root, "vase")
+  expect read_lines(edit kernel, second).is_empty()
+}
+
+type Ending = unwatched | removed | replaced | exited
+
+test "a watch stops counting however it ends" {
+  var kernel = Kernel()
+  user = kernel.add_user(Limits { max_watches: 1 })
+  task = kernel.spawn(user)
+  vase = kernel.create_file(root, "vase")
+  watch = kernel.watch(task, vase)
+  match each(Ending.all) {
+    :unwatched => kernel.unwatch(task, watch)
+    :removed => kernel.remove(vase)
+    :replaced => kernel.move(kernel.create_file(root, "retake"), root, "vase")
+    :exited => kernel.exit(task)
+  }
+
+  expect kernel.usage(user).watches == 0
+  expect kernel.watch(kernel.spawn(user), root) succeeds
+}
+
+test "an unknown user is refused" {
+  var kernel = Kernel(), other = Kernel()
+  stranger = other.add_user(Limits { max_watches: 1 })
+  expect kernel.spawn(stranger) fails :no_such_user
+  expect kernel.usage(stranger) fails :no_such_user
+}
