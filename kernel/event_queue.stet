@@ -1,35 +1,80 @@
 // One task's unread events. They're stored already packed, so a read is a single copy.
 
+import ./accounts { Account }
 import ./errors { Error }
-import ./records { Event }
+import ./records { Event, WatchId, header_size }
 
 // A queue that empties gives back any more storage than this, so that idle tasks stay small.
 const kept_capacity = 64 * 1024
 
-// The unread records are storage[head..tail].
-pub type EventQueue { storage: List<u8>, head: Size, tail: Size } where head <= tail <= storage.size
+pub type EventQueue {
+  // The unread records are storage[head..tail].
+  storage: List<u8> = [],
+  head: Size = 0,
+  tail: Size = 0,
+  last_record_size: Size = 0,
+  // Whether an overflow notice follows the records. It's only packed when it's read, so there's
+  // always room for it.
+  has_overflowed: Bool = false,
+} where head <= tail <= storage.size
 
-pub fn EventQueue.new() -> EventQueue { EventQueue { storage: [], head: 0, tail: 0 } }
+pub fn EventQueue.new() -> EventQueue { EventQueue {} }
 
 pub fn EventQueue.queued_bytes(self) -> Size { @tail - @head }
 
-pub fn EventQueue.push(edit self, event: Event) {
+pub fn EventQueue.is_empty(self) -> Bool { @head == @tail and not @has_overflowed }
+
+// Queues an event, or marks it as lost if the account can't pay for it.
+pub fn EventQueue.push(edit self, event: Event, edit account: Account) {
+  // The rescan that follows an unread notice will find this change too.
+  if @has_overflowed { return }
+
   size = records.record_size(event.name.size)
+  if not account.charge_bytes(size) {
+    @lose(event, edit account)
+    return
+  }
+
   if @tail + size > @storage.size { @make_room(size) }
   records.pack(event, edit @storage[@tail..@tail + size])
   @tail += size
+  @last_record_size = size
+}
+
+fn EventQueue.lose(edit self, event: Event, edit account: Account) {
+  @has_overflowed = true
+
+  // A lost arrival takes its departure with it, or the file would seem to have left for good.
+  if event.kind is :moved_to
+      and @head < @tail
+      and records.cookie_at(@storage, @tail - @last_record_size) == event.cookie {
+    @tail -= @last_record_size
+    account.refund_bytes(@last_record_size)
+  }
 }
 
 // Moves as many whole records as fit into the buffer, and returns their size.
-pub fn EventQueue.read(edit self, edit buffer: [u8]) -> Size fails Error {
+pub fn EventQueue.read(edit self, edit buffer: [u8], edit account: Account) -> Size fails Error {
+  if @is_empty() { return 0 }
   unread = @storage[@head..@tail]
-  size = readable_size(unread, buffer.size)
-  if size == 0 and not unread.is_empty() { fail :buffer_too_small(unit_end(unread, 0)) }
+  needed = if unread.is_empty() { header_size } else { unit_end(unread, 0) }
+  if buffer.size < needed { fail :buffer_too_small(needed) }
 
+  size = readable_size(unread, buffer.size)
   buffer[..size].copy_from(unread[..size])
+  account.refund_bytes(size)
   @head += size
-  if @head == @tail { @discard_read_records() }
-  size
+  if @head < @tail { return size }
+
+  @discard_read_records()
+  size + @read_notice(edit buffer[size..])
+}
+
+fn EventQueue.read_notice(edit self, edit buffer: [u8]) -> Size {
+  if not @has_overflowed or buffer.size < header_size { return 0 }
+  records.pack(Event { watch: WatchId(0), kind: :overflow }, edit buffer[..header_size])
+  @has_overflowed = false
+  header_size
 }
 
 fn readable_size(unread: [u8], room: Size) -> Size {

@@ -1,25 +1,30 @@
-import ./records { Events, WatchId }
+import ./accounts { Limits }
+import ./records { Events }
+
+fn large_account() -> Account {
+  Account(Limits { max_watches: 0, max_queued_bytes: 1 << 20 })
+}
 
 fn creation(name: Str) -> Event { Event { watch: WatchId(1), kind: :created, name } }
 
 test "a read stops before a record that doesn't fit" {
-  var queue = EventQueue(), buffer = [u8(0); 64]
-  queue.push(creation("vase"))
-  queue.push(creation("amphora.jpg"))
-  expect queue.read(edit buffer[..each(0, 23)]) fails :buffer_too_small(24)
-  expect queue.read(edit buffer[..each(24, 55)]) == 24
+  var queue = EventQueue(), account = large_account(), buffer = [u8(0); 64]
+  queue.push(creation("vase"), edit account)
+  queue.push(creation("amphora.jpg"), edit account)
+  expect queue.read(edit buffer[..each(0, 23)], edit account) fails :buffer_too_small(24)
+  expect queue.read(edit buffer[..each(24, 55)], edit account) == 24
   expect Events(buffer[..24]).list() == [creation("vase")]
-  expect queue.read(edit buffer) == 32
+  expect queue.read(edit buffer, edit account) == 32
   expect Events(buffer[..32]).list() == [creation("amphora.jpg")]
-  expect queue.read(edit buffer) == 0
+  expect queue.read(edit buffer, edit account) == 0
 }
 
 test "a reader that's always a little behind gets events in order, from bounded storage" {
-  var queue = EventQueue(), buffer = [u8(0); 24]
+  var queue = EventQueue(), account = large_account(), buffer = [u8(0); 24]
   for number in 0..1000 {
-    queue.push(creation("{number}"))
+    queue.push(creation("{number}"), edit account)
     if number < 10 { continue }
-    expect queue.read(edit buffer) == 24
+    expect queue.read(edit buffer, edit account) == 24
     expect Events(buffer).list() == [creation("{number - 10}")]
   }
 
@@ -27,8 +32,8 @@ test "a reader that's always a little behind gets events in order, from bounded 
 }
 
 test "a burst's storage is given back once it has been read" {
-  var queue = EventQueue(), buffer = [u8(0); 4096]
-  for _ in 0..10_000 { queue.push(creation("vase")) }
-  while queue.read(edit buffer) > 0 {}
+  var queue = EventQueue(), account = large_account(), buffer = [u8(0); 4096]
+  for _ in 0..10_000 { queue.push(creation("vase"), edit account) }
+  while queue.read(edit buffer, edit account) > 0 {}
   expect queue.storage.size <= kept_capacity
 }

@@ -46,6 +46,7 @@ pub fn TaskTable.exit(edit self, id: TaskId) -> List<Slot> fails Error {
   task = @tasks.remove(id.key) else fail :no_such_task
   edit account = @accounts[task.user.index]
   account.refund_watches(task.watched.size)
+  account.refund_bytes(task.queue.queued_bytes())
   task.watched.values()
 }
 
@@ -70,10 +71,11 @@ pub fn TaskTable.remove_watch(edit self, id: TaskId, watch: WatchId) -> Slot fai
 }
 
 pub fn TaskTable.deliver(edit self, id: TaskId, event: Event) {
-  @tasks.at(id.key).queue.push(event)
+  edit task = @tasks.at(id.key)
+  task.queue.push(event, edit @accounts[task.user.index])
 }
 
 pub fn TaskTable.read(edit self, id: TaskId, edit buffer: [u8]) -> Size fails Error {
   edit task = @tasks.get(id.key) else fail :no_such_task
-  task.queue.read(edit buffer)
+  task.queue.read(edit buffer, edit @accounts[task.user.index])
 }

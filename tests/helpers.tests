@@ -2,7 +2,7 @@ import fsnotify { Event, Events, Kernel, Limits, TaskId }
 
 // Starts a task for a new user, whose limits no small test reaches.
 pub fn new_task(edit kernel: Kernel) -> TaskId {
-  kernel.spawn(kernel.add_user(Limits { max_watches: 100 }))
+  kernel.spawn(kernel.add_user(Limits { max_watches: 100, max_queued_bytes: 4096 }))
 }
 
 // Returns a line such as "1 moved_to greek/ #7", with the watch first and the cookie last.

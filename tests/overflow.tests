@@ -1,0 +1,68 @@
+import fsnotify { Kernel, Limits, TaskId, UserId, root }
+import ./helpers { read_lines }
+
+// Every name in these tests is short enough for a record of 24 bytes.
+fn user_with_room(edit kernel: Kernel, records: Size) -> UserId {
+  kernel.add_user(Limits { max_watches: 9, max_queued_bytes: 24 * records })
+}
+
+fn root_watcher(edit kernel: Kernel, user: UserId) -> TaskId {
+  task = kernel.spawn(user)
+  _ = kernel.watch(task, root)
+  task
+}
+
+test "one notice stands for everything from the first loss until it's read" {
+  var kernel = Kernel()
+  task = root_watcher(edit kernel, user_with_room(edit kernel, 2))
+  for name in ["a", "b", "c", "d"] { _ = kernel.create_file(root, name) }
+  expect read_lines(edit kernel, task, 47) == ["1 created a"]
+  _ = kernel.create_file(root, "e")
+  expect read_lines(edit kernel, task, 39) == ["1 created b"]
+  expect read_lines(edit kernel, task, 15) fails :buffer_too_small(16)
+  expect read_lines(edit kernel, task, 16) == ["0 overflow"]
+  _ = kernel.create_file(root, "f")
+  expect read_lines(edit kernel, task) == ["1 created f"]
+}
+
+test "a user with no room at all still gets a notice for each loss" {
+  var kernel = Kernel()
+  task = root_watcher(edit kernel, user_with_room(edit kernel, 0))
+  for name in ["a", "b"] {
+    _ = kernel.create_file(root, name)
+    expect read_lines(edit kernel, task) == ["0 overflow"]
+  }
+}
+
+test "a slow task uses up its own user's bytes and nobody else's, until it exits" {
+  var kernel = Kernel()
+  user = user_with_room(edit kernel, 1)
+  slow = root_watcher(edit kernel, user)
+  sibling = root_watcher(edit kernel, user)
+  stranger = root_watcher(edit kernel, user_with_room(edit kernel, 1))
+  _ = kernel.create_file(root, "a")
+  expect kernel.usage(user).queued_bytes == 24
+  expect read_lines(edit kernel, sibling) == ["0 overflow"]
+  expect read_lines(edit kernel, stranger) == ["1 created a"]
+  kernel.exit(slow)
+  _ = kernel.create_file(root, "b")
+  expect read_lines(edit kernel, sibling) == ["1 created b"]
+}
+
+test "a move with room for one half loses both" {
+  var kernel = Kernel()
+  user = user_with_room(edit kernel, 2)
+  task = root_watcher(edit kernel, user)
+  kernel.move(kernel.create_file(root, "a"), root, "b")
+  expect kernel.usage(user).queued_bytes == 24
+  expect read_lines(edit kernel, task) == ["1 created a", "0 overflow"]
+}
+
+test "a lost arrival leaves another move's departure alone" {
+  var kernel = Kernel()
+  unwatched = kernel.create_folder(root, "vault")
+  file = kernel.create_file(root, "a")
+  task = root_watcher(edit kernel, user_with_room(edit kernel, 1))
+  for folder in [unwatched, root] { kernel.move(file, folder, "a") }
+  expect read_lines(edit kernel, task) == ["1 moved_from a #1", "0 overflow"]
+}
