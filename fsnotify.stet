@@ -161,8 +161,9 @@ fn Kernel.notify_file(edit self, file: Slot, kind: Kind, cookie: u64 = 0) {
 fn Kernel.broadcast(edit self, watched: Slot, file: Slot, kind: Kind, cookie: u64) {
   name = if watched == file { "" } else { @files.name(file) }
   is_folder = @files.is_folder(file)
+  link = @files.link_of(file)
   for watch in @watches.on(watched) {
     if not watch.wants(kind) { continue }
-    @tasks.deliver(watch.task, Event { watch: watch.id, kind, name, is_folder, cookie })
+    @tasks.deliver(watch.task, Event { watch: watch.id, kind, name, is_folder, cookie }, link)
   }
 }

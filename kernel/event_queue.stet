@@ -2,10 +2,17 @@
 
 import ./accounts { Account }
 import ./errors { Error }
-import ./records { Event, WatchId, header_size }
+import ./records { Event, Kind, WatchId, header_size }
+import ./tree { Link }
 
 // A queue that empties gives back any more storage than this, so that idle tasks stay small.
 const kept_capacity = 64 * 1024
+
+const no_position = -1
+
+// The kind of a file's latest event, and where its records of that kind are: first the one for its
+// folder's watch, and then the one for its own. A task has at most one watch on each.
+type Run { kind: Kind, positions: [Int; 2] = [no_position; 2] }
 
 pub type EventQueue {
   // The unread records are storage[head..tail].
@@ -13,6 +20,10 @@ pub type EventQueue {
   head: Size = 0,
   tail: Size = 0,
   last_record_size: Size = 0,
+  // How many bytes have left the front of the storage. A record's position is this plus its offset,
+  // and so never changes.
+  discarded: Int = 0,
+  runs: Map<Link, Run> = Map(),
   // Whether an overflow notice follows the records. It's only packed when it's read, so there's
   // always room for it.
   has_overflowed: Bool = false,
@@ -24,21 +35,49 @@ pub fn EventQueue.queued_bytes(self) -> Size { @tail - @head }
 
 pub fn EventQueue.is_empty(self) -> Bool { @head == @tail and not @has_overflowed }
 
-// Queues an event, or marks it as lost if the account can't pay for it.
-pub fn EventQueue.push(edit self, event: Event, edit account: Account) {
+// Merges an event if it's a repeat, or queues it, or marks it as lost if the account can't pay.
+pub fn EventQueue.push(edit self, event: Event, file: Link, edit account: Account) {
   // The rescan that follows an unread notice will find this change too.
   if @has_overflowed { return }
 
+  // This may drop old runs, so it has to happen before one is looked up.
+  size = records.record_size(event.name.size)
+  if @tail + size > @storage.size { @make_room(size) }
+
+  match event.kind {
+    :modified | :attributes_changed => @merge_or_append(event, file, edit account)
+    // These begin or end a link, so no run can span them and they needn't touch one.
+    :created | :deleted | :moved_from | :moved_to | :self_moved | :self_deleted =>
+      _ = @append(event, edit account)
+    :overflow => @has_overflowed = true
+  }
+}
+
+fn EventQueue.merge_or_append(edit self, event: Event, file: Link, edit account: Account) {
+  index = @runs.position_or_insert(file, Run { kind: event.kind })
+  edit run = @runs.value_at(index)
+  if run.kind != event.kind { run = Run { kind: event.kind } }
+
+  side = Int(event.name.is_empty())
+  earlier = run.positions[side] - @discarded
+  if earlier >= @head and records.watch_at(@storage, earlier) == event.watch { return }
+
+  position = @discarded + @tail
+  if @append(event, edit account) { @runs.value_at(index).positions[side] = position }
+}
+
+// Returns false if the event was lost.
+fn EventQueue.append(edit self, event: Event, edit account: Account) -> Bool {
   size = records.record_size(event.name.size)
   if not account.charge_bytes(size) {
     @lose(event, edit account)
-    return
+    return false
   }
 
-  if @tail + size > @storage.size { @make_room(size) }
   records.pack(event, edit @storage[@tail..@tail + size])
   @tail += size
   @last_record_size = size
+  true
 }
 
 fn EventQueue.lose(edit self, event: Event, edit account: Account) {
@@ -108,7 +147,15 @@ fn EventQueue.make_room(edit self, size: Size) {
 fn EventQueue.discard_read_records(edit self) {
   size = @queued_bytes()
   @storage.copy_items(@head, 0, size)
+  @discarded += @head
   @head = 0
   @tail = size
-  if size == 0 and @storage.size > kept_capacity { @storage = [] }
+  if size > 0 {
+    @runs.retain((_, run) => run.positions.any(position => position >= @discarded))
+  } else if @storage.size > kept_capacity {
+    @storage = []
+    @runs = Map()
+  } else {
+    @runs.clear()
+  }
 }

@@ -9,8 +9,8 @@ fn creation(name: Str) -> Event { Event { watch: WatchId(1), kind: :created, nam
 
 test "a read stops before a record that doesn't fit" {
   var queue = EventQueue(), account = large_account(), buffer = [u8(0); 64]
-  queue.push(creation("vase"), edit account)
-  queue.push(creation("amphora.jpg"), edit account)
+  queue.push(creation("vase"), Link(1), edit account)
+  queue.push(creation("amphora.jpg"), Link(1), edit account)
   expect queue.read(edit buffer[..each(0, 23)], edit account) fails :buffer_too_small(24)
   expect queue.read(edit buffer[..each(24, 55)], edit account) == 24
   expect Events(buffer[..24]).list() == [creation("vase")]
@@ -22,7 +22,7 @@ test "a read stops before a record that doesn't fit" {
 test "a reader that's always a little behind gets events in order, from bounded storage" {
   var queue = EventQueue(), account = large_account(), buffer = [u8(0); 24]
   for number in 0..1000 {
-    queue.push(creation("{number}"), edit account)
+    queue.push(creation("{number}"), Link(1), edit account)
     if number < 10 { continue }
     expect queue.read(edit buffer, edit account) == 24
     expect Events(buffer).list() == [creation("{number - 10}")]
@@ -33,7 +33,20 @@ test "a reader that's always a little behind gets events in order, from bounded 
 
 test "a burst's storage is given back once it has been read" {
   var queue = EventQueue(), account = large_account(), buffer = [u8(0); 4096]
-  for _ in 0..10_000 { queue.push(creation("vase"), edit account) }
+  for _ in 0..10_000 { queue.push(creation("vase"), Link(1), edit account) }
   while queue.read(edit buffer, edit account) > 0 {}
   expect queue.storage.size <= kept_capacity
+}
+
+test "a queue that never empties still merges, and forgets the files that have been read" {
+  var queue = EventQueue(), account = large_account(), buffer = [u8(0); 24]
+  write = Event { watch: WatchId(1), kind: :modified, name: "vase" }
+  for newest in 0..1000 {
+    for file in max(0, newest - 10)..=newest { queue.push(write, Link(file), edit account) }
+    if newest < 10 { continue }
+    expect queue.queued_bytes() == 11 * 24
+    expect queue.read(edit buffer, edit account) == 24
+  }
+
+  expect queue.runs.size < 50
 }

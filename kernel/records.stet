@@ -46,6 +46,8 @@ pub fn record_size(name_size: Size) -> Size {
 // Returns the size of the record that starts at the given offset.
 pub fn size_at(bytes: [u8], start: Int) -> Size { record_size(bytes[start + 6]) }
 
+pub fn watch_at(bytes: [u8], start: Int) -> WatchId { WatchId(bytes.load_le32(start)) }
+
 pub fn kind_at(bytes: [u8], start: Int) -> Kind { Kind.all[bytes[start + 4]] }
 
 pub fn cookie_at(bytes: [u8], start: Int) -> u64 { bytes.load_le64(start + 8) }

@@ -6,7 +6,7 @@ import ./accounts { Account, Limits, Usage }
 import ./errors { Error }
 import ./event_queue { EventQueue }
 import ./records { Event, WatchId }
-import ./tree { Slot }
+import ./tree { Link, Slot }
 
 pub type UserId { index: Size }
 
@@ -70,9 +70,9 @@ pub fn TaskTable.remove_watch(edit self, id: TaskId, watch: WatchId) -> Slot fai
   file
 }
 
-pub fn TaskTable.deliver(edit self, id: TaskId, event: Event) {
+pub fn TaskTable.deliver(edit self, id: TaskId, event: Event, file: Link) {
   edit task = @tasks.at(id.key)
-  task.queue.push(event, edit @accounts[task.user.index])
+  task.queue.push(event, file, edit @accounts[task.user.index])
 }
 
 pub fn TaskTable.read(edit self, id: TaskId, edit buffer: [u8]) -> Size fails Error {

@@ -13,6 +13,10 @@ pub FileId is Equal
 
 pub const root = FileId { slot: 0, serial: 1 }
 
+// Stands for one file under one name. A file gets a new link whenever it moves, and no link is ever
+// used again.
+pub type Link = distinct Int
+
 pub data FileStatus {
   is_folder: Bool,
   // Files have no contents. This counts their writes instead.
@@ -25,6 +29,7 @@ const forbidden_in_names = ascii_set_where(c => c == '/' or c == 0)
 
 type Node {
   serial: Int,
+  link: Link = Link(0),
   version: Int = 0,
   attributes: u32 = 0,
   parent: Slot = 0,
@@ -34,7 +39,7 @@ type Node {
   entries: Box<Map<Text, Slot>>? = none,
 }
 
-pub type Tree { nodes: List<Node>, vacant: List<Slot>, last_serial: Int }
+pub type Tree { nodes: List<Node>, vacant: List<Slot>, last_serial: Int, last_link: Int = 0 }
 
 pub fn Tree.new() -> Tree {
   node = Node { serial: root.serial, entries: Box.of(Map()) }
@@ -47,6 +52,8 @@ pub fn Tree.slot_of(self, file: FileId) -> Slot fails Error {
 }
 
 pub fn Tree.id_of(self, file: Slot) -> FileId { FileId { slot: file, serial: @nodes[file].serial } }
+
+pub fn Tree.link_of(self, file: Slot) -> Link { @nodes[file].link }
 
 pub fn Tree.is_folder(self, file: Slot) -> Bool { @nodes[file].entries is not none }
 
@@ -167,7 +174,9 @@ fn Tree.add_slot(edit self) -> Slot {
 
 fn Tree.link(edit self, file: Slot, folder: Slot, name: Str) {
   position = @entries(folder).position_or_insert(name, file)
+  @last_link += 1
   edit node = @nodes[file]
+  node.link = Link(@last_link)
   node.parent = folder
   node.position = u32(position)
 }
