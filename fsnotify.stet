@@ -71,6 +71,13 @@ pub fn Kernel.read(edit self, task: TaskId, edit buffer: [u8]) -> Size fails Err
   @tasks.read(task, edit buffer)
 }
 
+// Puts a task to sleep until its next event or overflow notice. If it already has something to
+// read, it stays awake and this returns false, so nothing slips in between a read and a sleep.
+pub fn Kernel.sleep(edit self, task: TaskId) -> Bool fails Error { @tasks.sleep(task) }
+
+// For the caller's scheduler: returns each task that has been woken, once, in the order they woke.
+pub fn Kernel.next_woken(edit self) -> TaskId? { @tasks.next_woken() }
+
 // Looks up a path from the root, such as "photos/vase.jpg". Extra slashes are ignored.
 pub fn Kernel.find(self, path: Str) -> FileId? { @files.id_of(try @files.find(path)) }
 

@@ -17,15 +17,24 @@ type Task {
   queue: EventQueue,
   watched: Map<WatchId, Slot> = Map(),
   last_watch: u32 = 0,
+  is_asleep: Bool = false,
+  is_in_run_queue: Bool = false,
 }
 
 pub type TaskId { key: Id<Task> }
 
 pub TaskId is Equal
 
-pub type TaskTable { tasks: IdMap<Task>, accounts: List<Account> }
+pub type TaskTable {
+  tasks: IdMap<Task>,
+  accounts: List<Account>,
+  // The tasks that events have woken. Some may have exited or gone back to sleep since.
+  run_queue: Deque<TaskId>,
+}
 
-pub fn TaskTable.new() -> TaskTable { TaskTable { tasks: IdMap.new(), accounts: [] } }
+pub fn TaskTable.new() -> TaskTable {
+  TaskTable { tasks: IdMap.new(), accounts: [], run_queue: Deque() }
+}
 
 pub fn TaskTable.add_user(edit self, limits: Limits) -> UserId {
   @accounts.push(Account(limits))
@@ -73,9 +82,32 @@ pub fn TaskTable.remove_watch(edit self, id: TaskId, watch: WatchId) -> Slot fai
 pub fn TaskTable.deliver(edit self, id: TaskId, event: Event, file: Link) {
   edit task = @tasks.at(id.key)
   task.queue.push(event, file, edit @accounts[task.user.index])
+  if not task.is_asleep { return }
+
+  task.is_asleep = false
+  if not task.is_in_run_queue {
+    task.is_in_run_queue = true
+    @run_queue.push_back(id)
+  }
 }
 
 pub fn TaskTable.read(edit self, id: TaskId, edit buffer: [u8]) -> Size fails Error {
   edit task = @tasks.get(id.key) else fail :no_such_task
   task.queue.read(edit buffer, edit @accounts[task.user.index])
+}
+
+pub fn TaskTable.sleep(edit self, id: TaskId) -> Bool fails Error {
+  edit task = @tasks.get(id.key) else fail :no_such_task
+  task.is_asleep = task.queue.is_empty()
+  task.is_asleep
+}
+
+pub fn TaskTable.next_woken(edit self) -> TaskId? {
+  while @run_queue.pop_front() is some(id) {
+    edit task = @tasks.get(id.key) else continue
+    task.is_in_run_queue = false
+    if not task.is_asleep { return id }
+  }
+
+  none
 }

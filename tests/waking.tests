@@ -1,0 +1,45 @@
+import fsnotify { Kernel, Kind, Limits, TaskId, root }
+import ./helpers { new_task, read_lines }
+
+fn sleeping_watcher(edit kernel: Kernel, kind: Kind) -> TaskId {
+  task = new_task(edit kernel)
+  _ = kernel.watch(task, root, [kind])
+  expect kernel.sleep(task)
+  task
+}
+
+test "tasks wake once each, in order, and only for what they watch" {
+  var kernel = Kernel()
+  _ = sleeping_watcher(edit kernel, :deleted)
+  second = sleeping_watcher(edit kernel, :modified)
+  first = sleeping_watcher(edit kernel, :created)
+  for name in ["vase", "coin"] { kernel.write(kernel.create_file(root, name)) }
+  expect kernel.next_woken() == first
+  expect kernel.next_woken() == second
+  expect kernel.next_woken() is none
+}
+
+test "an event or a notice wakes a task, and keeps it awake until it's read" {
+  var kernel = Kernel()
+  task = kernel.spawn(kernel.add_user(Limits { max_watches: 1, max_queued_bytes: each(0, 24) }))
+  _ = kernel.watch(task, root)
+  expect kernel.sleep(task)
+  _ = kernel.create_file(root, "vase")
+  expect kernel.next_woken() == task
+  expect not kernel.sleep(task)
+  expect read_lines(edit kernel, task).size == 1
+  expect kernel.sleep(task)
+}
+
+test "a woken task isn't run if it has exited or gone back to sleep" {
+  var kernel = Kernel()
+  leaving = sleeping_watcher(edit kernel, :created)
+  eager = sleeping_watcher(edit kernel, :created)
+  _ = kernel.create_file(root, "vase")
+  kernel.exit(leaving)
+  expect read_lines(edit kernel, eager).size == 1
+  expect kernel.sleep(eager)
+  expect kernel.next_woken() is none
+  _ = kernel.create_file(root, "coin")
+  expect kernel.next_woken() == eager
+}
