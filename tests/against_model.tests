@@ -1,0 +1,181 @@
+// Runs the same random calls on a Kernel and on the model, and compares all that they return.
+
+import fsnotify { Event, Events, FileId, Kernel, Kind, Limits, TaskId, UserId, WatchId, root }
+import random { Rng }
+import ./model { Model, Task }
+
+table Action     | weight: F64 {
+  create         | 6.0
+  write          | 20.0
+  set_attributes | 6.0
+  remove         | 2.0
+  move           | 8.0
+  watch          | 8.0
+  unwatch        | 2.0
+  read           | 14.0
+  sleep          | 3.0
+  restart        | 0.3
+}
+
+const names: List<Text> = ["a", "b", "8-bytes!", "étrusque"]
+const owners = [0, 0, 1]
+
+type State = running | asleep | woken
+
+// The lists give the kernel's id for each of the model's numbers.
+type Pair {
+  kernel: Kernel,
+  model: Model,
+  rng: Rng,
+  users: List<UserId>,
+  tasks: List<TaskId>,
+  files: List<FileId> = [root],
+  states: List<State> = [:running, :running, :running],
+}
+
+fn Pair.new(seed: u64) -> Pair {
+  var rng = random.new(seed), kernel = Kernel()
+  limits = List.filled_by(2, _ => Limits {
+    max_watches: rng.below(12),
+    max_queued_bytes: if rng.chance(0.5) { rng.below(300) } else { 2000 },
+  })
+
+  users = limits.map(each => kernel.add_user(each))
+  tasks = owners.map(user => kernel.spawn(users[user]))
+  model = Model { limits, tasks: owners.map(user => Task { user }) }
+  Pair { kernel, model, rng, users, tasks }
+}
+
+fn is_accepted(call: fn() fails fsnotify.Error) -> Bool {
+  call() catch _ { return false }
+  true
+}
+
+fn Pair.pick_file(edit self) -> Int { @model.files.key_at(@rng.below(@model.files.size)) }
+
+fn Pair.step(edit self) {
+  task = @rng.below(@tasks.size)
+  file = @pick_file()
+  folder = if @rng.chance(0.4) { 0 } else { @pick_file() }
+  name = names[@rng.below(names.size)]
+  id = @files[file]
+  choice = @rng.weighted(Action.all.map(action => action.weight)) else panic("there are weights")
+  match Action.all[choice] {
+    :create => @create(folder, name, is_folder: @rng.chance(0.3))
+    :write => expect is_accepted(() => @kernel.write(id)) == @model.change(file, :modified)
+    :set_attributes => {
+      @kernel.set_attributes(id, 1)
+      expect @model.change(file, :attributes_changed)
+    }
+    :remove => expect is_accepted(() => @kernel.remove(id)) == @model.remove(file)
+    :move => {
+      has_moved = is_accepted(() => @kernel.move(id, @files[folder], name))
+      expect has_moved == @model.move(file, folder, name)
+    }
+    :watch => @watch(task, folder)
+    :unwatch => {
+      watch = @rng.below(@model.tasks[task].watches_made + 2)
+      has_ended = is_accepted(() => @kernel.unwatch(@tasks[task], WatchId(u32(watch))))
+      expect has_ended == @model.unwatch(task, watch)
+    }
+    :read => @read(task, room: if @rng.chance(0.2) { 4096 } else { @rng.below(100) })
+    :sleep => {
+      is_asleep = @kernel.sleep(@tasks[task])
+      expect is_asleep == @model.tasks[task].queue.is_empty()
+      if is_asleep { @states[task] = :asleep }
+    }
+    :restart => {
+      @kernel.exit(@tasks[task])
+      @tasks[task] = @kernel.spawn(@users[owners[task]])
+      @model.restart(task)
+      @states[task] = :running
+    }
+  }
+}
+
+fn Pair.create(edit self, folder: Int, name: Str, is_folder: Bool) {
+  was_created = is_accepted(
+    () => @files.push(
+      if is_folder {
+        @kernel.create_folder(@files[folder], name)
+      } else {
+        @kernel.create_file(@files[folder], name)
+      }
+    )
+  )
+
+  expect was_created == @model.create(folder, name, is_folder)
+}
+
+fn Pair.watch(edit self, task: Int, file: Int) {
+  kinds = Kind.all.filter(_ => @rng.chance(0.8))
+  if @model.watch(task, file, kinds) is some(id) {
+    expect @kernel.watch(@tasks[task], @files[file], kinds) == WatchId(u32(id))
+  } else {
+    expect @kernel.watch(@tasks[task], @files[file], kinds) fails :too_many_watches
+  }
+}
+
+fn Pair.read(edit self, task: Int, room: Int) {
+  var buffer = List.filled(room, u8(0xff))
+  records = @model.read(task, room) else {
+    expect @kernel.read(@tasks[task], edit buffer) fails :buffer_too_small(_)
+    return
+  }
+
+  size = @kernel.read(@tasks[task], edit buffer)
+  expect size == records.sum(record => record.size())
+  expect Events(buffer[..size]).list() == records.map(record => Event {
+    watch: WatchId(u32(record.watch)),
+    kind: record.kind,
+    name: record.name,
+    is_folder: record.is_folder,
+    cookie: u64(record.cookie),
+  })
+}
+
+fn Pair.compare_usage(self) {
+  for user, id in @users {
+    expect @kernel.usage(id).watches == @model.watch_count(user)
+    expect @kernel.usage(id).queued_bytes == @model.queued_bytes(user)
+  }
+}
+
+fn Pair.wake_sleepers(edit self) {
+  for task, edit state in @states {
+    if state == :asleep and not @model.tasks[task].queue.is_empty() { state = :woken }
+  }
+}
+
+fn Pair.compare_woken(edit self) {
+  while @kernel.next_woken() is some(id) {
+    task = @tasks.find(id) else panic("a task that has exited was woken")
+    expect @states[task] == :woken
+    @states[task] = :running
+  }
+
+  expect not @states.has(:woken)
+}
+
+fn Pair.compare_trees(self) {
+  for number, file in @model.files {
+    if not file.is_folder { continue }
+    entries = @model.entries(number).map(entry => (@model.files[entry].name, @files[entry]))
+    expect @kernel.list(@files[number]) == entries.sorted_by(entry => entry.0[..])
+  }
+}
+
+test "the kernel agrees with the model" (seed: u64) {
+  set_time_limit(120s)
+  var pair = Pair(seed)
+  for _ in 0..400 {
+    pair.step()
+    pair.wake_sleepers()
+    pair.compare_usage()
+
+    // A scheduler that's late lets tasks read, sleep again or exit while they're in the run queue.
+    if pair.rng.chance(0.1) { pair.compare_woken() }
+  }
+
+  pair.compare_trees()
+}

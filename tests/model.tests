@@ -1,0 +1,164 @@
+// A slow, plain version of the service, written from SPEC.md and README.md. It caches and packs
+// nothing, and calls none of the package's code. Files, tasks and users are numbered from 0.
+
+import fsnotify { Kind, Limits }
+
+pub data File { parent: Int?, name: Text, is_folder: Bool, moves: Int = 0 }
+
+pub data Record {
+  watch: Int = 0,
+  kind: Kind,
+  name: Text = "",
+  is_folder: Bool = false,
+  cookie: Int = 0,
+  // The file that it's about, and how many times that had moved.
+  subject: (Int, Int)? = none,
+}
+
+pub data Task { user: Int, queue: List<Record> = [], watches_made: Int = 0 }
+pub data Watch { task: Int, file: Int, id: Int, kinds: List<Kind> }
+
+pub data Model {
+  limits: List<Limits>,
+  tasks: List<Task>,
+  files: Map<Int, File> = Map.of_pairs([(0, File { parent: none, name: "", is_folder: true })]),
+  watches: List<Watch> = [],
+  files_made: Int = 0,
+  moves: Int = 0,
+}
+
+pub fn Record.size(self) -> Int { 16 + @name.size.round_up(8) }
+
+pub fn Model.queued_bytes(self, user: Int) -> Int {
+  records = @tasks.filter(task => task.user == user).flat_map(task => task.queue)
+  records.filter(record => record.kind != :overflow).sum(record => record.size())
+}
+
+pub fn Model.watch_count(self, user: Int) -> Int {
+  @watches.count(watch => @tasks[watch.task].user == user)
+}
+
+pub fn Model.entries(self, folder: Int) -> List<Int> {
+  @files.keys().filter(file => @files[file].parent == folder)
+}
+
+pub fn Model.watch(edit self, task: Int, file: Int, kinds: [Kind]) -> Int? {
+  for edit watch in @watches {
+    if watch.task == task and watch.file == file {
+      watch.kinds = kinds
+      return watch.id
+    }
+  }
+
+  user = @tasks[task].user
+  if @watch_count(user) >= @limits[user].max_watches { return none }
+  @tasks[task].watches_made += 1
+  @watches.push(Watch { task, file, id: @tasks[task].watches_made, kinds })
+  @tasks[task].watches_made
+}
+
+pub fn Model.unwatch(edit self, task: Int, id: Int) -> Bool {
+  index = @watches.find_where(watch => watch.task == task and watch.id == id) else return false
+  @watches.remove(index)
+  true
+}
+
+// The task exits, and a new one of the same user takes its number.
+pub fn Model.restart(edit self, task: Int) {
+  @watches.retain(watch => watch.task != task)
+  @tasks[task] = Task { user: @tasks[task].user }
+}
+
+// Returns none if the room is too small.
+pub fn Model.read(edit self, task: Int, room: Int) -> List<Record>? {
+  edit queue = @tasks[task].queue
+  if queue.is_empty() { return [] }
+  for count in reverse 1..=queue.size {
+    splits_move = count < queue.size
+      and queue[count].kind == :moved_to
+      and queue[count].cookie == queue[count - 1].cookie
+
+    if not splits_move and queue[..count].sum(record => record.size()) <= room {
+      rest = queue.split_off(count)
+      return replace(edit queue, rest)
+    }
+  }
+
+  none
+}
+
+pub fn Model.create(edit self, folder: Int, name: Str, is_folder: Bool) -> Bool {
+  if not @files[folder].is_folder or @named(folder, name) is not none { return false }
+  @files_made += 1
+  @files[@files_made] = File { parent: folder, name, is_folder }
+  @tell(folder, @files_made, :created)
+  true
+}
+
+pub fn Model.change(edit self, file: Int, kind: Kind) -> Bool {
+  if kind == :modified and @files[file].is_folder { return false }
+  @tell(@files[file].parent, file, kind)
+  @tell(file, file, kind)
+  true
+}
+
+pub fn Model.remove(edit self, file: Int) -> Bool {
+  if file == 0 or not @entries(file).is_empty() { return false }
+  @tell(@files[file].parent, file, :deleted)
+  @tell(file, file, :self_deleted)
+  @watches.retain(watch => watch.file != file)
+  @files.swap_remove(file)
+  true
+}
+
+pub fn Model.move(edit self, file: Int, folder: Int, name: Str) -> Bool {
+  if not @files[folder].is_folder or @contains(file, folder) { return false }
+  if @named(folder, name) is some(other) {
+    if other == file { return true }
+    if @files[other].is_folder != @files[file].is_folder or not @remove(other) { return false }
+  }
+
+  @moves += 1
+  @tell(@files[file].parent, file, :moved_from, @moves)
+  @files[file] = File { ..@files[file], parent: folder, name, moves: @files[file].moves + 1 }
+  @tell(folder, file, :moved_to, @moves)
+  @tell(file, file, :self_moved, @moves)
+  true
+}
+
+fn Model.named(self, folder: Int, name: Str) -> Int? {
+  @entries(folder).first_where(file => @files[file].name == name)
+}
+
+fn Model.contains(self, outer: Int, inner: Int) -> Bool {
+  outer == inner or (@files[inner].parent is some(parent) and @contains(outer, parent))
+}
+
+fn Model.tell(edit self, watched: Int?, number: Int, kind: Kind, cookie: Int = 0) {
+  file = copy @files[number]
+  for watch in @watches.filter(each => each.file == watched) {
+    if kind != :self_deleted and not watch.kinds.has(kind) { continue }
+    @offer(watch.task, Record {
+      watch: watch.id,
+      kind,
+      name: if watched == number { "" } else { file.name },
+      is_folder: file.is_folder,
+      cookie,
+      subject: (number, file.moves),
+    })
+  }
+}
+
+fn Model.offer(edit self, task: Int, record: Record) {
+  user = @tasks[task].user
+  fits = @queued_bytes(user) + record.size() <= @limits[user].max_queued_bytes
+  edit queue = @tasks[task].queue
+  if queue.any(earlier => earlier.kind == :overflow) { return }
+  for earlier in reverse queue {
+    if earlier == record { return }
+    if earlier.subject == record.subject and earlier.kind != record.kind { break }
+  }
+
+  if not fits and record.kind == :moved_to { queue.retain(half => half.cookie != record.cookie) }
+  queue.push(if fits { record } else { Record { kind: :overflow } })
+}
