@@ -1,0 +1,85 @@
+// The harm to rule out is a catalog that sleeps while it's out of date. This test knows nothing
+// about how events are merged or lost, and just compares each catalog with the files at the end.
+
+import fsnotify { Limits, root }
+import random
+import tasks
+
+const paths: List<Text> = ["inbox/a", "inbox/b", "inbox/c", "greek/a", "greek/amphora.jpg"]
+
+shared port Museum = Building { curate, run_next, is_up_to_date }
+
+type Building { kernel: Kernel, catalogs: List<Catalog> }
+
+// Two catalogs compete for a small limit, and a third never runs out.
+fn Building.new() -> Building {
+  var kernel = Kernel()
+  for name in ["inbox", "greek"] { _ = kernel.create_folder(root, name) }
+  poor = kernel.add_user(Limits { max_watches: 4, max_queued_bytes: 200 })
+  rich = kernel.add_user(Limits { max_watches: 2, max_queued_bytes: 1 << 20 })
+  catalogs = [poor, poor, rich].map(user => Catalog(edit kernel, user, ["inbox", "greek"]))
+  Building { kernel, catalogs }
+}
+
+fn Building.place(self, path: Str) -> (FileId, Text) {
+  (folder, name) = path.cut('/')
+  (@kernel.find(folder) else panic("folders stay put"), name else panic("a path has two parts"))
+}
+
+fn Building.curate(edit self, path: Str, other_path: Str, choice: Int) fails fsnotify.Error {
+  file = @kernel.find(path) else {
+    (folder, name) = @place(path)
+    _ = @kernel.create_file(folder, name)
+    return
+  }
+
+  (destination, new_name) = @place(other_path)
+  match choice {
+    0 => @kernel.remove(file)
+    1 => @kernel.move(file, destination, new_name)
+    else => @kernel.write(file)
+  }
+}
+
+fn Building.run_next(edit self) -> Bool fails fsnotify.Error | fsnotify.BadRecord {
+  task = @kernel.next_woken() else return false
+  for edit catalog in @catalogs {
+    if catalog.task == task { _ = catalog.run(edit @kernel) }
+  }
+
+  true
+}
+
+fn Building.is_up_to_date(self) -> Bool fails fsnotify.Error {
+  var photos = Map<Text, Int>()
+  for path in paths {
+    if @kernel.find(path) is some(file) { photos[path] = @kernel.status(file).version }
+  }
+
+  @catalogs.all(catalog => catalog.photos == photos)
+}
+
+fn curator(seed: u64, number: Int) {
+  var rng = random.stream(seed, number)
+  for _ in 0..15 {
+    Museum.curate(paths[rng.below(paths.size)], paths[rng.below(paths.size)], rng.below(5))
+    _ = tasks.sleep(1ms * rng.below(3))
+  }
+}
+
+fn scheduler() {
+  for _ in 0..20 {
+    _ = Museum.run_next()
+    _ = tasks.sleep(1ms)
+  }
+}
+
+test "catalogs end up right while three curators work at once" (seed: u64)
+    with Museum = Building() {
+  simulate(only: [], () => {
+    _ = tasks.map_index(4, number => if number == 0 { scheduler() } else { curator(seed, number) })
+  })
+
+  while Museum.run_next() {}
+  expect Museum.is_up_to_date()
+}
