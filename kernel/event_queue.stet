@@ -5,7 +5,7 @@ import ./errors { Error }
 import ./records { Event, Kind, WatchId, header_size }
 import ./tree { Link }
 
-// A queue that empties gives back any more storage than this, so that idle tasks stay small.
+// A queue may keep this much storage however little it holds, so a prompt reader's never allocates.
 const kept_capacity = 64 * 1024
 
 const no_position = -1
@@ -103,6 +103,7 @@ pub fn EventQueue.read(edit self, edit buffer: [u8], edit account: Account) -> S
   buffer[..size].copy_from(unread[..size])
   account.refund_bytes(size)
   @head += size
+  if @storage.size > max(kept_capacity, 8 * @queued_bytes()) { @shrink() }
   if @head < @tail { return size }
 
   @discard_read_records()
@@ -150,12 +151,18 @@ fn EventQueue.discard_read_records(edit self) {
   @discarded += @head
   @head = 0
   @tail = size
-  if size > 0 {
-    @runs.retain((_, run) => run.positions.any(position => position >= @discarded))
-  } else if @storage.size > kept_capacity {
-    @storage = []
-    @runs = Map()
-  } else {
+  if size == 0 {
     @runs.clear()
+  } else {
+    @runs.retain((_, run) => run.positions.any(position => position >= @discarded))
   }
+}
+
+// Without this, each of a user's tasks in turn could fill up, read all but one record, and go on
+// holding the whole limit's worth of memory.
+fn EventQueue.shrink(edit self) {
+  @discard_read_records()
+  @storage.truncate(2 * @tail)
+  @storage.shrink_to_fit()
+  @runs.shrink_to_fit()
 }

@@ -50,3 +50,14 @@ test "a queue that never empties still merges, and forgets the files that have b
 
   expect queue.runs.size < 50
 }
+
+test "one unread record doesn't hold on to a burst's storage" {
+  var queue = EventQueue(), account = large_account(), buffer = [u8(0); 24]
+  write = Event { watch: WatchId(1), kind: :modified, name: "vase" }
+  for file in 0..10_000 { queue.push(write, Link(file), edit account) }
+  for _ in 0..9_999 { expect queue.read(edit buffer, edit account) == 24 }
+  expect queue.storage.size <= kept_capacity
+
+  queue.push(write, Link(9_999), edit account)
+  expect queue.queued_bytes() == 24
+}
