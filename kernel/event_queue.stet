@@ -37,6 +37,15 @@ pub fn EventQueue.is_empty(self) -> Bool { @head == @tail and not @has_overflowe
 
 // Merges an event if it's a repeat, or queues it, or marks it as lost if the account can't pay.
 pub fn EventQueue.push(edit self, event: Event, file: Link, edit account: Account) {
+  spec before = (old self).unread()
+  spec may_merge = event.kind is :modified | :attributes_changed
+
+  claim is_appended(before, event, @unread())
+    or (may_merge and @unread() == before)
+    or @has_overflowed
+  claim if old @has_overflowed { @has_overflowed and @unread() == before }
+  claim account.usage.queued_bytes == old account.usage.queued_bytes + @unread().size - before.size
+
   // The rescan that follows an unread notice will find this change too.
   if @has_overflowed { return }
 
@@ -94,6 +103,21 @@ fn EventQueue.lose(edit self, event: Event, edit account: Account) {
 
 // Moves as many whole records as fit into the buffer, and returns their size.
 pub fn EventQueue.read(edit self, edit buffer: [u8], edit account: Account) -> Size fails Error {
+  spec before = (old self).unread()
+
+  claim before == buffer[..before.size - @unread().size] + @unread()
+  claim account.usage.queued_bytes == old account.usage.queued_bytes + @unread().size - before.size
+  claim if fails { identical(self, old self) } else { (result == 0) == (old self).is_empty() }
+
+  // The mark of a loss only goes away as a notice, after the last record.
+  claim if succeeds {
+    if @has_overflowed == old @has_overflowed {
+      result == before.size - @unread().size
+    } else {
+      @is_empty() and is_appended(before, overflow_notice(), buffer[..result])
+    }
+  }
+
   if @is_empty() { return 0 }
   unread = @storage[@head..@tail]
   needed = if unread.is_empty() { header_size } else { unit_end(unread, 0) }
@@ -112,10 +136,12 @@ pub fn EventQueue.read(edit self, edit buffer: [u8], edit account: Account) -> S
 
 fn EventQueue.read_notice(edit self, edit buffer: [u8]) -> Size {
   if not @has_overflowed or buffer.size < header_size { return 0 }
-  records.pack(Event { watch: WatchId(0), kind: :overflow }, edit buffer[..header_size])
+  records.pack(overflow_notice(), edit buffer[..header_size])
   @has_overflowed = false
   header_size
 }
+
+fn overflow_notice() -> Event { Event { watch: WatchId(0), kind: :overflow } }
 
 fn readable_size(unread: [u8], room: Size) -> Size {
   if unread.size <= room { return unread.size }
@@ -165,4 +191,12 @@ fn EventQueue.shrink(edit self) {
   @storage.truncate(2 * @tail)
   @storage.shrink_to_fit()
   @runs.shrink_to_fit()
+}
+
+spec fn EventQueue.unread(self) -> [u8] { @storage[@head..@tail] }
+
+spec fn is_appended(before: [u8], event: Event, after: [u8]) -> Bool {
+  after.size == before.size + header_size + event.name.size.round_up(8)
+    and after[..before.size] == before
+    and records.unpack(after[before.size..]) == event
 }

@@ -55,6 +55,7 @@ pub fn cookie_at(bytes: [u8], start: Int) -> u64 { bytes.load_le64(start + 8) }
 // Writes an event over a space of exactly its record's size.
 pub fn pack(event: Event, edit record: [u8]) {
   require event.name.size <= max_name_size and record.size == record_size(event.name.size)
+  claim unpack(record) == event
 
   // The padding is all in the last word. With no name that's the cookie's, so this comes first.
   record.store_le64(record.size - 8, 0)

@@ -20,6 +20,7 @@ type Task {
   is_asleep: Bool = false,
   is_in_run_queue: Bool = false,
 }
+  claim if @is_asleep { @queue.is_empty() }
 
 pub type TaskId { key: Id<Task> }
 

@@ -9,6 +9,8 @@ pub type Mask = u16
 
 fn bit(kind: Kind) -> Mask { u16(1) << Int(kind) }
 
+fn has_kind(mask: Mask, kind: Kind) -> Bool { (mask & bit(kind)) != 0 }
+
 pub fn mask_of(kinds: [Kind]) -> Mask {
   var mask: Mask = 0
   for kind in kinds { mask |= bit(kind) }
@@ -17,17 +19,27 @@ pub fn mask_of(kinds: [Kind]) -> Mask {
 
 pub data Watch { task: TaskId, id: WatchId, mask: Mask }
 
-pub fn Watch.wants(self, kind: Kind) -> Bool { (@mask & bit(kind)) != 0 }
+pub fn Watch.wants(self, kind: Kind) -> Bool { has_kind(@mask, kind) }
 
 // Both lists are indexed by slot, and end at the last one that has ever been watched. The flags are
 // kept apart so that they stay in the processor's cache.
 pub type WatchTable { flags: List<Mask>, watches: List<List<Watch>> }
+  claim @flags.size == @watches.size
+  claim every file, watches in @watches { is_union(@flags[file], watches) }
+
+spec fn is_union(mask: Mask, watches: [Watch]) -> Bool {
+  every kind: Kind {
+    has_kind(mask, kind) == watches.any(watch => watch.wants(kind))
+  }
+}
 
 pub fn WatchTable.new() -> WatchTable { WatchTable { flags: [], watches: [] } }
 
 // Says whether any watch on the file wants this kind, without looking at the watches.
 pub fn WatchTable.is_wanted(self, file: Slot, kind: Kind) -> Bool {
-  file < @flags.size and (@flags[file] & bit(kind)) != 0
+  claim result == @on(file).any(watch => watch.wants(kind))
+
+  file < @flags.size and has_kind(@flags[file], kind)
 }
 
 // Returns the watches on a file, oldest first.
@@ -65,7 +77,24 @@ pub fn WatchTable.remove_all(edit self, file: Slot) -> List<Watch> {
 }
 
 fn combined_mask(watches: [Watch]) -> Mask {
+  claim is_union(result, watches)
+
   var mask: Mask = 0
-  for watch in watches { mask |= watch.mask }
+  for index, watch in watches {
+    invariant is_union(mask, watches[..index])
+
+    prove every kind: Kind {
+      has_kind(mask | watch.mask, kind) == (has_kind(mask, kind) or watch.wants(kind))
+    } by {
+      either_has(mask, watch.mask, bit(kind))
+    }
+
+    mask |= watch.mask
+  }
+
   mask
+}
+
+proof fn either_has(first: Mask, second: Mask, bits: Mask) {
+  claim (((first | second) & bits) != 0) == ((first & bits) != 0 or (second & bits) != 0) by bits
 }
