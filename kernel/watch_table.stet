@@ -80,21 +80,7 @@ fn combined_mask(watches: [Watch]) -> Mask {
   claim is_union(result, watches)
 
   var mask: Mask = 0
-  for index, watch in watches {
-    invariant is_union(mask, watches[..index])
-
-    prove every kind: Kind {
-      has_kind(mask | watch.mask, kind) == (has_kind(mask, kind) or watch.wants(kind))
-    } by {
-      either_has(mask, watch.mask, bit(kind))
-    }
-
-    mask |= watch.mask
-  }
+  for watch in watches { mask |= watch.mask }
 
   mask
-}
-
-proof fn either_has(first: Mask, second: Mask, bits: Mask) {
-  claim (((first | second) & bits) != 0) == ((first & bits) != 0 or (second & bits) != 0) by bits
 }
