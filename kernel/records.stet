@@ -11,7 +11,9 @@
 
 pub const header_size = 16
 pub const max_name_size = 255
-pub const max_record_size: Size = record_size(max_name_size)
+
+// This is spelled out because an array's size can't depend on a call.
+pub const max_record_size = header_size + 256
 
 pub type Kind =
   | created

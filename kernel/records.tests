@@ -18,6 +18,8 @@ test record_size {
   255 => 272
 }
 
+expect max_record_size == record_size(max_name_size)
+
 test "a record has the documented layout, with no stale bytes in its padding" {
   record = packed(arrival())
   expect record[..16] == [2, 1, 0, 0, 5, 1, 5, 0, 4, 3, 0, 0, 0, 0, 0, 0]

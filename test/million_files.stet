@@ -1,0 +1,36 @@
+// Fills a queue to its limit with a million merged writes, loses one more, and reads it all back.
+
+import fsnotify { Event, Events, Kernel, Limits, root, safe_buffer_size }
+
+const file_count = 1_000_000
+const record_size = 24
+
+fn main() {
+  var kernel = Kernel(), buffer = [u8(0); safe_buffer_size], heard = 0
+  files = List.filled_by(file_count + 1, number => kernel.create_file(root, "{number}"))
+  user = kernel.add_user(Limits { max_watches: 1, max_queued_bytes: file_count * record_size })
+  task = kernel.spawn(user)
+  watch = kernel.watch(task, root)
+  for file in files[..file_count] { kernel.write(file) }
+  for file in files { kernel.write(file) }
+
+  while not kernel.sleep(task) {
+    size = kernel.read(task, edit buffer)
+    for event in Events(buffer[..size]) {
+      is_expected = if heard < file_count {
+        event == Event { watch, kind: :modified, name: "{heard}" }
+      } else {
+        event.kind is :overflow
+      }
+
+      if not is_expected { panic("an event is wrong or out of order") }
+      heard += 1
+    }
+  }
+
+  if heard != file_count + 1 {
+    panic("there should be a record for each file, and one notice")
+  }
+
+  if kernel.usage(user).queued_bytes != 0 { panic("the bytes weren't all refunded") }
+}
