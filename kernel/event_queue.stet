@@ -39,11 +39,17 @@ pub fn EventQueue.is_empty(self) -> Bool { @head == @tail and not @has_overflowe
 pub fn EventQueue.push(edit self, event: Event, file: Link, edit account: Account) {
   spec before = (old self).unread()
   spec may_merge = event.kind is :modified | :attributes_changed
+  spec room = old account.limits.max_queued_bytes - old account.usage.queued_bytes
 
   claim is_appended(before, event, @unread())
     or (may_merge and @unread() == before)
     or @has_overflowed
-  claim if old @has_overflowed { @has_overflowed and @unread() == before }
+  claim if old @has_overflowed {
+    @has_overflowed and @unread() == before
+  } else if @has_overflowed {
+    records.record_size(event.name.size) > room or event.kind is :overflow
+  }
+
   claim account.usage.queued_bytes == old account.usage.queued_bytes + @unread().size - before.size
 
   // The rescan that follows an unread notice will find this change too.
