@@ -13,3 +13,13 @@
 5. If I miss a change that I was watching for, I get an overflow notice.
 6. No user holds more watches or queued bytes than their limits allow.
 7. My task never sleeps while it has something to read.
+
+## Other rules
+- A change is told to the watches on the file's folder, oldest first, and then to those on the file itself. That's also the order in which tasks wake, and in which they use up a shared limit.
+- A task that watches both a file and its folder gets a record from each watch.
+- A task has one watch on a file. Watching it again replaces the kinds, keeps the number, and works even at the user's limit.
+- A task's watch numbers are never used again, and after 2^32 - 1 of them `watch` is refused.
+- `unwatch` queues no record, and leaves those that are already queued.
+- A move onto a name that's taken follows POSIX, and the replaced file is reported as deleted before the move. A move to the same place reports nothing.
+- Only an empty folder can be removed. There are no links and no permissions, so any task may watch any file.
+- A read into a buffer that's too small for the next record, or for both halves of the next move, is refused with the size that it needs. `safe_buffer_size` is always enough.
