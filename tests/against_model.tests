@@ -1,6 +1,8 @@
 // Runs the same random calls on a Kernel and on the model, and compares all that they return.
 
-import fsnotify { Event, Events, FileId, Kernel, Kind, Limits, TaskId, UserId, WatchId, root }
+import fsnotify {
+  Error, FileStatus, Event, Events, FileId, Kernel, Kind, Limits, TaskId, UserId, WatchId, root,
+}
 import random { Rng }
 import ./model { Model, Task }
 
@@ -17,7 +19,7 @@ table Action     | weight: F64 {
   restart        | 0.3
 }
 
-const names: List<Text> = ["a", "b", "8-bytes!", "étrusque"]
+const names: List<Text> = ["a", "b", "8-bytes!", "étrusque", "x".repeat(40), "x".repeat(41), "a/b"]
 const owners = [0, 0, 1]
 
 type State = running | asleep | woken
@@ -46,12 +48,16 @@ fn Pair.new(seed: u64) -> Pair {
   Pair { kernel, model, rng, users, tasks }
 }
 
-fn is_accepted(call: fn() fails fsnotify.Error) -> Bool {
-  call() catch _ { return false }
-  true
+fn refusal(call: fn() fails Error) -> Error? {
+  call() catch error { return error }
+  none
 }
 
-fn Pair.pick_file(edit self) -> Int { @model.files.key_at(@rng.below(@model.files.size)) }
+// Now and then, this picks from among the removed files too.
+fn Pair.pick_file(edit self) -> Int {
+  if @rng.chance(0.05) { return @rng.below(@files.size) }
+  @model.files.key_at(@rng.below(@model.files.size))
+}
 
 fn Pair.step(edit self) {
   task = @rng.below(@tasks.size)
@@ -62,20 +68,21 @@ fn Pair.step(edit self) {
   choice = @rng.weighted(Action.all.map(action => action.weight)) else panic("there are weights")
   match Action.all[choice] {
     :create => @create(folder, name, is_folder: @rng.chance(0.3))
-    :write => expect is_accepted(() => @kernel.write(id)) == @model.change(file, :modified)
+    :write => expect refusal(() => @kernel.write(id)) == refusal(() => @model.write(file))
     :set_attributes => {
-      @kernel.set_attributes(id, 1)
-      expect @model.change(file, :attributes_changed)
+      attributes = u32.wrap(@rng.next())
+      expected = refusal(() => @model.set_attributes(file, attributes))
+      expect refusal(() => @kernel.set_attributes(id, attributes)) == expected
     }
-    :remove => expect is_accepted(() => @kernel.remove(id)) == @model.remove(file)
+    :remove => expect refusal(() => @kernel.remove(id)) == refusal(() => @model.remove(file))
     :move => {
-      has_moved = is_accepted(() => @kernel.move(id, @files[folder], name))
-      expect has_moved == @model.move(file, folder, name)
+      expected = refusal(() => @model.move(file, folder, name))
+      expect refusal(() => @kernel.move(id, @files[folder], name)) == expected
     }
     :watch => @watch(task, folder)
     :unwatch => {
       watch = @rng.below(@model.tasks[task].watches_made + 2)
-      has_ended = is_accepted(() => @kernel.unwatch(@tasks[task], WatchId(u32(watch))))
+      has_ended = refusal(() => @kernel.unwatch(@tasks[task], WatchId(u32(watch)))) is none
       expect has_ended == @model.unwatch(task, watch)
     }
     :read => @read(task, room: if @rng.chance(0.2) { 4096 } else { @rng.below(100) })
@@ -94,7 +101,7 @@ fn Pair.step(edit self) {
 }
 
 fn Pair.create(edit self, folder: Int, name: Str, is_folder: Bool) {
-  was_created = is_accepted(
+  answer = refusal(
     () => @files.push(
       if is_folder {
         @kernel.create_folder(@files[folder], name)
@@ -104,12 +111,14 @@ fn Pair.create(edit self, folder: Int, name: Str, is_folder: Bool) {
     )
   )
 
-  expect was_created == @model.create(folder, name, is_folder)
+  expect answer == refusal(() => @model.create(folder, name, is_folder))
 }
 
 fn Pair.watch(edit self, task: Int, file: Int) {
   kinds = Kind.all.filter(_ => @rng.chance(0.8))
-  if @model.watch(task, file, kinds) is some(id) {
+  if not @model.files.has(file) {
+    expect @kernel.watch(@tasks[task], @files[file], kinds) fails :no_such_file
+  } else if @model.watch(task, file, kinds) is some(id) {
     expect @kernel.watch(@tasks[task], @files[file], kinds) == WatchId(u32(id))
   } else {
     expect @kernel.watch(@tasks[task], @files[file], kinds) fails :too_many_watches
@@ -159,6 +168,14 @@ fn Pair.compare_woken(edit self) {
 
 fn Pair.compare_trees(self) {
   for number, file in @model.files {
+    status = FileStatus {
+      is_folder: file.is_folder,
+      version: file.version,
+      attributes: file.attributes,
+    }
+
+    expect @kernel.status(@files[number]) == status
+    expect @kernel.find(@model.path(number)) == @files[number]
     if not file.is_folder { continue }
     entries = @model.entries(number).map(entry => (@model.files[entry].name, @files[entry]))
     expect @kernel.list(@files[number]) == entries.sorted_by(entry => entry.0[..])

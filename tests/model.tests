@@ -1,9 +1,16 @@
 // A slow, plain version of the service, written from SPEC.md and README.md. It caches and packs
 // nothing, and calls none of the package's code. Files, tasks and users are numbered from 0.
 
-import fsnotify { Kind, Limits }
+import fsnotify { Error, Kind, Limits }
 
-pub data File { parent: Int?, name: Text, is_folder: Bool, moves: Int = 0 }
+pub data File {
+  parent: Int?,
+  name: Text,
+  is_folder: Bool,
+  moves: Int = 0,
+  version: Int = 0,
+  attributes: u32 = 0,
+}
 
 pub data Record {
   watch: Int = 0,
@@ -87,35 +94,51 @@ pub fn Model.read(edit self, task: Int, room: Int) -> List<Record>? {
   none
 }
 
-pub fn Model.create(edit self, folder: Int, name: Str, is_folder: Bool) -> Bool {
-  if not @files[folder].is_folder or @named(folder, name) is not none { return false }
+pub fn Model.create(edit self, folder: Int, name: Str, is_folder: Bool) fails Error {
+  @check_exists(folder)
+  @check_place(folder, name)
+  if @named(folder, name) is not none { fail :already_exists }
   @files_made += 1
   @files[@files_made] = File { parent: folder, name, is_folder }
   @tell(folder, @files_made, :created)
-  true
 }
 
-pub fn Model.change(edit self, file: Int, kind: Kind) -> Bool {
-  if kind == :modified and @files[file].is_folder { return false }
-  @tell(@files[file].parent, file, kind)
-  @tell(file, file, kind)
-  true
+pub fn Model.write(edit self, file: Int) fails Error {
+  @check_exists(file)
+  if @files[file].is_folder { fail :is_a_folder }
+  @files[file].version += 1
+  @tell(@files[file].parent, file, :modified)
+  @tell(file, file, :modified)
 }
 
-pub fn Model.remove(edit self, file: Int) -> Bool {
-  if file == 0 or not @entries(file).is_empty() { return false }
+pub fn Model.set_attributes(edit self, file: Int, attributes: u32) fails Error {
+  @check_exists(file)
+  @files[file].attributes = attributes
+  @tell(@files[file].parent, file, :attributes_changed)
+  @tell(file, file, :attributes_changed)
+}
+
+pub fn Model.remove(edit self, file: Int) fails Error {
+  @check_exists(file)
+  if file == 0 { fail :is_root }
+  if not @entries(file).is_empty() { fail :not_empty }
   @tell(@files[file].parent, file, :deleted)
   @tell(file, file, :self_deleted)
   @watches.retain(watch => watch.file != file)
   @files.swap_remove(file)
-  true
 }
 
-pub fn Model.move(edit self, file: Int, folder: Int, name: Str) -> Bool {
-  if not @files[folder].is_folder or @contains(file, folder) { return false }
+pub fn Model.move(edit self, file: Int, folder: Int, name: Str) fails Error {
+  @check_exists(file)
+  @check_exists(folder)
+  if file == 0 { fail :is_root }
+  @check_place(folder, name)
+  if @contains(file, folder) { fail :inside_itself }
   if @named(folder, name) is some(other) {
-    if other == file { return true }
-    if @files[other].is_folder != @files[file].is_folder or not @remove(other) { return false }
+    if other == file { return }
+    if @files[file].is_folder and not @files[other].is_folder { fail :not_a_folder }
+    if @files[other].is_folder and not @files[file].is_folder { fail :is_a_folder }
+    @remove(other)
   }
 
   @moves += 1
@@ -123,7 +146,20 @@ pub fn Model.move(edit self, file: Int, folder: Int, name: Str) -> Bool {
   @files[file] = File { ..@files[file], parent: folder, name, moves: @files[file].moves + 1 }
   @tell(folder, file, :moved_to, @moves)
   @tell(file, file, :self_moved, @moves)
-  true
+}
+
+pub fn Model.path(self, file: Int) -> Text {
+  parent = @files[file].parent else return ""
+  "{@path(parent)}/{@files[file].name}"
+}
+
+fn Model.check_exists(self, file: Int) fails Error {
+  if not @files.has(file) { fail :no_such_file }
+}
+
+fn Model.check_place(self, folder: Int, name: Str) fails Error {
+  if not @files[folder].is_folder { fail :not_a_folder }
+  if name is "" | "." | ".." or name.size > 255 or name.has('/') or name.has(0) { fail :bad_name }
 }
 
 fn Model.named(self, folder: Int, name: Str) -> Int? {
