@@ -142,14 +142,16 @@ fn Kernel.delete(edit self, file: Slot) {
 pub fn Kernel.move(edit self, file: FileId, folder: FileId, name: Str) fails Error {
   slot = @files.slot_of(file)
   destination = @files.slot_of(folder)
-  if @files.check_move(slot, destination, name) is some(occupant) {
+  if file == root { fail :is_root }
+  place = @files.place(destination, name)
+  if @files.check_move(slot, place) is some(occupant) {
     if occupant == slot { return }
     @delete(occupant)
   }
 
   @last_cookie += 1
   @notify_folder(slot, :moved_from, @last_cookie)
-  @files.move(slot, destination, name)
+  @files.move(slot, place)
   @notify_folder(slot, :moved_to, @last_cookie)
   @notify_file(slot, :self_moved, @last_cookie)
 }

@@ -1,7 +1,8 @@
 // The simulated tree of files. It knows nothing about watches.
 
+import ./directory { Directory, Position }
 import ./errors { Error }
-import ./records { max_name_size }
+import ./names { Name, NameStore, StoredName }
 
 // A file's position in the tree's storage. Slots are dense, and a removed file's is used again.
 pub type Slot = u32
@@ -25,25 +26,44 @@ pub data FileStatus {
 }
 
 const vacant_serial = 0
-const forbidden_in_names = ascii_set_where(c => c == '/' or c == 0)
+
+// A folder's position in the list of folders. A removed folder's is used again.
+pub type FolderNumber = u32
+
+const no_folder: FolderNumber = u32.max_value()
 
 type Node {
   serial: Int,
   link: Link = Link(0),
   version: Int = 0,
   attributes: u32 = 0,
-  parent: Slot = 0,
-  // Where this file is among its parent's entries, which hold the only copy of its name.
-  position: u32 = 0,
-  // Only a folder has entries.
-  entries: Box<Map<Text, Slot>>? = none,
+  parent: FolderNumber = no_folder,
+  // Where this file is among its parent's entries.
+  position: Position = 0,
+  // This file's own number, if it's a folder.
+  folder: FolderNumber = no_folder,
+  name: StoredName = names.no_name,
 }
 
-pub type Tree { nodes: List<Node>, vacant: List<Slot>, last_serial: Int, last_link: Int = 0 }
+type Folder { slot: Slot, entries: Directory }
+
+pub type Tree {
+  nodes: List<Node>,
+  vacant: List<Slot> = [],
+  folders: List<Folder>,
+  vacant_folders: List<FolderNumber> = [],
+  names: NameStore,
+  last_serial: Int,
+  last_link: Int = 0,
+}
 
 pub fn Tree.new() -> Tree {
-  node = Node { serial: root.serial, entries: Box.of(Map()) }
-  Tree { nodes: [node], vacant: [], last_serial: root.serial }
+  Tree {
+    nodes: [Node { serial: root.serial, folder: 0 }],
+    folders: [Folder { slot: root.slot, entries: Directory() }],
+    names: NameStore(),
+    last_serial: root.serial,
+  }
 }
 
 pub fn Tree.slot_of(self, file: FileId) -> Slot fails Error {
@@ -55,15 +75,18 @@ pub fn Tree.id_of(self, file: Slot) -> FileId { FileId { slot: file, serial: @no
 
 pub fn Tree.link_of(self, file: Slot) -> Link { @nodes[file].link }
 
-pub fn Tree.is_folder(self, file: Slot) -> Bool { @nodes[file].entries is not none }
+pub fn Tree.is_folder(self, file: Slot) -> Bool { @nodes[file].folder != no_folder }
+
+pub fn Tree.as_folder(self, file: Slot) -> FolderNumber? {
+  if @is_folder(file) { @nodes[file].folder } else { none }
+}
 
 pub fn Tree.parent(self, file: Slot) -> Slot? {
-  if file == root.slot { none } else { @nodes[file].parent }
+  if file == root.slot { none } else { @folders[@nodes[file].parent].slot }
 }
 
 pub fn Tree.name(self, file: Slot) -> Str {
-  folder = @parent(file) else return ""
-  @entries(folder).key_at(@nodes[file].position)
+  @names.bytes(@nodes[file].name).utf8() else panic("a name is stored from text")
 }
 
 pub fn Tree.status(self, file: Slot) -> FileStatus {
@@ -75,16 +98,16 @@ pub fn Tree.find(self, path: Str) -> Slot? {
   var file = root.slot
   for name in path.split('/') {
     if name.is_empty() { continue }
-    if not @is_folder(file) { return none }
-    file = try @entries(file).get(name)
+    file = try @occupant(try @as_folder(file), try Name.of(name))
   }
 
   file
 }
 
 pub fn Tree.list(self, folder: Slot) -> List<(Text, FileId)> fails Error {
-  if not @is_folder(folder) { fail :not_a_folder }
-  var listed: List<(Text, FileId)> = @entries(folder).map((name, file) => (name, @id_of(file)))
+  number = @as_folder(folder) else fail :not_a_folder
+  files = @folders[number].entries.all()
+  var listed = files.map(file => (@names.text(@nodes[file].name), @id_of(file)))
   listed.sort_by(entry => entry.0[..])
   listed
 }
@@ -98,14 +121,25 @@ pub fn Tree.set_attributes(edit self, file: Slot, attributes: u32) {
   @nodes[file].attributes = attributes
 }
 
+// A valid name in a folder, which a file may have already.
+pub type Place { folder: FolderNumber, name: Name }
+
+pub inline fn Tree.place(self, folder: Slot, name: Str) -> Place fails Error {
+  from name
+
+  number = @as_folder(folder) else fail :not_a_folder
+  Place { folder: number, name: Name.of(name) else fail :bad_name }
+}
+
 pub fn Tree.add(edit self, folder: Slot, name: Str, is_folder: Bool) -> Slot fails Error {
-  if @occupant(folder, name) is not none { fail :already_exists }
+  place = @place(folder, name)
+  if @occupant(place.folder, place.name) is not none { fail :already_exists }
 
   file = @vacant.pop() else @add_slot()
   @last_serial += 1
   @nodes[file].serial = @last_serial
-  if is_folder { @nodes[file].entries = Box.of(Map()) }
-  @link(file, folder, name)
+  if is_folder { @nodes[file].folder = @add_folder(file) }
+  @link(file, place)
   file
 }
 
@@ -113,20 +147,24 @@ pub fn Tree.add(edit self, folder: Slot, name: Str, is_folder: Bool) -> Slot fai
 // happen while the file still has its old name.
 pub fn Tree.check_remove(self, file: Slot) fails Error {
   if file == root.slot { fail :is_root }
-  if @is_folder(file) and not @entries(file).is_empty() { fail :not_empty }
+  if @as_folder(file) is some(folder) and @folders[folder].entries.size > 0 { fail :not_empty }
 }
 
 pub fn Tree.remove(edit self, file: Slot) {
   @unlink(file)
+  if @as_folder(file) is some(folder) {
+    @folders[folder].entries = Directory()
+    @vacant_folders.push(folder)
+  }
+
   @nodes[file] = Node { serial: vacant_serial }
   @vacant.push(file)
 }
 
 // Returns the file that has the name now. If that's another file, remove it before the move.
-pub fn Tree.check_move(self, file: Slot, folder: Slot, name: Str) -> Slot? fails Error {
-  if file == root.slot { fail :is_root }
-  occupant = @occupant(folder, name)
-  if @is_folder(file) and @is_within(folder, file) { fail :inside_itself }
+pub inline fn Tree.check_move(self, file: Slot, place: Place) -> Slot? fails Error {
+  occupant = @occupant(place.folder, place.name)
+  if @is_folder(file) and @is_within(@folders[place.folder].slot, file) { fail :inside_itself }
   if occupant is some(other) and other != file {
     if @is_folder(file) and not @is_folder(other) { fail :not_a_folder }
     if @is_folder(other) and not @is_folder(file) { fail :is_a_folder }
@@ -136,23 +174,13 @@ pub fn Tree.check_move(self, file: Slot, folder: Slot, name: Str) -> Slot? fails
   occupant
 }
 
-pub fn Tree.move(edit self, file: Slot, folder: Slot, name: Str) {
+pub inline fn Tree.move(edit self, file: Slot, place: Place) {
   @unlink(file)
-  @link(file, folder, name)
+  @link(file, place)
 }
 
-fn is_valid_name(name: Str) -> Bool {
-  1 <= name.size <= max_name_size
-    and name != "."
-    and name != ".."
-    and name.find_in(forbidden_in_names) is none
-}
-
-// Returns the file that has this name, and fails if no file could.
-fn Tree.occupant(self, folder: Slot, name: Str) -> Slot? fails Error {
-  if not @is_folder(folder) { fail :not_a_folder }
-  if not is_valid_name(name) { fail :bad_name }
-  @entries(folder).get(name)
+inline fn Tree.occupant(self, folder: FolderNumber, name: Name) -> Slot? {
+  @folders[folder].entries.find(name, file => @names.bytes(@nodes[file].name) == name.bytes)
 }
 
 fn Tree.is_within(self, file: Slot, ancestor: Slot) -> Bool {
@@ -161,35 +189,52 @@ fn Tree.is_within(self, file: Slot, ancestor: Slot) -> Bool {
   true
 }
 
-fn Tree.entries(self, folder: Slot) -> edit Map<Text, Slot> {
-  edit entries = @nodes[folder].entries else panic("callers check that the file is a folder")
-  entries.value
-}
-
 fn Tree.add_slot(edit self) -> Slot {
   slot = u32.of(@nodes.size) else panic("memory runs out before there are 2^32 files")
   @nodes.push(Node { serial: vacant_serial })
   slot
 }
 
-fn Tree.link(edit self, file: Slot, folder: Slot, name: Str) {
-  position = @entries(folder).position_or_insert(name, file)
+fn Tree.add_folder(edit self, slot: Slot) -> FolderNumber {
+  if @vacant_folders.pop() is some(folder) {
+    @folders[folder].slot = slot
+    return folder
+  }
+
+  if @folders.size == no_folder { panic("memory runs out before there are 2^32 folders") }
+  @folders.push(Folder { slot, entries: Directory() })
+  u32(@folders.size - 1)
+}
+
+inline fn Tree.link(edit self, file: Slot, place: Place) {
+  if @folders[place.folder].entries.is_crowded() { @grow(place.folder) }
   @last_link += 1
   edit node = @nodes[file]
   node.link = Link(@last_link)
-  node.parent = folder
-  node.position = u32(position)
+  node.parent = place.folder
+  @names.store(place.name, edit node.name)
+  node.position = @folders[place.folder].entries.add(place.name.bytes, place.name.hash, file)
 }
 
-fn Tree.unlink(edit self, file: Slot) {
-  folder = @nodes[file].parent
-  position = @nodes[file].position
-  edit entries = @entries(folder)
-  entries.swap_remove(entries.key_at(position))
+inline fn Tree.unlink(edit self, file: Slot) {
+  node = @nodes[file]
+  edit entries = @folders[node.parent].entries
+  if directory.has_spilled(node.position) {
+    entries.remove_spilled(@names.bytes(node.name), @names.hash(node.name))
+  } else {
+    entries.remove(node.position)
+  }
 
-  // The folder's last entry has moved into the gap.
-  if position < entries.size {
-    moved = entries.value_at(position)
-    @nodes[moved].position = position
+  @names.release(node.name)
+}
+
+fn Tree.grow(edit self, folder: FolderNumber) {
+  edit entries = @folders[folder].entries
+  files = entries.all()
+  entries = entries.doubled()
+  for index, file in files {
+    if files.get(index + 16) is some(later) { @nodes.prefetch(later) }
+    edit node = @nodes[file]
+    node.position = entries.add(@names.bytes(node.name), @names.hash(node.name), file)
   }
 }

@@ -1,0 +1,123 @@
+// Files' names. A short one is kept in its file's node, padded with zeros, so that it's checked,
+// hashed and copied a word at a time, with no branch on its size.
+
+import idmap { Id, IdMap }
+import ./records { max_name_size }
+
+// This is what's left of a node's cache line.
+const short_words = 5
+const short_size = 8 * short_words
+
+type Words = [u64; short_words]
+
+// A valid name, ready to be looked up or stored. The words are only used if it's short.
+pub type Name { pub readonly bytes: [u8], pub readonly hash: u64, words: Words }
+
+// Returns none if no file could have this name.
+pub inline fn Name.of(text: Str) -> Name? {
+  bytes = text.bytes
+  if not 8 <= bytes.size <= short_size { return unusual_name(text) }
+
+  var words: Words = [0; short_words], forbidden: u64 = 0
+  for index in 0..short_words {
+    // A word that would run past the end is loaded from further back, and shifted down.
+    start = min(8 * index, bytes.size - 8)
+    word = bytes.load_le64(start)
+    forbidden |= zero_bytes(word) | zero_bytes(word ^ slashes)
+    half_shift = 4 * min(8 * index - start, 8)
+    words[index] = (word >> half_shift) >> half_shift
+  }
+
+  if forbidden != 0 { return none }
+  Name { bytes, hash: short_hash(words), words }
+}
+
+fn unusual_name(text: Str) -> Name? {
+  if not is_valid(text) { return none }
+  var words: Words = [0; short_words]
+  words[0] = text.bytes.load_le64_padded()
+  hash = if text.size > short_size { long_hash(text.bytes) } else { short_hash(words) }
+  Name { bytes: text.bytes, hash, words }
+}
+
+const forbidden_bytes = ascii_set_where(c => c == '/' or c == 0)
+
+fn is_valid(name: Str) -> Bool {
+  1 <= name.size <= max_name_size
+    and name != "."
+    and name != ".."
+    and name.find_in(forbidden_bytes) is none
+}
+
+const ones: u64 = 0x0101_0101_0101_0101
+const slashes: u64 = 0x2f2f_2f2f_2f2f_2f2f
+
+// Returns 0 unless one of the word's bytes is 0.
+fn zero_bytes(word: u64) -> u64 { (word -% ones) & ~word & (ones << 7) }
+
+// Names that are chosen to collide do no harm, since a Directory passes those on to a Map.
+const salts: Words = [
+  0x9e37_79b9_7f4a_7c15,
+  0xbf58_476d_1ce4_e5b9,
+  0x94d0_49bb_1331_11eb,
+  0xd6e8_feb8_6659_fd93,
+  0xff51_afd7_ed55_8ccd,
+]
+
+fn mix(a: u64, b: u64) -> u64 { a.mul_high(b) ^ (a *% b) }
+
+inline fn short_hash(words: Words) -> u64 {
+  first = mix(words[0] ^ salts[0], words[1] ^ salts[1])
+  second = mix(words[2] ^ salts[2], words[3] ^ salts[3])
+  mix(first ^ second ^ words[4], salts[4])
+}
+
+fn long_hash(bytes: [u8]) -> u64 {
+  var hash = u64(bytes.size)
+  for start in 0..bytes.size by 8 {
+    hash = mix(hash ^ bytes.load_le64(min(start, bytes.size - 8)), salts[0])
+  }
+
+  hash
+}
+
+// The bytes are a short name and its padding, or else begin with a long name's id.
+pub type StoredName { bytes: [u8; short_size] = [0; short_size], size: u8 = 0 }
+
+pub const no_name = StoredName {}
+
+// Holds the names that are too long for a node.
+pub type NameStore { long_names: IdMap<List<u8>> }
+
+pub fn NameStore.new() -> NameStore { NameStore { long_names: IdMap.new() } }
+
+pub inline fn NameStore.store(edit self, name: Name, edit stored: StoredName) {
+  stored.size = u8(name.bytes.size)
+  for index in 0..short_words { stored.bytes.store_le64(8 * index, name.words[index]) }
+  if stored.is_long() { stored.bytes.store_le64(0, @add_long(name.bytes)) }
+}
+
+fn NameStore.add_long(edit self, name: [u8]) -> u64 { @long_names.add(name).number() }
+
+pub inline fn NameStore.release(edit self, name: StoredName) {
+  if name.is_long() { _ = @long_names.remove(name.long_id()) }
+}
+
+pub inline fn NameStore.bytes(self, name: StoredName) -> [u8] {
+  if name.is_long() { @long_names.at(name.long_id())[..] } else { name.bytes[..name.size] }
+}
+
+pub fn NameStore.hash(self, name: StoredName) -> u64 {
+  if name.is_long() { return long_hash(@bytes(name)) }
+  var words: Words = [0; short_words]
+  for index in 0..short_words { words[index] = name.bytes.load_le64(8 * index) }
+  short_hash(words)
+}
+
+pub fn NameStore.text(self, name: StoredName) -> Text {
+  @bytes(name).utf8() else panic("a name is stored from text")
+}
+
+fn StoredName.is_long(self) -> Bool { @size > short_size }
+
+fn StoredName.long_id(self) -> Id<List<u8>> { Id.from_number(@bytes.load_le64(0)) }
