@@ -7,7 +7,7 @@ import ./kernel/errors
 import ./kernel/records
 import ./kernel/task_table { TaskTable }
 import ./kernel/tree { Slot, Tree }
-import ./kernel/watch_table { Watch, WatchTable, mask_of }
+import ./kernel/watch_table { Target, Watch, WatchTable, mask_of }
 
 pub type BadRecord = records.BadRecord
 pub type Error = errors.Error
@@ -45,7 +45,7 @@ pub fn Kernel.spawn(edit self, user: UserId) -> TaskId fails Error { @tasks.spaw
 
 // Ends a task, along with its watches and whatever it hadn't read.
 pub fn Kernel.exit(edit self, task: TaskId) fails Error {
-  for file in @tasks.exit(task) { @watches.remove(file, task) }
+  for file in @tasks.exit(task) { @detach(file, task) }
 }
 
 // Watches a file, or a folder and its entries. If the task already watches it, this replaces that
@@ -53,15 +53,24 @@ pub fn Kernel.exit(edit self, task: TaskId) fails Error {
 pub fn Kernel.watch(edit self, task: TaskId, file: FileId, kinds: [Kind] = Kind.all) -> WatchId
     fails Error {
   slot = @files.slot_of(file)
-  id = @watches.find(slot, task) else @tasks.add_watch(task, slot)
-  @watches.put(slot, Watch { task, id, mask: mask_of(kinds) | mask_of([:self_deleted]) })
+  id = @watches.find(@target(slot), task) else @tasks.add_watch(task, slot)
+  @files.set_watched(slot, true)
+  @watches.put(@target(slot), Watch { task, id, mask: mask_of(kinds) | mask_of([:self_deleted]) })
   id
 }
 
 // Ends a watch. What it has already queued can still be read.
 pub fn Kernel.unwatch(edit self, task: TaskId, watch: WatchId) fails Error {
   file = @tasks.remove_watch(task, watch)
-  @watches.remove(file, task)
+  @detach(file, task)
+}
+
+fn Kernel.detach(edit self, file: Slot, task: TaskId) {
+  if @watches.remove(@target(file), task) { @files.set_watched(file, false) }
+}
+
+fn Kernel.target(self, file: Slot) -> Target {
+  if @files.as_folder(file) is some(folder) { :folder(folder) } else { :file(file) }
 }
 
 // Moves as many whole records as fit into the buffer, and returns their size, or 0 if there's
@@ -129,12 +138,15 @@ pub fn Kernel.remove(edit self, file: FileId) fails Error {
 
 fn Kernel.delete(edit self, file: Slot) {
   @notify_folder(file, :deleted)
+  if @files.is_watched(file) { @end_watches(file) }
+  @files.remove(file)
+}
+
+fn Kernel.end_watches(edit self, file: Slot) {
   @notify_file(file, :self_deleted)
-  for watch in @watches.remove_all(file) {
+  for watch in @watches.remove_all(@target(file)) {
     _ = @tasks.remove_watch(watch.task, watch.id) catch _ { panic("a task lists all its watches") }
   }
-
-  @files.remove(file)
 }
 
 // Moves or renames a file or a folder. As in POSIX, a file replaces any file that has the name, and
@@ -157,22 +169,36 @@ pub fn Kernel.move(edit self, file: FileId, folder: FileId, name: Str) fails Err
 }
 
 // Tells the watches on the folder that the file is in.
-fn Kernel.notify_folder(edit self, file: Slot, kind: Kind, cookie: u64 = 0) {
+inline fn Kernel.notify_folder(edit self, file: Slot, kind: Kind, cookie: u64 = 0) {
   folder = @files.parent(file) else return
-  if @watches.is_wanted(folder, kind) { @broadcast(folder, file, kind, cookie) }
+  list = @watches.on(:folder(folder)) else return
+  if list.wants(kind) {
+    broadcast(list.watches, @files.name(file), @files, file, kind, cookie, edit @tasks)
+  }
 }
 
 // Tells the watches on the file itself.
-fn Kernel.notify_file(edit self, file: Slot, kind: Kind, cookie: u64 = 0) {
-  if @watches.is_wanted(file, kind) { @broadcast(file, file, kind, cookie) }
+inline fn Kernel.notify_file(edit self, file: Slot, kind: Kind, cookie: u64 = 0) {
+  if not @files.is_watched(file) { return }
+  list = @watches.on(@target(file)) else panic("a watched file has watches")
+  if list.wants(kind) {
+    broadcast(list.watches, "", @files, file, kind, cookie, edit @tasks)
+  }
 }
 
-fn Kernel.broadcast(edit self, watched: Slot, file: Slot, kind: Kind, cookie: u64) {
-  name = if watched == file { "" } else { @files.name(file) }
-  is_folder = @files.is_folder(file)
-  link = @files.link_of(file)
-  for watch in @watches.on(watched) {
+fn broadcast(
+  watches: [Watch],
+  name: Str,
+  files: Tree,
+  file: Slot,
+  kind: Kind,
+  cookie: u64,
+  edit tasks: TaskTable,
+) {
+  is_folder = files.is_folder(file)
+  link = files.link_of(file)
+  for watch in watches {
     if not watch.wants(kind) { continue }
-    @tasks.deliver(watch.task, Event { watch: watch.id, kind, name, is_folder, cookie }, link)
+    tasks.deliver(watch.task, Event { watch: watch.id, kind, name, is_folder, cookie }, link)
   }
 }

@@ -1,4 +1,4 @@
-// The simulated tree of files. It knows nothing about watches.
+// The simulated tree of files. Of watches, it only knows which files have any.
 
 import ./directory { Directory, Position }
 import ./errors { Error }
@@ -43,6 +43,7 @@ type Node {
   // This file's own number, if it's a folder.
   folder: FolderNumber = no_folder,
   name: StoredName = names.no_name,
+  is_watched: Bool = false,
 }
 
 type Folder { slot: Slot, entries: Directory }
@@ -81,8 +82,14 @@ pub fn Tree.as_folder(self, file: Slot) -> FolderNumber? {
   if @is_folder(file) { @nodes[file].folder } else { none }
 }
 
-pub fn Tree.parent(self, file: Slot) -> Slot? {
-  if file == root.slot { none } else { @folders[@nodes[file].parent].slot }
+pub fn Tree.parent(self, file: Slot) -> FolderNumber? {
+  if file == root.slot { none } else { @nodes[file].parent }
+}
+
+pub fn Tree.is_watched(self, file: Slot) -> Bool { @nodes[file].is_watched }
+
+pub fn Tree.set_watched(edit self, file: Slot, is_watched: Bool) {
+  @nodes[file].is_watched = is_watched
 }
 
 pub fn Tree.name(self, file: Slot) -> Str {
@@ -185,7 +192,7 @@ inline fn Tree.occupant(self, folder: FolderNumber, name: Name) -> Slot? {
 
 fn Tree.is_within(self, file: Slot, ancestor: Slot) -> Bool {
   var current = file
-  while current != ancestor { current = @parent(current) else return false }
+  while current != ancestor { current = @folders[@parent(current) else return false].slot }
   true
 }
 

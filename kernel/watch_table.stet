@@ -2,7 +2,7 @@
 
 import ./records { Kind, WatchId }
 import ./task_table { TaskId }
-import ./tree { Slot }
+import ./tree { FolderNumber, Slot }
 
 // A set of kinds, with a bit for each.
 pub type Mask = u16
@@ -21,11 +21,9 @@ pub data Watch { task: TaskId, id: WatchId, mask: Mask }
 
 pub fn Watch.wants(self, kind: Kind) -> Bool { has_kind(@mask, kind) }
 
-// Both lists are indexed by slot, and end at the last one that has ever been watched. The flags are
-// kept apart so that they stay in the processor's cache.
-pub type WatchTable { flags: List<Mask>, watches: List<List<Watch>> }
-  claim @flags.size == @watches.size
-  claim every file, watches in @watches { is_union(@flags[file], watches) }
+// The watches on one file, oldest first.
+pub type WatchList { flags: Mask = 0, pub readonly watches: List<Watch> = [] }
+  claim is_union(@flags, @watches)
 
 spec fn is_union(mask: Mask, watches: [Watch]) -> Bool {
   every kind: Kind {
@@ -33,47 +31,28 @@ spec fn is_union(mask: Mask, watches: [Watch]) -> Bool {
   }
 }
 
-pub fn WatchTable.new() -> WatchTable { WatchTable { flags: [], watches: [] } }
+// Says whether any of the watches wants this kind, without looking at them.
+pub fn WatchList.wants(self, kind: Kind) -> Bool {
+  claim result == @watches.any(watch => watch.wants(kind))
 
-// Says whether any watch on the file wants this kind, without looking at the watches.
-pub fn WatchTable.is_wanted(self, file: Slot, kind: Kind) -> Bool {
-  claim result == @on(file).any(watch => watch.wants(kind))
-
-  file < @flags.size and has_kind(@flags[file], kind)
+  has_kind(@flags, kind)
 }
 
-// Returns the watches on a file, oldest first.
-pub fn WatchTable.on(self, file: Slot) -> [Watch] {
-  if file < @watches.size { @watches[file][..] } else { [] }
-}
-
-pub fn WatchTable.find(self, file: Slot, task: TaskId) -> WatchId? {
-  @on(file).first_where(watch => watch.task == task)?.id
-}
-
-// Adds a watch, or replaces the one that its task has on the file.
-pub fn WatchTable.put(edit self, file: Slot, watch: Watch) {
-  @flags.grow_to(Int(file) + 1, 0)
-  @watches.grow_to(Int(file) + 1, [])
-  edit watches = @watches[file]
-  if watches.find_where(other => other.task == watch.task) is some(index) {
-    watches[index] = watch
+// Adds a watch, or replaces the one that its task has.
+fn WatchList.put(edit self, watch: Watch) {
+  if @watches.find_where(other => other.task == watch.task) is some(index) {
+    @watches[index] = watch
+    @flags = combined_mask(@watches)
   } else {
-    watches.push(watch)
+    @watches.push(watch)
+    @flags |= watch.mask
   }
-
-  @flags[file] = combined_mask(watches)
 }
 
-pub fn WatchTable.remove(edit self, file: Slot, task: TaskId) {
-  @watches[file].retain(watch => watch.task != task)
-  @flags[file] = combined_mask(@watches[file])
-}
-
-pub fn WatchTable.remove_all(edit self, file: Slot) -> List<Watch> {
-  if file >= @watches.size { return [] }
-  @flags[file] = 0
-  @watches[file].take()
+fn WatchList.remove(edit self, task: TaskId) {
+  index = @watches.find_where(watch => watch.task == task) else panic("the task has a watch here")
+  @watches.remove(index)
+  @flags = combined_mask(@watches)
 }
 
 fn combined_mask(watches: [Watch]) -> Mask {
@@ -83,4 +62,49 @@ fn combined_mask(watches: [Watch]) -> Mask {
   for watch in watches { mask |= watch.mask }
 
   mask
+}
+
+pub type Target = folder(FolderNumber) | file(Slot)
+
+// Few files have watches of their own, so those are in a map. The list of folders ends at the last
+// one that has ever been watched.
+pub type WatchTable { on_folders: List<WatchList> = [], on_files: Map<Slot, WatchList> = Map() }
+
+pub fn WatchTable.new() -> WatchTable { WatchTable {} }
+
+pub inline fn WatchTable.on(self, target: Target) -> edit WatchList? {
+  match target {
+    :folder(folder) => @on_folders.get(folder)
+    :file(file) => @on_files.get(file)
+  }
+}
+
+pub fn WatchTable.find(self, target: Target, task: TaskId) -> WatchId? {
+  (try @on(target)).watches.first_where(watch => watch.task == task)?.id
+}
+
+pub fn WatchTable.put(edit self, target: Target, watch: Watch) {
+  match target {
+    :folder(folder) => {
+      @on_folders.grow_to(Int(folder) + 1, WatchList {})
+      @on_folders[folder].put(watch)
+    }
+    :file(file) => @on_files.get_or_insert(file, WatchList {}).put(watch)
+  }
+}
+
+// Returns true if that was the target's last watch.
+pub fn WatchTable.remove(edit self, target: Target, task: TaskId) -> Bool {
+  edit list = @on(target) else panic("the task has a watch here")
+  list.remove(task)
+  if not list.watches.is_empty() { return false }
+  _ = @remove_all(target)
+  true
+}
+
+pub fn WatchTable.remove_all(edit self, target: Target) -> List<Watch> {
+  edit list = @on(target) else return []
+  removed = replace(edit list, WatchList {})
+  if target is :file(file) { @on_files.swap_remove(file) }
+  removed.watches
 }
