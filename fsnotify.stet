@@ -2,9 +2,11 @@
 
 pub module
 
+import hint
 import ./kernel/accounts
 import ./kernel/errors
 import ./kernel/records
+import ./kernel/stamps { Quiet, quiet_attributes, quiet_writes }
 import ./kernel/task_table { TaskTable }
 import ./kernel/tree { Slot, Tree }
 import ./kernel/watch_table { Target, Watch, WatchTable, mask_of }
@@ -114,19 +116,33 @@ fn Kernel.create(edit self, folder: FileId, name: Str, is_folder: Bool) -> FileI
 }
 
 // Simulates a change to a file's contents, by adding one to its version.
-pub fn Kernel.write(edit self, file: FileId) fails Error {
+pub inline fn Kernel.write(edit self, file: FileId) fails Error {
+  if not @files.write_if_quiet(file) { @write_and_notify(file) }
+}
+
+fn Kernel.write_and_notify(edit self, file: FileId) fails Error {
+  hint.no_inline()
   slot = @files.slot_of(file)
   @files.write(slot)
-  @notify_folder(slot, :modified)
-  @notify_file(slot, :modified)
+  @notify_change(slot, :modified, quiet_writes)
 }
 
 // The attributes stand for a mode, an owner or the like, and mean nothing to the kernel.
-pub fn Kernel.set_attributes(edit self, file: FileId, attributes: u32) fails Error {
+pub inline fn Kernel.set_attributes(edit self, file: FileId, attributes: u32) fails Error {
+  if not @files.set_attributes_if_quiet(file, attributes) { @set_and_notify(file, attributes) }
+}
+
+fn Kernel.set_and_notify(edit self, file: FileId, attributes: u32) fails Error {
+  hint.no_inline()
   slot = @files.slot_of(file)
   @files.set_attributes(slot, attributes)
-  @notify_folder(slot, :attributes_changed)
-  @notify_file(slot, :attributes_changed)
+  @notify_change(slot, :attributes_changed, quiet_attributes)
+}
+
+inline fn Kernel.notify_change(edit self, file: Slot, kind: Kind, change: Quiet) {
+  if @files.is_quiet(file, change) { return }
+  @notify_folder(file, kind)
+  @notify_file(file, kind)
 }
 
 // Removes a file or an empty folder.

@@ -3,16 +3,20 @@
 import ./directory { Directory, Position }
 import ./errors { Error }
 import ./names { Name, NameStore, StoredName }
+import ./stamps { Quiet, Stamps, all_quiet, not_quiet, quiet_attributes, quiet_writes }
 
 // A file's position in the tree's storage. Slots are dense, and a removed file's is used again.
 pub type Slot = u32
 
+// Tells apart the files that have had one slot. It counts up from 1.
+pub type Generation = u32
+
 // Refers to a file or a folder wherever it moves, and to nothing once it's removed.
-pub type FileId { slot: Slot, serial: Int }
+pub type FileId { slot: Slot, generation: Generation }
 
 pub FileId is Equal
 
-pub const root = FileId { slot: 0, serial: 1 }
+pub const root = FileId { slot: 0, generation: 1 }
 
 // Stands for one file under one name. A file gets a new link whenever it moves, and no link is ever
 // used again.
@@ -25,7 +29,7 @@ pub data FileStatus {
   attributes: u32,
 }
 
-const vacant_serial = 0
+const vacant_generation: Generation = 0
 
 // A folder's position in the list of folders. A removed folder's is used again.
 pub type FolderNumber = u32
@@ -33,9 +37,8 @@ pub type FolderNumber = u32
 const no_folder: FolderNumber = u32.max_value()
 
 type Node {
-  serial: Int,
+  generation: Generation = vacant_generation,
   link: Link = Link(0),
-  version: Int = 0,
   attributes: u32 = 0,
   parent: FolderNumber = no_folder,
   // Where this file is among its parent's entries.
@@ -46,33 +49,40 @@ type Node {
   is_watched: Bool = false,
 }
 
-type Folder { slot: Slot, entries: Directory }
+type Folder {
+  slot: Slot,
+  entries: Directory,
+  // The first watch has to visit every entry's stamp. This outlasts the watch, so no later one
+  // does.
+  has_been_watched: Bool = false,
+}
 
 pub type Tree {
   nodes: List<Node>,
-  vacant: List<Slot> = [],
+  stamps: Stamps,
+  // The ids that removed files have left for new ones.
+  vacant: List<FileId> = [],
   folders: List<Folder>,
   vacant_folders: List<FolderNumber> = [],
   names: NameStore,
-  last_serial: Int,
   last_link: Int = 0,
 }
 
 pub fn Tree.new() -> Tree {
-  Tree {
-    nodes: [Node { serial: root.serial, folder: 0 }],
-    folders: [Folder { slot: root.slot, entries: Directory() }],
-    names: NameStore(),
-    last_serial: root.serial,
-  }
+  var tree = Tree { nodes: [], stamps: Stamps(), folders: [], names: NameStore() }
+  _ = tree.add_slot()
+  tree.nodes[root.slot] = Node { generation: root.generation, folder: tree.add_folder(root.slot) }
+  tree
 }
 
-pub fn Tree.slot_of(self, file: FileId) -> Slot fails Error {
-  if file.slot >= @nodes.size or @nodes[file.slot].serial != file.serial { fail :no_such_file }
+pub inline fn Tree.slot_of(self, file: FileId) -> Slot fails Error {
+  if @nodes.get(file.slot)?.generation != file.generation { fail :no_such_file }
   file.slot
 }
 
-pub fn Tree.id_of(self, file: Slot) -> FileId { FileId { slot: file, serial: @nodes[file].serial } }
+pub fn Tree.id_of(self, file: Slot) -> FileId {
+  FileId { slot: file, generation: @nodes[file].generation }
+}
 
 pub fn Tree.link_of(self, file: Slot) -> Link { @nodes[file].link }
 
@@ -90,6 +100,21 @@ pub fn Tree.is_watched(self, file: Slot) -> Bool { @nodes[file].is_watched }
 
 pub fn Tree.set_watched(edit self, file: Slot, is_watched: Bool) {
   @nodes[file].is_watched = is_watched
+  folder = @as_folder(file) else return @restamp(file)
+  if @folders[folder].has_been_watched { return }
+  @folders[folder].has_been_watched = true
+  for entry in @folders[folder].entries.all() { @restamp(entry) }
+}
+
+// A folder is never all quiet, since a write to it has to be refused.
+inline fn Tree.restamp(edit self, file: Slot) {
+  node = @nodes[file]
+  is_plain = not (@is_folder(file) | node.is_watched | @folders[node.parent].has_been_watched)
+  @stamps.set_quiet(file, node.generation, if is_plain { all_quiet } else { not_quiet })
+}
+
+pub inline fn Tree.is_quiet(self, file: Slot, change: Quiet) -> Bool {
+  @stamps.is_quiet(file, change)
 }
 
 pub fn Tree.name(self, file: Slot) -> Str {
@@ -98,7 +123,11 @@ pub fn Tree.name(self, file: Slot) -> Str {
 
 pub fn Tree.status(self, file: Slot) -> FileStatus {
   node = @nodes[file]
-  FileStatus { is_folder: @is_folder(file), version: node.version, attributes: node.attributes }
+  FileStatus {
+    is_folder: @is_folder(file),
+    version: @stamps.version(file),
+    attributes: node.attributes,
+  }
 }
 
 pub fn Tree.find(self, path: Str) -> Slot? {
@@ -121,7 +150,21 @@ pub fn Tree.list(self, folder: Slot) -> List<(Text, FileId)> fails Error {
 
 pub fn Tree.write(edit self, file: Slot) fails Error {
   if @is_folder(file) { fail :is_a_folder }
-  @nodes[file].version += 1
+  @stamps.count_write(file)
+}
+
+// Makes the change and returns true, if the file's stamp alone shows that nobody need be told.
+pub inline fn Tree.write_if_quiet(edit self, file: FileId) -> Bool {
+  if not @stamps.admits(file.slot, file.generation, quiet_writes) { return false }
+  @stamps.count_write(file.slot)
+  true
+}
+
+pub inline fn Tree.set_attributes_if_quiet(edit self, file: FileId, attributes: u32) -> Bool {
+  if not @stamps.admits(file.slot, file.generation, quiet_attributes) { return false }
+  @nodes.prefetch(file.slot)
+  @set_attributes(file.slot, attributes)
+  true
 }
 
 pub fn Tree.set_attributes(edit self, file: Slot, attributes: u32) {
@@ -142,9 +185,9 @@ pub fn Tree.add(edit self, folder: Slot, name: Str, is_folder: Bool) -> Slot fai
   place = @place(folder, name)
   if @occupant(place.folder, place.name) is not none { fail :already_exists }
 
-  file = @vacant.pop() else @add_slot()
-  @last_serial += 1
-  @nodes[file].serial = @last_serial
+  id = @vacant.pop() else @add_slot()
+  file = id.slot
+  @nodes[file].generation = id.generation
   if is_folder { @nodes[file].folder = @add_folder(file) }
   @link(file, place)
   file
@@ -160,12 +203,17 @@ pub fn Tree.check_remove(self, file: Slot) fails Error {
 pub fn Tree.remove(edit self, file: Slot) {
   @unlink(file)
   if @as_folder(file) is some(folder) {
-    @folders[folder].entries = Directory()
+    @folders[folder] = Folder { slot: file, entries: Directory() }
     @vacant_folders.push(folder)
   }
 
-  @nodes[file] = Node { serial: vacant_serial }
-  @vacant.push(file)
+  // A slot that has run out of generations is retired.
+  if @nodes[file].generation.checked_add(1) is some(generation) {
+    @vacant.push(FileId { slot: file, generation })
+  }
+
+  @nodes[file] = Node {}
+  @stamps.clear(file)
 }
 
 // Returns the file that has the name now. If that's another file, remove it before the move.
@@ -196,10 +244,11 @@ fn Tree.is_within(self, file: Slot, ancestor: Slot) -> Bool {
   true
 }
 
-fn Tree.add_slot(edit self) -> Slot {
+fn Tree.add_slot(edit self) -> FileId {
   slot = u32.of(@nodes.size) else panic("memory runs out before there are 2^32 files")
-  @nodes.push(Node { serial: vacant_serial })
-  slot
+  @nodes.push(Node {})
+  @stamps.add_slot()
+  FileId { slot, generation: 1 }
 }
 
 fn Tree.add_folder(edit self, slot: Slot) -> FolderNumber {
@@ -221,6 +270,7 @@ inline fn Tree.link(edit self, file: Slot, place: Place) {
   node.parent = place.folder
   @names.store(place.name, edit node.name)
   node.position = @folders[place.folder].entries.add(place.name.bytes, place.name.hash, file)
+  @restamp(file)
 }
 
 inline fn Tree.unlink(edit self, file: Slot) {

@@ -1,0 +1,71 @@
+// Two bytes for each file, which are all that a write has to touch if nobody needs to hear of it. A
+// million stamps stay in the processor's cache, where a million nodes don't.
+
+import hint
+import ./tree { Generation, Slot }
+
+// The changes to a file that nobody needs to hear of, with a bit for each.
+pub type Quiet = u8 where it <= 3
+
+pub const quiet_writes: Quiet = 1
+pub const quiet_attributes: Quiet = 2
+pub const all_quiet: Quiet = quiet_writes | quiet_attributes
+pub const not_quiet: Quiet = 0
+
+const quiet_bits = 2
+const max_short_generation = 255 >> quiet_bits
+
+type Stamp {
+  // The file's generation, or 0 if that doesn't fit, and below it the Quiet bits.
+  pass: u8 = 0,
+  // The low byte of its version.
+  writes: u8 = 0,
+}
+
+pub type Stamps {
+  stamps: List<Stamp> = [],
+  // The rest of each version that has outgrown its byte.
+  carried: Map<Slot, Int> = Map(),
+}
+
+pub fn Stamps.new() -> Stamps { Stamps {} }
+
+pub fn Stamps.add_slot(edit self) { @stamps.push(Stamp {}) }
+
+// True means that this generation is alive and the change is quiet. After false, ask the node.
+pub inline fn Stamps.admits(self, file: Slot, generation: Generation, change: Quiet) -> Bool {
+  stamp = @stamps.get(file) else return false
+  Int(stamp.pass | (all_quiet ^ change)) == (Int(generation) << quiet_bits) + all_quiet
+}
+
+pub inline fn Stamps.is_quiet(self, file: Slot, change: Quiet) -> Bool {
+  (@stamps[file].pass & change) == change
+}
+
+pub inline fn Stamps.set_quiet(edit self, file: Slot, generation: Generation, quiet: Quiet) {
+  short_generation = if generation <= max_short_generation { u8(generation) } else { 0 }
+  @stamps[file].pass = (short_generation << quiet_bits) | quiet
+}
+
+pub inline fn Stamps.count_write(edit self, file: Slot) {
+  writes = @stamps[file].writes +% 1
+  @stamps[file].writes = writes
+  if writes == 0 { @carry(file) }
+}
+
+fn Stamps.carry(edit self, file: Slot) {
+  hint.no_inline()
+  @carried.get_or_insert(file, 0) += 256
+}
+
+pub inline fn Stamps.version(self, file: Slot) -> Int {
+  writes = Int(@stamps[file].writes)
+  if @carried.is_empty() { writes } else { writes + (@carried.get(file) else 0) }
+}
+
+pub inline fn Stamps.clear(edit self, file: Slot) {
+  @stamps[file] = Stamp {}
+  if not @carried.is_empty() { @carried.swap_remove(file) }
+}
+
+pub inline fn Stamps.prefetch(self, file: Slot) { @stamps.prefetch(file) }
