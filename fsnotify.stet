@@ -57,6 +57,9 @@ pub fn Kernel.watch(edit self, task: TaskId, file: FileId, kinds: [Kind] = Kind.
   slot = @files.slot_of(file)
   id = @watches.find(@target(slot), task) else @tasks.add_watch(task, slot)
   @files.set_watched(slot, true)
+
+  // What would be a repeat to the other watches is news to this one.
+  @files.forget_repeats()
   @watches.put(@target(slot), Watch { task, id, mask: mask_of(kinds) | mask_of([:self_deleted]) })
   id
 }
@@ -79,6 +82,8 @@ fn Kernel.target(self, file: Slot) -> Target {
 // nothing to read. Go through them with Events(buffer[..size]). The halves of a move are never
 // split between two reads.
 pub fn Kernel.read(edit self, task: TaskId, edit buffer: [u8]) -> Size fails Error {
+  // Nothing can be merged into a record, or left to a notice, once that has been read.
+  @files.forget_repeats()
   @tasks.read(task, edit buffer)
 }
 
@@ -141,6 +146,9 @@ fn Kernel.set_and_notify(edit self, file: FileId, attributes: u32) fails Error {
 
 inline fn Kernel.notify_change(edit self, file: Slot, kind: Kind, change: Quiet) {
   if @files.is_quiet(file, change) { return }
+
+  // Each watch that wants this will now have an unread record of it, or a notice.
+  @files.quiet_repeats(file, change)
   @notify_folder(file, kind)
   @notify_file(file, kind)
 }

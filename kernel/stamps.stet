@@ -4,7 +4,8 @@
 import hint
 import ./tree { Generation, Slot }
 
-// The changes to a file that nobody needs to hear of, with a bit for each.
+// The changes to a file that nobody needs to hear of, with a bit for each. Both are set if nobody
+// watches it. One alone means that such a change was just reported, so another would be merged.
 pub type Quiet = u8 where it <= 3
 
 pub const quiet_writes: Quiet = 1
@@ -26,6 +27,8 @@ pub type Stamps {
   stamps: List<Stamp> = [],
   // The rest of each version that has outgrown its byte.
   carried: Map<Slot, Int> = Map(),
+  // This has every file with just one Quiet bit, and may have others.
+  repeating: List<Slot> = [],
 }
 
 pub fn Stamps.new() -> Stamps { Stamps {} }
@@ -45,6 +48,24 @@ pub inline fn Stamps.is_quiet(self, file: Slot, change: Quiet) -> Bool {
 pub inline fn Stamps.set_quiet(edit self, file: Slot, generation: Generation, quiet: Quiet) {
   short_generation = if generation <= max_short_generation { u8(generation) } else { 0 }
   @stamps[file].pass = (short_generation << quiet_bits) | quiet
+}
+
+// Makes repeats of a change quiet, until forget_repeats or the file's next change of another kind.
+pub inline fn Stamps.quiet_repeats(edit self, file: Slot, change: Quiet) {
+  // The list mustn't grow forever if nobody reads.
+  if @repeating.size >= @stamps.size { @forget_repeats() }
+  @repeating.push(file)
+  edit stamp = @stamps[file]
+  stamp.pass = (stamp.pass & ~all_quiet) | change
+}
+
+pub fn Stamps.forget_repeats(edit self) {
+  for file in @repeating {
+    edit stamp = @stamps[file]
+    stamp.pass &= if (stamp.pass & all_quiet) == all_quiet { 0xff } else { ~all_quiet }
+  }
+
+  @repeating.clear()
 }
 
 pub inline fn Stamps.count_write(edit self, file: Slot) {

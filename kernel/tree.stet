@@ -117,6 +117,12 @@ pub inline fn Tree.is_quiet(self, file: Slot, change: Quiet) -> Bool {
   @stamps.is_quiet(file, change)
 }
 
+pub inline fn Tree.quiet_repeats(edit self, file: Slot, change: Quiet) {
+  @stamps.quiet_repeats(file, change)
+}
+
+pub fn Tree.forget_repeats(edit self) { @stamps.forget_repeats() }
+
 pub fn Tree.name(self, file: Slot) -> Str {
   @names.bytes(@nodes[file].name).utf8() else panic("a name is stored from text")
 }

@@ -65,3 +65,14 @@ test "a repeat needs no room, so it doesn't overflow a full queue" {
   for _ in 0..3 { kernel.write(vase) }
   expect read_lines(edit kernel, task) == ["1 modified vase"]
 }
+
+test "one task's repeat is news to a watch that has just begun to ask for it" {
+  var kernel = Kernel()
+  (_, vase) = watched_vase(edit kernel)
+  latecomer = new_task(edit kernel)
+  if each(false, true) { _ = kernel.watch(latecomer, root, [:created]) }
+  kernel.write(vase)
+  _ = kernel.watch(latecomer, root)
+  kernel.write(vase)
+  expect read_lines(edit kernel, latecomer) == ["1 modified vase"]
+}
