@@ -114,7 +114,23 @@ pub fn NameStore.hash(self, name: StoredName) -> u64 {
   short_hash(words)
 }
 
-pub fn NameStore.text(self, name: StoredName) -> Text {
+// Returns 8 bytes from the offset on, big-endian and padded with zeros.
+pub inline fn NameStore.word_at(self, name: StoredName, offset: Size) -> u64 {
+  if name.is_long() or offset > short_size - 8 { return @unusual_word_at(name, offset) }
+  name.bytes.load_be64(offset)
+}
+
+fn NameStore.unusual_word_at(self, name: StoredName, offset: Size) -> u64 {
+  @bytes(name)[min(offset, name.size)..].load_le64_padded().swap_bytes()
+}
+
+pub inline fn NameStore.text(self, name: StoredName) -> Text {
+  if not name.is_long() and name.bytes.ascii() is some(padded) {
+    var letters = copy padded
+    letters.truncate(name.size)
+    return Text.of(letters)
+  }
+
   @bytes(name).utf8() else panic("a name is stored from text")
 }
 

@@ -2,6 +2,7 @@
 
 import ./directory { Directory, Position }
 import ./errors { Error }
+import ./name_order
 import ./names { Name, NameStore, StoredName }
 import ./stamps { Quiet, Stamps, all_quiet, not_quiet, quiet_attributes, quiet_writes }
 
@@ -149,9 +150,25 @@ pub fn Tree.find(self, path: Str) -> Slot? {
 pub fn Tree.list(self, folder: Slot) -> List<(Text, FileId)> fails Error {
   number = @as_folder(folder) else fail :not_a_folder
   files = @folders[number].entries.all()
-  var listed = files.map(file => (@names.text(@nodes[file].name), @id_of(file)))
-  listed.sort_by(entry => entry.0[..])
-  listed
+  if files.size > name_order.max_count {
+    return files.map(file => @entry(file)).sorted_by(entry => entry.0[..])
+  }
+
+  // A caller that lists a folder usually goes on to ask for statuses, which need the stamps.
+  for file in files {
+    @nodes.prefetch(file)
+    @stamps.prefetch(file)
+  }
+
+  order = name_order.order(files.size, (index, offset) => {
+    @names.word_at(@nodes[files[index]].name, offset)
+  })
+
+  order.map(index => @entry(files[index]))
+}
+
+inline fn Tree.entry(self, file: Slot) -> (Text, FileId) {
+  (@names.text(@nodes[file].name), @id_of(file))
 }
 
 pub fn Tree.write(edit self, file: Slot) fails Error {

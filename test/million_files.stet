@@ -33,4 +33,9 @@ fn main() {
   }
 
   if kernel.usage(user).queued_bytes != 0 { panic("the bytes weren't all refunded") }
+
+  listed = kernel.list(root)
+  if listed.size != files.size or not listed.is_sorted_by(entry => entry.0[..]) {
+    panic("the folder should list every file, by name")
+  }
 }
