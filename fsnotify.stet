@@ -5,10 +5,10 @@ pub module
 import hint
 import ./kernel/accounts
 import ./kernel/errors
-import ./kernel/records
+import ./kernel/records { Change }
 import ./kernel/stamps { Quiet, quiet_attributes, quiet_writes }
 import ./kernel/task_table { TaskTable }
-import ./kernel/tree { Slot, Tree }
+import ./kernel/tree { Link, Slot, Tree }
 import ./kernel/watch_table { Target, Watch, WatchTable, mask_of }
 
 pub type BadRecord = records.BadRecord
@@ -196,33 +196,24 @@ pub fn Kernel.move(edit self, file: FileId, folder: FileId, name: Str) fails Err
 inline fn Kernel.notify_folder(edit self, file: Slot, kind: Kind, cookie: u64 = 0) {
   folder = @files.parent(file) else return
   list = @watches.on(:folder(folder)) else return
-  if list.wants(kind) {
-    broadcast(list.watches, @files.name(file), @files, file, kind, cookie, edit @tasks)
-  }
+  if not list.wants(kind) { return }
+  broadcast(@files.change(file, kind, cookie), @files.link_of(file), list.watches, edit @tasks)
 }
 
 // Tells the watches on the file itself.
 inline fn Kernel.notify_file(edit self, file: Slot, kind: Kind, cookie: u64 = 0) {
-  if not @files.is_watched(file) { return }
-  list = @watches.on(@target(file)) else panic("a watched file has watches")
-  if list.wants(kind) {
-    broadcast(list.watches, "", @files, file, kind, cookie, edit @tasks)
-  }
+  if @files.is_watched(file) { @notify_watched_file(file, kind, cookie) }
 }
 
-fn broadcast(
-  watches: [Watch],
-  name: Str,
-  files: Tree,
-  file: Slot,
-  kind: Kind,
-  cookie: u64,
-  edit tasks: TaskTable,
-) {
-  is_folder = files.is_folder(file)
-  link = files.link_of(file)
+fn Kernel.notify_watched_file(edit self, file: Slot, kind: Kind, cookie: u64) {
+  list = @watches.on(@target(file)) else panic("a watched file has watches")
+  if not list.wants(kind) { return }
+  change = Change { kind, is_folder: @files.is_folder(file), cookie }
+  broadcast(change, @files.link_of(file), list.watches, edit @tasks)
+}
+
+inline fn broadcast(change: Change, file: Link, watches: [Watch], edit tasks: TaskTable) {
   for watch in watches {
-    if not watch.wants(kind) { continue }
-    tasks.deliver(watch.task, Event { watch: watch.id, kind, name, is_folder, cookie }, link)
+    if watch.wants(change.kind) { tasks.deliver(watch.task, change, watch.id, file) }
   }
 }

@@ -2,13 +2,14 @@
 
 import ./accounts { Account }
 import ./errors { Error }
-import ./records { Event, Kind, WatchId, header_size }
+import ./records { Change, Event, Kind, WatchId, header_size, max_record_size }
 import ./tree { Link }
 
 // A queue may keep this much storage however little it holds, so a prompt reader's never allocates.
 const kept_capacity = 64 * 1024
 
 const no_position = -1
+const no_watch = WatchId(0)
 
 // The kind of a file's latest event, and where its records of that kind are: first the one for its
 // folder's watch, and then the one for its own. A task has at most one watch on each.
@@ -36,72 +37,73 @@ pub fn EventQueue.queued_bytes(self) -> Size { @tail - @head }
 pub fn EventQueue.is_empty(self) -> Bool { @head == @tail and not @has_overflowed }
 
 // Merges an event if it's a repeat, or queues it, or marks it as lost if the account can't pay.
-pub fn EventQueue.push(edit self, event: Event, file: Link, edit account: Account) {
+pub inline fn EventQueue.push(
+  edit self,
+  change: Change,
+  watch: WatchId,
+  file: Link,
+  edit account: Account,
+) {
   spec before = (old self).unread()
-  spec may_merge = event.kind is :modified | :attributes_changed
+  spec may_merge = change.kind is :modified | :attributes_changed
   spec room = old account.limits.max_queued_bytes - old account.usage.queued_bytes
 
-  claim is_appended(before, event, @unread())
+  tested claim is_appended(before, change, watch, @unread())
     or (may_merge and @unread() == before)
     or @has_overflowed
-  claim if old @has_overflowed {
+  tested claim if old @has_overflowed {
     @has_overflowed and @unread() == before
   } else if @has_overflowed {
-    records.record_size(event.name.size) > room or event.kind is :overflow
+    records.record_size(change.name_size) > room or change.kind is :overflow
   }
 
-  claim account.usage.queued_bytes == old account.usage.queued_bytes + @unread().size - before.size
+  tested claim account.usage.queued_bytes
+    == old account.usage.queued_bytes + @unread().size - before.size
 
   // The rescan that follows an unread notice will find this change too.
   if @has_overflowed { return }
 
   // This may drop old runs, so it has to happen before one is looked up.
-  size = records.record_size(event.name.size)
-  if @tail + size > @storage.size { @make_room(size) }
+  if @tail + max_record_size > @storage.size { @make_room() }
 
-  match event.kind {
-    :modified | :attributes_changed => @merge_or_append(event, file, edit account)
+  match change.kind {
+    :modified | :attributes_changed => if @merge(change, watch, file) { return }
     // These begin or end a link, so no run can span them and they needn't touch one.
-    :created | :deleted | :moved_from | :moved_to | :self_moved | :self_deleted =>
-      _ = @append(event, edit account)
-    :overflow => @has_overflowed = true
-  }
-}
-
-fn EventQueue.merge_or_append(edit self, event: Event, file: Link, edit account: Account) {
-  index = @runs.position_or_insert(file, Run { kind: event.kind })
-  edit run = @runs.value_at(index)
-  if run.kind != event.kind { run = Run { kind: event.kind } }
-
-  side = Int(event.name.is_empty())
-  earlier = run.positions[side] - @discarded
-  if earlier >= @head and records.watch_at(@storage, earlier) == event.watch { return }
-
-  position = @discarded + @tail
-  if @append(event, edit account) { @runs.value_at(index).positions[side] = position }
-}
-
-// Returns false if the event was lost.
-fn EventQueue.append(edit self, event: Event, edit account: Account) -> Bool {
-  size = records.record_size(event.name.size)
-  if not account.charge_bytes(size) {
-    @lose(event, edit account)
-    return false
+    :created | :deleted | :moved_from | :moved_to | :self_moved | :self_deleted => {}
+    :overflow => {
+      @has_overflowed = true
+      return
+    }
   }
 
-  records.pack(event, edit @storage[@tail..@tail + size])
+  size = records.record_size(change.name_size)
+  if not account.charge_bytes(size) { return @lose(change.kind, change.cookie, edit account) }
+  records.pack(change, watch, edit @storage[@tail..@tail + max_record_size])
   @tail += size
   @last_record_size = size
-  true
 }
 
-fn EventQueue.lose(edit self, event: Event, edit account: Account) {
+// Returns true if the change repeats an unread record. If not, it notes where the new one will go.
+fn EventQueue.merge(edit self, change: Change, watch: WatchId, file: Link) -> Bool {
+  edit run = @runs.get_or_insert(file, Run { kind: change.kind })
+  if run.kind != change.kind { run = Run { kind: change.kind } }
+
+  side = Int(change.name_size == 0)
+  earlier = run.positions[side] - @discarded
+  if earlier >= @head and records.watch_at(@storage, earlier) == watch { return true }
+
+  // If the record is then lost, nothing is queued until the queue has emptied and lost its runs.
+  run.positions[side] = @discarded + @tail
+  false
+}
+
+fn EventQueue.lose(edit self, kind: Kind, cookie: u64, edit account: Account) {
   @has_overflowed = true
 
   // A lost arrival takes its departure with it, or the file would seem to have left for good.
-  if event.kind is :moved_to
+  if kind is :moved_to
       and @head < @tail
-      and records.cookie_at(@storage, @tail - @last_record_size) == event.cookie {
+      and records.cookie_at(@storage, @tail - @last_record_size) == cookie {
     @tail -= @last_record_size
     account.refund_bytes(@last_record_size)
   }
@@ -111,16 +113,21 @@ fn EventQueue.lose(edit self, event: Event, edit account: Account) {
 pub fn EventQueue.read(edit self, edit buffer: [u8], edit account: Account) -> Size fails Error {
   spec before = (old self).unread()
 
-  claim before == buffer[..before.size - @unread().size] + @unread()
-  claim account.usage.queued_bytes == old account.usage.queued_bytes + @unread().size - before.size
-  claim if fails { identical(self, old self) } else { (result == 0) == (old self).is_empty() }
+  tested claim before == buffer[..before.size - @unread().size] + @unread()
+  tested claim account.usage.queued_bytes
+    == old account.usage.queued_bytes + @unread().size - before.size
+  tested claim if fails {
+    identical(self, old self)
+  } else {
+    (result == 0) == (old self).is_empty()
+  }
 
   // The mark of a loss only goes away as a notice, after the last record.
-  claim if succeeds {
+  tested claim if succeeds {
     if @has_overflowed == old @has_overflowed {
       result == before.size - @unread().size
     } else {
-      @is_empty() and is_appended(before, overflow_notice(), buffer[..result])
+      @is_empty() and is_appended(before, Change { kind: :overflow }, no_watch, buffer[..result])
     }
   }
 
@@ -142,12 +149,12 @@ pub fn EventQueue.read(edit self, edit buffer: [u8], edit account: Account) -> S
 
 fn EventQueue.read_notice(edit self, edit buffer: [u8]) -> Size {
   if not @has_overflowed or buffer.size < header_size { return 0 }
-  records.pack(overflow_notice(), edit buffer[..header_size])
+  var notice = [u8(0); max_record_size]
+  records.pack(Change { kind: :overflow }, no_watch, edit notice)
+  buffer[..header_size].copy_from(notice[..header_size])
   @has_overflowed = false
   header_size
 }
-
-fn overflow_notice() -> Event { Event { watch: WatchId(0), kind: :overflow } }
 
 fn readable_size(unread: [u8], room: Size) -> Size {
   if unread.size <= room { return unread.size }
@@ -172,9 +179,9 @@ fn unit_end(unread: [u8], start: Size) -> Size {
 }
 
 // Leaves at least half of the storage free, so that moving records costs constant time per push.
-fn EventQueue.make_room(edit self, size: Size) {
+fn EventQueue.make_room(edit self) {
   @discard_read_records()
-  @storage.grow_to(2 * (@tail + size), 0)
+  @storage.grow_to(2 * @tail + max_record_size, 0)
 }
 
 fn EventQueue.discard_read_records(edit self) {
@@ -201,8 +208,8 @@ fn EventQueue.shrink(edit self) {
 
 spec fn EventQueue.unread(self) -> [u8] { @storage[@head..@tail] }
 
-spec fn is_appended(before: [u8], event: Event, after: [u8]) -> Bool {
-  after.size == before.size + header_size + event.name.size.round_up(8)
+spec fn is_appended(before: [u8], change: Change, watch: WatchId, after: [u8]) -> Bool {
+  after.size == before.size + header_size + Int(change.name_size).round_up(8)
     and after[..before.size] == before
-    and records.unpack(after[before.size..]) == event
+    and records.unpack(after[before.size..]) == change.event(watch)
 }

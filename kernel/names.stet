@@ -2,11 +2,11 @@
 // hashed and copied a word at a time, with no branch on its size.
 
 import idmap { Id, IdMap }
-import ./records { max_name_size }
+import ./records { max_name_size, padded_name_size }
 
 // This is what's left of a node's cache line.
-const short_words = 5
-const short_size = 8 * short_words
+const short_size = padded_name_size
+const short_words = short_size / 8
 
 type Words = [u64; short_words]
 
@@ -82,7 +82,7 @@ fn long_hash(bytes: [u8]) -> u64 {
 }
 
 // The bytes are a short name and its padding, or else begin with a long name's id.
-pub type StoredName { bytes: [u8; short_size] = [0; short_size], size: u8 = 0 }
+pub type StoredName { bytes: [u8; short_size] = [0; short_size], pub readonly size: u8 = 0 }
 
 pub const no_name = StoredName {}
 
@@ -105,6 +105,10 @@ pub inline fn NameStore.release(edit self, name: StoredName) {
 
 pub inline fn NameStore.bytes(self, name: StoredName) -> [u8] {
   if name.is_long() { @long_names.at(name.long_id())[..] } else { name.bytes[..name.size] }
+}
+
+pub inline fn NameStore.padded_bytes(self, name: StoredName) -> [u8] {
+  if name.is_long() { @bytes(name) } else { name.bytes[..] }
 }
 
 pub fn NameStore.hash(self, name: StoredName) -> u64 {

@@ -39,6 +39,29 @@ pub data Event {
   cookie: u64 = 0,
 }
 
+// A name of up to this size may be padded out to it with zeros, and is then copied in a few fixed
+// steps.
+pub const padded_name_size = 40
+
+// What an event says to every watch that hears it.
+pub data Change {
+  kind: Kind,
+  // Either just the name, or the name and zeros up to padded_name_size.
+  padded_name: [u8] = [],
+  name_size: u8 = 0,
+  is_folder: Bool = false,
+  cookie: u64 = 0,
+}
+
+// This is none if the change's name is cut short or isn't text.
+pub spec fn Change.event(self, watch: WatchId) -> Event? {
+  if @name_size <= @padded_name.size and @padded_name[..@name_size].utf8() is some(name) {
+    Event { watch, kind: @kind, name, is_folder: @is_folder, cookie: @cookie }
+  } else {
+    none
+  }
+}
+
 pub fn record_size(name_size: Size) -> Size {
   require name_size <= max_name_size
 
@@ -54,20 +77,26 @@ pub fn kind_at(bytes: [u8], start: Int) -> Kind { Kind.all[bytes[start + 4]] }
 
 pub fn cookie_at(bytes: [u8], start: Int) -> u64 { bytes.load_le64(start + 8) }
 
-// Writes an event over a space of exactly its record's size.
-pub fn pack(event: Event, edit record: [u8]) {
-  require event.name.size <= max_name_size and record.size == record_size(event.name.size)
-  claim unpack(record) == event
+// Writes a record at the start of a space that would hold any, and may change the bytes after it.
+pub inline fn pack(change: Change, watch: WatchId, edit space: [u8]) {
+  require space.size == max_record_size
+  require change.padded_name.size == padded_name_size or change.padded_name.size == change.name_size
+  tested claim unpack(space[..record_size(change.name_size)]) == change.event(watch)
 
-  // The padding is all in the last word. With no name that's the cookie's, so this comes first.
-  record.store_le64(record.size - 8, 0)
-  record.store_le32(0, u32(event.watch))
-  record[4] = u8(Int(event.kind))
-  record[5] = u8(Int(event.is_folder))
-  record[6] = u8(event.name.size)
-  record[7] = 0
-  record.store_le64(8, event.cookie)
-  record[header_size..header_size + event.name.size].copy_from(event.name.bytes)
+  name = change.padded_name
+  if name.size == padded_name_size {
+    for at in 0..padded_name_size by 8 { space.store_le64(header_size + at, name.load_le64(at)) }
+  } else {
+    // The padding is all in the last word. With no name that's the cookie's, so this comes first.
+    space.store_le64(record_size(name.size) - 8, 0)
+    space[header_size..header_size + name.size].copy_from(name)
+  }
+
+  space.store_le32(0, u32(watch))
+  space[4] = u8(Int(change.kind))
+  space[5] = u8(Int(change.is_folder))
+  space.store_le16(6, change.name_size)
+  space.store_le64(8, change.cookie)
 }
 
 // Returns the first event, or none if the bytes don't begin with a whole record.

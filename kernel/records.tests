@@ -1,9 +1,18 @@
 type Name = Text where it.size <= max_name_size
 
-fn packed(event: Event) -> List<u8> {
-  var record = List.filled(record_size(event.name.size), u8(0xff))
-  pack(event, edit record)
-  record
+fn packed(event: Event, is_padded: Bool = false) -> List<u8> {
+  var space = [u8(0xff); max_record_size], name = copy event.name.bytes
+  if is_padded { name.grow_to(padded_name_size, 0) }
+  change = Change {
+    kind: event.kind,
+    padded_name: name,
+    name_size: u8(event.name.size),
+    is_folder: event.is_folder,
+    cookie: event.cookie,
+  }
+
+  pack(change, event.watch, edit space)
+  space[..record_size(event.name.size)]
 }
 
 fn arrival() -> Event {
@@ -21,7 +30,7 @@ test record_size {
 expect max_record_size == record_size(max_name_size)
 
 test "a record has the documented layout, with no stale bytes in its padding" {
-  record = packed(arrival())
+  record = packed(arrival(), is_padded: each(false, true))
   expect record[..16] == [2, 1, 0, 0, 5, 1, 5, 0, 4, 3, 0, 0, 0, 0, 0, 0]
   expect record[16..] == ['v', 'a', 's', 'e', 's', 0, 0, 0]
 }
@@ -32,9 +41,10 @@ test "events read back as they were packed" (
   name: Name,
   is_folder: Bool,
   cookie: u64,
+  is_padded: Bool,
 ) {
   event = Event { watch, kind, name, is_folder, cookie }
-  bytes = packed(event) + packed(arrival())
+  bytes = packed(event, is_padded) + packed(arrival())
   expect Events(bytes).list() == [event, arrival()]
 }
 

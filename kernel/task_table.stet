@@ -5,7 +5,7 @@ import idmap { Id, IdMap }
 import ./accounts { Account, Limits, Usage }
 import ./errors { Error }
 import ./event_queue { EventQueue }
-import ./records { Event, WatchId }
+import ./records { Change, WatchId }
 import ./tree { Link, Slot }
 
 pub type UserId { index: Size }
@@ -80,9 +80,9 @@ pub fn TaskTable.remove_watch(edit self, id: TaskId, watch: WatchId) -> Slot fai
   file
 }
 
-pub fn TaskTable.deliver(edit self, id: TaskId, event: Event, file: Link) {
+pub inline fn TaskTable.deliver(edit self, id: TaskId, change: Change, watch: WatchId, file: Link) {
   edit task = @tasks.at(id.key)
-  task.queue.push(event, file, edit @accounts[task.user.index])
+  task.queue.push(change, watch, file, edit @accounts[task.user.index])
   if not task.is_asleep { return }
 
   task.is_asleep = false

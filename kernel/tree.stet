@@ -4,6 +4,7 @@ import ./directory { Directory, Position }
 import ./errors { Error }
 import ./name_order
 import ./names { Name, NameStore, StoredName }
+import ./records { Change, Kind }
 import ./stamps { Quiet, Stamps, all_quiet, not_quiet, quiet_attributes, quiet_writes }
 
 // A file's position in the tree's storage. Slots are dense, and a removed file's is used again.
@@ -124,8 +125,16 @@ pub inline fn Tree.quiet_repeats(edit self, file: Slot, change: Quiet) {
 
 pub fn Tree.forget_repeats(edit self) { @stamps.forget_repeats() }
 
-pub fn Tree.name(self, file: Slot) -> Str {
-  @names.bytes(@nodes[file].name).utf8() else panic("a name is stored from text")
+// Describes a change as the file's folder hears of it.
+pub inline fn Tree.change(self, file: Slot, kind: Kind, cookie: u64) -> Change {
+  name = @nodes[file].name
+  Change {
+    kind,
+    padded_name: @names.padded_bytes(name),
+    name_size: name.size,
+    is_folder: @is_folder(file),
+    cookie,
+  }
 }
 
 pub fn Tree.status(self, file: Slot) -> FileStatus {
