@@ -5,10 +5,11 @@ pub module
 import hint
 import ./kernel/accounts
 import ./kernel/errors
+import ./kernel/event_queue { Subject }
 import ./kernel/records { Change }
 import ./kernel/stamps { Quiet, quiet_attributes, quiet_writes }
 import ./kernel/task_table { TaskTable }
-import ./kernel/tree { Link, Slot, Tree }
+import ./kernel/tree { Slot, Tree }
 import ./kernel/watch_table { Target, Watch, WatchTable, mask_of }
 
 pub type BadRecord = records.BadRecord
@@ -148,9 +149,10 @@ inline fn Kernel.notify_change(edit self, file: Slot, kind: Kind, change: Quiet)
   if @files.is_quiet(file, change) { return }
 
   // Each watch that wants this will now have an unread record of it, or a notice.
-  @files.quiet_repeats(file, change)
-  @notify_folder(file, kind)
-  @notify_file(file, kind)
+  may_repeat = @files.note_report(file, change)
+  subject = Subject { link: @files.link_of(file), may_repeat }
+  @notify_folder(file, kind, subject: subject)
+  @notify_file(file, kind, subject: subject)
 }
 
 // Removes a file or an empty folder.
@@ -193,27 +195,39 @@ pub fn Kernel.move(edit self, file: FileId, folder: FileId, name: Str) fails Err
 }
 
 // Tells the watches on the folder that the file is in.
-inline fn Kernel.notify_folder(edit self, file: Slot, kind: Kind, cookie: u64 = 0) {
+inline fn Kernel.notify_folder(
+  edit self,
+  file: Slot,
+  kind: Kind,
+  cookie: u64 = 0,
+  subject: Subject? = none,
+) {
   folder = @files.parent(file) else return
   list = @watches.on(:folder(folder)) else return
   if not list.wants(kind) { return }
-  broadcast(@files.change(file, kind, cookie), @files.link_of(file), list.watches, edit @tasks)
+  broadcast(@files.change(file, kind, cookie), subject, list.watches, edit @tasks)
 }
 
 // Tells the watches on the file itself.
-inline fn Kernel.notify_file(edit self, file: Slot, kind: Kind, cookie: u64 = 0) {
-  if @files.is_watched(file) { @notify_watched_file(file, kind, cookie) }
+inline fn Kernel.notify_file(
+  edit self,
+  file: Slot,
+  kind: Kind,
+  cookie: u64 = 0,
+  subject: Subject? = none,
+) {
+  if @files.is_watched(file) { @notify_watched_file(file, kind, cookie, subject) }
 }
 
-fn Kernel.notify_watched_file(edit self, file: Slot, kind: Kind, cookie: u64) {
+fn Kernel.notify_watched_file(edit self, file: Slot, kind: Kind, cookie: u64, subject: Subject?) {
   list = @watches.on(@target(file)) else panic("a watched file has watches")
   if not list.wants(kind) { return }
   change = Change { kind, is_folder: @files.is_folder(file), cookie }
-  broadcast(change, @files.link_of(file), list.watches, edit @tasks)
+  broadcast(change, subject, list.watches, edit @tasks)
 }
 
-inline fn broadcast(change: Change, file: Link, watches: [Watch], edit tasks: TaskTable) {
+inline fn broadcast(change: Change, subject: Subject?, watches: [Watch], edit tasks: TaskTable) {
   for watch in watches {
-    if watch.wants(change.kind) { tasks.deliver(watch.task, change, watch.id, file) }
+    if watch.wants(change.kind) { tasks.deliver(watch.task, change, watch.id, subject) }
   }
 }

@@ -15,6 +15,14 @@ const no_watch = WatchId(0)
 // folder's watch, and then the one for its own. A task has at most one watch on each.
 type Run { kind: Kind, positions: [Int; 2] = [no_position; 2] }
 
+// What a write or an attribute change is about. If it's the link's first of that kind, no queue has
+// a record that it could repeat.
+pub data Subject { link: Link, may_repeat: Bool }
+
+// Where the record of a write or an attribute change is. The side is an index into a Run's
+// positions.
+type Placement { link: Link, position: Int, kind: Kind, side: u8 }
+
 pub type EventQueue {
   // The unread records are storage[head..tail].
   storage: List<u8> = [],
@@ -25,6 +33,8 @@ pub type EventQueue {
   // and so never changes.
   discarded: Int = 0,
   runs: Map<Link, Run> = Map(),
+  // These are only added to the runs when a possible repeat has to be looked up.
+  unindexed: List<Placement> = [],
   // Whether an overflow notice follows the records. It's only packed when it's read, so there's
   // always room for it.
   has_overflowed: Bool = false,
@@ -37,13 +47,18 @@ pub fn EventQueue.queued_bytes(self) -> Size { @tail - @head }
 pub fn EventQueue.is_empty(self) -> Bool { @head == @tail and not @has_overflowed }
 
 // Merges an event if it's a repeat, or queues it, or marks it as lost if the account can't pay.
+// Only a write or an attribute change has a subject. The other kinds begin or end a link, so no run
+// can span them and they needn't touch one.
 pub inline fn EventQueue.push(
   edit self,
   change: Change,
   watch: WatchId,
-  file: Link,
+  subject: Subject?,
   edit account: Account,
 ) {
+  require (subject is not none) == (change.kind is :modified | :attributes_changed)
+  require change.kind is not :overflow
+
   spec before = (old self).unread()
   spec may_merge = change.kind is :modified | :attributes_changed
   spec room = old account.limits.max_queued_bytes - old account.usage.queued_bytes
@@ -54,7 +69,7 @@ pub inline fn EventQueue.push(
   tested claim if old @has_overflowed {
     @has_overflowed and @unread() == before
   } else if @has_overflowed {
-    records.record_size(change.name_size) > room or change.kind is :overflow
+    records.record_size(change.name_size) > room
   }
 
   tested claim account.usage.queued_bytes
@@ -66,12 +81,18 @@ pub inline fn EventQueue.push(
   // This may drop old runs, so it has to happen before one is looked up.
   if @tail + max_record_size > @storage.size { @make_room() }
 
-  match change.kind {
-    :modified | :attributes_changed => if @merge(change, watch, file) { return }
-    // These begin or end a link, so no run can span them and they needn't touch one.
-    :created | :deleted | :moved_from | :moved_to | :self_moved | :self_deleted => {}
-    :overflow => {
-      @has_overflowed = true
+  if subject is some(about) {
+    // If the record is then lost, nothing is queued until the queue has emptied and forgotten this.
+    placement = Placement {
+      link: about.link,
+      position: @discarded + @tail,
+      kind: change.kind,
+      side: u8(Int(change.name_size == 0)),
+    }
+
+    if not about.may_repeat {
+      @unindexed.push(placement)
+    } else if @merge(placement, watch) {
       return
     }
   }
@@ -84,17 +105,28 @@ pub inline fn EventQueue.push(
 }
 
 // Returns true if the change repeats an unread record. If not, it notes where the new one will go.
-fn EventQueue.merge(edit self, change: Change, watch: WatchId, file: Link) -> Bool {
-  edit run = @runs.get_or_insert(file, Run { kind: change.kind })
-  if run.kind != change.kind { run = Run { kind: change.kind } }
-
-  side = Int(change.name_size == 0)
-  earlier = run.positions[side] - @discarded
+fn EventQueue.merge(edit self, placement: Placement, watch: WatchId) -> Bool {
+  if not @unindexed.is_empty() { @index() }
+  edit run = run_for(edit @runs, placement)
+  earlier = run.positions[placement.side] - @discarded
   if earlier >= @head and records.watch_at(@storage, earlier) == watch { return true }
-
-  // If the record is then lost, nothing is queued until the queue has emptied and lost its runs.
-  run.positions[side] = @discarded + @tail
+  run.positions[placement.side] = placement.position
   false
+}
+
+fn EventQueue.index(edit self) {
+  for placement in @unindexed {
+    run_for(edit @runs, placement).positions[placement.side] = placement.position
+  }
+
+  @unindexed.clear()
+}
+
+// Returns the run that a record belongs to, which is a new one if the last was of another kind.
+inline fn run_for(edit runs: Map<Link, Run>, placement: Placement) -> edit Run {
+  edit run = runs.get_or_insert(placement.link, Run { kind: placement.kind })
+  if run.kind != placement.kind { run = Run { kind: placement.kind } }
+  run
 }
 
 fn EventQueue.lose(edit self, kind: Kind, cookie: u64, edit account: Account) {
@@ -192,8 +224,10 @@ fn EventQueue.discard_read_records(edit self) {
   @tail = size
   if size == 0 {
     @runs.clear()
+    @unindexed.clear()
   } else {
     @runs.retain((_, run) => run.positions.any(position => position >= @discarded))
+    @unindexed.retain(placement => placement.position >= @discarded)
   }
 }
 
@@ -204,6 +238,7 @@ fn EventQueue.shrink(edit self) {
   @storage.truncate(2 * @tail)
   @storage.shrink_to_fit()
   @runs.shrink_to_fit()
+  @unindexed.shrink_to_fit()
 }
 
 spec fn EventQueue.unread(self) -> [u8] { @storage[@head..@tail] }

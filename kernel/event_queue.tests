@@ -1,26 +1,28 @@
 import ./accounts { Limits }
 import ./records { Event, Events }
+import ./tree { root }
 
 fn large_account() -> Account {
   Account(Limits { max_watches: 0, max_queued_bytes: 1 << 20 })
 }
 
-fn EventQueue.offer(edit self, event: Event, file: Link, edit account: Account) {
+fn EventQueue.offer(edit self, event: Event, link: Int, edit account: Account) {
   change = Change {
     kind: event.kind,
     padded_name: event.name.bytes,
     name_size: u8(event.name.size),
   }
 
-  @push(change, event.watch, file, edit account)
+  subject = Subject { link: Link { file: root, moves: link }, may_repeat: true }
+  @push(change, event.watch, if event.kind is :modified { subject } else { none }, edit account)
 }
 
 fn creation(name: Str) -> Event { Event { watch: WatchId(1), kind: :created, name } }
 
 test "a read stops before a record that doesn't fit" {
   var queue = EventQueue(), account = large_account(), buffer = [u8(0); 64]
-  queue.offer(creation("vase"), Link(1), edit account)
-  queue.offer(creation("amphora.jpg"), Link(1), edit account)
+  queue.offer(creation("vase"), 1, edit account)
+  queue.offer(creation("amphora.jpg"), 1, edit account)
   expect queue.read(edit buffer[..each(0, 23)], edit account) fails :buffer_too_small(24)
   expect queue.read(edit buffer[..each(24, 55)], edit account) == 24
   expect Events(buffer[..24]).list() == [creation("vase")]
@@ -32,7 +34,7 @@ test "a read stops before a record that doesn't fit" {
 test "a reader that's always a little behind gets events in order, from bounded storage" {
   var queue = EventQueue(), account = large_account(), buffer = [u8(0); 24]
   for number in 0..1000 {
-    queue.offer(creation("{number}"), Link(1), edit account)
+    queue.offer(creation("{number}"), 1, edit account)
     if number < 10 { continue }
     expect queue.read(edit buffer, edit account) == 24
     expect Events(buffer).list() == [creation("{number - 10}")]
@@ -43,7 +45,7 @@ test "a reader that's always a little behind gets events in order, from bounded 
 
 test "a burst's storage is given back once it has been read" {
   var queue = EventQueue(), account = large_account(), buffer = [u8(0); 4096]
-  for _ in 0..10_000 { queue.offer(creation("vase"), Link(1), edit account) }
+  for _ in 0..10_000 { queue.offer(creation("vase"), 1, edit account) }
   while queue.read(edit buffer, edit account) > 0 {}
   expect queue.storage.size <= kept_capacity
 }
@@ -52,7 +54,7 @@ test "a queue that never empties still merges, and forgets the files that have b
   var queue = EventQueue(), account = large_account(), buffer = [u8(0); 24]
   write = Event { watch: WatchId(1), kind: :modified, name: "vase" }
   for newest in 0..1000 {
-    for file in max(0, newest - 10)..=newest { queue.offer(write, Link(file), edit account) }
+    for file in max(0, newest - 10)..=newest { queue.offer(write, file, edit account) }
     if newest < 10 { continue }
     expect queue.queued_bytes() == 11 * 24
     expect queue.read(edit buffer, edit account) == 24
@@ -64,10 +66,21 @@ test "a queue that never empties still merges, and forgets the files that have b
 test "one unread record doesn't hold on to a burst's storage" {
   var queue = EventQueue(), account = large_account(), buffer = [u8(0); 24]
   write = Event { watch: WatchId(1), kind: :modified, name: "vase" }
-  for file in 0..10_000 { queue.offer(write, Link(file), edit account) }
+  for file in 0..10_000 { queue.offer(write, file, edit account) }
   for _ in 0..9_999 { expect queue.read(edit buffer, edit account) == 24 }
   expect queue.storage.size <= kept_capacity
 
-  queue.offer(write, Link(9_999), edit account)
+  queue.offer(write, 9_999, edit account)
   expect queue.queued_bytes() == 24
+}
+
+test "a queue that never empties forgets first writes too, once they've been read" {
+  var queue = EventQueue(), account = large_account(), buffer = [u8(0); 16]
+  for moves in 0..1000 {
+    subject = Subject { link: Link { file: root, moves }, may_repeat: false }
+    queue.push(Change { kind: :modified }, WatchId(1), subject, edit account)
+    if moves >= 10 { expect queue.read(edit buffer, edit account) == 16 }
+  }
+
+  expect queue.unindexed.size < 50
 }

@@ -1,7 +1,7 @@
 // Two bytes for each file, which are all that a write has to touch if nobody needs to hear of it. A
 // million stamps stay in the processor's cache, where a million nodes don't.
 
-import hint
+import ./carries { Carries }
 import ./tree { Generation, Slot }
 
 // The changes to a file that nobody needs to hear of, with a bit for each. Both are set if nobody
@@ -25,13 +25,12 @@ type Stamp {
 
 pub type Stamps {
   stamps: List<Stamp> = [],
-  // The rest of each version that has outgrown its byte.
-  carried: Map<Slot, Int> = Map(),
+  versions: Carries,
   // This has every file with just one Quiet bit, and may have others.
   repeating: List<Slot> = [],
 }
 
-pub fn Stamps.new() -> Stamps { Stamps {} }
+pub fn Stamps.new() -> Stamps { Stamps { versions: Carries() } }
 
 pub fn Stamps.add_slot(edit self) { @stamps.push(Stamp {}) }
 
@@ -69,24 +68,16 @@ pub fn Stamps.forget_repeats(edit self) {
 }
 
 pub inline fn Stamps.count_write(edit self, file: Slot) {
-  writes = @stamps[file].writes +% 1
-  @stamps[file].writes = writes
-  if writes == 0 { @carry(file) }
-}
-
-fn Stamps.carry(edit self, file: Slot) {
-  hint.no_inline()
-  @carried.get_or_insert(file, 0) += 256
+  @versions.increment(file, edit @stamps[file].writes)
 }
 
 pub inline fn Stamps.version(self, file: Slot) -> Int {
-  writes = Int(@stamps[file].writes)
-  if @carried.is_empty() { writes } else { writes + (@carried.get(file) else 0) }
+  @versions.total(file, @stamps[file].writes)
 }
 
 pub inline fn Stamps.clear(edit self, file: Slot) {
   @stamps[file] = Stamp {}
-  if not @carried.is_empty() { @carried.swap_remove(file) }
+  @versions.remove(file)
 }
 
 pub inline fn Stamps.prefetch(self, file: Slot) { @stamps.prefetch(file) }

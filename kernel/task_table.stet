@@ -4,9 +4,9 @@
 import idmap { Id, IdMap }
 import ./accounts { Account, Limits, Usage }
 import ./errors { Error }
-import ./event_queue { EventQueue }
+import ./event_queue { EventQueue, Subject }
 import ./records { Change, WatchId }
-import ./tree { Link, Slot }
+import ./tree { Slot }
 
 pub type UserId { index: Size }
 
@@ -80,9 +80,15 @@ pub fn TaskTable.remove_watch(edit self, id: TaskId, watch: WatchId) -> Slot fai
   file
 }
 
-pub inline fn TaskTable.deliver(edit self, id: TaskId, change: Change, watch: WatchId, file: Link) {
+pub inline fn TaskTable.deliver(
+  edit self,
+  id: TaskId,
+  change: Change,
+  watch: WatchId,
+  subject: Subject?,
+) {
   edit task = @tasks.at(id.key)
-  task.queue.push(change, watch, file, edit @accounts[task.user.index])
+  task.queue.push(change, watch, subject, edit @accounts[task.user.index])
   if not task.is_asleep { return }
 
   task.is_asleep = false

@@ -1,5 +1,6 @@
 // The simulated tree of files. Of watches, it only knows which files have any.
 
+import ./carries { Carries }
 import ./directory { Directory, Position }
 import ./errors { Error }
 import ./name_order
@@ -22,7 +23,7 @@ pub const root = FileId { slot: 0, generation: 1 }
 
 // Stands for one file under one name. A file gets a new link whenever it moves, and no link is ever
 // used again.
-pub type Link = distinct Int
+pub data Link { file: FileId, moves: Int }
 
 pub data FileStatus {
   is_folder: Bool,
@@ -38,9 +39,9 @@ pub type FolderNumber = u32
 
 const no_folder: FolderNumber = u32.max_value()
 
+// This is 64 bytes, or one cache line.
 type Node {
   generation: Generation = vacant_generation,
-  link: Link = Link(0),
   attributes: u32 = 0,
   parent: FolderNumber = no_folder,
   // Where this file is among its parent's entries.
@@ -49,6 +50,10 @@ type Node {
   folder: FolderNumber = no_folder,
   name: StoredName = names.no_name,
   is_watched: Bool = false,
+  // The low byte of how many times it has moved.
+  moves: u8 = 0,
+  // The changes that have been reported since it last moved.
+  reported: Quiet = 0,
 }
 
 type Folder {
@@ -67,11 +72,11 @@ pub type Tree {
   folders: List<Folder>,
   vacant_folders: List<FolderNumber> = [],
   names: NameStore,
-  last_link: Int = 0,
+  moves: Carries,
 }
 
 pub fn Tree.new() -> Tree {
-  var tree = Tree { nodes: [], stamps: Stamps(), folders: [], names: NameStore() }
+  var tree = Tree { nodes: [], stamps: Stamps(), folders: [], names: NameStore(), moves: Carries() }
   _ = tree.add_slot()
   tree.nodes[root.slot] = Node { generation: root.generation, folder: tree.add_folder(root.slot) }
   tree
@@ -86,7 +91,9 @@ pub fn Tree.id_of(self, file: Slot) -> FileId {
   FileId { slot: file, generation: @nodes[file].generation }
 }
 
-pub fn Tree.link_of(self, file: Slot) -> Link { @nodes[file].link }
+pub inline fn Tree.link_of(self, file: Slot) -> Link {
+  Link { file: @id_of(file), moves: @moves.total(file, @nodes[file].moves) }
+}
 
 pub fn Tree.is_folder(self, file: Slot) -> Bool { @nodes[file].folder != no_folder }
 
@@ -119,8 +126,12 @@ pub inline fn Tree.is_quiet(self, file: Slot, change: Quiet) -> Bool {
   @stamps.is_quiet(file, change)
 }
 
-pub inline fn Tree.quiet_repeats(edit self, file: Slot, change: Quiet) {
+// Returns true if such a change had been reported already, since the file last moved.
+pub inline fn Tree.note_report(edit self, file: Slot, change: Quiet) -> Bool {
   @stamps.quiet_repeats(file, change)
+  earlier = @nodes[file].reported
+  @nodes[file].reported = earlier | change
+  (earlier & change) != 0
 }
 
 pub fn Tree.forget_repeats(edit self) { @stamps.forget_repeats() }
@@ -246,6 +257,7 @@ pub fn Tree.remove(edit self, file: Slot) {
 
   @nodes[file] = Node {}
   @stamps.clear(file)
+  @moves.remove(file)
 }
 
 // Returns the file that has the name now. If that's another file, remove it before the move.
@@ -263,6 +275,8 @@ pub inline fn Tree.check_move(self, file: Slot, place: Place) -> Slot? fails Err
 
 pub inline fn Tree.move(edit self, file: Slot, place: Place) {
   @unlink(file)
+  @moves.increment(file, edit @nodes[file].moves)
+  @nodes[file].reported = 0
   @link(file, place)
 }
 
@@ -296,9 +310,7 @@ fn Tree.add_folder(edit self, slot: Slot) -> FolderNumber {
 
 inline fn Tree.link(edit self, file: Slot, place: Place) {
   if @folders[place.folder].entries.is_crowded() { @grow(place.folder) }
-  @last_link += 1
   edit node = @nodes[file]
-  node.link = Link(@last_link)
   node.parent = place.folder
   @names.store(place.name, edit node.name)
   node.position = @folders[place.folder].entries.add(place.name.bytes, place.name.hash, file)
