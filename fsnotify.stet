@@ -116,7 +116,7 @@ pub fn Kernel.create_folder(edit self, folder: FileId, name: Str) -> FileId fail
 }
 
 fn Kernel.create(edit self, folder: FileId, name: Str, is_folder: Bool) -> FileId fails Error {
-  slot = @files.add(@files.slot_of(folder), name, is_folder)
+  slot = @files.add(folder, name, is_folder)
   @notify_folder(slot, :created)
   @files.id_of(slot)
 }
@@ -179,9 +179,9 @@ fn Kernel.end_watches(edit self, file: Slot) {
 // a folder replaces an empty folder. A move to where the file already is does nothing.
 pub fn Kernel.move(edit self, file: FileId, folder: FileId, name: Str) fails Error {
   slot = @files.slot_of(file)
-  destination = @files.slot_of(folder)
+  _ = @files.slot_of(folder)
   if file == root { fail :is_root }
-  place = @files.place(destination, name)
+  place = @files.place(folder, name)
   if @files.check_move(slot, place) is some(occupant) {
     if occupant == slot { return }
     @delete(occupant)

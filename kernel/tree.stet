@@ -11,15 +11,28 @@ import ./stamps { Quiet, Stamps, all_quiet, not_quiet, quiet_attributes, quiet_w
 // A file's position in the tree's storage. Slots are dense, and a removed file's is used again.
 pub type Slot = u32
 
-// Tells apart the files that have had one slot. It counts up from 1.
+// Tells apart the files that have had one slot, or the folders that have had one number. A file's
+// counts up from 1, and a folder's from the middle of the range.
 pub type Generation = u32
 
-// Refers to a file or a folder wherever it moves, and to nothing once it's removed.
-pub type FileId { slot: Slot, generation: Generation }
+const first_folder_generation: Generation = 1 << 31
+
+// Refers to a file or a folder wherever it moves, and to nothing once it's removed. The index is a
+// file's slot or a folder's number, so a folder's entries are reached without reading its node.
+pub type FileId { index: u32, generation: Generation }
 
 pub FileId is Equal
 
-pub const root = FileId { slot: 0, generation: 1 }
+pub const root = FileId { index: 0, generation: first_folder_generation }
+const root_slot: Slot = 0
+
+fn FileId.is_folder(self) -> Bool { @generation >= first_folder_generation }
+
+// Returns the id that takes this one's place, or none if its index has to be retired.
+fn FileId.successor(self) -> FileId? {
+  next = FileId { index: @index, generation: try @generation.checked_add(1) }
+  if next.is_folder() == @is_folder() { next } else { none }
+}
 
 // Stands for one file under one name. A file gets a new link whenever it moves, and no link is ever
 // used again.
@@ -57,7 +70,8 @@ type Node {
 }
 
 type Folder {
-  slot: Slot,
+  slot: Slot = 0,
+  generation: Generation = vacant_generation,
   entries: Directory,
   // The first watch has to visit every entry's stamp. This outlasts the watch, so no later one
   // does.
@@ -70,25 +84,33 @@ pub type Tree {
   // The ids that removed files have left for new ones.
   vacant: List<FileId> = [],
   folders: List<Folder>,
-  vacant_folders: List<FolderNumber> = [],
+  vacant_folders: List<FileId> = [],
   names: NameStore,
   moves: Carries,
 }
 
 pub fn Tree.new() -> Tree {
   var tree = Tree { nodes: [], stamps: Stamps(), folders: [], names: NameStore(), moves: Carries() }
-  _ = tree.add_slot()
-  tree.nodes[root.slot] = Node { generation: root.generation, folder: tree.add_folder(root.slot) }
+  _ = tree.add_node(is_folder: true)
   tree
 }
 
 pub inline fn Tree.slot_of(self, file: FileId) -> Slot fails Error {
-  if @nodes.get(file.slot)?.generation != file.generation { fail :no_such_file }
-  file.slot
+  if file.is_folder() {
+    if @folders.get(file.index)?.generation != file.generation { fail :no_such_file }
+    return @folders[file.index].slot
+  }
+
+  if @nodes.get(file.index)?.generation != file.generation { fail :no_such_file }
+  file.index
 }
 
-pub fn Tree.id_of(self, file: Slot) -> FileId {
-  FileId { slot: file, generation: @nodes[file].generation }
+pub inline fn Tree.id_of(self, file: Slot) -> FileId {
+  if @as_folder(file) is some(folder) {
+    FileId { index: folder, generation: @folders[folder].generation }
+  } else {
+    FileId { index: file, generation: @nodes[file].generation }
+  }
 }
 
 pub inline fn Tree.link_of(self, file: Slot) -> Link {
@@ -102,7 +124,7 @@ pub fn Tree.as_folder(self, file: Slot) -> FolderNumber? {
 }
 
 pub fn Tree.parent(self, file: Slot) -> FolderNumber? {
-  if file == root.slot { none } else { @nodes[file].parent }
+  if file == root_slot { none } else { @nodes[file].parent }
 }
 
 pub fn Tree.is_watched(self, file: Slot) -> Bool { @nodes[file].is_watched }
@@ -158,7 +180,7 @@ pub fn Tree.status(self, file: Slot) -> FileStatus {
 }
 
 pub fn Tree.find(self, path: Str) -> Slot? {
-  var file = root.slot
+  var file = root_slot
   for name in path.split('/') {
     if name.is_empty() { continue }
     file = try @occupant(try @as_folder(file), try Name.of(name))
@@ -198,15 +220,14 @@ pub fn Tree.write(edit self, file: Slot) fails Error {
 
 // Makes the change and returns true, if the file's stamp alone shows that nobody need be told.
 pub inline fn Tree.write_if_quiet(edit self, file: FileId) -> Bool {
-  if not @stamps.admits(file.slot, file.generation, quiet_writes) { return false }
-  @stamps.count_write(file.slot)
+  if not @stamps.admits(file.index, file.generation, quiet_writes) { return false }
+  @stamps.count_write(file.index)
   true
 }
 
 pub inline fn Tree.set_attributes_if_quiet(edit self, file: FileId, attributes: u32) -> Bool {
-  if not @stamps.admits(file.slot, file.generation, quiet_attributes) { return false }
-  @nodes.prefetch(file.slot)
-  @set_attributes(file.slot, attributes)
+  if not @stamps.admits(file.index, file.generation, quiet_attributes) { return false }
+  @set_attributes(file.index, attributes)
   true
 }
 
@@ -217,21 +238,19 @@ pub fn Tree.set_attributes(edit self, file: Slot, attributes: u32) {
 // A valid name in a folder, which a file may have already.
 pub type Place { folder: FolderNumber, name: Name }
 
-pub inline fn Tree.place(self, folder: Slot, name: Str) -> Place fails Error {
+pub inline fn Tree.place(self, folder: FileId, name: Str) -> Place fails Error {
   from name
 
-  number = @as_folder(folder) else fail :not_a_folder
-  Place { folder: number, name: Name.of(name) else fail :bad_name }
+  _ = @slot_of(folder)
+  if not folder.is_folder() { fail :not_a_folder }
+  Place { folder: folder.index, name: Name.of(name) else fail :bad_name }
 }
 
-pub fn Tree.add(edit self, folder: Slot, name: Str, is_folder: Bool) -> Slot fails Error {
+pub fn Tree.add(edit self, folder: FileId, name: Str, is_folder: Bool) -> Slot fails Error {
   place = @place(folder, name)
   if @occupant(place.folder, place.name) is not none { fail :already_exists }
 
-  id = @vacant.pop() else @add_slot()
-  file = id.slot
-  @nodes[file].generation = id.generation
-  if is_folder { @nodes[file].folder = @add_folder(file) }
+  file = @add_node(is_folder)
   @link(file, place)
   file
 }
@@ -239,22 +258,19 @@ pub fn Tree.add(edit self, folder: Slot, name: Str, is_folder: Bool) -> Slot fai
 // Removing and moving are each in two steps, so that the caller can report a change that's sure to
 // happen while the file still has its old name.
 pub fn Tree.check_remove(self, file: Slot) fails Error {
-  if file == root.slot { fail :is_root }
+  if file == root_slot { fail :is_root }
   if @as_folder(file) is some(folder) and @folders[folder].entries.size > 0 { fail :not_empty }
 }
 
 pub fn Tree.remove(edit self, file: Slot) {
   @unlink(file)
   if @as_folder(file) is some(folder) {
-    @folders[folder] = Folder { slot: file, entries: Directory() }
-    @vacant_folders.push(folder)
+    if @id_of(file).successor() is some(next) { @vacant_folders.push(next) }
+    @folders[folder] = Folder { entries: Directory() }
   }
 
-  // A slot that has run out of generations is retired.
-  if @nodes[file].generation.checked_add(1) is some(generation) {
-    @vacant.push(FileId { slot: file, generation })
-  }
-
+  id = FileId { index: file, generation: @nodes[file].generation }
+  if id.successor() is some(next) { @vacant.push(next) }
   @nodes[file] = Node {}
   @stamps.clear(file)
   @moves.remove(file)
@@ -290,22 +306,31 @@ fn Tree.is_within(self, file: Slot, ancestor: Slot) -> Bool {
   true
 }
 
+inline fn Tree.add_node(edit self, is_folder: Bool) -> Slot {
+  id = @vacant.pop() else @add_slot()
+  @nodes[id.index].generation = id.generation
+  if is_folder { @nodes[id.index].folder = @add_folder(id.index) }
+  id.index
+}
+
 fn Tree.add_slot(edit self) -> FileId {
   slot = u32.of(@nodes.size) else panic("memory runs out before there are 2^32 files")
   @nodes.push(Node {})
   @stamps.add_slot()
-  FileId { slot, generation: 1 }
+  FileId { index: slot, generation: 1 }
 }
 
 fn Tree.add_folder(edit self, slot: Slot) -> FolderNumber {
-  if @vacant_folders.pop() is some(folder) {
-    @folders[folder].slot = slot
-    return folder
-  }
+  id = @vacant_folders.pop() else @add_folder_number()
+  @folders[id.index].slot = slot
+  @folders[id.index].generation = id.generation
+  id.index
+}
 
+fn Tree.add_folder_number(edit self) -> FileId {
   if @folders.size == no_folder { panic("memory runs out before there are 2^32 folders") }
-  @folders.push(Folder { slot, entries: Directory() })
-  u32(@folders.size - 1)
+  @folders.push(Folder { entries: Directory() })
+  FileId { index: u32(@folders.size - 1), generation: first_folder_generation }
 }
 
 inline fn Tree.link(edit self, file: Slot, place: Place) {
