@@ -1,7 +1,7 @@
 // The simulated tree of files. Of watches, it only knows which files have any.
 
 import ./carries { Carries }
-import ./directory { Directory, Position }
+import ./directory { Directories, Position }
 import ./errors { Error }
 import ./name_order
 import ./names { Name, NameStore, StoredName }
@@ -72,7 +72,6 @@ type Node {
 type Folder {
   slot: Slot = 0,
   generation: Generation = vacant_generation,
-  entries: Directory,
   // The first watch has to visit every entry's stamp. This outlasts the watch, so no later one
   // does.
   has_been_watched: Bool = false,
@@ -85,12 +84,21 @@ pub type Tree {
   vacant: List<FileId> = [],
   folders: List<Folder>,
   vacant_folders: List<FileId> = [],
+  entries: Directories,
   names: NameStore,
   moves: Carries,
 }
 
 pub fn Tree.new() -> Tree {
-  var tree = Tree { nodes: [], stamps: Stamps(), folders: [], names: NameStore(), moves: Carries() }
+  var tree = Tree {
+    nodes: [],
+    stamps: Stamps(),
+    folders: [],
+    entries: Directories(),
+    names: NameStore(),
+    moves: Carries(),
+  }
+
   _ = tree.add_node(is_folder: true)
   tree
 }
@@ -134,7 +142,7 @@ pub fn Tree.set_watched(edit self, file: Slot, is_watched: Bool) {
   folder = @as_folder(file) else return @restamp(file)
   if @folders[folder].has_been_watched { return }
   @folders[folder].has_been_watched = true
-  for entry in @folders[folder].entries.all() { @restamp(entry) }
+  for entry in @entries.all(folder) { @restamp(entry) }
 }
 
 // A folder is never all quiet, since a write to it has to be refused.
@@ -191,7 +199,7 @@ pub fn Tree.find(self, path: Str) -> Slot? {
 
 pub fn Tree.list(self, folder: Slot) -> List<(Text, FileId)> fails Error {
   number = @as_folder(folder) else fail :not_a_folder
-  files = @folders[number].entries.all()
+  files = @entries.all(number)
   if files.size > name_order.max_count {
     return files.map(file => @entry(file)).sorted_by(entry => entry.0[..])
   }
@@ -259,14 +267,15 @@ pub fn Tree.add(edit self, folder: FileId, name: Str, is_folder: Bool) -> Slot f
 // happen while the file still has its old name.
 pub fn Tree.check_remove(self, file: Slot) fails Error {
   if file == root_slot { fail :is_root }
-  if @as_folder(file) is some(folder) and @folders[folder].entries.size > 0 { fail :not_empty }
+  if @as_folder(file) is some(folder) and @entries.size(folder) > 0 { fail :not_empty }
 }
 
 pub fn Tree.remove(edit self, file: Slot) {
   @unlink(file)
   if @as_folder(file) is some(folder) {
     if @id_of(file).successor() is some(next) { @vacant_folders.push(next) }
-    @folders[folder] = Folder { entries: Directory() }
+    @folders[folder] = Folder {}
+    @entries.close(folder)
   }
 
   id = FileId { index: file, generation: @nodes[file].generation }
@@ -297,7 +306,7 @@ pub inline fn Tree.move(edit self, file: Slot, place: Place) {
 }
 
 inline fn Tree.occupant(self, folder: FolderNumber, name: Name) -> Slot? {
-  @folders[folder].entries.find(name, file => @names.bytes(@nodes[file].name) == name.bytes)
+  @entries.find(folder, name, file => @names.bytes(@nodes[file].name) == name.bytes)
 }
 
 fn Tree.is_within(self, file: Slot, ancestor: Slot) -> Bool {
@@ -322,45 +331,42 @@ fn Tree.add_slot(edit self) -> FileId {
 
 fn Tree.add_folder(edit self, slot: Slot) -> FolderNumber {
   id = @vacant_folders.pop() else @add_folder_number()
-  @folders[id.index].slot = slot
-  @folders[id.index].generation = id.generation
+  @folders[id.index] = Folder { slot, generation: id.generation }
+  @entries.open(id.index)
   id.index
 }
 
 fn Tree.add_folder_number(edit self) -> FileId {
   if @folders.size == no_folder { panic("memory runs out before there are 2^32 folders") }
-  @folders.push(Folder { entries: Directory() })
+  @folders.push(Folder {})
   FileId { index: u32(@folders.size - 1), generation: first_folder_generation }
 }
 
 inline fn Tree.link(edit self, file: Slot, place: Place) {
-  if @folders[place.folder].entries.is_crowded() { @grow(place.folder) }
+  if @entries.is_crowded(place.folder) { @grow(place.folder) }
   edit node = @nodes[file]
   node.parent = place.folder
   @names.store(place.name, edit node.name)
-  node.position = @folders[place.folder].entries.add(place.name.bytes, place.name.hash, file)
+  node.position = @entries.add(place.folder, place.name.bytes, place.name.hash, file)
   @restamp(file)
 }
 
 inline fn Tree.unlink(edit self, file: Slot) {
   node = @nodes[file]
-  edit entries = @folders[node.parent].entries
   if directory.has_spilled(node.position) {
-    entries.remove_spilled(@names.bytes(node.name), @names.hash(node.name))
+    @entries.remove_spilled(node.parent, @names.bytes(node.name), @names.hash(node.name))
   } else {
-    entries.remove(node.position)
+    @entries.remove(node.parent, node.position)
   }
 
   @names.release(node.name)
 }
 
 fn Tree.grow(edit self, folder: FolderNumber) {
-  edit entries = @folders[folder].entries
-  files = entries.all()
-  entries = entries.doubled()
+  files = @entries.enlarge(folder)
   for index, file in files {
     if files.get(index + 16) is some(later) { @nodes.prefetch(later) }
     edit node = @nodes[file]
-    node.position = entries.add(@names.bytes(node.name), @names.hash(node.name), file)
+    node.position = @entries.add(folder, @names.bytes(node.name), @names.hash(node.name), file)
   }
 }
