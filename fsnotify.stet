@@ -115,7 +115,7 @@ pub fn Kernel.create_folder(edit self, folder: FileId, name: Str) -> FileId fail
   @create(folder, name, is_folder: true)
 }
 
-fn Kernel.create(edit self, folder: FileId, name: Str, is_folder: Bool) -> FileId fails Error {
+simd fn Kernel.create(edit self, folder: FileId, name: Str, is_folder: Bool) -> FileId fails Error {
   slot = @files.add(folder, name, is_folder)
   @notify_folder(slot, :created)
   @files.id_of(slot)
@@ -177,7 +177,7 @@ fn Kernel.end_watches(edit self, file: Slot) {
 
 // Moves or renames a file or a folder. As in POSIX, a file replaces any file that has the name, and
 // a folder replaces an empty folder. A move to where the file already is does nothing.
-pub fn Kernel.move(edit self, file: FileId, folder: FileId, name: Str) fails Error {
+pub simd fn Kernel.move(edit self, file: FileId, folder: FileId, name: Str) fails Error {
   slot = @files.slot_of(file)
   _ = @files.slot_of(folder)
   if file == root { fail :is_root }

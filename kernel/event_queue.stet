@@ -1,5 +1,6 @@
 // One task's unread events. They're stored already packed, so a read is a single copy.
 
+import hint
 import ./accounts { Account }
 import ./errors { Error }
 import ./records { Change, Event, Kind, WatchId, header_size, max_record_size }
@@ -79,7 +80,10 @@ pub inline fn EventQueue.push(
   if @has_overflowed { return }
 
   // This may drop old runs, so it has to happen before one is looked up.
-  if @tail + max_record_size > @storage.size { @make_room() }
+  if @tail + max_record_size > @storage.size {
+    hint.cold_path()
+    @make_room()
+  }
 
   if subject is some(about) {
     // If the record is then lost, nothing is queued until the queue has emptied and forgotten this.
@@ -191,12 +195,13 @@ fn EventQueue.read_notice(edit self, edit buffer: [u8]) -> Size {
 fn readable_size(unread: [u8], room: Size) -> Size {
   if unread.size <= room { return unread.size }
 
-  var size = 0
-  loop {
-    end = unit_end(unread, size)
-    if end > room { return size }
-    size = end
+  var last = 0, size = 0, end = records.size_at(unread, 0)
+  while end <= room {
+    (last, size, end) = (size, end, end + records.size_at(unread, end))
   }
+
+  // If the last record that fits is the first half of a move, it waits for the second.
+  if unit_end(unread, last) > room { last } else { size }
 }
 
 // Returns the next place after start where a read may stop, which isn't between a move's halves.
@@ -212,6 +217,7 @@ fn unit_end(unread: [u8], start: Size) -> Size {
 
 // Leaves at least half of the storage free, so that moving records costs constant time per push.
 fn EventQueue.make_room(edit self) {
+  hint.no_inline()
   @discard_read_records()
   @storage.grow_to(2 * @tail + max_record_size, 0)
 }

@@ -23,12 +23,12 @@ pub inline fn Name.of(text: Str) -> Name? {
     // A word that would run past the end is loaded from further back, and shifted down.
     start = min(8 * index, bytes.size - 8)
     word = bytes.load_le64(start)
-    forbidden |= zero_bytes(word) | zero_bytes(word ^ slashes)
+    forbidden |= forbidden_marks(word)
     half_shift = 4 * min(8 * index - start, 8)
     words[index] = (word >> half_shift) >> half_shift
   }
 
-  if forbidden != 0 { return none }
+  if (forbidden & top_bits) != 0 { return none }
   Name { bytes, hash: short_hash(words), words }
 }
 
@@ -50,10 +50,11 @@ fn is_valid(name: Str) -> Bool {
 }
 
 const ones: u64 = 0x0101_0101_0101_0101
+const top_bits: u64 = 0x8080_8080_8080_8080
 const slashes: u64 = 0x2f2f_2f2f_2f2f_2f2f
 
-// Returns 0 unless one of the word's bytes is 0.
-fn zero_bytes(word: u64) -> u64 { (word -% ones) & ~word & (ones << 7) }
+// Sets the top bit of some byte just if the word has a NUL or a slash.
+fn forbidden_marks(word: u64) -> u64 { ((word -% ones) | ((word ^ slashes) -% ones)) & ~word }
 
 // Names that are chosen to collide do no harm, since a Directory passes those on to a Map.
 const salts: Words = [

@@ -9,6 +9,8 @@
 //        8     8  cookie
 //       16        the name, and then zeros up to a multiple of 8
 
+import hint
+
 pub const header_size = 16
 pub const max_name_size = 255
 
@@ -87,16 +89,24 @@ pub inline fn pack(change: Change, watch: WatchId, edit space: [u8]) {
   if name.size == padded_name_size {
     for at in 0..padded_name_size by 8 { space.store_le64(header_size + at, name.load_le64(at)) }
   } else {
-    // The padding is all in the last word. With no name that's the cookie's, so this comes first.
-    space.store_le64(record_size(name.size) - 8, 0)
-    space[header_size..header_size + name.size].copy_from(name)
+    hint.cold_path()
+    pack_unpadded(name, edit space)
   }
 
-  space.store_le32(0, u32(watch))
-  space[4] = u8(Int(change.kind))
-  space[5] = u8(Int(change.is_folder))
-  space.store_le16(6, change.name_size)
+  description =
+    u64(Int(change.kind)) | (u64(Int(change.is_folder)) << 8) | (u64(change.name_size) << 16)
+  space.store_le64(0, u64(u32(watch)) | (description << 32))
   space.store_le64(8, change.cookie)
+}
+
+fn pack_unpadded(name: [u8], edit space: [u8]) {
+  require name.size <= max_name_size and space.size == max_record_size
+
+  hint.no_inline()
+
+  // The padding is all in the last word. With no name that's the cookie's, which is written later.
+  space.store_le64(record_size(name.size) - 8, 0)
+  space[header_size..header_size + name.size].copy_from(name)
 }
 
 // Returns the first event, or none if the bytes don't begin with a whole record.

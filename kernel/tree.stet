@@ -254,7 +254,7 @@ pub inline fn Tree.place(self, folder: FileId, name: Str) -> Place fails Error {
   Place { folder: folder.index, name: Name.of(name) else fail :bad_name }
 }
 
-pub fn Tree.add(edit self, folder: FileId, name: Str, is_folder: Bool) -> Slot fails Error {
+pub inline fn Tree.add(edit self, folder: FileId, name: Str, is_folder: Bool) -> Slot fails Error {
   place = @place(folder, name)
   if @occupant(place.folder, place.name) is not none { fail :already_exists }
 
@@ -270,7 +270,7 @@ pub fn Tree.check_remove(self, file: Slot) fails Error {
   if @as_folder(file) is some(folder) and @entries.size(folder) > 0 { fail :not_empty }
 }
 
-pub fn Tree.remove(edit self, file: Slot) {
+pub inline fn Tree.remove(edit self, file: Slot) {
   @unlink(file)
   if @as_folder(file) is some(folder) {
     if @id_of(file).successor() is some(next) { @vacant_folders.push(next) }
