@@ -157,6 +157,7 @@ inline fn Kernel.notify_change(edit self, file: Slot, kind: Kind, change: Quiet)
 
 // Removes a file or an empty folder.
 pub fn Kernel.remove(edit self, file: FileId) fails Error {
+  if @files.remove_if_quiet(file) { return }
   slot = @files.slot_of(file)
   @files.check_remove(slot)
   @delete(slot)

@@ -87,6 +87,9 @@ pub type Tree {
   entries: Directories,
   names: NameStore,
   moves: Carries,
+  // A file that has been removed, but is left in its folder while its node is fetched from memory.
+  // Anything that finds files has to pass over it, or else call finish_removal.
+  departing: Slot? = none,
 }
 
 pub fn Tree.new() -> Tree {
@@ -110,6 +113,7 @@ pub inline fn Tree.slot_of(self, file: FileId) -> Slot fails Error {
   }
 
   if @nodes.get(file.index)?.generation != file.generation { fail :no_such_file }
+  if file.index == @departing { fail :no_such_file }
   file.index
 }
 
@@ -191,7 +195,8 @@ pub fn Tree.find(self, path: Str) -> Slot? {
   var file = root_slot
   for name in path.split('/') {
     if name.is_empty() { continue }
-    file = try @occupant(try @as_folder(file), try Name.of(name))
+    file = try @look_up(try @as_folder(file), try Name.of(name))
+    if file == @departing { return none }
   }
 
   file
@@ -199,7 +204,11 @@ pub fn Tree.find(self, path: Str) -> Slot? {
 
 pub fn Tree.list(self, folder: Slot) -> List<(Text, FileId)> fails Error {
   number = @as_folder(folder) else fail :not_a_folder
-  files = @entries.all(number)
+  var files = @entries.all(number)
+  if @departing is some(file) and @nodes[file].parent == number {
+    files.retain(other => other != file)
+  }
+
   if files.size > name_order.max_count {
     return files.map(file => @entry(file)).sorted_by(entry => entry.0[..])
   }
@@ -256,7 +265,7 @@ pub inline fn Tree.place(self, folder: FileId, name: Str) -> Place fails Error {
 
 pub inline fn Tree.add(edit self, folder: FileId, name: Str, is_folder: Bool) -> Slot fails Error {
   place = @place(folder, name)
-  if @occupant(place.folder, place.name) is not none { fail :already_exists }
+  if @occupant(place) is not none { fail :already_exists }
 
   file = @add_node(is_folder)
   @link(file, place)
@@ -265,9 +274,25 @@ pub inline fn Tree.add(edit self, folder: FileId, name: Str, is_folder: Bool) ->
 
 // Removing and moving are each in two steps, so that the caller can report a change that's sure to
 // happen while the file still has its old name.
-pub fn Tree.check_remove(self, file: Slot) fails Error {
+pub fn Tree.check_remove(edit self, file: Slot) fails Error {
+  folder = @as_folder(file) else return
   if file == root_slot { fail :is_root }
-  if @as_folder(file) is some(folder) and @entries.size(folder) > 0 { fail :not_empty }
+  @finish_removal()
+  if @entries.size(folder) > 0 { fail :not_empty }
+}
+
+// Removes the file and returns true, if its stamp alone shows that nobody need be told.
+pub inline fn Tree.remove_if_quiet(edit self, file: FileId) -> Bool {
+  @nodes.prefetch(file.index)
+  if not @stamps.admits(file.index, file.generation, all_quiet) { return false }
+  @finish_removal()
+  @stamps.clear(file.index)
+  @departing = file.index
+  true
+}
+
+fn Tree.finish_removal(edit self) {
+  if @departing.take() is some(file) { @remove(file) }
 }
 
 pub inline fn Tree.remove(edit self, file: Slot) {
@@ -286,8 +311,8 @@ pub inline fn Tree.remove(edit self, file: Slot) {
 }
 
 // Returns the file that has the name now. If that's another file, remove it before the move.
-pub inline fn Tree.check_move(self, file: Slot, place: Place) -> Slot? fails Error {
-  occupant = @occupant(place.folder, place.name)
+pub inline fn Tree.check_move(edit self, file: Slot, place: Place) -> Slot? fails Error {
+  occupant = @occupant(place)
   if @is_folder(file) and @is_within(@folders[place.folder].slot, file) { fail :inside_itself }
   if occupant is some(other) and other != file {
     if @is_folder(file) and not @is_folder(other) { fail :not_a_folder }
@@ -305,7 +330,14 @@ pub inline fn Tree.move(edit self, file: Slot, place: Place) {
   @link(file, place)
 }
 
-inline fn Tree.occupant(self, folder: FolderNumber, name: Name) -> Slot? {
+inline fn Tree.occupant(edit self, place: Place) -> Slot? {
+  file = try @look_up(place.folder, place.name)
+  if file != @departing { return file }
+  @finish_removal()
+  none
+}
+
+inline fn Tree.look_up(self, folder: FolderNumber, name: Name) -> Slot? {
   @entries.find(folder, name, file => @names.bytes(@nodes[file].name) == name.bytes)
 }
 

@@ -1,4 +1,5 @@
 import fsnotify { FileStatus, Kernel, root }
+import ./helpers { new_task, read_lines }
 
 test "files are found by path, and listed by name" {
   var kernel = Kernel()
@@ -67,4 +68,26 @@ test "a move or a removal that would break the tree is refused" {
   expect kernel.move(root, outer, "x") fails :is_root
   expect kernel.remove(root) fails :is_root
   expect kernel.remove(outer) fails :not_empty
+}
+
+type Sequel = create | move | remove_folder
+
+test "an unwatched file is gone as soon as it's removed, whatever comes next" {
+  var kernel = Kernel()
+  task = new_task(edit kernel)
+  greek = kernel.create_folder(root, "greek")
+  vase = kernel.create_file(greek, "vase")
+  kernel.remove(vase)
+  _ = kernel.watch(task, greek, [:deleted])
+  expect kernel.find("greek/vase") is none and kernel.list(greek).is_empty()
+  expect kernel.write(vase) fails :no_such_file
+  expect kernel.remove(vase) fails :no_such_file
+  expect kernel.watch(task, vase) fails :no_such_file
+  match each(Sequel.all) {
+    :create => _ = kernel.create_file(greek, "vase")
+    :move => kernel.move(kernel.create_folder(root, "new"), greek, "vase")
+    :remove_folder => kernel.remove(greek)
+  }
+
+  expect not read_lines(edit kernel, task).has("1 deleted vase")
 }
