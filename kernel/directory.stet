@@ -80,7 +80,7 @@ pub inline fn Directories.find(
     lanes &= lanes - 1
   }
 
-  if @groups[group][spill_count] == 0 { none } else { @find_spilled(folder, name.bytes) }
+  if @groups[group][spill_count] == 0 { none } else { @find_spilled(folder, name.text.bytes) }
 }
 
 fn Directories.find_spilled(self, folder: FolderNumber, name: [u8]) -> Slot? {

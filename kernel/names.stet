@@ -1,7 +1,6 @@
 // Files' names. A short one is kept in its file's node, padded with zeros, so that it's checked,
 // hashed and copied a word at a time, with no branch on its size.
 
-import idmap { Id, IdMap }
 import ./records { max_name_size, padded_name_size }
 
 // This is what's left of a node's cache line.
@@ -11,7 +10,7 @@ const short_words = short_size / 8
 type Words = [u64; short_words]
 
 // A valid name, ready to be looked up or stored. The words are only used if it's short.
-pub type Name { pub readonly bytes: [u8], pub readonly hash: u64, words: Words }
+pub type Name { pub readonly text: Str, pub readonly hash: u64, words: Words }
 
 // Returns none if no file could have this name.
 pub inline fn Name.of(text: Str) -> Name? {
@@ -29,7 +28,7 @@ pub inline fn Name.of(text: Str) -> Name? {
   }
 
   if (forbidden & top_bits) != 0 { return none }
-  Name { bytes, hash: short_hash(words), words }
+  Name { text, hash: short_hash(words), words }
 }
 
 fn unusual_name(text: Str) -> Name? {
@@ -37,7 +36,7 @@ fn unusual_name(text: Str) -> Name? {
   var words: Words = [0; short_words]
   words[0] = text.bytes.load_le64_padded()
   hash = if text.size > short_size { long_hash(text.bytes) } else { short_hash(words) }
-  Name { bytes: text.bytes, hash, words }
+  Name { text, hash, words }
 }
 
 const forbidden_bytes = ascii_set_where(c => c == '/' or c == 0)
@@ -74,38 +73,50 @@ inline fn short_hash(words: Words) -> u64 {
 }
 
 fn long_hash(bytes: [u8]) -> u64 {
-  var hash = u64(bytes.size)
-  for start in 0..bytes.size by 8 {
-    hash = mix(hash ^ bytes.load_le64(min(start, bytes.size - 8)), salts[0])
+  var hash = u64(bytes.size) ^ salts[1]
+  for start in 0..bytes.size by 16 {
+    at = min(start, bytes.size - 16)
+    hash = mix(bytes.load_le64(at) ^ salts[0], bytes.load_le64(at + 8) ^ hash)
   }
 
-  hash
+  mix(hash, salts[4])
 }
 
-// The bytes are a short name and its padding, or else begin with a long name's id.
+// The bytes are a short name and its padding, or else begin with a long name's index.
 pub type StoredName { bytes: [u8; short_size] = [0; short_size], pub readonly size: u8 = 0 }
 
 pub const no_name = StoredName {}
 
 // Holds the names that are too long for a node.
-pub type NameStore { long_names: IdMap<List<u8>> }
+pub type NameStore { long_names: List<Text> = [], vacant: List<u32> = [] }
 
-pub fn NameStore.new() -> NameStore { NameStore { long_names: IdMap.new() } }
+pub fn NameStore.new() -> NameStore { NameStore {} }
 
 pub inline fn NameStore.store(edit self, name: Name, edit stored: StoredName) {
-  stored.size = u8(name.bytes.size)
+  stored.size = u8(name.text.size)
   for index in 0..short_words { stored.bytes.store_le64(8 * index, name.words[index]) }
-  if stored.is_long() { stored.bytes.store_le64(0, @add_long(name.bytes)) }
+  if stored.is_long() { stored.bytes.store_le32(0, @add_long(name.text)) }
 }
 
-fn NameStore.add_long(edit self, name: [u8]) -> u64 { @long_names.add(name).number() }
+fn NameStore.add_long(edit self, name: Str) -> u32 {
+  if @vacant.pop() is some(index) {
+    @long_names[index] = name
+    return index
+  }
+
+  @long_names.push(name)
+  u32(@long_names.size - 1)
+}
 
 pub inline fn NameStore.release(edit self, name: StoredName) {
-  if name.is_long() { _ = @long_names.remove(name.long_id()) }
+  if name.is_long() {
+    @long_names[name.long_index()] = ""
+    @vacant.push(name.long_index())
+  }
 }
 
 pub inline fn NameStore.bytes(self, name: StoredName) -> [u8] {
-  if name.is_long() { @long_names.at(name.long_id())[..] } else { name.bytes[..name.size] }
+  if name.is_long() { @long_names[name.long_index()].bytes } else { name.bytes[..name.size] }
 }
 
 pub inline fn NameStore.padded_bytes(self, name: StoredName) -> [u8] {
@@ -130,7 +141,10 @@ fn NameStore.unusual_word_at(self, name: StoredName, offset: Size) -> u64 {
 }
 
 pub inline fn NameStore.text(self, name: StoredName) -> Text {
-  if not name.is_long() and name.bytes.ascii() is some(padded) {
+  if name.is_long() { return @long_names[name.long_index()] }
+
+  // Checking and copying the padding too avoids branches on the size.
+  if name.bytes.ascii() is some(padded) {
     var letters = copy padded
     letters.truncate(name.size)
     return Text.of(letters)
@@ -139,6 +153,6 @@ pub inline fn NameStore.text(self, name: StoredName) -> Text {
   @bytes(name).utf8() else panic("a name is stored from text")
 }
 
-fn StoredName.is_long(self) -> Bool { @size > short_size }
+pub fn StoredName.is_long(self) -> Bool { @size > short_size }
 
-fn StoredName.long_id(self) -> Id<List<u8>> { Id.from_number(@bytes.load_le64(0)) }
+fn StoredName.long_index(self) -> u32 { @bytes.load_le32(0) }

@@ -6,7 +6,7 @@ fn check_name(text: Str) {
   expect store.text(stored) == text and store.hash(stored) == name.hash
   if not stored.is_long() { expect stored.bytes[text.size..].all(byte => byte == 0) }
   store.release(stored)
-  expect store.long_names.size() == 0
+  expect store.long_names.size == store.vacant.size and store.long_names.join("").is_empty()
 }
 
 test "any valid name is stored whole, with the hash that it's looked up by" (text: Text) {

@@ -209,16 +209,31 @@ pub fn Tree.list(self, folder: Slot) -> List<(Text, FileId)> fails Error {
     files.retain(other => other != file)
   }
 
-  if files.size > name_order.max_count {
-    return files.map(file => @entry(file)).sorted_by(entry => entry.0[..])
+  if 4 < files.size <= name_order.max_count {
+    // A caller that lists a folder usually goes on to ask for statuses, which need the stamps.
+    for file in files {
+      @nodes.prefetch(file)
+      @stamps.prefetch(file)
+    }
+
+    // Long names can stay tied for too many rounds.
+    long_count = files.count(file => @nodes[file].name.is_long())
+    if long_count <= files.size / 8 { return @list_short_names(files) }
   }
 
-  // A caller that lists a folder usually goes on to ask for statuses, which need the stamps.
-  for file in files {
-    @nodes.prefetch(file)
-    @stamps.prefetch(file)
-  }
+  listed = List.filled_by(files.size, index => {
+    @prefetch_ahead(files, index)
+    @entry(files[index])
+  })
 
+  listed.sorted_by(entry => entry.0[..])
+}
+
+inline fn Tree.prefetch_ahead(self, files: [Slot], index: Size) {
+  if files.get(index + 16) is some(later) { @nodes.prefetch(later) }
+}
+
+fn Tree.list_short_names(self, files: [Slot]) -> List<(Text, FileId)> {
   order = name_order.order(files.size, (index, offset) => {
     @names.word_at(@nodes[files[index]].name, offset)
   })
@@ -338,7 +353,7 @@ inline fn Tree.occupant(edit self, place: Place) -> Slot? {
 }
 
 inline fn Tree.look_up(self, folder: FolderNumber, name: Name) -> Slot? {
-  @entries.find(folder, name, file => @names.bytes(@nodes[file].name) == name.bytes)
+  @entries.find(folder, name, file => @names.bytes(@nodes[file].name) == name.text.bytes)
 }
 
 fn Tree.is_within(self, file: Slot, ancestor: Slot) -> Bool {
@@ -379,7 +394,7 @@ inline fn Tree.link(edit self, file: Slot, place: Place) {
   edit node = @nodes[file]
   node.parent = place.folder
   @names.store(place.name, edit node.name)
-  node.position = @entries.add(place.folder, place.name.bytes, place.name.hash, file)
+  node.position = @entries.add(place.folder, place.name.text.bytes, place.name.hash, file)
   @restamp(file)
 }
 
@@ -397,7 +412,7 @@ inline fn Tree.unlink(edit self, file: Slot) {
 fn Tree.grow(edit self, folder: FolderNumber) {
   files = @entries.enlarge(folder)
   for index, file in files {
-    if files.get(index + 16) is some(later) { @nodes.prefetch(later) }
+    @prefetch_ahead(files, index)
     edit node = @nodes[file]
     node.position = @entries.add(folder, @names.bytes(node.name), @names.hash(node.name), file)
   }

@@ -5,8 +5,8 @@ import random { Rng }
 import ./helpers { new_task, read_lines }
 
 // Names come in every size, and often begin alike.
-fn any_name(edit rng: Rng) -> Text {
-  longest = if rng.chance(0.9) { 45 } else { 250 }
+fn any_name(edit rng: Rng, long_share: F64) -> Text {
+  longest = if rng.chance(long_share) { 250 } else { 42 }
   stem = ["amphora_", "amphorae", "é"][rng.below(3)].repeat(130)
   "{stem.first_bytes(rng.below(longest))}{rng.below(30)}"
 }
@@ -14,8 +14,9 @@ fn any_name(edit rng: Rng) -> Text {
 test "a large folder agrees with a plain map" (seed: u64) {
   set_time_limit(120s)
   var kernel = Kernel(), plain = Map<Text, FileId>(), rng = random.new(seed)
+  long_share = rng.float() / 4.0
   for _ in 0..rng.below(2000) {
-    name = any_name(edit rng)
+    name = any_name(edit rng, long_share)
     expect kernel.find(name) == plain.get(name)
     if plain.is_empty() or rng.chance(0.5) {
       if not plain.has(name) { plain[name] = kernel.create_file(root, name) }
