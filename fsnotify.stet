@@ -130,7 +130,7 @@ fn Kernel.write_and_notify(edit self, file: FileId) fails Error {
   hint.no_inline()
   slot = @files.slot_of(file)
   @files.write(slot)
-  @notify_change(slot, :modified, quiet_writes)
+  if @is_news(slot, :modified, quiet_writes) { @notify_change(slot, :modified, quiet_writes) }
 }
 
 // The attributes stand for a mode, an owner or the like, and mean nothing to the kernel.
@@ -142,12 +142,19 @@ fn Kernel.set_and_notify(edit self, file: FileId, attributes: u32) fails Error {
   hint.no_inline()
   slot = @files.slot_of(file)
   @files.set_attributes(slot, attributes)
-  @notify_change(slot, :attributes_changed, quiet_attributes)
+  if @is_news(slot, :attributes_changed, quiet_attributes) {
+    @notify_change(slot, :attributes_changed, quiet_attributes)
+  }
+}
+
+// False means that no watch wants the change, or that all of them would merge it.
+inline fn Kernel.is_news(self, file: Slot, kind: Kind, change: Quiet) -> Bool {
+  if @files.is_quiet(file, change) { return false }
+  @files.is_watched(file)
+    or (@files.parent(file) is some(folder) and @watches.on(:folder(folder))?.wants(kind) == true)
 }
 
 inline fn Kernel.notify_change(edit self, file: Slot, kind: Kind, change: Quiet) {
-  if @files.is_quiet(file, change) { return }
-
   // Each watch that wants this will now have an unread record of it, or a notice.
   may_repeat = @files.note_report(file, change)
   subject = Subject { link: @files.link_of(file), may_repeat }
