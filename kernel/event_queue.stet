@@ -64,17 +64,16 @@ pub inline fn EventQueue.push(
   spec may_merge = change.kind is :modified | :attributes_changed
   spec room = old account.limits.max_queued_bytes - old account.usage.queued_bytes
 
-  tested claim is_appended(before, change, watch, @unread())
+  claim is_appended(before, change, watch, @unread())
     or (may_merge and @unread() == before)
     or @has_overflowed
-  tested claim if old @has_overflowed {
+  claim if old @has_overflowed {
     @has_overflowed and @unread() == before
   } else if @has_overflowed {
     records.record_size(change.name_size) > room
   }
 
-  tested claim account.usage.queued_bytes
-    == old account.usage.queued_bytes + @unread().size - before.size
+  claim account.usage.queued_bytes == old account.usage.queued_bytes + @unread().size - before.size
 
   // The rescan that follows an unread notice will find this change too.
   if @has_overflowed { return }
@@ -149,17 +148,12 @@ fn EventQueue.lose(edit self, kind: Kind, cookie: u64, edit account: Account) {
 pub fn EventQueue.read(edit self, edit buffer: [u8], edit account: Account) -> Size fails Error {
   spec before = (old self).unread()
 
-  tested claim before == buffer[..before.size - @unread().size] + @unread()
-  tested claim account.usage.queued_bytes
-    == old account.usage.queued_bytes + @unread().size - before.size
-  tested claim if fails {
-    identical(self, old self)
-  } else {
-    (result == 0) == (old self).is_empty()
-  }
+  claim before == buffer[..before.size - @unread().size] + @unread()
+  claim account.usage.queued_bytes == old account.usage.queued_bytes + @unread().size - before.size
+  claim if fails { identical(self, old self) } else { (result == 0) == (old self).is_empty() }
 
   // The mark of a loss only goes away as a notice, after the last record.
-  tested claim if succeeds {
+  claim if succeeds {
     if @has_overflowed == old @has_overflowed {
       result == before.size - @unread().size
     } else {

@@ -54,10 +54,12 @@ pub data Change {
   is_folder: Bool = false,
   cookie: u64 = 0,
 }
+  where (padded_name.size == padded_name_size and name_size <= padded_name_size)
+    or name_size == padded_name.size
 
-// This is none if the change's name is cut short or isn't text.
+// This is none if the change's name isn't text.
 pub spec fn Change.event(self, watch: WatchId) -> Event? {
-  if @name_size <= @padded_name.size and @padded_name[..@name_size].utf8() is some(name) {
+  if @padded_name[..@name_size].utf8() is some(name) {
     Event { watch, kind: @kind, name, is_folder: @is_folder, cookie: @cookie }
   } else {
     none
@@ -82,8 +84,7 @@ pub fn cookie_at(bytes: [u8], start: Int) -> u64 { bytes.load_le64(start + 8) }
 // Writes a record at the start of a space that would hold any, and may change the bytes after it.
 pub inline fn pack(change: Change, watch: WatchId, edit space: [u8]) {
   require space.size == max_record_size
-  require change.padded_name.size == padded_name_size or change.padded_name.size == change.name_size
-  tested claim unpack(space[..record_size(change.name_size)]) == change.event(watch)
+  claim unpack(space[..record_size(change.name_size)]) == change.event(watch)
 
   name = change.padded_name
   if name.size == padded_name_size {
