@@ -2,7 +2,6 @@
 
 pub module
 
-import hint
 import ./kernel/accounts
 import ./kernel/errors
 import ./kernel/event_queue { Subject }
@@ -127,7 +126,6 @@ pub inline fn Kernel.write(edit self, file: FileId) fails Error {
 }
 
 fn Kernel.write_and_notify(edit self, file: FileId) fails Error {
-  hint.no_inline()
   slot = @files.slot_of(file)
   @files.write(slot)
   if @is_news(slot, :modified, quiet_writes) { @notify_change(slot, :modified, quiet_writes) }
@@ -139,7 +137,6 @@ pub inline fn Kernel.set_attributes(edit self, file: FileId, attributes: u32) fa
 }
 
 fn Kernel.set_and_notify(edit self, file: FileId, attributes: u32) fails Error {
-  hint.no_inline()
   slot = @files.slot_of(file)
   @files.set_attributes(slot, attributes)
   if @is_news(slot, :attributes_changed, quiet_attributes) {

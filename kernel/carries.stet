@@ -1,6 +1,5 @@
 // Lets each file keep a count in one byte, by holding the rest of the few counts that outgrow it.
 
-import hint
 import ./tree { Slot }
 
 pub type Carries { carried: Map<Slot, Int> = Map() }
@@ -9,12 +8,7 @@ pub fn Carries.new() -> Carries { Carries {} }
 
 pub inline fn Carries.increment(edit self, file: Slot, edit low_byte: u8) {
   low_byte = low_byte +% 1
-  if low_byte == 0 { @carry(file) }
-}
-
-fn Carries.carry(edit self, file: Slot) {
-  hint.no_inline()
-  @carried.get_or_insert(file, 0) += 256
+  if low_byte == 0 { @carried.get_or_insert(file, 0) += 256 }
 }
 
 pub inline fn Carries.total(self, file: Slot, low_byte: u8) -> Int {

@@ -1,6 +1,5 @@
 // One task's unread events. They're stored already packed, so a read is a single copy.
 
-import hint
 import ./accounts { Account }
 import ./errors { Error }
 import ./records { Change, Event, Kind, WatchId, header_size, max_record_size }
@@ -79,10 +78,7 @@ pub inline fn EventQueue.push(
   if @has_overflowed { return }
 
   // This may drop old runs, so it has to happen before one is looked up.
-  if @tail + max_record_size > @storage.size {
-    hint.cold_path()
-    @make_room()
-  }
+  if @tail + max_record_size > @storage.size { @make_room() }
 
   if subject is some(about) {
     // If the record is then lost, nothing is queued until the queue has emptied and forgotten this.
@@ -211,7 +207,6 @@ fn unit_end(unread: [u8], start: Size) -> Size {
 
 // Leaves at least half of the storage free, so that moving records costs constant time per push.
 fn EventQueue.make_room(edit self) {
-  hint.no_inline()
   @discard_read_records()
   @storage.grow_to(2 * @tail + max_record_size, 0)
 }

@@ -9,8 +9,6 @@
 //        8     8  cookie
 //       16        the name, and then zeros up to a multiple of 8
 
-import hint
-
 pub const header_size = 16
 pub const max_name_size = 255
 
@@ -90,7 +88,6 @@ pub inline fn pack(change: Change, watch: WatchId, edit space: [u8]) {
   if name.size == padded_name_size {
     for at in 0..padded_name_size by 8 { space.store_le64(header_size + at, name.load_le64(at)) }
   } else {
-    hint.cold_path()
     pack_unpadded(name, edit space)
   }
 
@@ -102,8 +99,6 @@ pub inline fn pack(change: Change, watch: WatchId, edit space: [u8]) {
 
 fn pack_unpadded(name: [u8], edit space: [u8]) {
   require name.size <= max_name_size and space.size == max_record_size
-
-  hint.no_inline()
 
   // The padding is all in the last word. With no name that's the cookie's, which is written later.
   space.store_le64(record_size(name.size) - 8, 0)

@@ -1,7 +1,6 @@
 // The simulated tasks, each with its queue and the list of what it watches, and the accounts of
 // the users that own them.
 
-import hint
 import idmap { Id, IdMap }
 import ./accounts { Account, Limits, Usage }
 import ./errors { Error }
@@ -90,17 +89,13 @@ pub inline fn TaskTable.deliver(
 ) {
   edit task = @tasks.at(id.key)
   task.queue.push(change, watch, subject, edit @accounts[task.user.index])
-  if task.is_asleep {
-    hint.cold_path()
-    task.is_asleep = false
-    enqueue(id, edit task.is_in_run_queue, edit @run_queue)
-  }
-}
+  if not task.is_asleep { return }
 
-fn enqueue(id: TaskId, edit is_in_run_queue: Bool, edit run_queue: Deque<TaskId>) {
-  hint.no_inline()
-  if not is_in_run_queue { run_queue.push_back(id) }
-  is_in_run_queue = true
+  task.is_asleep = false
+  if not task.is_in_run_queue {
+    task.is_in_run_queue = true
+    @run_queue.push_back(id)
+  }
 }
 
 pub fn TaskTable.read(edit self, id: TaskId, edit buffer: [u8]) -> Size fails Error {
