@@ -72,8 +72,7 @@ type Node {
 type Folder {
   slot: Slot = 0,
   generation: Generation = vacant_generation,
-  // The first watch has to visit every entry's stamp. This outlasts the watch, so no later one
-  // does.
+  // A first watch visits every entry's stamp. This stays set, so that no later watch has to.
   has_been_watched: Bool = false,
 }
 
@@ -250,15 +249,21 @@ pub fn Tree.write(edit self, file: Slot) fails Error {
   @stamps.count_write(file)
 }
 
-// Makes the change and returns true, if the file's stamp alone shows that nobody need be told.
+// The node is only read if the stamp can't tell, as when the generation has outgrown it.
+inline fn Tree.admits(self, file: FileId, change: Quiet) -> Bool {
+  @stamps.admits(file.index, file.generation, change)
+    or (@nodes.get(file.index)?.generation == file.generation and @is_quiet(file.index, change))
+}
+
+// Makes the change and returns true, if the file's stamp shows that nobody need be told.
 pub inline fn Tree.write_if_quiet(edit self, file: FileId) -> Bool {
-  if not @stamps.admits(file.index, file.generation, quiet_writes) { return false }
+  if not @admits(file, quiet_writes) { return false }
   @stamps.count_write(file.index)
   true
 }
 
 pub inline fn Tree.set_attributes_if_quiet(edit self, file: FileId, attributes: u32) -> Bool {
-  if not @stamps.admits(file.index, file.generation, quiet_attributes) { return false }
+  if not @admits(file, quiet_attributes) { return false }
   @set_attributes(file.index, attributes)
   true
 }
