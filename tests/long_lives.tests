@@ -1,6 +1,6 @@
 // Large folders, and files that change more often than a small counter can hold.
 
-import fsnotify { FileId, Kernel, root }
+import fsnotify { FileId, Kernel, Limits, root }
 import random { Rng }
 import ./helpers { new_task, read_lines }
 
@@ -88,4 +88,78 @@ test "no number of unheard moves lets two writes merge" {
   for count in 1..=each(256, 65_536) { kernel.move(vase, root, "{count % 2}") }
   kernel.write(vase)
   expect read_lines(edit kernel, task) == ["1 modified 0", "1 modified 0"]
+}
+
+test "a change is heard however many files have had the slot" {
+  var kernel = Kernel()
+  task = new_task(edit kernel)
+  _ = kernel.watch(task, root)
+  for _ in 0..300 {
+    vase = kernel.create_file(root, "vase")
+    for _ in 0..2 { kernel.write(vase) }
+    for _ in 0..2 { kernel.set_attributes(vase, 1) }
+    kernel.remove(vase)
+    expect read_lines(edit kernel, task)
+      == ["1 created vase", "1 modified vase", "1 attributes_changed vase", "1 deleted vase"]
+  }
+}
+
+test "a read or a new watch makes every file's next write news, however many there are" {
+  var kernel = Kernel()
+  count = each(1500, 66_000)
+  files = List.filled_by(count, number => kernel.create_file(root, "{number}"))
+  expected = List.filled_by(count, number => "1 modified {number}")
+  user = kernel.add_user(Limits { max_watches: 2, max_queued_bytes: 48 * count })
+  reader = kernel.spawn(user)
+  _ = kernel.watch(reader, root)
+  for file in files { kernel.write(file) }
+  expect read_lines(edit kernel, reader, 24 * count) == expected
+
+  for file in files { kernel.write(file) }
+  latecomer = kernel.spawn(user)
+  _ = kernel.watch(latecomer, root)
+  expect kernel.usage(user).queued_bytes == 24 * count
+  for file in files { kernel.write(file) }
+  for task in [reader, latecomer] { expect read_lines(edit kernel, task, 24 * count) == expected }
+}
+
+test "the numbers of moves never start again" {
+  var kernel = Kernel()
+  vase = kernel.create_file(root, "0")
+  task = new_task(edit kernel)
+  _ = kernel.watch(task, root)
+  for number in 1..=66_000 {
+    kernel.move(vase, root, "{number % 2}")
+    expect read_lines(edit kernel, task, 48)
+      == ["1 moved_from {1 - number % 2} #{number}", "1 moved_to {number % 2} #{number}"]
+  }
+}
+
+test "a write doesn't merge into an ended watch's record, however their numbers compare" {
+  var kernel = Kernel()
+  vase = kernel.create_file(root, "vase")
+  task = new_task(edit kernel)
+  var watch = kernel.watch(task, vase)
+  kernel.write(vase)
+  gap = each(1, 256, 65_536)
+  for _ in 0..gap {
+    kernel.unwatch(task, watch)
+    watch = kernel.watch(task, vase)
+  }
+
+  kernel.write(vase)
+  expect read_lines(edit kernel, task) == ["1 modified", "{1 + gap} modified"]
+}
+
+test "a lost arrival doesn't take back another move's record, however their numbers compare" {
+  var kernel = Kernel()
+  vault = kernel.create_folder(root, "vault")
+  vase = kernel.create_file(vault, "vase")
+  coin = kernel.create_file(vault, "coin")
+  task = kernel.spawn(kernel.add_user(Limits { max_watches: 1, max_queued_bytes: 24 }))
+  _ = kernel.watch(task, root)
+  kernel.move(vase, root, "vase")
+  for count in 1..each(1, 256, 65_536) { kernel.move(coin, vault, "{count % 2}") }
+  kernel.move(coin, root, "coin")
+  expect read_lines(edit kernel, task) == ["1 moved_to vase #1", "0 overflow"]
 }
