@@ -22,8 +22,6 @@ table Action     | weight: F64 {
 const names: List<Text> = ["a", "b", "8-bytes!", "étrusque", "x".repeat(40), "x".repeat(41), "a/b"]
 const owners = [0, 0, 1]
 
-type State = running | asleep | woken
-
 // The lists give the kernel's id for each of the model's numbers.
 type Pair {
   kernel: Kernel,
@@ -32,7 +30,6 @@ type Pair {
   users: List<UserId>,
   tasks: List<TaskId>,
   files: List<FileId> = [root],
-  states: List<State> = [:running, :running, :running],
 }
 
 fn Pair.new(seed: u64) -> Pair {
@@ -68,36 +65,65 @@ fn Pair.step(edit self) {
   choice = @rng.weighted(Action.all.map(action => action.weight)) else panic("there are weights")
   match Action.all[choice] {
     :create => @create(folder, name, is_folder: @rng.chance(0.3))
-    :write => expect refusal(() => @kernel.write(id)) == refusal(() => @model.write(file))
+    :write => @write(file)
     :set_attributes => {
       attributes = u32.wrap(@rng.next())
       expected = refusal(() => @model.set_attributes(file, attributes))
       expect refusal(() => @kernel.set_attributes(id, attributes)) == expected
     }
-    :remove => expect refusal(() => @kernel.remove(id)) == refusal(() => @model.remove(file))
-    :move => {
-      expected = refusal(() => @model.move(file, folder, name))
-      expect refusal(() => @kernel.move(id, @files[folder], name)) == expected
-    }
+    :remove => @remove(file)
+    :move => @move(file, folder, name)
     :watch => @watch(task, folder)
-    :unwatch => {
-      watch = @rng.below(@model.tasks[task].watches_made + 2)
-      has_ended = refusal(() => @kernel.unwatch(@tasks[task], WatchId(u32(watch)))) is none
-      expect has_ended == @model.unwatch(task, watch)
-    }
+    :unwatch => @unwatch(task, @rng.below(@model.tasks[task].watches_made + 2))
     :read => @read(task, room: if @rng.chance(0.2) { 4096 } else { @rng.below(100) })
-    :sleep => {
-      is_asleep = @kernel.sleep(@tasks[task])
-      expect is_asleep == @model.tasks[task].queue.is_empty()
-      if is_asleep { @states[task] = :asleep }
-    }
+    :sleep => expect @kernel.sleep(@tasks[task]) == @model.sleep(task)
     :restart => {
       @kernel.exit(@tasks[task])
       @tasks[task] = @kernel.spawn(@users[owners[task]])
       @model.restart(task)
-      @states[task] = :running
     }
   }
+}
+
+// Does one thing until a counter of a byte would be about back where it began. Single random steps
+// never get that far.
+fn Pair.burst(edit self) {
+  task = @rng.below(@tasks.size)
+  file = @pick_file()
+  folder = @model.files.get(file)?.parent else 0
+  choice = @rng.below(4)
+  for count in 0..255 + @rng.below(2) {
+    match choice {
+      0 => @write(file)
+      1 => @move(file, folder, "{count % 2}")
+      2 => {
+        @create(folder, "scratch", is_folder: false)
+        @remove(@files.size - 1)
+      }
+      else => {
+        @unwatch(task, @model.tasks[task].watches_made)
+        @watch(task, file)
+      }
+    }
+  }
+}
+
+fn Pair.write(edit self, file: Int) {
+  expect refusal(() => @kernel.write(@files[file])) == refusal(() => @model.write(file))
+}
+
+fn Pair.remove(edit self, file: Int) {
+  expect refusal(() => @kernel.remove(@files[file])) == refusal(() => @model.remove(file))
+}
+
+fn Pair.move(edit self, file: Int, folder: Int, name: Str) {
+  expected = refusal(() => @model.move(file, folder, name))
+  expect refusal(() => @kernel.move(@files[file], @files[folder], name)) == expected
+}
+
+fn Pair.unwatch(edit self, task: Int, watch: Int) {
+  expected = refusal(() => @model.unwatch(task, watch))
+  expect refusal(() => @kernel.unwatch(@tasks[task], WatchId(u32(watch)))) == expected
 }
 
 fn Pair.create(edit self, folder: Int, name: Str, is_folder: Bool) {
@@ -128,7 +154,8 @@ fn Pair.watch(edit self, task: Int, file: Int) {
 fn Pair.read(edit self, task: Int, room: Int) {
   var buffer = List.filled(room, u8(0xff))
   records = @model.read(task, room) else {
-    expect @kernel.read(@tasks[task], edit buffer) fails :buffer_too_small(_)
+    answer = refusal(() => { _ = @kernel.read(@tasks[task], edit buffer) })
+    expect answer == :buffer_too_small(@model.least_room(task))
     return
   }
 
@@ -150,20 +177,9 @@ fn Pair.compare_usage(self) {
   }
 }
 
-fn Pair.wake_sleepers(edit self) {
-  for task, edit state in @states {
-    if state == :asleep and not @model.tasks[task].queue.is_empty() { state = :woken }
-  }
-}
-
 fn Pair.compare_woken(edit self) {
-  while @kernel.next_woken() is some(id) {
-    task = @tasks.find(id) else panic("a task that has exited was woken")
-    expect @states[task] == :woken
-    @states[task] = :running
-  }
-
-  expect not @states.has(:woken)
+  while @model.next_woken() is some(task) { expect @kernel.next_woken() == @tasks[task] }
+  expect @kernel.next_woken() is none
 }
 
 fn Pair.compare_trees(self) {
@@ -182,12 +198,10 @@ fn Pair.compare_trees(self) {
   }
 }
 
-test "the kernel agrees with the model" (seed: u64) {
-  set_time_limit(120s)
+fn compare_run(seed: u64, burst_share: F64) {
   var pair = Pair(seed)
   for _ in 0..400 {
-    pair.step()
-    pair.wake_sleepers()
+    if pair.rng.chance(burst_share) { pair.burst() } else { pair.step() }
     pair.compare_usage()
 
     // A scheduler that's late lets tasks read, sleep again or exit while they're in the run queue.
@@ -195,4 +209,15 @@ test "the kernel agrees with the model" (seed: u64) {
   }
 
   pair.compare_trees()
+  for task in 0..pair.tasks.size { pair.read(task, room: 4096) }
+}
+
+test "the kernel agrees with the model" (seed: u64) {
+  set_time_limit(120s)
+  compare_run(seed, burst_share: 0.0)
+}
+
+test "it still agrees when bursts carry its counters past a byte" (seed: u64) {
+  set_time_limit(120s)
+  compare_run(seed, burst_share: 0.02)
 }

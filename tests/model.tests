@@ -22,7 +22,13 @@ pub data Record {
   subject: (Int, Int)? = none,
 }
 
-pub data Task { user: Int, queue: List<Record> = [], watches_made: Int = 0 }
+pub data Task {
+  user: Int,
+  queue: List<Record> = [],
+  watches_made: Int = 0,
+  is_asleep: Bool = false,
+}
+
 pub data Watch { task: Int, file: Int, id: Int, kinds: List<Kind> }
 
 pub data Model {
@@ -30,6 +36,7 @@ pub data Model {
   tasks: List<Task>,
   files: Map<Int, File> = Map.of_pairs([(0, File { parent: none, name: "", is_folder: true })]),
   watches: List<Watch> = [],
+  run_queue: List<Int> = [],
   files_made: Int = 0,
   moves: Int = 0,
 }
@@ -64,16 +71,37 @@ pub fn Model.watch(edit self, task: Int, file: Int, kinds: [Kind]) -> Int? {
   @tasks[task].watches_made
 }
 
-pub fn Model.unwatch(edit self, task: Int, id: Int) -> Bool {
-  index = @watches.find_where(watch => watch.task == task and watch.id == id) else return false
-  @watches.remove(index)
-  true
+pub fn Model.unwatch(edit self, task: Int, id: Int) fails Error {
+  index = @watches.find_where(watch => watch.task == task and watch.id == id)
+  @watches.remove(index else fail :no_such_watch)
 }
 
 // The task exits, and a new one of the same user takes its number.
 pub fn Model.restart(edit self, task: Int) {
   @watches.retain(watch => watch.task != task)
+  @run_queue.retain(other => other != task)
   @tasks[task] = Task { user: @tasks[task].user }
+}
+
+pub fn Model.sleep(edit self, task: Int) -> Bool {
+  @tasks[task].is_asleep = @tasks[task].queue.is_empty()
+  @tasks[task].is_asleep
+}
+
+pub fn Model.next_woken(edit self) -> Int? {
+  while not @run_queue.is_empty() {
+    task = @run_queue.remove(0)
+    if not @tasks[task].is_asleep { return task }
+  }
+
+  none
+}
+
+// Returns the size of the smallest buffer that a read would accept.
+pub fn Model.least_room(self, task: Int) -> Int {
+  var trial = Model { limits: [], tasks: [@tasks[task]] }, room = 0
+  while trial.read(0, room) is none { room += 8 }
+  room
 }
 
 // Returns none if the room is too small.
@@ -197,4 +225,5 @@ fn Model.offer(edit self, task: Int, record: Record) {
 
   if not fits and record.kind == :moved_to { queue.retain(half => half.cookie != record.cookie) }
   queue.push(if fits { record } else { Record { kind: :overflow } })
+  if replace(edit @tasks[task].is_asleep, false) { _ = @run_queue.push_unique(task) }
 }
