@@ -1,6 +1,7 @@
 // One task's unread events. They're stored already packed, so a read is a single copy.
 
 import ./accounts { Account }
+import ./backlog { Record, count_within, overflow_notice, record_of, size_of, spells, splits_move }
 import ./errors { Error }
 import ./records { Change, Event, Kind, WatchId, header_size, max_record_size }
 import ./tree { Link }
@@ -37,8 +38,14 @@ pub type EventQueue {
   unindexed: List<Placement> = [],
   // Whether an overflow notice follows the records. It's only packed when it's read, so there's
   // always room for it.
-  has_overflowed: Bool = false,
+  pub readonly has_overflowed: Bool = false,
+  // The unread records, for claims to read.
+  pub readonly pending: ProofOnly<List<Record>> = proof_only([]),
 } where head <= tail <= storage.size
+  claim spells(@storage[@head..@tail], @pending)
+  claim if not @has_overflowed and @pending.last() is some(last) {
+    @last_record_size == last.size()
+  }
 
 pub fn EventQueue.new() -> EventQueue { EventQueue {} }
 
@@ -61,11 +68,20 @@ pub inline fn EventQueue.push(
 
   spec before = (old self).unread()
   spec may_merge = change.kind is :modified | :attributes_changed
+  spec record = record_of(change, watch, subject?.link)
   spec room = old account.limits.max_queued_bytes - old account.usage.queued_bytes
 
   claim is_appended(before, change, watch, @unread())
     or (may_merge and @unread() == before)
     or @has_overflowed
+  claim if not @has_overflowed {
+    @pending == old @pending + [record] or (may_merge and @pending == old @pending)
+  } else if not old @has_overflowed and completes_move(old @pending, change.kind, change.cookie) {
+    @pending == (old @pending)[..old @pending.size - 1]
+  } else {
+    @pending == old @pending
+  }
+
   claim if old @has_overflowed {
     @has_overflowed and @unread() == before
   } else if @has_overflowed {
@@ -101,6 +117,8 @@ pub inline fn EventQueue.push(
   records.pack(change, watch, edit @storage[@tail..@tail + max_record_size])
   @tail += size
   @last_record_size = size
+  @pending = proof_only(@pending + [record])
+  proof backlog.spells_one_more(before, old @pending, @storage[@tail - size..@tail], record)
 }
 
 // Returns true if the change repeats an unread record. If not, it notes where the new one will go.
@@ -129,6 +147,17 @@ inline fn run_for(edit runs: Map<Link, Run>, placement: Placement) -> edit Run {
 }
 
 fn EventQueue.lose(edit self, kind: Kind, cookie: u64, edit account: Account) {
+  proved require not @has_overflowed
+  spec kept = old @pending.size - Int(completes_move(old @pending, kind, cookie))
+  claim @has_overflowed and @pending == (old @pending)[..kept]
+  claim account.usage.queued_bytes - old account.usage.queued_bytes
+    == @queued_bytes() - (old self).queued_bytes()
+
+  proof if @pending.size > 0 {
+    backlog.header_is_at(@unread(), @pending, @pending.size - 1)
+    backlog.spells_both_parts(@unread(), @pending, @pending.size - 1)
+  }
+
   @has_overflowed = true
 
   // A lost arrival takes its departure with it, or the file would seem to have left for good.
@@ -136,6 +165,7 @@ fn EventQueue.lose(edit self, kind: Kind, cookie: u64, edit account: Account) {
       and @head < @tail
       and records.cookie_at(@storage, @tail - @last_record_size) == cookie {
     @tail -= @last_record_size
+    @pending = proof_only(@pending[..@pending.size - 1])
     account.refund_bytes(@last_record_size)
   }
 }
@@ -157,23 +187,43 @@ pub fn EventQueue.read(edit self, edit buffer: [u8], edit account: Account) -> S
     }
   }
 
+  claim if succeeds { is_read(old self, buffer[..result], self) }
+  claim if fails { buffer.size < 2 * max_record_size }
+
   if @is_empty() { return 0 }
   unread = @storage[@head..@tail]
   needed = if unread.is_empty() { header_size } else { unit_end(unread, 0) }
   if buffer.size < needed { fail :buffer_too_small(needed) }
 
-  size = readable_size(unread, buffer.size)
+  size = readable_size(unread, buffer.size, @pending)
+  spec count = count_within(@pending, size)
+  proof backlog.spells_both_parts(unread, @pending, count)
   buffer[..size].copy_from(unread[..size])
   account.refund_bytes(size)
   @head += size
+  @pending = proof_only(@pending[count..])
   if @storage.size > max(kept_capacity, 8 * @queued_bytes()) { @shrink() }
   if @head < @tail { return size }
 
   @discard_read_records()
-  size + @read_notice(edit buffer[size..])
+  end = size + @read_notice(edit buffer[size..])
+  prove buffer[..size] == before[..size]
+  proof if end > size {
+    backlog.spells_one_more(before, old @pending, buffer[size..end], overflow_notice())
+  }
+
+  end
 }
 
 fn EventQueue.read_notice(edit self, edit buffer: [u8]) -> Size {
+  proved require @head == @tail
+  claim @head == @tail and @pending == old @pending and result <= buffer.size
+  claim if result == 0 {
+    @has_overflowed == old @has_overflowed and (not @has_overflowed or buffer.size < header_size)
+  } else {
+    old @has_overflowed and not @has_overflowed and overflow_notice().is_packed_as(buffer[..result])
+  }
+
   if not @has_overflowed or buffer.size < header_size { return 0 }
   var notice = [u8(0); max_record_size]
   records.pack(Change { kind: :overflow }, no_watch, edit notice)
@@ -182,12 +232,31 @@ fn EventQueue.read_notice(edit self, edit buffer: [u8]) -> Size {
   header_size
 }
 
-fn readable_size(unread: [u8], room: Size) -> Size {
+fn readable_size(unread: [u8], room: Size, list: ProofOnly<List<Record>>) -> Size {
+  proved require spells(unread, list)
+  claim result == size_of(list[..count_within(list, result)])
+  claim not splits_move(list, count_within(list, result))
+  claim if unread.size > 0 and unit_end(unread, 0) <= room { result > 0 }
+
   if unread.size <= room { return unread.size }
 
   var last = 0, size = 0, end = records.size_at(unread, 0)
+  spec var count = 0
+  proof backlog.header_is_at(unread, list, 0)
   while end <= room {
+    invariant 0 <= count < list.size and last == size_of(list[..max(count - 1, 0)])
+    invariant size == size_of(list[..count]) <= room and end == size_of(list[..count + 1])
+
+    spec count += 1
+    proof backlog.header_is_at(unread, list, count)
     (last, size, end) = (size, end, end + records.size_at(unread, end))
+  }
+
+  proof {
+    backlog.header_is_at(unread, list, count)
+    backlog.count_is_exact(list, count)
+    backlog.header_is_at(unread, list, max(count - 1, 0))
+    backlog.count_is_exact(list, max(count - 1, 0))
   }
 
   // If the last record that fits is the first half of a move, it waits for the second.
@@ -207,11 +276,15 @@ fn unit_end(unread: [u8], start: Size) -> Size {
 
 // Leaves at least half of the storage free, so that moving records costs constant time per push.
 fn EventQueue.make_room(edit self) {
+  claim @has_same_events(old self)
+
   @discard_read_records()
   @storage.grow_to(2 * @tail + max_record_size, 0)
 }
 
 fn EventQueue.discard_read_records(edit self) {
+  claim @has_same_events(old self)
+
   size = @queued_bytes()
   @storage.copy_items(@head, 0, size)
   @discarded += @head
@@ -229,6 +302,8 @@ fn EventQueue.discard_read_records(edit self) {
 // Without this, each of a user's tasks in turn could fill up, read all but one record, and go on
 // holding the whole limit's worth of memory.
 fn EventQueue.shrink(edit self) {
+  claim @has_same_events(old self)
+
   @discard_read_records()
   @storage.truncate(2 * @tail)
   @storage.shrink_to_fit()
@@ -237,6 +312,31 @@ fn EventQueue.shrink(edit self) {
 }
 
 spec fn EventQueue.unread(self) -> [u8] { @storage[@head..@tail] }
+
+spec fn EventQueue.has_same_events(self, other: EventQueue) -> Bool {
+  @unread() == other.unread()
+    and @pending == other.pending
+    and @has_overflowed == other.has_overflowed
+}
+
+spec fn completes_move(list: [Record], kind: Kind, cookie: u64) -> Bool {
+  kind is :moved_to and list.last() is some(last) and last.cookie == cookie
+}
+
+// The bytes are the oldest records, which have left the queue, and then any notice that has too.
+pub spec fn is_read(before: EventQueue, bytes: [u8], after: EventQueue) -> Bool {
+  count = before.pending.size - after.pending.size
+  count >= 0
+    and after.pending == before.pending[count..]
+    and not splits_move(before.pending, count)
+    and if after.has_overflowed == before.has_overflowed {
+      spells(bytes, before.pending[..count])
+    } else {
+      before.has_overflowed
+        and after.pending.size == 0
+        and spells(bytes, before.pending + [overflow_notice()])
+    }
+}
 
 spec fn is_appended(before: [u8], change: Change, watch: WatchId, after: [u8]) -> Bool {
   after.size == before.size + header_size + Int(change.name_size).round_up(8)

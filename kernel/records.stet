@@ -9,6 +9,8 @@
 //        8     8  cookie
 //       16        the name, and then zeros up to a multiple of 8
 
+import ./backlog { record_of }
+
 pub const header_size = 16
 pub const max_name_size = 255
 
@@ -83,6 +85,7 @@ pub fn cookie_at(bytes: [u8], start: Int) -> u64 { bytes.load_le64(start + 8) }
 pub inline fn pack(change: Change, watch: WatchId, edit space: [u8]) {
   require space.size == max_record_size
   claim unpack(space[..record_size(change.name_size)]) == change.event(watch)
+  claim record_of(change, watch, none).is_packed_as(space[..record_size(change.name_size)])
 
   name = change.padded_name
   if name.size == padded_name_size {
