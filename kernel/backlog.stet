@@ -73,6 +73,20 @@ pub spec fn splits_move(list: [Record], count: Int) -> Bool {
     and list[count].cookie == list[count - 1].cookie
 }
 
+// This record is of that change, and no different event for the link has followed it.
+pub spec fn is_open(list: [Record], index: Int, link: Link, kind: Kind) -> Bool {
+  0 <= index < list.size and list[index].link == link and every later in index..list.size {
+    if list[later].link == link { list[later].kind == kind }
+  }
+}
+
+// The watch has a record that another such change may be merged into.
+pub spec fn has_repeat(list: [Record], watch: WatchId, link: Link, kind: Kind) -> Bool {
+  any index in 0..list.size {
+    list[index].watch == watch and is_open(list, index, link, kind)
+  }
+}
+
 pub proof fn count_is_exact(list: [Record], count: Int) {
   require 0 <= count <= list.size
   claim count_within(list, size_of(list[..count])) == count

@@ -1,28 +1,22 @@
 // One task's unread events. They're stored already packed, so a read is a single copy.
 
 import ./accounts { Account }
-import ./backlog { Record, count_within, overflow_notice, record_of, size_of, spells, splits_move }
+import ./backlog {
+  Record, count_within, has_repeat, overflow_notice, record_of, size_of, spells, splits_move,
+}
 import ./errors { Error }
 import ./records { Change, Event, Kind, WatchId, header_size, max_record_size }
+import ./runs { Placement, Runs }
 import ./tree { Link }
 
 // A queue may keep this much storage however little it holds, so a prompt reader's never allocates.
 const kept_capacity = 64 * 1024
 
-const no_position = -1
 const no_watch = WatchId(0)
-
-// The kind of a file's latest event, and where its records of that kind are: first the one for its
-// folder's watch, and then the one for its own. A task has at most one watch on each.
-type Run { kind: Kind, positions: [Int; 2] = [no_position; 2] }
 
 // What a write or an attribute change is about. If it's the link's first of that kind, no queue has
 // a record that it could repeat.
 pub data Subject { link: Link, may_repeat: Bool }
-
-// Where the record of a write or an attribute change is. The side is an index into a Run's
-// positions.
-type Placement { link: Link, position: Int, kind: Kind, side: u8 }
 
 pub type EventQueue {
   // The unread records are storage[head..tail].
@@ -33,9 +27,7 @@ pub type EventQueue {
   // How many bytes have left the front of the storage. A record's position is this plus its offset,
   // and so never changes.
   discarded: Int = 0,
-  runs: Map<Link, Run> = Map(),
-  // These are only added to the runs when a possible repeat has to be looked up.
-  unindexed: List<Placement> = [],
+  runs: Runs,
   // Whether an overflow notice follows the records. It's only packed when it's read, so there's
   // always room for it.
   pub readonly has_overflowed: Bool = false,
@@ -43,11 +35,10 @@ pub type EventQueue {
   pub readonly pending: ProofOnly<List<Record>> = proof_only([]),
 } where head <= tail <= storage.size
   claim spells(@storage[@head..@tail], @pending)
-  claim if not @has_overflowed and @pending.last() is some(last) {
-    @last_record_size == last.size()
-  }
+  claim @discarded >= 0 and (@has_overflowed or @runs.describes(@pending, @discarded + @head))
+  claim @has_overflowed or ends_with_size(@pending, @last_record_size)
 
-pub fn EventQueue.new() -> EventQueue { EventQueue {} }
+pub fn EventQueue.new() -> EventQueue { EventQueue { runs: Runs() } }
 
 pub fn EventQueue.queued_bytes(self) -> Size { @tail - @head }
 
@@ -75,7 +66,10 @@ pub inline fn EventQueue.push(
     or (may_merge and @unread() == before)
     or @has_overflowed
   claim if not @has_overflowed {
-    @pending == old @pending + [record] or (may_merge and @pending == old @pending)
+    @pending == old @pending + [record]
+      or (@pending == old @pending
+        and subject is some(about)
+        and has_repeat(@pending, watch, about.link, change.kind))
   } else if not old @has_overflowed and completes_move(old @pending, change.kind, change.cookie) {
     @pending == (old @pending)[..old @pending.size - 1]
   } else {
@@ -96,6 +90,7 @@ pub inline fn EventQueue.push(
   // This may drop old runs, so it has to happen before one is looked up.
   if @tail + max_record_size > @storage.size { @make_room() }
 
+  spec earlier_runs = @runs
   if subject is some(about) {
     // If the record is then lost, nothing is queued until the queue has emptied and forgotten this.
     placement = Placement {
@@ -106,48 +101,29 @@ pub inline fn EventQueue.push(
     }
 
     if not about.may_repeat {
-      @unindexed.push(placement)
-    } else if @merge(placement, watch) {
+      @runs.add(placement)
+    } else if @runs.merge(placement, watch, @storage[@head..@tail], @pending) {
       return
     }
   }
 
   size = records.record_size(change.name_size)
-  if not account.charge_bytes(size) { return @lose(change.kind, change.cookie, edit account) }
+  if not account.charge_bytes(size) {
+    @has_overflowed = true
+    return @take_back_departure(change.kind, change.cookie, edit account)
+  }
+
   records.pack(change, watch, edit @storage[@tail..@tail + max_record_size])
   @tail += size
   @last_record_size = size
   @pending = proof_only(@pending + [record])
   proof backlog.spells_one_more(before, old @pending, @storage[@tail - size..@tail], record)
+  proof runs.describes_one_more(earlier_runs, @runs, old @pending, @discarded + @head, record)
 }
 
-// Returns true if the change repeats an unread record. If not, it notes where the new one will go.
-fn EventQueue.merge(edit self, placement: Placement, watch: WatchId) -> Bool {
-  if not @unindexed.is_empty() { @index() }
-  edit run = run_for(edit @runs, placement)
-  earlier = run.positions[placement.side] - @discarded
-  if earlier >= @head and records.watch_at(@storage, earlier) == watch { return true }
-  run.positions[placement.side] = placement.position
-  false
-}
-
-fn EventQueue.index(edit self) {
-  for placement in @unindexed {
-    run_for(edit @runs, placement).positions[placement.side] = placement.position
-  }
-
-  @unindexed.clear()
-}
-
-// Returns the run that a record belongs to, which is a new one if the last was of another kind.
-inline fn run_for(edit runs: Map<Link, Run>, placement: Placement) -> edit Run {
-  edit run = runs.get_or_insert(placement.link, Run { kind: placement.kind })
-  if run.kind != placement.kind { run = Run { kind: placement.kind } }
-  run
-}
-
-fn EventQueue.lose(edit self, kind: Kind, cookie: u64, edit account: Account) {
-  proved require not @has_overflowed
+// A lost arrival takes its departure with it, or the file would seem to have left for good.
+fn EventQueue.take_back_departure(edit self, kind: Kind, cookie: u64, edit account: Account) {
+  proved require @has_overflowed and ends_with_size(@pending, @last_record_size)
   spec kept = old @pending.size - Int(completes_move(old @pending, kind, cookie))
   claim @has_overflowed and @pending == (old @pending)[..kept]
   claim account.usage.queued_bytes - old account.usage.queued_bytes
@@ -158,9 +134,6 @@ fn EventQueue.lose(edit self, kind: Kind, cookie: u64, edit account: Account) {
     backlog.spells_both_parts(@unread(), @pending, @pending.size - 1)
   }
 
-  @has_overflowed = true
-
-  // A lost arrival takes its departure with it, or the file would seem to have left for good.
   if kind is :moved_to
       and @head < @tail
       and records.cookie_at(@storage, @tail - @last_record_size) == cookie {
@@ -198,6 +171,10 @@ pub fn EventQueue.read(edit self, edit buffer: [u8], edit account: Account) -> S
   size = readable_size(unread, buffer.size, @pending)
   spec count = count_within(@pending, size)
   proof backlog.spells_both_parts(unread, @pending, count)
+  proof if not @has_overflowed {
+    runs.describes_the_rest(@runs, @pending, @discarded + @head, count)
+  }
+
   buffer[..size].copy_from(unread[..size])
   account.refund_bytes(size)
   @head += size
@@ -216,7 +193,7 @@ pub fn EventQueue.read(edit self, edit buffer: [u8], edit account: Account) -> S
 }
 
 fn EventQueue.read_notice(edit self, edit buffer: [u8]) -> Size {
-  proved require @head == @tail
+  proved require @head == @tail and @runs.describes(@pending, @discarded + @head)
   claim @head == @tail and @pending == old @pending and result <= buffer.size
   claim if result == 0 {
     @has_overflowed == old @has_overflowed and (not @has_overflowed or buffer.size < header_size)
@@ -283,6 +260,8 @@ fn EventQueue.make_room(edit self) {
 }
 
 fn EventQueue.discard_read_records(edit self) {
+  claim @head == 0
+  claim if @head == @tail { @runs.describes(@pending, @discarded + @head) }
   claim @has_same_events(old self)
 
   size = @queued_bytes()
@@ -290,13 +269,8 @@ fn EventQueue.discard_read_records(edit self) {
   @discarded += @head
   @head = 0
   @tail = size
-  if size == 0 {
-    @runs.clear()
-    @unindexed.clear()
-  } else {
-    @runs.retain((_, run) => run.positions.any(position => position >= @discarded))
-    @unindexed.retain(placement => placement.position >= @discarded)
-  }
+  if size == 0 { @runs.clear() } else { @runs.forget_before(@discarded, @pending) }
+  proof if size == 0 { runs.describes_nothing(@runs, @pending, @discarded) }
 }
 
 // Without this, each of a user's tasks in turn could fill up, read all but one record, and go on
@@ -307,8 +281,7 @@ fn EventQueue.shrink(edit self) {
   @discard_read_records()
   @storage.truncate(2 * @tail)
   @storage.shrink_to_fit()
-  @runs.shrink_to_fit()
-  @unindexed.shrink_to_fit()
+  @runs.shrink_to_fit(proof_only(@discarded), @pending)
 }
 
 spec fn EventQueue.unread(self) -> [u8] { @storage[@head..@tail] }
@@ -317,6 +290,10 @@ spec fn EventQueue.has_same_events(self, other: EventQueue) -> Bool {
   @unread() == other.unread()
     and @pending == other.pending
     and @has_overflowed == other.has_overflowed
+}
+
+spec fn ends_with_size(list: [Record], size: Int) -> Bool {
+  if list.last() is some(last) { last.size() == size } else { true }
 }
 
 spec fn completes_move(list: [Record], kind: Kind, cookie: u64) -> Bool {

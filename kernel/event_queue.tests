@@ -60,7 +60,7 @@ test "a queue that never empties still merges, and forgets the files that have b
     expect queue.read(edit buffer, edit account) == 24
   }
 
-  expect queue.runs.size < 50
+  expect queue.runs.indexed.size < 50
 }
 
 test "one unread record doesn't hold on to a burst's storage" {
@@ -82,5 +82,5 @@ test "a queue that never empties forgets first writes too, once they've been rea
     if moves >= 10 { expect queue.read(edit buffer, edit account) == 16 }
   }
 
-  expect queue.unindexed.size < 50
+  expect queue.runs.unindexed.size < 50
 }

@@ -1,0 +1,285 @@
+// A queue's index of the records that a write or an attribute change could be merged into.
+
+import ./backlog { Record, count_within, has_repeat, is_open, size_of, spells }
+import ./records { Kind, WatchId }
+import ./tree { Link }
+
+const no_position = -1
+
+// The kind of a file's latest event, and where its records of that kind are: first the one for its
+// folder's watch, and then the one for its own. A task has at most one watch on each.
+pub type Run { kind: Kind, positions: [Int; 2] = [no_position; 2] }
+
+// Where the record of a write or an attribute change is. The side is an index into a Run's
+// positions.
+pub data Placement { link: Link, position: Int, kind: Kind, side: u8 }
+
+pub type Runs {
+  pub readonly indexed: Map<Link, Run> = Map(),
+  // These are only indexed when a possible repeat has to be looked up.
+  pub readonly unindexed: List<Placement> = [],
+}
+
+pub fn Runs.new() -> Runs { Runs {} }
+
+// A repeat of this link and kind could be sent to this position, whichever its side.
+spec fn Runs.offers(self, spot: Placement) -> Bool { offers(@indexed, @unindexed, spot) }
+
+spec fn offers(indexed: Map<Link, Run>, later: [Placement], spot: Placement) -> Bool {
+  last = later.last()
+    else return indexed.get(spot.link) is some(run)
+      and run.kind == spot.kind
+      and (run.positions[0] == spot.position or run.positions[1] == spot.position)
+
+  if last.link == spot.link and last.kind != spot.kind { return false }
+  (last.link == spot.link and last.position == spot.position)
+    or offers(indexed, later[..later.size - 1], spot)
+}
+
+// Every unread position that's on offer has a record that a repeat may merge into. The list's
+// first record is at `front`.
+pub spec fn Runs.describes(self, list: [Record], front: Int) -> Bool {
+  opaque
+
+  @ends_by(front + size_of(list)) and every spot: Placement {
+    if spot.position >= front and @offers(spot) {
+      is_open_at(list, spot.position - front, spot.link, spot.kind)
+    }
+  }
+}
+
+spec fn Runs.ends_by(self, end: Int) -> Bool { is_in_order(@indexed, @unindexed, end) }
+
+spec fn is_in_order(indexed: Map<Link, Run>, later: [Placement], end: Int) -> Bool {
+  last = later.last()
+    else return every _, run in indexed { run.positions[0] <= end and run.positions[1] <= end }
+
+  0 <= last.position <= end and is_in_order(indexed, later[..later.size - 1], last.position)
+}
+
+spec fn is_open_at(list: [Record], offset: Int, link: Link, kind: Kind) -> Bool {
+  opaque
+
+  any index in 0..list.size {
+    size_of(list[..index]) == offset and is_open(list, index, link, kind)
+  }
+}
+
+// Notes where a record will go, when it can't be a repeat.
+pub inline fn Runs.add(edit self, placement: Placement) {
+  proved require placement.position >= 0 and @ends_by(placement.position)
+  claim @follows(old self, placement.link, placement.kind, placement.position)
+
+  @unindexed.push(placement)
+}
+
+// Returns true if the change repeats one of the unread records, which end at its position. If not,
+// it notes where the new one will go.
+pub fn Runs.merge(
+  edit self,
+  placement: Placement,
+  watch: WatchId,
+  unread: [u8],
+  list: ProofOnly<List<Record>>,
+) -> Bool {
+  spec start = placement.position - unread.size
+  proved require start >= 0 and spells(unread, list) and @describes(list, start)
+  claim if result {
+    has_repeat(list, watch, placement.link, placement.kind) and @describes(list, start)
+  } else {
+    @follows(old self, placement.link, placement.kind, placement.position)
+  }
+
+  if not @unindexed.is_empty() { @index(proof_only(placement.position)) }
+  spec indexed = self
+  edit run = run_for(edit @indexed, placement)
+  earlier = run.positions[placement.side] - (placement.position - unread.size)
+  if earlier >= 0 and records.watch_at(unread, earlier) == watch {
+    prove indexed.offers(Placement { ..placement, position: earlier + start })
+    prove (old self).offers(Placement { ..placement, position: earlier + start })
+    proof repeat_is_at(unread, list, earlier, placement.link, placement.kind)
+    return true
+  }
+
+  run.positions[placement.side] = placement.position
+  false
+}
+
+// This index offers the new record, and otherwise only what was on offer and isn't cut off by it.
+pub spec fn Runs.follows(self, before: Runs, link: Link, kind: Kind, position: Int) -> Bool {
+  @ends_by(position) and every spot: Placement {
+    if spot.position >= 0 and @offers(spot) {
+      (spot.link != link or spot.kind == kind)
+        and (before.offers(spot) or (spot.link == link and spot.position == position))
+    }
+  }
+}
+
+fn Runs.index(edit self, end: ProofOnly<Int>) {
+  proved require end >= 0 and @ends_by(end)
+  claim @ends_by(end)
+  claim @unindexed.size == 0 and is_within(@indexed, old @indexed, old @unindexed)
+
+  proof all_end_by(@indexed, @unindexed, end)
+  for done, placement in @unindexed {
+    invariant is_in_order(@indexed, [], end)
+    invariant is_within(@indexed, old @indexed, @unindexed[..done])
+
+    run_for(edit @indexed, placement).positions[placement.side] = placement.position
+  }
+
+  @unindexed.clear()
+}
+
+spec fn is_within(now: Map<Link, Run>, indexed: Map<Link, Run>, later: [Placement]) -> Bool {
+  every spot: Placement {
+    if spot.position >= 0 and offers(now, [], spot) { offers(indexed, later, spot) }
+  }
+}
+
+// Returns the run that a record belongs to, which is a new one if the last was of another kind.
+inline fn run_for(edit runs: Map<Link, Run>, placement: Placement) -> edit Run {
+  edit run = runs.get_or_insert(placement.link, Run { kind: placement.kind })
+  if run.kind != placement.kind { run = Run { kind: placement.kind } }
+  run
+}
+
+pub fn Runs.forget_before(edit self, front: Int, list: ProofOnly<List<Record>>) {
+  claim if (old self).describes(list, front) { @describes(list, front) }
+
+  @indexed.retain((_, run) => run.positions.any(position => position >= front))
+  @unindexed.retain(placement => placement.position >= front)
+  proof if (old self).describes(list, front) {
+    only_forgets(old @indexed, @indexed, old @unindexed, front, front + size_of(list))
+  }
+}
+
+pub fn Runs.clear(edit self) {
+  claim @indexed.size == 0 and @unindexed.size == 0
+
+  @indexed.clear()
+  @unindexed.clear()
+}
+
+pub fn Runs.shrink_to_fit(edit self, front: ProofOnly<Int>, list: ProofOnly<List<Record>>) {
+  claim if front >= 0 and (old self).describes(list, front) { @describes(list, front) }
+
+  @indexed.shrink_to_fit()
+  @unindexed.shrink_to_fit()
+  proof if (old self).describes(list, front) {
+    all_end_by(old @indexed, @unindexed, front + size_of(list))
+    only_forgets(old @indexed, @indexed, @unindexed, 0, front + size_of(list))
+    prove @unindexed.filter(placement => placement.position >= 0) == @unindexed
+  }
+}
+
+proof fn repeat_is_at(bytes: [u8], list: [Record], offset: Int, link: Link, kind: Kind) {
+  require spells(bytes, list), is_open_at(list, offset, link, kind)
+  claim has_repeat(list, records.watch_at(bytes, offset), link, kind)
+
+  prove every index in 0..list.size {
+    if size_of(list[..index]) == offset { records.watch_at(bytes, offset) == list[index].watch }
+  } by {
+    backlog.header_is_at(bytes, list, index)
+  }
+}
+
+proof fn all_end_by(indexed: Map<Link, Run>, later: [Placement], end: Int) {
+  require is_in_order(indexed, later, end)
+  claim is_in_order(indexed, [], end)
+    and every placement in later { 0 <= placement.position <= end }
+  claim every spot: Placement {
+    if offers(indexed, later, spot) { spot.position <= end }
+  }
+
+  if later.last() is some(last) { all_end_by(indexed, later[..later.size - 1], last.position) }
+}
+
+proof fn only_forgets(
+  indexed: Map<Link, Run>,
+  kept: Map<Link, Run>,
+  later: [Placement],
+  front: Int,
+  end: Int,
+) {
+  require is_in_order(indexed, later, end), every link, run in kept { indexed.get(link) == run }
+
+  spec unread = later.filter(placement => placement.position >= front)
+  claim is_in_order(kept, unread, end)
+  claim every spot: Placement {
+    if spot.position >= front and offers(kept, unread, spot) { offers(indexed, later, spot) }
+  }
+
+  if later.last() is some(last) {
+    only_forgets(indexed, kept, later[..later.size - 1], front, last.position)
+    all_end_by(indexed, later[..later.size - 1], last.position)
+  }
+}
+
+pub proof fn describes_nothing(runs: Runs, list: [Record], front: Int) {
+  require runs.indexed.size == 0, runs.unindexed.size == 0
+  claim runs.describes(list, front)
+}
+
+pub proof fn describes_one_more(
+  before: Runs,
+  after: Runs,
+  list: [Record],
+  front: Int,
+  record: Record,
+) {
+  require front >= 0, before.describes(list, front)
+  require if record.link is some(link) {
+    after.follows(before, link, record.kind, front + size_of(list))
+  } else {
+    identical(after, before)
+  }
+
+  claim after.describes(list + [record], front)
+
+  prove every spot: Placement {
+    if spot.position >= front and after.offers(spot) {
+      is_open_at(list + [record], spot.position - front, spot.link, spot.kind)
+    }
+  } by {
+    stays_open(list, record, spot.position - front, spot.link, spot.kind)
+  }
+}
+
+proof fn stays_open(list: [Record], record: Record, offset: Int, link: Link, kind: Kind) {
+  require record.link != link or record.kind == kind
+  require is_open_at(list, offset, link, kind) or (record.link == link and offset == size_of(list))
+  claim is_open_at(list + [record], offset, link, kind)
+
+  prove (list + [record])[..list.size] == list
+}
+
+pub proof fn describes_the_rest(runs: Runs, list: [Record], front: Int, count: Int) {
+  require runs.describes(list, front), 0 <= count <= list.size
+
+  spec cut = front + size_of(list[..count])
+  claim runs.describes(list[count..], cut)
+
+  prove every spot: Placement {
+    if spot.position >= cut and runs.offers(spot) {
+      is_open_at(list[count..], spot.position - cut, spot.link, spot.kind)
+    }
+  } by {
+    is_open_in_the_rest(list, count, spot.position - front, spot.link, spot.kind)
+  }
+}
+
+proof fn is_open_in_the_rest(list: [Record], count: Int, offset: Int, link: Link, kind: Kind) {
+  require is_open_at(list, offset, link, kind),
+    0 <= count <= list.size,
+    size_of(list[..count]) <= offset
+  claim is_open_at(list[count..], offset - size_of(list[..count]), link, kind)
+
+  if range_list(0, list.size)
+        .first_where(at => size_of(list[..at]) == offset and is_open(list, at, link, kind))
+      is some(index) {
+    prove index >= count
+    prove size_of(list[count..][..index - count]) == offset - size_of(list[..count])
+    prove is_open(list[count..], index - count, link, kind)
+  }
+}
