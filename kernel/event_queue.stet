@@ -1,10 +1,9 @@
 // One task's unread events. They're stored already packed, so a read is a single copy.
 
 import ./accounts { Account }
-import ./backlog {
-  Record, count_within, has_repeat, overflow_notice, record_of, size_of, spells, splits_move,
-}
+import ./backlog { Record, count_within, overflow_notice, record_of, spells, size_of, splits_move }
 import ./errors { Error }
+import ./inbox { Inbox, completes_move }
 import ./records { Change, Event, Kind, WatchId, header_size, max_record_size }
 import ./runs { Placement, Runs }
 import ./tree { Link }
@@ -30,15 +29,19 @@ pub type EventQueue {
   runs: Runs,
   // Whether an overflow notice follows the records. It's only packed when it's read, so there's
   // always room for it.
-  pub readonly has_overflowed: Bool = false,
+  has_overflowed: Bool = false,
   // The unread records, for claims to read.
-  pub readonly pending: ProofOnly<List<Record>> = proof_only([]),
+  pending: ProofOnly<List<Record>> = proof_only([]),
 } where head <= tail <= storage.size
   claim spells(@storage[@head..@tail], @pending)
   claim @discarded >= 0 and (@has_overflowed or @runs.describes(@pending, @discarded + @head))
   claim @has_overflowed or ends_with_size(@pending, @last_record_size)
 
 pub fn EventQueue.new() -> EventQueue { EventQueue { runs: Runs() } }
+
+pub spec fn EventQueue.inbox(self) -> Inbox {
+  Inbox { records: @pending, has_notice: @has_overflowed }
+}
 
 pub fn EventQueue.queued_bytes(self) -> Size { @tail - @head }
 
@@ -65,17 +68,7 @@ pub inline fn EventQueue.push(
   claim is_appended(before, change, watch, @unread())
     or (may_merge and @unread() == before)
     or @has_overflowed
-  claim if not @has_overflowed {
-    @pending == old @pending + [record]
-      or (@pending == old @pending
-        and subject is some(about)
-        and has_repeat(@pending, watch, about.link, change.kind))
-  } else if not old @has_overflowed and completes_move(old @pending, change.kind, change.cookie) {
-    @pending == (old @pending)[..old @pending.size - 1]
-  } else {
-    @pending == old @pending
-  }
-
+  claim @inbox().follows_offer((old self).inbox(), record)
   claim if old @has_overflowed {
     @has_overflowed and @unread() == before
   } else if @has_overflowed {
@@ -160,7 +153,7 @@ pub fn EventQueue.read(edit self, edit buffer: [u8], edit account: Account) -> S
     }
   }
 
-  claim if succeeds { is_read(old self, buffer[..result], self) }
+  claim if succeeds { @inbox().follows_read((old self).inbox(), buffer[..result]) }
   claim if fails { buffer.size < 2 * max_record_size }
 
   if @is_empty() { return 0 }
@@ -287,32 +280,11 @@ fn EventQueue.shrink(edit self) {
 spec fn EventQueue.unread(self) -> [u8] { @storage[@head..@tail] }
 
 spec fn EventQueue.has_same_events(self, other: EventQueue) -> Bool {
-  @unread() == other.unread()
-    and @pending == other.pending
-    and @has_overflowed == other.has_overflowed
+  @unread() == other.unread() and @inbox() == other.inbox()
 }
 
 spec fn ends_with_size(list: [Record], size: Int) -> Bool {
   if list.last() is some(last) { last.size() == size } else { true }
-}
-
-spec fn completes_move(list: [Record], kind: Kind, cookie: u64) -> Bool {
-  kind is :moved_to and list.last() is some(last) and last.cookie == cookie
-}
-
-// The bytes are the oldest records, which have left the queue, and then any notice that has too.
-pub spec fn is_read(before: EventQueue, bytes: [u8], after: EventQueue) -> Bool {
-  count = before.pending.size - after.pending.size
-  count >= 0
-    and after.pending == before.pending[count..]
-    and not splits_move(before.pending, count)
-    and if after.has_overflowed == before.has_overflowed {
-      spells(bytes, before.pending[..count])
-    } else {
-      before.has_overflowed
-        and after.pending.size == 0
-        and spells(bytes, before.pending + [overflow_notice()])
-    }
 }
 
 spec fn is_appended(before: [u8], change: Change, watch: WatchId, after: [u8]) -> Bool {

@@ -3,9 +3,11 @@
 
 import idmap { Id, IdMap }
 import ./accounts { Account, Limits, Usage }
+import ./backlog { record_of }
 import ./errors { Error }
 import ./event_queue { EventQueue, Subject }
-import ./records { Change, WatchId }
+import ./inbox { Inbox }
+import ./records { Change, WatchId, max_record_size }
 import ./tree { Slot }
 
 pub type UserId { index: Size }
@@ -21,6 +23,7 @@ type Task {
   is_in_run_queue: Bool = false,
 }
   claim if @is_asleep { @queue.is_empty() }
+  claim every watch, _ in @watched { 0 < u32(watch) <= @last_watch }
 
 pub type TaskId { key: Id<Task> }
 
@@ -31,6 +34,57 @@ pub type TaskTable {
   accounts: List<Account>,
   // The tasks that events have woken. Some may have exited or gone back to sleep since.
   run_queue: Deque<TaskId>,
+}
+  claim every task in @tasks.values { task.user.index < @accounts.size }
+  // An account counts just what its user's tasks hold.
+  claim every user, account in @accounts {
+    account.usage.watches == @tasks.values.sum(task => task.watches_for(user))
+      and account.usage.queued_bytes == @tasks.values.sum(task => task.bytes_for(user))
+  }
+  claim every id: TaskId {
+    if @tasks.get(id.key) is some(task) and task.is_in_run_queue { @run_queue.items().has(id) }
+  }
+  claim every pub method except [exit, deliver, read] {
+    every id: TaskId { @inbox(id) == (old self).inbox(id) }
+  }
+  claim every pub method except [exit, add_watch, remove_watch] {
+    every id: TaskId {
+      every watch: WatchId { @watched(id, watch) == (old self).watched(id, watch) }
+    }
+  }
+  claim every pub method except [exit, next_woken] {
+    every id: TaskId {
+      if (old self).is_waiting(id) { @is_waiting(id) }
+    }
+  }
+
+spec fn Task.watches_for(self, user: Int) -> Int {
+  if @user.index == user { @watched.size } else { 0 }
+}
+
+spec fn Task.bytes_for(self, user: Int) -> Int {
+  if @user.index == user { @queue.queued_bytes() } else { 0 }
+}
+
+// A task that has exited has nothing to read.
+pub spec fn TaskTable.inbox(self, id: TaskId) -> Inbox {
+  opaque
+
+  if @tasks.get(id.key) is some(task) { task.queue.inbox() } else { Inbox {} }
+}
+
+// The file that one of a task's watches is on.
+pub spec fn TaskTable.watched(self, id: TaskId, watch: WatchId) -> Slot? {
+  opaque
+
+  if @tasks.get(id.key) is some(task) { task.watched.get(watch) } else { none }
+}
+
+// The task is asleep with nothing to read, or else is in line for next_woken.
+pub spec fn TaskTable.is_waiting(self, id: TaskId) -> Bool {
+  opaque
+
+  @tasks.get(id.key) is some(task) and (task.is_asleep or task.is_in_run_queue)
 }
 
 pub fn TaskTable.new() -> TaskTable {
@@ -53,6 +107,27 @@ pub fn TaskTable.spawn(edit self, user: UserId) -> TaskId fails Error {
 
 // Returns the files that the task was watching.
 pub fn TaskTable.exit(edit self, id: TaskId) -> List<Slot> fails Error {
+  claim if fails { identical(self, old self) }
+  claim every other: TaskId {
+    if other != id {
+      @inbox(other) == (old self).inbox(other)
+        and @is_waiting(other) == (old self).is_waiting(other)
+    }
+  }
+
+  claim every other: TaskId {
+    every watch: WatchId {
+      @watched(other, watch) == if other == id { none } else { (old self).watched(other, watch) }
+    }
+  }
+
+  claim @inbox(id).is_empty()
+  claim if succeeds {
+    every file: Slot {
+      result.has(file) == any watch: WatchId { (old self).watched(id, watch) == file }
+    }
+  }
+
   task = @tasks.remove(id.key) else fail :no_such_task
   edit account = @accounts[task.user.index]
   account.refund_watches(task.watched.size)
@@ -61,6 +136,12 @@ pub fn TaskTable.exit(edit self, id: TaskId) -> List<Slot> fails Error {
 }
 
 pub fn TaskTable.add_watch(edit self, id: TaskId, file: Slot) -> WatchId fails Error {
+  claim if fails {
+    identical(self, old self)
+  } else {
+    (old self).watched(id, result) is none and @only_sets(old self, id, result, file)
+  }
+
   edit task = @tasks.get(id.key) else fail :no_such_task
 
   // A number is never used twice, since an ended watch's records may still be unread.
@@ -74,10 +155,31 @@ pub fn TaskTable.add_watch(edit self, id: TaskId, file: Slot) -> WatchId fails E
 
 // Returns the file that the watch was on.
 pub fn TaskTable.remove_watch(edit self, id: TaskId, watch: WatchId) -> Slot fails Error {
+  claim if fails {
+    identical(self, old self) and @watched(id, watch) is none
+  } else {
+    (old self).watched(id, watch) == result and @only_sets(old self, id, watch, none)
+  }
+
   edit task = @tasks.get(id.key) else fail :no_such_task
   file = task.watched.swap_remove(watch) else fail :no_such_watch
   @accounts[task.user.index].refund_watches(1)
   file
+}
+
+pub spec fn TaskTable.only_sets(
+  self,
+  before: TaskTable,
+  id: TaskId,
+  watch: WatchId,
+  file: Slot?,
+) -> Bool {
+  every task: TaskId {
+    every other: WatchId {
+      @watched(task, other)
+        == if task == id and other == watch { file } else { before.watched(task, other) }
+    }
+  }
 }
 
 pub inline fn TaskTable.deliver(
@@ -87,6 +189,9 @@ pub inline fn TaskTable.deliver(
   watch: WatchId,
   subject: Subject?,
 ) {
+  claim @inbox(id).follows_offer((old self).inbox(id), record_of(change, watch, subject?.link))
+  claim every other: TaskId { other == id or @inbox(other) == (old self).inbox(other) }
+
   edit task = @tasks.at(id.key)
   task.queue.push(change, watch, subject, edit @accounts[task.user.index])
   if not task.is_asleep { return }
@@ -99,17 +204,41 @@ pub inline fn TaskTable.deliver(
 }
 
 pub fn TaskTable.read(edit self, id: TaskId, edit buffer: [u8]) -> Size fails Error {
+  claim if succeeds {
+    @inbox(id).follows_read((old self).inbox(id), buffer[..result])
+      and (result == 0) == (old self).inbox(id).is_empty()
+  } else {
+    @inbox(id) == (old self).inbox(id)
+      and (@inbox(id).is_empty() or buffer.size < 2 * max_record_size)
+  }
+
+  claim every other: TaskId { other == id or @inbox(other) == (old self).inbox(other) }
+
   edit task = @tasks.get(id.key) else fail :no_such_task
   task.queue.read(edit buffer, edit @accounts[task.user.index])
 }
 
 pub fn TaskTable.sleep(edit self, id: TaskId) -> Bool fails Error {
+  claim if succeeds {
+    result == @inbox(id).is_empty() and (not result or @is_waiting(id))
+  }
+
   edit task = @tasks.get(id.key) else fail :no_such_task
   task.is_asleep = task.queue.is_empty()
   task.is_asleep
 }
 
 pub fn TaskTable.next_woken(edit self) -> TaskId? {
+  claim every id: TaskId {
+    if (old self).is_waiting(id) { @is_waiting(id) or result == id }
+  }
+
+  claim if result is none {
+    every id: TaskId {
+      if @is_waiting(id) { @inbox(id).is_empty() }
+    }
+  }
+
   while @run_queue.pop_front() is some(id) {
     edit task = @tasks.get(id.key) else continue
     task.is_in_run_queue = false
