@@ -3,6 +3,8 @@
 // tables share two lists, which leaves so little to keep for each folder that it stays in the
 // cache.
 
+part proofs/directory
+
 import masks
 import ./names { Name }
 import ./tree { FolderNumber, Slot }
@@ -35,35 +37,88 @@ pub type Directories {
   // The first groups of the tables that have been given up, by their count of groups.
   spare: Map<u32, List<u32>> = Map(),
   spilled: Map<FolderNumber, Map<List<u8>, Slot>> = Map(),
+  // For claims: the files that have been added to each open folder, and not removed.
+  pub readonly members: ProofOnly<SpecMap<FolderNumber, Members>> = proof_only(SpecMap()),
+  // For claims: what each group is used for.
+  owners: ProofOnly<List<Owner>> = proof_only([]),
+}
+  claim @owners.size == @groups.size == @files.size
+  claim every count, firsts in @spare {
+    every index, first in firsts { owns(@owners, :spare(count, index), first, count) }
+  }
+  claim every folder: FolderNumber { @agrees_on(folder) }
+
+pub type Members = SpecMap<Slot, Position>
+
+// Where a file is in a folder, or none if it isn't there.
+pub spec fn Directories.position(self, folder: FolderNumber, file: Slot) -> Position? {
+  if @members.get(folder) is some(members) { members.get(file) } else { none }
+}
+
+pub spec fn Directories.only_sets(
+  self,
+  before: Directories,
+  folder: FolderNumber,
+  members: Members?,
+) -> Bool {
+  every other: FolderNumber {
+    identical(
+      @members.get(other),
+      if other == folder { members } else { before.members.get(other) },
+    )
+  }
 }
 
 pub fn Directories.new() -> Directories { Directories {} }
 
 // The number is the next one, or one that has been closed.
-pub fn Directories.open(edit self, folder: FolderNumber) {
-  fresh = @new_table(1)
+pub fn Directories.open(edit self, folder: FolderNumber, group_count: u32 = 1) {
+  proved require not @members.has(folder) and group_count > 0
+  claim @only_sets(old self, folder, Members())
+
+  fresh = @new_table(folder, group_count)
   if folder == @tables.size { @tables.push(fresh) } else { @tables[folder] = fresh }
+  @members = proof_only(@members.with_entry(folder, Members()))
 }
 
 pub fn Directories.close(edit self, folder: FolderNumber) {
+  proved require @members.has(folder)
+  claim @only_sets(old self, folder, none) and @tables == old @tables
+
   closed = @tables[folder]
-  @spare.get_or_insert(closed.group_count, []).push(closed.first_group)
+  edit spare = @spare.get_or_insert(closed.group_count, [])
+  @owners = proof_only(
+    given(@owners, :spare(closed.group_count, spare.size), closed.first_group, closed.group_count)
+  )
+  spare.push(closed.first_group)
   @spilled.swap_remove(folder)
+  @members = proof_only(@members.without(folder))
 }
 
-fn Directories.new_table(edit self, group_count: u32) -> Table {
+fn Directories.new_table(edit self, _folder: FolderNumber, group_count: u32) -> Table {
+  proved require not @members.has(_folder) and group_count > 0
+  claim result.group_count == group_count and result.size == 0
+  claim owns(@owners, :folder(_folder), result.first_group, group_count)
+  claim every group in result.part_of(@groups) { group == empty_group }
+
   if edit @spare.get(group_count) is some(spare) and spare.pop() is some(first_group) {
     @groups[first_group..][..group_count].fill(empty_group)
+    @owners = proof_only(given(@owners, :folder(_folder), first_group, group_count))
     return Table { first_group, group_count }
   }
 
   first_group = u32.of(@groups.size) else panic("memory runs out before there are 2^32 groups")
   @groups.grow_by(group_count, empty_group)
   @files.grow_by(group_count, [0; group_size])
+  @owners = proof_only(given(@owners, :folder(_folder), first_group, group_count))
   Table { first_group, group_count }
 }
 
-pub fn Directories.size(self, folder: FolderNumber) -> Size { @tables[folder].size }
+pub fn Directories.size(self, folder: FolderNumber) -> Size {
+  claim if @members.get(folder) is some(members) { result == members.size() }
+
+  @tables[folder].size
+}
 
 pub inline fn Directories.find(
   self,
@@ -71,11 +126,20 @@ pub inline fn Directories.find(
   name: Name,
   has_name: fn(Slot) -> Bool,
 ) -> Slot? {
+  claim if @members.has(folder) and result is some(found) { @position(folder, found) is not none }
+
   group = @tables[folder].group_of(name.hash)
   @files.prefetch(group)
   var lanes = lanes_with(@groups[group], tag_of(name.hash))
   while lanes != 0 {
+    invariant (lanes & ~lanes_with(@groups[group], tag_of(name.hash))) == 0
+
     file = @files[group][lanes.trailing_zeros()]
+    proof if @members.has(folder) {
+      lowest_is_in(lanes, lanes_with(@groups[group], tag_of(name.hash)))
+      lane_is_member(self, folder, group, lanes.trailing_zeros())
+    }
+
     if has_name(file) { return file }
     lanes &= lanes - 1
   }
@@ -95,15 +159,25 @@ pub inline fn Directories.add(
   hash: u64,
   file: Slot,
 ) -> Position {
-  @tables[folder].size += 1
+  proved require @members.has(folder) and @position(folder, file) is none
+  claim @only_sets(old self, folder, (old @members)[folder].with_entry(file, result))
+
   group = @tables[folder].group_of(hash)
   lanes = lanes_with(@groups[group], free_tag)
   if lanes == 0 { return @spill(folder, group, name, file) }
 
   lane = lanes.trailing_zeros()
+  proof lowest_is_in(lanes, lanes)
+  prove lane < spill_count and @groups[group][lane] == free_tag
   @groups[group][lane] = tag_of(hash)
   @files[group][lane] = file
-  u32((group - @tables[folder].first_group) * group_size + lane)
+  @tables[folder].size += 1
+  position = u32((group - @tables[folder].first_group) * group_size + lane)
+  @members = proof_only(@members.with_entry(folder, @members[folder].with_entry(file, position)))
+  prove @sets_lane(old self, folder, position, file)
+  prove @agrees_on(folder)
+  prove @keeps_other_lanes(old self, folder)
+  position
 }
 
 // A count that reaches its limit stays there, so it's never 0 while an entry has spilled.
@@ -114,30 +188,68 @@ fn Directories.spill(
   name: [u8],
   file: Slot,
 ) -> Position {
+  proved require @members.has(folder) and @position(folder, file) is none
+  claim @only_sets(old self, folder, (old @members)[folder].with_entry(file, result))
+  proved require @tables[folder].has_group(group)
+
   @groups[group][spill_count] = @groups[group][spill_count].saturating_add(1)
-  @spilled.get_or_insert(folder, Map())[name] = file
+  earlier = @spilled.get_or_insert(folder, Map()).put(name, file)
+  if earlier is not none { panic("no two entries have one name") }
+  prove spilled_files(@spilled.get(folder)) == spilled_files((old @spilled).get(folder)) + [file]
+  proof spills_one_more(@members[folder], (old @spilled).get(folder), @spilled.get(folder), file)
+  @tables[folder].size += 1
+  @members =
+    proof_only(@members.with_entry(folder, @members[folder].with_entry(file, spilled_position)))
+  prove @sets_lane(old self, folder, spilled_position, none)
+  prove @agrees_on(folder)
+  prove @keeps_other_lanes(old self, folder)
   spilled_position
 }
 
 pub fn has_spilled(position: Position) -> Bool { position == spilled_position }
 
-pub inline fn Directories.remove(edit self, folder: FolderNumber, position: Position) {
+pub inline fn Directories.remove(edit self, folder: FolderNumber, _file: Slot, position: Position) {
   require not has_spilled(position)
+  proved require @position(folder, _file) == position
+  claim @only_sets(old self, folder, (old @members)[folder].without(_file))
 
   @tables[folder].size -= 1
   group = Int(@tables[folder].first_group) + position / group_size
   @groups[group][position % group_size] = free_tag
+  @members = proof_only(@members.with_entry(folder, @members[folder].without(_file)))
+  prove @sets_lane(old self, folder, position, none)
+  prove @agrees_on(folder)
+  prove @keeps_other_lanes(old self, folder)
 }
 
-pub fn Directories.remove_spilled(edit self, folder: FolderNumber, name: [u8], hash: u64) {
+pub fn Directories.remove_spilled(
+  edit self,
+  folder: FolderNumber,
+  file: Slot,
+  name: [u8],
+  hash: u64,
+) {
+  proved require @members.has(folder)
+  claim @only_sets(old self, folder, (old @members)[folder].without(file))
+
   @tables[folder].size -= 1
-  @spilled[folder].swap_remove(name)
+  if @spilled[folder].swap_remove(name) != file {
+    panic("an entry keeps the name that it spilled by")
+  }
+
+  prove are_spilled(@members[folder].without(file), @spilled.get(folder))
+  @members = proof_only(@members.with_entry(folder, @members[folder].without(file)))
   edit count = @groups[@tables[folder].group_of(hash)][spill_count]
   if count < u8.max_value() { count -= 1 }
+  prove @sets_lane(old self, folder, spilled_position, none)
+  prove @agrees_on(folder)
+  prove @keeps_other_lanes(old self, folder)
 }
 
 // Returns a folder's entries in no particular order.
 pub fn Directories.all(self, folder: FolderNumber) -> List<Slot> {
+  claim if @members.get(folder) is some(members) { lists(result, members) }
+
   Table { first_group, group_count, size } = @tables[folder]
   var files = @spilled.get(folder)?.values() else []
   var count = files.size
@@ -145,14 +257,47 @@ pub fn Directories.all(self, folder: FolderNumber) -> List<Slot> {
   // Every lane is stored, and a free one is then overwritten, so one may land past the end.
   files.grow_to(Int(size) + 1, 0)
   for group in Int(first_group)..Int(first_group) + group_count {
+    invariant 0 <= count <= files.size
+    invariant if @members.get(folder) is some(members) {
+      lists_before(files[..count], members, (group - first_group) * group_size)
+    }
+
     for lane in 0..spill_count {
+      invariant 0 <= count <= files.size
+      invariant if @members.get(folder) is some(members) {
+        lists_before(files[..count], members, (group - first_group) * group_size + lane)
+      }
+
+      spec listed = files[..count]
+      proof if @members.has(folder) { lane_is_member(self, folder, group, lane) }
       files[count] = @files[group][lane]
       count += Int(@groups[group][lane] != free_tag)
+      proof if @members.get(folder) is some(members) {
+        found = if @groups[group][lane] == free_tag { none } else { some(@files[group][lane]) }
+        lists_one_more(
+          listed,
+          files[..count],
+          members,
+          (group - first_group) * group_size + lane,
+          found,
+        )
+      }
     }
   }
 
   files.truncate(count)
   files
+}
+
+// The list has each member once, and nothing else.
+pub spec fn lists(files: [Slot], members: Members) -> Bool {
+  are_distinct(files) and every file: Slot { files.has(file) == members.has(file) }
+}
+
+pub spec fn are_distinct(files: [Slot]) -> Bool {
+  every later in 0..files.size {
+    every earlier in 0..later { files[earlier] != files[later] }
+  }
 }
 
 pub inline fn Directories.is_crowded(self, folder: FolderNumber) -> Bool {
@@ -163,18 +308,27 @@ pub inline fn Directories.is_crowded(self, folder: FolderNumber) -> Bool {
 // Gives a folder an empty table with twice the room. The caller has the names, so it has to add the
 // entries that this returns.
 pub fn Directories.enlarge(edit self, folder: FolderNumber) -> List<Slot> {
+  proved require @members.has(folder)
+  claim lists(result, (old @members)[folder]) and @only_sets(old self, folder, Members())
+
   files = @all(folder)
   @close(folder)
-  @tables[folder] = @new_table(2 * @tables[folder].group_count)
+  @open(folder, 2 * @tables[folder].group_count)
   files
 }
 
 fn Table.group_of(self, hash: u64) -> Size {
+  claim if @group_count > 0 { @has_group(result) }
+
   Int(@first_group) + (u32.wrap(hash >> 8) & (@group_count - 1))
 }
 
 fn tag_of(hash: u64) -> u8 { max(u8.wrap(hash), 1) }
 
 inline fn lanes_with(tags: [u8; group_size], tag: u8) -> u16 {
+  claim every lane in 0..group_size {
+    (((result >> lane) & 1) == 1) == (lane != spill_count and tags[lane] == tag)
+  }
+
   masks.bitmask_x16(lane => tags[lane] == tag) & ~(u16(1) << spill_count)
 }

@@ -10,9 +10,9 @@ test "names that all fall in one group are still found" {
   for number, name in names {
     expect entries.find(0, name, file => file == number) == u32(number)
     if has_spilled(positions[number]) {
-      entries.remove_spilled(0, name.text.bytes, name.hash)
+      entries.remove_spilled(0, u32(number), name.text.bytes, name.hash)
     } else {
-      entries.remove(0, positions[number])
+      entries.remove(0, u32(number), positions[number])
     }
 
     expect entries.find(0, name, file => file == number) is none

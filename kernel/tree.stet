@@ -406,9 +406,9 @@ inline fn Tree.link(edit self, file: Slot, place: Place) {
 inline fn Tree.unlink(edit self, file: Slot) {
   node = @nodes[file]
   if directory.has_spilled(node.position) {
-    @entries.remove_spilled(node.parent, @names.bytes(node.name), @names.hash(node.name))
+    @entries.remove_spilled(node.parent, file, @names.bytes(node.name), @names.hash(node.name))
   } else {
-    @entries.remove(node.parent, node.position)
+    @entries.remove(node.parent, file, node.position)
   }
 
   @names.release(node.name)
