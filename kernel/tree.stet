@@ -1,12 +1,14 @@
 // The simulated tree of files. Of watches, it only knows which files have any.
 
+part proofs/tree
+
 import ./carries { Carries }
 import ./directory { Directories, Position }
 import ./errors { Error }
 import ./name_order
 import ./names { Name, NameStore, StoredName }
 import ./records { Change, Kind }
-import ./stamps { Quiet, Stamps, all_quiet, not_quiet, quiet_attributes, quiet_writes }
+import ./stamps { Quiet, Stamps, all_quiet, is_repeat, not_quiet, quiet_attributes, quiet_writes }
 
 // A file's position in the tree's storage. Slots are dense, and a removed file's is used again.
 pub type Slot = u32
@@ -19,7 +21,7 @@ const first_folder_generation: Generation = 1 << 31
 
 // Refers to a file or a folder wherever it moves, and to nothing once it's removed. The index is a
 // file's slot or a folder's number, so a folder's entries are reached without reading its node.
-pub type FileId { index: u32, generation: Generation }
+pub type FileId { index: u32, generation: Generation } where generation != vacant_generation
 
 pub FileId is Equal
 
@@ -90,8 +92,68 @@ pub type Tree {
   // Anything that finds files has to pass over it, or else call finish_removal.
   departing: Slot? = none,
 }
+  claim @stamps.size() == @nodes.size and @folders.size <= no_folder
+  claim are_folders_numbered(@nodes, @folders)
+  claim are_slots_vacant(@nodes, @vacant) and are_numbers_vacant(@folders, @vacant_folders)
+  claim are_entries_true(@nodes, @folders, @entries)
+  claim every pub method {
+    if (old self).is_whole() { @is_whole() }
+  }
+  claim every pub method except [set_watched, add, remove_if_quiet, remove, move] {
+    every file: Slot { @standing(file) == (old self).standing(file) }
+  }
+  claim every pub method except [note_report] { @adds_no_repeats(old self) }
+
+// All that decides who hears of a file.
+pub spec data Standing { parent: FolderNumber?, folder: FolderNumber?, is_watched: Bool }
+
+// This is none if the slot has no file.
+pub spec fn Tree.standing(self, file: Slot) -> Standing? {
+  opaque
+
+  if not is_used(@nodes, file) or file == @departing { return none }
+  Standing { parent: @parent(file), folder: @as_folder(file), is_watched: @is_watched(file) }
+}
+
+pub spec fn Tree.only_changes(self, before: Tree, file: Slot) -> Bool {
+  every other: Slot { other == file or @standing(other) == before.standing(other) }
+}
+
+pub spec fn Tree.has_folder(self, folder: FolderNumber) -> Bool {
+  any file: Slot { @standing(file)?.folder == folder }
+}
+
+pub spec fn Tree.can_remove(self, file: Slot) -> Bool {
+  opaque
+
+  file != root_slot
+    and @standing(file) is some(now)
+    and if now.folder is some(folder) { @entries.members.get(folder)?.size() == 0 } else { true }
+}
+
+// The changes to a file that will be skipped.
+pub spec fn Tree.quiet(self, file: Slot) -> Int { @stamps.quiet(file) }
+
+pub spec fn Tree.skips(self, file: Slot, change: Quiet) -> Bool {
+  @quiet(file) == change or @quiet(file) == all_quiet
+}
+
+pub spec fn Tree.adds_no_repeats(self, before: Tree) -> Bool {
+  every file: Slot {
+    if is_repeat(@quiet(file)) { @quiet(file) == before.quiet(file) }
+  }
+}
+
+// This holds between public calls: every file is in its folder, and every stamp is true.
+pub spec fn Tree.is_whole(self) -> Bool {
+  opaque
+
+  @is_whole_except(root_slot)
+}
 
 pub fn Tree.new() -> Tree {
+  claim result.is_whole()
+
   var tree = Tree {
     nodes: [],
     stamps: Stamps(),
@@ -106,6 +168,8 @@ pub fn Tree.new() -> Tree {
 }
 
 pub inline fn Tree.slot_of(self, file: FileId) -> Slot fails Error {
+  claim if succeeds and @is_whole() { @standing(result) is not none }
+
   if file.is_folder() {
     if @folders.get(file.index)?.generation != file.generation { fail :no_such_file }
     return @folders[file.index].slot
@@ -141,11 +205,28 @@ pub fn Tree.parent(self, file: Slot) -> FolderNumber? {
 pub fn Tree.is_watched(self, file: Slot) -> Bool { @nodes[file].is_watched }
 
 pub fn Tree.set_watched(edit self, file: Slot, is_watched: Bool) {
+  proved require @is_whole() and @standing(file) is not none
+  claim @only_changes(old self, file)
+  claim (old self).standing(file) is some(was) and @standing(file) == Standing { ..was, is_watched }
+
   @nodes[file].is_watched = is_watched
   folder = @as_folder(file) else return @restamp(file)
   if @folders[folder].has_been_watched { return }
   @folders[folder].has_been_watched = true
-  for entry in @entries.all(folder) { @restamp(entry) }
+  entries = @entries.all(folder)
+  for done, entry in entries {
+    invariant @stamps.size() == @nodes.size
+    invariant every other: Slot {
+      if entries[..done].has(other) {
+        @quiet(other) == not_quiet
+      } else {
+        @quiet(other) == (old self).quiet(other)
+          and @stamps.short_generation(other) == (old @stamps).short_generation(other)
+      }
+    }
+
+    @restamp(entry)
+  }
 }
 
 // A folder is never all quiet, since a write to it has to be refused.
@@ -156,18 +237,30 @@ inline fn Tree.restamp(edit self, file: Slot) {
 }
 
 pub inline fn Tree.is_quiet(self, file: Slot, change: Quiet) -> Bool {
+  claim if change != not_quiet { result == @skips(file, change) }
+
   @stamps.is_quiet(file, change)
 }
 
 // Returns true if such a change had been reported already, since the file last moved.
 pub inline fn Tree.note_report(edit self, file: Slot, change: Quiet) -> Bool {
+  proved require @is_whole() and @standing(file) is not none and is_repeat(change)
+  claim @quiet(file) == change
+  claim every other: Slot {
+    if other != file and is_repeat(@quiet(other)) { @quiet(other) == (old self).quiet(other) }
+  }
+
   @stamps.quiet_repeats(file, change)
   earlier = @nodes[file].reported
   @nodes[file].reported = earlier | change
   (earlier & change) != 0
 }
 
-pub fn Tree.forget_repeats(edit self) { @stamps.forget_repeats() }
+pub fn Tree.forget_repeats(edit self) {
+  claim every file: Slot { not is_repeat(@quiet(file)) }
+
+  @stamps.forget_repeats()
+}
 
 // Describes a change as the file's folder hears of it.
 pub inline fn Tree.change(self, file: Slot, kind: Kind, cookie: u64) -> Change {
@@ -251,18 +344,36 @@ pub fn Tree.write(edit self, file: Slot) fails Error {
 
 // The node is only read if the stamp can't tell, as when the generation has outgrown it.
 inline fn Tree.admits(self, file: FileId, change: Quiet) -> Bool {
+  claim if result and @is_whole() and change != not_quiet {
+    @slot_of(file) == file.index and @skips(file.index, change)
+  }
+
   @stamps.admits(file.index, file.generation, change)
     or (@nodes.get(file.index)?.generation == file.generation and @is_quiet(file.index, change))
 }
 
 // Makes the change and returns true, if the file's stamp shows that nobody need be told.
 pub inline fn Tree.write_if_quiet(edit self, file: FileId) -> Bool {
+  proved require @is_whole()
+  claim if result {
+    (old self).skips((old self).slot_of(file), quiet_writes)
+  } else {
+    identical(self, old self)
+  }
+
   if not @admits(file, quiet_writes) { return false }
   @stamps.count_write(file.index)
   true
 }
 
 pub inline fn Tree.set_attributes_if_quiet(edit self, file: FileId, attributes: u32) -> Bool {
+  proved require @is_whole()
+  claim if result {
+    (old self).skips((old self).slot_of(file), quiet_attributes)
+  } else {
+    identical(self, old self)
+  }
+
   if not @admits(file, quiet_attributes) { return false }
   @set_attributes(file.index, attributes)
   true
@@ -273,10 +384,11 @@ pub fn Tree.set_attributes(edit self, file: Slot, attributes: u32) {
 }
 
 // A valid name in a folder, which a file may have already.
-pub type Place { folder: FolderNumber, name: Name }
+pub type Place { pub readonly folder: FolderNumber, name: Name }
 
 pub inline fn Tree.place(self, folder: FileId, name: Str) -> Place fails Error {
   from name
+  claim if succeeds and @is_whole() { @standing(@slot_of(folder))?.folder == result.folder }
 
   _ = @slot_of(folder)
   if not folder.is_folder() { fail :not_a_folder }
@@ -284,6 +396,18 @@ pub inline fn Tree.place(self, folder: FileId, name: Str) -> Place fails Error {
 }
 
 pub inline fn Tree.add(edit self, folder: FileId, name: Str, is_folder: Bool) -> Slot fails Error {
+  proved require @is_whole()
+  claim if fails {
+    every file: Slot { @standing(file) == (old self).standing(file) }
+  } else {
+    (old self).standing(result) is none
+      and @only_changes(old self, result)
+      and @standing(result) is some(now)
+      and not now.is_watched
+      and now.parent is not none
+      and now.parent == (old self).standing((old self).slot_of(folder))?.folder
+  }
+
   place = @place(folder, name)
   if @occupant(place) is not none { fail :already_exists }
 
@@ -295,6 +419,9 @@ pub inline fn Tree.add(edit self, folder: FileId, name: Str, is_folder: Bool) ->
 // Removing and moving are each in two steps, so that the caller can report a change that's sure to
 // happen while the file still has its old name.
 pub fn Tree.check_remove(edit self, file: Slot) fails Error {
+  proved require @is_whole() and @standing(file) is not none
+  claim if succeeds { @can_remove(file) }
+
   folder = @as_folder(file) else return
   if file == root_slot { fail :is_root }
   @finish_removal()
@@ -303,6 +430,16 @@ pub fn Tree.check_remove(edit self, file: Slot) fails Error {
 
 // Removes the file and returns true, if its stamp alone shows that nobody need be told.
 pub inline fn Tree.remove_if_quiet(edit self, file: FileId) -> Bool {
+  proved require @is_whole()
+  claim if result {
+    slot = (old self).slot_of(file)
+    (old self).quiet(slot) == all_quiet
+      and @standing(slot) is none
+      and @only_changes(old self, slot)
+  } else {
+    identical(self, old self)
+  }
+
   @nodes.prefetch(file.index)
   if not @stamps.admits(file.index, file.generation, all_quiet) { return false }
   @finish_removal()
@@ -312,10 +449,18 @@ pub inline fn Tree.remove_if_quiet(edit self, file: FileId) -> Bool {
 }
 
 fn Tree.finish_removal(edit self) {
+  proved require @is_whole()
+  claim @is_whole() and @adds_no_repeats(old self)
+  claim every other: Slot { @standing(other) == (old self).standing(other) }
+  claim @departing is none
+
   if @departing.take() is some(file) { @remove(file) }
 }
 
 pub inline fn Tree.remove(edit self, file: Slot) {
+  proved require @is_whole() and @can_remove(file)
+  claim @standing(file) is none and @only_changes(old self, file)
+
   @unlink(file)
   if @as_folder(file) is some(folder) {
     if @id_of(file).successor() is some(next) { @vacant_folders.push(next) }
@@ -328,10 +473,28 @@ pub inline fn Tree.remove(edit self, file: Slot) {
   @nodes[file] = Node {}
   @stamps.clear(file)
   @moves.remove(file)
+  prove every folder: FolderNumber {
+    every other: Slot {
+      @entries.position(folder, other)
+        == if other == file { none } else { (old @entries).position(folder, other) }
+    }
+  }
+
+  prove every other: Slot { @is_stamp_true(other) }
+  prove @is_whole_except(root_slot)
 }
 
 // Returns the file that has the name now. If that's another file, remove it before the move.
 pub inline fn Tree.check_move(edit self, file: Slot, place: Place) -> Slot? fails Error {
+  proved require @is_whole() and @standing(file) is not none and @has_folder(place.folder)
+  claim if succeeds { @standing(file)?.parent is not none }
+  claim if succeeds and result is some(other) and other != file {
+    @can_remove(other)
+      and @standing(other) is some(now)
+      and now.parent == place.folder
+      and now.folder != place.folder
+  }
+
   occupant = @occupant(place)
   if @is_folder(file) and @is_within(@folders[place.folder].slot, file) { fail :inside_itself }
   if occupant is some(other) and other != file {
@@ -344,6 +507,11 @@ pub inline fn Tree.check_move(edit self, file: Slot, place: Place) -> Slot? fail
 }
 
 pub inline fn Tree.move(edit self, file: Slot, place: Place) {
+  proved require @is_whole() and @standing(file)?.parent is not none and @has_folder(place.folder)
+  claim @only_changes(old self, file) and not is_repeat(@quiet(file))
+  claim (old self).standing(file) is some(was)
+    and @standing(file) == Standing { ..was, parent: place.folder }
+
   @unlink(file)
   @moves.increment(file, edit @nodes[file].moves)
   @nodes[file].reported = 0
@@ -351,6 +519,11 @@ pub inline fn Tree.move(edit self, file: Slot, place: Place) {
 }
 
 inline fn Tree.occupant(edit self, place: Place) -> Slot? {
+  proved require @is_whole() and @has_folder(place.folder)
+  claim @is_whole() and @adds_no_repeats(old self)
+  claim every other: Slot { @standing(other) == (old self).standing(other) }
+  claim if result is some(found) { @standing(found)?.parent == place.folder }
+
   file = try @look_up(place.folder, place.name)
   if file != @departing { return file }
   @finish_removal()
@@ -362,15 +535,29 @@ inline fn Tree.look_up(self, folder: FolderNumber, name: Name) -> Slot? {
 }
 
 fn Tree.is_within(self, file: Slot, ancestor: Slot) -> Bool {
+  claim result or ancestor != root_slot
+
   var current = file
   while current != ancestor { current = @folders[@parent(current) else return false].slot }
   true
 }
 
 inline fn Tree.add_node(edit self, is_folder: Bool) -> Slot {
+  claim if (old self).is_whole() {
+    @is_whole_except(result)
+      and @only_changes(old self, result)
+      and (old self).standing(result) is none
+      and @standing(result) is some(now)
+      and not now.is_watched
+      and now.parent is not none
+  }
+
+  claim if old @nodes.size == 0 and is_folder and @departing is none { @is_whole() }
+  claim @adds_no_repeats(old self)
+
   id = @vacant.pop() else @add_slot()
   @nodes[id.index].generation = id.generation
-  if is_folder { @nodes[id.index].folder = @add_folder(id.index) }
+  if is_folder { @add_folder(id.index) }
   id.index
 }
 
@@ -381,11 +568,21 @@ fn Tree.add_slot(edit self) -> FileId {
   FileId { index: slot, generation: 1 }
 }
 
-fn Tree.add_folder(edit self, slot: Slot) -> FolderNumber {
+fn Tree.add_folder(edit self, slot: Slot) {
+  proved require is_used(@nodes, slot) and not @is_folder(slot) and not @is_watched(slot)
+  claim @nodes
+    == (old @nodes).with_item_at(slot, Node { ..(old @nodes)[slot], folder: @nodes[slot].folder })
+  claim @is_folder(slot) and every folder: FolderNumber {
+    has_been_watched(@folders, folder) == has_been_watched(old @folders, folder)
+      and every file: Slot {
+        @entries.position(folder, file) == (old @entries).position(folder, file)
+      }
+  }
+
   id = @vacant_folders.pop() else @add_folder_number()
   @folders[id.index] = Folder { slot, generation: id.generation }
+  @nodes[slot].folder = id.index
   @entries.open(id.index)
-  id.index
 }
 
 fn Tree.add_folder_number(edit self) -> FileId {
@@ -395,6 +592,13 @@ fn Tree.add_folder_number(edit self) -> FileId {
 }
 
 inline fn Tree.link(edit self, file: Slot, place: Place) {
+  proved require @is_whole_except(file) and @standing(file)?.parent is not none
+  proved require @has_folder(place.folder)
+  claim @is_whole() and @only_changes(old self, file)
+  claim @adds_no_repeats(old self) and not is_repeat(@quiet(file))
+  claim (old self).standing(file) is some(was)
+    and @standing(file) == Standing { ..was, parent: place.folder }
+
   if @entries.is_crowded(place.folder) { @grow(place.folder) }
   edit node = @nodes[file]
   node.parent = place.folder
@@ -404,6 +608,11 @@ inline fn Tree.link(edit self, file: Slot, place: Place) {
 }
 
 inline fn Tree.unlink(edit self, file: Slot) {
+  proved require @is_whole() and is_used(@nodes, file) and file != root_slot
+  spec parent = (old @nodes)[file].parent
+  claim @is_whole_except(file)
+  claim @entries.only_sets(old @entries, parent, (old @entries.members)[parent].without(file))
+
   node = @nodes[file]
   if directory.has_spilled(node.position) {
     @entries.remove_spilled(node.parent, file, @names.bytes(node.name), @names.hash(node.name))
@@ -415,8 +624,23 @@ inline fn Tree.unlink(edit self, file: Slot) {
 }
 
 fn Tree.grow(edit self, folder: FolderNumber) {
+  proved require @entries.members.has(folder)
+  claim differ_only_in_positions(@nodes, old @nodes)
+  claim every other: FolderNumber {
+    every file: Slot {
+      (@entries.position(other, file) is none) == ((old @entries).position(other, file) is none)
+    }
+  }
+
   files = @entries.enlarge(folder)
   for index, file in files {
+    invariant differ_only_in_positions(@nodes, old @nodes)
+    invariant are_folders_numbered(@nodes, @folders) and are_slots_vacant(@nodes, @vacant)
+    invariant are_entries_true(@nodes, @folders, @entries)
+    invariant @entries.members.get(folder) is some(members)
+      and directory.lists(files[..index], members)
+      and @entries.only_sets(old @entries, folder, members)
+
     @prefetch_ahead(files, index)
     edit node = @nodes[file]
     node.position = @entries.add(folder, @names.bytes(node.name), @names.hash(node.name), file)

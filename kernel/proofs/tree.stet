@@ -1,0 +1,121 @@
+// What the tree's lists have to say about each other.
+
+part of tree
+
+// A departing file's slot is still in use.
+spec fn is_used(nodes: [Node], file: Int) -> Bool {
+  0 <= file < nodes.size and nodes[file].generation != vacant_generation
+}
+
+spec fn is_open(folders: [Folder], folder: Int) -> Bool {
+  0 <= folder < folders.size and folders[folder].generation != vacant_generation
+}
+
+spec fn has_been_watched(folders: [Folder], folder: Int) -> Bool {
+  is_open(folders, folder) and folders[folder].has_been_watched
+}
+
+// Each folder's node and its number lead to each other.
+spec fn are_folders_numbered(nodes: [Node], folders: [Folder]) -> Bool {
+  (every slot, node in nodes {
+    node.folder == no_folder
+      or (is_used(nodes, slot)
+        and is_open(folders, node.folder)
+        and folders[node.folder].slot == slot)
+  })
+    and every number, folder in folders {
+      folder.generation == vacant_generation
+        or (folder.generation >= first_folder_generation
+          and folder.slot < nodes.size
+          and nodes[folder.slot].folder == number)
+    }
+}
+
+spec fn are_slots_vacant(nodes: [Node], vacant: [FileId]) -> Bool {
+  have_distinct_indexes(vacant)
+    and (every id in vacant {
+      id.index < nodes.size and not is_used(nodes, id.index) and not id.is_folder()
+    })
+    and every node in nodes {
+      node.generation < first_folder_generation
+        and (node.generation != vacant_generation or not node.is_watched)
+    }
+}
+
+spec fn are_numbers_vacant(folders: [Folder], vacant: [FileId]) -> Bool {
+  have_distinct_indexes(vacant) and every id in vacant {
+    id.index < folders.size and not is_open(folders, id.index) and id.is_folder()
+  }
+}
+
+spec fn have_distinct_indexes(ids: [FileId]) -> Bool {
+  every later in 0..ids.size {
+    every earlier in 0..later { ids[earlier].index != ids[later].index }
+  }
+}
+
+// Each entry of a folder is a file that says it's there.
+spec fn are_entries_true(nodes: [Node], folders: [Folder], entries: Directories) -> Bool {
+  every folder: FolderNumber {
+    entries.members.has(folder) == is_open(folders, folder) and every file: Slot {
+      if entries.position(folder, file) is some(position) {
+        is_used(nodes, file)
+          and file != root_slot
+          and nodes[file].parent == folder
+          and nodes[file].position == position
+      }
+    }
+  }
+}
+
+spec fn differ_only_in_positions(now: [Node], was: [Node]) -> Bool {
+  now.size == was.size
+    and every slot, node in now { node == Node { ..was[slot], position: node.position } }
+}
+
+// Like the root, the loose file is in no folder.
+spec fn Tree.is_whole_except(self, loose: Slot) -> Bool {
+  is_used(@nodes, root_slot)
+    and @is_folder(root_slot)
+    and (if @departing is some(file) {
+      is_used(@nodes, file) and not @is_folder(file)
+    } else {
+      true
+    })
+    and (every folder: FolderNumber { @entries.position(folder, loose) is none })
+    and every file: Slot {
+      @is_stamp_true(file) and (not is_used(@nodes, file) or @is_in_place(file, loose))
+    }
+}
+
+spec fn Tree.is_in_place(self, file: Slot, loose: Slot) -> Bool {
+  require file < @nodes.size
+
+  node = @nodes[file]
+  (file == root_slot or file == loose or @entries.position(node.parent, file) is not none)
+    and (node.folder == no_folder or not node.is_watched or has_been_watched(@folders, node.folder))
+}
+
+spec fn Tree.is_stamp_true(self, file: Slot) -> Bool {
+  short = @stamps.short_generation(file)
+  if short != 0 and not (file < @nodes.size and @nodes[file].generation == short) { return false }
+  if @quiet(file) == not_quiet { return true }
+  if not is_used(@nodes, file) or file == @departing { return false }
+  node = @nodes[file]
+  is_plain =
+    node.folder == no_folder and not node.is_watched and not has_been_watched(@folders, node.parent)
+  is_plain or @quiet(file) != all_quiet
+}
+
+// A stamp is only all quiet if neither its file nor the folder that it's in is watched.
+pub proof fn all_quiet_is_unwatched(files: Tree, file: Slot) {
+  require files.is_whole(), files.quiet(file) == all_quiet
+  claim files.standing(file) is some(now)
+    and not now.is_watched
+    and now.parent is not none
+    and every other: Slot {
+      if files.standing(other) is some(outer) and outer.folder == now.parent {
+        not outer.is_watched
+      }
+    }
+}
