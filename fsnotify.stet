@@ -2,7 +2,10 @@
 
 pub module
 
+part promises
+
 import ./kernel/accounts
+import ./kernel/audience { are_flagged, are_held, detach, own_target, own_watch, target_of }
 import ./kernel/errors
 import ./kernel/event_queue { Subject }
 import ./kernel/records { Change }
@@ -33,6 +36,11 @@ pub const safe_buffer_size: Size = 2 * records.max_record_size
 
 // A tree of files, and the tasks that watch it. Use an id only with the kernel that it came from.
 pub type Kernel { files: Tree, watches: WatchTable, tasks: TaskTable, last_cookie: u64 = 0 }
+  claim @files.is_whole()
+  claim are_flagged(@files, @watches)
+  claim are_held(@files, @watches, @tasks)
+  // A watch lasts until it's ended or replaced, or its task or its file is gone.
+  claim every pub method except [watch, unwatch, exit] { @keeps_watches(old self) }
 
 pub fn Kernel.new() -> Kernel {
   Kernel { files: Tree(), watches: WatchTable(), tasks: TaskTable() }
@@ -47,35 +55,66 @@ pub fn Kernel.spawn(edit self, user: UserId) -> TaskId fails Error { @tasks.spaw
 
 // Ends a task, along with its watches and whatever it hadn't read.
 pub fn Kernel.exit(edit self, task: TaskId) fails Error {
-  for file in @tasks.exit(task) { @detach(file, task) }
+  claim if succeeds { @ends_watches(old self, task, none) }
+
+  watched = @tasks.exit(task)
+  prove every file: Slot {
+    if (old self).watch_on(file, task) is some(watch) {
+      (old @tasks).watched(task, watch.id) == file and watched.has(file)
+    }
+  }
+
+  for done, file in watched {
+    invariant @files.is_whole() and are_flagged(@files, @watches)
+    invariant @files.only_flags(old @files) and @files.adds_no_repeats(old @files)
+    invariant every slot: Slot {
+      every owner: TaskId {
+        is_gone = owner == task and watched[..done].has(slot)
+        own_watch(@files, @watches, slot, owner)
+          == if is_gone { none } else { (old self).watch_on(slot, owner) }
+      }
+    }
+
+    proof audience.targets_differ(@files, file)
+    detach(edit @files, edit @watches, file, task)
+  }
 }
 
 // Watches a file, or a folder and its entries. If the task already watches it, this replaces that
 // watch's kinds and returns its id. :self_deleted and :overflow are sent whatever the kinds are.
 pub fn Kernel.watch(edit self, task: TaskId, file: FileId, kinds: [Kind] = Kind.all) -> WatchId
     fails Error {
+  claim if succeeds {
+    @begins_watch(old self, (old @files).slot_of(file), task, result, kinds)
+  }
+
   slot = @files.slot_of(file)
-  id = @watches.find(@target(slot), task) else @tasks.add_watch(task, slot)
+  id = @watches.find(target_of(@files, slot), task) else @tasks.add_watch(task, slot)
   @files.set_watched(slot, true)
 
   // What would be a repeat to the other watches is news to this one.
   @files.forget_repeats()
-  @watches.put(@target(slot), Watch { task, id, mask: mask_of(kinds) | mask_of([:self_deleted]) })
+  watch = Watch { task, id, mask: mask_of(kinds) | mask_of([:self_deleted]) }
+  @watches.put(target_of(@files, slot), watch)
+  proof audience.targets_differ(@files, slot)
+  prove every other: Slot { own_target(@files, other) == own_target(old @files, other) }
+  prove every kind: Kind {
+    watch.wants(kind) == (kinds.has(kind) or kind is :self_deleted)
+  }
+
+  prove @tasks.only_sets(old @tasks, task, id, slot)
+  prove @begins_watch(old self, slot, task, id, kinds)
   id
 }
 
 // Ends a watch. What it has already queued can still be read.
 pub fn Kernel.unwatch(edit self, task: TaskId, watch: WatchId) fails Error {
+  claim if succeeds { @ends_watches(old self, task, watch) }
+
   file = @tasks.remove_watch(task, watch)
-  @detach(file, task)
-}
-
-fn Kernel.detach(edit self, file: Slot, task: TaskId) {
-  if @watches.remove(@target(file), task) { @files.set_watched(file, false) }
-}
-
-fn Kernel.target(self, file: Slot) -> Target {
-  if @files.as_folder(file) is some(folder) { :folder(folder) } else { :file(file) }
+  proof audience.targets_differ(@files, file)
+  detach(edit @files, edit @watches, file, task)
+  prove @ends_watches(old self, task, watch)
 }
 
 // Moves as many whole records as fit into the buffer, and returns their size, or 0 if there's
@@ -115,7 +154,11 @@ pub fn Kernel.create_folder(edit self, folder: FileId, name: Str) -> FileId fail
 }
 
 simd fn Kernel.create(edit self, folder: FileId, name: Str, is_folder: Bool) -> FileId fails Error {
+  claim @keeps_watches(old self)
+
   slot = @files.add(folder, name, is_folder)
+  proof audience.targets_differ(@files, slot)
+  prove @keeps_watches(old self)
   @notify_folder(slot, :created)
   @files.id_of(slot)
 }
@@ -152,6 +195,8 @@ inline fn Kernel.is_news(self, file: Slot, kind: Kind, change: Quiet) -> Bool {
 }
 
 inline fn Kernel.notify_change(edit self, file: Slot, kind: Kind, change: Quiet) {
+  proved require @files.standing(file) is not none and stamps.is_repeat(change)
+
   // Each watch that wants this will now have an unread record of it, or a notice.
   may_repeat = @files.note_report(file, change)
   subject = Subject { link: @files.link_of(file), may_repeat }
@@ -161,21 +206,45 @@ inline fn Kernel.notify_change(edit self, file: Slot, kind: Kind, change: Quiet)
 
 // Removes a file or an empty folder.
 pub fn Kernel.remove(edit self, file: FileId) fails Error {
-  if @files.remove_if_quiet(file) { return }
+  if @files.remove_if_quiet(file) {
+    proof tree.all_quiet_is_unwatched(old @files, (old @files).slot_of(file))
+    proof audience.targets_differ(old @files, (old @files).slot_of(file))
+    return
+  }
+
   slot = @files.slot_of(file)
   @files.check_remove(slot)
   @delete(slot)
 }
 
 fn Kernel.delete(edit self, file: Slot) {
+  proved require @files.can_remove(file)
+  claim @files.standing(file) is none and @files.only_changes(old @files, file)
+  claim @keeps_watches(old self)
+
+  proof audience.targets_differ(@files, file)
+
   @notify_folder(file, :deleted)
   if @files.is_watched(file) { @end_watches(file) }
   @files.remove(file)
 }
 
 fn Kernel.end_watches(edit self, file: Slot) {
+  proved require @files.standing(file) is not none
+  claim own_target(@files, file) is some(target) and @watches.only_clears(old @watches, target)
+
+  proof audience.targets_differ(@files, file)
+
   @notify_file(file, :self_deleted)
-  for watch in @watches.remove_all(@target(file)) {
+  ended = @watches.remove_all(target_of(@files, file))
+  for done, watch in ended {
+    invariant every task: TaskId {
+      every id: WatchId {
+        is_gone = ended[..done].any(other => other.task == task and other.id == id)
+        @tasks.watched(task, id) == if is_gone { none } else { (old @tasks).watched(task, id) }
+      }
+    }
+
     _ = @tasks.remove_watch(watch.task, watch.id) catch _ { panic("a task lists all its watches") }
   }
 }
@@ -225,14 +294,18 @@ inline fn Kernel.notify_file(
 }
 
 fn Kernel.notify_watched_file(edit self, file: Slot, kind: Kind, cookie: u64, subject: Subject?) {
-  list = @watches.on(@target(file)) else panic("a watched file has watches")
+  list = @watches.on(target_of(@files, file)) else panic("a watched file has watches")
   if not list.wants(kind) { return }
   change = Change { kind, is_folder: @files.is_folder(file), cookie }
   broadcast(change, subject, list.watches, edit @tasks)
 }
 
 inline fn broadcast(change: Change, subject: Subject?, watches: [Watch], edit tasks: TaskTable) {
+  claim tasks.holds_same_watches(old tasks)
+
   for watch in watches {
+    invariant tasks.holds_same_watches(old tasks)
+
     if watch.wants(change.kind) { tasks.deliver(watch.task, change, watch.id, subject) }
   }
 }

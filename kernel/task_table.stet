@@ -47,16 +47,8 @@ pub type TaskTable {
   claim every pub method except [exit, deliver, read] {
     every id: TaskId { @inbox(id) == (old self).inbox(id) }
   }
-  claim every pub method except [exit, add_watch, remove_watch] {
-    every id: TaskId {
-      every watch: WatchId { @watched(id, watch) == (old self).watched(id, watch) }
-    }
-  }
-  claim every pub method except [exit, next_woken] {
-    every id: TaskId {
-      if (old self).is_waiting(id) { @is_waiting(id) }
-    }
-  }
+  claim every pub method except [exit, add_watch, remove_watch] { @holds_same_watches(old self) }
+  claim every pub method except [exit, next_woken] { @keeps_waiters(old self) }
 
 spec fn Task.watches_for(self, user: Int) -> Int {
   if @user.index == user { @watched.size } else { 0 }
@@ -87,7 +79,23 @@ pub spec fn TaskTable.is_waiting(self, id: TaskId) -> Bool {
   @tasks.get(id.key) is some(task) and (task.is_asleep or task.is_in_run_queue)
 }
 
+pub spec fn TaskTable.holds_same_watches(self, before: TaskTable) -> Bool {
+  every id: TaskId {
+    every watch: WatchId { @watched(id, watch) == before.watched(id, watch) }
+  }
+}
+
+pub spec fn TaskTable.keeps_waiters(self, before: TaskTable) -> Bool {
+  every id: TaskId {
+    if before.is_waiting(id) { @is_waiting(id) }
+  }
+}
+
 pub fn TaskTable.new() -> TaskTable {
+  claim every id: TaskId {
+    result.inbox(id).is_empty() and every watch: WatchId { result.watched(id, watch) is none }
+  }
+
   TaskTable { tasks: IdMap.new(), accounts: [], run_queue: Deque() }
 }
 

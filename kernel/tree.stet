@@ -119,6 +119,17 @@ pub spec fn Tree.only_changes(self, before: Tree, file: Slot) -> Bool {
   every other: Slot { other == file or @standing(other) == before.standing(other) }
 }
 
+// Only the files' flags have changed.
+pub spec fn Tree.only_flags(self, before: Tree) -> Bool {
+  every file: Slot {
+    if @standing(file) is some(now) {
+      before.standing(file) is some(was) and now == Standing { ..was, is_watched: now.is_watched }
+    } else {
+      before.standing(file) is none
+    }
+  }
+}
+
 pub spec fn Tree.has_folder(self, folder: FolderNumber) -> Bool {
   any file: Slot { @standing(file)?.folder == folder }
 }

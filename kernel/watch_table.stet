@@ -12,8 +12,15 @@ fn bit(kind: Kind) -> Mask { u16(1) << Int(kind) }
 fn has_kind(mask: Mask, kind: Kind) -> Bool { (mask & bit(kind)) != 0 }
 
 pub fn mask_of(kinds: [Kind]) -> Mask {
+  claim every kind: Kind { has_kind(result, kind) == kinds.has(kind) }
+
   var mask: Mask = 0
-  for kind in kinds { mask |= bit(kind) }
+  for done, kind in kinds {
+    invariant every other: Kind { has_kind(mask, other) == kinds[..done].has(other) }
+
+    mask |= bit(kind)
+  }
+
   mask
 }
 
@@ -24,6 +31,24 @@ pub fn Watch.wants(self, kind: Kind) -> Bool { has_kind(@mask, kind) }
 // The watches on one file, oldest first.
 pub type WatchList { flags: Mask = 0, pub readonly watches: List<Watch> = [] }
   claim is_union(@flags, @watches)
+  claim has_one_per_task(@watches)
+
+pub spec fn has_one_per_task(watches: [Watch]) -> Bool {
+  every later in 0..watches.size {
+    every earlier in 0..later { watches[earlier].task != watches[later].task }
+  }
+}
+
+pub spec fn watch_among(watches: [Watch], task: TaskId) -> Watch? {
+  opaque
+
+  claim if result is some(found) { found.task == task and watches.has(found) }
+  claim if has_one_per_task(watches) {
+    every watch in watches { watch.task != task or result == watch }
+  }
+
+  watches.first_where(watch => watch.task == task)
+}
 
 spec fn is_union(mask: Mask, watches: [Watch]) -> Bool {
   every kind: Kind {
@@ -40,6 +65,8 @@ pub fn WatchList.wants(self, kind: Kind) -> Bool {
 
 // Adds a watch, or replaces the one that its task has.
 fn WatchList.put(edit self, watch: Watch) {
+  claim @only_sets(old self, watch.task, watch)
+
   if @watches.find_where(other => other.task == watch.task) is some(index) {
     @watches[index] = watch
     @flags = combined_mask(@watches)
@@ -50,9 +77,18 @@ fn WatchList.put(edit self, watch: Watch) {
 }
 
 fn WatchList.remove(edit self, task: TaskId) {
+  claim @only_sets(old self, task, none)
+
   index = @watches.find_where(watch => watch.task == task) else panic("the task has a watch here")
   @watches.remove(index)
   @flags = combined_mask(@watches)
+}
+
+spec fn WatchList.only_sets(self, before: WatchList, task: TaskId, watch: Watch?) -> Bool {
+  every other: TaskId {
+    watch_among(@watches, other)
+      == if other == task { watch } else { watch_among(before.watches, other) }
+  }
 }
 
 fn combined_mask(watches: [Watch]) -> Mask {
@@ -70,7 +106,44 @@ pub type Target = folder(FolderNumber) | file(Slot)
 // one that has ever been watched.
 pub type WatchTable { on_folders: List<WatchList> = [], on_files: Map<Slot, WatchList> = Map() }
 
-pub fn WatchTable.new() -> WatchTable { WatchTable {} }
+pub fn WatchTable.new() -> WatchTable {
+  claim every target: Target { result.is_unwatched(target) }
+
+  WatchTable {}
+}
+
+pub spec fn WatchTable.watch_of(self, target: Target, task: TaskId) -> Watch? {
+  opaque
+
+  if @on(target) is some(list) { watch_among(list.watches, task) } else { none }
+}
+
+pub spec fn WatchTable.is_unwatched(self, target: Target) -> Bool {
+  every task: TaskId { @watch_of(target, task) is none }
+}
+
+pub spec fn WatchTable.only_sets(
+  self,
+  before: WatchTable,
+  target: Target,
+  task: TaskId,
+  watch: Watch?,
+) -> Bool {
+  every place: Target {
+    every owner: TaskId {
+      @watch_of(place, owner)
+        == if place == target and owner == task { watch } else { before.watch_of(place, owner) }
+    }
+  }
+}
+
+pub spec fn WatchTable.only_clears(self, before: WatchTable, target: Target) -> Bool {
+  every place: Target {
+    every task: TaskId {
+      @watch_of(place, task) == if place == target { none } else { before.watch_of(place, task) }
+    }
+  }
+}
 
 pub inline fn WatchTable.on(self, target: Target) -> edit WatchList? {
   match target {
@@ -80,10 +153,14 @@ pub inline fn WatchTable.on(self, target: Target) -> edit WatchList? {
 }
 
 pub fn WatchTable.find(self, target: Target, task: TaskId) -> WatchId? {
+  claim result == @watch_of(target, task)?.id
+
   (try @on(target)).watches.first_where(watch => watch.task == task)?.id
 }
 
 pub fn WatchTable.put(edit self, target: Target, watch: Watch) {
+  claim @only_sets(old self, target, watch.task, watch)
+
   match target {
     :folder(folder) => {
       @on_folders.grow_to(Int(folder) + 1, WatchList {})
@@ -95,6 +172,9 @@ pub fn WatchTable.put(edit self, target: Target, watch: Watch) {
 
 // Returns true if that was the target's last watch.
 pub fn WatchTable.remove(edit self, target: Target, task: TaskId) -> Bool {
+  claim @only_sets(old self, target, task, none)
+  claim if result { @is_unwatched(target) }
+
   edit list = @on(target) else panic("the task has a watch here")
   list.remove(task)
   if not list.watches.is_empty() { return false }
@@ -103,6 +183,11 @@ pub fn WatchTable.remove(edit self, target: Target, task: TaskId) -> Bool {
 }
 
 pub fn WatchTable.remove_all(edit self, target: Target) -> List<Watch> {
+  claim @only_clears(old self, target) and has_one_per_task(result)
+  claim every task: TaskId {
+    watch_among(result, task) == (old self).watch_of(target, task)
+  }
+
   edit list = @on(target) else return []
   removed = replace(edit list, WatchList {})
   if target is :file(file) { @on_files.swap_remove(file) }

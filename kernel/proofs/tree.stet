@@ -119,3 +119,13 @@ pub proof fn all_quiet_is_unwatched(files: Tree, file: Slot) {
       }
     }
 }
+
+pub proof fn files_differ(files: Tree, file: Slot) {
+  claim every other: Slot {
+    if other != file
+        and files.standing(file) is some(one)
+        and files.standing(other) is some(another) {
+      one.folder is none or one.folder != another.folder
+    }
+  }
+}
