@@ -103,16 +103,27 @@ pub type Tree {
     every file: Slot { @standing(file) == (old self).standing(file) }
   }
   claim every pub method except [note_report] { @adds_no_repeats(old self) }
+  claim every pub method { @renews_no_links(old self) }
 
-// All that decides who hears of a file.
-pub spec data Standing { parent: FolderNumber?, folder: FolderNumber?, is_watched: Bool }
+// All that decides who hears of a change to a file, and whether it's a repeat.
+pub spec data Standing {
+  link: Link,
+  parent: FolderNumber?,
+  folder: FolderNumber?,
+  is_watched: Bool,
+}
 
 // This is none if the slot has no file.
 pub spec fn Tree.standing(self, file: Slot) -> Standing? {
   opaque
 
   if not is_used(@nodes, file) or file == @departing { return none }
-  Standing { parent: @parent(file), folder: @as_folder(file), is_watched: @is_watched(file) }
+  Standing {
+    link: @link_of(file),
+    parent: @parent(file),
+    folder: @as_folder(file),
+    is_watched: @is_watched(file),
+  }
 }
 
 pub spec fn Tree.only_changes(self, before: Tree, file: Slot) -> Bool {
@@ -152,6 +163,35 @@ pub spec fn Tree.skips(self, file: Slot, change: Quiet) -> Bool {
 pub spec fn Tree.adds_no_repeats(self, before: Tree) -> Bool {
   every file: Slot {
     if is_repeat(@quiet(file)) { @quiet(file) == before.quiet(file) }
+  }
+}
+
+// No file has had this link yet.
+pub spec fn Tree.is_fresh(self, link: Link) -> Bool {
+  opaque
+
+  id = link.file
+  (size, vacant) = if id.is_folder() {
+    (@folders.size, @vacant_folders)
+  } else {
+    (@nodes.size, @vacant)
+  }
+
+  if id.index >= size { return true }
+  is_taken = if id.is_folder() { is_open(@folders, id.index) } else { is_used(@nodes, id.index) }
+  if not is_taken {
+    return vacant.any(next => next.index == id.index and next.generation <= id.generation)
+  }
+
+  slot = if id.is_folder() { @folders[id.index].slot } else { id.index }
+  generation = if id.is_folder() { @folders[id.index].generation } else { @nodes[slot].generation }
+  generation < id.generation
+    or (generation == id.generation and @moves.total(slot, @nodes[slot].moves) < link.moves)
+}
+
+pub spec fn Tree.renews_no_links(self, before: Tree) -> Bool {
+  every link: Link {
+    if @is_fresh(link) { before.is_fresh(link) }
   }
 }
 
@@ -408,6 +448,10 @@ pub inline fn Tree.place(self, folder: FileId, name: Str) -> Place fails Error {
 
 pub inline fn Tree.add(edit self, folder: FileId, name: Str, is_folder: Bool) -> Slot fails Error {
   proved require @is_whole()
+  claim if succeeds {
+    @standing(result) is some(now) and (old self).is_fresh(now.link)
+  }
+
   claim if fails {
     every file: Slot { @standing(file) == (old self).standing(file) }
   } else {
@@ -461,6 +505,7 @@ pub inline fn Tree.remove_if_quiet(edit self, file: FileId) -> Bool {
 
 fn Tree.finish_removal(edit self) {
   proved require @is_whole()
+  claim @renews_no_links(old self)
   claim @is_whole() and @adds_no_repeats(old self)
   claim every other: Slot { @standing(other) == (old self).standing(other) }
   claim @departing is none
@@ -521,7 +566,9 @@ pub inline fn Tree.move(edit self, file: Slot, place: Place) {
   proved require @is_whole() and @standing(file)?.parent is not none and @has_folder(place.folder)
   claim @only_changes(old self, file) and not is_repeat(@quiet(file))
   claim (old self).standing(file) is some(was)
-    and @standing(file) == Standing { ..was, parent: place.folder }
+    and @standing(file) is some(now)
+    and now == Standing { ..was, link: now.link, parent: place.folder }
+    and (old self).is_fresh(now.link)
 
   @unlink(file)
   @moves.increment(file, edit @nodes[file].moves)
@@ -531,6 +578,7 @@ pub inline fn Tree.move(edit self, file: Slot, place: Place) {
 
 inline fn Tree.occupant(edit self, place: Place) -> Slot? {
   proved require @is_whole() and @has_folder(place.folder)
+  claim @renews_no_links(old self)
   claim @is_whole() and @adds_no_repeats(old self)
   claim every other: Slot { @standing(other) == (old self).standing(other) }
   claim if result is some(found) { @standing(found)?.parent == place.folder }
@@ -554,6 +602,8 @@ fn Tree.is_within(self, file: Slot, ancestor: Slot) -> Bool {
 }
 
 inline fn Tree.add_node(edit self, is_folder: Bool) -> Slot {
+  claim @renews_no_links(old self)
+  claim (old self).is_fresh(@link_of(result))
   claim if (old self).is_whole() {
     @is_whole_except(result)
       and @only_changes(old self, result)
@@ -581,6 +631,7 @@ fn Tree.add_slot(edit self) -> FileId {
 
 fn Tree.add_folder(edit self, slot: Slot) {
   proved require is_used(@nodes, slot) and not @is_folder(slot) and not @is_watched(slot)
+  claim @renews_no_links(old self) and (old self).is_fresh(@link_of(slot))
   claim @nodes
     == (old @nodes).with_item_at(slot, Node { ..(old @nodes)[slot], folder: @nodes[slot].folder })
   claim @is_folder(slot) and every folder: FolderNumber {
@@ -605,6 +656,7 @@ fn Tree.add_folder_number(edit self) -> FileId {
 inline fn Tree.link(edit self, file: Slot, place: Place) {
   proved require @is_whole_except(file) and @standing(file)?.parent is not none
   proved require @has_folder(place.folder)
+  claim @renews_no_links(old self)
   claim @is_whole() and @only_changes(old self, file)
   claim @adds_no_repeats(old self) and not is_repeat(@quiet(file))
   claim (old self).standing(file) is some(was)
@@ -621,6 +673,7 @@ inline fn Tree.link(edit self, file: Slot, place: Place) {
 inline fn Tree.unlink(edit self, file: Slot) {
   proved require @is_whole() and is_used(@nodes, file) and file != root_slot
   spec parent = (old @nodes)[file].parent
+  claim @renews_no_links(old self)
   claim @is_whole_except(file)
   claim @entries.only_sets(old @entries, parent, (old @entries.members)[parent].without(file))
 

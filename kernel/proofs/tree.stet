@@ -125,7 +125,11 @@ pub proof fn files_differ(files: Tree, file: Slot) {
     if other != file
         and files.standing(file) is some(one)
         and files.standing(other) is some(another) {
-      one.folder is none or one.folder != another.folder
+      one.link != another.link and (one.folder is none or one.folder != another.folder)
     }
   }
+}
+
+pub proof fn link_is_used(files: Tree, file: Slot) {
+  claim if files.standing(file) is some(now) { not files.is_fresh(now.link) }
 }
