@@ -5,10 +5,14 @@ pub module
 part promises
 
 import ./kernel/accounts
-import ./kernel/audience { are_flagged, are_held, detach, own_target, own_watch, target_of }
+import ./kernel/audience {
+  are_flagged, are_held, detach, folder_watch, own_target, own_watch, target_of, tell_file,
+  tell_folder,
+}
 import ./kernel/errors
 import ./kernel/event_queue { Subject }
-import ./kernel/records { Change }
+import ./kernel/inbox { Inbox, News, listener_of }
+import ./kernel/records
 import ./kernel/stamps { Quiet, quiet_attributes, quiet_writes }
 import ./kernel/task_table { TaskTable }
 import ./kernel/tree { Slot, Tree }
@@ -39,6 +43,12 @@ pub type Kernel { files: Tree, watches: WatchTable, tasks: TaskTable, last_cooki
   claim @files.is_whole()
   claim are_flagged(@files, @watches)
   claim are_held(@files, @watches, @tasks)
+  // A stamp only calls a change a repeat if every watch that wants it already has it to read.
+  claim every file: Slot {
+    every kind: Kind {
+      if repeat_of(kind) is some(bit) and @files.quiet(file) == bit { @has_reported(file, kind) }
+    }
+  }
   // A watch lasts until it's ended or replaced, or its task or its file is gone.
   claim every pub method except [watch, unwatch, exit] { @keeps_watches(old self) }
 
@@ -165,6 +175,12 @@ simd fn Kernel.create(edit self, folder: FileId, name: Str, is_folder: Bool) -> 
 
 // Simulates a change to a file's contents, by adding one to its version.
 pub inline fn Kernel.write(edit self, file: FileId) fails Error {
+  claim if succeeds { @has_reported((old @files).slot_of(file), :modified) }
+
+  proof if @files.slot_of(file) returns slot {
+    audience.all_quiet_has_no_watches(@files, @watches, slot)
+  }
+
   if not @files.write_if_quiet(file) { @write_and_notify(file) }
 }
 
@@ -176,6 +192,14 @@ fn Kernel.write_and_notify(edit self, file: FileId) fails Error {
 
 // The attributes stand for a mode, an owner or the like, and mean nothing to the kernel.
 pub inline fn Kernel.set_attributes(edit self, file: FileId, attributes: u32) fails Error {
+  claim if succeeds {
+    @has_reported((old @files).slot_of(file), :attributes_changed)
+  }
+
+  proof if @files.slot_of(file) returns slot {
+    audience.all_quiet_has_no_watches(@files, @watches, slot)
+  }
+
   if not @files.set_attributes_if_quiet(file, attributes) { @set_and_notify(file, attributes) }
 }
 
@@ -189,19 +213,28 @@ fn Kernel.set_and_notify(edit self, file: FileId, attributes: u32) fails Error {
 
 // False means that no watch wants the change, or that all of them would merge it.
 inline fn Kernel.is_news(self, file: Slot, kind: Kind, change: Quiet) -> Bool {
+  proved require @files.standing(file) is not none and repeat_of(kind) == change
+  claim result or @has_reported(file, kind)
+
+  proof audience.all_quiet_has_no_watches(@files, @watches, file)
+  proof audience.unflagged_is_unwatched(@files, @watches, file)
+
   if @files.is_quiet(file, change) { return false }
   @files.is_watched(file)
     or (@files.parent(file) is some(folder) and @watches.on(:folder(folder))?.wants(kind) == true)
 }
 
 inline fn Kernel.notify_change(edit self, file: Slot, kind: Kind, change: Quiet) {
-  proved require @files.standing(file) is not none and stamps.is_repeat(change)
+  proved require @files.standing(file) is not none and repeat_of(kind) == change
+  claim @has_reported(file, kind) and @keeps_watches(old self)
 
   // Each watch that wants this will now have an unread record of it, or a notice.
   may_repeat = @files.note_report(file, change)
   subject = Subject { link: @files.link_of(file), may_repeat }
-  @notify_folder(file, kind, subject: subject)
-  @notify_file(file, kind, subject: subject)
+  tell_folder(@files, @watches, edit @tasks, file, kind, subject: subject)
+  tell_file(@files, @watches, edit @tasks, file, kind, subject: subject)
+  proof tree.files_differ(@files, file)
+  prove @has_reported(file, kind)
 }
 
 // Removes a file or an empty folder.
@@ -268,44 +301,24 @@ pub simd fn Kernel.move(edit self, file: FileId, folder: FileId, name: Str) fail
   @notify_file(slot, :self_moved, @last_cookie)
 }
 
-// Tells the watches on the folder that the file is in.
-inline fn Kernel.notify_folder(
-  edit self,
-  file: Slot,
-  kind: Kind,
-  cookie: u64 = 0,
-  subject: Subject? = none,
-) {
-  folder = @files.parent(file) else return
-  list = @watches.on(:folder(folder)) else return
-  if not list.wants(kind) { return }
-  broadcast(@files.change(file, kind, cookie), subject, list.watches, edit @tasks)
-}
-
-// Tells the watches on the file itself.
-inline fn Kernel.notify_file(
-  edit self,
-  file: Slot,
-  kind: Kind,
-  cookie: u64 = 0,
-  subject: Subject? = none,
-) {
-  if @files.is_watched(file) { @notify_watched_file(file, kind, cookie, subject) }
-}
-
-fn Kernel.notify_watched_file(edit self, file: Slot, kind: Kind, cookie: u64, subject: Subject?) {
-  list = @watches.on(target_of(@files, file)) else panic("a watched file has watches")
-  if not list.wants(kind) { return }
-  change = Change { kind, is_folder: @files.is_folder(file), cookie }
-  broadcast(change, subject, list.watches, edit @tasks)
-}
-
-inline fn broadcast(change: Change, subject: Subject?, watches: [Watch], edit tasks: TaskTable) {
-  claim tasks.holds_same_watches(old tasks)
-
-  for watch in watches {
-    invariant tasks.holds_same_watches(old tasks)
-
-    if watch.wants(change.kind) { tasks.deliver(watch.task, change, watch.id, subject) }
+inline fn Kernel.notify_folder(edit self, file: Slot, kind: Kind, cookie: u64 = 0) {
+  proved require @files.standing(file) is not none
+  claim @tasks.only_hears(old @tasks) and every task: TaskId {
+    @inbox(task).follows_news((old self).inbox(task), @folder_listener(file, task, kind), News {
+      kind,
+      cookie,
+    })
   }
+
+  tell_folder(@files, @watches, edit @tasks, file, kind, cookie)
+}
+
+inline fn Kernel.notify_file(edit self, file: Slot, kind: Kind, cookie: u64 = 0) {
+  proved require @files.standing(file) is not none
+  claim @tasks.only_hears(old @tasks) and every task: TaskId {
+    @inbox(task)
+      .follows_news((old self).inbox(task), @own_listener(file, task, kind), News { kind, cookie })
+  }
+
+  tell_file(@files, @watches, edit @tasks, file, kind, cookie)
 }

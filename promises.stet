@@ -6,6 +6,36 @@ spec fn Kernel.watch_on(self, file: Slot, task: TaskId) -> Watch? {
   own_watch(@files, @watches, file, task)
 }
 
+spec fn Kernel.inbox(self, task: TaskId) -> Inbox { @tasks.inbox(task) }
+
+// The task's watch on the file, if it wants this kind.
+spec fn Kernel.own_listener(self, file: Slot, task: TaskId, kind: Kind) -> WatchId? {
+  listener_of(@watch_on(file, task), kind)
+}
+
+// The task's watch on the folder that the file is in, if it wants this kind.
+spec fn Kernel.folder_listener(self, file: Slot, task: TaskId, kind: Kind) -> WatchId? {
+  listener_of(folder_watch(@files, @watches, file, task), kind)
+}
+
+// Each watch that wants this write or attribute change has a notice to read, or else a record of it
+// from since the file last moved, with no different event for the file after it.
+spec fn Kernel.has_reported(self, file: Slot, kind: Kind) -> Bool {
+  link = @files.standing(file)?.link else return true
+  every task: TaskId {
+    @inbox(task).covers(@folder_listener(file, task, kind), link, kind)
+      and @inbox(task).covers(@own_listener(file, task, kind), link, kind)
+  }
+}
+
+spec fn repeat_of(kind: Kind) -> Quiet? {
+  match kind {
+    :modified => quiet_writes
+    :attributes_changed => quiet_attributes
+    else => none
+  }
+}
+
 spec fn Kernel.keeps_watches(self, before: Kernel) -> Bool {
   every file: Slot {
     every task: TaskId {

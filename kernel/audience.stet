@@ -1,9 +1,12 @@
 // Which watches hear of a file: those on the folder that it's in, and those on the file itself.
 
-import ./records { WatchId }
+import ./event_queue { Subject }
+import ./inbox { News, listener_of }
+import ./records { Change, Kind, WatchId }
+import ./stamps { all_quiet }
 import ./task_table { TaskId, TaskTable }
 import ./tree { Slot, Tree }
-import ./watch_table { Target, Watch, WatchTable }
+import ./watch_table { Target, Watch, WatchTable, has_one_per_task, watch_among }
 
 pub fn target_of(files: Tree, file: Slot) -> Target {
   claim if files.standing(file) is not none { result == own_target(files, file) }
@@ -18,6 +21,10 @@ pub spec fn own_target(files: Tree, file: Slot) -> Target? {
 
 pub spec fn own_watch(files: Tree, watches: WatchTable, file: Slot, task: TaskId) -> Watch? {
   watches.watch_of(try own_target(files, file), task)
+}
+
+pub spec fn folder_watch(files: Tree, watches: WatchTable, file: Slot, task: TaskId) -> Watch? {
+  watches.watch_of(:folder(try (try files.standing(file)).parent), task)
 }
 
 // Every watch is on a file that exists, and whose flag says that it's watched.
@@ -52,6 +59,112 @@ pub fn detach(edit files: Tree, edit watches: WatchTable, file: Slot, task: Task
 
   if watches.remove(target_of(files, file), task) { files.set_watched(file, false) }
   prove every other: Slot { own_target(files, other) == own_target(old files, other) }
+}
+
+// Tells the watches on the folder that the file is in.
+pub inline fn tell_folder(
+  files: Tree,
+  watches: WatchTable,
+  edit tasks: TaskTable,
+  file: Slot,
+  kind: Kind,
+  cookie: u64 = 0,
+  subject: Subject? = none,
+) {
+  proved require files.standing(file) is not none
+  claim tasks.only_hears(old tasks) and every task: TaskId {
+    listener = listener_of(folder_watch(files, watches, file, task), kind)
+    tasks.inbox(task)
+      .follows_news((old tasks).inbox(task), listener, News { kind, cookie, link: subject?.link })
+  }
+
+  folder = files.parent(file) else return
+  list = watches.on(:folder(folder)) else return
+  if not list.wants(kind) { return }
+  broadcast(files.change(file, kind, cookie), subject, list.watches, edit tasks)
+}
+
+// Tells the watches on the file itself.
+pub inline fn tell_file(
+  files: Tree,
+  watches: WatchTable,
+  edit tasks: TaskTable,
+  file: Slot,
+  kind: Kind,
+  cookie: u64 = 0,
+  subject: Subject? = none,
+) {
+  proved require files.standing(file) is not none and are_flagged(files, watches)
+  claim tasks.only_hears(old tasks) and every task: TaskId {
+    listener = listener_of(own_watch(files, watches, file, task), kind)
+    tasks.inbox(task)
+      .follows_news((old tasks).inbox(task), listener, News { kind, cookie, link: subject?.link })
+  }
+
+  proof unflagged_is_unwatched(files, watches, file)
+  if files.is_watched(file) {
+    tell_watched_file(files, watches, edit tasks, file, kind, cookie, subject)
+  }
+}
+
+fn tell_watched_file(
+  files: Tree,
+  watches: WatchTable,
+  edit tasks: TaskTable,
+  file: Slot,
+  kind: Kind,
+  cookie: u64,
+  subject: Subject?,
+) {
+  list = watches.on(target_of(files, file)) else panic("a watched file has watches")
+  if not list.wants(kind) { return }
+  change = Change { kind, is_folder: files.is_folder(file), cookie }
+  broadcast(change, subject, list.watches, edit tasks)
+}
+
+inline fn broadcast(change: Change, subject: Subject?, watches: [Watch], edit tasks: TaskTable) {
+  spec news = News { kind: change.kind, cookie: change.cookie, link: subject?.link }
+  proved require has_one_per_task(watches)
+  claim tasks.only_hears(old tasks) and every task: TaskId {
+    listener = listener_of(watch_among(watches, task), change.kind)
+    tasks.inbox(task).follows_news((old tasks).inbox(task), listener, news)
+  }
+
+  for done, watch in watches {
+    invariant tasks.only_hears(old tasks) and every task: TaskId {
+      is_done = watches[..done].any(earlier => earlier.task == task)
+      listener = listener_of(watch_among(watches, task), change.kind)
+      if is_done {
+        tasks.inbox(task).follows_news((old tasks).inbox(task), listener, news)
+      } else {
+        tasks.inbox(task) == (old tasks).inbox(task)
+      }
+    }
+
+    if watch.wants(change.kind) { tasks.deliver(watch.task, change, watch.id, subject) }
+  }
+}
+
+pub proof fn unflagged_is_unwatched(files: Tree, watches: WatchTable, file: Slot) {
+  require are_flagged(files, watches)
+  claim if files.standing(file)?.is_watched != true {
+    every task: TaskId { own_watch(files, watches, file, task) is none }
+  }
+
+  targets_differ(files, file)
+}
+
+pub proof fn all_quiet_has_no_watches(files: Tree, watches: WatchTable, file: Slot) {
+  require files.is_whole(), are_flagged(files, watches)
+  claim if files.quiet(file) == all_quiet {
+    every task: TaskId {
+      own_watch(files, watches, file, task) is none
+        and folder_watch(files, watches, file, task) is none
+    }
+  }
+
+  if files.quiet(file) == all_quiet { tree.all_quiet_is_unwatched(files, file) }
+  unflagged_is_unwatched(files, watches, file)
 }
 
 pub proof fn targets_differ(files: Tree, file: Slot) {

@@ -2,7 +2,9 @@
 // into a program.
 
 import ./backlog { Record, has_repeat, overflow_notice, spells, splits_move }
-import ./records { Kind }
+import ./records { Kind, WatchId }
+import ./tree { Link }
+import ./watch_table { Watch }
 
 // The overflow notice comes after the records.
 pub spec data Inbox { records: List<Record> = [], has_notice: Bool = false }
@@ -39,4 +41,66 @@ pub spec fn Inbox.follows_read(self, before: Inbox, bytes: [u8]) -> Bool {
     and spells(bytes, before.records[..count])
     and @records == before.records[count..]
     and not splits_move(before.records, count)
+}
+
+// An event, less its name and whether it's about a folder.
+pub spec data News { kind: Kind, cookie: u64 = 0, link: Link? = none }
+
+pub spec fn tells(record: Record, watch: WatchId, news: News) -> Bool {
+  record.watch == watch
+    and record.kind == news.kind
+    and record.cookie == news.cookie
+    and record.link == news.link
+}
+
+// Returns the watch's id, if there is a watch and it wants this kind.
+pub spec fn listener_of(watch: Watch?, kind: Kind) -> WatchId? {
+  if watch is some(found) and found.wants(kind) { found.id } else { none }
+}
+
+// If there's a listener it was offered a record of the news, and otherwise nothing has changed.
+pub spec fn Inbox.follows_news(self, before: Inbox, listener: WatchId?, news: News) -> Bool {
+  opaque
+
+  claim if result { @keeps_repeats(before, news) }
+  claim if result and news.link is some(link) { @covers(listener, link, news.kind) }
+  claim if result {
+    every record in @records {
+      before.records.has(record) or tells(record, record.watch, news)
+    }
+  }
+
+  watch = listener else return self == before
+  if @records.size <= before.records.size {
+    return @follows_offer(before, Record {
+      watch,
+      kind: news.kind,
+      cookie: news.cookie,
+      link: news.link,
+    })
+  }
+
+  record = @records[@records.size - 1]
+  tells(record, watch, news) and @follows_offer(before, record)
+}
+
+// Any listener has a notice, or an unread record of this change that no different event for the
+// link has followed.
+pub spec fn Inbox.covers(self, listener: WatchId?, link: Link, kind: Kind) -> Bool {
+  opaque
+
+  watch = listener else return true
+  @has_notice or has_repeat(@records, watch, link, kind)
+}
+
+pub spec fn Inbox.keeps_repeats(self, before: Inbox, news: News) -> Bool {
+  every listener: WatchId? {
+    every link: Link {
+      every kind: Kind {
+        if (link != news.link or kind == news.kind) and before.covers(listener, link, kind) {
+          @covers(listener, link, kind)
+        }
+      }
+    }
+  }
 }

@@ -91,6 +91,10 @@ pub spec fn TaskTable.keeps_waiters(self, before: TaskTable) -> Bool {
   }
 }
 
+pub spec fn TaskTable.only_hears(self, before: TaskTable) -> Bool {
+  @holds_same_watches(before) and @keeps_waiters(before)
+}
+
 pub fn TaskTable.new() -> TaskTable {
   claim every id: TaskId {
     result.inbox(id).is_empty() and every watch: WatchId { result.watched(id, watch) is none }
