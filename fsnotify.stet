@@ -49,6 +49,20 @@ pub type Kernel { files: Tree, watches: WatchTable, tasks: TaskTable, last_cooki
       if repeat_of(kind) is some(bit) and @files.quiet(file) == bit { @has_reported(file, kind) }
     }
   }
+  // No unread record has a number or a link that a later move or a later file will get.
+  claim every task: TaskId {
+    every record in @inbox(task).records {
+      record.cookie <= @last_cookie and not (record.link is some(link) and @files.is_fresh(link))
+    }
+  }
+  // Events keep their order, and each move's records have a number that no earlier move had.
+  claim every pub method except [read, exit] { @only_appends(old self) }
+  // A call that's refused reports nothing.
+  claim every pub method {
+    if fails { @keeps_inboxes(old self, changed: none) }
+  }
+  // A task that has gone to sleep has nothing to read, or else is in line for next_woken.
+  claim every pub method except [exit, next_woken] { @tasks.keeps_waiters(old @tasks) }
   // A watch lasts until it's ended or replaced, or its task or its file is gone.
   claim every pub method except [watch, unwatch, exit] { @keeps_watches(old self) }
 
@@ -66,6 +80,10 @@ pub fn Kernel.spawn(edit self, user: UserId) -> TaskId fails Error { @tasks.spaw
 // Ends a task, along with its watches and whatever it hadn't read.
 pub fn Kernel.exit(edit self, task: TaskId) fails Error {
   claim if succeeds { @ends_watches(old self, task, none) }
+  claim @keeps_inboxes(old self, changed: task)
+  claim every other: TaskId {
+    other == task or @tasks.is_waiting(other) == (old @tasks).is_waiting(other)
+  }
 
   watched = @tasks.exit(task)
   prove every file: Slot {
@@ -131,6 +149,15 @@ pub fn Kernel.unwatch(edit self, task: TaskId, watch: WatchId) fails Error {
 // nothing to read. Go through them with Events(buffer[..size]). The halves of a move are never
 // split between two reads.
 pub fn Kernel.read(edit self, task: TaskId, edit buffer: [u8]) -> Size fails Error {
+  claim if succeeds {
+    @inbox(task).follows_read((old self).inbox(task), buffer[..result])
+      and (result == 0) == (old self).inbox(task).is_empty()
+  } else {
+    @inbox(task).is_empty() or buffer.size < safe_buffer_size
+  }
+
+  claim @keeps_inboxes(old self, changed: task)
+
   // Nothing can be merged into a record, or left to a notice, once that has been read.
   @files.forget_repeats()
   @tasks.read(task, edit buffer)
@@ -138,10 +165,28 @@ pub fn Kernel.read(edit self, task: TaskId, edit buffer: [u8]) -> Size fails Err
 
 // Puts a task to sleep until its next event or overflow notice. If it already has something to
 // read, it stays awake and this returns false, so nothing slips in between a read and a sleep.
-pub fn Kernel.sleep(edit self, task: TaskId) -> Bool fails Error { @tasks.sleep(task) }
+pub fn Kernel.sleep(edit self, task: TaskId) -> Bool fails Error {
+  claim if succeeds {
+    result == @inbox(task).is_empty() and (not result or @tasks.is_waiting(task))
+  }
+
+  @tasks.sleep(task)
+}
 
 // For the caller's scheduler: returns each task that has been woken, once, in the order they woke.
-pub fn Kernel.next_woken(edit self) -> TaskId? { @tasks.next_woken() }
+pub fn Kernel.next_woken(edit self) -> TaskId? {
+  claim every task: TaskId {
+    if (old @tasks).is_waiting(task) { @tasks.is_waiting(task) or result == task }
+  }
+
+  claim if result is none {
+    every task: TaskId {
+      if @tasks.is_waiting(task) { @inbox(task).is_empty() }
+    }
+  }
+
+  @tasks.next_woken()
+}
 
 // Looks up a path from the root, such as "photos/vase.jpg". Extra slashes are ignored.
 pub fn Kernel.find(self, path: Str) -> FileId? { @files.id_of(try @files.find(path)) }
@@ -164,7 +209,7 @@ pub fn Kernel.create_folder(edit self, folder: FileId, name: Str) -> FileId fail
 }
 
 simd fn Kernel.create(edit self, folder: FileId, name: Str, is_folder: Bool) -> FileId fails Error {
-  claim @keeps_watches(old self)
+  claim @keeps_watches(old self) and @only_appends(old self) and @tasks.keeps_waiters(old @tasks)
 
   slot = @files.add(folder, name, is_folder)
   proof audience.targets_differ(@files, slot)
@@ -227,6 +272,7 @@ inline fn Kernel.is_news(self, file: Slot, kind: Kind, change: Quiet) -> Bool {
 inline fn Kernel.notify_change(edit self, file: Slot, kind: Kind, change: Quiet) {
   proved require @files.standing(file) is not none and repeat_of(kind) == change
   claim @has_reported(file, kind) and @keeps_watches(old self)
+  claim @only_appends(old self) and @tasks.keeps_waiters(old @tasks)
 
   // Each watch that wants this will now have an unread record of it, or a notice.
   may_repeat = @files.note_report(file, change)
@@ -253,7 +299,7 @@ pub fn Kernel.remove(edit self, file: FileId) fails Error {
 fn Kernel.delete(edit self, file: Slot) {
   proved require @files.can_remove(file)
   claim @files.standing(file) is none and @files.only_changes(old @files, file)
-  claim @keeps_watches(old self)
+  claim @keeps_watches(old self) and @only_appends(old self) and @tasks.keeps_waiters(old @tasks)
 
   proof audience.targets_differ(@files, file)
 
@@ -265,12 +311,16 @@ fn Kernel.delete(edit self, file: Slot) {
 fn Kernel.end_watches(edit self, file: Slot) {
   proved require @files.standing(file) is not none
   claim own_target(@files, file) is some(target) and @watches.only_clears(old @watches, target)
+  claim @only_appends(old self) and @tasks.keeps_waiters(old @tasks)
 
   proof audience.targets_differ(@files, file)
 
   @notify_file(file, :self_deleted)
+  spec told = @tasks
   ended = @watches.remove_all(target_of(@files, file))
   for done, watch in ended {
+    invariant @tasks.keeps_waiters(told)
+      and every task: TaskId { @tasks.inbox(task) == told.inbox(task) }
     invariant every task: TaskId {
       every id: WatchId {
         is_gone = ended[..done].any(other => other.task == task and other.id == id)
@@ -297,12 +347,24 @@ pub simd fn Kernel.move(edit self, file: FileId, folder: FileId, name: Str) fail
   @last_cookie += 1
   @notify_folder(slot, :moved_from, @last_cookie)
   @files.move(slot, place)
+  spec departed = self
   @notify_folder(slot, :moved_to, @last_cookie)
+  prove every task: TaskId { @inbox(task).extends((old self).inbox(task)) } by {
+    listener = departed.folder_listener(slot, task, :moved_to)
+    inbox.arrival_extends(
+      (old self).inbox(task),
+      departed.inbox(task),
+      @inbox(task),
+      listener,
+      @last_cookie,
+    )
+  }
+
   @notify_file(slot, :self_moved, @last_cookie)
 }
 
 inline fn Kernel.notify_folder(edit self, file: Slot, kind: Kind, cookie: u64 = 0) {
-  proved require @files.standing(file) is not none
+  proved require @files.standing(file) is not none and cookie <= @last_cookie
   claim @tasks.only_hears(old @tasks) and every task: TaskId {
     @inbox(task).follows_news((old self).inbox(task), @folder_listener(file, task, kind), News {
       kind,
@@ -314,7 +376,7 @@ inline fn Kernel.notify_folder(edit self, file: Slot, kind: Kind, cookie: u64 = 
 }
 
 inline fn Kernel.notify_file(edit self, file: Slot, kind: Kind, cookie: u64 = 0) {
-  proved require @files.standing(file) is not none
+  proved require @files.standing(file) is not none and cookie <= @last_cookie
   claim @tasks.only_hears(old @tasks) and every task: TaskId {
     @inbox(task)
       .follows_news((old self).inbox(task), @own_listener(file, task, kind), News { kind, cookie })

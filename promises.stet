@@ -36,6 +36,26 @@ spec fn repeat_of(kind: Kind) -> Quiet? {
   }
 }
 
+// Each task's unread records are as they were, and any new ones come after them. A move's records
+// have the latest number, which is new in this call, and all others have 0.
+spec fn Kernel.only_appends(self, before: Kernel) -> Bool {
+  @last_cookie >= before.last_cookie and every task: TaskId {
+    @inbox(task).extends(before.inbox(task)) and every record in @inbox(task).records {
+      before.inbox(task).records.has(record)
+        or if record.kind is :moved_from | :moved_to | :self_moved {
+          record.cookie == @last_cookie > before.last_cookie
+        } else {
+          record.cookie == 0
+        }
+    }
+  }
+}
+
+spec fn Kernel.keeps_inboxes(self, before: Kernel, changed: TaskId?) -> Bool {
+  @last_cookie == before.last_cookie
+    and every task: TaskId { task == changed or @inbox(task) == before.inbox(task) }
+}
+
 spec fn Kernel.keeps_watches(self, before: Kernel) -> Bool {
   every file: Slot {
     every task: TaskId {

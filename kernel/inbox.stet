@@ -43,6 +43,11 @@ pub spec fn Inbox.follows_read(self, before: Inbox, bytes: [u8]) -> Bool {
     and not splits_move(before.records, count)
 }
 
+// Nothing unread has changed, and anything new comes after it. Nothing comes after a notice.
+pub spec fn Inbox.extends(self, before: Inbox) -> Bool {
+  if before.has_notice { self == before } else { before.records.is_prefix_of(@records) }
+}
+
 // An event, less its name and whether it's about a folder.
 pub spec data News { kind: Kind, cookie: u64 = 0, link: Link? = none }
 
@@ -62,6 +67,7 @@ pub spec fn listener_of(watch: Watch?, kind: Kind) -> WatchId? {
 pub spec fn Inbox.follows_news(self, before: Inbox, listener: WatchId?, news: News) -> Bool {
   opaque
 
+  claim if result and news.kind is not :moved_to { @extends(before) }
   claim if result { @keeps_repeats(before, news) }
   claim if result and news.link is some(link) { @covers(listener, link, news.kind) }
   claim if result {
@@ -103,4 +109,17 @@ pub spec fn Inbox.keeps_repeats(self, before: Inbox, news: News) -> Bool {
       }
     }
   }
+}
+
+// An arrival can take back its own departure, but nothing from before the move.
+pub proof fn arrival_extends(
+  start: Inbox,
+  before: Inbox,
+  after: Inbox,
+  listener: WatchId?,
+  cookie: u64,
+) {
+  require before.extends(start), every record in start.records { record.cookie != cookie }
+  require after.follows_news(before, listener, News { kind: :moved_to, cookie })
+  claim after.extends(start)
 }
