@@ -15,7 +15,7 @@ import ./kernel/inbox { Inbox, News, listener_of }
 import ./kernel/records
 import ./kernel/stamps { Quiet, quiet_attributes, quiet_writes }
 import ./kernel/task_table { TaskTable }
-import ./kernel/tree { Slot, Tree }
+import ./kernel/tree { Place, Slot, Tree }
 import ./kernel/watch_table { Target, Watch, WatchTable, mask_of }
 
 pub type BadRecord = records.BadRecord
@@ -57,6 +57,8 @@ pub type Kernel { files: Tree, watches: WatchTable, tasks: TaskTable, last_cooki
   }
   // Events keep their order, and each move's records have a number that no earlier move had.
   claim every pub method except [read, exit] { @only_appends(old self) }
+  // No creation, removal or move is lost without a notice.
+  claim every pub method { @announces_changes(old self) }
   // A call that's refused reports nothing.
   claim every pub method {
     if fails { @keeps_inboxes(old self, changed: none) }
@@ -201,20 +203,26 @@ pub fn Kernel.status(self, file: FileId) -> FileStatus fails Error {
 }
 
 pub fn Kernel.create_file(edit self, folder: FileId, name: Str) -> FileId fails Error {
+  claim if succeeds { @creates(old self, result, folder) }
+
   @create(folder, name, is_folder: false)
 }
 
 pub fn Kernel.create_folder(edit self, folder: FileId, name: Str) -> FileId fails Error {
+  claim if succeeds { @creates(old self, result, folder) }
+
   @create(folder, name, is_folder: true)
 }
 
 simd fn Kernel.create(edit self, folder: FileId, name: Str, is_folder: Bool) -> FileId fails Error {
+  claim if succeeds { @creates(old self, result, folder) }
   claim @keeps_watches(old self) and @only_appends(old self) and @tasks.keeps_waiters(old @tasks)
 
   slot = @files.add(folder, name, is_folder)
   proof audience.targets_differ(@files, slot)
   prove @keeps_watches(old self)
   @notify_folder(slot, :created)
+  proof tree.id_leads_back(@files, slot)
   @files.id_of(slot)
 }
 
@@ -285,8 +293,10 @@ inline fn Kernel.notify_change(edit self, file: Slot, kind: Kind, change: Quiet)
 
 // Removes a file or an empty folder.
 pub fn Kernel.remove(edit self, file: FileId) fails Error {
+  claim if succeeds { @files.standing((old @files).slot_of(file)) is none }
+
   if @files.remove_if_quiet(file) {
-    proof tree.all_quiet_is_unwatched(old @files, (old @files).slot_of(file))
+    proof audience.all_quiet_has_no_watches(old @files, old @watches, (old @files).slot_of(file))
     proof audience.targets_differ(old @files, (old @files).slot_of(file))
     return
   }
@@ -298,19 +308,35 @@ pub fn Kernel.remove(edit self, file: FileId) fails Error {
 
 fn Kernel.delete(edit self, file: Slot) {
   proved require @files.can_remove(file)
+  claim every task: TaskId { @announces_removal(old self, file, task) }
+  claim own_target(old @files, file) is some(target) and @watches.only_clears(old @watches, target)
+  claim @last_cookie == old @last_cookie
   claim @files.standing(file) is none and @files.only_changes(old @files, file)
   claim @keeps_watches(old self) and @only_appends(old self) and @tasks.keeps_waiters(old @tasks)
 
   proof audience.targets_differ(@files, file)
 
   @notify_folder(file, :deleted)
+  spec told = @tasks
+  proof audience.unflagged_is_unwatched(@files, @watches, file)
   if @files.is_watched(file) { @end_watches(file) }
+  prove every task: TaskId { @announces_removal(old self, file, task) } by {
+    (start, end) = ((old self).inbox(task), @inbox(task))
+    inbox.stays_heard(start, start, told.inbox(task), end)
+    inbox.stays_heard(start, told.inbox(task), end, end)
+  }
+
   @files.remove(file)
 }
 
 fn Kernel.end_watches(edit self, file: Slot) {
   proved require @files.standing(file) is not none
   claim own_target(@files, file) is some(target) and @watches.only_clears(old @watches, target)
+  claim every task: TaskId {
+    listener = (old self).own_listener(file, task, :self_deleted)
+    @inbox(task).has_heard((old self).inbox(task), listener, News { kind: :self_deleted })
+  }
+
   claim @only_appends(old self) and @tasks.keeps_waiters(old @tasks)
 
   proof audience.targets_differ(@files, file)
@@ -335,32 +361,72 @@ fn Kernel.end_watches(edit self, file: Slot) {
 // Moves or renames a file or a folder. As in POSIX, a file replaces any file that has the name, and
 // a folder replaces an empty folder. A move to where the file already is does nothing.
 pub simd fn Kernel.move(edit self, file: FileId, folder: FileId, name: Str) fails Error {
+  claim if succeeds { @puts_in(old self, (old @files).slot_of(file), folder) }
+
   slot = @files.slot_of(file)
   _ = @files.slot_of(folder)
   if file == root { fail :is_root }
   place = @files.place(folder, name)
   if @files.check_move(slot, place) is some(occupant) {
     if occupant == slot { return }
+    proof tree.removable_is_empty(@files, occupant, slot)
     @delete(occupant)
+    prove every task: TaskId { @announces_removal(old self, occupant, task) }
   }
+
+  spec cleared = self
+  prove every task: TaskId {
+    @folder_listener(slot, task, :moved_from) == (old self).folder_listener(slot, task, :moved_from)
+  }
+
+  @move_to(slot, place)
+  prove every task: TaskId {
+    @announces_move(old self, slot, task) and every other: Slot {
+      if cleared.announces_removal(old self, other, task) {
+        @announces_removal(old self, other, task)
+      }
+    }
+  } by {
+    inbox.stays_heard(
+      (old self).inbox(task),
+      (old self).inbox(task),
+      cleared.inbox(task),
+      @inbox(task),
+    )
+    inbox.stays_heard((old self).inbox(task), cleared.inbox(task), @inbox(task), @inbox(task))
+  }
+}
+
+inline fn Kernel.move_to(edit self, file: Slot, place: Place) {
+  proved require @files.standing(file)?.parent is not none and @files.has_folder(place.folder)
+  claim every task: TaskId { @announces_move(old self, file, task) }
+  claim @files.standing(file)?.parent == place.folder and @files.only_changes(old @files, file)
+  claim @keeps_watches(old self) and @only_appends(old self) and @tasks.keeps_waiters(old @tasks)
 
   @last_cookie += 1
-  @notify_folder(slot, :moved_from, @last_cookie)
-  @files.move(slot, place)
-  spec departed = self
-  @notify_folder(slot, :moved_to, @last_cookie)
-  prove every task: TaskId { @inbox(task).extends((old self).inbox(task)) } by {
-    listener = departed.folder_listener(slot, task, :moved_to)
-    inbox.arrival_extends(
-      (old self).inbox(task),
+  @notify_folder(file, :moved_from, @last_cookie)
+  @files.move(file, place)
+  spec departed = @tasks
+  @notify_folder(file, :moved_to, @last_cookie)
+  spec arrived = @tasks
+  @notify_file(file, :self_moved, @last_cookie)
+  prove every task: TaskId {
+    @announces_move(old self, file, task) and @inbox(task).extends((old self).inbox(task))
+  } by {
+    (start, end) = ((old self).inbox(task), @inbox(task))
+    source = (old self).folder_listener(file, task, :moved_from)
+    destination = @folder_listener(file, task, :moved_to)
+    inbox.hears_move(
+      start,
       departed.inbox(task),
-      @inbox(task),
-      listener,
+      arrived.inbox(task),
+      end,
+      source,
+      destination,
       @last_cookie,
     )
+    inbox.stays_heard(start, arrived.inbox(task), end, end)
   }
-
-  @notify_file(slot, :self_moved, @last_cookie)
 }
 
 inline fn Kernel.notify_folder(edit self, file: Slot, kind: Kind, cookie: u64 = 0) {

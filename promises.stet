@@ -28,6 +28,60 @@ spec fn Kernel.has_reported(self, file: Slot, kind: Kind) -> Bool {
   }
 }
 
+spec fn Kernel.creates(self, before: Kernel, file: FileId, folder: FileId) -> Bool {
+  @files.slot_of(file) returns slot
+    and before.files.standing(slot) is none
+    and @puts_in(before, slot, folder)
+}
+
+spec fn Kernel.puts_in(self, before: Kernel, file: Slot, folder: FileId) -> Bool {
+  before.files.slot_of(folder) returns slot
+    and before.files.standing(slot)?.folder is some(number)
+    and @files.standing(file)?.parent == number
+}
+
+// Each watch that wants it has heard of every file that has appeared, gone or moved.
+spec fn Kernel.announces_changes(self, before: Kernel) -> Bool {
+  every file: Slot {
+    every task: TaskId {
+      match (before.files.standing(file), @files.standing(file)) {
+        (none, none) => true
+        (none, some(_)) => @announces_creation(before, file, task)
+        (some(_), none) => @announces_removal(before, file, task)
+        (some(was), some(now)) =>
+          (was.link == now.link and was.parent == now.parent) or @announces_move(before, file, task)
+      }
+    }
+  }
+}
+
+spec fn Kernel.announces_creation(self, before: Kernel, file: Slot, task: TaskId) -> Bool {
+  @inbox(task)
+    .has_heard(before.inbox(task), @folder_listener(file, task, :created), News { kind: :created })
+}
+
+spec fn Kernel.announces_removal(self, before: Kernel, file: Slot, task: TaskId) -> Bool {
+  (was, now) = (before.inbox(task), @inbox(task))
+  now.has_heard(was, before.folder_listener(file, task, :deleted), News { kind: :deleted })
+    and now.has_heard(was, before.own_listener(file, task, :self_deleted), News {
+      kind: :self_deleted,
+    })
+}
+
+spec fn Kernel.announces_move(self, before: Kernel, file: Slot, task: TaskId) -> Bool {
+  (was, now, cookie) = (before.inbox(task), @inbox(task), @last_cookie)
+  source = before.folder_listener(file, task, :moved_from)
+  destination = @folder_listener(file, task, :moved_to)
+  cookie > before.last_cookie
+    and now.has_heard(was, source, News { kind: :moved_from, cookie })
+    and now.has_heard(was, destination, News { kind: :moved_to, cookie })
+    and now.has_heard(was, @own_listener(file, task, :self_moved), News {
+      kind: :self_moved,
+      cookie,
+    })
+    and now.pairs(source, destination, cookie)
+}
+
 spec fn repeat_of(kind: Kind) -> Quiet? {
   match kind {
     :modified => quiet_writes

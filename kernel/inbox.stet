@@ -68,6 +68,7 @@ pub spec fn Inbox.follows_news(self, before: Inbox, listener: WatchId?, news: Ne
   opaque
 
   claim if result and news.kind is not :moved_to { @extends(before) }
+  claim if result and news.link is none { @has_heard(before, listener, news) }
   claim if result { @keeps_repeats(before, news) }
   claim if result and news.link is some(link) { @covers(listener, link, news.kind) }
   claim if result {
@@ -88,6 +89,27 @@ pub spec fn Inbox.follows_news(self, before: Inbox, listener: WatchId?, news: Ne
 
   record = @records[@records.size - 1]
   tells(record, watch, news) and @follows_offer(before, record)
+}
+
+// Any listener has a notice, or a new record of the news.
+pub spec fn Inbox.has_heard(self, before: Inbox, listener: WatchId?, news: News) -> Bool {
+  opaque
+
+  watch = listener else return true
+  @has_notice
+    or any index in before.records.size..@records.size { tells(@records[index], watch, news) }
+}
+
+// A task that listens for both halves of a move has them side by side, or a notice and neither.
+pub spec fn Inbox.pairs(self, source: WatchId?, destination: WatchId?, cookie: u64) -> Bool {
+  opaque
+
+  (some(left), some(entered)) = (source, destination) else return true
+  if @has_notice and @records.all(record => record.cookie != cookie) { return true }
+  any index in 1..@records.size {
+    tells(@records[index - 1], left, News { kind: :moved_from, cookie })
+      and tells(@records[index], entered, News { kind: :moved_to, cookie })
+  }
 }
 
 // Any listener has a notice, or an unread record of this change that no different event for the
@@ -111,15 +133,38 @@ pub spec fn Inbox.keeps_repeats(self, before: Inbox, news: News) -> Bool {
   }
 }
 
-// An arrival can take back its own departure, but nothing from before the move.
-pub proof fn arrival_extends(
+// What was heard in one part of a call was heard in the whole of it.
+pub proof fn stays_heard(start: Inbox, before: Inbox, after: Inbox, end: Inbox) {
+  require before.extends(start), end.extends(after)
+  claim every listener: WatchId? {
+    every news: News {
+      if after.has_heard(before, listener, news) { end.has_heard(start, listener, news) }
+    }
+  }
+}
+
+// Follows one inbox through a move's departure, its arrival and then any other records. An arrival
+// can take back its own departure, but nothing from before the move.
+pub proof fn hears_move(
   start: Inbox,
-  before: Inbox,
-  after: Inbox,
-  listener: WatchId?,
+  departed: Inbox,
+  arrived: Inbox,
+  end: Inbox,
+  source: WatchId?,
+  destination: WatchId?,
   cookie: u64,
 ) {
-  require before.extends(start), every record in start.records { record.cookie != cookie }
-  require after.follows_news(before, listener, News { kind: :moved_to, cookie })
-  claim after.extends(start)
+  require every record in start.records { record.cookie != cookie }
+  require departed.follows_news(start, source, News { kind: :moved_from, cookie })
+  require arrived.follows_news(departed, destination, News { kind: :moved_to, cookie })
+  require end.extends(arrived)
+  claim arrived.extends(start) and end.pairs(source, destination, cookie)
+  claim end.has_heard(start, source, News { kind: :moved_from, cookie })
+  claim end.has_heard(start, destination, News { kind: :moved_to, cookie })
+
+  if source is not none and destination is not none and not arrived.has_notice {
+    prove arrived.records.size == start.records.size + 2
+    prove end.records[start.records.size] == departed.records[start.records.size]
+    prove end.records[start.records.size + 1] == arrived.records[start.records.size + 1]
+  }
 }

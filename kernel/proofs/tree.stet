@@ -130,6 +130,12 @@ pub proof fn files_differ(files: Tree, file: Slot) {
   }
 }
 
-pub proof fn link_is_used(files: Tree, file: Slot) {
-  claim if files.standing(file) is some(now) { not files.is_fresh(now.link) }
+pub proof fn id_leads_back(files: Tree, file: Slot) {
+  require files.standing(file) is not none
+  claim files.slot_of(files.id_of(file)) == file
+}
+
+pub proof fn removable_is_empty(files: Tree, file: Slot, other: Slot) {
+  require files.is_whole(), files.can_remove(file)
+  claim if files.standing(file)?.folder is some(folder) { files.standing(other)?.parent != folder }
 }
