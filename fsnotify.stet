@@ -9,6 +9,7 @@ import ./kernel/audience {
   are_flagged, are_held, detach, folder_watch, own_target, own_watch, target_of, tell_file,
   tell_folder,
 }
+import ./kernel/backlog { Record }
 import ./kernel/errors
 import ./kernel/event_queue { Subject }
 import ./kernel/inbox { Inbox, News, listener_of }
@@ -55,7 +56,8 @@ pub type Kernel { files: Tree, watches: WatchTable, tasks: TaskTable, last_cooki
       record.cookie <= @last_cookie and not (record.link is some(link) and @files.is_fresh(link))
     }
   }
-  // Events keep their order, and each move's records have a number that no earlier move had.
+  // Events keep their order, go only to watches that want them, and have a new number for each
+  // move.
   claim every pub method except [read, exit] { @only_appends(old self) }
   // No creation, removal or move is lost without a notice.
   claim every pub method { @announces_changes(old self) }
@@ -65,6 +67,7 @@ pub type Kernel { files: Tree, watches: WatchTable, tasks: TaskTable, last_cooki
   }
   // A task that has gone to sleep has nothing to read, or else is in line for next_woken.
   claim every pub method except [exit, next_woken] { @tasks.keeps_waiters(old @tasks) }
+  claim every pub method { @tasks.keeps_limits(old @tasks) }
   // A watch lasts until it's ended or replaced, or its task or its file is gone.
   claim every pub method except [watch, unwatch, exit] { @keeps_watches(old self) }
 
@@ -73,7 +76,11 @@ pub fn Kernel.new() -> Kernel {
 }
 
 // The limits are shared by all of the user's tasks.
-pub fn Kernel.add_user(edit self, limits: Limits) -> UserId { @tasks.add_user(limits) }
+pub fn Kernel.add_user(edit self, limits: Limits) -> UserId {
+  claim @tasks.limits(result) == limits
+
+  @tasks.add_user(limits)
+}
 
 pub fn Kernel.usage(self, user: UserId) -> Usage fails Error { @tasks.usage(user) }
 
@@ -216,7 +223,10 @@ pub fn Kernel.create_folder(edit self, folder: FileId, name: Str) -> FileId fail
 
 simd fn Kernel.create(edit self, folder: FileId, name: Str, is_folder: Bool) -> FileId fails Error {
   claim if succeeds { @creates(old self, result, folder) }
-  claim @keeps_watches(old self) and @only_appends(old self) and @tasks.keeps_waiters(old @tasks)
+  claim @keeps_watches(old self)
+    and @only_appends(old self)
+    and @tasks.keeps_waiters(old @tasks)
+    and @tasks.keeps_limits(old @tasks)
 
   slot = @files.add(folder, name, is_folder)
   proof audience.targets_differ(@files, slot)
@@ -280,7 +290,9 @@ inline fn Kernel.is_news(self, file: Slot, kind: Kind, change: Quiet) -> Bool {
 inline fn Kernel.notify_change(edit self, file: Slot, kind: Kind, change: Quiet) {
   proved require @files.standing(file) is not none and repeat_of(kind) == change
   claim @has_reported(file, kind) and @keeps_watches(old self)
-  claim @only_appends(old self) and @tasks.keeps_waiters(old @tasks)
+  claim @only_appends(old self)
+    and @tasks.keeps_waiters(old @tasks)
+    and @tasks.keeps_limits(old @tasks)
 
   // Each watch that wants this will now have an unread record of it, or a notice.
   may_repeat = @files.note_report(file, change)
@@ -312,7 +324,10 @@ fn Kernel.delete(edit self, file: Slot) {
   claim own_target(old @files, file) is some(target) and @watches.only_clears(old @watches, target)
   claim @last_cookie == old @last_cookie
   claim @files.standing(file) is none and @files.only_changes(old @files, file)
-  claim @keeps_watches(old self) and @only_appends(old self) and @tasks.keeps_waiters(old @tasks)
+  claim @keeps_watches(old self)
+    and @only_appends(old self)
+    and @tasks.keeps_waiters(old @tasks)
+    and @tasks.keeps_limits(old @tasks)
 
   proof audience.targets_differ(@files, file)
 
@@ -337,7 +352,9 @@ fn Kernel.end_watches(edit self, file: Slot) {
     @inbox(task).has_heard((old self).inbox(task), listener, News { kind: :self_deleted })
   }
 
-  claim @only_appends(old self) and @tasks.keeps_waiters(old @tasks)
+  claim @only_appends(old self)
+    and @tasks.keeps_waiters(old @tasks)
+    and @tasks.keeps_limits(old @tasks)
 
   proof audience.targets_differ(@files, file)
 
@@ -345,7 +362,8 @@ fn Kernel.end_watches(edit self, file: Slot) {
   spec told = @tasks
   ended = @watches.remove_all(target_of(@files, file))
   for done, watch in ended {
-    invariant @tasks.keeps_waiters(told)
+    invariant @tasks.keeps_limits(told)
+      and @tasks.keeps_waiters(told)
       and every task: TaskId { @tasks.inbox(task) == told.inbox(task) }
     invariant every task: TaskId {
       every id: WatchId {
@@ -401,7 +419,10 @@ inline fn Kernel.move_to(edit self, file: Slot, place: Place) {
   proved require @files.standing(file)?.parent is not none and @files.has_folder(place.folder)
   claim every task: TaskId { @announces_move(old self, file, task) }
   claim @files.standing(file)?.parent == place.folder and @files.only_changes(old @files, file)
-  claim @keeps_watches(old self) and @only_appends(old self) and @tasks.keeps_waiters(old @tasks)
+  claim @keeps_watches(old self)
+    and @only_appends(old self)
+    and @tasks.keeps_waiters(old @tasks)
+    and @tasks.keeps_limits(old @tasks)
 
   @last_cookie += 1
   @notify_folder(file, :moved_from, @last_cookie)

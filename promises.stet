@@ -90,18 +90,27 @@ spec fn repeat_of(kind: Kind) -> Quiet? {
   }
 }
 
-// Each task's unread records are as they were, and any new ones come after them. A move's records
-// have the latest number, which is new in this call, and all others have 0.
+// Each task's unread records are as they were, and any new ones come after them.
 spec fn Kernel.only_appends(self, before: Kernel) -> Bool {
   @last_cookie >= before.last_cookie and every task: TaskId {
-    @inbox(task).extends(before.inbox(task)) and every record in @inbox(task).records {
-      before.inbox(task).records.has(record)
-        or if record.kind is :moved_from | :moved_to | :self_moved {
-          record.cookie == @last_cookie > before.last_cookie
-        } else {
-          record.cookie == 0
-        }
+    (was, now) = (before.inbox(task), @inbox(task))
+    now.extends(was) and every record in now.records {
+      was.records.has(record)
+        or (before.wants(task, record.watch, record.kind) and @numbers(before, record))
     }
+  }
+}
+
+spec fn Kernel.wants(self, task: TaskId, watch: WatchId, kind: Kind) -> Bool {
+  @tasks.watched(task, watch) is some(file) and @own_listener(file, task, kind) == watch
+}
+
+// A move's records have the latest number, which is new in this call, and all others have 0.
+spec fn Kernel.numbers(self, before: Kernel, record: Record) -> Bool {
+  if record.kind is :moved_from | :moved_to | :self_moved {
+    record.cookie == @last_cookie > before.last_cookie
+  } else {
+    record.cookie == 0
   }
 }
 

@@ -73,7 +73,7 @@ pub spec fn Inbox.follows_news(self, before: Inbox, listener: WatchId?, news: Ne
   claim if result and news.link is some(link) { @covers(listener, link, news.kind) }
   claim if result {
     every record in @records {
-      before.records.has(record) or tells(record, record.watch, news)
+      before.records.has(record) or (listener is some(id) and tells(record, id, news))
     }
   }
 

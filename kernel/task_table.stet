@@ -49,6 +49,7 @@ pub type TaskTable {
   }
   claim every pub method except [exit, add_watch, remove_watch] { @holds_same_watches(old self) }
   claim every pub method except [exit, next_woken] { @keeps_waiters(old self) }
+  claim every pub method { @keeps_limits(old self) }
 
 spec fn Task.watches_for(self, user: Int) -> Int {
   if @user.index == user { @watched.size } else { 0 }
@@ -91,8 +92,20 @@ pub spec fn TaskTable.keeps_waiters(self, before: TaskTable) -> Bool {
   }
 }
 
+pub spec fn TaskTable.limits(self, user: UserId) -> Limits? {
+  opaque
+
+  @accounts.get(user.index)?.limits
+}
+
+pub spec fn TaskTable.keeps_limits(self, before: TaskTable) -> Bool {
+  every user: UserId {
+    before.limits(user) is none or @limits(user) == before.limits(user)
+  }
+}
+
 pub spec fn TaskTable.only_hears(self, before: TaskTable) -> Bool {
-  @holds_same_watches(before) and @keeps_waiters(before)
+  @holds_same_watches(before) and @keeps_waiters(before) and @keeps_limits(before)
 }
 
 pub fn TaskTable.new() -> TaskTable {
@@ -104,6 +117,8 @@ pub fn TaskTable.new() -> TaskTable {
 }
 
 pub fn TaskTable.add_user(edit self, limits: Limits) -> UserId {
+  claim @limits(result) == limits
+
   @accounts.push(Account(limits))
   UserId { index: @accounts.size - 1 }
 }
@@ -202,6 +217,14 @@ pub inline fn TaskTable.deliver(
   subject: Subject?,
 ) {
   claim @inbox(id).follows_offer((old self).inbox(id), record_of(change, watch, subject?.link))
+
+  // A notice only begins when the record would take the task's user past their limit.
+  claim if @inbox(id).has_notice and not (old self).inbox(id).has_notice {
+    account = (old @accounts)[(old @tasks).at(id.key).user.index]
+    account.usage.queued_bytes + record_of(change, watch, none).size()
+      > account.limits.max_queued_bytes
+  }
+
   claim every other: TaskId { other == id or @inbox(other) == (old self).inbox(other) }
 
   edit task = @tasks.at(id.key)
