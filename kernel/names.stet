@@ -11,20 +11,49 @@ type Words = [u64; short_words]
 
 // A valid name, ready to be looked up or stored. The words are only used if it's short.
 pub type Name { pub readonly text: Str, pub readonly hash: u64, words: Words }
+  claim 1 <= @text.size <= max_name_size
+  claim @text.size > short_size or are_padded(@words, @text.bytes, short_words)
+
+// The first few words are the bytes, and then zeros.
+spec fn are_padded(words: Words, bytes: [u8], count: Int) -> Bool {
+  every index in 0..min(count, short_words) { is_word_at(words[index], bytes, 8 * index) }
+}
+
+spec fn is_word_at(word: u64, bytes: [u8], start: Int) -> Bool {
+  every at in 0..8 {
+    ((word >> (8 * at)) & 0xff) == (bytes.get(start + at) else 0)
+  }
+}
+
+spec fn is_clean(bytes: [u8], start: Int, end: Int) -> Bool {
+  every at in start..end { bytes.get(at) is some(byte) and byte != '/' and byte != 0 }
+}
 
 // Returns none if no file could have this name.
 pub inline fn Name.of(text: Str) -> Name? {
+  claim (result is not none)
+    == (1 <= text.size <= 255
+      and text != "."
+      and text != ".."
+      and is_clean(text.bytes, 0, text.size))
+  claim if result is some(name) { name.text == text }
+
   bytes = text.bytes
   if not 8 <= bytes.size <= short_size { return unusual_name(text) }
 
   var words: Words = [0; short_words], forbidden: u64 = 0
   for index in 0..short_words {
+    invariant are_padded(words, bytes, index)
+    invariant ((forbidden & top_bits) == 0) == is_clean(bytes, 0, min(8 * index, bytes.size))
+
     // A word that would run past the end is loaded from further back, and shifted down.
     start = min(8 * index, bytes.size - 8)
     word = bytes.load_le64(start)
+    prove ((forbidden_marks(word) & top_bits) == 0) == is_clean(bytes, start, start + 8)
     forbidden |= forbidden_marks(word)
     half_shift = 4 * min(8 * index - start, 8)
     words[index] = (word >> half_shift) >> half_shift
+    prove is_word_at(words[index], bytes, 8 * index) by { cases min(8 * index - start, 8) }
   }
 
   if (forbidden & top_bits) != 0 { return none }
@@ -32,6 +61,8 @@ pub inline fn Name.of(text: Str) -> Name? {
 }
 
 fn unusual_name(text: Str) -> Name? {
+  proved require not 8 <= text.size <= short_size
+
   if not is_valid(text) { return none }
   var words: Words = [0; short_words]
   words[0] = text.bytes.load_le64_padded()
@@ -53,7 +84,11 @@ const top_bits: u64 = 0x8080_8080_8080_8080
 const slashes: u64 = 0x2f2f_2f2f_2f2f_2f2f
 
 // Sets the top bit of some byte just if the word has a NUL or a slash.
-fn forbidden_marks(word: u64) -> u64 { ((word -% ones) | ((word ^ slashes) -% ones)) & ~word }
+fn forbidden_marks(word: u64) -> u64 {
+  claim ((result & top_bits) == 0) == every at in 0..8 { u8.wrap(word >> (8 * at)) is not 0 | '/' }
+
+  ((word -% ones) | ((word ^ slashes) -% ones)) & ~word
+}
 
 // Names that are chosen to collide do no harm, since a Directory passes those on to a Map.
 const salts: Words = [
@@ -93,6 +128,8 @@ pub type NameStore { long_names: List<Text> = [], vacant: List<u32> = [] }
 pub fn NameStore.new() -> NameStore { NameStore {} }
 
 pub inline fn NameStore.store(edit self, name: Name, edit stored: StoredName) {
+  claim @bytes(stored) == name.text.bytes
+
   stored.size = u8(name.text.size)
   for index in 0..short_words { stored.bytes.store_le64(8 * index, name.words[index]) }
   if stored.is_long() { stored.bytes.store_le32(0, @add_long(name.text)) }
