@@ -149,7 +149,6 @@ pub fn Kernel.unwatch(edit self, task: TaskId, watch: WatchId) fails Error {
   claim if succeeds { @ends_watches(old self, task, watch) }
 
   file = @tasks.remove_watch(task, watch)
-  proof audience.targets_differ(@files, file)
   detach(edit @files, edit @watches, file, task)
   prove @ends_watches(old self, task, watch)
 }
@@ -309,7 +308,6 @@ pub fn Kernel.remove(edit self, file: FileId) fails Error {
 
   if @files.remove_if_quiet(file) {
     proof audience.all_quiet_has_no_watches(old @files, old @watches, (old @files).slot_of(file))
-    proof audience.targets_differ(old @files, (old @files).slot_of(file))
     return
   }
 
@@ -338,7 +336,6 @@ fn Kernel.delete(edit self, file: Slot) {
   prove every task: TaskId { @announces_removal(old self, file, task) } by {
     (start, end) = ((old self).inbox(task), @inbox(task))
     inbox.stays_heard(start, start, told.inbox(task), end)
-    inbox.stays_heard(start, told.inbox(task), end, end)
   }
 
   @files.remove(file)
@@ -355,8 +352,6 @@ fn Kernel.end_watches(edit self, file: Slot) {
   claim @only_appends(old self)
     and @tasks.keeps_waiters(old @tasks)
     and @tasks.keeps_limits(old @tasks)
-
-  proof audience.targets_differ(@files, file)
 
   @notify_file(file, :self_deleted)
   spec told = @tasks
@@ -389,14 +384,9 @@ pub simd fn Kernel.move(edit self, file: FileId, folder: FileId, name: Str) fail
     if occupant == slot { return }
     proof tree.removable_is_empty(@files, occupant, slot)
     @delete(occupant)
-    prove every task: TaskId { @announces_removal(old self, occupant, task) }
   }
 
   spec cleared = self
-  prove every task: TaskId {
-    @folder_listener(slot, task, :moved_from) == (old self).folder_listener(slot, task, :moved_from)
-  }
-
   @move_to(slot, place)
   prove every task: TaskId {
     @announces_move(old self, slot, task) and every other: Slot {
@@ -446,7 +436,6 @@ inline fn Kernel.move_to(edit self, file: Slot, place: Place) {
       destination,
       @last_cookie,
     )
-    inbox.stays_heard(start, arrived.inbox(task), end, end)
   }
 }
 

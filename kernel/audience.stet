@@ -58,7 +58,6 @@ pub fn detach(edit files: Tree, edit watches: WatchTable, file: Slot, task: Task
     and watches.only_sets(old watches, target, task, none)
 
   if watches.remove(target_of(files, file), task) { files.set_watched(file, false) }
-  prove every other: Slot { own_target(files, other) == own_target(old files, other) }
 }
 
 // Tells the watches on the folder that the file is in.
@@ -150,8 +149,6 @@ pub proof fn unflagged_is_unwatched(files: Tree, watches: WatchTable, file: Slot
   claim if files.standing(file)?.is_watched != true {
     every task: TaskId { own_watch(files, watches, file, task) is none }
   }
-
-  targets_differ(files, file)
 }
 
 pub proof fn all_quiet_has_no_watches(files: Tree, watches: WatchTable, file: Slot) {
@@ -163,8 +160,8 @@ pub proof fn all_quiet_has_no_watches(files: Tree, watches: WatchTable, file: Sl
     }
   }
 
+  // The stamp answers for the flags of the file and its folder, and they answer for the watches.
   if files.quiet(file) == all_quiet { tree.all_quiet_is_unwatched(files, file) }
-  unflagged_is_unwatched(files, watches, file)
 }
 
 pub proof fn targets_differ(files: Tree, file: Slot) {
@@ -173,6 +170,4 @@ pub proof fn targets_differ(files: Tree, file: Slot) {
       own_target(files, file) != target
     }
   }
-
-  tree.files_differ(files, file)
 }

@@ -110,7 +110,6 @@ pub proof fn spells_both_parts(bytes: [u8], list: [Record], count: Int) {
     last = list[list.size - 1]
     start = bytes.size - last.size()
     spells_both_parts(bytes[..start], list[..list.size - 1], count)
-    spells_one_more(bytes[cut..start], list[count..list.size - 1], bytes[start..], last)
   }
 }
 

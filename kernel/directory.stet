@@ -167,7 +167,6 @@ pub inline fn Directories.add(
   if lanes == 0 { return @spill(folder, group, name, file) }
 
   lane = lanes.trailing_zeros()
-  proof lowest_is_in(lanes, lanes)
   prove lane < spill_count and @groups[group][lane] == free_tag
   @groups[group][lane] = tag_of(hash)
   @files[group][lane] = file
@@ -195,7 +194,6 @@ fn Directories.spill(
   @groups[group][spill_count] = @groups[group][spill_count].saturating_add(1)
   earlier = @spilled.get_or_insert(folder, Map()).put(name, file)
   if earlier is not none { panic("no two entries have one name") }
-  prove spilled_files(@spilled.get(folder)) == spilled_files((old @spilled).get(folder)) + [file]
   proof spills_one_more(@members[folder], (old @spilled).get(folder), @spilled.get(folder), file)
   @tables[folder].size += 1
   @members =
@@ -263,7 +261,6 @@ pub fn Directories.all(self, folder: FolderNumber) -> List<Slot> {
     }
 
     for lane in 0..spill_count {
-      invariant 0 <= count <= files.size
       invariant if @members.get(folder) is some(members) {
         lists_before(files[..count], members, (group - first_group) * group_size + lane)
       }

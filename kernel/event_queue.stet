@@ -122,6 +122,7 @@ fn EventQueue.take_back_departure(edit self, kind: Kind, cookie: u64, edit accou
   claim account.usage.queued_bytes - old account.usage.queued_bytes
     == @queued_bytes() - (old self).queued_bytes()
 
+  // The code reads the last record's cookie, and the records before that one are still whole.
   proof if @pending.size > 0 {
     backlog.header_is_at(@unread(), @pending, @pending.size - 1)
     backlog.spells_both_parts(@unread(), @pending, @pending.size - 1)
@@ -176,13 +177,7 @@ pub fn EventQueue.read(edit self, edit buffer: [u8], edit account: Account) -> S
   if @head < @tail { return size }
 
   @discard_read_records()
-  end = size + @read_notice(edit buffer[size..])
-  prove buffer[..size] == before[..size]
-  proof if end > size {
-    backlog.spells_one_more(before, old @pending, buffer[size..end], overflow_notice())
-  }
-
-  end
+  size + @read_notice(edit buffer[size..])
 }
 
 fn EventQueue.read_notice(edit self, edit buffer: [u8]) -> Size {
@@ -263,7 +258,6 @@ fn EventQueue.discard_read_records(edit self) {
   @head = 0
   @tail = size
   if size == 0 { @runs.clear() } else { @runs.forget_before(@discarded, @pending) }
-  proof if size == 0 { runs.describes_nothing(@runs, @pending, @discarded) }
 }
 
 // Without this, each of a user's tasks in turn could fill up, read all but one record, and go on

@@ -161,10 +161,4 @@ pub proof fn hears_move(
   claim arrived.extends(start) and end.pairs(source, destination, cookie)
   claim end.has_heard(start, source, News { kind: :moved_from, cookie })
   claim end.has_heard(start, destination, News { kind: :moved_to, cookie })
-
-  if source is not none and destination is not none and not arrived.has_notice {
-    prove arrived.records.size == start.records.size + 2
-    prove end.records[start.records.size] == departed.records[start.records.size]
-    prove end.records[start.records.size + 1] == arrived.records[start.records.size + 1]
-  }
 }

@@ -12,11 +12,11 @@ type Words = [u64; short_words]
 // A valid name, ready to be looked up or stored. The words are only used if it's short.
 pub type Name { pub readonly text: Str, pub readonly hash: u64, words: Words }
   claim 1 <= @text.size <= max_name_size
-  claim @text.size > short_size or are_padded(@words, @text.bytes, short_words)
+  claim @text.size > short_size or are_padded(@words, @text.bytes)
 
-// The first few words are the bytes, and then zeros.
-spec fn are_padded(words: Words, bytes: [u8], count: Int) -> Bool {
-  every index in 0..min(count, short_words) { is_word_at(words[index], bytes, 8 * index) }
+// The words are the bytes, and then zeros.
+spec fn are_padded(words: Words, bytes: [u8]) -> Bool {
+  every index in 0..short_words { is_word_at(words[index], bytes, 8 * index) }
 }
 
 spec fn is_word_at(word: u64, bytes: [u8], start: Int) -> Bool {
@@ -43,7 +43,6 @@ pub inline fn Name.of(text: Str) -> Name? {
 
   var words: Words = [0; short_words], forbidden: u64 = 0
   for index in 0..short_words {
-    invariant are_padded(words, bytes, index)
     invariant ((forbidden & top_bits) == 0) == is_clean(bytes, 0, min(8 * index, bytes.size))
 
     // A word that would run past the end is loaded from further back, and shifted down.
@@ -53,7 +52,7 @@ pub inline fn Name.of(text: Str) -> Name? {
     forbidden |= forbidden_marks(word)
     half_shift = 4 * min(8 * index - start, 8)
     words[index] = (word >> half_shift) >> half_shift
-    prove is_word_at(words[index], bytes, 8 * index) by { cases min(8 * index - start, 8) }
+    prove is_word_at(words[index], bytes, 8 * index)
   }
 
   if (forbidden & top_bits) != 0 { return none }

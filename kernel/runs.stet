@@ -168,20 +168,12 @@ pub fn Runs.shrink_to_fit(edit self, front: ProofOnly<Int>, list: ProofOnly<List
   @unindexed.shrink_to_fit()
   proof if (old self).describes(list, front) {
     all_end_by(old @indexed, @unindexed, front + size_of(list))
-    only_forgets(old @indexed, @indexed, @unindexed, 0, front + size_of(list))
-    prove @unindexed.filter(placement => placement.position >= 0) == @unindexed
   }
 }
 
 proof fn repeat_is_at(bytes: [u8], list: [Record], offset: Int, link: Link, kind: Kind) {
   require spells(bytes, list), is_open_at(list, offset, link, kind)
   claim has_repeat(list, records.watch_at(bytes, offset), link, kind)
-
-  prove every index in 0..list.size {
-    if size_of(list[..index]) == offset { records.watch_at(bytes, offset) == list[index].watch }
-  } by {
-    backlog.header_is_at(bytes, list, index)
-  }
 }
 
 proof fn all_end_by(indexed: Map<Link, Run>, later: [Placement], end: Int) {
@@ -212,13 +204,7 @@ proof fn only_forgets(
 
   if later.last() is some(last) {
     only_forgets(indexed, kept, later[..later.size - 1], front, last.position)
-    all_end_by(indexed, later[..later.size - 1], last.position)
   }
-}
-
-pub proof fn describes_nothing(runs: Runs, list: [Record], front: Int) {
-  require runs.indexed.size == 0, runs.unindexed.size == 0
-  claim runs.describes(list, front)
 }
 
 pub proof fn describes_one_more(
@@ -241,17 +227,7 @@ pub proof fn describes_one_more(
     if spot.position >= front and after.offers(spot) {
       is_open_at(list + [record], spot.position - front, spot.link, spot.kind)
     }
-  } by {
-    stays_open(list, record, spot.position - front, spot.link, spot.kind)
   }
-}
-
-proof fn stays_open(list: [Record], record: Record, offset: Int, link: Link, kind: Kind) {
-  require record.link != link or record.kind == kind
-  require is_open_at(list, offset, link, kind) or (record.link == link and offset == size_of(list))
-  claim is_open_at(list + [record], offset, link, kind)
-
-  prove (list + [record])[..list.size] == list
 }
 
 pub proof fn describes_the_rest(runs: Runs, list: [Record], front: Int, count: Int) {
@@ -264,22 +240,5 @@ pub proof fn describes_the_rest(runs: Runs, list: [Record], front: Int, count: I
     if spot.position >= cut and runs.offers(spot) {
       is_open_at(list[count..], spot.position - cut, spot.link, spot.kind)
     }
-  } by {
-    is_open_in_the_rest(list, count, spot.position - front, spot.link, spot.kind)
-  }
-}
-
-proof fn is_open_in_the_rest(list: [Record], count: Int, offset: Int, link: Link, kind: Kind) {
-  require is_open_at(list, offset, link, kind),
-    0 <= count <= list.size,
-    size_of(list[..count]) <= offset
-  claim is_open_at(list[count..], offset - size_of(list[..count]), link, kind)
-
-  if range_list(0, list.size)
-        .first_where(at => size_of(list[..at]) == offset and is_open(list, at, link, kind))
-      is some(index) {
-    prove index >= count
-    prove size_of(list[count..][..index - count]) == offset - size_of(list[..count])
-    prove is_open(list[count..], index - count, link, kind)
   }
 }

@@ -266,7 +266,6 @@ pub fn Tree.set_watched(edit self, file: Slot, is_watched: Bool) {
   @folders[folder].has_been_watched = true
   entries = @entries.all(folder)
   for done, entry in entries {
-    invariant @stamps.size() == @nodes.size
     invariant every other: Slot {
       if entries[..done].has(other) {
         @quiet(other) == not_quiet

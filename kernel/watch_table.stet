@@ -15,11 +15,7 @@ pub fn mask_of(kinds: [Kind]) -> Mask {
   claim every kind: Kind { has_kind(result, kind) == kinds.has(kind) }
 
   var mask: Mask = 0
-  for done, kind in kinds {
-    invariant every other: Kind { has_kind(mask, other) == kinds[..done].has(other) }
-
-    mask |= bit(kind)
-  }
+  for kind in kinds { mask |= bit(kind) }
 
   mask
 }
