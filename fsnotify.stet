@@ -17,7 +17,7 @@ import ./kernel/records
 import ./kernel/stamps { Quiet, quiet_attributes, quiet_writes }
 import ./kernel/task_table { TaskTable }
 import ./kernel/tree { Place, Slot, Tree }
-import ./kernel/watch_table { Target, Watch, WatchTable, mask_of }
+import ./kernel/watch_table { Watch, WatchTable, mask_of }
 
 pub type BadRecord = records.BadRecord
 pub type Error = errors.Error
@@ -40,7 +40,9 @@ pub const root: FileId = tree.root
 pub const safe_buffer_size: Size = 2 * records.max_record_size
 
 // A tree of files, and the tasks that watch it. Use an id only with the kernel that it came from.
+// promises.stet defines the terms in its claims.
 pub type Kernel { files: Tree, watches: WatchTable, tasks: TaskTable, last_cookie: u64 = 0 }
+  // The tree, its cached flags, the files' watches and the tasks' watches all agree.
   claim @files.is_whole()
   claim are_flagged(@files, @watches)
   claim are_held(@files, @watches, @tasks)
@@ -67,6 +69,7 @@ pub type Kernel { files: Tree, watches: WatchTable, tasks: TaskTable, last_cooki
   }
   // A task that has gone to sleep has nothing to read, or else is in line for next_woken.
   claim every pub method except [exit, next_woken] { @tasks.keeps_waiters(old @tasks) }
+  // A user's limits never change. TaskTable and Account claim that they're kept to.
   claim every pub method { @tasks.keeps_limits(old @tasks) }
   // A watch lasts until it's ended or replaced, or its task or its file is gone.
   claim every pub method except [watch, unwatch, exit] { @keeps_watches(old self) }
@@ -222,10 +225,7 @@ pub fn Kernel.create_folder(edit self, folder: FileId, name: Str) -> FileId fail
 
 simd fn Kernel.create(edit self, folder: FileId, name: Str, is_folder: Bool) -> FileId fails Error {
   claim if succeeds { @creates(old self, result, folder) }
-  claim @keeps_watches(old self)
-    and @only_appends(old self)
-    and @tasks.keeps_waiters(old @tasks)
-    and @tasks.keeps_limits(old @tasks)
+  claim @keeps_watches(old self) and @only_reports(old self)
 
   slot = @files.add(folder, name, is_folder)
   proof audience.targets_differ(@files, slot)
@@ -289,9 +289,7 @@ inline fn Kernel.is_news(self, file: Slot, kind: Kind, change: Quiet) -> Bool {
 inline fn Kernel.notify_change(edit self, file: Slot, kind: Kind, change: Quiet) {
   proved require @files.standing(file) is not none and repeat_of(kind) == change
   claim @has_reported(file, kind) and @keeps_watches(old self)
-  claim @only_appends(old self)
-    and @tasks.keeps_waiters(old @tasks)
-    and @tasks.keeps_limits(old @tasks)
+  claim @only_reports(old self)
 
   // Each watch that wants this will now have an unread record of it, or a notice.
   may_repeat = @files.note_report(file, change)
@@ -322,10 +320,7 @@ fn Kernel.delete(edit self, file: Slot) {
   claim own_target(old @files, file) is some(target) and @watches.only_clears(old @watches, target)
   claim @last_cookie == old @last_cookie
   claim @files.standing(file) is none and @files.only_changes(old @files, file)
-  claim @keeps_watches(old self)
-    and @only_appends(old self)
-    and @tasks.keeps_waiters(old @tasks)
-    and @tasks.keeps_limits(old @tasks)
+  claim @keeps_watches(old self) and @only_reports(old self)
 
   proof audience.targets_differ(@files, file)
 
@@ -349,9 +344,7 @@ fn Kernel.end_watches(edit self, file: Slot) {
     @inbox(task).has_heard((old self).inbox(task), listener, News { kind: :self_deleted })
   }
 
-  claim @only_appends(old self)
-    and @tasks.keeps_waiters(old @tasks)
-    and @tasks.keeps_limits(old @tasks)
+  claim @only_reports(old self)
 
   @notify_file(file, :self_deleted)
   spec told = @tasks
@@ -395,24 +388,18 @@ pub simd fn Kernel.move(edit self, file: FileId, folder: FileId, name: Str) fail
       }
     }
   } by {
-    inbox.stays_heard(
-      (old self).inbox(task),
-      (old self).inbox(task),
-      cleared.inbox(task),
-      @inbox(task),
-    )
-    inbox.stays_heard((old self).inbox(task), cleared.inbox(task), @inbox(task), @inbox(task))
+    (start, end) = ((old self).inbox(task), @inbox(task))
+    inbox.stays_heard(start, start, cleared.inbox(task), end)
+    inbox.stays_heard(start, cleared.inbox(task), end, end)
   }
 }
 
+// No file may have the place's name.
 inline fn Kernel.move_to(edit self, file: Slot, place: Place) {
   proved require @files.standing(file)?.parent is not none and @files.has_folder(place.folder)
   claim every task: TaskId { @announces_move(old self, file, task) }
   claim @files.standing(file)?.parent == place.folder and @files.only_changes(old @files, file)
-  claim @keeps_watches(old self)
-    and @only_appends(old self)
-    and @tasks.keeps_waiters(old @tasks)
-    and @tasks.keeps_limits(old @tasks)
+  claim @keeps_watches(old self) and @only_reports(old self)
 
   @last_cookie += 1
   @notify_folder(file, :moved_from, @last_cookie)
@@ -442,10 +429,8 @@ inline fn Kernel.move_to(edit self, file: Slot, place: Place) {
 inline fn Kernel.notify_folder(edit self, file: Slot, kind: Kind, cookie: u64 = 0) {
   proved require @files.standing(file) is not none and cookie <= @last_cookie
   claim @tasks.only_hears(old @tasks) and every task: TaskId {
-    @inbox(task).follows_news((old self).inbox(task), @folder_listener(file, task, kind), News {
-      kind,
-      cookie,
-    })
+    listener = @folder_listener(file, task, kind)
+    @inbox(task).follows_news((old self).inbox(task), listener, News { kind, cookie })
   }
 
   tell_folder(@files, @watches, edit @tasks, file, kind, cookie)
@@ -454,8 +439,8 @@ inline fn Kernel.notify_folder(edit self, file: Slot, kind: Kind, cookie: u64 = 
 inline fn Kernel.notify_file(edit self, file: Slot, kind: Kind, cookie: u64 = 0) {
   proved require @files.standing(file) is not none and cookie <= @last_cookie
   claim @tasks.only_hears(old @tasks) and every task: TaskId {
-    @inbox(task)
-      .follows_news((old self).inbox(task), @own_listener(file, task, kind), News { kind, cookie })
+    listener = @own_listener(file, task, kind)
+    @inbox(task).follows_news((old self).inbox(task), listener, News { kind, cookie })
   }
 
   tell_file(@files, @watches, edit @tasks, file, kind, cookie)

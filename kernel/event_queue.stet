@@ -65,10 +65,12 @@ pub inline fn EventQueue.push(
   spec record = record_of(change, watch, subject?.link)
   spec room = old account.limits.max_queued_bytes - old account.usage.queued_bytes
 
+  claim @inbox().follows_offer((old self).inbox(), record)
+
+  // The rest say what that does to the bytes, and to the account.
   claim is_appended(before, change, watch, @unread())
     or (may_merge and @unread() == before)
     or @has_overflowed
-  claim @inbox().follows_offer((old self).inbox(), record)
   claim if old @has_overflowed {
     @has_overflowed and @unread() == before
   } else if @has_overflowed {
