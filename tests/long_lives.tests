@@ -163,3 +163,50 @@ test "a lost arrival doesn't take back another move's record, however their numb
   kernel.move(coin, root, "coin")
   expect read_lines(edit kernel, task) == ["1 moved_to vase #1", "0 overflow"]
 }
+
+test "records have the right names among many watched folders and long names" {
+  set_time_limit(120s)
+  var kernel = Kernel()
+  count = 66_000
+  task = kernel.spawn(kernel.add_user(Limits { max_watches: count, max_queued_bytes: 4096 }))
+  names = List.filled_by(count, number => number.zero_pad(41))
+  files = List.filled_by(count, number => {
+    folder = kernel.create_folder(root, "{number}")
+    _ = kernel.watch(task, folder, [:modified])
+    kernel.create_file(folder, names[number])
+  })
+
+  for number, file in files {
+    expect kernel.find("{number}/{names[number]}") == file
+    kernel.write(file)
+    expect read_lines(edit kernel, task, 128) == ["{number + 1} modified {names[number]}"]
+  }
+}
+
+test "repeats still merge in a long queue once a read has reset the stamps" {
+  var kernel = Kernel()
+  count = 66_000
+  files = List.filled_by(count, number => kernel.create_file(root, "{number}"))
+  task = kernel.spawn(kernel.add_user(Limits { max_watches: 1, max_queued_bytes: 24 * count }))
+  _ = kernel.watch(task, root)
+  for file in files { kernel.write(file) }
+  expect read_lines(edit kernel, task, 24) == ["1 modified 0"]
+  for file in files { kernel.write(file) }
+  expect read_lines(edit kernel, task, 48 * count)
+    == List.filled_by(count, number => "1 modified {(number + 1) % count}")
+}
+
+test "a version counts past two bytes" {
+  var kernel = Kernel()
+  vase = kernel.create_file(root, "vase")
+  for _ in 0..66_000 { kernel.write(vase) }
+  expect kernel.status(vase).version == 66_000
+}
+
+test "a folder can't be moved inside itself, however deep" {
+  var kernel = Kernel()
+  outer = kernel.create_folder(root, "box")
+  var inner = outer
+  for _ in 0..66_000 { inner = kernel.create_folder(inner, "box") }
+  expect kernel.move(outer, inner, "box") fails :inside_itself
+}

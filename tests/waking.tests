@@ -43,3 +43,14 @@ test "a woken task isn't run if it has exited or gone back to sleep" {
   _ = kernel.create_file(root, "coin")
   expect kernel.next_woken() == eager
 }
+
+test "a task that has exited is refused, even once another has taken its place" {
+  var kernel = Kernel()
+  gone = sleeping_watcher(edit kernel, :created)
+  kernel.exit(gone)
+  _ = sleeping_watcher(edit kernel, :created)
+  expect kernel.sleep(gone) fails :no_such_task
+  expect read_lines(edit kernel, gone) fails :no_such_task
+  expect kernel.watch(gone, root) fails :no_such_task
+  expect kernel.exit(gone) fails :no_such_task
+}
