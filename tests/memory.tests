@@ -13,6 +13,7 @@ test "a user's tasks can't each keep the whole limit's worth of ended watches" {
     for _ in 0..200 {
       task = kernel.spawn(user)
       for watch in files.map(file => kernel.watch(task, file)) { kernel.unwatch(task, watch) }
+      expect kernel.usage(user).watches == 0
     }
   })
 }
@@ -24,6 +25,74 @@ test "folders don't keep room for the photographs that have passed through them"
     for day in 0..365 {
       folder = kernel.create_folder(root, "day{day}")
       for number, file in files { kernel.move(file, folder, "{number}") }
+      expect kernel.list(folder).size == files.size
+    }
+  })
+}
+
+type Departure = removed | replaced | moved_away
+
+test "nothing is kept for a crowd of files, however they leave and whether or not one stays" {
+  set_time_limit(120s)
+  (departure, is_watched) = (each(Departure.all), each(false, true))
+  (staying, name_size) = each((0, 8), (1, 41))
+  tasks.isolated(limits: one_megabyte, () => {
+    var kernel = Kernel()
+    user = kernel.add_user(Limits { max_watches: 2000, max_queued_bytes: 100 })
+    for day in 0..150 {
+      task = kernel.spawn(user)
+      folder = kernel.create_folder(root, "day{day}")
+      files = List.filled_by(1000, number => kernel.create_file(folder, number.zero_pad(name_size)))
+      for file in files {
+        if is_watched { _ = kernel.watch(task, file) }
+        kernel.write(file)
+      }
+
+      for file in files[staying..] {
+        match departure {
+          :removed => kernel.remove(file)
+          :replaced => kernel.move(file, folder, "latest")
+          :moved_away => kernel.move(file, root, "latest")
+        }
+      }
+
+      expect kernel.list(folder).size == staying + Int(departure is :replaced)
+    }
+  })
+}
+
+type Ending = unwatched | exited
+
+// Nobody calls next_woken here, as in README's example.
+test "nothing is kept for a crowd of watchers, however they leave and whether or not one stays" {
+  set_time_limit(120s)
+  (ending, staying, is_folder) = (each(Ending.all), each(0, 1), each(false, true))
+  tasks.isolated(limits: one_megabyte, () => {
+    var kernel = Kernel()
+    user = kernel.add_user(Limits { max_watches: 2000, max_queued_bytes: 100 })
+    var crowd = List.filled_by(150, _ => kernel.spawn(user))
+    for day in 0..1000 {
+      name = "day{day}"
+      file = if is_folder {
+        kernel.create_folder(root, name)
+      } else {
+        kernel.create_file(root, name)
+      }
+
+      watches = crowd.map(task => kernel.watch(task, file))
+      for task in crowd { _ = kernel.sleep(task) }
+      kernel.set_attributes(file, 1)
+      for index in staying..crowd.size {
+        match ending {
+          :unwatched => kernel.unwatch(crowd[index], watches[index])
+          :exited => {
+            kernel.exit(crowd[index])
+            crowd[index] = kernel.spawn(user)
+          }
+        }
+      }
+
+      expect kernel.usage(user).watches == staying * (day + 1)
     }
   })
 }
