@@ -69,6 +69,15 @@ pub spec fn Directories.only_sets(
   }
 }
 
+// Every other file is in the folder that it was in, though perhaps at another position.
+pub spec fn Directories.only_loses(self, before: Directories, lost: Slot?) -> Bool {
+  every folder: FolderNumber {
+    every file: Slot {
+      (@position(folder, file) is none) == (file == lost or before.position(folder, file) is none)
+    }
+  }
+}
+
 pub fn Directories.new() -> Directories { Directories {} }
 
 // The number is the next one, or one that has been closed.
@@ -302,15 +311,23 @@ pub inline fn Directories.is_crowded(self, folder: FolderNumber) -> Bool {
   size >= max_load * Int(group_count) and group_count < max_groups
 }
 
-// Gives a folder an empty table with twice the room. The caller has the names, so it has to add the
-// entries that this returns.
-pub fn Directories.enlarge(edit self, folder: FolderNumber) -> List<Slot> {
+// This is far below is_crowded, so that a folder whose size wavers isn't resized again and again.
+pub inline fn Directories.is_sparse(self, folder: FolderNumber) -> Bool {
+  Table { group_count, size, .. } = @tables[folder]
+  size < 2 * Int(group_count) and group_count > 1
+}
+
+// Gives a folder an empty table, with half the room if it's sparse and otherwise with twice. The
+// caller has the names, so it has to add the entries that this returns.
+pub fn Directories.resize(edit self, folder: FolderNumber) -> List<Slot> {
   proved require @members.has(folder)
   claim lists(result, (old @members)[folder]) and @only_sets(old self, folder, Members())
 
   files = @all(folder)
+  group_count = @tables[folder].group_count
+  resized = if @is_sparse(folder) { group_count / 2 } else { 2 * group_count }
   @close(folder)
-  @open(folder, 2 * @tables[folder].group_count)
+  @open(folder, resized)
   files
 }
 

@@ -26,7 +26,7 @@ test "a table that's given up is used again, without its entries" {
   name = try Name.of("vase")
   entries.open(0)
   _ = entries.add(0, name.text.bytes, name.hash, 7)
-  expect entries.enlarge(0) == [7]
+  expect entries.resize(0) == [7]
   entries.open(1)
   expect entries.find(1, name, _ => true) is none
   expect entries.groups.size == 3

@@ -18,6 +18,8 @@ type Task {
   user: UserId,
   queue: EventQueue,
   watched: Map<WatchId, Slot> = Map(),
+  // The most watches that the map has had since it was last shrunk.
+  most_watched: Size = 0,
   last_watch: u32 = 0,
   is_asleep: Bool = false,
   is_in_run_queue: Bool = false,
@@ -159,6 +161,9 @@ pub fn TaskTable.exit(edit self, id: TaskId) -> List<Slot> fails Error {
   edit account = @accounts[task.user.index]
   account.refund_watches(task.watched.size)
   account.refund_bytes(task.queue.queued_bytes())
+
+  // A caller that never asks next_woken mustn't collect exited tasks forever.
+  if @run_queue.size > 2 * @tasks.size() { @run_queue.retain(woken => @tasks.has(woken.key)) }
   task.watched.values()
 }
 
@@ -177,6 +182,7 @@ pub fn TaskTable.add_watch(edit self, id: TaskId, file: Slot) -> WatchId fails E
   task.last_watch = number
   watch = WatchId(number)
   task.watched[watch] = file
+  task.most_watched = max(task.most_watched, task.watched.size)
   watch
 }
 
@@ -191,6 +197,13 @@ pub fn TaskTable.remove_watch(edit self, id: TaskId, watch: WatchId) -> Slot fai
   edit task = @tasks.get(id.key) else fail :no_such_task
   file = task.watched.swap_remove(watch) else fail :no_such_watch
   @accounts[task.user.index].refund_watches(1)
+
+  // Otherwise each of a user's tasks in turn could keep the whole limit's worth of memory.
+  if task.watched.size < task.most_watched / 4 {
+    task.watched.shrink_to_fit()
+    task.most_watched = task.watched.size
+  }
+
   file
 }
 

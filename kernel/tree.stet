@@ -528,13 +528,7 @@ pub inline fn Tree.remove(edit self, file: Slot) {
   @nodes[file] = Node {}
   @stamps.clear(file)
   @moves.remove(file)
-  prove every folder: FolderNumber {
-    every other: Slot {
-      @entries.position(folder, other)
-        == if other == file { none } else { (old @entries).position(folder, other) }
-    }
-  }
-
+  prove @entries.only_loses(old @entries, file)
   prove every other: Slot { @is_stamp_true(other) }
   prove @is_whole_except(root_slot)
 }
@@ -661,7 +655,7 @@ inline fn Tree.link(edit self, file: Slot, place: Place) {
   claim (old self).standing(file) is some(was)
     and @standing(file) == Standing { ..was, parent: place.folder }
 
-  if @entries.is_crowded(place.folder) { @grow(place.folder) }
+  if @entries.is_crowded(place.folder) { @resize(place.folder) }
   edit node = @nodes[file]
   node.parent = place.folder
   @names.store(place.name, edit node.name)
@@ -671,11 +665,12 @@ inline fn Tree.link(edit self, file: Slot, place: Place) {
 
 inline fn Tree.unlink(edit self, file: Slot) {
   proved require @is_whole() and is_used(@nodes, file) and file != root_slot
-  spec parent = (old @nodes)[file].parent
   claim @renews_no_links(old self)
   claim @is_whole_except(file)
-  claim @entries.only_sets(old @entries, parent, (old @entries.members)[parent].without(file))
+  claim differ_only_in_positions(@nodes, old @nodes)
+  claim @entries.only_loses(old @entries, file)
 
+  if @entries.is_sparse(@nodes[file].parent) { @resize(@nodes[file].parent) }
   node = @nodes[file]
   if directory.has_spilled(node.position) {
     @entries.remove_spilled(node.parent, file, @names.bytes(node.name), @names.hash(node.name))
@@ -686,16 +681,12 @@ inline fn Tree.unlink(edit self, file: Slot) {
   @names.release(node.name)
 }
 
-fn Tree.grow(edit self, folder: FolderNumber) {
+fn Tree.resize(edit self, folder: FolderNumber) {
   proved require @entries.members.has(folder)
   claim differ_only_in_positions(@nodes, old @nodes)
-  claim every other: FolderNumber {
-    every file: Slot {
-      (@entries.position(other, file) is none) == ((old @entries).position(other, file) is none)
-    }
-  }
+  claim @entries.only_loses(old @entries, none)
 
-  files = @entries.enlarge(folder)
+  files = @entries.resize(folder)
   for index, file in files {
     invariant differ_only_in_positions(@nodes, old @nodes)
     invariant are_folders_numbered(@nodes, @folders) and are_slots_vacant(@nodes, @vacant)

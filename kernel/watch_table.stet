@@ -77,6 +77,7 @@ fn WatchList.remove(edit self, task: TaskId) {
 
   index = @watches.find_where(watch => watch.task == task) else panic("the task has a watch here")
   @watches.remove(index)
+  if @watches.size.is_power_of_two() { @watches.shrink_to_fit() }
   @flags = combined_mask(@watches)
 }
 

@@ -33,7 +33,19 @@ test "a large folder agrees with a plain map" (seed: u64) {
     }
   }
 
-  expect kernel.list(root) == plain.into_list().sorted_by(entry => entry.0[..])
+  entries = plain.into_list().sorted_by(entry => entry.0[..])
+  expect kernel.list(root) == entries
+
+  // Its table shrinks as it's emptied.
+  vault = kernel.create_folder(root, "vault")
+  for done, (name, file) in entries {
+    expect kernel.find(name) == file
+    if rng.chance(0.5) { kernel.remove(file) } else { kernel.move(file, vault, name) }
+    expect kernel.find(name) is none
+    if rng.chance(0.03) {
+      expect kernel.list(root).filter(entry => entry.1 != vault) == entries[done + 1..]
+    }
+  }
 }
 
 test "a forbidden byte is found anywhere in a name" {
