@@ -1,5 +1,6 @@
 // A caller can only tell by the clock whether a change was nearly free, so these ask the stamps.
 
+import random
 import ./tests/helpers { new_task }
 
 fn Kernel.is_nearly_free(self, file: FileId) -> Bool {
@@ -15,4 +16,43 @@ test "a file's changes become nearly free again after its folder's last watch en
   kernel.unwatch(task, watch)
   for _ in 0..1000 { kernel.write(vase) }
   expect kernel.is_nearly_free(vase)
+}
+
+test "whatever has happened, unwatched files soon become nearly free to change" (seed: u64) {
+  var kernel = Kernel(), rng = random.new(seed), watches = Map<(TaskId, FileId), WatchId>()
+  var owners = [new_task(edit kernel), new_task(edit kernel)]
+  folders = [root, kernel.create_folder(root, "greek"), kernel.create_folder(root, "roman")]
+  var files = List.filled_by(9, number => kernel.create_file(folders[number % 3], "{number}"))
+  for _ in 0..rng.below(100) {
+    (owner, number) = (rng.below(owners.size), rng.below(files.size))
+    (task, file, folder) = (owners[owner], files[number], folders[rng.below(folders.size)])
+    target = if rng.chance(0.7) { folder } else { file }
+    match rng.below(8) {
+      0 | 1 => watches[(task, target)] = kernel.watch(task, target)
+      2 | 3 => if watches.swap_remove((task, target)) is some(watch) { kernel.unwatch(task, watch) }
+      4 => {
+        kernel.exit(task)
+        watches.retain((key, _) => key.0 != task)
+        owners[owner] = new_task(edit kernel)
+      }
+      5 => kernel.move(file, folder, "{number}")
+      6 => {
+        kernel.remove(file)
+        files[number] = kernel.create_file(folder, "{number}")
+      }
+      else => kernel.write(file)
+    }
+  }
+
+  is_writing = rng.chance(0.5)
+  for file in files.repeat(10) {
+    if is_writing { kernel.write(file) } else { kernel.set_attributes(file, 1) }
+  }
+
+  for folder in folders {
+    for (_, file) in kernel.list(folder) {
+      is_watched = watches.any((key, _) => key.1 == folder or key.1 == file)
+      if files.has(file) { expect kernel.is_nearly_free(file) == not is_watched }
+    }
+  }
 }
