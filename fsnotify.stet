@@ -249,7 +249,11 @@ pub inline fn Kernel.write(edit self, file: FileId) fails Error {
 fn Kernel.write_and_notify(edit self, file: FileId) fails Error {
   slot = @files.slot_of(file)
   @files.write(slot)
-  if @is_news(slot, :modified, quiet_writes) { @notify_change(slot, :modified, quiet_writes) }
+  if @is_news(slot, :modified, quiet_writes) {
+    @notify_change(slot, :modified, quiet_writes)
+  } else {
+    @files.note_unheard(slot)
+  }
 }
 
 // The attributes stand for a mode, an owner or the like, and mean nothing to the kernel.
@@ -270,6 +274,8 @@ fn Kernel.set_and_notify(edit self, file: FileId, attributes: u32) fails Error {
   @files.set_attributes(slot, attributes)
   if @is_news(slot, :attributes_changed, quiet_attributes) {
     @notify_change(slot, :attributes_changed, quiet_attributes)
+  } else {
+    @files.note_unheard(slot)
   }
 }
 

@@ -74,8 +74,10 @@ type Node {
 type Folder {
   slot: Slot = 0,
   generation: Generation = vacant_generation,
-  // A first watch visits every entry's stamp. This stays set, so that no later watch has to.
-  has_been_watched: Bool = false,
+  // Changing this visits every entry's stamp. So it outlasts the folder's watches, until there have
+  // been enough unheard changes to pay for that.
+  was_watched_lately: Bool = false,
+  unheard_changes: u32 = 0,
 }
 
 pub type Tree {
@@ -262,13 +264,34 @@ pub fn Tree.set_watched(edit self, file: Slot, is_watched: Bool) {
 
   @nodes[file].is_watched = is_watched
   folder = @as_folder(file) else return @restamp(file)
-  if @folders[folder].has_been_watched { return }
-  @folders[folder].has_been_watched = true
+  if not @folders[folder].was_watched_lately { @restamp_entries(folder, true) }
+}
+
+// Counts a change that nobody wanted, though the file's stamp didn't show it.
+pub fn Tree.note_unheard(edit self, file: Slot) {
+  proved require @is_whole() and @standing(file) is not none
+
+  number = @parent(file) else return
+  edit folder = @folders[number]
+  if not folder.was_watched_lately or @nodes[folder.slot].is_watched { return }
+  folder.unheard_changes += 1
+  if folder.unheard_changes < @entries.size(number) { return }
+
+  // A departing file's stamp would let its id be used again.
+  @finish_removal()
+  @restamp_entries(number, false)
+}
+
+inline fn Tree.restamp_entries(edit self, folder: FolderNumber, was_watched_lately: Bool) {
+  proved require is_open(@folders, folder) and (was_watched_lately or @departing is none)
+
+  @folders[folder].was_watched_lately = was_watched_lately
+  @folders[folder].unheard_changes = 0
   entries = @entries.all(folder)
   for done, entry in entries {
     invariant every other: Slot {
       if entries[..done].has(other) {
-        @quiet(other) == not_quiet
+        @is_stamp_true(other) and not is_repeat(@quiet(other))
       } else {
         @quiet(other) == (old self).quiet(other)
           and @stamps.short_generation(other) == (old @stamps).short_generation(other)
@@ -282,7 +305,7 @@ pub fn Tree.set_watched(edit self, file: Slot, is_watched: Bool) {
 // A folder is never all quiet, since a write to it has to be refused.
 inline fn Tree.restamp(edit self, file: Slot) {
   node = @nodes[file]
-  is_plain = not (@is_folder(file) | node.is_watched | @folders[node.parent].has_been_watched)
+  is_plain = not (@is_folder(file) | node.is_watched | @folders[node.parent].was_watched_lately)
   @stamps.set_quiet(file, node.generation, if is_plain { all_quiet } else { not_quiet })
 }
 
@@ -628,7 +651,7 @@ fn Tree.add_folder(edit self, slot: Slot) {
   claim @nodes
     == (old @nodes).with_item_at(slot, Node { ..(old @nodes)[slot], folder: @nodes[slot].folder })
   claim @is_folder(slot) and every folder: FolderNumber {
-    has_been_watched(@folders, folder) == has_been_watched(old @folders, folder)
+    was_watched_lately(@folders, folder) == was_watched_lately(old @folders, folder)
       and every file: Slot {
         @entries.position(folder, file) == (old @entries).position(folder, file)
       }

@@ -222,3 +222,17 @@ test "a folder can't be moved inside itself, however deep" {
   for _ in 0..66_000 { inner = kernel.create_folder(inner, "box") }
   expect kernel.move(outer, inner, "box") fails :inside_itself
 }
+
+// This would run out of time if every watch visited the folder's entries.
+test "a large folder can be watched on and off, and is heard just while it's on" {
+  var kernel = Kernel()
+  files = List.filled_by(66_000, number => kernel.create_file(root, "{number}"))
+  task = new_task(edit kernel)
+  for number, file in files {
+    watch = kernel.watch(task, root)
+    kernel.write(file)
+    kernel.unwatch(task, watch)
+    for _ in 0..3 { kernel.set_attributes(file, 1) }
+    expect read_lines(edit kernel, task, 64) == ["{number + 1} modified {number}"]
+  }
+}
