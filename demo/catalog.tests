@@ -1,5 +1,5 @@
-// The harm to rule out is a catalog that sleeps while it's out of date. This test knows nothing
-// about how events are merged or lost, and just compares each catalog with the files at the end.
+// The harm to rule out is a catalog that sleeps while it's out of date. These tests know nothing
+// about how events are merged or lost, and just compare each catalog with the files at the end.
 
 import fsnotify { Limits, root }
 import random
@@ -82,4 +82,17 @@ test "catalogs end up right while three curators work at once" (seed: u64)
 
   while Museum.run_next() {}
   expect Museum.is_up_to_date()
+}
+
+test "a catalog keeps up with a folder that has been renamed" {
+  var kernel = Kernel()
+  inbox = kernel.create_folder(root, "inbox")
+  vase = kernel.create_file(inbox, "vase")
+  user = kernel.add_user(Limits { max_watches: 1, max_queued_bytes: 4096 })
+  var catalog = Catalog(edit kernel, user, ["inbox"])
+  kernel.move(inbox, root, "intake")
+  kernel.write(vase)
+  _ = kernel.create_file(inbox, "coin")
+  _ = catalog.run(edit kernel)
+  expect catalog.photos.into_list() == [("inbox/vase", 1), ("inbox/coin", 0)]
 }
