@@ -9,25 +9,35 @@ const paths: List<Text> = ["inbox/a", "inbox/b", "inbox/c", "greek/a", "greek/am
 
 shared port Museum = Building { curate, run_next, is_up_to_date }
 
-type Building { kernel: Kernel, catalogs: List<Catalog> }
+// The folders are listed by their first names, which are those in `paths`.
+type Building { kernel: Kernel, folders: Map<Text, FileId>, catalogs: List<Catalog> }
 
 // Two catalogs compete for a small limit, and a third never runs out.
 fn Building.new() -> Building {
-  var kernel = Kernel()
-  for name in ["inbox", "greek"] { _ = kernel.create_folder(root, name) }
+  var kernel = Kernel(), folders = Map<Text, FileId>()
+  for name in ["inbox", "greek"] { folders[name] = kernel.create_folder(root, name) }
   poor = kernel.add_user(Limits { max_watches: 4, max_queued_bytes: 200 })
   rich = kernel.add_user(Limits { max_watches: 2, max_queued_bytes: 1 << 20 })
   catalogs = [poor, poor, rich].map(user => Catalog(edit kernel, user, ["inbox", "greek"]))
-  Building { kernel, catalogs }
+  Building { kernel, folders, catalogs }
 }
 
 fn Building.place(self, path: Str) -> (FileId, Text) {
   (folder, name) = path.cut('/')
-  (@kernel.find(folder) else panic("folders stay put"), name else panic("a path has two parts"))
+  (@folders[folder], name else panic("a path has two parts"))
+}
+
+fn Building.find(self, path: Str) -> FileId? fails fsnotify.Error {
+  (folder, name) = @place(path)
+  for (entry, file) in @kernel.list(folder) {
+    if entry == name { return file }
+  }
+
+  none
 }
 
 fn Building.curate(edit self, path: Str, other_path: Str, choice: Int) fails fsnotify.Error {
-  file = @kernel.find(path) else {
+  file = @find(path) else {
     (folder, name) = @place(path)
     _ = @kernel.create_file(folder, name)
     return
@@ -37,6 +47,11 @@ fn Building.curate(edit self, path: Str, other_path: Str, choice: Int) fails fsn
   match choice {
     0 => @kernel.remove(file)
     1 => @kernel.move(file, destination, new_name)
+    2 => {
+      // Either folder may take a name that the other had.
+      free = ["inbox", "greek", "annex"].filter(name => @kernel.find(name) is none)
+      @kernel.move(destination, root, free[0])
+    }
     else => @kernel.write(file)
   }
 }
@@ -53,7 +68,7 @@ fn Building.run_next(edit self) -> Bool fails fsnotify.Error | fsnotify.BadRecor
 fn Building.is_up_to_date(self) -> Bool fails fsnotify.Error {
   var photos = Map<Text, Int>()
   for path in paths {
-    if @kernel.find(path) is some(file) { photos[path] = @kernel.status(file).version }
+    if @find(path) is some(file) { photos[path] = @kernel.status(file).version }
   }
 
   @catalogs.all(catalog => catalog.photos == photos)
@@ -62,7 +77,7 @@ fn Building.is_up_to_date(self) -> Bool fails fsnotify.Error {
 fn curator(seed: u64, number: Int) {
   var rng = random.stream(seed, number)
   for _ in 0..15 {
-    Museum.curate(paths[rng.below(paths.size)], paths[rng.below(paths.size)], rng.below(5))
+    Museum.curate(paths[rng.below(paths.size)], paths[rng.below(paths.size)], rng.below(6))
     _ = tasks.sleep(1ms * rng.below(3))
   }
 }
