@@ -199,8 +199,11 @@ pub fn Kernel.next_woken(edit self) -> TaskId? {
   @tasks.next_woken()
 }
 
-// Looks up a path from the root, such as "photos/vase.jpg". Extra slashes are ignored.
-pub fn Kernel.find(self, path: Str) -> FileId? { @files.id_of(try @files.find(path)) }
+// Looks up a path such as "photos/vase.jpg", starting from a folder. Extra slashes are ignored,
+// even at the start. Look up an event's name from its watch's folder, whose own path may change.
+pub fn Kernel.find(self, path: Str, folder: FileId = root) -> FileId? {
+  @files.id_of(try @files.find(path, folder))
+}
 
 // Returns a folder's entries, sorted by name.
 pub fn Kernel.list(self, folder: FileId) -> List<(Text, FileId)> fails Error {

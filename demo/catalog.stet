@@ -7,7 +7,8 @@ type Folder { path: Text, id: FileId }
 
 pub type Catalog {
   pub readonly task: TaskId,
-  // The version of each photograph that has been indexed, by path.
+  // The version of each photograph that has been indexed, by path. A folder that moves is followed,
+  // and is still listed under the path that it had at the start.
   pub readonly photos: Map<Text, Int> = Map(),
   folders: Map<WatchId, Folder>,
 }
@@ -65,7 +66,7 @@ fn Catalog.path(self, event: Event) -> Text { "{@folders[event.watch].path}/{eve
 fn Catalog.index(edit self, kernel: Kernel, event: Event) {
   path = @path(event)
   @photos.swap_remove(path)
-  if kernel.find(path) is some(file) { @add(kernel, path, file) }
+  if kernel.find(event.name, @folders[event.watch].id) is some(file) { @add(kernel, path, file) }
 }
 
 fn Catalog.scan(edit self, kernel: Kernel) {

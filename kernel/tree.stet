@@ -356,8 +356,8 @@ pub fn Tree.status(self, file: Slot) -> FileStatus {
   }
 }
 
-pub fn Tree.find(self, path: Str) -> Slot? {
-  var file = root_slot
+pub fn Tree.find(self, path: Str, folder: FileId) -> Slot? {
+  var file = @slot_of(folder) catch _ { return none }
   for name in path.split('/') {
     if name.is_empty() { continue }
     file = try @look_up(try @as_folder(file), try Name.of(name))

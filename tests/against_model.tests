@@ -192,6 +192,10 @@ fn Pair.compare_trees(self) {
 
     expect @kernel.status(@files[number]) == status
     expect @kernel.find(@model.path(number)) == @files[number]
+    if file.parent is some(folder) {
+      expect @kernel.find(file.name, @files[folder]) == @files[number]
+    }
+
     if not file.is_folder { continue }
     entries = @model.entries(number).map(entry => (@model.files[entry].name, @files[entry]))
     expect @kernel.list(@files[number]) == entries.sorted_by(entry => entry.0[..])

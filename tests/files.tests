@@ -15,6 +15,18 @@ test "files are found by path, and listed by name" {
   expect kernel.create_file(vase, "lid") fails :not_a_folder
 }
 
+test "a path can start from any folder, for as long as that exists" {
+  var kernel = Kernel()
+  photos = kernel.create_folder(root, "photos")
+  vase = kernel.create_file(photos, "vase")
+  kernel.move(photos, root, "greek")
+  expect kernel.find(each("vase", "/vase"), photos) == vase
+  expect kernel.find("greek", photos) is none and kernel.find("lid", vase) is none
+  for file in [vase, photos] { kernel.remove(file) }
+  _ = kernel.create_file(kernel.create_folder(root, "greek"), "vase")
+  expect kernel.find(each("vase", ""), photos) is none
+}
+
 test "a name has to fit in a path and in a record" {
   var kernel = Kernel()
   file = kernel.create_file(root, "x".repeat(255))
