@@ -111,3 +111,11 @@ test "a catalog keeps up with a folder that has been renamed" {
   _ = catalog.run(edit kernel)
   expect catalog.photos.into_list() == [("inbox/vase", 1), ("inbox/coin", 0)]
 }
+
+test "a catalog can start after one with a mistyped folder was refused" {
+  var kernel = Kernel()
+  _ = kernel.create_folder(root, "inbox")
+  user = kernel.add_user(Limits { max_watches: 1, max_queued_bytes: 4096 })
+  expect Catalog(edit kernel, user, ["inbox", "geek"]) fails fsnotify.Error.no_such_file
+  expect Catalog(edit kernel, user, ["inbox"]) succeeds
+}
