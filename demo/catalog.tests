@@ -119,3 +119,17 @@ test "a catalog can start after one with a mistyped folder was refused" {
   expect Catalog(edit kernel, user, ["inbox", "geek"]) fails fsnotify.Error.no_such_file
   expect Catalog(edit kernel, user, ["inbox"]) succeeds
 }
+
+test "a catalog that can't start leaves its user holding nothing, whatever the reason" {
+  var kernel = Kernel()
+  for name in ["inbox", "greek", "roman"] { _ = kernel.create_folder(root, name) }
+  _ = kernel.create_file(root, "vase")
+  user = kernel.add_user(Limits { max_watches: 2, max_queued_bytes: 4096 })
+  folders = ["inbox", each("inbox", "greek"), each("roman", "missing", "vase")]
+  _ = Catalog(edit kernel, user, folders) catch _ {
+    expect kernel.usage(user).watches == 0
+    return
+  }
+
+  expect folders == ["inbox", "inbox", "roman"]
+}
