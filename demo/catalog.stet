@@ -15,16 +15,25 @@ pub type Catalog {
 
 pub fn Catalog.new(edit kernel: Kernel, user: UserId, paths: [Str]) -> Catalog {
   var catalog = Catalog { task: kernel.spawn(user), folders: Map() }
+  catalog.start(edit kernel, paths) catch error {
+    // Nobody else has the task's id, so its watches would count against the user for good.
+    kernel.exit(catalog.task)
+    fail error
+  }
+
+  catalog
+}
+
+fn Catalog.start(edit self, edit kernel: Kernel, paths: [Str]) {
   for path in paths {
     id = kernel.find(path) else fail fsnotify.Error.no_such_file
-    watch = kernel.watch(catalog.task, id, [:created, :modified, :deleted, :moved_from, :moved_to])
-    catalog.folders[watch] = Folder { path, id }
+    watch = kernel.watch(@task, id, [:created, :modified, :deleted, :moved_from, :moved_to])
+    @folders[watch] = Folder { path, id }
   }
 
   // Watching before scanning leaves no gap for a change to fall into.
-  catalog.scan(kernel)
-  _ = catalog.run(edit kernel)
-  catalog
+  @scan(kernel)
+  _ = @run(edit kernel)
 }
 
 // Handles events until the task can sleep, and returns a line about each thing that it learned.
