@@ -71,6 +71,8 @@ pub type Kernel { files: Tree, watches: WatchTable, tasks: TaskTable, last_cooki
   claim every pub method except [exit, next_woken] { @tasks.keeps_waiters(old @tasks) }
   // A user's limits never change. TaskTable and Account claim that they're kept to.
   claim every pub method { @tasks.keeps_limits(old @tasks) }
+  // A task lasts until it exits, and always counts against the user that it was spawned for.
+  claim every pub method except [exit] { @tasks.keeps_owners(old @tasks, ended: none) }
   // A watch lasts until it's ended or replaced, or its task or its file is gone.
   claim every pub method except [watch, unwatch, exit] { @keeps_watches(old self) }
 
@@ -85,14 +87,30 @@ pub fn Kernel.add_user(edit self, limits: Limits) -> UserId {
   @tasks.add_user(limits)
 }
 
-pub fn Kernel.usage(self, user: UserId) -> Usage fails Error { @tasks.usage(user) }
+pub fn Kernel.usage(self, user: UserId) -> Usage fails Error {
+  claim fails == (@tasks.limits(user) is none)
+  claim if succeeds and @tasks.limits(user) is some(limits) {
+    @tasks.is_held_by(user, result)
+      and result.watches <= limits.max_watches
+      and result.queued_bytes <= limits.max_queued_bytes
+  }
 
-pub fn Kernel.spawn(edit self, user: UserId) -> TaskId fails Error { @tasks.spawn(user) }
+  @tasks.usage(user)
+}
+
+pub fn Kernel.spawn(edit self, user: UserId) -> TaskId fails Error {
+  claim fails == (@tasks.limits(user) is none)
+  claim if succeeds {
+    (old @tasks).owner(result) is none and @tasks.owner(result) == user
+  }
+
+  @tasks.spawn(user)
+}
 
 // Ends a task, along with its watches and whatever it hadn't read.
 pub fn Kernel.exit(edit self, task: TaskId) fails Error {
   claim if succeeds { @ends_watches(old self, task, none) }
-  claim @keeps_inboxes(old self, changed: task)
+  claim @keeps_inboxes(old self, changed: task) and @tasks.keeps_owners(old @tasks, ended: task)
   claim every other: TaskId {
     other == task or @tasks.is_waiting(other) == (old @tasks).is_waiting(other)
   }
@@ -359,8 +377,7 @@ fn Kernel.end_watches(edit self, file: Slot) {
   spec told = @tasks
   ended = @watches.remove_all(target_of(@files, file))
   for done, watch in ended {
-    invariant @tasks.keeps_limits(told)
-      and @tasks.keeps_waiters(told)
+    invariant @tasks.keeps_tasks(told)
       and every task: TaskId { @tasks.inbox(task) == told.inbox(task) }
     invariant every task: TaskId {
       every id: WatchId {

@@ -103,7 +103,7 @@ spec fn Kernel.only_appends(self, before: Kernel) -> Bool {
 
 // What the steps of a change have in common.
 spec fn Kernel.only_reports(self, before: Kernel) -> Bool {
-  @only_appends(before) and @tasks.keeps_waiters(before.tasks) and @tasks.keeps_limits(before.tasks)
+  @only_appends(before) and @tasks.keeps_tasks(before.tasks)
 }
 
 spec fn Kernel.wants(self, task: TaskId, watch: WatchId, kind: Kind) -> Bool {

@@ -52,6 +52,7 @@ pub type TaskTable {
   claim every pub method except [exit, add_watch, remove_watch] { @holds_same_watches(old self) }
   claim every pub method except [exit, next_woken] { @keeps_waiters(old self) }
   claim every pub method { @keeps_limits(old self) }
+  claim every pub method except [exit] { @keeps_owners(old self, ended: none) }
 
 spec fn Task.watches_for(self, user: Int) -> Int {
   if @user.index == user { @watched.size } else { 0 }
@@ -106,8 +107,32 @@ pub spec fn TaskTable.keeps_limits(self, before: TaskTable) -> Bool {
   }
 }
 
+// The user whose limits a task counts against, or none if it has exited.
+pub spec fn TaskTable.owner(self, id: TaskId) -> UserId? {
+  opaque
+
+  @tasks.get(id.key)?.user
+}
+
+pub spec fn TaskTable.keeps_owners(self, before: TaskTable, ended: TaskId?) -> Bool {
+  every id: TaskId {
+    id == ended or before.owner(id) is none or @owner(id) == before.owner(id)
+  }
+}
+
+// This is just what the user's tasks hold between them.
+pub spec fn TaskTable.is_held_by(self, user: UserId, usage: Usage) -> Bool {
+  usage.watches == @tasks.values.sum(task => task.watches_for(user.index))
+    and usage.queued_bytes == @tasks.values.sum(task => task.bytes_for(user.index))
+}
+
+// No task has ended, changed hands or stopped waiting, and no user's limits have changed.
+pub spec fn TaskTable.keeps_tasks(self, before: TaskTable) -> Bool {
+  @keeps_owners(before, ended: none) and @keeps_waiters(before) and @keeps_limits(before)
+}
+
 pub spec fn TaskTable.only_hears(self, before: TaskTable) -> Bool {
-  @holds_same_watches(before) and @keeps_waiters(before) and @keeps_limits(before)
+  @holds_same_watches(before) and @keeps_tasks(before)
 }
 
 pub fn TaskTable.new() -> TaskTable {
