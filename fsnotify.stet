@@ -63,9 +63,9 @@ pub type Kernel { files: Tree, watches: WatchTable, tasks: TaskTable, last_cooki
   claim every pub method except [read, exit] { @only_appends(old self) }
   // No creation, removal or move is lost without a notice.
   claim every pub method { @announces_changes(old self) }
-  // A call that's refused reports nothing.
+  // A call that's refused reports nothing, and leaves every file, watch and task where it was.
   claim every pub method {
-    if fails { @keeps_inboxes(old self, changed: none) }
+    if fails { @keeps_everything(old self) }
   }
   // A task that has gone to sleep has nothing to read, or else is in line for next_woken.
   claim every pub method except [exit, next_woken] { @tasks.keeps_waiters(old @tasks) }

@@ -132,6 +132,13 @@ spec fn Kernel.keeps_watches(self, before: Kernel) -> Bool {
   }
 }
 
+spec fn Kernel.keeps_everything(self, before: Kernel) -> Bool {
+  @keeps_inboxes(before, changed: none)
+    and @keeps_watches(before)
+    and @tasks.keeps_tasks(before.tasks)
+    and every file: Slot { @files.standing(file) == before.files.standing(file) }
+}
+
 // The task has a watch on the file for these kinds, and every other watch is as it was.
 spec fn Kernel.begins_watch(
   self,
