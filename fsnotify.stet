@@ -395,6 +395,19 @@ fn Kernel.end_watches(edit self, file: Slot) {
 pub simd fn Kernel.move(edit self, file: FileId, folder: FileId, name: Str) fails Error {
   claim if succeeds { @puts_in(old self, (old @files).slot_of(file), folder) }
 
+  // A new name is a move even within one folder, and only a file that had the name is replaced.
+  claim if succeeds {
+    moved = (old @files).slot_of(file)
+    (old @files).is_named(moved, name)
+      or every task: TaskId { @announces_move(old self, moved, task) }
+  }
+
+  claim every other: Slot {
+    if (old @files).standing(other) is not none and @files.standing(other) is none {
+      (old @files).is_named(other, name) and (old self).puts_in(old self, other, folder)
+    }
+  }
+
   slot = @files.slot_of(file)
   _ = @files.slot_of(folder)
   if file == root { fail :is_root }

@@ -136,6 +136,7 @@ pub inline fn Directories.find(
   has_name: fn(Slot) -> Bool,
 ) -> Slot? {
   claim if @members.has(folder) and result is some(found) { @position(folder, found) is not none }
+  claim if result is some(found) { has_name(found) }
 
   group = @tables[folder].group_of(name.hash)
   @files.prefetch(group)
@@ -153,7 +154,10 @@ pub inline fn Directories.find(
     lanes &= lanes - 1
   }
 
-  if @groups[group][spill_count] == 0 { none } else { @find_spilled(folder, name.text.bytes) }
+  if @groups[group][spill_count] == 0 { return none }
+  spilled = try @find_spilled(folder, name.text.bytes)
+  if not has_name(spilled) { panic("an entry keeps the name that it spilled by") }
+  spilled
 }
 
 fn Directories.find_spilled(self, folder: FolderNumber, name: [u8]) -> Slot? {

@@ -155,6 +155,10 @@ pub inline fn NameStore.bytes(self, name: StoredName) -> [u8] {
   if name.is_long() { @long_names[name.long_index()].bytes } else { name.bytes[..name.size] }
 }
 
+pub spec fn NameStore.holds(self, name: StoredName, text: Str) -> Bool {
+  (not name.is_long() or name.long_index() < @long_names.size) and @bytes(name) == text.bytes
+}
+
 pub inline fn NameStore.padded_bytes(self, name: StoredName) -> [u8] {
   if name.is_long() { @bytes(name) } else { name.bytes[..] }
 }

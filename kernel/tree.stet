@@ -147,6 +147,12 @@ pub spec fn Tree.has_folder(self, folder: FolderNumber) -> Bool {
   any file: Slot { @standing(file)?.folder == folder }
 }
 
+pub spec fn Tree.is_named(self, file: Slot, name: Str) -> Bool {
+  opaque
+
+  file < @nodes.size and @names.holds(@nodes[file].name, name)
+}
+
 pub spec fn Tree.can_remove(self, file: Slot) -> Bool {
   opaque
 
@@ -457,11 +463,12 @@ pub fn Tree.set_attributes(edit self, file: Slot, attributes: u32) {
 }
 
 // A valid name in a folder, which a file may have already.
-pub type Place { pub readonly folder: FolderNumber, name: Name }
+pub type Place { pub readonly folder: FolderNumber, pub readonly name: Name }
 
 pub inline fn Tree.place(self, folder: FileId, name: Str) -> Place fails Error {
   from name
   claim if succeeds and @is_whole() { @standing(@slot_of(folder))?.folder == result.folder }
+  claim if succeeds { result.name.text == name }
 
   _ = @slot_of(folder)
   if not folder.is_folder() { fail :not_a_folder }
@@ -560,6 +567,7 @@ pub inline fn Tree.remove(edit self, file: Slot) {
 pub inline fn Tree.check_move(edit self, file: Slot, place: Place) -> Slot? fails Error {
   proved require @is_whole() and @standing(file) is not none and @has_folder(place.folder)
   claim if succeeds { @standing(file)?.parent is not none }
+  claim if succeeds and result is some(found) { (old self).is_named(found, place.name.text) }
   claim if succeeds and result is some(other) and other != file {
     @can_remove(other)
       and @standing(other) is some(now)
@@ -598,6 +606,7 @@ inline fn Tree.occupant(edit self, place: Place) -> Slot? {
   claim @is_whole() and @adds_no_repeats(old self)
   claim every other: Slot { @standing(other) == (old self).standing(other) }
   claim if result is some(found) { @standing(found)?.parent == place.folder }
+  claim if result is some(found) { (old self).is_named(found, place.name.text) }
 
   file = try @look_up(place.folder, place.name)
   if file != @departing { return file }
