@@ -185,7 +185,7 @@ pub fn WatchTable.remove_all(edit self, target: Target) -> List<Watch> {
     watch_among(result, task) == (old self).watch_of(target, task)
   }
 
-  edit list = @on(target) else return []
+  edit list = @on(target) else panic("a watched file has watches")
   removed = replace(edit list, WatchList {})
   if target is :file(file) { @on_files.swap_remove(file) }
   removed.watches
