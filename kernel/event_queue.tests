@@ -31,6 +31,13 @@ test "a read stops before a record that doesn't fit" {
   expect queue.read(edit buffer, edit account) == 0
 }
 
+test "a read takes all the records that fit, however large the buffer" {
+  var queue = EventQueue(), account = large_account()
+  for _ in 0..10_000 { queue.offer(creation("vase"), 1, edit account) }
+  var buffer = List.filled(each(10_000, 66_000, 239_999), u8(0))
+  expect queue.read(edit buffer, edit account) == buffer.size / 24 * 24
+}
+
 test "a reader that's always a little behind gets events in order, from bounded storage" {
   var queue = EventQueue(), account = large_account(), buffer = [u8(0); 24]
   for number in 0..1000 {

@@ -18,3 +18,12 @@ test "nor is a folder's number" {
   expect tree.as_folder(second) == 2
   expect tree.slot_of(id) fails :no_such_file
 }
+
+test "a slot's first 63 files can be changed without reading their nodes" {
+  var tree = Tree()
+  for _ in 0..63 {
+    slot = tree.add(root, "vase", is_folder: false)
+    expect tree.stamps.admits(slot, tree.id_of(slot).generation, all_quiet)
+    tree.remove(slot)
+  }
+}
