@@ -4,6 +4,8 @@
 - Does a change that a task didn't ask to hear about count as "a different event for the same file"? We say no: only what's in the task's own queue keeps two repeats apart. A move always does, heard or not.
 - Should one slow task be able to use up its user's queued bytes? We say yes, since the spec's limit is per user. That user's other tasks then get overflow notices until it reads or exits.
 - The spec doesn't limit a name's length. We allow 255 bytes, as Linux does, so that a reader can choose a buffer that is always large enough.
+- Should a user's tasks be limited too? We say no, since the spec limits only watches and queued bytes. But each task keeps some storage that counts toward neither, so 5,000 idle tasks can hold over 1 GB under a limit of 48 KB. Keeping none would make every burst allocate.
+- Must changes stay nearly free in a slot that more than 63 files have had? We say no, and README gives the cost. A stamp of four bytes would cover millions of files, and take twice as much of the cache.
 
 ## Rules that must always hold
 1. I hear about changes in the order that they happened.
