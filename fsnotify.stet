@@ -133,7 +133,6 @@ pub fn Kernel.exit(edit self, task: TaskId) fails Error {
       }
     }
 
-    proof audience.targets_differ(@files, file)
     detach(edit @files, edit @watches, file, task)
   }
 }

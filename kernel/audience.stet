@@ -100,6 +100,7 @@ pub inline fn tell_file(
       .follows_news((old tasks).inbox(task), listener, News { kind, cookie, link: subject?.link })
   }
 
+  // A file without the flag has no watches to tell.
   proof unflagged_is_unwatched(files, watches, file)
   if files.is_watched(file) {
     tell_watched_file(files, watches, edit tasks, file, kind, cookie, subject)

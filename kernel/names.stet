@@ -48,7 +48,6 @@ pub inline fn Name.of(text: Str) -> Name? {
     // A word that would run past the end is loaded from further back, and shifted down.
     start = min(8 * index, bytes.size - 8)
     word = bytes.load_le64(start)
-    prove ((forbidden_marks(word) & top_bits) == 0) == is_clean(bytes, start, start + 8)
     forbidden |= forbidden_marks(word)
     half_shift = 4 * min(8 * index - start, 8)
     words[index] = (word >> half_shift) >> half_shift

@@ -720,7 +720,6 @@ fn Tree.resize(edit self, folder: FolderNumber) {
 
   files = @entries.resize(folder)
   for index, file in files {
-    invariant differ_only_in_positions(@nodes, old @nodes)
     invariant are_folders_numbered(@nodes, @folders) and are_slots_vacant(@nodes, @vacant)
     invariant are_entries_true(@nodes, @folders, @entries)
     invariant @entries.members.get(folder) is some(members)
