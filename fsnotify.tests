@@ -3,8 +3,8 @@
 import random
 import ./tests/helpers { new_task }
 
-fn Kernel.is_nearly_free(self, file: FileId) -> Bool {
-  @files.is_quiet(@files.slot_of(file), stamps.all_quiet)
+fn Kernel.is_nearly_free(self, file: FileId, change: Quiet = stamps.all_quiet) -> Bool {
+  @files.is_quiet(@files.slot_of(file), change)
 }
 
 test "a file's changes become nearly free again after its folder's last watch ends" {
@@ -15,6 +15,18 @@ test "a file's changes become nearly free again after its folder's last watch en
   watch = kernel.watch(task, root)
   kernel.unwatch(task, watch)
   for _ in 0..1000 { kernel.write(vase) }
+  expect kernel.is_nearly_free(vase)
+}
+
+test "a write that was a repeat when the watch ended stays nearly free, and other changes join it" {
+  var kernel = Kernel()
+  vase = kernel.create_file(root, "vase")
+  task = new_task(edit kernel)
+  watch = kernel.watch(task, root)
+  kernel.write(vase)
+  kernel.unwatch(task, watch)
+  expect kernel.is_nearly_free(vase, quiet_writes)
+  kernel.set_attributes(vase, 1)
   expect kernel.is_nearly_free(vase)
 }
 
@@ -52,7 +64,11 @@ test "whatever has happened, unwatched files soon become nearly free to change" 
   for folder in folders {
     for (_, file) in kernel.list(folder) {
       is_watched = watches.any((key, _) => key.1 == folder or key.1 == file)
-      if files.has(file) { expect kernel.is_nearly_free(file) == not is_watched }
+      if is_watched {
+        expect not kernel.is_nearly_free(file)
+      } else if files.has(file) {
+        expect kernel.is_nearly_free(file, if is_writing { quiet_writes } else { quiet_attributes })
+      }
     }
   }
 }
