@@ -1,11 +1,7 @@
 # Notes
 
 ## Open questions
-- Does a change that a task didn't ask to hear about count as "a different event for the same file"? We say no: only what's in the task's own queue keeps two repeats apart. A move always does, heard or not.
-- Should one slow task be able to use up its user's queued bytes? We say yes, since the spec's limit is per user. That user's other tasks then get overflow notices until it reads or exits.
-- The spec doesn't limit a name's length. We allow 255 bytes, as Linux does, so that a reader can choose a buffer that is always large enough.
-- Should a user's tasks be limited too? We say no, since the spec limits only watches and queued bytes. But each task keeps some storage that counts toward neither, so 5,000 idle tasks can hold over 1 GB under a limit of 48 KB. Keeping none would make every burst allocate.
-- Must changes stay nearly free in a slot that more than 63 files have had? We say no, and README gives the cost. A stamp of four bytes would cover millions of files, and take twice as much of the cache.
+- May ending a folder's last tree watch visit all that the folder holds? The ticket only says so of starting one, and of moves in and out. We say yes, since that's what makes its files nearly free again at once.
 
 ## Rules that must always hold
 1. I hear about changes in the order that they happened.
@@ -15,11 +11,19 @@
 5. If I miss a change that I was watching for, I get an overflow notice.
 6. No user holds more watches or queued bytes than their limits allow.
 7. My task never sleeps while it has something to read.
+8. If a change that I asked for happens anywhere under my watched tree, I get its record or an overflow notice, however folders have moved. That watch tells me of nothing outside it.
 
 ## Other rules
-- A change is told to the watches on the file's folder, oldest first, and then to those on the file itself. That's also the order in which tasks wake, and in which they use up a shared limit.
-- A task that watches both a file and its folder gets a record from each watch.
-- A task has one watch on a file. Watching it again replaces the kinds, keeps the number, and works even at the user's limit.
+- A change is told to the watches on the file's folder, then to the tree watches on each folder above, nearest first, and last to those on the file itself. On one file or folder, the oldest goes first. That's also the order in which tasks wake, and in which they use up a shared limit.
+- A tree watch covers what's under its folder when the change happens, and counts as one watch. On a file it's refused as not a folder.
+- Where several of a task's folder watches cover an entry, only the nearest that wants that kind reports it. Each half of a move chooses for itself. A watch on the changed file or folder itself gets a record too.
+- A folder's move reports only that folder, and nothing inside it.
+- A name has at most 255 bytes, and a record's path at most 1,024. A wanted event with a longer path is lost, like one that doesn't fit the user's limit.
+- A change that a task didn't ask to hear doesn't keep two repeats apart. But a move of the file does, and so does a move of any folder strictly between it and the watched one, heard or not, even if it moves back.
+- A user's tasks share its queued bytes, so one slow task can bring the others overflow notices until it reads or exits.
+- A user may have any number of tasks, though each keeps some storage that counts toward no limit.
+- Changes may be slower in a slot that more than 63 files have had.
+- A task has one watch on a file. Watching it again, by either call, replaces the kinds and the reach, keeps the number, and works even at the user's limit.
 - A task's watch numbers are never used again, and after 2^32 - 1 of them `watch` is refused.
 - `unwatch` queues no record, and leaves those that are already queued.
 - A move onto a name that's taken follows POSIX, and the replaced file is reported as deleted before the move. A move to the same place reports nothing.
