@@ -1,7 +1,7 @@
 // Describes packed bytes as a list of records, so that claims can talk about events. None of this
 // is built into a program.
 
-import ./records { Change, Event, Kind, WatchId, header_size, max_name_size }
+import ./records { Change, Event, Kind, WatchId, header_size, max_path_size }
 import ./tree { Link }
 
 pub spec data Record {
@@ -38,12 +38,12 @@ pub spec fn size_of(list: [Record]) -> Int { list.sum(record => record.size()) }
 pub spec fn Record.is_packed_as(self, bytes: [u8]) -> Bool {
   opaque
 
-  @name.size <= max_name_size
+  @name.size <= max_path_size
     and bytes.size == @size()
     and WatchId(bytes.load_le32(0)) == @watch
     and bytes[4] == Int(@kind)
     and bytes[5] == Int(@is_folder)
-    and bytes[6] == @name.size
+    and bytes.load_le16(6) == @name.size
     and bytes.load_le64(8) == @cookie
     and bytes[header_size..header_size + @name.size] == @name
 }

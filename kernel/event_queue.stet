@@ -83,7 +83,8 @@ pub inline fn EventQueue.push(
   if @has_overflowed { return }
 
   // This may drop old runs, so it has to happen before one is looked up.
-  if @tail + max_record_size > @storage.size { @make_room() }
+  space = records.space_for(change.name_size)
+  if @tail + space > @storage.size { @make_room(space) }
 
   spec earlier_runs = @runs
   if subject is some(about) {
@@ -108,7 +109,7 @@ pub inline fn EventQueue.push(
     return @take_back_departure(change.kind, change.cookie, edit account)
   }
 
-  records.pack(change, watch, edit @storage[@tail..@tail + max_record_size])
+  records.pack(change, watch, edit @storage[@tail..@tail + space])
   @tail += size
   @last_record_size = size
   @pending = proof_only(@pending + [record])
@@ -193,7 +194,7 @@ fn EventQueue.read_notice(edit self, edit buffer: [u8]) -> Size {
 
   if not @has_overflowed or buffer.size < header_size { return 0 }
   var notice = [u8(0); max_record_size]
-  records.pack(Change { kind: :overflow }, no_watch, edit notice)
+  records.pack(Change { kind: :overflow }, no_watch, edit notice[..records.space_for(0)])
   buffer[..header_size].copy_from(notice[..header_size])
   @has_overflowed = false
   header_size
@@ -242,11 +243,11 @@ fn unit_end(unread: [u8], start: Size) -> Size {
 }
 
 // Leaves at least half of the storage free, so that moving records costs constant time per push.
-fn EventQueue.make_room(edit self) {
+fn EventQueue.make_room(edit self, space: Size) {
   claim @has_same_events(old self)
 
   @discard_read_records()
-  @storage.grow_to(2 * @tail + max_record_size, 0)
+  @storage.grow_to(2 * @tail + space, 0)
 }
 
 fn EventQueue.discard_read_records(edit self) {

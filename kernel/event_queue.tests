@@ -10,7 +10,7 @@ fn EventQueue.offer(edit self, event: Event, link: Int, edit account: Account) {
   change = Change {
     kind: event.kind,
     padded_name: event.name.bytes,
-    name_size: u8(event.name.size),
+    name_size: u16(event.name.size),
   }
 
   subject = Subject { link: Link { file: root, moves: link }, may_repeat: true }
@@ -29,6 +29,15 @@ test "a read stops before a record that doesn't fit" {
   expect queue.read(edit buffer, edit account) == 32
   expect Events(buffer[..32]).list() == [creation("amphora.jpg")]
   expect queue.read(edit buffer, edit account) == 0
+}
+
+test "the longest path is queued whole, however little storage is left" {
+  var queue = EventQueue(), account = large_account(), buffer = [u8(0); 4096]
+  path = "x".repeat(1024)
+  events = List.filled(each(0..50), creation("vase")) + [creation(path), creation("coin")]
+  for event in events { queue.offer(event, 1, edit account) }
+  size = queue.read(edit buffer, edit account)
+  expect Events(buffer[..size]).list() == events
 }
 
 test "a read takes all the records that fit, however large the buffer" {

@@ -4,8 +4,7 @@
 //        0     4  watch
 //        4     1  kind, as its position in Kind
 //        5     1  1 for a folder, and otherwise 0
-//        6     1  the name's size in bytes
-//        7     1  0
+//        6     2  the name's size in bytes
 //        8     8  cookie
 //       16        the name, and then zeros up to a multiple of 8
 
@@ -14,8 +13,11 @@ import ./backlog { record_of }
 pub const header_size = 16
 pub const max_name_size = 255
 
-// This is spelled out because an array's size can't depend on a call.
-pub const max_record_size = header_size + 256
+// A record's name is a path, which has several files' names if it's from a tree watch.
+pub const max_path_size = 1024
+pub const max_record_size = header_size + max_path_size
+
+pub type PathSize = u16 where it <= max_path_size
 
 pub type Kind =
   | created
@@ -34,7 +36,8 @@ pub type WatchId = distinct u32
 pub data Event {
   watch: WatchId,
   kind: Kind,
-  // The entry of a watched folder that changed. It's empty if the watched file itself did.
+  // The path from the watched folder to the entry that changed, as it was then. It's empty if the
+  // watched file itself changed.
   name: Str = "",
   is_folder: Bool = false,
   // The number that the records of one move share. It's 0 in all other records.
@@ -50,7 +53,7 @@ pub data Change {
   kind: Kind,
   // Either just the name, or the name and zeros up to padded_name_size.
   padded_name: [u8] = [],
-  name_size: u8 = 0,
+  name_size: PathSize = 0,
   is_folder: Bool = false,
   cookie: u64 = 0,
 }
@@ -67,13 +70,16 @@ pub spec fn Change.event(self, watch: WatchId) -> Event? {
 }
 
 pub fn record_size(name_size: Size) -> Size {
-  require name_size <= max_name_size
+  require name_size <= u16.max_value()
 
   header_size + (name_size + 7) / 8 * 8
 }
 
+// The room that `pack` needs. It's the same for any one name, so only a path has to work it out.
+pub inline fn space_for(name_size: PathSize) -> Size { record_size(max(name_size, max_name_size)) }
+
 // Returns the size of the record that starts at the given offset.
-pub fn size_at(bytes: [u8], start: Int) -> Size { record_size(bytes[start + 6]) }
+pub fn size_at(bytes: [u8], start: Int) -> Size { record_size(bytes.load_le16(start + 6)) }
 
 pub fn watch_at(bytes: [u8], start: Int) -> WatchId { WatchId(bytes.load_le32(start)) }
 
@@ -81,9 +87,9 @@ pub fn kind_at(bytes: [u8], start: Int) -> Kind { Kind.all[bytes[start + 4]] }
 
 pub fn cookie_at(bytes: [u8], start: Int) -> u64 { bytes.load_le64(start + 8) }
 
-// Writes a record at the start of a space that would hold any, and may change the bytes after it.
+// Writes a record at the start of a space, and may change the bytes after it.
 pub inline fn pack(change: Change, watch: WatchId, edit space: [u8]) {
-  require space.size == max_record_size
+  require space.size == space_for(change.name_size)
   claim unpack(space[..record_size(change.name_size)]) == change.event(watch)
   claim record_of(change, watch, none).is_packed_as(space[..record_size(change.name_size)])
 
@@ -101,7 +107,7 @@ pub inline fn pack(change: Change, watch: WatchId, edit space: [u8]) {
 }
 
 fn pack_unpadded(name: [u8], edit space: [u8]) {
-  require name.size <= max_name_size and space.size == max_record_size
+  require name.size <= max_path_size and space.size >= record_size(name.size)
 
   // The padding is all in the last word. With no name that's the cookie's, which is written later.
   space.store_le64(record_size(name.size) - 8, 0)
@@ -113,10 +119,12 @@ pub fn unpack(bytes: [u8]) -> Event? {
   claim never panics
 
   if bytes.size < header_size or bytes.size < size_at(bytes, 0) or bytes[5] > 1 { return none }
+  name_size = Int(bytes.load_le16(6))
+  if name_size > max_path_size { return none }
   Event {
     watch: WatchId(bytes.load_le32(0)),
     kind: try Kind.all.get(bytes[4]),
-    name: try bytes[header_size..header_size + Int(bytes[6])].utf8(),
+    name: try bytes[header_size..header_size + name_size].utf8(),
     is_folder: bytes[5] == 1,
     cookie: bytes.load_le64(8),
   }

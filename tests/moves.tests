@@ -1,4 +1,4 @@
-import fsnotify { Kernel, root, safe_buffer_size }
+import fsnotify { Kernel, root }
 import ./helpers { new_task, read_lines }
 
 test "a move's records share a number that no other move has, and a watch follows its file" {
@@ -68,12 +68,12 @@ test "a read takes both halves of a move or neither" {
   expect read_lines(edit kernel, task, 48) == ["1 moved_from scan #1", "1 moved_to vase #1"]
 }
 
-test "the safe buffer size is just enough for the longest move" {
+test "544 bytes are just enough for a move between the longest names" {
   var kernel = Kernel()
   file = kernel.create_file(root, "a".repeat(255))
   task = new_task(edit kernel)
   _ = kernel.watch(task, root)
   kernel.move(file, root, "b".repeat(255))
-  expect read_lines(edit kernel, task, safe_buffer_size - 1) fails :buffer_too_small(544)
-  expect read_lines(edit kernel, task, safe_buffer_size).size == 2
+  expect read_lines(edit kernel, task, 543) fails :buffer_too_small(544)
+  expect read_lines(edit kernel, task, 544).size == 2
 }
