@@ -5,7 +5,7 @@ import ./backlog { Record, count_within, overflow_notice, record_of, spells, siz
 import ./errors { Error }
 import ./inbox { Inbox, completes_move }
 import ./records { Change, Event, Kind, WatchId, header_size, max_record_size }
-import ./runs { Placement, Runs }
+import ./runs { Placement, Route, Runs }
 import ./tree { Link }
 
 // A queue may keep this much storage however little it holds, so a prompt reader's never allocates.
@@ -15,7 +15,12 @@ const no_watch = WatchId(0)
 
 // What a write or an attribute change is about. If it's the link's first of that kind, no queue has
 // a record that it could repeat.
-pub data Subject { link: Link, may_repeat: Bool }
+pub data Subject {
+  link: Link,
+  may_repeat: Bool,
+  // If there are folders between the watched one and the file, the latest move of any of them.
+  last_move_between: u64? = none,
+}
 
 pub type EventQueue {
   // The unread records are storage[head..tail].
@@ -96,7 +101,10 @@ pub inline fn EventQueue.push(
       side: u8(Int(change.name_size == 0)),
     }
 
-    if not about.may_repeat {
+    if about.last_move_between is some(last_move) {
+      route = Route { watch, link: about.link, last_move }
+      if @runs.merge_by_route(placement, route, @storage[@head..@tail], @pending) { return }
+    } else if not about.may_repeat {
       @runs.add(placement)
     } else if @runs.merge(placement, watch, @storage[@head..@tail], @pending) {
       return

@@ -100,3 +100,45 @@ test "a queue that never empties forgets first writes too, once they've been rea
 
   expect queue.runs.unindexed.size < 50
 }
+
+// Each record takes 24 bytes.
+fn EventQueue.offer_by(
+  edit self,
+  watch: u32,
+  file: Int,
+  last_move: u64?,
+  edit account: Account,
+  kind: Kind = :modified,
+) {
+  link = Link { file: root, moves: file }
+  subject = Subject { link, may_repeat: true, last_move_between: last_move }
+  @push(
+    Change { kind, padded_name: "a/b".bytes, name_size: 3 },
+    WatchId(watch),
+    subject,
+    edit account,
+  )
+}
+
+test "each route merges into its own record, until a different event for the file" {
+  var queue = EventQueue(), account = large_account()
+  routes: List<(u32, u64?)> = [(1, 0), (2, 0), (3, none), (1, 7)]
+  interruption: u64? = each(none, 0)
+  for round in 0..2 {
+    for (watch, last_move) in routes + routes { queue.offer_by(watch, 0, last_move, edit account) }
+    expect queue.queued_bytes() == (5 * round + 4) * 24
+    queue.offer_by(4, 0, interruption, edit account, :attributes_changed)
+  }
+}
+
+test "a queue that never empties still merges by routes, and forgets those that have been read" {
+  var queue = EventQueue(), account = large_account(), buffer = [u8(0); 24]
+  for newest in 0..1000 {
+    for file in max(0, newest - 10)..=newest { queue.offer_by(1, file, 0, edit account) }
+    if newest < 10 { continue }
+    expect queue.queued_bytes() == 11 * 24
+    expect queue.read(edit buffer, edit account) == 24
+  }
+
+  expect queue.runs.indexed.size < 50 and queue.runs.routes.size < 50
+}

@@ -8,7 +8,16 @@ const no_position = -1
 
 // The kind of a file's latest event, and where its records of that kind are: first the one for its
 // folder's watch, and then the one for its own. A task has at most one watch on each.
-pub type Run { kind: Kind, positions: [Int; 2] = [no_position; 2] }
+pub type Run {
+  kind: Kind,
+  positions: [Int; 2] = [no_position; 2],
+  // Where the first of its records is.
+  start: Int,
+}
+
+// A file as a tree watch sees it, from above the file's own folder. The last move is the latest of
+// any folder between them, so no route comes back once one of those has moved.
+pub data Route { watch: WatchId, link: Link, last_move: u64 }
 
 // Where the record of a write or an attribute change is. The side is an index into a Run's
 // positions.
@@ -18,6 +27,9 @@ pub type Runs {
   pub readonly indexed: Map<Link, Run> = Map(),
   // These are only indexed when a possible repeat has to be looked up.
   pub readonly unindexed: List<Placement> = [],
+  // Where each route's latest record is. These don't fit in a Run, since any number of a task's
+  // watches can take turns to be the nearest.
+  pub readonly routes: Map<Route, Int> = Map(),
 }
 
 pub fn Runs.new() -> Runs { Runs {} }
@@ -105,6 +117,33 @@ pub fn Runs.merge(
   false
 }
 
+// The same, for a watch that's above the file's own folder.
+pub fn Runs.merge_by_route(
+  edit self,
+  placement: Placement,
+  route: Route,
+  unread: [u8],
+  list: ProofOnly<List<Record>>,
+) -> Bool {
+  spec start = placement.position - unread.size
+  proved require start >= 0 and spells(unread, list) and @describes(list, start)
+  proved require route.link == placement.link
+  claim if result {
+    has_repeat(list, route.watch, placement.link, placement.kind) and @describes(list, start)
+  } else {
+    @follows(old self, placement.link, placement.kind, placement.position)
+  }
+
+  if not @unindexed.is_empty() { @index(proof_only(placement.position)) }
+  run_start = run_for(edit @indexed, placement).start
+  front = placement.position - unread.size
+  edit position = @routes.get_or_insert(route, no_position)
+  if position >= max(front, run_start) { return true }
+
+  position = placement.position
+  false
+}
+
 // This index offers the new record, and otherwise only what was on offer and isn't cut off by it.
 pub spec fn Runs.follows(self, before: Runs, link: Link, kind: Kind, position: Int) -> Bool {
   @ends_by(position) and every spot: Placement {
@@ -139,15 +178,20 @@ spec fn is_within(now: Map<Link, Run>, indexed: Map<Link, Run>, later: [Placemen
 
 // Returns the run that a record belongs to, which is a new one if the last was of another kind.
 inline fn run_for(edit runs: Map<Link, Run>, placement: Placement) -> edit Run {
-  edit run = runs.get_or_insert(placement.link, Run { kind: placement.kind })
-  if run.kind != placement.kind { run = Run { kind: placement.kind } }
+  fresh = Run { kind: placement.kind, start: placement.position }
+  edit run = runs.get_or_insert(placement.link, fresh)
+  if run.kind != placement.kind { run = fresh }
   run
 }
 
 pub fn Runs.forget_before(edit self, front: Int, list: ProofOnly<List<Record>>) {
   claim if (old self).describes(list, front) { @describes(list, front) }
 
-  @indexed.retain((_, run) => run.positions.any(position => position >= front))
+  @routes.retain((_, position) => position >= front)
+  routed = Set.of(@routes.map((route, _) => route.link))
+  @indexed.retain(
+    (link, run) => run.positions.any(position => position >= front) or routed.has(link)
+  )
   @unindexed.retain(placement => placement.position >= front)
   proof if (old self).describes(list, front) {
     only_forgets(old @indexed, @indexed, old @unindexed, front, front + size_of(list))
@@ -155,8 +199,9 @@ pub fn Runs.forget_before(edit self, front: Int, list: ProofOnly<List<Record>>) 
 }
 
 pub fn Runs.clear(edit self) {
-  claim @indexed.size == 0 and @unindexed.size == 0
+  claim @indexed.size == 0 and @unindexed.size == 0 and @routes.size == 0
 
+  @routes.clear()
   @indexed.clear()
   @unindexed.clear()
 }
@@ -166,6 +211,7 @@ pub fn Runs.shrink_to_fit(edit self, front: ProofOnly<Int>, list: ProofOnly<List
 
   @indexed.shrink_to_fit()
   @unindexed.shrink_to_fit()
+  @routes.shrink_to_fit()
   proof if (old self).describes(list, front) {
     all_end_by(old @indexed, @unindexed, front + size_of(list))
   }
