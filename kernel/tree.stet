@@ -1,4 +1,5 @@
-// The simulated tree of files. Of watches, it only knows which files have any.
+// The simulated tree of files. Of watches, it only knows which files have any, and which folders'
+// entries may be heard.
 
 part proofs/tree
 
@@ -261,6 +262,14 @@ pub fn Tree.parent(self, file: Slot) -> FolderNumber? {
   if file == root_slot { none } else { @nodes[file].parent }
 }
 
+pub fn Tree.folder_parent(self, folder: FolderNumber) -> FolderNumber? {
+  @parent(@folders[folder].slot)
+}
+
+pub fn Tree.subfolders(self, folder: FolderNumber) -> List<FolderNumber> {
+  @entries.all(folder).filter_map(entry => @as_folder(entry))
+}
+
 pub fn Tree.is_watched(self, file: Slot) -> Bool { @nodes[file].is_watched }
 
 pub fn Tree.set_watched(edit self, file: Slot, is_watched: Bool) {
@@ -273,7 +282,16 @@ pub fn Tree.set_watched(edit self, file: Slot, is_watched: Bool) {
   if not @folders[folder].was_watched_lately { @restamp_entries(folder, true) }
 }
 
-// Counts a change that nobody wanted, though the file's stamp didn't show it.
+// Call this when a folder's entries come under a tree watch, or are no longer under any.
+pub fn Tree.set_covered(edit self, folder: FolderNumber, is_covered: Bool) {
+  is_heard = is_covered or @nodes[@folders[folder].slot].is_watched
+  if @folders[folder].was_watched_lately == is_heard { return }
+  @finish_removal()
+  @restamp_entries(folder, is_heard)
+}
+
+// Counts a change that nobody wanted, though the file's stamp didn't show it. The file mustn't be
+// under a tree watch.
 pub fn Tree.note_unheard(edit self, file: Slot) {
   proved require @is_whole() and @standing(file) is not none
 
