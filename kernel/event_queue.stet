@@ -125,6 +125,13 @@ pub inline fn EventQueue.push(
   proof runs.describes_one_more(earlier_runs, @runs, old @pending, @discarded + @head, record)
 }
 
+// Marks an event as lost, whatever room there is.
+pub fn EventQueue.lose(edit self, kind: Kind, cookie: u64, edit account: Account) {
+  if @has_overflowed { return }
+  @has_overflowed = true
+  @take_back_departure(kind, cookie, edit account)
+}
+
 // A lost arrival takes its departure with it, or the file would seem to have left for good.
 fn EventQueue.take_back_departure(edit self, kind: Kind, cookie: u64, edit account: Account) {
   proved require @has_overflowed and ends_with_size(@pending, @last_record_size)

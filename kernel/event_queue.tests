@@ -142,3 +142,14 @@ test "a queue that never empties still merges by routes, and forgets those that 
 
   expect queue.runs.indexed.size < 50 and queue.runs.routes.size < 50
 }
+
+test "a lost arrival takes back just its own departure, and leaves one notice" {
+  var queue = EventQueue(), account = large_account(), buffer = [u8(0); 64]
+  queue.offer(creation("vase"), 1, edit account)
+  queue.push(Change { kind: :moved_from, cookie: 7 }, WatchId(1), none, edit account)
+  for _ in 0..2 { queue.lose(:moved_to, 7, edit account) }
+  expect account.usage.queued_bytes == 24
+  size = queue.read(edit buffer, edit account)
+  expect Events(buffer[..size]).list()
+    == [creation("vase"), Event { watch: no_watch, kind: :overflow }]
+}
