@@ -7,12 +7,13 @@ part promises
 import ./kernel/accounts
 import ./kernel/audience {
   are_flagged, are_held, detach, folder_watch, own_target, own_watch, target_of, tell_file,
-  tell_folder,
+  tell_folder, unmark_if_treeless,
 }
 import ./kernel/backlog { Record }
 import ./kernel/errors
 import ./kernel/event_queue { Subject }
 import ./kernel/inbox { Inbox, News, listener_of }
+import ./kernel/lineage { Lineage }
 import ./kernel/records
 import ./kernel/stamps { Quiet, quiet_attributes, quiet_writes }
 import ./kernel/task_table { TaskTable }
@@ -41,7 +42,13 @@ pub const safe_buffer_size: Size = 2 * records.max_record_size
 
 // A tree of files, and the tasks that watch it. Use an id only with the kernel that it came from.
 // promises.stet defines the terms in its claims.
-pub type Kernel { files: Tree, watches: WatchTable, tasks: TaskTable, last_cookie: u64 = 0 }
+pub type Kernel {
+  files: Tree,
+  lineage: Lineage,
+  watches: WatchTable,
+  tasks: TaskTable,
+  last_cookie: u64 = 0,
+}
   // The tree, its cached flags, the files' watches and the tasks' watches all agree.
   claim @files.is_whole()
   claim are_flagged(@files, @watches)
@@ -74,10 +81,10 @@ pub type Kernel { files: Tree, watches: WatchTable, tasks: TaskTable, last_cooki
   // A task lasts until it exits, and always counts against the user that it was spawned for.
   claim every pub method except [exit] { @tasks.keeps_owners(old @tasks, ended: none) }
   // A watch lasts until it's ended or replaced, or its task or its file is gone.
-  claim every pub method except [watch, unwatch, exit] { @keeps_watches(old self) }
+  claim every pub method except [watch, watch_tree, unwatch, exit] { @keeps_watches(old self) }
 
 pub fn Kernel.new() -> Kernel {
-  Kernel { files: Tree(), watches: WatchTable(), tasks: TaskTable() }
+  Kernel { files: Tree(), lineage: Lineage(), watches: WatchTable(), tasks: TaskTable() }
 }
 
 // The limits are shared by all of the user's tasks.
@@ -133,26 +140,55 @@ pub fn Kernel.exit(edit self, task: TaskId) fails Error {
       }
     }
 
-    detach(edit @files, edit @watches, file, task)
+    detach(edit @files, edit @lineage, edit @watches, file, task)
   }
 }
 
 // Watches a file, or a folder and its entries. If the task already watches it, this replaces that
-// watch's kinds and returns its id. :self_deleted and :overflow are sent whatever the kinds are.
+// watch's kinds and reach, and returns its id. :self_deleted and :overflow are sent whatever the
+// kinds are.
 pub fn Kernel.watch(edit self, task: TaskId, file: FileId, kinds: [Kind] = Kind.all) -> WatchId
     fails Error {
   claim if succeeds {
     @begins_watch(old self, (old @files).slot_of(file), task, result, kinds)
   }
 
+  @start_watch(task, file, kinds, is_tree: false)
+}
+
+// Like `watch` on a folder, but it also hears about entries at any depth, and names each by its
+// path from the folder. An event whose path has over 1,024 bytes is lost, with an overflow notice.
+pub fn Kernel.watch_tree(
+  edit self,
+  task: TaskId,
+  folder: FileId,
+  kinds: [Kind] = Kind.all,
+) -> WatchId fails Error {
+  @start_watch(task, folder, kinds, is_tree: true)
+}
+
+fn Kernel.start_watch(
+  edit self,
+  task: TaskId,
+  file: FileId,
+  kinds: [Kind],
+  is_tree: Bool,
+) -> WatchId fails Error {
   slot = @files.slot_of(file)
+  top = if is_tree { some(@files.as_folder(slot) else fail :not_a_folder) } else { none }
   id = @watches.find(target_of(@files, slot), task) else @tasks.add_watch(task, slot)
   @files.set_watched(slot, true)
 
   // What would be a repeat to the other watches is news to this one.
   @files.forget_repeats()
-  watch = Watch { task, id, mask: mask_of(kinds) | mask_of([:self_deleted]) }
+  watch = Watch { task, id, mask: mask_of(kinds) | mask_of([:self_deleted]), is_tree }
   @watches.put(target_of(@files, slot), watch)
+  if top is some(folder) {
+    @lineage.set_top(edit @files, folder, true)
+  } else {
+    unmark_if_treeless(edit @files, edit @lineage, @watches, slot)
+  }
+
   proof audience.targets_differ(@files, slot)
   prove every other: Slot { own_target(@files, other) == own_target(old @files, other) }
   prove every kind: Kind {
@@ -169,7 +205,10 @@ pub fn Kernel.unwatch(edit self, task: TaskId, watch: WatchId) fails Error {
   claim if succeeds { @ends_watches(old self, task, watch) }
 
   file = @tasks.remove_watch(task, watch)
-  detach(edit @files, edit @watches, file, task)
+
+  // What was a repeat to this watch is news to a tree watch above it, which takes over.
+  if @lineage.is_covered(@files.as_folder(file)) { @files.forget_repeats() }
+  detach(edit @files, edit @lineage, edit @watches, file, task)
   prove @ends_watches(old self, task, watch)
 }
 
@@ -248,6 +287,7 @@ simd fn Kernel.create(edit self, folder: FileId, name: Str, is_folder: Bool) -> 
   claim @keeps_watches(old self) and @only_reports(old self)
 
   slot = @files.add(folder, name, is_folder)
+  if @files.as_folder(slot) is some(number) { @lineage.add(edit @files, number) }
   proof audience.targets_differ(@files, slot)
   prove @keeps_watches(old self)
   @notify_folder(slot, :created)
@@ -309,6 +349,7 @@ inline fn Kernel.is_news(self, file: Slot, kind: Kind, change: Quiet) -> Bool {
 
   if @files.is_quiet(file, change) { return false }
   @files.is_watched(file)
+    or @lineage.is_covered(@files.parent(file))
     or (@files.parent(file) is some(folder) and @watches.on(:folder(folder))?.wants(kind) == true)
 }
 
@@ -320,7 +361,7 @@ inline fn Kernel.notify_change(edit self, file: Slot, kind: Kind, change: Quiet)
   // Each watch that wants this will now have an unread record of it, or a notice.
   may_repeat = @files.note_report(file, change)
   subject = Subject { link: @files.link_of(file), may_repeat }
-  tell_folder(@files, @watches, edit @tasks, file, kind, subject: subject)
+  tell_folder(@files, @lineage, @watches, edit @tasks, file, kind, subject: subject)
   tell_file(@files, @watches, edit @tasks, file, kind, subject: subject)
   proof tree.files_differ(@files, file)
   prove @has_reported(file, kind)
@@ -359,6 +400,7 @@ fn Kernel.delete(edit self, file: Slot) {
     inbox.stays_heard(start, start, told.inbox(task), end)
   }
 
+  if @files.as_folder(file) is some(folder) { @lineage.remove(folder) }
   @files.remove(file)
 }
 
@@ -442,6 +484,12 @@ inline fn Kernel.move_to(edit self, file: Slot, place: Place) {
   @last_cookie += 1
   @notify_folder(file, :moved_from, @last_cookie)
   @files.move(file, place)
+  if @files.as_folder(file) is some(folder) {
+    // To a tree watch above the folder, no change under it is a repeat any more.
+    if @lineage.is_covered(place.folder) { @files.forget_repeats() }
+    @lineage.move(edit @files, folder, @last_cookie)
+  }
+
   spec departed = @tasks
   @notify_folder(file, :moved_to, @last_cookie)
   spec arrived = @tasks
@@ -471,7 +519,7 @@ inline fn Kernel.notify_folder(edit self, file: Slot, kind: Kind, cookie: u64 = 
     @inbox(task).follows_news((old self).inbox(task), listener, News { kind, cookie })
   }
 
-  tell_folder(@files, @watches, edit @tasks, file, kind, cookie)
+  tell_folder(@files, @lineage, @watches, edit @tasks, file, kind, cookie)
 }
 
 inline fn Kernel.notify_file(edit self, file: Slot, kind: Kind, cookie: u64 = 0) {

@@ -1,11 +1,14 @@
-// Which watches hear of a file: those on the folder that it's in, and those on the file itself.
+// Which watches hear of a file: those on the folder that it's in, the tree watches above that, and
+// those on the file itself.
 
 import ./event_queue { Subject }
 import ./inbox { News, listener_of }
+import ./lineage { Lineage }
 import ./records { Change, Kind, WatchId }
 import ./stamps { all_quiet }
 import ./task_table { TaskId, TaskTable }
-import ./tree { Slot, Tree }
+import ./trail { Trail }
+import ./tree { FolderNumber, Slot, Tree }
 import ./watch_table { Target, Watch, WatchTable, has_one_per_task, watch_among }
 
 pub fn target_of(files: Tree, file: Slot) -> Target {
@@ -48,7 +51,13 @@ pub spec fn are_held(files: Tree, watches: WatchTable, tasks: TaskTable) -> Bool
 }
 
 // Takes a task's watch off a file.
-pub fn detach(edit files: Tree, edit watches: WatchTable, file: Slot, task: TaskId) {
+pub fn detach(
+  edit files: Tree,
+  edit lineage: Lineage,
+  edit watches: WatchTable,
+  file: Slot,
+  task: TaskId,
+) {
   proved require files.is_whole()
     and files.standing(file) is not none
     and are_flagged(files, watches)
@@ -58,11 +67,26 @@ pub fn detach(edit files: Tree, edit watches: WatchTable, file: Slot, task: Task
     and watches.only_sets(old watches, target, task, none)
 
   if watches.remove(target_of(files, file), task) { files.set_watched(file, false) }
+  unmark_if_treeless(edit files, edit lineage, watches, file)
 }
 
-// Tells the watches on the folder that the file is in.
+// A folder stops being a top when its last tree watch is ended or replaced.
+pub fn unmark_if_treeless(
+  edit files: Tree,
+  edit lineage: Lineage,
+  watches: WatchTable,
+  file: Slot,
+) {
+  folder = files.as_folder(file) else return
+  if lineage.is_top(folder) and not watches.has_tree_watch(folder) {
+    lineage.set_top(edit files, folder, false)
+  }
+}
+
+// Tells the watches on the folder that the file is in, and then the tree watches above it.
 pub inline fn tell_folder(
   files: Tree,
+  lineage: Lineage,
   watches: WatchTable,
   edit tasks: TaskTable,
   file: Slot,
@@ -78,9 +102,69 @@ pub inline fn tell_folder(
   }
 
   folder = files.parent(file) else return
-  list = watches.on(:folder(folder)) else return
-  if not list.wants(kind) { return }
-  broadcast(files.change(file, kind, cookie), subject, list.watches, edit tasks)
+  if watches.on(:folder(folder)) is some(list) and list.wants(kind) {
+    broadcast(files.change(file, kind, cookie), subject, list.watches, edit tasks)
+  }
+
+  if lineage.is_covered(folder) {
+    tell_trees(
+      files,
+      lineage,
+      watches,
+      edit tasks,
+      folder,
+      files.change(file, kind, cookie),
+      subject,
+    )
+  }
+}
+
+// Tells the tree watches above a folder of a change to one of its entries, nearest first. A task
+// only hears through the first of its watches that wants it, which may be the one on that folder.
+fn tell_trees(
+  files: Tree,
+  lineage: Lineage,
+  watches: WatchTable,
+  edit tasks: TaskTable,
+  folder: FolderNumber,
+  change: Change,
+  subject: Subject?,
+) {
+  var next = lineage.top_above(folder)
+  if next is none { return }
+
+  var told = watches.tasks_wanting(folder, change.kind)
+  var trail = Trail(folder, change.padded_name[..change.name_size])
+  while next is some(top) {
+    next = lineage.top_above(top)
+    list = watches.on(:folder(top)) else panic("a top has watches")
+    if not list.wants(change.kind) { continue }
+
+    trail.climb_to(files, lineage, top)
+    for watch in list.watches {
+      if not watch.is_tree or not watch.wants(change.kind) or told.has(watch.task) { continue }
+      tell_by_trail(trail, change, subject, watch, edit tasks)
+
+      // Most files are in just one tree, and then the set needn't allocate.
+      if next is not none { told.add(watch.task) }
+    }
+  }
+}
+
+fn tell_by_trail(
+  trail: Trail,
+  change: Change,
+  subject: Subject?,
+  watch: Watch,
+  edit tasks: TaskTable,
+) {
+  path = trail.path() else return tasks.lose(watch.task, change.kind, change.cookie)
+  tasks.deliver(
+    watch.task,
+    Change { ..change, padded_name: path, name_size: u16(path.size) },
+    watch.id,
+    subject.map(about => Subject { ..about, last_move_between: trail.last_move }),
+  )
 }
 
 // Tells the watches on the file itself.

@@ -11,7 +11,7 @@ type Folder {
   last_move: u64 = 0,
 }
 
-// This has to be told of each folder that's created, moved or removed, once the tree has been.
+// This has to be told of each folder that's created, moved or removed.
 pub type Lineage { folders: List<Folder> }
 
 pub fn Lineage.new() -> Lineage { Lineage { folders: [Folder {}] } }
@@ -25,6 +25,10 @@ pub fn Lineage.last_move(self, folder: FolderNumber) -> u64 { @folders[folder].l
 // Returns the folder itself if it's a top, or else the nearest one above it.
 pub inline fn Lineage.nearest_top(self, folder: FolderNumber?) -> FolderNumber? {
   @folders[try folder].nearest_top
+}
+
+pub fn Lineage.top_above(self, folder: FolderNumber) -> FolderNumber? {
+  @nearest_top(@parent(folder))
 }
 
 // Says whether any tree watch covers the folder's entries.

@@ -7,7 +7,7 @@ import ./backlog { record_of }
 import ./errors { Error }
 import ./event_queue { EventQueue, Subject }
 import ./inbox { Inbox }
-import ./records { Change, WatchId, max_record_size }
+import ./records { Change, Kind, WatchId, max_record_size }
 import ./tree { Slot }
 
 pub type UserId { index: Size }
@@ -46,7 +46,7 @@ pub type TaskTable {
   claim every id: TaskId {
     if @tasks.get(id.key) is some(task) and task.is_in_run_queue { @run_queue.items().has(id) }
   }
-  claim every pub method except [exit, deliver, read] {
+  claim every pub method except [exit, deliver, lose, read] {
     every id: TaskId { @inbox(id) == (old self).inbox(id) }
   }
   claim every pub method except [exit, add_watch, remove_watch] { @holds_same_watches(old self) }
@@ -267,12 +267,23 @@ pub inline fn TaskTable.deliver(
 
   edit task = @tasks.at(id.key)
   task.queue.push(change, watch, subject, edit @accounts[task.user.index])
+  wake(edit task, id, edit @run_queue)
+}
+
+// Tells a task of an event that no record could hold.
+pub fn TaskTable.lose(edit self, id: TaskId, kind: Kind, cookie: u64) {
+  edit task = @tasks.at(id.key)
+  task.queue.lose(kind, cookie, edit @accounts[task.user.index])
+  wake(edit task, id, edit @run_queue)
+}
+
+inline fn wake(edit task: Task, id: TaskId, edit run_queue: Deque<TaskId>) {
   if not task.is_asleep { return }
 
   task.is_asleep = false
   if not task.is_in_run_queue {
     task.is_in_run_queue = true
-    @run_queue.push_back(id)
+    run_queue.push_back(id)
   }
 }
 

@@ -266,9 +266,9 @@ pub fn Tree.folder_parent(self, folder: FolderNumber) -> FolderNumber? {
   @parent(@folders[folder].slot)
 }
 
-pub fn Tree.name(self, file: Slot) -> [u8] { @names.bytes(@nodes[file].name) }
-
-pub fn Tree.folder_name(self, folder: FolderNumber) -> [u8] { @name(@folders[folder].slot) }
+pub fn Tree.folder_name(self, folder: FolderNumber) -> [u8] {
+  @names.bytes(@nodes[@folders[folder].slot].name)
+}
 
 pub fn Tree.subfolders(self, folder: FolderNumber) -> List<FolderNumber> {
   @entries.all(folder).filter_map(entry => @as_folder(entry))

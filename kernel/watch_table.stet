@@ -20,7 +20,7 @@ pub fn mask_of(kinds: [Kind]) -> Mask {
   mask
 }
 
-pub data Watch { task: TaskId, id: WatchId, mask: Mask }
+pub data Watch { task: TaskId, id: WatchId, mask: Mask, is_tree: Bool }
 
 pub fn Watch.wants(self, kind: Kind) -> Bool { has_kind(@mask, kind) }
 
@@ -153,6 +153,20 @@ pub fn WatchTable.find(self, target: Target, task: TaskId) -> WatchId? {
   claim result == @watch_of(target, task)?.id
 
   (try @on(target)).watches.first_where(watch => watch.task == task)?.id
+}
+
+pub fn WatchTable.has_tree_watch(self, folder: FolderNumber) -> Bool {
+  @on(:folder(folder)) is some(list) and list.watches.any(watch => watch.is_tree)
+}
+
+pub fn WatchTable.tasks_wanting(self, folder: FolderNumber, kind: Kind) -> Set<TaskId> {
+  var tasks = Set<TaskId>()
+  list = @on(:folder(folder)) else return tasks
+  for watch in list.watches {
+    if watch.wants(kind) { tasks.add(watch.task) }
+  }
+
+  tasks
 }
 
 pub fn WatchTable.put(edit self, target: Target, watch: Watch) {
