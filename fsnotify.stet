@@ -312,7 +312,7 @@ fn Kernel.write_and_notify(edit self, file: FileId) fails Error {
   if @is_news(slot, :modified, quiet_writes) {
     @notify_change(slot, :modified, quiet_writes)
   } else {
-    @files.note_unheard(slot)
+    @note_unheard(slot)
   }
 }
 
@@ -335,7 +335,7 @@ fn Kernel.set_and_notify(edit self, file: FileId, attributes: u32) fails Error {
   if @is_news(slot, :attributes_changed, quiet_attributes) {
     @notify_change(slot, :attributes_changed, quiet_attributes)
   } else {
-    @files.note_unheard(slot)
+    @note_unheard(slot)
   }
 }
 
@@ -351,6 +351,11 @@ inline fn Kernel.is_news(self, file: Slot, kind: Kind, change: Quiet) -> Bool {
   @files.is_watched(file)
     or @lineage.is_covered(@files.parent(file))
     or (@files.parent(file) is some(folder) and @watches.on(:folder(folder))?.wants(kind) == true)
+}
+
+// A folder under a tree watch may have no watch of its own, but its entries mustn't become quiet.
+inline fn Kernel.note_unheard(edit self, file: Slot) {
+  if not @lineage.is_covered(@files.parent(file)) { @files.note_unheard(file) }
 }
 
 inline fn Kernel.notify_change(edit self, file: Slot, kind: Kind, change: Quiet) {

@@ -22,6 +22,9 @@ table Action     | weight: F64 {
 const names: List<Text> = ["a", "b", "8-bytes!", "étrusque", "x".repeat(40), "x".repeat(41), "a/b"]
 const owners = [0, 0, 1]
 
+// Four of the long ones and a short one come to just under 1,024 bytes, just that, or just over.
+const long_names: List<Text> = ["a", "bb", "x".repeat(254), "y".repeat(255), "z".repeat(255)]
+
 // The lists give the kernel's id for each of the model's numbers.
 type Pair {
   kernel: Kernel,
@@ -30,6 +33,9 @@ type Pair {
   users: List<UserId>,
   tasks: List<TaskId>,
   files: List<FileId> = [root],
+  names: List<Text> = names,
+  root_share: F64 = 0.4,
+  tree_share: F64 = 0.0,
 }
 
 fn Pair.new(seed: u64) -> Pair {
@@ -56,21 +62,18 @@ fn Pair.pick_file(edit self) -> Int {
   @model.files.key_at(@rng.below(@model.files.size))
 }
 
+fn Pair.pick_name(edit self) -> Text { @names[@rng.below(@names.size)] }
+
 fn Pair.step(edit self) {
   task = @rng.below(@tasks.size)
   file = @pick_file()
-  folder = if @rng.chance(0.4) { 0 } else { @pick_file() }
-  name = names[@rng.below(names.size)]
-  id = @files[file]
+  folder = if @rng.chance(@root_share) { 0 } else { @pick_file() }
+  name = @pick_name()
   choice = @rng.weighted(Action.all.map(action => action.weight)) else panic("there are weights")
   match Action.all[choice] {
     :create => @create(folder, name, is_folder: @rng.chance(0.3))
     :write => @write(file)
-    :set_attributes => {
-      attributes = u32.wrap(@rng.next())
-      expected = refusal(() => @model.set_attributes(file, attributes))
-      expect refusal(() => @kernel.set_attributes(id, attributes)) == expected
-    }
+    :set_attributes => @set_attributes(file, u32.wrap(@rng.next()))
     :remove => @remove(file)
     :move => @move(file, folder, name)
     :watch => @watch(task, folder)
@@ -112,6 +115,11 @@ fn Pair.write(edit self, file: Int) {
   expect refusal(() => @kernel.write(@files[file])) == refusal(() => @model.write(file))
 }
 
+fn Pair.set_attributes(edit self, file: Int, attributes: u32) {
+  expected = refusal(() => @model.set_attributes(file, attributes))
+  expect refusal(() => @kernel.set_attributes(@files[file], attributes)) == expected
+}
+
 fn Pair.remove(edit self, file: Int) {
   expect refusal(() => @kernel.remove(@files[file])) == refusal(() => @model.remove(file))
 }
@@ -142,13 +150,21 @@ fn Pair.create(edit self, folder: Int, name: Str, is_folder: Bool) {
 
 fn Pair.watch(edit self, task: Int, file: Int) {
   kinds = Kind.all.filter(_ => @rng.chance(0.8))
+  is_tree = @rng.chance(@tree_share)
   if not @model.files.has(file) {
-    expect @kernel.watch(@tasks[task], @files[file], kinds) fails :no_such_file
-  } else if @model.watch(task, file, kinds) is some(id) {
-    expect @kernel.watch(@tasks[task], @files[file], kinds) == WatchId(u32(id))
+    expect @start_watch(task, file, kinds, is_tree) fails :no_such_file
+  } else if is_tree and not @model.files[file].is_folder {
+    expect @start_watch(task, file, kinds, is_tree) fails :not_a_folder
+  } else if @model.watch(task, file, kinds, is_tree) is some(id) {
+    expect @start_watch(task, file, kinds, is_tree) == WatchId(u32(id))
   } else {
-    expect @kernel.watch(@tasks[task], @files[file], kinds) fails :too_many_watches
+    expect @start_watch(task, file, kinds, is_tree) fails :too_many_watches
   }
+}
+
+fn Pair.start_watch(edit self, task: Int, file: Int, kinds: [Kind], is_tree: Bool) -> WatchId {
+  if is_tree { return @kernel.watch_tree(@tasks[task], @files[file], kinds) }
+  @kernel.watch(@tasks[task], @files[file], kinds)
 }
 
 fn Pair.read(edit self, task: Int, room: Int) {
@@ -202,8 +218,7 @@ fn Pair.compare_trees(self) {
   }
 }
 
-fn compare_run(seed: u64, burst_share: F64) {
-  var pair = Pair(seed)
+fn compare_run(take pair: Pair, burst_share: F64) {
   for _ in 0..400 {
     if pair.rng.chance(burst_share) { pair.burst() } else { pair.step() }
     pair.compare_usage()
@@ -218,10 +233,46 @@ fn compare_run(seed: u64, burst_share: F64) {
 
 test "the kernel agrees with the model" (seed: u64) {
   set_time_limit(120s)
-  compare_run(seed, burst_share: 0.0)
+  compare_run(Pair(seed), burst_share: 0.0)
 }
 
 test "it still agrees when bursts carry its counters past a byte" (seed: u64) {
   set_time_limit(120s)
-  compare_run(seed, burst_share: 0.02)
+  compare_run(Pair(seed), burst_share: 0.02)
+}
+
+test "it agrees when trees are watched, among nested folders and overlong paths" (
+  seed: u64,
+  has_long_names: Bool,
+) {
+  set_time_limit(120s)
+  var pair = Pair { ..Pair(seed), root_share: 0.05, tree_share: 0.6 }
+  if has_long_names { pair.names = long_names }
+  valid = pair.names.filter(name => not name.has('/'))
+  for depth in 0..7 {
+    pair.create(depth, valid[pair.rng.below(valid.size)], is_folder: depth < 6)
+  }
+
+  compare_run(pair, burst_share: 0.002)
+}
+
+// Nobody reads until the end, and few things happen, so nearly every write is a possible repeat.
+test "it agrees on what merges while nested watches come and go, and folders move" (seed: u64) {
+  set_time_limit(120s)
+  var pair = Pair { ..Pair(seed), tree_share: 0.7 }
+  for depth in 0..5 { pair.create(depth, "{depth + 1}", is_folder: depth < 4) }
+  for _ in 0..150 {
+    (task, file) = (pair.rng.below(pair.tasks.size), pair.pick_file())
+    match pair.rng.below(16) {
+      0..=2 => pair.watch(task, file)
+      3..=5 => pair.unwatch(task, pair.model.tasks[task].watches_made)
+      6 => pair.move(file, pair.pick_file(), "{file}{names[pair.rng.below(2)]}")
+      7 => pair.set_attributes(5, 1)
+      else => pair.write(5)
+    }
+
+    pair.compare_usage()
+  }
+
+  for task in 0..pair.tasks.size { pair.read(task, room: 4096) }
 }

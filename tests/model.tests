@@ -20,6 +20,8 @@ pub data Record {
   cookie: Int = 0,
   // The file that it's about, and how many times that had moved.
   subject: (Int, Int)? = none,
+  // The same for each folder between the watched one and the file.
+  between: List<(Int, Int)> = [],
 }
 
 pub data Task {
@@ -29,7 +31,7 @@ pub data Task {
   is_asleep: Bool = false,
 }
 
-pub data Watch { task: Int, file: Int, id: Int, kinds: List<Kind> }
+pub data Watch { task: Int, file: Int, id: Int, kinds: List<Kind>, is_tree: Bool }
 
 pub data Model {
   limits: List<Limits>,
@@ -56,10 +58,11 @@ pub fn Model.entries(self, folder: Int) -> List<Int> {
   @files.keys().filter(file => @files[file].parent == folder)
 }
 
-pub fn Model.watch(edit self, task: Int, file: Int, kinds: [Kind]) -> Int? {
+pub fn Model.watch(edit self, task: Int, file: Int, kinds: [Kind], is_tree: Bool) -> Int? {
   for edit watch in @watches {
     if watch.task == task and watch.file == file {
       watch.kinds = kinds
+      watch.is_tree = is_tree
       return watch.id
     }
   }
@@ -67,7 +70,7 @@ pub fn Model.watch(edit self, task: Int, file: Int, kinds: [Kind]) -> Int? {
   user = @tasks[task].user
   if @watch_count(user) >= @limits[user].max_watches { return none }
   @tasks[task].watches_made += 1
-  @watches.push(Watch { task, file, id: @tasks[task].watches_made, kinds })
+  @watches.push(Watch { task, file, id: @tasks[task].watches_made, kinds, is_tree })
   @tasks[task].watches_made
 }
 
@@ -128,30 +131,30 @@ pub fn Model.create(edit self, folder: Int, name: Str, is_folder: Bool) fails Er
   if @named(folder, name) is not none { fail :already_exists }
   @files_made += 1
   @files[@files_made] = File { parent: folder, name, is_folder }
-  @tell(folder, @files_made, :created)
+  @tell_folders(@files_made, :created)
 }
 
 pub fn Model.write(edit self, file: Int) fails Error {
   @check_exists(file)
   if @files[file].is_folder { fail :is_a_folder }
   @files[file].version += 1
-  @tell(@files[file].parent, file, :modified)
-  @tell(file, file, :modified)
+  @tell_folders(file, :modified)
+  @tell_file(file, :modified)
 }
 
 pub fn Model.set_attributes(edit self, file: Int, attributes: u32) fails Error {
   @check_exists(file)
   @files[file].attributes = attributes
-  @tell(@files[file].parent, file, :attributes_changed)
-  @tell(file, file, :attributes_changed)
+  @tell_folders(file, :attributes_changed)
+  @tell_file(file, :attributes_changed)
 }
 
 pub fn Model.remove(edit self, file: Int) fails Error {
   @check_exists(file)
   if file == 0 { fail :is_root }
   if not @entries(file).is_empty() { fail :not_empty }
-  @tell(@files[file].parent, file, :deleted)
-  @tell(file, file, :self_deleted)
+  @tell_folders(file, :deleted)
+  @tell_file(file, :self_deleted)
   @watches.retain(watch => watch.file != file)
   @files.swap_remove(file)
 }
@@ -170,10 +173,10 @@ pub fn Model.move(edit self, file: Int, folder: Int, name: Str) fails Error {
   }
 
   @moves += 1
-  @tell(@files[file].parent, file, :moved_from, @moves)
+  @tell_folders(file, :moved_from, @moves)
   @files[file] = File { ..@files[file], parent: folder, name, moves: @files[file].moves + 1 }
-  @tell(folder, file, :moved_to, @moves)
-  @tell(file, file, :self_moved, @moves)
+  @tell_folders(file, :moved_to, @moves)
+  @tell_file(file, :self_moved, @moves)
 }
 
 pub fn Model.path(self, file: Int) -> Text {
@@ -198,24 +201,39 @@ fn Model.contains(self, outer: Int, inner: Int) -> Bool {
   outer == inner or (@files[inner].parent is some(parent) and @contains(outer, parent))
 }
 
-fn Model.tell(edit self, watched: Int?, number: Int, kind: Kind, cookie: Int = 0) {
-  file = copy @files[number]
-  for watch in @watches.filter(each => each.file == watched) {
-    if kind != :self_deleted and not watch.kinds.has(kind) { continue }
-    @offer(watch.task, Record {
-      watch: watch.id,
-      kind,
-      name: if watched == number { "" } else { file.name },
-      is_folder: file.is_folder,
-      cookie,
-      subject: (number, file.moves),
-    })
+fn Model.tell_folders(edit self, number: Int, kind: Kind, cookie: Int = 0) {
+  var record = Record { ..@record_about(number, kind, cookie), name: @files[number].name }
+  var next = @files[number].parent, told = Set<Int>()
+  while next is some(folder) {
+    for watch in @watches.filter(each => each.file == folder and each.kinds.has(kind)) {
+      reaches = watch.is_tree or record.between.is_empty()
+      if reaches and told.add(watch.task) {
+        @offer(watch.task, Record { ..record, watch: watch.id })
+      }
+    }
+
+    record.name = "{@files[folder].name}/{record.name}"
+    record.between.push((folder, @files[folder].moves))
+    next = @files[folder].parent
   }
+}
+
+fn Model.tell_file(edit self, number: Int, kind: Kind, cookie: Int = 0) {
+  for watch in @watches.filter(each => each.file == number) {
+    if kind != :self_deleted and not watch.kinds.has(kind) { continue }
+    @offer(watch.task, Record { ..@record_about(number, kind, cookie), watch: watch.id })
+  }
+}
+
+fn Model.record_about(self, number: Int, kind: Kind, cookie: Int) -> Record {
+  file = @files[number]
+  Record { kind, is_folder: file.is_folder, cookie, subject: (number, file.moves) }
 }
 
 fn Model.offer(edit self, task: Int, record: Record) {
   user = @tasks[task].user
-  fits = @queued_bytes(user) + record.size() <= @limits[user].max_queued_bytes
+  fits = record.name.size <= 1024
+    and @queued_bytes(user) + record.size() <= @limits[user].max_queued_bytes
   edit queue = @tasks[task].queue
   if queue.any(earlier => earlier.kind == :overflow) { return }
   for earlier in reverse queue {

@@ -160,3 +160,12 @@ test "a change is told to its folder, then to the trees above, and last to the f
     expect read_lines(edit museum.kernel, task) == [line]
   }
 }
+
+test "repeats that are skipped don't silence the other entries of their folder" {
+  var museum = Museum()
+  vases = museum.kernel.create_folder(museum.greek, "vases")
+  for _ in 0..10 { museum.kernel.set_attributes(vases, 1) }
+  museum.kernel.write(museum.vase)
+  expect museum.read()
+    == ["1 created greek/vases/", "1 attributes_changed greek/vases/", "1 modified greek/a.jpg"]
+}
