@@ -72,3 +72,26 @@ test "whatever has happened, unwatched files soon become nearly free to change" 
     }
   }
 }
+
+type Uncovering = unwatched | replaced | exited | moved_out
+
+test "files outside a tree are nearly free, and so is one as soon as it's uncovered" {
+  var kernel = Kernel()
+  photos = kernel.create_folder(root, "photos")
+  greek = kernel.create_folder(photos, "greek")
+  vase = kernel.create_file(kernel.create_folder(greek, "vases"), "vase")
+  coin = kernel.create_file(kernel.create_folder(root, "vault"), "coin")
+  task = new_task(edit kernel)
+  watch = kernel.watch_tree(task, photos)
+  if each(false, true) { kernel.write(vase) }
+  expect kernel.is_nearly_free(coin) and not kernel.is_nearly_free(vase)
+
+  match each(Uncovering.all) {
+    :unwatched => kernel.unwatch(task, watch)
+    :replaced => { _ = kernel.watch(task, photos) }
+    :exited => kernel.exit(task)
+    :moved_out => kernel.move(greek, root, "greek")
+  }
+
+  expect kernel.is_nearly_free(vase)
+}

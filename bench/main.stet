@@ -70,4 +70,32 @@ fn main() {
 
   time("create, heard by 10,000 tasks", 100, n => { _ = kernel.create_file(root, names[n]) })
   time("exit from among them", crowd.size, n => kernel.exit(crowd[n]))
+  time_tree_watch(names)
+}
+
+fn time_tree_watch(names: [Text]) {
+  var kernel = Kernel(), buffer = [u8(0); 8192]
+  photos = kernel.create_folder(root, "photos")
+  wing = kernel.create_folder(photos, "wing")
+  rooms = List.filled_by(folder_count, number => kernel.create_folder(wing, "room{number}"))
+  files = List.filled_by(
+    file_count,
+    n => kernel.create_file(rooms[n / names.size], names[n % names.size]),
+  )
+  task = kernel.spawn(kernel.add_user(generous))
+  time("start a tree watch on a million files", 1, _ => { _ = kernel.watch_tree(task, photos) })
+  time("write in a tree, merged", repeats, n => kernel.write(files[n % 1000]))
+  drain(edit kernel, task)
+
+  time("write in a tree, queued and read by the hundred", repeats, n => {
+    kernel.write(files[n % 1000])
+    if n % 100 == 99 { _ = kernel.read(task, edit buffer) }
+  })
+
+  time("rename a folder of a million files in a tree", file_count, n => {
+    kernel.move(wing, photos, names[n % 2])
+    if n % 50 == 49 { _ = kernel.read(task, edit buffer) }
+  })
+
+  time("move it out of the tree, or in", 10, n => kernel.move(wing, [root, photos][n % 2], "wing"))
 }
