@@ -107,42 +107,37 @@ pub inline fn tell_folder(
   }
 
   if lineage.is_covered(folder) {
-    tell_trees(
-      files,
-      lineage,
-      watches,
-      edit tasks,
-      folder,
-      files.change(file, kind, cookie),
-      subject,
-    )
+    tell_trees(files, lineage, watches, edit tasks, file, kind, cookie, subject)
   }
 }
 
-// Tells the tree watches above a folder of a change to one of its entries, nearest first. A task
-// only hears through the first of its watches that wants it, which may be the one on that folder.
+// Tells the tree watches above the file's folder, nearest first. A task only hears through the
+// first of its watches that wants the change, which may be the one on that folder.
 fn tell_trees(
   files: Tree,
   lineage: Lineage,
   watches: WatchTable,
   edit tasks: TaskTable,
-  folder: FolderNumber,
-  change: Change,
+  file: Slot,
+  kind: Kind,
+  cookie: u64,
   subject: Subject?,
 ) {
+  folder = files.parent(file) else return
   var next = lineage.top_above(folder)
   if next is none { return }
 
-  var told = watches.tasks_wanting(folder, change.kind)
+  change = files.change(file, kind, cookie)
+  var told = watches.tasks_wanting(folder, kind)
   var trail = Trail(folder, change.padded_name[..change.name_size])
   while next is some(top) {
     next = lineage.top_above(top)
     list = watches.on(:folder(top)) else panic("a top has watches")
-    if not list.wants(change.kind) { continue }
+    if not list.wants(kind) { continue }
 
     trail.climb_to(files, lineage, top)
     for watch in list.watches {
-      if not watch.is_tree or not watch.wants(change.kind) or told.has(watch.task) { continue }
+      if not watch.is_tree or not watch.wants(kind) or told.has(watch.task) { continue }
       tell_by_trail(trail, change, subject, watch, edit tasks)
 
       // Most files are in just one tree, and then the set needn't allocate.

@@ -12,7 +12,11 @@ type Folder {
 }
 
 // This has to be told of each folder that's created, moved or removed.
-pub type Lineage { folders: List<Folder> }
+pub type Lineage {
+  folders: List<Folder>,
+  // Until the first tree watch, no change has to read the list.
+  has_had_top: Bool = false,
+}
 
 pub fn Lineage.new() -> Lineage { Lineage { folders: [Folder {}] } }
 
@@ -33,7 +37,7 @@ pub fn Lineage.top_above(self, folder: FolderNumber) -> FolderNumber? {
 
 // Says whether any tree watch covers the folder's entries.
 pub inline fn Lineage.is_covered(self, folder: FolderNumber?) -> Bool {
-  @nearest_top(folder) is not none
+  @has_had_top and @nearest_top(folder) is not none
 }
 
 pub fn Lineage.add(edit self, edit files: Tree, folder: FolderNumber) {
@@ -50,6 +54,7 @@ pub fn Lineage.move(edit self, edit files: Tree, folder: FolderNumber, cookie: u
 pub fn Lineage.remove(edit self, folder: FolderNumber) { @folders[folder] = Folder {} }
 
 pub fn Lineage.set_top(edit self, edit files: Tree, folder: FolderNumber, is_top: Bool) {
+  @has_had_top = true
   @folders[folder].is_top = is_top
   spread(edit @folders, edit files, folder)
 }
