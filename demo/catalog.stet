@@ -1,16 +1,26 @@
-// A museum's catalog of the photographs in a few folders. It follows events, and only scans the
-// folders when it starts or is told that it has missed some.
+// A museum's catalog of the photographs in a few folders, at any depth. It scans them all when it
+// starts or is told that it has missed events, and otherwise only a folder that has arrived or
+// moved.
 
 import fsnotify { Event, Events, FileId, Kernel, TaskId, UserId, WatchId }
+import sorted { SortedSet }
 
-type Folder { path: Text, id: FileId }
+type Folder {
+  path: Text,
+  id: FileId,
+  // Its photographs' paths from it. They're sorted so that one subfolder's can be dropped quickly.
+  names: SortedSet<Text> = SortedSet(),
+  // Where the catalog's other folders were inside this one at the start, each with a final slash.
+  reserved: List<Text>,
+}
 
 pub type Catalog {
   pub readonly task: TaskId,
   // The version of each photograph that has been indexed, by path. A folder that moves is followed,
-  // and is still listed under the path that it had at the start.
+  // and is still listed under the path that it had at the start, even inside another of them.
   pub readonly photos: Map<Text, Int> = Map(),
   folders: Map<WatchId, Folder>,
+  watched: Set<FileId> = Set(),
 }
 
 pub fn Catalog.new(edit kernel: Kernel, user: UserId, paths: [Str]) -> Catalog {
@@ -27,8 +37,10 @@ pub fn Catalog.new(edit kernel: Kernel, user: UserId, paths: [Str]) -> Catalog {
 fn Catalog.start(edit self, edit kernel: Kernel, paths: [Str]) {
   for path in paths {
     id = kernel.find(path) else fail fsnotify.Error.no_such_file
-    watch = kernel.watch(@task, id, [:created, :modified, :deleted, :moved_from, :moved_to])
-    @folders[watch] = Folder { path, id }
+    watch = kernel.watch_tree(@task, id, [:created, :modified, :deleted, :moved_from, :moved_to])
+    reserved = paths.filter_map(other => other.strip_prefix("{path}/").map(rest => rest + "/"))
+    @folders[watch] = Folder { path, id, reserved }
+    @watched.add(id)
   }
 
   // Watching before scanning leaves no gap for a change to fall into.
@@ -69,24 +81,72 @@ fn Catalog.handle(edit self, kernel: Kernel, event: Event) -> Text {
   "{event.kind.name} {@path(event)}"
 }
 
-fn Catalog.path(self, event: Event) -> Text { "{@folders[event.watch].path}/{event.name}" }
+fn Catalog.path(self, event: Event) -> Text { @folders[event.watch].path_of(event.name) }
 
-// An event only says where to look. The file may have changed again, or gone, since then.
+// What takes the place of another of the catalog's folders gets a second slash, to keep them apart.
+fn Folder.path_of(self, name: Str) -> Text {
+  is_reserved = @reserved.any(start => name.starts_with(start))
+  if is_reserved { "{@path}//{name}" } else { "{@path}/{name}" }
+}
+
+// An event only says where to look. The file may have changed again, or gone, since then. A folder
+// is empty when it's created or deleted, so only its moves matter.
 fn Catalog.index(edit self, kernel: Kernel, event: Event) {
-  path = @path(event)
-  @photos.swap_remove(path)
-  if kernel.find(event.name, @folders[event.watch].id) is some(file) { @add(kernel, path, file) }
+  found = kernel.find(event.name, @folders[event.watch].id)
+  if not event.is_folder {
+    @drop(event.watch, event.name)
+    if found is some(file) { @add(kernel, event.watch, event.name, file) }
+  } else if event.kind is :moved_from | :moved_to {
+    @drop_under(event.watch, event.name)
+    if event.kind is :moved_to and found is some(file) and @is_subfolder(kernel, file) {
+      @scan_under(kernel, event.watch, "{event.name}/", file)
+    }
+  }
 }
 
 fn Catalog.scan(edit self, kernel: Kernel) {
   @photos.clear()
-  for _, folder in copy @folders {
-    entries = kernel.list(folder.id) catch :no_such_file { continue }
-    for (name, file) in entries { @add(kernel, "{folder.path}/{name}", file) }
+  for watch in @folders.keys() {
+    @folders[watch].names.clear()
+    @scan_under(kernel, watch, "", @folders[watch].id) catch :no_such_file { continue }
   }
 }
 
-fn Catalog.add(edit self, kernel: Kernel, path: Str, file: FileId) {
+// Folders may nest too deeply to recurse, or to copy a path for each. So an entry waits with just
+// the size of its folder's path.
+fn Catalog.scan_under(edit self, kernel: Kernel, watch: WatchId, take path: Text, folder: FileId) {
+  var pending = kernel.list(folder).reversed().map(entry => (path.size, entry))
+  while pending.pop() is some((size, (name, file))) {
+    path.truncate(size)
+    path.add(name)
+    @add(kernel, watch, path, file)
+    if @is_subfolder(kernel, file) {
+      path.add("/")
+      for entry in reverse kernel.list(file) { pending.push((path.size, entry)) }
+    }
+  }
+}
+
+// One of the catalog's own folders isn't part of another, since only its own watch reports on it.
+fn Catalog.is_subfolder(self, kernel: Kernel, file: FileId) -> Bool {
+  kernel.status(file).is_folder and not @watched.has(file)
+}
+
+fn Catalog.add(edit self, kernel: Kernel, watch: WatchId, name: Str, file: FileId) {
   status = kernel.status(file)
-  if not status.is_folder { @photos[path] = status.version }
+  if status.is_folder { return }
+  _ = @folders[watch].names.add(name)
+  @photos[@folders[watch].path_of(name)] = status.version
+}
+
+fn Catalog.drop(edit self, watch: WatchId, name: Str) {
+  if @folders[watch].names.remove(name) { @photos.swap_remove(@folders[watch].path_of(name)) }
+}
+
+fn Catalog.drop_under(edit self, watch: WatchId, folder: Str) {
+  // The digit 0 is the byte after a slash.
+  (low, high) = (folder + "/", folder + "0")
+  var names = List<Text>()
+  for name in @folders[watch].names.iter().at_least(low).less_than(high) { names.push(name) }
+  for name in names { @drop(watch, name) }
 }

@@ -133,3 +133,94 @@ test "a catalog that can't start leaves its user holding nothing, whatever the r
 
   expect folders == ["inbox", "inbox", "roman"]
 }
+
+// Returns the path and version of each photograph, leaving out those in the other folders.
+fn photos_under(kernel: Kernel, folder: FileId, path: Str, others: [FileId]) -> List<(Text, Int)> {
+  var photos = List<(Text, Int)>()
+  for (name, file) in kernel.list(folder) {
+    status = kernel.status(file)
+    if not status.is_folder {
+      photos.push(("{path}/{name}", status.version))
+    } else if not others.has(file) {
+      photos.append(photos_under(kernel, file, "{path}/{name}", others))
+    }
+  }
+
+  photos
+}
+
+test "a catalog is right about whole trees however folders move, even into each other" (seed: u64) {
+  set_time_limit(120s)
+  var kernel = Kernel(), rng = random.new(seed)
+  outer = kernel.create_folder(root, "a")
+  tops = [outer, kernel.create_folder(outer, "b"), kernel.create_folder(root, "b")]
+  starts = ["a", "a/b", "b"]
+  user = kernel.add_user(Limits { max_watches: 3, max_queued_bytes: [200, 1 << 20][rng.below(2)] })
+  var catalog = Catalog(edit kernel, user, starts), files: List<FileId> = [root] + tops
+  for _ in 0..20 {
+    for _ in 0..rng.below(30) {
+      (file, folder) = (files[rng.below(files.size)], files[rng.below(files.size)])
+      name = ["a", "b", "a.", "a0"][rng.below(4)]
+
+      // Many of these are refused, and then change nothing.
+      match rng.below(8) {
+        0 => files.push(kernel.create_folder(folder, name) catch _ { continue })
+        1 => files.push(kernel.create_file(folder, name) catch _ { continue })
+        2 => kernel.remove(file) catch _ { continue }
+        3 | 4 => kernel.write(file) catch _ { continue }
+        else => kernel.move(file, folder, name) catch _ { continue }
+      }
+
+      files.retain(each => kernel.find("", each) is not none)
+    }
+
+    _ = catalog.run(edit kernel)
+    var expected = List<(Text, Int)>()
+    for index, top in tops {
+      if files.has(top) {
+        expected.append(photos_under(kernel, top, starts[index], tops))
+      }
+    }
+
+    listed = catalog.photos.map((path, version) => (path.replace("//", "/"), version))
+    expect listed.sorted() == expected.sorted()
+  }
+}
+
+test "a catalog scans only the folder that has arrived or moved" {
+  var kernel = Kernel()
+  photos = kernel.create_folder(root, "photos")
+  (greek, roman) = (kernel.create_folder(photos, "greek"), kernel.create_folder(photos, "roman"))
+  box = kernel.create_folder(root, "box")
+  for folder in [greek, roman, kernel.create_folder(box, "old")] {
+    _ = kernel.create_file(folder, "a")
+  }
+
+  user = kernel.add_user(Limits { max_watches: 1, max_queued_bytes: 4096 })
+  var catalog = Catalog(edit kernel, user, ["photos"])
+
+  // A scan of greek would correct this.
+  catalog.photos["photos/greek/a"] = -1
+  kernel.move(box, greek, "box")
+  kernel.move(roman, greek, "copies")
+  _ = kernel.create_file(kernel.create_folder(greek, "dig"), "a")
+  _ = catalog.run(edit kernel)
+  expect catalog.photos.into_list().sorted() == [
+    ("photos/greek/a", -1),
+    ("photos/greek/box/old/a", 0),
+    ("photos/greek/copies/a", 0),
+    ("photos/greek/dig/a", 0),
+  ]
+}
+
+test "a catalog follows a photograph that's 100,000 folders down" {
+  set_time_limit(120s)
+  var kernel = Kernel(), deepest = root
+  for _ in 0..100_000 { deepest = kernel.create_folder(deepest, "box") }
+  vase = kernel.create_file(deepest, "vase")
+  user = kernel.add_user(Limits { max_watches: 1, max_queued_bytes: 4096 })
+  var catalog = Catalog(edit kernel, user, ["box"])
+  kernel.write(vase)
+  expect catalog.run(edit kernel) == ["missed some changes, and rescanned 1 photographs"]
+  expect catalog.photos.into_list() == [("box/".repeat(100_000) + "vase", 1)]
+}

@@ -35,4 +35,12 @@ fn main() {
   Console.print("She drops in 200 more while the catalog is busy.")
   for number in 0..200 { _ = kernel.create_file(inbox, "dig{number}.jpg") }
   run_woken(edit kernel, edit museum)
+
+  Console.print("She makes a folder for the amphora, renames it, and retouches the photograph.")
+  vases = kernel.create_folder(greek, "pots")
+  kernel.move(first, vases, "amphora.jpg")
+  run_woken(edit kernel, edit museum)
+  kernel.move(vases, greek, "vases")
+  kernel.write(first)
+  run_woken(edit kernel, edit museum)
 }

@@ -20,6 +20,11 @@ test "the catalog follows the curator's morning" {
       catalog: created inbox/dig3.jpg
       catalog: created inbox/dig4.jpg
       catalog: missed some changes, and rescanned 201 photographs
+    She makes a folder for the amphora, renames it, and retouches the photograph.
+      catalog: created greek/pots
+      catalog: renamed greek/amphora.jpg to greek/pots/amphora.jpg
+      catalog: renamed greek/pots to greek/vases
+      catalog: modified greek/vases/amphora.jpg
 
     """
 }
