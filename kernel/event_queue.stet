@@ -127,6 +127,10 @@ pub inline fn EventQueue.push(
 
 // Marks an event as lost, whatever room there is.
 pub fn EventQueue.lose(edit self, kind: Kind, cookie: u64, edit account: Account) {
+  claim @inbox().follows_loss((old self).inbox(), kind, cookie)
+  claim account.usage.queued_bytes - old account.usage.queued_bytes
+    == @queued_bytes() - (old self).queued_bytes()
+
   if @has_overflowed { return }
   @has_overflowed = true
   @take_back_departure(kind, cookie, edit account)

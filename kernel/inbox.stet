@@ -13,16 +13,19 @@ pub spec fn Inbox.is_empty(self) -> Bool { @records.size == 0 and not @has_notic
 
 // The record has been put last, or merged as a repeat, or left to a notice.
 pub spec fn Inbox.follows_offer(self, before: Inbox, record: Record) -> Bool {
-  if before.has_notice { return self == before }
-  if @has_notice {
-    is_taken_back = completes_move(before.records, record.kind, record.cookie)
-    return @records == before.records[..before.records.size - Int(is_taken_back)]
-  }
+  if before.has_notice or @has_notice { return @follows_loss(before, record.kind, record.cookie) }
 
   @records == before.records + [record]
     or (self == before
       and record.link is some(link)
       and has_repeat(@records, record.watch, link, record.kind))
+}
+
+// There's a notice, and if it's for an arrival then that has taken back its departure.
+pub spec fn Inbox.follows_loss(self, before: Inbox, kind: Kind, cookie: u64) -> Bool {
+  if before.has_notice { return self == before }
+  is_taken_back = completes_move(before.records, kind, cookie)
+  @has_notice and @records == before.records[..before.records.size - Int(is_taken_back)]
 }
 
 pub spec fn completes_move(list: [Record], kind: Kind, cookie: u64) -> Bool {

@@ -19,6 +19,8 @@ pub type Run {
 // any folder between them, so no route comes back once one of those has moved.
 pub data Route { watch: WatchId, link: Link, last_move: u64 }
 
+pub type Routes = Map<Route, Int>
+
 // Where the record of a write or an attribute change is. The side is an index into a Run's
 // positions.
 pub data Placement { link: Link, position: Int, kind: Kind, side: u8 }
@@ -29,23 +31,34 @@ pub type Runs {
   pub readonly unindexed: List<Placement> = [],
   // Where each route's latest record is. These don't fit in a Run, since any number of a task's
   // watches can take turns to be the nearest.
-  pub readonly routes: Map<Route, Int> = Map(),
+  pub readonly routes: Routes = Map(),
 }
 
 pub fn Runs.new() -> Runs { Runs {} }
 
 // A repeat of this link and kind could be sent to this position, whichever its side.
-spec fn Runs.offers(self, spot: Placement) -> Bool { offers(@indexed, @unindexed, spot) }
+spec fn Runs.offers(self, spot: Placement) -> Bool { offers(@indexed, @routes, @unindexed, spot) }
 
-spec fn offers(indexed: Map<Link, Run>, later: [Placement], spot: Placement) -> Bool {
+spec fn offers(
+  indexed: Map<Link, Run>,
+  routes: Routes,
+  later: [Placement],
+  spot: Placement,
+) -> Bool {
   last = later.last()
     else return indexed.get(spot.link) is some(run)
       and run.kind == spot.kind
-      and (run.positions[0] == spot.position or run.positions[1] == spot.position)
+      and (run.positions[0] == spot.position
+        or run.positions[1] == spot.position
+        or (spot.position >= run.start and is_routed(routes, spot.link, spot.position)))
 
   if last.link == spot.link and last.kind != spot.kind { return false }
   (last.link == spot.link and last.position == spot.position)
-    or offers(indexed, later[..later.size - 1], spot)
+    or offers(indexed, routes, later[..later.size - 1], spot)
+}
+
+spec fn is_routed(routes: Routes, link: Link, position: Int) -> Bool {
+  any route: Route { route.link == link and routes.get(route) == position }
 }
 
 // Every unread position that's on offer has a record that a repeat may merge into. The list's
@@ -60,13 +73,14 @@ pub spec fn Runs.describes(self, list: [Record], front: Int) -> Bool {
   }
 }
 
-spec fn Runs.ends_by(self, end: Int) -> Bool { is_in_order(@indexed, @unindexed, end) }
+spec fn Runs.ends_by(self, end: Int) -> Bool { is_in_order(@indexed, @routes, @unindexed, end) }
 
-spec fn is_in_order(indexed: Map<Link, Run>, later: [Placement], end: Int) -> Bool {
+spec fn is_in_order(indexed: Map<Link, Run>, routes: Routes, later: [Placement], end: Int) -> Bool {
   last = later.last()
-    else return every _, run in indexed { run.positions[0] <= end and run.positions[1] <= end }
+    else return (every _, position in routes { position <= end })
+      and every _, run in indexed { run.positions[0] <= end and run.positions[1] <= end }
 
-  0 <= last.position <= end and is_in_order(indexed, later[..later.size - 1], last.position)
+  0 <= last.position <= end and is_in_order(indexed, routes, later[..later.size - 1], last.position)
 }
 
 spec fn is_open_at(list: [Record], offset: Int, link: Link, kind: Kind) -> Bool {
@@ -135,10 +149,20 @@ pub fn Runs.merge_by_route(
   }
 
   if not @unindexed.is_empty() { @index(proof_only(placement.position)) }
+  spec indexed = self
   run_start = run_for(edit @indexed, placement).start
   front = placement.position - unread.size
   edit position = @routes.get_or_insert(route, no_position)
-  if position >= max(front, run_start) { return true }
+  if position >= max(front, run_start) {
+    if records.watch_at(unread, position - front) != route.watch {
+      panic("a route has its watch's record")
+    }
+
+    prove indexed.offers(Placement { ..placement, position })
+    prove (old self).offers(Placement { ..placement, position })
+    proof repeat_is_at(unread, list, position - front, placement.link, placement.kind)
+    return true
+  }
 
   position = placement.position
   false
@@ -157,12 +181,12 @@ pub spec fn Runs.follows(self, before: Runs, link: Link, kind: Kind, position: I
 fn Runs.index(edit self, end: ProofOnly<Int>) {
   proved require end >= 0 and @ends_by(end)
   claim @ends_by(end)
-  claim @unindexed.size == 0 and is_within(@indexed, old @indexed, old @unindexed)
+  claim @unindexed.size == 0 and is_within(@indexed, old @indexed, @routes, old @unindexed)
 
-  proof all_end_by(@indexed, @unindexed, end)
+  proof all_end_by(@indexed, @routes, @unindexed, end)
   for done, placement in @unindexed {
-    invariant is_in_order(@indexed, [], end)
-    invariant is_within(@indexed, old @indexed, @unindexed[..done])
+    invariant is_in_order(@indexed, @routes, [], end)
+    invariant is_within(@indexed, old @indexed, old @routes, @unindexed[..done])
 
     run_for(edit @indexed, placement).positions[placement.side] = placement.position
   }
@@ -170,9 +194,14 @@ fn Runs.index(edit self, end: ProofOnly<Int>) {
   @unindexed.clear()
 }
 
-spec fn is_within(now: Map<Link, Run>, indexed: Map<Link, Run>, later: [Placement]) -> Bool {
+spec fn is_within(
+  now: Map<Link, Run>,
+  indexed: Map<Link, Run>,
+  routes: Routes,
+  later: [Placement],
+) -> Bool {
   every spot: Placement {
-    if spot.position >= 0 and offers(now, [], spot) { offers(indexed, later, spot) }
+    if spot.position >= 0 and offers(now, routes, [], spot) { offers(indexed, routes, later, spot) }
   }
 }
 
@@ -194,7 +223,15 @@ pub fn Runs.forget_before(edit self, front: Int, list: ProofOnly<List<Record>>) 
   )
   @unindexed.retain(placement => placement.position >= front)
   proof if (old self).describes(list, front) {
-    only_forgets(old @indexed, @indexed, old @unindexed, front, front + size_of(list))
+    only_forgets(
+      old @indexed,
+      @indexed,
+      old @routes,
+      @routes,
+      old @unindexed,
+      front,
+      front + size_of(list),
+    )
   }
 }
 
@@ -213,7 +250,7 @@ pub fn Runs.shrink_to_fit(edit self, front: ProofOnly<Int>, list: ProofOnly<List
   @unindexed.shrink_to_fit()
   @routes.shrink_to_fit()
   proof if (old self).describes(list, front) {
-    all_end_by(old @indexed, @unindexed, front + size_of(list))
+    all_end_by(old @indexed, old @routes, @unindexed, front + size_of(list))
   }
 }
 
@@ -222,34 +259,42 @@ proof fn repeat_is_at(bytes: [u8], list: [Record], offset: Int, link: Link, kind
   claim has_repeat(list, records.watch_at(bytes, offset), link, kind)
 }
 
-proof fn all_end_by(indexed: Map<Link, Run>, later: [Placement], end: Int) {
-  require is_in_order(indexed, later, end)
-  claim is_in_order(indexed, [], end)
+proof fn all_end_by(indexed: Map<Link, Run>, routes: Routes, later: [Placement], end: Int) {
+  require is_in_order(indexed, routes, later, end)
+  claim is_in_order(indexed, routes, [], end)
     and every placement in later { 0 <= placement.position <= end }
   claim every spot: Placement {
-    if offers(indexed, later, spot) { spot.position <= end }
+    if offers(indexed, routes, later, spot) { spot.position <= end }
   }
 
-  if later.last() is some(last) { all_end_by(indexed, later[..later.size - 1], last.position) }
+  if later.last() is some(last) {
+    all_end_by(indexed, routes, later[..later.size - 1], last.position)
+  }
 }
 
 proof fn only_forgets(
   indexed: Map<Link, Run>,
   kept: Map<Link, Run>,
+  routes: Routes,
+  kept_routes: Routes,
   later: [Placement],
   front: Int,
   end: Int,
 ) {
-  require is_in_order(indexed, later, end), every link, run in kept { indexed.get(link) == run }
+  require is_in_order(indexed, routes, later, end),
+    every link, run in kept { indexed.get(link) == run }
+  require every route, position in kept_routes { routes.get(route) == position }
 
   spec unread = later.filter(placement => placement.position >= front)
-  claim is_in_order(kept, unread, end)
+  claim is_in_order(kept, kept_routes, unread, end)
   claim every spot: Placement {
-    if spot.position >= front and offers(kept, unread, spot) { offers(indexed, later, spot) }
+    if spot.position >= front and offers(kept, kept_routes, unread, spot) {
+      offers(indexed, routes, later, spot)
+    }
   }
 
   if later.last() is some(last) {
-    only_forgets(indexed, kept, later[..later.size - 1], front, last.position)
+    only_forgets(indexed, kept, routes, kept_routes, later[..later.size - 1], front, last.position)
   }
 }
 

@@ -267,22 +267,30 @@ pub inline fn TaskTable.deliver(
 
   edit task = @tasks.at(id.key)
   task.queue.push(change, watch, subject, edit @accounts[task.user.index])
-  wake(edit task, id, edit @run_queue)
+  wake(id, edit task.is_asleep, edit task.is_in_run_queue, edit @run_queue)
 }
 
 // Tells a task of an event that no record could hold.
 pub fn TaskTable.lose(edit self, id: TaskId, kind: Kind, cookie: u64) {
+  claim @inbox(id).follows_loss((old self).inbox(id), kind, cookie)
+  claim every other: TaskId { other == id or @inbox(other) == (old self).inbox(other) }
+
   edit task = @tasks.at(id.key)
   task.queue.lose(kind, cookie, edit @accounts[task.user.index])
-  wake(edit task, id, edit @run_queue)
+  wake(id, edit task.is_asleep, edit task.is_in_run_queue, edit @run_queue)
 }
 
-inline fn wake(edit task: Task, id: TaskId, edit run_queue: Deque<TaskId>) {
-  if not task.is_asleep { return }
+inline fn wake(
+  id: TaskId,
+  edit is_asleep: Bool,
+  edit is_in_run_queue: Bool,
+  edit run_queue: Deque<TaskId>,
+) {
+  if not is_asleep { return }
 
-  task.is_asleep = false
-  if not task.is_in_run_queue {
-    task.is_in_run_queue = true
+  is_asleep = false
+  if not is_in_run_queue {
+    is_in_run_queue = true
     run_queue.push_back(id)
   }
 }
