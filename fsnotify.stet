@@ -6,7 +6,7 @@ part promises
 
 import ./kernel/accounts
 import ./kernel/audience {
-  are_flagged, are_held, detach, folder_watch, own_target, own_watch, target_of, tell_file,
+  are_flagged, are_held, detach, keep_listeners, own_target, own_watch, target_of, tell_file,
   tell_folder, unmark_if_treeless,
 }
 import ./kernel/backlog { Record }
@@ -14,11 +14,12 @@ import ./kernel/errors
 import ./kernel/event_queue { Subject }
 import ./kernel/inbox { Inbox, News, listener_of }
 import ./kernel/lineage { Lineage }
+import ./kernel/reach { are_marked }
 import ./kernel/records
 import ./kernel/stamps { Quiet, quiet_attributes, quiet_writes }
 import ./kernel/task_table { TaskTable }
 import ./kernel/tree { Place, Slot, Tree }
-import ./kernel/watch_table { Watch, WatchTable, mask_of }
+import ./kernel/watch_table { Target, Watch, WatchTable, mask_of }
 
 pub type BadRecord = records.BadRecord
 pub type Error = errors.Error
@@ -53,6 +54,8 @@ pub type Kernel {
   claim @files.is_whole()
   claim are_flagged(@files, @watches)
   claim are_held(@files, @watches, @tasks)
+  claim @lineage.follows(@files, changed: none)
+  claim are_marked(@lineage, @watches)
   // A stamp only calls a change a repeat if every watch that wants it already has it to read.
   claim every file: Slot {
     every kind: Kind {
@@ -131,6 +134,14 @@ pub fn Kernel.exit(edit self, task: TaskId) fails Error {
 
   for done, file in watched {
     invariant @files.is_whole() and are_flagged(@files, @watches)
+    invariant @lineage.follows(@files, changed: none) and are_marked(@lineage, @watches)
+    invariant @lineage.keeps_nesting(old @lineage, changed: none)
+    invariant every target: Target {
+      every owner: TaskId {
+        owner == task or @watches.watch_of(target, owner) == (old @watches).watch_of(target, owner)
+      }
+    }
+
     invariant @files.only_flags(old @files) and @files.adds_no_repeats(old @files)
     invariant every slot: Slot {
       every owner: TaskId {
@@ -142,6 +153,9 @@ pub fn Kernel.exit(edit self, task: TaskId) fails Error {
 
     detach(edit @files, edit @lineage, edit @watches, file, task)
   }
+
+  proof reach.listeners_stay(old @lineage, old @watches, @lineage, @watches, none)
+  prove every target: Target { @watches.watch_of(target, task) is none }
 }
 
 // Watches a file, or a folder and its entries. If the task already watches it, this replaces that
@@ -150,7 +164,7 @@ pub fn Kernel.exit(edit self, task: TaskId) fails Error {
 pub fn Kernel.watch(edit self, task: TaskId, file: FileId, kinds: [Kind] = Kind.all) -> WatchId
     fails Error {
   claim if succeeds {
-    @begins_watch(old self, (old @files).slot_of(file), task, result, kinds)
+    @begins_watch(old self, (old @files).slot_of(file), task, result, kinds, is_tree: false)
   }
 
   @start_watch(task, file, kinds, is_tree: false)
@@ -164,6 +178,10 @@ pub fn Kernel.watch_tree(
   folder: FileId,
   kinds: [Kind] = Kind.all,
 ) -> WatchId fails Error {
+  claim if succeeds {
+    @begins_watch(old self, (old @files).slot_of(folder), task, result, kinds, is_tree: true)
+  }
+
   @start_watch(task, folder, kinds, is_tree: true)
 }
 
@@ -174,6 +192,15 @@ fn Kernel.start_watch(
   kinds: [Kind],
   is_tree: Bool,
 ) -> WatchId fails Error {
+  claim if succeeds {
+    @begins_watch(old self, (old @files).slot_of(file), task, result, kinds, is_tree)
+  } else {
+    @keeps_everything(old self)
+  }
+
+  claim @files.only_flags(old @files) and @keeps_inboxes(old self, changed: none)
+  claim @tasks.keeps_tasks(old @tasks)
+
   slot = @files.slot_of(file)
   top = if is_tree { some(@files.as_folder(slot) else fail :not_a_folder) } else { none }
   id = @watches.find(target_of(@files, slot), task) else @tasks.add_watch(task, slot)
@@ -196,7 +223,7 @@ fn Kernel.start_watch(
   }
 
   prove @tasks.only_sets(old @tasks, task, id, slot)
-  prove @begins_watch(old self, slot, task, id, kinds)
+  prove @begins_watch(old self, slot, task, id, kinds, is_tree)
   id
 }
 
@@ -209,6 +236,26 @@ pub fn Kernel.unwatch(edit self, task: TaskId, watch: WatchId) fails Error {
   // What was a repeat to this watch is news to a tree watch above it, which takes over.
   if @lineage.is_covered(@files.as_folder(file)) { @files.forget_repeats() }
   detach(edit @files, edit @lineage, edit @watches, file, task)
+  proof if (old @files).as_folder(file) is some(folder) {
+    reach.uncovered_is_unheard(old @lineage, old @watches, folder)
+  }
+
+  proof reach.listeners_stay(old @lineage, old @watches, @lineage, @watches, none)
+  proof if not (old @lineage).is_covered((old @files).as_folder(file)) {
+    prove every other: TaskId {
+      reach.differ_at_leaf(old @lineage, old @watches, @lineage, @watches, other, none)
+    }
+
+    prove every slot: Slot {
+      every other: TaskId {
+        every kind: Kind {
+          listener = audience.folder_listener(@files, @lineage, @watches, slot, other, kind)
+          listener is none or listener == (old self).folder_listener(slot, other, kind)
+        }
+      }
+    }
+  }
+
   prove @ends_watches(old self, task, watch)
 }
 
@@ -284,12 +331,25 @@ pub fn Kernel.create_folder(edit self, folder: FileId, name: Str) -> FileId fail
 
 simd fn Kernel.create(edit self, folder: FileId, name: Str, is_folder: Bool) -> FileId fails Error {
   claim if succeeds { @creates(old self, result, folder) }
-  claim @keeps_watches(old self) and @only_reports(old self)
+  claim @keeps_watches(old self) and @only_reports(old self) and @announces_changes(old self)
+  claim if fails { @keeps_everything(old self) }
 
+  proof tree.nesting_is_true(@files)
   slot = @files.add(folder, name, is_folder)
+  proof tree.nesting_is_true(@files)
+  proof tree.files_differ(@files, slot)
   if @files.as_folder(slot) is some(number) { @lineage.add(edit @files, number) }
+  proof reach.listeners_stay(
+    old @lineage,
+    @watches,
+    @lineage,
+    @watches,
+    @files.standing(slot)?.folder,
+  )
   proof audience.targets_differ(@files, slot)
   prove @keeps_watches(old self)
+  proof listeners_want(self, slot, :created)
+  proof wants_stay(self, old self)
   @notify_folder(slot, :created)
   proof tree.id_leads_back(@files, slot)
   @files.id_of(slot)
@@ -300,7 +360,7 @@ pub inline fn Kernel.write(edit self, file: FileId) fails Error {
   claim if succeeds { @has_reported((old @files).slot_of(file), :modified) }
 
   proof if @files.slot_of(file) returns slot {
-    audience.all_quiet_has_no_watches(@files, @watches, slot)
+    audience.all_quiet_has_no_watches(@files, @lineage, @watches, slot)
   }
 
   if not @files.write_if_quiet(file) { @write_and_notify(file) }
@@ -323,7 +383,7 @@ pub inline fn Kernel.set_attributes(edit self, file: FileId, attributes: u32) fa
   }
 
   proof if @files.slot_of(file) returns slot {
-    audience.all_quiet_has_no_watches(@files, @watches, slot)
+    audience.all_quiet_has_no_watches(@files, @lineage, @watches, slot)
   }
 
   if not @files.set_attributes_if_quiet(file, attributes) { @set_and_notify(file, attributes) }
@@ -344,8 +404,11 @@ inline fn Kernel.is_news(self, file: Slot, kind: Kind, change: Quiet) -> Bool {
   proved require @files.standing(file) is not none and repeat_of(kind) == change
   claim result or @has_reported(file, kind)
 
-  proof audience.all_quiet_has_no_watches(@files, @watches, file)
+  proof audience.all_quiet_has_no_watches(@files, @lineage, @watches, file)
   proof audience.unflagged_is_unwatched(@files, @watches, file)
+  proof if @files.parent(file) is some(folder) {
+    reach.uncovered_is_unheard(@lineage, @watches, folder)
+  }
 
   if @files.is_quiet(file, change) { return false }
   @files.is_watched(file)
@@ -355,6 +418,9 @@ inline fn Kernel.is_news(self, file: Slot, kind: Kind, change: Quiet) -> Bool {
 
 // A folder under a tree watch may have no watch of its own, but its entries mustn't become quiet.
 inline fn Kernel.note_unheard(edit self, file: Slot) {
+  proved require @files.standing(file) is not none
+  claim @files.only_restamps(old @files)
+
   if not @lineage.is_covered(@files.parent(file)) { @files.note_unheard(file) }
 }
 
@@ -362,6 +428,8 @@ inline fn Kernel.notify_change(edit self, file: Slot, kind: Kind, change: Quiet)
   proved require @files.standing(file) is not none and repeat_of(kind) == change
   claim @has_reported(file, kind) and @keeps_watches(old self)
   claim @only_reports(old self)
+
+  proof listeners_want(self, file, kind)
 
   // Each watch that wants this will now have an unread record of it, or a notice.
   may_repeat = @files.note_report(file, change)
@@ -377,7 +445,12 @@ pub fn Kernel.remove(edit self, file: FileId) fails Error {
   claim if succeeds { @files.standing((old @files).slot_of(file)) is none }
 
   if @files.remove_if_quiet(file) {
-    proof audience.all_quiet_has_no_watches(old @files, old @watches, (old @files).slot_of(file))
+    proof audience.all_quiet_has_no_watches(
+      old @files,
+      old @lineage,
+      old @watches,
+      (old @files).slot_of(file),
+    )
     return
   }
 
@@ -390,13 +463,18 @@ fn Kernel.delete(edit self, file: Slot) {
   proved require @files.can_remove(file)
   claim every task: TaskId { @announces_removal(old self, file, task) }
   claim own_target(old @files, file) is some(target) and @watches.only_clears(old @watches, target)
-  claim @last_cookie == old @last_cookie
+  claim @last_cookie == old @last_cookie and @lineage.only_loses(old @lineage)
   claim @files.standing(file) is none and @files.only_changes(old @files, file)
   claim @keeps_watches(old self) and @only_reports(old self)
+  claim keep_listeners(@files, old @lineage, old @watches, @lineage, @watches)
 
   proof audience.targets_differ(@files, file)
+  proof tree.removable_is_leaf(@files, file)
+  proof listeners_want(self, file, :deleted)
 
   @notify_folder(file, :deleted)
+  prove @only_reports(old self)
+  proof wants_stay(self, old self)
   spec told = @tasks
   proof audience.unflagged_is_unwatched(@files, @watches, file)
   if @files.is_watched(file) { @end_watches(file) }
@@ -405,12 +483,35 @@ fn Kernel.delete(edit self, file: Slot) {
     inbox.stays_heard(start, start, told.inbox(task), end)
   }
 
+  spec ended = self
   if @files.as_folder(file) is some(folder) { @lineage.remove(folder) }
   @files.remove(file)
+  proof tree.nesting_is_true(@files)
+  proof reach.listeners_stay(
+    old @lineage,
+    old @watches,
+    @lineage,
+    @watches,
+    (old @files).standing(file)?.folder,
+  )
+  prove keep_listeners(@files, old @lineage, old @watches, @lineage, @watches)
+  proof reach.listeners_stay(
+    old @lineage,
+    @watches,
+    @lineage,
+    @watches,
+    (old @files).standing(file)?.folder,
+  )
+  prove keep_listeners(@files, old @lineage, @watches, @lineage, @watches)
+  prove every other: Slot {
+    every kind: Kind {
+      if ended.has_reported(other, kind) { @has_reported(other, kind) }
+    }
+  }
 }
 
 fn Kernel.end_watches(edit self, file: Slot) {
-  proved require @files.standing(file) is not none
+  proved require @files.can_remove(file)
   claim own_target(@files, file) is some(target) and @watches.only_clears(old @watches, target)
   claim every task: TaskId {
     listener = (old self).own_listener(file, task, :self_deleted)
@@ -419,9 +520,30 @@ fn Kernel.end_watches(edit self, file: Slot) {
 
   claim @only_reports(old self)
 
+  proof listeners_want(self, file, :self_deleted)
   @notify_file(file, :self_deleted)
   spec told = @tasks
   ended = @watches.remove_all(target_of(@files, file))
+  proof tree.removable_is_leaf(@files, file)
+  prove every task: TaskId {
+    reach.differ_at_leaf(
+      @lineage,
+      old @watches,
+      @lineage,
+      @watches,
+      task,
+      @files.standing(file)?.folder,
+    )
+  }
+
+  proof reach.listeners_stay(
+    @lineage,
+    old @watches,
+    @lineage,
+    @watches,
+    @files.standing(file)?.folder,
+  )
+  prove keep_listeners(@files, @lineage, old @watches, @lineage, @watches)
   for done, watch in ended {
     invariant @tasks.keeps_tasks(told)
       and every task: TaskId { @tasks.inbox(task) == told.inbox(task) }
@@ -456,8 +578,12 @@ pub simd fn Kernel.move(edit self, file: FileId, folder: FileId, name: Str) fail
 
   slot = @files.slot_of(file)
   _ = @files.slot_of(folder)
-  if file == root { fail :is_root }
+  if @files.parent(slot) is none { fail :is_root }
   place = @files.place(folder, name)
+  if @files.as_folder(slot) is some(moved) and @lineage.is_within(place.folder, moved) {
+    fail :inside_itself
+  }
+
   if @files.check_move(slot, place) is some(occupant) {
     if occupant == slot { return }
     proof tree.removable_is_empty(@files, occupant, slot)
@@ -465,6 +591,10 @@ pub simd fn Kernel.move(edit self, file: FileId, folder: FileId, name: Str) fail
   }
 
   spec cleared = self
+  proof if @files.standing(slot)?.folder is some(moved) {
+    lineage.stays_outside(old @lineage, @lineage, place.folder, moved)
+  }
+
   @move_to(slot, place)
   prove every task: TaskId {
     @announces_move(old self, slot, task) and every other: Slot {
@@ -482,23 +612,47 @@ pub simd fn Kernel.move(edit self, file: FileId, folder: FileId, name: Str) fail
 // No file may have the place's name.
 inline fn Kernel.move_to(edit self, file: Slot, place: Place) {
   proved require @files.standing(file)?.parent is not none and @files.has_folder(place.folder)
+  proved require not (@files.standing(file)?.folder is some(moved)
+    and @lineage.descends(place.folder, moved))
   claim every task: TaskId { @announces_move(old self, file, task) }
   claim @files.standing(file)?.parent == place.folder and @files.only_changes(old @files, file)
   claim @keeps_watches(old self) and @only_reports(old self)
 
+  proof listeners_want(self, file, :moved_from)
   @last_cookie += 1
   @notify_folder(file, :moved_from, @last_cookie)
   @files.move(file, place)
   if @files.as_folder(file) is some(folder) {
+    proof tree.nesting_is_true(@files)
+    @lineage.move(edit @files, folder, @last_cookie)
+
     // To a tree watch above the folder, no change under it is a repeat any more.
     if @lineage.is_covered(place.folder) { @files.forget_repeats() }
-    @lineage.move(edit @files, folder, @last_cookie)
+    proof if @lineage.top_of(place.folder) is none {
+      reach.listeners_only_leave(old @lineage, @lineage, @watches, folder)
+    }
   }
 
   spec departed = @tasks
+  spec moved = self
+  proof listeners_want(self, file, :moved_to)
+  proof listeners_want(self, file, :self_moved)
+  proof wants_stay(self, old self)
   @notify_folder(file, :moved_to, @last_cookie)
   spec arrived = @tasks
   @notify_file(file, :self_moved, @last_cookie)
+  prove every task: TaskId {
+    every record in @inbox(task).records {
+      (old self).inbox(task).records.has(record)
+        or (record.cookie == @last_cookie and match record.kind {
+          :moved_from => (old self).hears(file, task, record.watch, :moved_from)
+          :moved_to => moved.hears(file, task, record.watch, :moved_to)
+          :self_moved => moved.hears(file, task, record.watch, :self_moved)
+          else => false
+        })
+    }
+  }
+
   prove every task: TaskId {
     @announces_move(old self, file, task) and @inbox(task).extends((old self).inbox(task))
   } by {

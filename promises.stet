@@ -13,9 +13,13 @@ spec fn Kernel.own_listener(self, file: Slot, task: TaskId, kind: Kind) -> Watch
   listener_of(@watch_on(file, task), kind)
 }
 
-// The task's watch on the folder that the file is in, if it wants this kind.
+// The task's nearest watch that covers the file as an entry, and wants this kind.
 spec fn Kernel.folder_listener(self, file: Slot, task: TaskId, kind: Kind) -> WatchId? {
-  listener_of(folder_watch(@files, @watches, file, task), kind)
+  audience.folder_listener(@files, @lineage, @watches, file, task, kind)
+}
+
+spec fn Kernel.hears(self, file: Slot, task: TaskId, watch: WatchId, kind: Kind) -> Bool {
+  @folder_listener(file, task, kind) == watch or @own_listener(file, task, kind) == watch
 }
 
 // Each watch that wants this write or attribute change has a notice to read, or else a record of it
@@ -107,6 +111,8 @@ spec fn Kernel.only_reports(self, before: Kernel) -> Bool {
 }
 
 spec fn Kernel.wants(self, task: TaskId, watch: WatchId, kind: Kind) -> Bool {
+  opaque
+
   @tasks.watched(task, watch) is some(file) and @own_listener(file, task, kind) == watch
 }
 
@@ -139,7 +145,8 @@ spec fn Kernel.keeps_everything(self, before: Kernel) -> Bool {
     and every file: Slot { @files.standing(file) == before.files.standing(file) }
 }
 
-// The task has a watch on the file for these kinds, and every other watch is as it was.
+// The task has a watch on the file with these kinds and this reach, and every other watch is as it
+// was.
 spec fn Kernel.begins_watch(
   self,
   before: Kernel,
@@ -147,13 +154,14 @@ spec fn Kernel.begins_watch(
   task: TaskId,
   id: WatchId,
   kinds: [Kind],
+  is_tree: Bool,
 ) -> Bool {
   watch = @watch_on(file, task) else return false
   wants_kinds = every kind: Kind {
     watch.wants(kind) == (kinds.has(kind) or kind is :self_deleted)
   }
 
-  watch.id == id and wants_kinds and every slot: Slot {
+  watch.id == id and watch.is_tree == is_tree and wants_kinds and every slot: Slot {
     every owner: TaskId {
       (slot == file and owner == task) or @watch_on(slot, owner) == before.watch_on(slot, owner)
     }
@@ -167,6 +175,25 @@ spec fn Kernel.ends_watches(self, before: Kernel, task: TaskId, id: WatchId?) ->
       watch = before.watch_on(file, owner)
       has_ended = owner == task and (id is none or id == watch?.id)
       @watch_on(file, owner) == if has_ended { none } else { watch }
+    }
+  }
+}
+
+proof fn listeners_want(kernel: Kernel, file: Slot, kind: Kind) {
+  claim every task: TaskId {
+    every watch: WatchId {
+      if kernel.hears(file, task, watch, kind) { kernel.wants(task, watch, kind) }
+    }
+  }
+}
+
+proof fn wants_stay(now: Kernel, was: Kernel) {
+  require now.keeps_watches(was)
+  claim every task: TaskId {
+    every watch: WatchId {
+      every kind: Kind {
+        if now.wants(task, watch, kind) { was.wants(task, watch, kind) }
+      }
     }
   }
 }

@@ -4,6 +4,7 @@
 import ./event_queue { Subject }
 import ./inbox { News, listener_of }
 import ./lineage { Lineage }
+import ./reach { are_marked, entry_listener, if_tree, listener_above, listener_from }
 import ./records { Change, Kind, WatchId }
 import ./stamps { all_quiet }
 import ./task_table { TaskId, TaskTable }
@@ -26,8 +27,32 @@ pub spec fn own_watch(files: Tree, watches: WatchTable, file: Slot, task: TaskId
   watches.watch_of(try own_target(files, file), task)
 }
 
-pub spec fn folder_watch(files: Tree, watches: WatchTable, file: Slot, task: TaskId) -> Watch? {
-  watches.watch_of(:folder(try (try files.standing(file)).parent), task)
+pub spec fn folder_listener(
+  files: Tree,
+  lineage: Lineage,
+  watches: WatchTable,
+  file: Slot,
+  task: TaskId,
+  kind: Kind,
+) -> WatchId? {
+  entry_listener(lineage, watches, try (try files.standing(file)).parent, task, kind)
+}
+
+pub spec fn keep_listeners(
+  files: Tree,
+  was: Lineage,
+  had: WatchTable,
+  now: Lineage,
+  has: WatchTable,
+) -> Bool {
+  every file: Slot {
+    every task: TaskId {
+      every kind: Kind {
+        folder_listener(files, now, has, file, task, kind)
+          == folder_listener(files, was, had, file, task, kind)
+      }
+    }
+  }
 }
 
 // Every watch is on a file that exists, and whose flag says that it's watched.
@@ -61,8 +86,11 @@ pub fn detach(
   proved require files.is_whole()
     and files.standing(file) is not none
     and are_flagged(files, watches)
+  proved require lineage.follows(files, changed: none) and are_marked(lineage, watches)
   claim files.is_whole() and are_flagged(files, watches) and files.only_flags(old files)
-  claim files.adds_no_repeats(old files)
+  claim files.adds_no_repeats(old files) and files.renews_no_links(old files)
+  claim lineage.follows(files, changed: none) and are_marked(lineage, watches)
+  claim lineage.keeps_nesting(old lineage, changed: none)
   claim own_target(files, file) is some(target)
     and watches.only_sets(old watches, target, task, none)
 
@@ -77,6 +105,11 @@ pub fn unmark_if_treeless(
   watches: WatchTable,
   file: Slot,
 ) {
+  proved require files.is_whole() and files.standing(file) is not none
+  proved require lineage.follows(files, changed: none) and are_marked(lineage, watches)
+  claim lineage.follows(files, changed: none) and are_marked(lineage, watches)
+  claim files.only_restamps(old files) and lineage.keeps_nesting(old lineage, changed: none)
+
   folder = files.as_folder(file) else return
   if lineage.is_top(folder) and not watches.has_tree_watch(folder) {
     lineage.set_top(edit files, folder, false)
@@ -94,9 +127,9 @@ pub inline fn tell_folder(
   cookie: u64 = 0,
   subject: Subject? = none,
 ) {
-  proved require files.standing(file) is not none
+  proved require files.standing(file) is not none and are_marked(lineage, watches)
   claim tasks.only_hears(old tasks) and every task: TaskId {
-    listener = listener_of(folder_watch(files, watches, file, task), kind)
+    listener = folder_listener(files, lineage, watches, file, task, kind)
     tasks.inbox(task)
       .follows_news((old tasks).inbox(task), listener, News { kind, cookie, link: subject?.link })
   }
@@ -106,6 +139,7 @@ pub inline fn tell_folder(
     broadcast(files.change(file, kind, cookie), subject, list.watches, edit tasks)
   }
 
+  proof reach.uncovered_is_unheard(lineage, watches, folder)
   if lineage.is_covered(folder) {
     tell_trees(files, lineage, watches, edit tasks, file, kind, cookie, subject)
   }
@@ -123,7 +157,15 @@ fn tell_trees(
   cookie: u64,
   subject: Subject?,
 ) {
+  proved require files.standing(file) is not none and are_marked(lineage, watches)
+  spec news = News { kind, cookie, link: subject?.link }
+  claim tasks.only_hears(old tasks) and every task: TaskId {
+    listener = distant_listener(files, lineage, watches, file, task, kind)
+    tasks.inbox(task).follows_news((old tasks).inbox(task), listener, news)
+  }
+
   folder = files.parent(file) else return
+  proof reach.skips_to_top(lineage, watches, folder)
   var next = lineage.top_above(folder)
   if next is none { return }
 
@@ -131,18 +173,84 @@ fn tell_trees(
   var told = watches.tasks_wanting(folder, kind)
   var trail = Trail(folder, change.padded_name[..change.name_size])
   while next is some(top) {
+    invariant tasks.only_hears(old tasks) and every task: TaskId {
+      listener = distant_listener(files, lineage, watches, file, task, kind)
+      if next is none or told.has(task) {
+        tasks.inbox(task).follows_news((old tasks).inbox(task), listener, news)
+      } else {
+        tasks.inbox(task) == (old tasks).inbox(task)
+          and listener == listener_from(lineage, watches, next, task, kind)
+      }
+    }
+
+    proof reach.skips_to_top(lineage, watches, top)
     next = lineage.top_above(top)
     list = watches.on(:folder(top)) else panic("a top has watches")
+    prove every task: TaskId {
+      watch_among(list.watches, task) == watches.watch_of(:folder(top), task)
+    }
+
     if not list.wants(kind) { continue }
 
     trail.climb_to(files, lineage, top)
-    for watch in list.watches {
-      if not watch.is_tree or not watch.wants(kind) or told.has(watch.task) { continue }
-      tell_by_trail(trail, change, subject, watch, edit tasks)
+    tell_top(trail, change, subject, list.watches, edit tasks, edit told, is_last: next is none)
+  }
+}
 
-      // Most files are in just one tree, and then the set needn't allocate.
-      if next is not none { told.add(watch.task) }
+// The task's listener, unless that's its watch on the file's own folder.
+spec fn distant_listener(
+  files: Tree,
+  lineage: Lineage,
+  watches: WatchTable,
+  file: Slot,
+  task: TaskId,
+  kind: Kind,
+) -> WatchId? {
+  folder = try (try files.standing(file)).parent
+  if listener_of(watches.watch_of(:folder(folder), task), kind) is not none { return none }
+  listener_above(lineage, watches, folder, task, kind)
+}
+
+// Tells one folder's tree watches, apart from those whose tasks have been told.
+inline fn tell_top(
+  trail: Trail,
+  change: Change,
+  subject: Subject?,
+  watches: [Watch],
+  edit tasks: TaskTable,
+  edit told: Set<TaskId>,
+  is_last: Bool,
+) {
+  spec news = News { kind: change.kind, cookie: change.cookie, link: subject?.link }
+  proved require has_one_per_task(watches)
+  claim tasks.only_hears(old tasks) and every task: TaskId {
+    listener = if (old told).has(task) {
+      none
+    } else {
+      listener_of(if_tree(watch_among(watches, task)), change.kind)
     }
+
+    tasks.inbox(task).follows_news((old tasks).inbox(task), listener, news)
+      and (is_last or told.has(task) == ((old told).has(task) or listener is not none))
+  }
+
+  for done, watch in watches {
+    invariant tasks.only_hears(old tasks) and every task: TaskId {
+      is_done = watches[..done].any(earlier => earlier.task == task)
+      listener = listener_of(if_tree(watch_among(watches, task)), change.kind)
+      if is_done and not (old told).has(task) {
+        tasks.inbox(task).follows_news((old tasks).inbox(task), listener, news)
+          and (is_last or told.has(task) == (listener is not none))
+      } else {
+        tasks.inbox(task) == (old tasks).inbox(task) and told.has(task) == (old told).has(task)
+      }
+    }
+
+    if not watch.is_tree or not watch.wants(change.kind) or told.has(watch.task) { continue }
+    tell_by_trail(trail, change, subject, watch, edit tasks)
+
+    // Most files are in just one tree, and then the set needn't allocate.
+    if not is_last { told.add(watch.task) }
   }
 }
 
@@ -153,6 +261,13 @@ fn tell_by_trail(
   watch: Watch,
   edit tasks: TaskTable,
 ) {
+  spec news = News { kind: change.kind, cookie: change.cookie, link: subject?.link }
+  claim tasks.only_hears(old tasks)
+  claim tasks.inbox(watch.task).follows_news((old tasks).inbox(watch.task), watch.id, news)
+  claim every task: TaskId {
+    task == watch.task or tasks.inbox(task) == (old tasks).inbox(task)
+  }
+
   path = trail.path() else return tasks.lose(watch.task, change.kind, change.cookie)
   tasks.deliver(
     watch.task,
@@ -231,17 +346,27 @@ pub proof fn unflagged_is_unwatched(files: Tree, watches: WatchTable, file: Slot
   }
 }
 
-pub proof fn all_quiet_has_no_watches(files: Tree, watches: WatchTable, file: Slot) {
+pub proof fn all_quiet_has_no_watches(
+  files: Tree,
+  lineage: Lineage,
+  watches: WatchTable,
+  file: Slot,
+) {
   require files.is_whole(), are_flagged(files, watches)
+  require lineage.follows(files, changed: none), are_marked(lineage, watches)
   claim if files.quiet(file) == all_quiet {
     every task: TaskId {
-      own_watch(files, watches, file, task) is none
-        and folder_watch(files, watches, file, task) is none
+      own_watch(files, watches, file, task) is none and every kind: Kind {
+        folder_listener(files, lineage, watches, file, task, kind) is none
+      }
     }
   }
 
   // The stamp answers for the flags of the file and its folder, and they answer for the watches.
   if files.quiet(file) == all_quiet { tree.all_quiet_is_unwatched(files, file) }
+  if files.standing(file)?.parent is some(folder) {
+    reach.uncovered_is_unheard(lineage, watches, folder)
+  }
 }
 
 pub proof fn targets_differ(files: Tree, file: Slot) {

@@ -121,7 +121,7 @@ pub proof fn header_is_at(bytes: [u8], list: [Record], index: Int) {
   spec record = list[index]
   claim 0 <= start and start + record.size() == size_of(list[..index + 1]) <= bytes.size
   claim (start + record.size() == bytes.size) == (index + 1 == list.size)
-  claim records.size_at(bytes, start) == record.size()
+  claim records.size_at(bytes, start) == record.size() <= records.max_record_size
   claim records.watch_at(bytes, start) == record.watch
   claim records.kind_at(bytes, start) == record.kind
   claim records.cookie_at(bytes, start) == record.cookie

@@ -181,7 +181,10 @@ pub fn EventQueue.read(edit self, edit buffer: [u8], edit account: Account) -> S
 
   if @is_empty() { return 0 }
   unread = @storage[@head..@tail]
+  proof if @pending.size > 0 { backlog.header_is_at(unread, @pending, 0) }
+  proof if @pending.size > 1 { backlog.header_is_at(unread, @pending, 1) }
   needed = if unread.is_empty() { header_size } else { unit_end(unread, 0) }
+  prove needed <= 2 * max_record_size
   if buffer.size < needed { fail :buffer_too_small(needed) }
 
   size = readable_size(unread, buffer.size, @pending)

@@ -22,7 +22,7 @@ test "each folder knows its nearest top, and just the files under none are quiet
       }
       1 => {
         place = files.place(files.id_of(other), name)
-        _ = files.check_move(room, place) catch :inside_itself { continue }
+        if lineage.is_within(place.folder, number_of(files, room)) { continue }
         files.move(room, place)
         lineage.move(edit files, number_of(files, room), u64(step))
       }

@@ -263,6 +263,10 @@ proof fn all_end_by(indexed: Map<Link, Run>, routes: Routes, later: [Placement],
   require is_in_order(indexed, routes, later, end)
   claim is_in_order(indexed, routes, [], end)
     and every placement in later { 0 <= placement.position <= end }
+  claim every placement in later {
+    every _, position in routes { position <= placement.position }
+  }
+
   claim every spot: Placement {
     if offers(indexed, routes, later, spot) { spot.position <= end }
   }

@@ -107,6 +107,8 @@ pub type Tree {
   }
   claim every pub method except [note_report] { @adds_no_repeats(old self) }
   claim every pub method { @renews_no_links(old self) }
+  claim every pub method except [add, remove, move] { @keeps_nesting(old self, changed: none) }
+  claim every pub method except [remove, set_covered, note_unheard] { @only_hushes(old self, none) }
 
 // All that decides who hears of a change to a file, and whether it's a repeat.
 pub spec data Standing {
@@ -146,6 +148,43 @@ pub spec fn Tree.only_flags(self, before: Tree) -> Bool {
 
 pub spec fn Tree.has_folder(self, folder: FolderNumber) -> Bool {
   any file: Slot { @standing(file)?.folder == folder }
+}
+
+// The folder that a folder is in. This is none for the root, and for a number that isn't in use.
+pub spec fn Tree.outer(self, folder: FolderNumber) -> FolderNumber? {
+  opaque
+
+  if is_open(@folders, folder) { @folder_parent(folder) } else { none }
+}
+
+pub spec fn Tree.keeps_nesting(self, before: Tree, changed: FolderNumber?) -> Bool {
+  every folder: FolderNumber { folder == changed or @outer(folder) == before.outer(folder) }
+}
+
+// The folder's entries are allowed to be all quiet.
+pub spec fn Tree.is_hushed(self, folder: FolderNumber) -> Bool {
+  opaque
+
+  not was_watched_lately(@folders, folder)
+}
+
+pub spec fn Tree.only_hushes(self, before: Tree, hushed: FolderNumber?) -> Bool {
+  every folder: FolderNumber {
+    if @is_hushed(folder) { folder == hushed or before.is_hushed(folder) }
+  }
+}
+
+pub spec fn Tree.keeps_folders(self, before: Tree) -> Bool {
+  @keeps_nesting(before, changed: none) and @only_hushes(before, none)
+}
+
+// At most, files have become all quiet or stopped being quiet.
+pub spec fn Tree.only_restamps(self, before: Tree) -> Bool {
+  @is_whole()
+    and @adds_no_repeats(before)
+    and @renews_no_links(before)
+    and @keeps_nesting(before, changed: none)
+    and every file: Slot { @standing(file) == before.standing(file) }
 }
 
 pub spec fn Tree.is_named(self, file: Slot, name: Str) -> Bool {
@@ -271,7 +310,16 @@ pub fn Tree.folder_name(self, folder: FolderNumber) -> [u8] {
 }
 
 pub fn Tree.subfolders(self, folder: FolderNumber) -> List<FolderNumber> {
-  @entries.all(folder).filter_map(entry => @as_folder(entry))
+  proved require @is_whole() and @has_folder(folder)
+  claim every inner: FolderNumber {
+    if @outer(inner) == folder { result.has(inner) }
+  }
+
+  claim every inner in result { @has_folder(inner) }
+
+  entries = @entries.all(folder)
+  prove every entry in entries { @standing(entry)?.folder == @as_folder(entry) }
+  entries.filter_map(entry => @as_folder(entry))
 }
 
 pub fn Tree.is_watched(self, file: Slot) -> Bool { @nodes[file].is_watched }
@@ -288,6 +336,9 @@ pub fn Tree.set_watched(edit self, file: Slot, is_watched: Bool) {
 
 // Call this when a folder's entries come under a tree watch, or are no longer under any.
 pub fn Tree.set_covered(edit self, folder: FolderNumber, is_covered: Bool) {
+  proved require @is_whole() and @has_folder(folder)
+  claim @only_hushes(old self, folder) and not (is_covered and @is_hushed(folder))
+
   is_heard = is_covered or @nodes[@folders[folder].slot].is_watched
   if @folders[folder].was_watched_lately == is_heard { return }
   @finish_removal()
@@ -298,6 +349,7 @@ pub fn Tree.set_covered(edit self, folder: FolderNumber, is_covered: Bool) {
 // under a tree watch.
 pub fn Tree.note_unheard(edit self, file: Slot) {
   proved require @is_whole() and @standing(file) is not none
+  claim @only_hushes(old self, @standing(file)?.parent)
 
   number = @parent(file) else return
   edit folder = @folders[number]
@@ -514,6 +566,12 @@ pub inline fn Tree.add(edit self, folder: FileId, name: Str, is_folder: Bool) ->
       and now.parent == (old self).standing((old self).slot_of(folder))?.folder
   }
 
+  claim if fails {
+    @keeps_folders(old self)
+  } else {
+    @keeps_nesting(old self, changed: @standing(result)?.folder)
+  }
+
   place = @place(folder, name)
   if @occupant(place) is not none { fail :already_exists }
 
@@ -559,7 +617,7 @@ fn Tree.finish_removal(edit self) {
   claim @renews_no_links(old self)
   claim @is_whole() and @adds_no_repeats(old self)
   claim every other: Slot { @standing(other) == (old self).standing(other) }
-  claim @departing is none
+  claim @departing is none and @keeps_folders(old self)
 
   if @departing.take() is some(file) { @remove(file) }
 }
@@ -567,6 +625,8 @@ fn Tree.finish_removal(edit self) {
 pub inline fn Tree.remove(edit self, file: Slot) {
   proved require @is_whole() and @can_remove(file)
   claim @standing(file) is none and @only_changes(old self, file)
+  claim @keeps_nesting(old self, changed: (old self).standing(file)?.folder)
+  claim @only_hushes(old self, (old self).standing(file)?.folder)
 
   @unlink(file)
   if @as_folder(file) is some(folder) {
@@ -585,10 +645,10 @@ pub inline fn Tree.remove(edit self, file: Slot) {
   prove @is_whole_except(root_slot)
 }
 
-// Returns the file that has the name now. If that's another file, remove it before the move.
+// Returns the file that has the name now. If that's another file, remove it before the move. The
+// place mustn't be inside the file.
 pub inline fn Tree.check_move(edit self, file: Slot, place: Place) -> Slot? fails Error {
-  proved require @is_whole() and @standing(file) is not none and @has_folder(place.folder)
-  claim if succeeds { @standing(file)?.parent is not none }
+  proved require @is_whole() and @standing(file)?.parent is not none and @has_folder(place.folder)
   claim if succeeds and result is some(found) { (old self).is_named(found, place.name.text) }
   claim if succeeds and result is some(other) and other != file {
     @can_remove(other)
@@ -598,7 +658,6 @@ pub inline fn Tree.check_move(edit self, file: Slot, place: Place) -> Slot? fail
   }
 
   occupant = @occupant(place)
-  if @is_folder(file) and @is_within(@folders[place.folder].slot, file) { fail :inside_itself }
   if occupant is some(other) and other != file {
     if @is_folder(file) and not @is_folder(other) { fail :not_a_folder }
     if @is_folder(other) and not @is_folder(file) { fail :is_a_folder }
@@ -611,6 +670,7 @@ pub inline fn Tree.check_move(edit self, file: Slot, place: Place) -> Slot? fail
 pub inline fn Tree.move(edit self, file: Slot, place: Place) {
   proved require @is_whole() and @standing(file)?.parent is not none and @has_folder(place.folder)
   claim @only_changes(old self, file) and not is_repeat(@quiet(file))
+  claim @keeps_nesting(old self, changed: @standing(file)?.folder)
   claim (old self).standing(file) is some(was)
     and @standing(file) is some(now)
     and now == Standing { ..was, link: now.link, parent: place.folder }
@@ -627,6 +687,7 @@ inline fn Tree.occupant(edit self, place: Place) -> Slot? {
   claim @renews_no_links(old self)
   claim @is_whole() and @adds_no_repeats(old self)
   claim every other: Slot { @standing(other) == (old self).standing(other) }
+  claim @keeps_folders(old self)
   claim if result is some(found) { @standing(found)?.parent == place.folder }
   claim if result is some(found) { (old self).is_named(found, place.name.text) }
 
@@ -640,17 +701,10 @@ inline fn Tree.look_up(self, folder: FolderNumber, name: Name) -> Slot? {
   @entries.find(folder, name, file => @names.bytes(@nodes[file].name) == name.text.bytes)
 }
 
-fn Tree.is_within(self, file: Slot, ancestor: Slot) -> Bool {
-  claim result or ancestor != root_slot
-
-  var current = file
-  while current != ancestor { current = @folders[@parent(current) else return false].slot }
-  true
-}
-
 inline fn Tree.add_node(edit self, is_folder: Bool) -> Slot {
   claim @renews_no_links(old self)
   claim (old self).is_fresh(@link_of(result))
+  claim @keeps_nesting(old self, changed: @as_folder(result)) and @only_hushes(old self, none)
   claim if (old self).is_whole() {
     @is_whole_except(result)
       and @only_changes(old self, result)
@@ -679,6 +733,7 @@ fn Tree.add_slot(edit self) -> FileId {
 fn Tree.add_folder(edit self, slot: Slot) {
   proved require is_used(@nodes, slot) and not @is_folder(slot) and not @is_watched(slot)
   claim @renews_no_links(old self) and (old self).is_fresh(@link_of(slot))
+  claim @keeps_nesting(old self, changed: @as_folder(slot))
   claim @nodes
     == (old @nodes).with_item_at(slot, Node { ..(old @nodes)[slot], folder: @nodes[slot].folder })
   claim @is_folder(slot) and every folder: FolderNumber {
@@ -705,6 +760,7 @@ inline fn Tree.link(edit self, file: Slot, place: Place) {
   proved require @has_folder(place.folder)
   claim @renews_no_links(old self)
   claim @is_whole() and @only_changes(old self, file)
+  claim @keeps_nesting(old self, changed: @standing(file)?.folder) and @only_hushes(old self, none)
   claim @adds_no_repeats(old self) and not is_repeat(@quiet(file))
   claim (old self).standing(file) is some(was)
     and @standing(file) == Standing { ..was, parent: place.folder }
@@ -720,7 +776,7 @@ inline fn Tree.link(edit self, file: Slot, place: Place) {
 inline fn Tree.unlink(edit self, file: Slot) {
   proved require @is_whole() and is_used(@nodes, file) and file != root_slot
   claim @renews_no_links(old self)
-  claim @is_whole_except(file)
+  claim @is_whole_except(file) and @keeps_folders(old self)
   claim differ_only_in_positions(@nodes, old @nodes)
   claim @entries.only_loses(old @entries, file)
 

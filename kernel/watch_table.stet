@@ -156,10 +156,16 @@ pub fn WatchTable.find(self, target: Target, task: TaskId) -> WatchId? {
 }
 
 pub fn WatchTable.has_tree_watch(self, folder: FolderNumber) -> Bool {
+  claim result or every task: TaskId { @watch_of(:folder(folder), task)?.is_tree != true }
+
   @on(:folder(folder)) is some(list) and list.watches.any(watch => watch.is_tree)
 }
 
 pub fn WatchTable.tasks_wanting(self, folder: FolderNumber, kind: Kind) -> Set<TaskId> {
+  claim every task: TaskId {
+    result.has(task) == (@watch_of(:folder(folder), task)?.wants(kind) == true)
+  }
+
   var tasks = Set<TaskId>()
   list = @on(:folder(folder)) else return tasks
   for watch in list.watches {

@@ -115,7 +115,8 @@ pub proof fn all_quiet_is_unwatched(files: Tree, file: Slot) {
   require files.is_whole(), files.quiet(file) == all_quiet
   claim files.standing(file) is some(now)
     and not now.is_watched
-    and now.parent is not none
+    and now.parent is some(parent)
+    and files.is_hushed(parent)
     and every other: Slot {
       if files.standing(other) is some(outer) and outer.folder == now.parent {
         not outer.is_watched
@@ -141,4 +142,32 @@ pub proof fn id_leads_back(files: Tree, file: Slot) {
 pub proof fn removable_is_empty(files: Tree, file: Slot, other: Slot) {
   require files.is_whole(), files.can_remove(file)
   claim if files.standing(file)?.folder is some(folder) { files.standing(other)?.parent != folder }
+}
+
+// Only folders that exist are nested, and just as their standings say.
+pub proof fn nesting_is_true(files: Tree) {
+  require files.is_whole()
+  claim every file: Slot {
+    if files.standing(file) is some(now) and now.folder is some(folder) {
+      files.outer(folder) == now.parent
+    }
+  }
+
+  claim every folder: FolderNumber {
+    if files.outer(folder) is not none { files.has_folder(folder) }
+  }
+
+  claim every file: Slot {
+    if files.standing(file)?.parent is some(folder) { files.has_folder(folder) }
+  }
+}
+
+pub proof fn removable_is_leaf(files: Tree, file: Slot) {
+  require files.is_whole(), files.can_remove(file)
+  claim if files.standing(file)?.folder is some(folder) {
+    (every other: Slot { files.standing(other)?.parent != folder })
+      and every inner: FolderNumber { files.outer(inner) != folder }
+  }
+
+  nesting_is_true(files)
 }
