@@ -71,6 +71,18 @@ pub type Kernel {
   // Events keep their order, go only to watches that want them, and have a new number for each
   // move.
   claim every pub method except [read, exit] { @only_appends(old self) }
+  // Only a change to a file queues anything. Each claims that it tells no watch that it's outside
+  // of.
+  claim every pub method except [
+    read,
+    exit,
+    create_file,
+    create_folder,
+    write,
+    set_attributes,
+    remove,
+    move,
+  ] { @keeps_inboxes(old self, changed: none) }
   // No creation, removal or move is lost without a notice.
   claim every pub method { @announces_changes(old self) }
   // A call that's refused reports nothing, and leaves every file, watch and task where it was.
@@ -319,18 +331,21 @@ pub fn Kernel.status(self, file: FileId) -> FileStatus fails Error {
 
 pub fn Kernel.create_file(edit self, folder: FileId, name: Str) -> FileId fails Error {
   claim if succeeds { @creates(old self, result, folder) }
+  claim if succeeds { @only_tells_of(old self, @files.slot_of(result)) }
 
   @create(folder, name, is_folder: false)
 }
 
 pub fn Kernel.create_folder(edit self, folder: FileId, name: Str) -> FileId fails Error {
   claim if succeeds { @creates(old self, result, folder) }
+  claim if succeeds { @only_tells_of(old self, @files.slot_of(result)) }
 
   @create(folder, name, is_folder: true)
 }
 
 simd fn Kernel.create(edit self, folder: FileId, name: Str, is_folder: Bool) -> FileId fails Error {
   claim if succeeds { @creates(old self, result, folder) }
+  claim if succeeds { @only_tells_of(old self, @files.slot_of(result)) }
   claim @keeps_watches(old self) and @only_reports(old self) and @announces_changes(old self)
   claim if fails { @keeps_everything(old self) }
 
@@ -358,6 +373,7 @@ simd fn Kernel.create(edit self, folder: FileId, name: Str, is_folder: Bool) -> 
 // Simulates a change to a file's contents, by adding one to its version.
 pub inline fn Kernel.write(edit self, file: FileId) fails Error {
   claim if succeeds { @has_reported((old @files).slot_of(file), :modified) }
+  claim if succeeds { @only_tells_of(old self, (old @files).slot_of(file)) }
 
   proof if @files.slot_of(file) returns slot {
     audience.all_quiet_has_no_watches(@files, @lineage, @watches, slot)
@@ -381,6 +397,8 @@ pub inline fn Kernel.set_attributes(edit self, file: FileId, attributes: u32) fa
   claim if succeeds {
     @has_reported((old @files).slot_of(file), :attributes_changed)
   }
+
+  claim if succeeds { @only_tells_of(old self, (old @files).slot_of(file)) }
 
   proof if @files.slot_of(file) returns slot {
     audience.all_quiet_has_no_watches(@files, @lineage, @watches, slot)
@@ -427,6 +445,7 @@ inline fn Kernel.note_unheard(edit self, file: Slot) {
 inline fn Kernel.notify_change(edit self, file: Slot, kind: Kind, change: Quiet) {
   proved require @files.standing(file) is not none and repeat_of(kind) == change
   claim @has_reported(file, kind) and @keeps_watches(old self)
+  claim @only_tells_of(old self, file)
   claim @only_reports(old self)
 
   proof listeners_want(self, file, kind)
@@ -443,6 +462,7 @@ inline fn Kernel.notify_change(edit self, file: Slot, kind: Kind, change: Quiet)
 // Removes a file or an empty folder.
 pub fn Kernel.remove(edit self, file: FileId) fails Error {
   claim if succeeds { @files.standing((old @files).slot_of(file)) is none }
+  claim if succeeds { @only_tells_of(old self, (old @files).slot_of(file)) }
 
   if @files.remove_if_quiet(file) {
     proof audience.all_quiet_has_no_watches(
@@ -462,6 +482,14 @@ pub fn Kernel.remove(edit self, file: FileId) fails Error {
 fn Kernel.delete(edit self, file: Slot) {
   proved require @files.can_remove(file)
   claim every task: TaskId { @announces_removal(old self, file, task) }
+  claim every task: TaskId {
+    every record in @inbox(task).records {
+      (old self).inbox(task).records.has(record)
+        or (record.kind is :deleted | :self_deleted
+          and (old self).hears(file, task, record.watch, record.kind))
+    }
+  }
+
   claim own_target(old @files, file) is some(target) and @watches.only_clears(old @watches, target)
   claim @last_cookie == old @last_cookie and @lineage.only_loses(old @lineage)
   claim @files.standing(file) is none and @files.only_changes(old @files, file)
@@ -515,7 +543,7 @@ fn Kernel.end_watches(edit self, file: Slot) {
   claim own_target(@files, file) is some(target) and @watches.only_clears(old @watches, target)
   claim every task: TaskId {
     listener = (old self).own_listener(file, task, :self_deleted)
-    @inbox(task).has_heard((old self).inbox(task), listener, News { kind: :self_deleted })
+    @inbox(task).follows_news((old self).inbox(task), listener, News { kind: :self_deleted })
   }
 
   claim @only_reports(old self)
@@ -562,6 +590,7 @@ fn Kernel.end_watches(edit self, file: Slot) {
 // a folder replaces an empty folder. A move to where the file already is does nothing.
 pub simd fn Kernel.move(edit self, file: FileId, folder: FileId, name: Str) fails Error {
   claim if succeeds { @puts_in(old self, (old @files).slot_of(file), folder) }
+  claim if succeeds { @only_tells_of(old self, (old @files).slot_of(file)) }
 
   // A new name is a move even within one folder, and only a file that had the name is replaced.
   claim if succeeds {
@@ -595,7 +624,30 @@ pub simd fn Kernel.move(edit self, file: FileId, folder: FileId, name: Str) fail
     lineage.stays_outside(old @lineage, @lineage, place.folder, moved)
   }
 
+  proof wants_stay(self, old self)
+  prove @only_appends(old self)
+  prove every task: TaskId {
+    every watch: WatchId {
+      every kind: Kind {
+        @hears(slot, task, watch, kind) == (old self).hears(slot, task, watch, kind)
+      }
+    }
+  }
+
   @move_to(slot, place)
+  prove @only_appends(old self)
+  prove every task: TaskId {
+    every record in @inbox(task).records {
+      if @is_in_reach(cleared, slot, task, record) { @is_in_reach(old self, slot, task, record) }
+    }
+  }
+
+  prove every task: TaskId {
+    every record in cleared.inbox(task).records {
+      (old self).inbox(task).records.has(record) or @is_in_reach(old self, slot, task, record)
+    }
+  }
+
   prove every task: TaskId {
     @announces_move(old self, slot, task) and every other: Slot {
       if cleared.announces_removal(old self, other, task) {
@@ -615,6 +667,7 @@ inline fn Kernel.move_to(edit self, file: Slot, place: Place) {
   proved require not (@files.standing(file)?.folder is some(moved)
     and @lineage.descends(place.folder, moved))
   claim every task: TaskId { @announces_move(old self, file, task) }
+  claim @only_tells_of(old self, file)
   claim @files.standing(file)?.parent == place.folder and @files.only_changes(old @files, file)
   claim @keeps_watches(old self) and @only_reports(old self)
 

@@ -105,6 +105,28 @@ spec fn Kernel.only_appends(self, before: Kernel) -> Bool {
   }
 }
 
+spec fn Kernel.only_tells_of(self, before: Kernel, file: Slot) -> Bool {
+  every task: TaskId {
+    every record in @inbox(task).records {
+      before.inbox(task).records.has(record) or @is_in_reach(before, file, task, record)
+    }
+  }
+}
+
+// The record is from a watch that hears this file, or one that the call removed. A creation or an
+// arrival goes by where the file is now, and the others by where it was.
+spec fn Kernel.is_in_reach(self, before: Kernel, file: Slot, task: TaskId, record: Record) -> Bool {
+  opaque
+
+  match record.kind {
+    :created | :moved_to => @hears(file, task, record.watch, record.kind)
+    :deleted | :self_deleted => any removed: Slot {
+      @files.standing(removed) is none and before.hears(removed, task, record.watch, record.kind)
+    }
+    else => before.hears(file, task, record.watch, record.kind)
+  }
+}
+
 // What the steps of a change have in common.
 spec fn Kernel.only_reports(self, before: Kernel) -> Bool {
   @only_appends(before) and @tasks.keeps_tasks(before.tasks)

@@ -263,6 +263,7 @@ fn tell_by_trail(
 ) {
   spec news = News { kind: change.kind, cookie: change.cookie, link: subject?.link }
   claim tasks.only_hears(old tasks)
+  claim if trail.path() is not none { TaskTable.lose never called }
   claim tasks.inbox(watch.task).follows_news((old tasks).inbox(watch.task), watch.id, news)
   claim every task: TaskId {
     task == watch.task or tasks.inbox(task) == (old tasks).inbox(task)
