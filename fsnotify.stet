@@ -145,8 +145,6 @@ pub fn Kernel.exit(edit self, task: TaskId) fails Error {
   }
 
   for done, file in watched {
-    invariant @files.is_whole() and are_flagged(@files, @watches)
-    invariant @lineage.follows(@files, changed: none) and are_marked(@lineage, @watches)
     invariant @lineage.keeps_nesting(old @lineage, changed: none)
     invariant every target: Target {
       every owner: TaskId {
@@ -361,7 +359,6 @@ simd fn Kernel.create(edit self, folder: FileId, name: Str, is_folder: Bool) -> 
     @watches,
     @files.standing(slot)?.folder,
   )
-  proof audience.targets_differ(@files, slot)
   prove @keeps_watches(old self)
   proof listeners_want(self, slot, :created)
   proof wants_stay(self, old self)
@@ -503,13 +500,9 @@ fn Kernel.delete(edit self, file: Slot) {
   @notify_folder(file, :deleted)
   prove @only_reports(old self)
   proof wants_stay(self, old self)
-  spec told = @tasks
   proof audience.unflagged_is_unwatched(@files, @watches, file)
   if @files.is_watched(file) { @end_watches(file) }
-  prove every task: TaskId { @announces_removal(old self, file, task) } by {
-    (start, end) = ((old self).inbox(task), @inbox(task))
-    inbox.stays_heard(start, start, told.inbox(task), end)
-  }
+  prove every task: TaskId { @announces_removal(old self, file, task) }
 
   spec ended = self
   if @files.as_folder(file) is some(folder) { @lineage.remove(folder) }
@@ -548,7 +541,6 @@ fn Kernel.end_watches(edit self, file: Slot) {
 
   claim @only_reports(old self)
 
-  proof listeners_want(self, file, :self_deleted)
   @notify_file(file, :self_deleted)
   spec told = @tasks
   ended = @watches.remove_all(target_of(@files, file))
@@ -615,7 +607,6 @@ pub simd fn Kernel.move(edit self, file: FileId, folder: FileId, name: Str) fail
 
   if @files.check_move(slot, place) is some(occupant) {
     if occupant == slot { return }
-    proof tree.removable_is_empty(@files, occupant, slot)
     @delete(occupant)
   }
 
@@ -626,25 +617,12 @@ pub simd fn Kernel.move(edit self, file: FileId, folder: FileId, name: Str) fail
 
   proof wants_stay(self, old self)
   prove @only_appends(old self)
-  prove every task: TaskId {
-    every watch: WatchId {
-      every kind: Kind {
-        @hears(slot, task, watch, kind) == (old self).hears(slot, task, watch, kind)
-      }
-    }
-  }
 
   @move_to(slot, place)
   prove @only_appends(old self)
   prove every task: TaskId {
     every record in @inbox(task).records {
       if @is_in_reach(cleared, slot, task, record) { @is_in_reach(old self, slot, task, record) }
-    }
-  }
-
-  prove every task: TaskId {
-    every record in cleared.inbox(task).records {
-      (old self).inbox(task).records.has(record) or @is_in_reach(old self, slot, task, record)
     }
   }
 
@@ -676,7 +654,6 @@ inline fn Kernel.move_to(edit self, file: Slot, place: Place) {
   @notify_folder(file, :moved_from, @last_cookie)
   @files.move(file, place)
   if @files.as_folder(file) is some(folder) {
-    proof tree.nesting_is_true(@files)
     @lineage.move(edit @files, folder, @last_cookie)
 
     // To a tree watch above the folder, no change under it is a repeat any more.

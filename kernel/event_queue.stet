@@ -184,7 +184,6 @@ pub fn EventQueue.read(edit self, edit buffer: [u8], edit account: Account) -> S
   proof if @pending.size > 0 { backlog.header_is_at(unread, @pending, 0) }
   proof if @pending.size > 1 { backlog.header_is_at(unread, @pending, 1) }
   needed = if unread.is_empty() { header_size } else { unit_end(unread, 0) }
-  prove needed <= 2 * max_record_size
   if buffer.size < needed { fail :buffer_too_small(needed) }
 
   size = readable_size(unread, buffer.size, @pending)
@@ -246,7 +245,6 @@ fn readable_size(unread: [u8], room: Size, list: ProofOnly<List<Record>>) -> Siz
     backlog.header_is_at(unread, list, count)
     backlog.count_is_exact(list, count)
     backlog.header_is_at(unread, list, max(count - 1, 0))
-    backlog.count_is_exact(list, max(count - 1, 0))
   }
 
   // If the last record that fits is the first half of a move, it waits for the second.

@@ -153,11 +153,7 @@ pub fn Lineage.is_within(self, folder: FolderNumber, ancestor: FolderNumber) -> 
   claim result == @descends(folder, ancestor)
 
   var current = folder
-  while current != ancestor {
-    invariant @descends(current, ancestor) == @descends(folder, ancestor)
-
-    current = @parent(current) else return false
-  }
+  while current != ancestor { current = @parent(current) else return false }
 
   true
 }

@@ -79,6 +79,7 @@ pub proof fn skips_to_top(lineage: Lineage, watches: WatchTable, folder: FolderN
     }
   }
 
+  // A parent that isn't a top has no tree watch, and has the same top as its own parent.
   if lineage.outer(folder) is some(parent) {
     top_is_inherited(lineage, parent)
     skips_to_top(lineage, watches, parent)
@@ -94,7 +95,6 @@ pub proof fn uncovered_is_unheard(lineage: Lineage, watches: WatchTable, folder:
     }
   }
 
-  top_is_inherited(lineage, folder)
   skips_to_top(lineage, watches, folder)
 }
 

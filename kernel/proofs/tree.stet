@@ -139,11 +139,6 @@ pub proof fn id_leads_back(files: Tree, file: Slot) {
   claim files.slot_of(files.id_of(file)) == file
 }
 
-pub proof fn removable_is_empty(files: Tree, file: Slot, other: Slot) {
-  require files.is_whole(), files.can_remove(file)
-  claim if files.standing(file)?.folder is some(folder) { files.standing(other)?.parent != folder }
-}
-
 // Only folders that exist are nested, and just as their standings say.
 pub proof fn nesting_is_true(files: Tree) {
   require files.is_whole()
