@@ -137,7 +137,8 @@ pub fn Kernel.exit(edit self, task: TaskId) fails Error {
     other == task or @tasks.is_waiting(other) == (old @tasks).is_waiting(other)
   }
 
-  watched = @tasks.exit(task)
+  held = @tasks.exit(task)
+  watched = @lineage.outermost_first(@files, held)
   prove every file: Slot {
     if (old self).watch_on(file, task) is some(watch) {
       (old @tasks).watched(task, watch.id) == file and watched.has(file)

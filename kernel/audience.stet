@@ -164,7 +164,7 @@ fn tell_trees(
     tasks.inbox(task).follows_news((old tasks).inbox(task), listener, news)
   }
 
-  folder = files.parent(file) else return
+  folder = files.parent(file) else panic("a covered file is in a folder")
   proof reach.skips_to_top(lineage, watches, folder)
   var next = lineage.top_above(folder)
   if next is none { return }

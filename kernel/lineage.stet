@@ -1,7 +1,7 @@
 // Which watched trees each folder is in. A top is a folder with a tree watch. Each folder knows the
 // nearest one, so a change finds its tree watches without climbing past the folders that have none.
 
-import ./tree { FolderNumber, Tree }
+import ./tree { FolderNumber, Slot, Tree }
 
 type Folder {
   parent: FolderNumber? = none,
@@ -156,6 +156,37 @@ pub fn Lineage.is_within(self, folder: FolderNumber, ancestor: FolderNumber) -> 
   while current != ancestor { current = @parent(current) else return false }
 
   true
+}
+
+// Puts each top after those above it. If their watches ended from the inside out, each would visit
+// the inner folders again.
+pub fn Lineage.outermost_first(self, files: Tree, take watched: List<Slot>) -> List<Slot> {
+  claim every file: Slot { result.has(file) == (old watched).has(file) }
+
+  if not @has_had_top { return watched }
+  tops = watched.filter_map(file => files.as_folder(file)).filter(folder => @is_top(folder))
+  if tops.size < 2 { return watched }
+
+  levels = @levels(tops)
+  watched.sorted_by(file => if files.as_folder(file) is some(folder) {
+    levels.get(folder) else 0
+  } else {
+    0
+  })
+}
+
+// Returns how many tops are at or above each of these.
+fn Lineage.levels(self, tops: [FolderNumber]) -> Map<FolderNumber, Int> {
+  var levels = Map<FolderNumber, Int>(), pending = copy tops
+  while pending.pop() is some(top) {
+    match @top_above(top) {
+      none => levels[top] = 1
+      some(outer) if levels.has(outer) => levels[top] = levels[outer] + 1
+      some(outer) => pending.extend([top, outer])
+    }
+  }
+
+  levels
 }
 
 pub fn Lineage.add(edit self, edit files: Tree, folder: FolderNumber) {

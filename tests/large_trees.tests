@@ -65,3 +65,17 @@ test "each of a crowd of tasks hears once, through its nearest watch" {
     expect read_lines(edit kernel, task) == ["1 created {path}"]
   }
 }
+
+test "a task with many nested tree watches exits quickly, and leaves other tasks' watches working" {
+  set_time_limit(120s)
+  var kernel = Kernel(), boxes: List<FileId> = [root]
+  for depth in 0..66_000 { boxes.push(kernel.create_folder(boxes[depth], "box")) }
+  leaving = kernel.spawn(kernel.add_user(Limits { max_watches: boxes.size, max_queued_bytes: 0 }))
+  for box in reverse boxes { _ = kernel.watch_tree(leaving, box) }
+  staying = new_task(edit kernel)
+  _ = kernel.watch_tree(staying, boxes[65_998])
+
+  kernel.exit(leaving)
+  _ = kernel.create_file(boxes[66_000], "vase")
+  expect read_lines(edit kernel, staying) == ["1 created box/box/vase"]
+}
