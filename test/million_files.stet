@@ -1,4 +1,5 @@
 // Fills a queue to its limit with a million merged writes, loses one more, and reads it all back.
+// It does that through the folder's own watch, and then through a tree watch above it.
 
 import fsnotify { Event, Events, Kernel, Limits, root, safe_buffer_size }
 
@@ -6,11 +7,18 @@ const file_count = 1_000_000
 const record_size = 24
 
 fn main() {
+  fill_and_read(is_tree: false)
+  fill_and_read(is_tree: true)
+}
+
+fn fill_and_read(is_tree: Bool) {
   var kernel = Kernel(), buffer = [u8(0); safe_buffer_size], heard = 0
-  files = List.filled_by(file_count + 1, number => kernel.create_file(root, "{number}"))
+  folder = kernel.create_folder(root, "d")
+  files = List.filled_by(file_count + 1, number => kernel.create_file(folder, "{number}"))
   user = kernel.add_user(Limits { max_watches: 1, max_queued_bytes: file_count * record_size })
   task = kernel.spawn(user)
-  watch = kernel.watch(task, root)
+  watch = if is_tree { kernel.watch_tree(task, root) } else { kernel.watch(task, folder) }
+  prefix = if is_tree { "d/" } else { "" }
   for file in files[..file_count] { kernel.write(file) }
   for file in files { kernel.write(file) }
 
@@ -18,7 +26,7 @@ fn main() {
     size = kernel.read(task, edit buffer)
     for event in Events(buffer[..size]) {
       is_expected = if heard < file_count {
-        event == Event { watch, kind: :modified, name: "{heard}" }
+        event == Event { watch, kind: :modified, name: "{prefix}{heard}" }
       } else {
         event.kind is :overflow
       }
@@ -34,7 +42,7 @@ fn main() {
 
   if kernel.usage(user).queued_bytes != 0 { panic("the bytes weren't all refunded") }
 
-  listed = kernel.list(root)
+  listed = kernel.list(folder)
   if listed.size != files.size or not listed.is_sorted_by(entry => entry.0[..]) {
     panic("the folder should list every file, by name")
   }
