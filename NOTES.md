@@ -29,3 +29,4 @@
 - A move onto a name that's taken follows POSIX, and the replaced file is reported as deleted before the move. A move to the same place reports nothing.
 - Only an empty folder can be removed. There are no links and no permissions, so any task may watch any file.
 - A read into a buffer that's too small for the next record, or for both halves of the next move, is refused with the size that it needs. `safe_buffer_size` is always enough.
+- The demo's catalog lists a photograph under the nearest of the folders that it was given. If one of those was inside another and has moved, what takes its place is listed with a second slash, as in `photos//greek/a.jpg`.
