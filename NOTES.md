@@ -1,7 +1,7 @@
 # Notes
 
 ## Open questions
-- May ending a folder's last tree watch visit all that the folder holds? The ticket only says so of starting one, and of moves in and out. We say yes, since that's what makes its files nearly free again at once.
+- Should cancelling a watch inside another of the task's watched trees bring an overflow notice? Only the nearest watch reports a change, so with watches on `photos` and `photos/greek`, cancelling `greek` throws away the only record of a change that `photos` asked for. The ticket gives no notice, but rules 5 and 8 need one, so we give it in just that case.
 
 ## Rules that must always hold
 1. I hear about changes in the order that they happened.
@@ -12,6 +12,8 @@
 6. No user holds more watches or queued bytes than their limits allow.
 7. My task never sleeps while it has something to read.
 8. If a change that I asked for happens anywhere under my watched tree, I get its record or an overflow notice, however folders have moved. That watch tells me of nothing outside it.
+9. Once I've cancelled a watch, my task never reads a record with its number. Rules 5 and 8 then owe that watch nothing, but still hold for my others.
+10. My usage counts just the watches and the records that my tasks still hold.
 
 ## Other rules
 - A change is told to the watches on the file's folder, then to the tree watches on each folder above, nearest first, and last to those on the file itself. On one file or folder, the oldest goes first. That's also the order in which tasks wake, and in which they use up a shared limit.
@@ -26,6 +28,11 @@
 - A task has one watch on a file. Watching it again, by either call, replaces the kinds and the reach, keeps the number, and works even at the user's limit.
 - A task's watch numbers are never used again, and after 2^32 - 1 of them `watch` is refused.
 - `unwatch` queues no record, and leaves those that are already queued.
+- `cancel_watch` ends a watch as `unwatch` does, is refused just when that is, and throws away the watch's unread records. The task's other records and any notice stay, and a woken task stays woken. It may also take time in proportion to the task's unread records.
+- A record that was thrown away still keeps apart the repeats on either side of it.
+- A record stands in for each of the task's tree watches further out that covered the change and wanted it when it happened. Throwing it away brings a notice, unless those have all been cancelled. One that ended in another way still counts, since it would have left its records.
+- A task keeps track of at least 256 such pairs of an inner and an outer watch, counted from when it last read everything. Beyond that, to bound its memory, it may get the notice even though the outer watches were cancelled.
+- Ending a folder's last tree watch may visit all that the folder holds.
 - A move onto a name that's taken follows POSIX, and the replaced file is reported as deleted before the move. A move to the same place reports nothing.
 - Only an empty folder can be removed. There are no links and no permissions, so any task may watch any file.
 - A read into a buffer that's too small for the next record, or for both halves of the next move, is refused with the size that it needs. `safe_buffer_size` is always enough.
