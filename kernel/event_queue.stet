@@ -2,6 +2,7 @@
 
 import ./accounts { Account }
 import ./backlog { Record, count_within, overflow_notice, record_of, spells, size_of, splits_move }
+import ./compaction { compact }
 import ./errors { Error }
 import ./inbox { Inbox, completes_move }
 import ./records { Change, Event, Kind, WatchId, header_size, max_record_size }
@@ -159,6 +160,20 @@ fn EventQueue.take_back_departure(edit self, kind: Kind, cookie: u64, edit accou
   }
 }
 
+// Throws away a watch's unread records.
+pub fn EventQueue.cancel(edit self, watch: WatchId, edit account: Account) {
+  kept = compact(edit @storage[@head..@tail], @discarded + @head, watch)
+  if kept.size == @queued_bytes() { return }
+
+  // Nothing merges while a notice is waiting, and the index may point at the record that was lost.
+  if @has_overflowed { @runs.clear() } else { @runs.relocate(kept, proof_only(@discarded + @tail)) }
+  account.refund_bytes(@queued_bytes() - kept.size)
+  @tail = @head + kept.size
+  @last_record_size = kept.last_record_size
+  @pending = proof_only(@pending.filter(record => record.watch != watch))
+  if @is_oversized() { @shrink() } else { @discard_read_records() }
+}
+
 // Moves as many whole records as fit into the buffer, and returns their size.
 pub fn EventQueue.read(edit self, edit buffer: [u8], edit account: Account) -> Size fails Error {
   spec before = (old self).unread()
@@ -197,7 +212,7 @@ pub fn EventQueue.read(edit self, edit buffer: [u8], edit account: Account) -> S
   account.refund_bytes(size)
   @head += size
   @pending = proof_only(@pending[count..])
-  if @storage.size > max(kept_capacity, 8 * @queued_bytes()) { @shrink() }
+  if @is_oversized() { @shrink() }
   if @head < @tail { return size }
 
   @discard_read_records()
@@ -281,6 +296,10 @@ fn EventQueue.discard_read_records(edit self) {
   @head = 0
   @tail = size
   if size == 0 { @runs.clear() } else { @runs.forget_before(@discarded, @pending) }
+}
+
+inline fn EventQueue.is_oversized(self) -> Bool {
+  @storage.size > max(kept_capacity, 8 * @queued_bytes())
 }
 
 // Without this, each of a user's tasks in turn could fill up, read all but one record, and go on

@@ -153,3 +153,44 @@ test "a lost arrival takes back just its own departure, and leaves one notice" {
   expect Events(buffer[..size]).list()
     == [creation("vase"), Event { watch: no_watch, kind: :overflow }]
 }
+
+test "a cancel leaves the other watches' unread records in their order, whatever their sizes" (
+  drawn: List<(Bool, u8)>,
+) {
+  var queue = EventQueue(), account = large_account()
+  events = drawn.map(((is_kept, size)) => (WatchId(if is_kept { 1 } else { 2 }), "x".repeat(size)))
+  queue.offer(creation("read"), 1, edit account)
+  for (watch, name) in events {
+    queue.offer(Event { watch, kind: :created, name }, 1, edit account)
+  }
+
+  var buffer = List.filled(queue.queued_bytes(), u8(0))
+  expect queue.read(edit buffer[..24], edit account) == 24
+
+  queue.cancel(WatchId(2), edit account)
+  size = account.usage.queued_bytes
+  expect queue.read(edit buffer, edit account) == size
+  expect Events(buffer[..size]).map(event => (event.watch, copy event.name))
+    == events.filter(((watch, _)) => watch == WatchId(1))
+}
+
+test "repeats merge into the records that a cancel has moved, and the rest leave the index" {
+  var queue = EventQueue(), account = large_account()
+  last_move: u64? = each(none, 0)
+  for file in 0..100 {
+    queue.offer_by(u32(1 + file % 2), file, last_move, edit account)
+  }
+
+  queue.cancel(WatchId(1), edit account)
+  for file in 1..100 by 2 { queue.offer_by(2, file, last_move, edit account) }
+  expect queue.queued_bytes() == 50 * 24
+  expect queue.runs.indexed.size == 50 and queue.runs.routes.size <= 50
+}
+
+test "a burst's storage is given back once it has been cancelled" {
+  var queue = EventQueue(), account = large_account()
+  for file in 0..10_000 { queue.offer_by(1, file, none, edit account) }
+  if each(false, true) { queue.offer_by(2, 0, 0, edit account) }
+  queue.cancel(WatchId(1), edit account)
+  expect queue.storage.size <= kept_capacity
+}

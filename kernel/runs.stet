@@ -1,6 +1,7 @@
 // A queue's index of the records that a write or an attribute change could be merged into.
 
 import ./backlog { Record, count_within, has_repeat, is_open, size_of, spells }
+import ./compaction { Compaction }
 import ./records { Kind, WatchId }
 import ./tree { Link }
 
@@ -11,7 +12,7 @@ const no_position = -1
 pub type Run {
   kind: Kind,
   positions: [Int; 2] = [no_position; 2],
-  // Where the first of its records is.
+  // A route to an earlier position than this is left over from another run.
   start: Int,
 }
 
@@ -233,6 +234,28 @@ pub fn Runs.forget_before(edit self, front: Int, list: ProofOnly<List<Record>>) 
       front + size_of(list),
     )
   }
+}
+
+// Follows the records that were kept to where they are now. A run keeps its kind even if its
+// records have gone, so nothing merges that wouldn't have.
+pub fn Runs.relocate(edit self, compaction: Compaction, end: ProofOnly<Int>) {
+  @index(end)
+  for route, edit position in @routes {
+    is_current = @indexed.get(route.link) is some(run) and position >= run.start
+    position = if is_current { relocated(position, compaction) } else { no_position }
+  }
+
+  for _, edit run in @indexed {
+    run.positions = [
+      relocated(run.positions[0], compaction),
+      relocated(run.positions[1], compaction),
+    ]
+    run.start = compaction.front
+  }
+}
+
+fn relocated(position: Int, compaction: Compaction) -> Int {
+  compaction.new_position(position) else no_position
 }
 
 pub fn Runs.clear(edit self) {
