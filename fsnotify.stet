@@ -70,12 +70,13 @@ pub type Kernel {
   }
   // Events keep their order, go only to watches that want them, and have a new number for each
   // move.
-  claim every pub method except [read, exit] { @only_appends(old self) }
+  claim every pub method except [read, exit, cancel_watch] { @only_appends(old self) }
   // Only a change to a file queues anything. Each claims that it tells no watch that it's outside
   // of.
   claim every pub method except [
     read,
     exit,
+    cancel_watch,
     create_file,
     create_folder,
     write,
@@ -96,7 +97,9 @@ pub type Kernel {
   // A task lasts until it exits, and always counts against the user that it was spawned for.
   claim every pub method except [exit] { @tasks.keeps_owners(old @tasks, ended: none) }
   // A watch lasts until it's ended or replaced, or its task or its file is gone.
-  claim every pub method except [watch, watch_tree, unwatch, exit] { @keeps_watches(old self) }
+  claim every pub method except [watch, watch_tree, unwatch, cancel_watch, exit] {
+    @keeps_watches(old self)
+  }
 
 pub fn Kernel.new() -> Kernel {
   Kernel { files: Tree(), lineage: Lineage(), watches: WatchTable(), tasks: TaskTable() }
@@ -268,6 +271,12 @@ pub fn Kernel.unwatch(edit self, task: TaskId, watch: WatchId) fails Error {
   }
 
   prove @ends_watches(old self, task, watch)
+}
+
+// Ends a watch as `unwatch` does, and throws away its unread records.
+pub fn Kernel.cancel_watch(edit self, task: TaskId, watch: WatchId) fails Error {
+  @unwatch(task, watch)
+  @tasks.cancel_records(task, watch)
 }
 
 // Moves as many whole records as fit into the buffer, and returns their size, or 0 if there's

@@ -46,7 +46,7 @@ pub type TaskTable {
   claim every id: TaskId {
     if @tasks.get(id.key) is some(task) and task.is_in_run_queue { @run_queue.items().has(id) }
   }
-  claim every pub method except [exit, deliver, lose, read] {
+  claim every pub method except [exit, deliver, lose, cancel_records, read] {
     every id: TaskId { @inbox(id) == (old self).inbox(id) }
   }
   claim every pub method except [exit, add_watch, remove_watch] { @holds_same_watches(old self) }
@@ -293,6 +293,11 @@ inline fn wake(
     is_in_run_queue = true
     run_queue.push_back(id)
   }
+}
+
+pub fn TaskTable.cancel_records(edit self, id: TaskId, watch: WatchId) {
+  edit task = @tasks.at(id.key)
+  task.queue.cancel(watch, edit @accounts[task.user.index])
 }
 
 pub fn TaskTable.read(edit self, id: TaskId, edit buffer: [u8]) -> Size fails Error {
