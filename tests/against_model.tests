@@ -14,6 +14,7 @@ table Action     | weight: F64 {
   move           | 8.0
   watch          | 8.0
   unwatch        | 2.0
+  cancel         | 2.0
   read           | 14.0
   sleep          | 3.0
   restart        | 0.3
@@ -64,6 +65,11 @@ fn Pair.pick_file(edit self) -> Int {
 
 fn Pair.pick_name(edit self) -> Text { @names[@rng.below(@names.size)] }
 
+fn Pair.pick_watch(edit self, task: Int) -> Int {
+  held = @model.watches.filter(watch => watch.task == task)
+  @rng.choice(held)?.id else 0
+}
+
 fn Pair.step(edit self) {
   task = @rng.below(@tasks.size)
   file = @pick_file()
@@ -78,6 +84,7 @@ fn Pair.step(edit self) {
     :move => @move(file, folder, name)
     :watch => @watch(task, folder)
     :unwatch => @unwatch(task, @rng.below(@model.tasks[task].watches_made + 2))
+    :cancel => @cancel(task, @rng.below(@model.tasks[task].watches_made + 2))
     :read => @read(task, room: if @rng.chance(0.2) { 4096 } else { @rng.below(100) })
     :sleep => expect @kernel.sleep(@tasks[task]) == @model.sleep(task)
     :restart => {
@@ -132,6 +139,11 @@ fn Pair.move(edit self, file: Int, folder: Int, name: Str) {
 fn Pair.unwatch(edit self, task: Int, watch: Int) {
   expected = refusal(() => @model.unwatch(task, watch))
   expect refusal(() => @kernel.unwatch(@tasks[task], WatchId(u32(watch)))) == expected
+}
+
+fn Pair.cancel(edit self, task: Int, watch: Int) {
+  expected = refusal(() => @model.cancel_watch(task, watch))
+  expect refusal(() => @kernel.cancel_watch(@tasks[task], WatchId(u32(watch)))) == expected
 }
 
 fn Pair.create(edit self, folder: Int, name: Str, is_folder: Bool) {
@@ -275,4 +287,30 @@ test "it agrees on what merges while nested watches come and go, and folders mov
   }
 
   for task in 0..pair.tasks.size { pair.read(task, room: 4096) }
+}
+
+// One task does all the watching, so a cancel usually has other watches' records to go around.
+test "it agrees on what's left, and what merges, when overlapping watches are cancelled" (
+  seed: u64,
+) {
+  set_time_limit(120s)
+  var pair = Pair { ..Pair(seed), tree_share: 0.6 }
+  for folder in [0, 1, 2, 0, 4] { pair.create(folder, "{pair.files.size}", is_folder: true) }
+  for folder in [2, 3, 5] { pair.create(folder, "{pair.files.size}", is_folder: false) }
+  for _ in 0..400 {
+    (file, photo) = (pair.pick_file(), 6 + pair.rng.below(3))
+    match pair.rng.below(24) {
+      0..=4 => pair.watch(0, file)
+      5 | 6 => pair.cancel(0, pair.pick_watch(0))
+      7 => pair.unwatch(0, pair.pick_watch(0))
+      8 | 9 => pair.move(file, pair.rng.below(6), "{file}{names[pair.rng.below(3)]}")
+      10 | 11 => pair.read(0, room: if pair.rng.chance(0.3) { 4096 } else { pair.rng.below(100) })
+      12..=14 => pair.set_attributes(photo, 1)
+      else => pair.write(photo)
+    }
+
+    pair.compare_usage()
+  }
+
+  pair.read(0, room: 4096)
 }

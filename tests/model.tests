@@ -22,6 +22,8 @@ pub data Record {
   subject: (Int, Int)? = none,
   // The same for each folder between the watched one and the file.
   between: List<(Int, Int)> = [],
+  // A different event for the file came after it, and has been thrown away.
+  is_cut_off: Bool = false,
 }
 
 pub data Task {
@@ -44,6 +46,10 @@ pub data Model {
 }
 
 pub fn Record.size(self) -> Int { 16 + @name.size.round_up(8) }
+
+fn Record.interrupts(self, other: Record) -> Bool {
+  @subject == other.subject and @kind != other.kind
+}
 
 pub fn Model.queued_bytes(self, user: Int) -> Int {
   records = @tasks.filter(task => task.user == user).flat_map(task => task.queue)
@@ -77,6 +83,23 @@ pub fn Model.watch(edit self, task: Int, file: Int, kinds: [Kind], is_tree: Bool
 pub fn Model.unwatch(edit self, task: Int, id: Int) fails Error {
   index = @watches.find_where(watch => watch.task == task and watch.id == id)
   @watches.remove(index else fail :no_such_watch)
+}
+
+pub fn Model.cancel_watch(edit self, task: Int, id: Int) fails Error {
+  @unwatch(task, id)
+  var kept = List<Record>()
+  for record in @tasks[task].queue {
+    if record.watch != id {
+      kept.push(record)
+      continue
+    }
+
+    for edit earlier in kept {
+      if record.interrupts(earlier) { earlier.is_cut_off = true }
+    }
+  }
+
+  @tasks[task].queue = kept
 }
 
 // The task exits, and a new one of the same user takes its number.
@@ -238,7 +261,7 @@ fn Model.offer(edit self, task: Int, record: Record) {
   if queue.any(earlier => earlier.kind == :overflow) { return }
   for earlier in reverse queue {
     if earlier == record { return }
-    if earlier.subject == record.subject and earlier.kind != record.kind { break }
+    if earlier.interrupts(record) { break }
   }
 
   if not fits and record.kind == :moved_to { queue.retain(half => half.cookie != record.cookie) }
