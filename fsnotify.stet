@@ -273,7 +273,9 @@ pub fn Kernel.unwatch(edit self, task: TaskId, watch: WatchId) fails Error {
   prove @ends_watches(old self, task, watch)
 }
 
-// Ends a watch as `unwatch` does, and throws away its unread records.
+// Ends a watch as `unwatch` does, and throws away its unread records. If one of them was also
+// wanted by a tree watch further out, which got no record of its own, the task gets an overflow
+// notice. So to drop nested watches without one, cancel them from the outside in.
 pub fn Kernel.cancel_watch(edit self, task: TaskId, watch: WatchId) fails Error {
   @unwatch(task, watch)
   @tasks.cancel_records(task, watch)

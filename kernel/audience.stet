@@ -211,7 +211,7 @@ spec fn distant_listener(
   listener_above(lineage, watches, folder, task, kind)
 }
 
-// Tells one folder's tree watches, apart from those whose tasks have been told.
+// Tells one folder's tree watches, but passes over those whose tasks have been told.
 inline fn tell_top(
   trail: Trail,
   change: Change,
@@ -246,7 +246,12 @@ inline fn tell_top(
       }
     }
 
-    if not watch.is_tree or not watch.wants(change.kind) or told.has(watch.task) { continue }
+    if not watch.is_tree or not watch.wants(change.kind) { continue }
+    if told.has(watch.task) {
+      tasks.pass_over(watch.task, watch.id)
+      continue
+    }
+
     tell_by_trail(trail, change, subject, watch, edit tasks)
 
     // Most files are in just one tree, and then the set needn't allocate.

@@ -7,6 +7,7 @@ import ./errors { Error }
 import ./inbox { Inbox, completes_move }
 import ./records { Change, Event, Kind, WatchId, header_size, max_record_size }
 import ./runs { Placement, Route, Runs }
+import ./stand_ins { StandIns }
 import ./tree { Link }
 
 // A queue may keep this much storage however little it holds, so a prompt reader's never allocates.
@@ -30,9 +31,12 @@ pub type EventQueue {
   tail: Size = 0,
   last_record_size: Size = 0,
   // How many bytes have left the front of the storage. A record's position is this plus its offset,
-  // and so never changes.
+  // and so only changes when one before it is cancelled.
   discarded: Int = 0,
+  // The position of the record that the latest event was queued as, or merged into.
+  last_heard: Int = 0,
   runs: Runs,
+  stand_ins: StandIns,
   // Whether an overflow notice follows the records. It's only packed when it's read, so there's
   // always room for it.
   has_overflowed: Bool = false,
@@ -43,7 +47,7 @@ pub type EventQueue {
   claim @discarded >= 0 and (@has_overflowed or @runs.describes(@pending, @discarded + @head))
   claim @has_overflowed or ends_with_size(@pending, @last_record_size)
 
-pub fn EventQueue.new() -> EventQueue { EventQueue { runs: Runs() } }
+pub fn EventQueue.new() -> EventQueue { EventQueue { runs: Runs(), stand_ins: StandIns() } }
 
 pub spec fn EventQueue.inbox(self) -> Inbox {
   Inbox { records: @pending, has_notice: @has_overflowed }
@@ -104,10 +108,14 @@ pub inline fn EventQueue.push(
 
     if about.last_move_between is some(last_move) {
       route = Route { watch, link: about.link, last_move }
-      if @runs.merge_by_route(placement, route, @storage[@head..@tail], @pending) { return }
+      if @runs.merge_by_route(placement, route, @storage[@head..@tail], @pending) is some(earlier) {
+        @last_heard = earlier
+        return
+      }
     } else if not about.may_repeat {
       @runs.add(placement)
-    } else if @runs.merge(placement, watch, @storage[@head..@tail], @pending) {
+    } else if @runs.merge(placement, watch, @storage[@head..@tail], @pending) is some(earlier) {
+      @last_heard = earlier
       return
     }
   }
@@ -119,11 +127,19 @@ pub inline fn EventQueue.push(
   }
 
   records.pack(change, watch, edit @storage[@tail..@tail + space])
+  @last_heard = @discarded + @tail
   @tail += size
   @last_record_size = size
   @pending = proof_only(@pending + [record])
   proof backlog.spells_one_more(before, old @pending, @storage[@tail - size..@tail], record)
   proof runs.describes_one_more(earlier_runs, @runs, old @pending, @discarded + @head, record)
+}
+
+// Notes that a tree watch wanted the latest event too, and left it to a nearer one.
+pub fn EventQueue.pass_over(edit self, outer: WatchId) {
+  if @has_overflowed { return }
+  inner = records.watch_at(@storage, @last_heard - @discarded)
+  @stand_ins.add(inner, outer, @last_heard, queue_size: @tail)
 }
 
 // Marks an event as lost, whatever room there is.
@@ -160,10 +176,16 @@ fn EventQueue.take_back_departure(edit self, kind: Kind, cookie: u64, edit accou
   }
 }
 
-// Throws away a watch's unread records.
+// Throws away a watch's unread records. If one stood in for another watch, that's marked as a loss.
 pub fn EventQueue.cancel(edit self, watch: WatchId, edit account: Account) {
-  kept = compact(edit @storage[@head..@tail], @discarded + @head, watch)
+  front = @discarded + @head
+  needs_notice = @has_overflowed or @stand_ins.is_relied_on(watch, front)
+  kept = compact(edit @storage[@head..@tail], front, watch)
+
+  // A notice answers for every stand-in, including a departure that was taken back.
+  if needs_notice { @stand_ins.clear() } else { @stand_ins.cancel(watch, kept) }
   if kept.size == @queued_bytes() { return }
+  @has_overflowed = needs_notice
 
   // Nothing merges while a notice is waiting, and the index may point at the record that was lost.
   if @has_overflowed { @runs.clear() } else { @runs.relocate(kept, proof_only(@discarded + @tail)) }
@@ -295,7 +317,13 @@ fn EventQueue.discard_read_records(edit self) {
   @discarded += @head
   @head = 0
   @tail = size
-  if size == 0 { @runs.clear() } else { @runs.forget_before(@discarded, @pending) }
+  if size == 0 {
+    @runs.clear()
+    @stand_ins.clear()
+  } else {
+    @runs.forget_before(@discarded, @pending)
+    @stand_ins.forget_before(@discarded)
+  }
 }
 
 inline fn EventQueue.is_oversized(self) -> Bool {
@@ -311,6 +339,7 @@ fn EventQueue.shrink(edit self) {
   @storage.truncate(2 * @tail)
   @storage.shrink_to_fit()
   @runs.shrink_to_fit(proof_only(@discarded), @pending)
+  @stand_ins.shrink_to_fit()
 }
 
 spec fn EventQueue.unread(self) -> [u8] { @storage[@head..@tail] }

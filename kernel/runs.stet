@@ -100,18 +100,18 @@ pub inline fn Runs.add(edit self, placement: Placement) {
   @unindexed.push(placement)
 }
 
-// Returns true if the change repeats one of the unread records, which end at its position. If not,
-// it notes where the new one will go.
+// If the change repeats one of the unread records, which end at its position, this returns where
+// that one is. If not, it notes where the new one will go.
 pub fn Runs.merge(
   edit self,
   placement: Placement,
   watch: WatchId,
   unread: [u8],
   list: ProofOnly<List<Record>>,
-) -> Bool {
+) -> Int? {
   spec start = placement.position - unread.size
   proved require start >= 0 and spells(unread, list) and @describes(list, start)
-  claim if result {
+  claim if result is not none {
     has_repeat(list, watch, placement.link, placement.kind) and @describes(list, start)
   } else {
     @follows(old self, placement.link, placement.kind, placement.position)
@@ -125,11 +125,11 @@ pub fn Runs.merge(
     prove indexed.offers(Placement { ..placement, position: earlier + start })
     prove (old self).offers(Placement { ..placement, position: earlier + start })
     proof repeat_is_at(unread, list, earlier, placement.link, placement.kind)
-    return true
+    return run.positions[placement.side]
   }
 
   run.positions[placement.side] = placement.position
-  false
+  none
 }
 
 // The same, for a watch that's above the file's own folder.
@@ -139,11 +139,11 @@ pub fn Runs.merge_by_route(
   route: Route,
   unread: [u8],
   list: ProofOnly<List<Record>>,
-) -> Bool {
+) -> Int? {
   spec start = placement.position - unread.size
   proved require start >= 0 and spells(unread, list) and @describes(list, start)
   proved require route.link == placement.link
-  claim if result {
+  claim if result is not none {
     has_repeat(list, route.watch, placement.link, placement.kind) and @describes(list, start)
   } else {
     @follows(old self, placement.link, placement.kind, placement.position)
@@ -162,11 +162,11 @@ pub fn Runs.merge_by_route(
     prove indexed.offers(Placement { ..placement, position })
     prove (old self).offers(Placement { ..placement, position })
     proof repeat_is_at(unread, list, position - front, placement.link, placement.kind)
-    return true
+    return position
   }
 
   position = placement.position
-  false
+  none
 }
 
 // This index offers the new record, and otherwise only what was on offer and isn't cut off by it.

@@ -270,6 +270,11 @@ pub inline fn TaskTable.deliver(
   wake(id, edit task.is_asleep, edit task.is_in_run_queue, edit @run_queue)
 }
 
+// Notes that a tree watch wanted the task's latest event too, and left it to a nearer one.
+pub fn TaskTable.pass_over(edit self, id: TaskId, watch: WatchId) {
+  @tasks.at(id.key).queue.pass_over(watch)
+}
+
 // Tells a task of an event that no record could hold.
 pub fn TaskTable.lose(edit self, id: TaskId, kind: Kind, cookie: u64) {
   claim @inbox(id).follows_loss((old self).inbox(id), kind, cookie)

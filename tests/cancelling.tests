@@ -154,3 +154,79 @@ test "a record that was thrown away still keeps two repeats apart" {
   museum.kernel.write(vase)
   expect museum.read() == ["1 modified {path}", "1 modified {path}"]
 }
+
+// Moves scratch into photos, so that watch 2 reports what watch 1 otherwise would.
+fn Museum.nest(edit self) {
+  @kernel.move(@scratch, @photos, "scratch")
+  _ = @read()
+}
+
+test "a tree watch gets a notice if the only record of its change is thrown away" {
+  var museum = Museum()
+  museum.nest()
+  if each(false, true) { _ = museum.kernel.watch(museum.task, museum.scratch) }
+  museum.scan("x.jpg")
+  museum.retouch()
+  museum.cancel(2)
+  expect museum.usage() == Usage { watches: 1, queued_bytes: 24 }
+  expect museum.read() == ["1 modified a.jpg", "0 overflow"]
+}
+
+test "it gets that notice even if the inner folder has left, or the tree was unwatched" {
+  var museum = Museum()
+  museum.nest()
+  _ = museum.kernel.watch_tree(museum.task, museum.photos, [:created])
+  museum.scan("x.jpg")
+  if each(false, true) { museum.kernel.move(museum.scratch, root, "scratch") }
+  if each(false, true) { museum.kernel.unwatch(museum.task, WatchId(1)) }
+  museum.cancel(2)
+  expect museum.read() == ["0 overflow"]
+}
+
+test "it gets that notice for a repeat that merged into a record from before it covered the file" {
+  var museum = Museum()
+  museum.retouch()
+  _ = museum.kernel.watch_tree(museum.task, root)
+  museum.retouch()
+  museum.cancel(1)
+  expect museum.read() == ["0 overflow"]
+}
+
+type Excuse = unwanted | arrived_later | already_read | cancelled
+
+test "there's no notice if the outer watch has missed nothing" {
+  var museum = Museum()
+  excuse = each(Excuse.all)
+  if excuse is not :arrived_later { museum.nest() }
+  wanted: Kind = if excuse is :unwanted { :deleted } else { :created }
+  _ = museum.kernel.watch_tree(museum.task, museum.photos, [wanted])
+  museum.kernel.write(museum.kernel.create_file(museum.scratch, "x.jpg"))
+  match excuse {
+    :unwanted => {}
+    :arrived_later => museum.kernel.move(museum.scratch, museum.photos, "scratch")
+    :already_read => expect museum.read(24) == ["2 created x.jpg"]
+    :cancelled => museum.cancel(1)
+  }
+
+  museum.cancel(2)
+  expect museum.read().is_empty()
+}
+
+test "however many outer watches are cancelled, one that's left gets its notice" {
+  (depth, left) = each((2, 1), (256, 0), (256, 1), (1000, 1))
+  var kernel = Kernel(), boxes: List<FileId> = [root]
+  for level in 0..depth { boxes.push(kernel.create_folder(boxes[level], "box")) }
+  task = kernel.spawn(kernel.add_user(Limits { max_watches: boxes.size, max_queued_bytes: 24 }))
+  watches = boxes.map(box => kernel.watch_tree(task, box))
+  _ = kernel.create_file(boxes[depth], "vase")
+  for watch in watches[left..] { kernel.cancel_watch(task, watch) }
+  expect read_lines(edit kernel, task) == List<Text>.filled(left, "0 overflow")
+}
+
+test "a watch can be cancelled after its departure stood in for another, and was taken back" {
+  var museum = Museum(max_queued_bytes: 48)
+  museum.nest()
+  museum.kernel.move(museum.kernel.create_file(museum.scratch, "x.jpg"), museum.scratch, "y.jpg")
+  museum.cancel(2)
+  expect museum.read() == ["0 overflow"]
+}

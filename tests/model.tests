@@ -24,6 +24,8 @@ pub data Record {
   between: List<(Int, Int)> = [],
   // A different event for the file came after it, and has been thrown away.
   is_cut_off: Bool = false,
+  // All of the task's folder watches that asked for it, or for a repeat that it took in.
+  wanted_by: List<Int> = [],
 }
 
 pub data Task {
@@ -87,18 +89,21 @@ pub fn Model.unwatch(edit self, task: Int, id: Int) fails Error {
 
 pub fn Model.cancel_watch(edit self, task: Int, id: Int) fails Error {
   @unwatch(task, id)
-  var kept = List<Record>()
+  var kept = List<Record>(), is_loss = false
   for record in @tasks[task].queue {
+    wanted_by = record.wanted_by.filter(other => other != id)
     if record.watch != id {
-      kept.push(record)
+      kept.push(Record { ..record, wanted_by })
       continue
     }
 
+    if not wanted_by.is_empty() { is_loss = true }
     for edit earlier in kept {
       if record.interrupts(earlier) { earlier.is_cut_off = true }
     }
   }
 
+  if is_loss { _ = kept.push_unique(Record { kind: :overflow }) }
   @tasks[task].queue = kept
 }
 
@@ -226,18 +231,24 @@ fn Model.contains(self, outer: Int, inner: Int) -> Bool {
 
 fn Model.tell_folders(edit self, number: Int, kind: Kind, cookie: Int = 0) {
   var record = Record { ..@record_about(number, kind, cookie), name: @files[number].name }
-  var next = @files[number].parent, told = Set<Int>()
+  var next = @files[number].parent, candidates = List<(Int, Record)>()
   while next is some(folder) {
     for watch in @watches.filter(each => each.file == folder and each.kinds.has(kind)) {
       reaches = watch.is_tree or record.between.is_empty()
-      if reaches and told.add(watch.task) {
-        @offer(watch.task, Record { ..record, watch: watch.id })
+      if reaches {
+        candidates.push((watch.task, Record { ..record, watch: watch.id }))
       }
     }
 
     record.name = "{@files[folder].name}/{record.name}"
     record.between.push((folder, @files[folder].moves))
     next = @files[folder].parent
+  }
+
+  var told = Set<Int>()
+  for (task, nearest) in candidates {
+    wanted_by = candidates.filter(each => each.0 == task).map(each => each.1.watch)
+    if told.add(task) { @offer(task, Record { ..nearest, wanted_by }) }
   }
 }
 
@@ -259,8 +270,9 @@ fn Model.offer(edit self, task: Int, record: Record) {
     and @queued_bytes(user) + record.size() <= @limits[user].max_queued_bytes
   edit queue = @tasks[task].queue
   if queue.any(earlier => earlier.kind == :overflow) { return }
-  for earlier in reverse queue {
-    if earlier == record { return }
+  for edit earlier in reverse queue {
+    is_same = Record { ..earlier, wanted_by: record.wanted_by } == record
+    if is_same { return earlier.wanted_by.extend(record.wanted_by) }
     if earlier.interrupts(record) { break }
   }
 
