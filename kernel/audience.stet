@@ -192,8 +192,18 @@ fn tell_trees(
 
     if not list.wants(kind) { continue }
 
-    trail.climb_to(files, lineage, top)
-    tell_top(trail, change, subject, list.watches, edit tasks, edit told, is_last: next is none)
+    tell_top(
+      files,
+      lineage,
+      top,
+      edit trail,
+      change,
+      subject,
+      list.watches,
+      edit tasks,
+      edit told,
+      is_last: next is none,
+    )
   }
 }
 
@@ -211,9 +221,13 @@ spec fn distant_listener(
   listener_above(lineage, watches, folder, task, kind)
 }
 
-// Tells one folder's tree watches, but passes over those whose tasks have been told.
+// Tells one folder's tree watches, but passes over those whose tasks have been told. The path is
+// only built if some watch needs it.
 inline fn tell_top(
-  trail: Trail,
+  files: Tree,
+  lineage: Lineage,
+  top: FolderNumber,
+  edit trail: Trail,
   change: Change,
   subject: Subject?,
   watches: [Watch],
@@ -252,6 +266,7 @@ inline fn tell_top(
       continue
     }
 
+    trail.climb_to(files, lineage, top)
     tell_by_trail(trail, change, subject, watch, edit tasks)
 
     // Most files are in just one tree, and then the set needn't allocate.
