@@ -71,6 +71,7 @@ fn main() {
   time("create, heard by 10,000 tasks", 100, n => { _ = kernel.create_file(root, names[n]) })
   time("exit from among them", crowd.size, n => kernel.exit(crowd[n]))
   time_tree_watch(names)
+  time_cancel()
 }
 
 fn time_tree_watch(names: [Text]) {
@@ -98,4 +99,24 @@ fn time_tree_watch(names: [Text]) {
   })
 
   time("move it out of the tree, or in", 10, n => kernel.move(wing, [root, photos][n % 2], "wing"))
+}
+
+fn time_cancel() {
+  var kernel = Kernel()
+  folders = ["photos", "scratch"].map(name => kernel.create_folder(root, name))
+  files = List.filled_by(file_count, n => kernel.create_file(folders[n % 2], "{n}"))
+  task = kernel.spawn(kernel.add_user(generous))
+  watches = folders.map(folder => kernel.watch(task, folder))
+  for file in files { kernel.write(file) }
+  time("cancel a watch with none of a million records", 10, _ => {
+    kernel.cancel_watch(task, kernel.watch(task, root))
+  })
+
+  time("cancel a watch with half of them", 1, _ => kernel.cancel_watch(task, watches[1]))
+  drain(edit kernel, task)
+  time("watch a file, write it and cancel", file_count, _ => {
+    watch = kernel.watch(task, files[1])
+    kernel.write(files[1])
+    kernel.cancel_watch(task, watch)
+  })
 }

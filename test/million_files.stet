@@ -1,5 +1,6 @@
 // Fills a queue to its limit with a million merged writes, loses one more, and reads it all back.
-// It does that through the folder's own watch, and then through a tree watch above it.
+// It does that through the folder's own watch, and then through a tree watch above it. Last, it
+// cancels a watch that has every other one of a million records.
 
 import fsnotify { Event, Events, Kernel, Limits, root, safe_buffer_size }
 
@@ -9,6 +10,7 @@ const record_size = 24
 fn main() {
   fill_and_read(is_tree: false)
   fill_and_read(is_tree: true)
+  fill_and_cancel()
 }
 
 fn fill_and_read(is_tree: Bool) {
@@ -46,4 +48,34 @@ fn fill_and_read(is_tree: Bool) {
   if listed.size != files.size or not listed.is_sorted_by(entry => entry.0[..]) {
     panic("the folder should list every file, by name")
   }
+}
+
+fn fill_and_cancel() {
+  var kernel = Kernel(), buffer = [u8(0); safe_buffer_size], heard = 0
+  (photos, scratch) = (kernel.create_folder(root, "photos"), kernel.create_folder(root, "scratch"))
+  folders = [photos, scratch].map(top => kernel.create_folder(top, "d"))
+  files = List.filled_by(file_count, number => kernel.create_file(folders[number % 2], "{number}"))
+  user = kernel.add_user(Limits { max_watches: 2, max_queued_bytes: file_count * record_size })
+  task = kernel.spawn(user)
+  (kept, cancelled) = (kernel.watch_tree(task, photos), kernel.watch_tree(task, scratch))
+  for file in files { kernel.write(file) }
+  kernel.cancel_watch(task, cancelled)
+
+  // Watching again resets the stamps, so these repeats have to find their records in the index.
+  _ = kernel.watch_tree(task, photos)
+  for file in files { kernel.write(file) }
+  if kernel.usage(user).queued_bytes != file_count / 2 * record_size {
+    panic("just half of the bytes should be left")
+  }
+
+  while not kernel.sleep(task) {
+    size = kernel.read(task, edit buffer)
+    for event in Events(buffer[..size]) {
+      is_expected = event == Event { watch: kept, kind: :modified, name: "d/{2 * heard}" }
+      if not is_expected { panic("an event is wrong or out of order") }
+      heard += 1
+    }
+  }
+
+  if heard != file_count / 2 { panic("the other watch should keep all its records") }
 }

@@ -62,6 +62,15 @@ test "cancelling makes room for other records, and unwatching doesn't" {
   }
 }
 
+test "a retouch is heard once the 2,048 scans that filled the limit have been cancelled" {
+  var museum = Museum()
+  for number in 0..2048 { museum.scan("scan{number}.jpg") }
+  expect museum.usage().queued_bytes == 65_536
+  museum.cancel(2)
+  museum.retouch()
+  expect museum.read() == ["1 modified a.jpg"]
+}
+
 test "the half of a move that's left is read alone, with its cookie" {
   var museum = Museum()
   museum.kernel.move(museum.photo, museum.scratch, "a.jpg")

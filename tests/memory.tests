@@ -96,3 +96,48 @@ test "nothing is kept for a crowd of watchers, however they leave and whether or
     }
   })
 }
+
+test "nothing is kept for cancelled records, though the tasks never read" {
+  set_time_limit(120s)
+  is_new_task = each(false, true)
+  tasks.isolated(limits: one_megabyte, () => {
+    var kernel = Kernel()
+    scratch = kernel.create_folder(root, "scratch")
+    count = if is_new_task { 400 } else { 100 }
+    files = List.filled_by(count, number => kernel.create_file(scratch, number.zero_pad(200)))
+    user = kernel.add_user(Limits { max_watches: 1000, max_queued_bytes: 1 << 20 })
+    var task = kernel.spawn(user)
+    for day in 0..300 {
+      if is_new_task { task = kernel.spawn(user) }
+      _ = kernel.watch(task, root, [:attributes_changed])
+      kernel.set_attributes(root, 1)
+      watch = kernel.watch(task, scratch, [:modified])
+      for number, file in files {
+        kernel.move(file, scratch, (number + day * count).zero_pad(200))
+        kernel.write(file)
+      }
+
+      kernel.cancel_watch(task, watch)
+      expect kernel.usage(user).queued_bytes == 16 * kernel.usage(user).watches
+    }
+  })
+}
+
+test "one unread record doesn't remember every outer watch that it has stood in for" {
+  set_time_limit(120s)
+  tasks.isolated(limits: one_megabyte, () => {
+    var kernel = Kernel()
+    photos = kernel.create_folder(root, "photos")
+    vase = kernel.create_file(photos, "vase")
+    user = kernel.add_user(Limits { max_watches: 2, max_queued_bytes: 100 })
+    task = kernel.spawn(user)
+    _ = kernel.watch(task, photos)
+    for _ in 0..100_000 {
+      outer = kernel.watch_tree(task, root)
+      kernel.write(vase)
+      kernel.unwatch(task, outer)
+    }
+
+    expect kernel.usage(user).queued_bytes == 24
+  })
+}
