@@ -277,8 +277,25 @@ pub fn Kernel.unwatch(edit self, task: TaskId, watch: WatchId) fails Error {
 // wanted by a tree watch further out, which got no record of its own, the task gets an overflow
 // notice. So to drop nested watches without one, cancel them from the outside in.
 pub fn Kernel.cancel_watch(edit self, task: TaskId, watch: WatchId) fails Error {
+  claim fails == ((old @tasks).watched(task, watch) is none)
+  claim if succeeds {
+    @ends_watches(old self, task, watch)
+      and @inbox(task).follows_cancel((old self).inbox(task), watch)
+  }
+
+  claim @keeps_inboxes(old self, changed: task)
+
   @unwatch(task, watch)
+  spec ended = self
   @tasks.cancel_records(task, watch)
+
+  // The stamps can stay, since each watch that's left still has its records.
+  proof inbox.others_stay_covered(ended.inbox(task), @inbox(task), watch)
+  prove every file: Slot {
+    every kind: Kind { not ended.hears(file, task, watch, kind) }
+  } by {
+    listeners_want(ended, file, kind)
+  }
 }
 
 // Moves as many whole records as fit into the buffer, and returns their size, or 0 if there's

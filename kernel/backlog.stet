@@ -87,6 +87,30 @@ pub spec fn has_repeat(list: [Record], watch: WatchId, link: Link, kind: Kind) -
   }
 }
 
+// The other watches' records, in their order.
+pub spec fn without(list: [Record], watch: WatchId) -> List<Record> {
+  list.filter(record => record.watch != watch)
+}
+
+// A repeat may still merge into another watch's record, which now follows just those that were
+// kept.
+pub proof fn stays_open(list: [Record], watch: WatchId, index: Int) {
+  require 0 <= index < list.size, list[index].watch != watch
+
+  spec kept = without(list, watch)
+  spec earlier = without(list[..index], watch)
+  claim earlier.size < kept.size
+    and kept[..earlier.size] == earlier
+    and kept[earlier.size] == list[index]
+  claim every link: Link {
+    every kind: Kind {
+      if is_open(list, index, link, kind) { is_open(kept, earlier.size, link, kind) }
+    }
+  }
+
+  if index < list.size - 1 { stays_open(list[..list.size - 1], watch, index) }
+}
+
 pub proof fn count_is_exact(list: [Record], count: Int) {
   require 0 <= count <= list.size
   claim count_within(list, size_of(list[..count])) == count

@@ -1,7 +1,9 @@
 // One task's unread events. They're stored already packed, so a read is a single copy.
 
 import ./accounts { Account }
-import ./backlog { Record, count_within, overflow_notice, record_of, spells, size_of, splits_move }
+import ./backlog {
+  Record, count_within, overflow_notice, record_of, spells, size_of, splits_move, without,
+}
 import ./compaction { compact }
 import ./errors { Error }
 import ./inbox { Inbox, completes_move }
@@ -178,21 +180,31 @@ fn EventQueue.take_back_departure(edit self, kind: Kind, cookie: u64, edit accou
 
 // Throws away a watch's unread records. If one stood in for another watch, that's marked as a loss.
 pub fn EventQueue.cancel(edit self, watch: WatchId, edit account: Account) {
+  claim @inbox().follows_cancel((old self).inbox(), watch)
+  claim account.usage.queued_bytes - old account.usage.queued_bytes
+    == @queued_bytes() - (old self).queued_bytes()
+
   front = @discarded + @head
   needs_notice = @has_overflowed or @stand_ins.is_relied_on(watch, front)
-  kept = compact(edit @storage[@head..@tail], front, watch)
+  kept = compact(edit @storage[@head..@tail], front, watch, @pending)
+  freed = @tail - @head - kept.size
 
   // A notice answers for every stand-in, including a departure that was taken back.
   if needs_notice { @stand_ins.clear() } else { @stand_ins.cancel(watch, kept) }
-  if kept.size == @queued_bytes() { return }
+  if freed == 0 { return }
   @has_overflowed = needs_notice
 
   // Nothing merges while a notice is waiting, and the index may point at the record that was lost.
-  if @has_overflowed { @runs.clear() } else { @runs.relocate(kept, proof_only(@discarded + @tail)) }
-  account.refund_bytes(@queued_bytes() - kept.size)
-  @tail = @head + kept.size
+  if @has_overflowed {
+    @runs.clear()
+  } else {
+    @runs.relocate(kept, @discarded + @tail, proof_only(watch), @pending)
+  }
+
+  account.refund_bytes(freed)
+  @tail -= freed
   @last_record_size = kept.last_record_size
-  @pending = proof_only(@pending.filter(record => record.watch != watch))
+  @pending = proof_only(without(@pending, watch))
   if @is_oversized() { @shrink() } else { @discard_read_records() }
 }
 

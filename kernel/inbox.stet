@@ -1,7 +1,7 @@
 // What a task has yet to read, and the ways in which claims let that change. None of this is built
 // into a program.
 
-import ./backlog { Record, has_repeat, overflow_notice, spells, splits_move }
+import ./backlog { Record, has_repeat, overflow_notice, spells, splits_move, without }
 import ./records { Kind, WatchId }
 import ./tree { Link }
 import ./watch_table { Watch }
@@ -44,6 +44,12 @@ pub spec fn Inbox.follows_read(self, before: Inbox, bytes: [u8]) -> Bool {
     and spells(bytes, before.records[..count])
     and @records == before.records[count..]
     and not splits_move(before.records, count)
+}
+
+// Just the watch's records have left. A notice stays, and none begins unless a record has left.
+pub spec fn Inbox.follows_cancel(self, before: Inbox, watch: WatchId) -> Bool {
+  @records == without(before.records, watch)
+    and if before.has_notice { @has_notice } else { not @has_notice or @records != before.records }
 }
 
 // Nothing unread has changed, and anything new comes after it. Nothing comes after a notice.
@@ -133,6 +139,32 @@ pub spec fn Inbox.keeps_repeats(self, before: Inbox, news: News) -> Bool {
         }
       }
     }
+  }
+}
+
+pub proof fn others_stay_covered(before: Inbox, after: Inbox, watch: WatchId) {
+  require after.follows_cancel(before, watch)
+  claim every listener: WatchId? {
+    every link: Link {
+      every kind: Kind {
+        if listener != watch and before.covers(listener, link, kind) {
+          after.covers(listener, link, kind)
+        }
+      }
+    }
+  }
+
+  prove every index in 0..before.records.size {
+    other = before.records[index].watch
+    every link: Link {
+      every kind: Kind {
+        if other != watch and backlog.is_open(before.records, index, link, kind) {
+          has_repeat(after.records, other, link, kind)
+        }
+      }
+    }
+  } by {
+    if before.records[index].watch != watch { backlog.stays_open(before.records, watch, index) }
   }
 }
 

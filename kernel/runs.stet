@@ -1,6 +1,6 @@
 // A queue's index of the records that a write or an attribute change could be merged into.
 
-import ./backlog { Record, count_within, has_repeat, is_open, size_of, spells }
+import ./backlog { Record, count_within, has_repeat, is_open, size_of, spells, without }
 import ./compaction { Compaction }
 import ./records { Kind, WatchId }
 import ./tree { Link }
@@ -238,14 +238,38 @@ pub fn Runs.forget_before(edit self, front: Int, list: ProofOnly<List<Record>>) 
 
 // Follows the records that were kept to where they are now. A run keeps its kind even if its
 // records have gone, so nothing merges that wouldn't have.
-pub fn Runs.relocate(edit self, compaction: Compaction, end: ProofOnly<Int>) {
-  @index(end)
-  for route, edit position in @routes {
-    is_current = @indexed.get(route.link) is some(run) and position >= run.start
-    position = if is_current { relocated(position, compaction) } else { no_position }
-  }
+pub fn Runs.relocate(
+  edit self,
+  compaction: Compaction,
+  end: Int,
+  watch: ProofOnly<WatchId>,
+  list: ProofOnly<List<Record>>,
+) {
+  spec front = compaction.front
+  proved require front >= 0 and front + size_of(list) == end
+  proved require @describes(list, front) and compaction.describes(list, watch)
+  claim @describes(without(list, watch), front)
 
-  for _, edit run in @indexed {
+  @index(proof_only(end))
+  spec before = self
+  prove before.describes(list, front)
+  relocate_routes(edit @routes, @indexed, compaction)
+  relocate_runs(edit @indexed, compaction)
+  proof describes_the_kept(before, self, compaction, list, watch)
+}
+
+// It drops the routes that are left over from earlier runs.
+fn relocate_routes(edit routes: Routes, runs: Map<Link, Run>, compaction: Compaction) {
+  claim routes_follow(routes, old routes, runs, compaction)
+
+  routes.retain((route, position) => runs.get(route.link) is some(run) and position >= run.start)
+  for _, edit position in routes { position = relocated(position, compaction) }
+}
+
+fn relocate_runs(edit runs: Map<Link, Run>, compaction: Compaction) {
+  claim runs_follow(runs, old runs, compaction)
+
+  for _, edit run in runs {
     run.positions = [
       relocated(run.positions[0], compaction),
       relocated(run.positions[1], compaction),
@@ -255,7 +279,37 @@ pub fn Runs.relocate(edit self, compaction: Compaction, end: ProofOnly<Int>) {
 }
 
 fn relocated(position: Int, compaction: Compaction) -> Int {
+  claim is_relocated(result, position, compaction)
+
   compaction.new_position(position) else no_position
+}
+
+spec fn is_relocated(now: Int, was: Int, compaction: Compaction) -> Bool {
+  now == no_position or compaction.moves(was, now)
+}
+
+spec fn routes_follow(
+  now: Routes,
+  before: Routes,
+  runs: Map<Link, Run>,
+  compaction: Compaction,
+) -> Bool {
+  every route, position in now {
+    position == no_position
+      or (before.get(route) is some(was)
+        and runs.get(route.link) is some(run)
+        and was >= run.start
+        and compaction.moves(was, position))
+  }
+}
+
+spec fn runs_follow(now: Map<Link, Run>, before: Map<Link, Run>, compaction: Compaction) -> Bool {
+  every link, run in now {
+    before.get(link) is some(was)
+      and run.kind == was.kind
+      and is_relocated(run.positions[0], was.positions[0], compaction)
+      and is_relocated(run.positions[1], was.positions[1], compaction)
+  }
 }
 
 pub fn Runs.clear(edit self) {
@@ -359,4 +413,93 @@ pub proof fn describes_the_rest(runs: Runs, list: [Record], front: Int, count: I
       is_open_at(list[count..], spot.position - cut, spot.link, spot.kind)
     }
   }
+}
+
+proof fn describes_the_kept(
+  before: Runs,
+  after: Runs,
+  compaction: Compaction,
+  list: [Record],
+  watch: WatchId,
+) {
+  spec front = compaction.front
+
+  require front >= 0, before.describes(list, front), compaction.describes(list, watch)
+  require before.unindexed.size == 0, after.unindexed.size == 0
+  require routes_follow(after.routes, before.routes, before.indexed, compaction)
+  require runs_follow(after.indexed, before.indexed, compaction)
+
+  spec kept = without(list, watch)
+  claim after.describes(kept, front)
+
+  prove every spot: Placement {
+    every now: Int {
+      if before.offers(spot) and compaction.moves(spot.position, now) {
+        now <= front + size_of(kept) and is_open_at(kept, now - front, spot.link, spot.kind)
+      }
+    }
+  } by {
+    moves_open(compaction, list, watch, spot, now)
+  }
+
+  prove every link, run in after.indexed {
+    every side in 0..2 {
+      now = run.positions[side]
+      now == no_position
+        or (now <= front + size_of(kept) and is_open_at(kept, now - front, link, run.kind))
+    }
+  } by {
+    prove before.offers(Placement {
+      link,
+      position: before.indexed[link].positions[side],
+      kind: run.kind,
+      side: 0,
+    })
+  }
+
+  prove every route, now in after.routes {
+    if now != no_position {
+      now <= front + size_of(kept)
+        and before.indexed.get(route.link) is some(run)
+        and is_open_at(kept, now - front, route.link, run.kind)
+    }
+  } by {
+    prove before.offers(Placement {
+      link: route.link,
+      position: before.routes[route],
+      kind: before.indexed[route.link].kind,
+      side: 0,
+    })
+  }
+
+  prove after.ends_by(front + size_of(kept))
+  prove every spot: Placement {
+    if spot.position >= front and after.offers(spot) {
+      is_open_at(kept, spot.position - front, spot.link, spot.kind)
+    }
+  }
+}
+
+proof fn moves_open(
+  compaction: Compaction,
+  list: [Record],
+  watch: WatchId,
+  spot: Placement,
+  now: Int,
+) {
+  spec offset = spot.position - compaction.front
+
+  require compaction.describes(list, watch), compaction.moves(spot.position, now)
+  require is_open_at(list, offset, spot.link, spot.kind)
+
+  claim is_open_at(without(list, watch), now - compaction.front, spot.link, spot.kind)
+  claim now - compaction.front <= size_of(without(list, watch))
+
+  prove every index in 0..list.size { count_within(list, size_of(list[..index])) == index } by {
+    backlog.count_is_exact(list, index)
+  }
+
+  spec index = count_within(list, offset)
+  prove size_of(list[..index]) == offset and is_open(list, index, spot.link, spot.kind)
+  backlog.stays_open(list, watch, index)
 }

@@ -301,6 +301,9 @@ inline fn wake(
 }
 
 pub fn TaskTable.cancel_records(edit self, id: TaskId, watch: WatchId) {
+  claim @inbox(id).follows_cancel((old self).inbox(id), watch)
+  claim every other: TaskId { other == id or @inbox(other) == (old self).inbox(other) }
+
   edit task = @tasks.at(id.key)
   task.queue.cancel(watch, edit @accounts[task.user.index])
 }
