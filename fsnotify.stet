@@ -100,6 +100,8 @@ pub type Kernel {
   claim every pub method except [watch, watch_tree, unwatch, cancel_watch, exit] {
     @keeps_watches(old self)
   }
+  // A watch that has been cancelled never has a record again.
+  claim every pub method except [exit] { @keeps_silent(old self, ended: none) }
 
 pub fn Kernel.new() -> Kernel {
   Kernel { files: Tree(), lineage: Lineage(), watches: WatchTable(), tasks: TaskTable() }
@@ -136,6 +138,7 @@ pub fn Kernel.spawn(edit self, user: UserId) -> TaskId fails Error {
 pub fn Kernel.exit(edit self, task: TaskId) fails Error {
   claim if succeeds { @ends_watches(old self, task, none) }
   claim @keeps_inboxes(old self, changed: task) and @tasks.keeps_owners(old @tasks, ended: task)
+  claim @keeps_silent(old self, ended: task)
   claim every other: TaskId {
     other == task or @tasks.is_waiting(other) == (old @tasks).is_waiting(other)
   }
@@ -284,6 +287,7 @@ pub fn Kernel.cancel_watch(edit self, task: TaskId, watch: WatchId) fails Error 
   }
 
   claim @keeps_inboxes(old self, changed: task)
+  claim if succeeds { @is_silent(task, watch) }
 
   @unwatch(task, watch)
   spec ended = self
@@ -649,6 +653,9 @@ pub simd fn Kernel.move(edit self, file: FileId, folder: FileId, name: Str) fail
 
   @move_to(slot, place)
   prove @only_appends(old self)
+
+  // Only a watch that was held has a new record.
+  proof silence_stays(self, old self)
   prove every task: TaskId {
     every record in @inbox(task).records {
       if @is_in_reach(cleared, slot, task, record) { @is_in_reach(old self, slot, task, record) }

@@ -201,6 +201,19 @@ spec fn Kernel.ends_watches(self, before: Kernel, task: TaskId, id: WatchId?) ->
   }
 }
 
+// The watch has ended, and the task has no unread record with its number.
+spec fn Kernel.is_silent(self, task: TaskId, watch: WatchId) -> Bool {
+  @tasks.is_retired(task, watch) and every record in @inbox(task).records { record.watch != watch }
+}
+
+spec fn Kernel.keeps_silent(self, before: Kernel, ended: TaskId?) -> Bool {
+  every task: TaskId {
+    every watch: WatchId {
+      if task != ended and before.is_silent(task, watch) { @is_silent(task, watch) }
+    }
+  }
+}
+
 proof fn listeners_want(kernel: Kernel, file: Slot, kind: Kind) {
   claim every task: TaskId {
     every watch: WatchId {
@@ -218,4 +231,9 @@ proof fn wants_stay(now: Kernel, was: Kernel) {
       }
     }
   }
+}
+
+proof fn silence_stays(now: Kernel, was: Kernel) {
+  require now.only_reports(was)
+  claim now.keeps_silent(was, ended: none)
 }

@@ -53,6 +53,7 @@ pub type TaskTable {
   claim every pub method except [exit, next_woken] { @keeps_waiters(old self) }
   claim every pub method { @keeps_limits(old self) }
   claim every pub method except [exit] { @keeps_owners(old self, ended: none) }
+  claim every pub method except [exit] { @keeps_retired(old self, ended: none) }
 
 spec fn Task.watches_for(self, user: Int) -> Int {
   if @user.index == user { @watched.size } else { 0 }
@@ -120,15 +121,38 @@ pub spec fn TaskTable.keeps_owners(self, before: TaskTable, ended: TaskId?) -> B
   }
 }
 
+// The task has had a watch with this number, and that has ended.
+pub spec fn TaskTable.is_retired(self, id: TaskId, watch: WatchId) -> Bool {
+  opaque
+
+  claim if result { u32(watch) > 0 and @watched(id, watch) is none }
+
+  @tasks.get(id.key) is some(task)
+    and 0 < u32(watch) <= task.last_watch
+    and not task.watched.has(watch)
+}
+
+pub spec fn TaskTable.keeps_retired(self, before: TaskTable, ended: TaskId?) -> Bool {
+  every id: TaskId {
+    every watch: WatchId {
+      if id != ended and before.is_retired(id, watch) { @is_retired(id, watch) }
+    }
+  }
+}
+
 // This is just what the user's tasks hold between them.
 pub spec fn TaskTable.is_held_by(self, user: UserId, usage: Usage) -> Bool {
   usage.watches == @tasks.values.sum(task => task.watches_for(user.index))
     and usage.queued_bytes == @tasks.values.sum(task => task.bytes_for(user.index))
 }
 
-// No task has ended, changed hands or stopped waiting, and no user's limits have changed.
+// No task has ended, changed hands, stopped waiting or used a watch's number again, and no user's
+// limits have changed.
 pub spec fn TaskTable.keeps_tasks(self, before: TaskTable) -> Bool {
-  @keeps_owners(before, ended: none) and @keeps_waiters(before) and @keeps_limits(before)
+  @keeps_owners(before, ended: none)
+    and @keeps_waiters(before)
+    and @keeps_limits(before)
+    and @keeps_retired(before, ended: none)
 }
 
 pub spec fn TaskTable.only_hears(self, before: TaskTable) -> Bool {
@@ -176,6 +200,7 @@ pub fn TaskTable.exit(edit self, id: TaskId) -> List<Slot> fails Error {
   }
 
   claim @inbox(id).is_empty()
+  claim @keeps_retired(old self, ended: id)
   claim if succeeds {
     every file: Slot {
       result.has(file) == any watch: WatchId { (old self).watched(id, watch) == file }
@@ -218,6 +243,8 @@ pub fn TaskTable.remove_watch(edit self, id: TaskId, watch: WatchId) -> Slot fai
   } else {
     (old self).watched(id, watch) == result and @only_sets(old self, id, watch, none)
   }
+
+  claim if succeeds { @is_retired(id, watch) }
 
   edit task = @tasks.get(id.key) else fail :no_such_task
   file = task.watched.swap_remove(watch) else fail :no_such_watch
