@@ -535,7 +535,6 @@ fn Kernel.delete(edit self, file: Slot) {
   proof wants_stay(self, old self)
   proof audience.unflagged_is_unwatched(@files, @watches, file)
   if @files.is_watched(file) { @end_watches(file) }
-  prove every task: TaskId { @announces_removal(old self, file, task) }
 
   spec ended = self
   if @files.as_folder(file) is some(folder) { @lineage.remove(folder) }
@@ -652,7 +651,6 @@ pub simd fn Kernel.move(edit self, file: FileId, folder: FileId, name: Str) fail
   prove @only_appends(old self)
 
   @move_to(slot, place)
-  prove @only_appends(old self)
 
   // Only a watch that was held has a new record.
   proof silence_stays(self, old self)

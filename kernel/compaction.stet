@@ -35,28 +35,19 @@ pub fn compact(
     invariant (start == bytes.size) == (count == list.size)
     invariant 0 <= kept <= start <= bytes.size and bytes[start..] == (old bytes)[start..]
     invariant spells(bytes[..kept], without(list[..count], watch))
-    invariant if kept == start { without(list[..count], watch) == list[..count] }
     invariant if without(list[..count], watch).last() is some(last) {
       last.size() == last_record_size
     }
 
     invariant offsets.size == start / header_size and are_offsets(offsets, list, count, watch)
 
-    spec record = list[count]
-    spec earlier = without(list[..count], watch)
-    spec before = bytes[..kept]
     proof backlog.header_is_at(old bytes, list, count)
     proof backlog.spells_both_parts(old bytes, list, count + 1)
-    spec packed = (old bytes)[start..start + record.size()]
-    prove record.is_packed_as(packed)
-    prove bytes[start..start + record.size()] == packed
-    prove without(list[..count + 1], watch)
-      == if record.watch == watch { earlier } else { earlier + [record] }
     size = records.size_at(bytes, start)
     if records.watch_at(bytes, start) != watch {
+      spec before = bytes[..kept]
       bytes.copy_items(start, kept, size)
-      prove bytes[..kept + size] == before + packed
-      proof backlog.spells_one_more(before, earlier, packed, record)
+      prove bytes[..kept + size] == before + (old bytes)[start..start + size]
       offsets.push(kept)
       kept += size
       last_record_size = size

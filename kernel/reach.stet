@@ -95,6 +95,7 @@ pub proof fn uncovered_is_unheard(lineage: Lineage, watches: WatchTable, folder:
     }
   }
 
+  // A listener could only be at a top, and there's none above.
   skips_to_top(lineage, watches, folder)
 }
 

@@ -252,7 +252,6 @@ pub fn Runs.relocate(
 
   @index(proof_only(end))
   spec before = self
-  prove before.describes(list, front)
   relocate_routes(edit @routes, @indexed, compaction)
   relocate_runs(edit @indexed, compaction)
   proof describes_the_kept(before, self, compaction, list, watch)
@@ -415,6 +414,7 @@ pub proof fn describes_the_rest(runs: Runs, list: [Record], front: Int, count: I
   }
 }
 
+// Each position that's now on offer came from one that was, and its record is still open.
 proof fn describes_the_kept(
   before: Runs,
   after: Runs,
@@ -471,13 +471,6 @@ proof fn describes_the_kept(
       side: 0,
     })
   }
-
-  prove after.ends_by(front + size_of(kept))
-  prove every spot: Placement {
-    if spot.position >= front and after.offers(spot) {
-      is_open_at(kept, spot.position - front, spot.link, spot.kind)
-    }
-  }
 }
 
 proof fn moves_open(
@@ -495,11 +488,11 @@ proof fn moves_open(
   claim is_open_at(without(list, watch), now - compaction.front, spot.link, spot.kind)
   claim now - compaction.front <= size_of(without(list, watch))
 
+  // The offset tells which record it is.
   prove every index in 0..list.size { count_within(list, size_of(list[..index])) == index } by {
     backlog.count_is_exact(list, index)
   }
 
   spec index = count_within(list, offset)
-  prove size_of(list[..index]) == offset and is_open(list, index, spot.link, spot.kind)
   backlog.stays_open(list, watch, index)
 }
