@@ -224,3 +224,29 @@ test "a catalog follows a photograph that's 100,000 folders down" {
   expect catalog.run(edit kernel) == ["missed some changes, and rescanned 1 photographs"]
   expect catalog.photos.into_list() == [("box/".repeat(100_000) + "vase", 1)]
 }
+
+fn new_catalog(edit kernel: Kernel, given: [Str], max_queued_bytes: Size = 65_536) -> Catalog {
+  Catalog(edit kernel, kernel.add_user(Limits { max_watches: given.size, max_queued_bytes }), given)
+}
+
+fn create_and_remove(edit kernel: Kernel, folder: FileId, count: Size) {
+  for _ in 0..count { kernel.remove(kernel.create_file(folder, "x.jpg")) }
+}
+
+test "a catalog says once that its folder went, even if the record was lost" {
+  var kernel = Kernel()
+  (inbox, greek) = (kernel.create_folder(root, "inbox"), kernel.create_folder(root, "greek"))
+  var catalog = new_catalog(edit kernel, ["inbox", "greek"])
+  (rescanned, is_lost) = ("missed some changes, and rescanned 0 photographs", each(true, false))
+  create_and_remove(edit kernel, inbox, if is_lost { 1400 } else { 10 })
+  kernel.remove(inbox)
+  _ = kernel.create_file(kernel.create_folder(root, "inbox"), "a.jpg")
+  first = catalog.run(edit kernel)
+  expect first.last_items(2)
+    == [if is_lost { rescanned } else { "deleted inbox/x.jpg" }, "self_deleted inbox/"]
+  expect first.has(rescanned) == is_lost
+
+  create_and_remove(edit kernel, greek, 1400)
+  second = catalog.run(edit kernel)
+  expect second.last() == rescanned and not second.any(line => line.contains("inbox"))
+}
