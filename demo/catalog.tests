@@ -149,6 +149,25 @@ fn photos_under(kernel: Kernel, folder: FileId, path: Str, others: [FileId]) -> 
   photos
 }
 
+// Makes up to 30 changes among the files and folders, and keeps the list to those that exist.
+fn change_at_random(edit kernel: Kernel, edit files: List<FileId>, edit rng: random.Rng) {
+  for _ in 0..rng.below(30) {
+    (file, folder) = (files[rng.below(files.size)], files[rng.below(files.size)])
+    name = ["a", "b", "a.", "a0"][rng.below(4)]
+
+    // Many of these are refused, and then change nothing.
+    match rng.below(8) {
+      0 => files.push(kernel.create_folder(folder, name) catch _ { continue })
+      1 => files.push(kernel.create_file(folder, name) catch _ { continue })
+      2 => kernel.remove(file) catch _ { continue }
+      3 | 4 => kernel.write(file) catch _ { continue }
+      else => kernel.move(file, folder, name) catch _ { continue }
+    }
+
+    files.retain(each => kernel.find("", each) is not none)
+  }
+}
+
 test "a catalog is right about whole trees however folders move, even into each other" (seed: u64) {
   set_time_limit(120s)
   var kernel = Kernel(), rng = random.new(seed)
@@ -158,22 +177,7 @@ test "a catalog is right about whole trees however folders move, even into each 
   user = kernel.add_user(Limits { max_watches: 3, max_queued_bytes: [200, 1 << 20][rng.below(2)] })
   var catalog = Catalog(edit kernel, user, starts), files: List<FileId> = [root] + tops
   for _ in 0..20 {
-    for _ in 0..rng.below(30) {
-      (file, folder) = (files[rng.below(files.size)], files[rng.below(files.size)])
-      name = ["a", "b", "a.", "a0"][rng.below(4)]
-
-      // Many of these are refused, and then change nothing.
-      match rng.below(8) {
-        0 => files.push(kernel.create_folder(folder, name) catch _ { continue })
-        1 => files.push(kernel.create_file(folder, name) catch _ { continue })
-        2 => kernel.remove(file) catch _ { continue }
-        3 | 4 => kernel.write(file) catch _ { continue }
-        else => kernel.move(file, folder, name) catch _ { continue }
-      }
-
-      files.retain(each => kernel.find("", each) is not none)
-    }
-
+    change_at_random(edit kernel, edit files, edit rng)
     _ = catalog.run(edit kernel)
     var expected = List<(Text, Int)>()
     for index, top in tops {
@@ -249,4 +253,23 @@ test "a catalog says once that its folder went, even if the record was lost" {
   create_and_remove(edit kernel, greek, 1400)
   second = catalog.run(edit kernel)
   expect second.last() == rescanned and not second.any(line => line.contains("inbox"))
+}
+
+test "each run tells of just the folders that have gone since the last, however they went" (
+  seed: u64,
+) {
+  set_time_limit(120s)
+  var kernel = Kernel(), rng = random.new(seed)
+  outer = kernel.create_folder(root, "a")
+  tops = [outer, kernel.create_folder(outer, "b"), kernel.create_folder(root, "b")]
+  starts = ["a", "a/b", "b"]
+  var catalog = new_catalog(edit kernel, starts, [0, 48, 200, 1 << 20][rng.below(4)])
+  var files: List<FileId> = [root] + tops
+  for _ in 0..10 {
+    before = files
+    change_at_random(edit kernel, edit files, edit rng)
+    gone = [0, 1, 2].filter(at => before.has(tops[at]) and not files.has(tops[at]))
+    said = catalog.run(edit kernel).filter(line => line.starts_with("self_deleted"))
+    expect said.sorted() == gone.map(at => "self_deleted {starts[at]}/")
+  }
 }
