@@ -14,6 +14,7 @@
 8. If a change that I asked for happens anywhere under my watched tree, I get its record or an overflow notice, however folders have moved. That watch tells me of nothing outside it.
 9. Once I've cancelled a watch, my task never reads a record with its number. Rules 5 and 8 then owe that watch nothing, but still hold for my others.
 10. My usage counts just the watches and the records that my tasks still hold.
+11. After a notice, I can always tell which of my watches have ended.
 
 ## Other rules
 - A change is told to the watches on the file's folder, then to the tree watches on each folder above, nearest first, and last to those on the file itself. On one file or folder, the oldest goes first. That's also the order in which tasks wake, and in which they use up a shared limit.
@@ -37,3 +38,4 @@
 - Only an empty folder can be removed. There are no links and no permissions, so any task may watch any file.
 - A read into a buffer that's too small for the next record, or for both halves of the next move, is refused with the size that it needs. `safe_buffer_size` is always enough.
 - The demo's catalog lists a photograph under the nearest of the folders that it was given. If one of those was inside another and has moved, what takes its place is listed with a second slash, as in `photos//greek/a.jpg`.
+- The catalog says once that a folder went, as in `self_deleted inbox/`. If that record was lost, the line follows the rescan's. It doesn't follow a new folder of that name.

@@ -244,6 +244,18 @@ fn Kernel.start_watch(
   id
 }
 
+// Says whether the task still holds a watch. Ask this of each one after an overflow notice, since
+// :self_deleted may be among the records that were lost.
+pub fn Kernel.has_watch(self, task: TaskId, watch: WatchId) -> Bool fails Error {
+  claim fails == (@tasks.owner(task) is none)
+  claim if succeeds {
+    result == any file: Slot { @watch_on(file, task)?.id == watch }
+  }
+
+  prove if @tasks.watched(task, watch) is some(file) { @watch_on(file, task)?.id == watch }
+  @tasks.has_watch(task, watch)
+}
+
 // Ends a watch. What it has already queued can still be read.
 pub fn Kernel.unwatch(edit self, task: TaskId, watch: WatchId) fails Error {
   claim if succeeds { @ends_watches(old self, task, watch) }

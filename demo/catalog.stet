@@ -12,6 +12,8 @@ type Folder {
   names: SortedSet<Text> = SortedSet(),
   // Where the catalog's other folders were inside this one at the start, each with a final slash.
   reserved: List<Text>,
+  // Whether the catalog has said that it went.
+  is_gone: Bool = false,
 }
 
 pub type Catalog {
@@ -61,6 +63,9 @@ pub fn Catalog.run(edit self, edit kernel: Kernel) -> List<Text> {
         @index(kernel, to)
         news.push("renamed {@path(from)} to {@path(to)}")
         next += 2
+      } else if events[next].kind is :overflow {
+        news.append(@recover(kernel))
+        next += 1
       } else {
         news.push(@handle(kernel, events[next]))
         next += 1
@@ -72,13 +77,21 @@ pub fn Catalog.run(edit self, edit kernel: Kernel) -> List<Text> {
 }
 
 fn Catalog.handle(edit self, kernel: Kernel, event: Event) -> Text {
-  if event.kind is :overflow {
-    @scan(kernel)
-    return "missed some changes, and rescanned {@photos.size} photographs"
-  }
-
+  if event.kind is :self_deleted { @folders[event.watch].is_gone = true }
   @index(kernel, event)
   "{event.kind.name} {@path(event)}"
+}
+
+// A scan can't show that a watch has ended, and the record that said so may have been lost.
+fn Catalog.recover(edit self, kernel: Kernel) -> List<Text> {
+  @scan(kernel)
+  var news: List<Text> = ["missed some changes, and rescanned {@photos.size} photographs"]
+  for watch in @folders.keys() {
+    if @folders[watch].is_gone or kernel.has_watch(@task, watch) { continue }
+    news.push(@handle(kernel, Event { watch, kind: :self_deleted, is_folder: true }))
+  }
+
+  news
 }
 
 fn Catalog.path(self, event: Event) -> Text { @folders[event.watch].path_of(event.name) }

@@ -236,6 +236,14 @@ pub fn TaskTable.add_watch(edit self, id: TaskId, file: Slot) -> WatchId fails E
   watch
 }
 
+pub fn TaskTable.has_watch(self, id: TaskId, watch: WatchId) -> Bool fails Error {
+  claim fails == (@owner(id) is none)
+  claim if succeeds { result == (@watched(id, watch) is not none) }
+
+  task = @tasks.get(id.key) else fail :no_such_task
+  task.watched.has(watch)
+}
+
 // Returns the file that the watch was on.
 pub fn TaskTable.remove_watch(edit self, id: TaskId, watch: WatchId) -> Slot fails Error {
   claim if fails {

@@ -196,6 +196,14 @@ fn Pair.read(edit self, task: Int, room: Int) {
     is_folder: record.is_folder,
     cookie: u64(record.cookie),
   })
+
+  if records.last()?.kind == Kind.overflow { @compare_watches(task) }
+}
+
+fn Pair.compare_watches(self, task: Int) {
+  for id in 0..@model.tasks[task].watches_made + 2 {
+    expect @kernel.has_watch(@tasks[task], WatchId(u32(id))) == @model.has_watch(task, id)
+  }
 }
 
 fn Pair.compare_usage(self) {

@@ -82,6 +82,10 @@ pub fn Model.watch(edit self, task: Int, file: Int, kinds: [Kind], is_tree: Bool
   @tasks[task].watches_made
 }
 
+pub fn Model.has_watch(self, task: Int, id: Int) -> Bool {
+  @watches.any(watch => watch.task == task and watch.id == id)
+}
+
 pub fn Model.unwatch(edit self, task: Int, id: Int) fails Error {
   index = @watches.find_where(watch => watch.task == task and watch.id == id)
   @watches.remove(index else fail :no_such_watch)

@@ -1,4 +1,4 @@
-import fsnotify { Kernel, Limits, TaskId, UserId, root }
+import fsnotify { Kernel, Limits, TaskId, Usage, UserId, WatchId, root }
 import ./helpers { read_lines }
 
 // Every name in these tests is short enough for a record of 24 bytes.
@@ -65,4 +65,21 @@ test "a lost arrival leaves another move's departure alone" {
   task = root_watcher(edit kernel, user_with_room(edit kernel, 1))
   for folder in [unwatched, root] { kernel.move(file, folder, "a") }
   expect read_lines(edit kernel, task) == ["1 moved_from a #1", "0 overflow"]
+}
+
+test "after a notice, a task can tell which of its watches have ended" {
+  var kernel = Kernel()
+  [a, b, new] = ["a.jpg", "b.jpg", "new"].map(name => kernel.create_file(root, name))
+    else panic("there are three")
+  user = kernel.add_user(Limits { max_watches: 9, max_queued_bytes: 16 })
+  task = kernel.spawn(user)
+  expect [a, b].map(file => kernel.watch(task, file)) == [WatchId(1), WatchId(2)]
+  kernel.write(a)
+  kernel.move(new, root, "a.jpg")
+  expect read_lines(edit kernel, task) == ["1 modified", "0 overflow"]
+  expect [WatchId(1), WatchId(2)].map(watch => kernel.has_watch(task, watch)) == [false, true]
+  expect kernel.usage(user) == Usage { watches: 1, queued_bytes: 0 }
+  expect kernel.watch(task, new) == WatchId(3)
+  kernel.write(new)
+  expect read_lines(edit kernel, task) == ["3 modified"]
 }

@@ -74,5 +74,6 @@ test "a task's exit ends its watches and nobody else's" {
   expect read_lines(edit kernel, leaving) fails :no_such_task
   expect kernel.watch(leaving, root) fails :no_such_task
   expect kernel.unwatch(leaving, watch) fails :no_such_task
+  expect kernel.has_watch(leaving, watch) fails :no_such_task
   expect kernel.exit(leaving) fails :no_such_task
 }
