@@ -273,3 +273,50 @@ test "each run tells of just the folders that have gone since the last, however 
     expect said.sorted() == gone.map(at => "self_deleted {starts[at]}/")
   }
 }
+
+// Enough to scan the 2,000 photographs below. A test's CPU time is counted in calls and loop
+// passes, so it's the same on any machine.
+const one_scan = 2ms
+
+test "any backlog of folder moves takes about as long as one scan, and leaves the same list" (
+  seed: u64,
+) {
+  set_time_limit(120s)
+  var kernel = Kernel(), rng = random.new(seed)
+  tops: List<FileId> = [kernel.create_folder(root, "photos"), kernel.create_folder(root, "annex")]
+  var boxes = List<FileId>()
+  for level in 0..8 {
+    boxes.push(kernel.create_folder(boxes.last() else tops[0], "{level}"))
+  }
+
+  for number in 0..2000 { _ = kernel.create_file(boxes[number % 8], "{number}.jpg") }
+  behind = new_catalog(edit kernel, ["photos", "annex"])
+
+  // The boxes keep taking each other's old names, and end up nested again in any order.
+  places = tops.repeat(6) + [root, root] + boxes
+  for _ in 0..200 {
+    (box, place) = (boxes[rng.below(boxes.size)], places[rng.below(places.size)])
+    kernel.move(box, place, "{rng.below(2)}") catch _ { continue }
+  }
+
+  for number, box in boxes { kernel.move(box, root, "box{number}") }
+  rng.shuffle(edit boxes)
+  var parent = tops[rng.below(2)]
+  for box in boxes {
+    kernel.move(box, parent, "{rng.below(2)}")
+    parent = box
+  }
+
+  fresh = tasks.isolated(limits: tasks.Limits { cpu: :total(one_scan) }, () => {
+    var copied = copy kernel
+    new_catalog(edit copied, ["photos", "annex"]).photos
+  })
+
+  caught_up = tasks.isolated(limits: tasks.Limits { cpu: :total(one_scan * 2) }, () => {
+    var copied = copy kernel, catalog = copy behind
+    _ = catalog.run(edit copied)
+    catalog.photos
+  })
+
+  expect caught_up == fresh
+}
