@@ -39,3 +39,4 @@
 - A read into a buffer that's too small for the next record, or for both halves of the next move, is refused with the size that it needs. `safe_buffer_size` is always enough.
 - The demo's catalog lists a photograph under the nearest of the folders that it was given. If one of those was inside another and has moved, what takes its place is listed with a second slash, as in `photos//greek/a.jpg`.
 - The catalog says once that a folder went, as in `self_deleted inbox/`. If that record was lost, the line follows the rescan's. It doesn't follow a new folder of that name.
+- However far behind the catalog is, a run takes time for its records and at most about one full rescan. A small move scans only what moved.

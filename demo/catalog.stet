@@ -23,6 +23,9 @@ pub type Catalog {
   pub readonly photos: Map<Text, Int> = Map(),
   folders: Map<WatchId, Folder>,
   watched: Set<FileId> = Set(),
+  // Where folders have arrived during this run, each with a final slash. They're scanned at its
+  // end, since many arrivals may lead to the same photographs.
+  arrivals: Map<WatchId, SortedSet<Text>> = Map(),
 }
 
 pub fn Catalog.new(edit kernel: Kernel, user: UserId, paths: [Str]) -> Catalog {
@@ -73,6 +76,7 @@ pub fn Catalog.run(edit self, edit kernel: Kernel) -> List<Text> {
     }
   }
 
+  @scan_arrivals(kernel)
   news
 }
 
@@ -105,20 +109,35 @@ fn Folder.path_of(self, name: Str) -> Text {
 // An event only says where to look. The file may have changed again, or gone, since then. A folder
 // is empty when it's created or deleted, so only its moves matter.
 fn Catalog.index(edit self, kernel: Kernel, event: Event) {
-  found = kernel.find(event.name, @folders[event.watch].id)
   if not event.is_folder {
     @drop(event.watch, event.name)
+    found = kernel.find(event.name, @folders[event.watch].id)
     if found is some(file) { @add(kernel, event.watch, event.name, file) }
   } else if event.kind is :moved_from | :moved_to {
     @drop_under(event.watch, event.name)
-    if event.kind is :moved_to and found is some(file) and @is_subfolder(kernel, file) {
-      @scan_under(kernel, event.watch, "{event.name}/", file)
+    if event.kind is :moved_to {
+      _ = @arrivals.get_or_insert(event.watch, SortedSet()).add("{event.name}/")
+    }
+  }
+}
+
+// The paths are sorted, so those inside another come just after it, and are left to its scan.
+fn Catalog.scan_arrivals(edit self, kernel: Kernel) {
+  for watch, paths in replace(edit @arrivals, Map()) {
+    var outer: Text? = none
+    for path in paths.iter() {
+      if outer is some(start) and path.starts_with(start) { continue }
+      outer = path
+      if kernel.find(path, @folders[watch].id) is some(file) and @is_subfolder(kernel, file) {
+        @scan_under(kernel, watch, path, file)
+      }
     }
   }
 }
 
 fn Catalog.scan(edit self, kernel: Kernel) {
   @photos.clear()
+  @arrivals.clear()
   for watch in @folders.keys() {
     @folders[watch].names.clear()
     @scan_under(kernel, watch, "", @folders[watch].id) catch :no_such_file { continue }
