@@ -320,3 +320,34 @@ test "any backlog of folder moves takes about as long as one scan, and leaves th
 
   expect caught_up == fresh
 }
+
+test "a catalog loses nothing when a folder is given with extra slashes" {
+  var kernel = Kernel()
+  photos = kernel.create_folder(root, "photos")
+  greek = kernel.create_folder(photos, "greek")
+  first = kernel.create_file(greek, "a.jpg")
+  given: List<Text> =
+    each(["photos", "photos/greek", "photos//greek"], ["/photos/", "photos//greek/"])
+  var catalog = new_catalog(edit kernel, given)
+  kernel.write(first)
+  kernel.move(greek, root, "attic")
+  second = kernel.create_file(kernel.create_folder(photos, "greek"), "a.jpg")
+  lines = catalog.run(edit kernel)
+  expect catalog.photos == Map.of_pairs([("photos/greek/a.jpg", 1), ("photos//greek/a.jpg", 0)])
+  expect lines == [
+    "modified photos/greek/a.jpg",
+    "moved_from photos/greek",
+    "created photos/greek",
+    "created photos//greek/a.jpg",
+  ]
+
+  kernel.remove(second)
+  expect catalog.run(edit kernel) == ["deleted photos//greek/a.jpg"]
+  expect catalog.photos.into_list() == [("photos/greek/a.jpg", 1)]
+}
+
+test "the root's photographs are listed with one slash, however it's given" {
+  var kernel = Kernel()
+  _ = kernel.create_file(root, "a.jpg")
+  expect new_catalog(edit kernel, [each("", "/", "//")]).photos.into_list() == [("/a.jpg", 0)]
+}
