@@ -149,6 +149,19 @@ fn photos_under(kernel: Kernel, folder: FileId, path: Str, others: [FileId]) -> 
   photos
 }
 
+// The tops are the catalog's folders, and the starts are the paths that they had at first.
+fn expect_each_listed_once(catalog: Catalog, kernel: Kernel, tops: [FileId], starts: [Str]) {
+  var expected = List<(Text, Int)>()
+  for index, top in tops {
+    if kernel.find("", top) is not none {
+      expected.append(photos_under(kernel, top, starts[index], tops))
+    }
+  }
+
+  listed = catalog.photos.map((path, version) => (path.replace("//", "/"), version))
+  expect listed.sorted() == expected.sorted()
+}
+
 // Makes up to 30 changes among the files and folders, and keeps the list to those that exist.
 fn change_at_random(edit kernel: Kernel, edit files: List<FileId>, edit rng: random.Rng) {
   for _ in 0..rng.below(30) {
@@ -179,15 +192,7 @@ test "a catalog is right about whole trees however folders move, even into each 
   for _ in 0..20 {
     change_at_random(edit kernel, edit files, edit rng)
     _ = catalog.run(edit kernel)
-    var expected = List<(Text, Int)>()
-    for index, top in tops {
-      if files.has(top) {
-        expected.append(photos_under(kernel, top, starts[index], tops))
-      }
-    }
-
-    listed = catalog.photos.map((path, version) => (path.replace("//", "/"), version))
-    expect listed.sorted() == expected.sorted()
+    expect_each_listed_once(catalog, kernel, tops, starts)
   }
 }
 
@@ -350,4 +355,35 @@ test "the root's photographs are listed with one slash, however it's given" {
   var kernel = Kernel()
   _ = kernel.create_file(root, "a.jpg")
   expect new_catalog(edit kernel, [each("", "/", "//")]).photos.into_list() == [("/a.jpg", 0)]
+}
+
+fn with_extra_slashes(path: Str, edit rng: random.Rng) -> Text {
+  var spelled = "/".repeat(rng.below(3))
+  for name in path.split('/') { spelled.add(name + "/".repeat(1 + rng.below(2))) }
+  if rng.chance(0.5) { _ = spelled.pop() }
+  spelled
+}
+
+test "however its folders are spelled, a catalog says the same, and lists each photograph once" (
+  seed: u64,
+) {
+  set_time_limit(120s)
+  var kernel = Kernel(), rng = random.new(seed), files: List<FileId> = [root]
+  for depth, name in ["a", "b", "a"] { files.push(kernel.create_folder(files[depth], name)) }
+  starts = ["", "a", "a/b", "a/b/a"].filter(_ => rng.chance(0.7))
+  tops = starts.filter_map(path => kernel.find(path))
+  var spellings = List<Text>()
+  for path in starts {
+    for _ in 0..=rng.below(2) { spellings.push(with_extra_slashes(path, edit rng)) }
+  }
+
+  limit = [200, 1 << 20][rng.below(2)]
+  var plain = new_catalog(edit kernel, starts, limit)
+  var slashed = new_catalog(edit kernel, spellings, limit)
+  for _ in 0..10 {
+    change_at_random(edit kernel, edit files, edit rng)
+    expect slashed.run(edit kernel) == plain.run(edit kernel)
+    expect slashed.photos == plain.photos
+    expect_each_listed_once(slashed, kernel, tops, starts)
+  }
 }
