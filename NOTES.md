@@ -15,6 +15,7 @@
 9. Once I've cancelled a watch, my task never reads a record with its number. Rules 5 and 8 then owe that watch nothing, but still hold for my others.
 10. My usage counts just the watches and the records that my tasks still hold.
 11. After a notice, I can always tell which of my watches have ended.
+12. A catalog that's asleep lists each photograph in its folders exactly once.
 
 ## Other rules
 - A change is told to the watches on the file's folder, then to the tree watches on each folder above, nearest first, and last to those on the file itself. On one file or folder, the oldest goes first. That's also the order in which tasks wake, and in which they use up a shared limit.
@@ -38,5 +39,6 @@
 - Only an empty folder can be removed. There are no links and no permissions, so any task may watch any file.
 - A read into a buffer that's too small for the next record, or for both halves of the next move, is refused with the size that it needs. `safe_buffer_size` is always enough.
 - The demo's catalog lists a photograph under the nearest of the folders that it was given. If one of those was inside another and has moved, what takes its place is listed with a second slash, as in `photos//greek/a.jpg`.
+- The catalog lists and reports each folder under its path without extra slashes. The root's `a.jpg` is `/a.jpg`. That first slash already keeps the root's photographs apart from the other folders', so they never get a second.
 - The catalog says once that a folder went, as in `self_deleted inbox/`. If that record was lost, the line follows the rescan's. It doesn't follow a new folder of that name.
 - However far behind the catalog is, a run takes time for its records and at most about one full rescan. A small move scans only what moved.

@@ -30,13 +30,19 @@ pub type Catalog {
 
 pub fn Catalog.new(edit kernel: Kernel, user: UserId, paths: [Str]) -> Catalog {
   var catalog = Catalog { task: kernel.spawn(user), folders: Map() }
-  catalog.start(edit kernel, paths) catch error {
+  plain_paths = paths.map(without_extra_slashes)
+  catalog.start(edit kernel, plain_paths) catch error {
     // Nobody else has the task's id, so its watches would count against the user for good.
     kernel.exit(catalog.task)
     fail error
   }
 
   catalog
+}
+
+// Paths are compared as text, and a second slash has a meaning of its own. The root's is empty.
+fn without_extra_slashes(path: Str) -> Text {
+  path.split('/').filter(name => not name.is_empty()).join("/")
 }
 
 fn Catalog.start(edit self, edit kernel: Kernel, paths: [Str]) {
