@@ -239,3 +239,36 @@ test "a watch can be cancelled after its departure stood in for another, and was
   museum.cancel(2)
   expect museum.read() == ["0 overflow"]
 }
+
+test "300 watches inside four tree watches bring no notice, unless one of those is kept" {
+  var kernel = Kernel(), boxes: List<FileId> = [root]
+  for level in 0..4 { boxes.push(kernel.create_folder(boxes[level], "box")) }
+  digs = List.filled_by(300, number => kernel.create_folder(boxes[4], "dig{number}"))
+  photos = digs.map(dig => kernel.create_file(dig, "a.jpg"))
+  user = kernel.add_user(Limits { max_watches: 304, max_queued_bytes: 65_536 })
+  task = kernel.spawn(user)
+  for box in boxes[1..] { _ = kernel.watch_tree(task, box, [:modified]) }
+  for dig in digs { _ = kernel.watch(task, dig, [:modified]) }
+  for photo in photos { kernel.write(photo) }
+  expect kernel.usage(user).queued_bytes == 7200
+
+  kept = each(0, 1)
+  for number in kept + 1..=304 { kernel.cancel_watch(task, WatchId(u32(number))) }
+  expect read_lines(edit kernel, task) == List<Text>.filled(kept, "0 overflow")
+}
+
+test "a record still stands in for a tree once an earlier one that took in a repeat is read" {
+  var kernel = Kernel()
+  photos = kernel.create_folder(root, "photos")
+  greek = kernel.create_folder(photos, "greek")
+  files = ["a.jpg", "b.jpg", "c.jpg"].map(name => kernel.create_file(greek, name))
+  task = kernel.spawn(kernel.add_user(Limits { max_watches: 2, max_queued_bytes: 65_536 }))
+  _ = kernel.watch_tree(task, photos)
+  inner = kernel.watch(task, greek)
+  for file in files { kernel.write(file) }
+  expect read_lines(edit kernel, task, 24) == ["2 modified a.jpg"]
+  kernel.write(files[1])
+  expect read_lines(edit kernel, task, 24) == ["2 modified b.jpg"]
+  kernel.cancel_watch(task, inner)
+  expect read_lines(edit kernel, task) == ["0 overflow"]
+}
