@@ -4,7 +4,8 @@ import fsnotify {
   Error, FileStatus, Event, Events, FileId, Kernel, Kind, Limits, TaskId, UserId, WatchId, root,
 }
 import random { Rng }
-import ./model { Model, Task }
+import ./helpers { read_lines }
+import ./model { Model, Record, Task }
 
 table Action     | weight: F64 {
   create         | 6.0
@@ -40,12 +41,17 @@ type Pair {
 }
 
 fn Pair.new(seed: u64) -> Pair {
-  var rng = random.new(seed), kernel = Kernel()
+  var rng = random.new(seed)
   limits = List.filled_by(2, _ => Limits {
     max_watches: rng.below(12),
     max_queued_bytes: if rng.chance(0.5) { rng.below(300) } else { 2000 },
   })
 
+  Pair.with_limits(rng, limits)
+}
+
+fn Pair.with_limits(take rng: Rng, take limits: List<Limits>) -> Pair {
+  var kernel = Kernel()
   users = limits.map(each => kernel.add_user(each))
   tasks = owners.map(user => kernel.spawn(users[user]))
   model = Model { limits, tasks: owners.map(user => Task { user }) }
@@ -321,4 +327,70 @@ test "it agrees on what's left, and what merges, when overlapping watches are ca
   }
 
   pair.read(0, room: 4096)
+}
+
+fn Pair.watch_writes(edit self, folder: Int, is_tree: Bool) {
+  id = @model.watch(0, folder, [:modified], is_tree) else panic("the limit is ample")
+  expect @start_watch(0, folder, [:modified], is_tree) == WatchId(u32(id))
+}
+
+// Where the notes let the kernel choose whether to give a notice, the model follows it.
+fn Pair.cancel_within_allowance(edit self, watch: Int) {
+  @cancel(0, watch)
+  var trial = copy @kernel
+  has_notice = read_lines(edit trial, @tasks[0], 65_536).has("0 overflow")
+  notice = Record { kind: :overflow }
+  if has_notice and @model.allows_needless_notice(0) {
+    _ = @model.tasks[0].queue.push_unique(notice)
+  }
+
+  expect has_notice == @model.tasks[0].queue.has(notice)
+}
+
+// Folders 1 to 24 are nested, the last holds folders 25 to 48, and each of those holds a file.
+test "it agrees on which cancels bring a notice, past the pairs that a task keeps track of" (
+  seed: u64,
+) {
+  set_time_limit(120s)
+  ample = Limits { max_watches: 100, max_queued_bytes: 60_000 }
+  var pair = Pair.with_limits(random.new(seed), [ample, ample])
+  for number in 0..72 {
+    parent = if number < 48 { min(number, 24) } else { number - 23 }
+    pair.create(parent, "{number}", is_folder: number < 48)
+  }
+
+  for _ in 0..3 {
+    for folder in 1..=48 {
+      if folder > 24 or pair.rng.chance(0.9) { pair.watch_writes(folder, is_tree: folder <= 24) }
+    }
+
+    for _ in 0..60 {
+      match pair.rng.below(30) {
+        0 | 1 => pair.watch_writes(pair.rng.below(25), is_tree: true)
+        2 => pair.read(0, room: pair.rng.below(60))
+        3 => pair.move(25 + pair.rng.below(24), pair.rng.below(25), "moved{pair.model.moves}")
+        else => pair.write(49 + pair.rng.below(24))
+      }
+    }
+
+    // The watches are cancelled from the outside in, though one may be kept or just unwatched.
+    held = pair.model.watches.sorted_by(watch => watch.file)
+    spared = if pair.rng.chance(0.5) {
+      pair.model.tasks[0].watches_made - pair.rng.below(3)
+    } else {
+      0
+    }
+
+    for watch in held {
+      if watch.id != spared {
+        pair.cancel_within_allowance(watch.id)
+      } else if pair.rng.chance(0.5) {
+        pair.unwatch(0, watch.id)
+      }
+
+      if pair.rng.chance(0.02) { pair.write(49 + pair.rng.below(24)) }
+    }
+
+    pair.read(0, room: 65_536)
+  }
 }

@@ -33,6 +33,9 @@ pub data Task {
   queue: List<Record> = [],
   watches_made: Int = 0,
   is_asleep: Bool = false,
+  // Each inner watch and outer one that it has stood in for, since the task last read everything.
+  pairs: Set<(Int, Int)> = Set(),
+  cancelled: Set<Int> = Set(),
 }
 
 pub data Watch { task: Int, file: Int, id: Int, kinds: List<Kind>, is_tree: Bool }
@@ -109,6 +112,13 @@ pub fn Model.cancel_watch(edit self, task: Int, id: Int) fails Error {
 
   if is_loss { _ = kept.push_unique(Record { kind: :overflow }) }
   @tasks[task].queue = kept
+  @tasks[task].cancelled.add(id)
+}
+
+// Says whether NOTES.md lets the cancel that was just made bring a notice that nobody needs.
+pub fn Model.allows_needless_notice(self, task: Int) -> Bool {
+  pairs = @tasks[task].pairs
+  pairs.size > 256 and pairs.any(((_, outer)) => not @tasks[task].cancelled.has(outer))
 }
 
 // The task exits, and a new one of the same user takes its number.
@@ -150,7 +160,9 @@ pub fn Model.read(edit self, task: Int, room: Int) -> List<Record>? {
 
     if not splits_move and queue[..count].sum(record => record.size()) <= room {
       rest = queue.split_off(count)
-      return replace(edit queue, rest)
+      taken = replace(edit queue, rest)
+      if queue.is_empty() { @tasks[task].pairs.clear() }
+      return taken
     }
   }
 
@@ -252,7 +264,9 @@ fn Model.tell_folders(edit self, number: Int, kind: Kind, cookie: Int = 0) {
   var told = Set<Int>()
   for (task, nearest) in candidates {
     wanted_by = candidates.filter(each => each.0 == task).map(each => each.1.watch)
-    if told.add(task) { @offer(task, Record { ..nearest, wanted_by }) }
+    if not told.add(task) { continue }
+    @offer(task, Record { ..nearest, wanted_by })
+    for outer in wanted_by[1..] { @tasks[task].pairs.add((nearest.watch, outer)) }
   }
 }
 
