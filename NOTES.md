@@ -33,7 +33,7 @@
 - `cancel_watch` ends a watch as `unwatch` does, is refused just when that is, and throws away the watch's unread records. The task's other records and any notice stay, and a woken task stays woken. It may also take time in proportion to the task's unread records.
 - A record that was thrown away still keeps apart the repeats on either side of it.
 - A record stands in for each of the task's tree watches further out that covered the change and wanted it when it happened. Throwing it away brings a notice, unless those have all been cancelled. One that ended in another way still counts, since it would have left its records.
-- A task keeps track of at least 256 such pairs of an inner and an outer watch, counted from when it last read everything. Beyond that, to bound its memory, it may get the notice even though the outer watches were cancelled.
+- A task keeps track of at least 256 such pairs of an inner and an outer watch, counted from when it last read everything. Beyond that, to bound its memory, it may get the notice even though that record's outer watches were cancelled. But once it has cancelled every tree watch that its records have stood in for in that time, it gets none.
 - Ending a folder's last tree watch may visit all that the folder holds.
 - A move onto a name that's taken follows POSIX, and the replaced file is reported as deleted before the move. A move to the same place reports nothing.
 - Only an empty folder can be removed. There are no links and no permissions, so any task may watch any file.

@@ -260,7 +260,14 @@ pub fn Kernel.has_watch(self, task: TaskId, watch: WatchId) -> Bool fails Error 
 pub fn Kernel.unwatch(edit self, task: TaskId, watch: WatchId) fails Error {
   claim if succeeds { @ends_watches(old self, task, watch) }
 
-  file = @tasks.remove_watch(task, watch)
+  @stop_watch(task, watch, is_cancelled: false)
+}
+
+inline fn Kernel.stop_watch(edit self, task: TaskId, watch: WatchId, is_cancelled: Bool)
+    fails Error {
+  claim if succeeds { @ends_watches(old self, task, watch) }
+
+  file = @tasks.remove_watch(task, watch, is_cancelled)
 
   // What was a repeat to this watch is news to a tree watch above it, which takes over.
   if @lineage.is_covered(@files.as_folder(file)) { @files.forget_repeats() }
@@ -290,7 +297,10 @@ pub fn Kernel.unwatch(edit self, task: TaskId, watch: WatchId) fails Error {
 
 // Ends a watch as `unwatch` does, and throws away its unread records. If one of them was also
 // wanted by a tree watch further out, which got no record of its own, the task gets an overflow
-// notice. So to drop nested watches without one, cancel them from the outside in.
+// notice. So to drop nested watches without one, cancel them from the outside in, by how their
+// folders were nested when the change happened. That's only sure to work for 256 pairs of an inner
+// and an outer watch since the task last read everything. Past those, a cancel may bring a notice
+// until every tree watch that the task's records have stood in for since then has been cancelled.
 pub fn Kernel.cancel_watch(edit self, task: TaskId, watch: WatchId) fails Error {
   claim fails == ((old @tasks).watched(task, watch) is none)
   claim if succeeds {
@@ -301,7 +311,7 @@ pub fn Kernel.cancel_watch(edit self, task: TaskId, watch: WatchId) fails Error 
   claim @keeps_inboxes(old self, changed: task)
   claim if succeeds { @is_silent(task, watch) }
 
-  @unwatch(task, watch)
+  @stop_watch(task, watch, is_cancelled: true)
   spec ended = self
   @tasks.cancel_records(task, watch)
 
@@ -618,7 +628,9 @@ fn Kernel.end_watches(edit self, file: Slot) {
       }
     }
 
-    _ = @tasks.remove_watch(watch.task, watch.id) catch _ { panic("a task lists all its watches") }
+    _ = @tasks.remove_watch(watch.task, watch.id, is_cancelled: false) catch _ {
+      panic("a task lists all its watches")
+    }
   }
 }
 

@@ -144,6 +144,10 @@ pub fn EventQueue.pass_over(edit self, outer: WatchId) {
   @stand_ins.add(inner, outer, @last_heard, queue_size: @tail)
 }
 
+pub fn EventQueue.end_watch(edit self, watch: WatchId, is_cancelled: Bool) {
+  @stand_ins.end_watch(watch, is_cancelled)
+}
+
 // Marks an event as lost, whatever room there is.
 pub fn EventQueue.lose(edit self, kind: Kind, cookie: u64, edit account: Account) {
   claim @inbox().follows_loss((old self).inbox(), kind, cookie)

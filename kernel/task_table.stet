@@ -244,8 +244,9 @@ pub fn TaskTable.has_watch(self, id: TaskId, watch: WatchId) -> Bool fails Error
   task.watched.has(watch)
 }
 
-// Returns the file that the watch was on.
-pub fn TaskTable.remove_watch(edit self, id: TaskId, watch: WatchId) -> Slot fails Error {
+// Returns the file that the watch was on. If it's cancelled, call cancel_records next.
+pub fn TaskTable.remove_watch(edit self, id: TaskId, watch: WatchId, is_cancelled: Bool) -> Slot
+    fails Error {
   claim if fails {
     identical(self, old self) and @watched(id, watch) is none
   } else {
@@ -257,6 +258,7 @@ pub fn TaskTable.remove_watch(edit self, id: TaskId, watch: WatchId) -> Slot fai
   edit task = @tasks.get(id.key) else fail :no_such_task
   file = task.watched.swap_remove(watch) else fail :no_such_watch
   @accounts[task.user.index].refund_watches(1)
+  task.queue.end_watch(watch, is_cancelled)
 
   // Otherwise each of a user's tasks in turn could keep the whole limit's worth of memory.
   if task.watched.size < task.most_watched / 4 {
