@@ -15,6 +15,10 @@ import ./tree { Link }
 // A queue may keep this much storage however little it holds, so a prompt reader's never allocates.
 const kept_capacity = 64 * 1024
 
+// Once its task has no watches and nothing to read, it may only keep this much. That's enough for a
+// task that watches one file after another.
+const idle_capacity = 512
+
 const no_watch = WatchId(0)
 
 // What a write or an attribute change is about. If it's the link's first of that kind, no queue has
@@ -54,6 +58,8 @@ pub fn EventQueue.new() -> EventQueue { EventQueue { runs: Runs(), stand_ins: St
 pub spec fn EventQueue.inbox(self) -> Inbox {
   Inbox { records: @pending, has_notice: @has_overflowed }
 }
+
+pub spec fn EventQueue.is_small(self) -> Bool { @storage.size <= idle_capacity }
 
 pub fn EventQueue.queued_bytes(self) -> Size { @tail - @head }
 

@@ -25,6 +25,7 @@ type Task {
   is_in_run_queue: Bool = false,
 }
   claim if @is_asleep { @queue.is_empty() }
+  claim if @watched.is_empty() and @queue.is_empty() { @queue.is_small() }
   claim every watch, _ in @watched { 0 < u32(watch) <= @last_watch }
 
 pub type TaskId { key: Id<Task> }

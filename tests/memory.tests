@@ -1,6 +1,7 @@
 // A kernel's memory should follow the most that it has held at once, however long it has run.
 
-import fsnotify { Kernel, Limits, root }
+import fsnotify { FileId, Kernel, Limits, TaskId, Usage, root }
+import random { Rng }
 import tasks
 
 const one_megabyte = tasks.Limits { memory: 1 << 20 }
@@ -139,5 +140,60 @@ test "one unread record doesn't remember every outer watch that it has stood in 
     }
 
     expect kernel.usage(user).queued_bytes == 24
+  })
+}
+
+type Step = end_watches | remove_files | read
+
+// Has the task hear a burst through nested watches, and then ends them and reads all that's left.
+fn live_and_go_idle(edit kernel: Kernel, task: TaskId, boxes: [FileId], take rng: Rng) {
+  var buffer = [u8(0); 4096]
+  scratch = kernel.create_folder(boxes[boxes.size - 1], "scratch")
+  files = List.filled_by(1 << rng.below(8), number => kernel.create_file(scratch, "{number}"))
+  watched = boxes.last_items([0, 1, boxes.size][rng.below(3)]) + [scratch]
+  var watches = watched.map(folder => kernel.watch_tree(task, folder, [:modified]))
+  if rng.chance(0.3) { watches.append(files.map(file => kernel.watch(task, file))) }
+  for _ in 0..=rng.below(2) {
+    for file in files { kernel.write(file) }
+    if rng.chance(0.5) { _ = kernel.read(task, edit buffer) }
+  }
+
+  rng.shuffle(edit watches)
+  var steps = Step.all
+  rng.shuffle(edit steps)
+  cancel_share = [0.0, 0.5, 1.0][rng.below(3)]
+  for step in steps {
+    match step {
+      :end_watches => for watch in watches.filter(each => kernel.has_watch(task, each)) {
+        if rng.chance(cancel_share) {
+          kernel.cancel_watch(task, watch)
+        } else {
+          kernel.unwatch(task, watch)
+        }
+      }
+      :remove_files => for file in files + [scratch] { kernel.remove(file) }
+      :read => while kernel.read(task, edit buffer) > 0 {}
+    }
+  }
+
+  while not kernel.sleep(task) { _ = kernel.read(task, edit buffer) }
+}
+
+test "a task with no watches and nothing to read keeps a few KB, however it got there" (seed: u64) {
+  set_time_limit(120s)
+  tasks.isolated(limits: tasks.Limits { memory: 150_000 + 60 * 4096 }, () => {
+    var kernel = Kernel(), rng = random.new(seed), boxes: List<FileId> = [root]
+    for level in 0..[2, 130][rng.below(2)] { boxes.push(kernel.create_folder(boxes[level], "a")) }
+    user = kernel.add_user(Limits {
+      max_watches: 300,
+      max_queued_bytes: [24, 1000, 65_536][rng.below(3)],
+    })
+
+    // Each task makes the same choices, so whatever one keeps is kept 60 times.
+    for _ in 0..60 {
+      live_and_go_idle(edit kernel, kernel.spawn(user), boxes, rng)
+    }
+
+    expect kernel.usage(user) == Usage {}
   })
 }
