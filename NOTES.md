@@ -25,7 +25,7 @@
 - A name has at most 255 bytes, and a record's path at most 1,024. A wanted event with a longer path is lost, like one that doesn't fit the user's limit.
 - A change that a task didn't ask to hear doesn't keep two repeats apart. But a move of the file does, and so does a move of any folder strictly between it and the watched one, heard or not, even if it moves back.
 - A user's tasks share its queued bytes, so one slow task can bring the others overflow notices until it reads or exits.
-- A user may have any number of tasks, though each keeps some storage that counts toward no limit.
+- A user may have any number of tasks, though each keeps some storage that counts toward no limit. One that has no watches and nothing to read keeps only a few KB, however it got there.
 - Changes may be slower in a slot that more than 63 files have had.
 - A task has one watch on a file. Watching it again, by either call, replaces the kinds and the reach, keeps the number, and works even at the user's limit.
 - A task's watch numbers are never used again, and after 2^32 - 1 of them `watch` is refused.

@@ -355,13 +355,26 @@ inline fn EventQueue.is_oversized(self) -> Bool {
 // Without this, each of a user's tasks in turn could fill up, read all but one record, and go on
 // holding the whole limit's worth of memory.
 fn EventQueue.shrink(edit self) {
-  claim @has_same_events(old self)
+  claim @has_same_events(old self) and @storage.size <= 2 * @queued_bytes()
 
   @discard_read_records()
   @storage.truncate(2 * @tail)
   @storage.shrink_to_fit()
   @runs.shrink_to_fit(proof_only(@discarded), @pending)
   @stand_ins.shrink_to_fit()
+}
+
+// Call this when no more events can come. If no record is left, it gives back what was being kept
+// for the next burst.
+pub fn EventQueue.release_if_drained(edit self) {
+  claim @has_same_events(old self)
+  claim if @queued_bytes() == 0 { @is_small() }
+
+  if @head < @tail { return }
+
+  // The merge index is small whenever the storage is, but one record can have hundreds of these.
+  @stand_ins = StandIns()
+  if @storage.size > idle_capacity { @shrink() }
 }
 
 spec fn EventQueue.unread(self) -> [u8] { @storage[@head..@tail] }

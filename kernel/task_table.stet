@@ -260,6 +260,7 @@ pub fn TaskTable.remove_watch(edit self, id: TaskId, watch: WatchId, is_cancelle
   file = task.watched.swap_remove(watch) else fail :no_such_watch
   @accounts[task.user.index].refund_watches(1)
   task.queue.end_watch(watch, is_cancelled)
+  if task.watched.is_empty() { task.queue.release_if_drained() }
 
   // Otherwise each of a user's tasks in turn could keep the whole limit's worth of memory.
   if task.watched.size < task.most_watched / 4 {
@@ -344,6 +345,7 @@ pub fn TaskTable.cancel_records(edit self, id: TaskId, watch: WatchId) {
 
   edit task = @tasks.at(id.key)
   task.queue.cancel(watch, edit @accounts[task.user.index])
+  if task.watched.is_empty() { task.queue.release_if_drained() }
 }
 
 pub fn TaskTable.read(edit self, id: TaskId, edit buffer: [u8]) -> Size fails Error {
@@ -358,7 +360,9 @@ pub fn TaskTable.read(edit self, id: TaskId, edit buffer: [u8]) -> Size fails Er
   claim every other: TaskId { other == id or @inbox(other) == (old self).inbox(other) }
 
   edit task = @tasks.get(id.key) else fail :no_such_task
-  task.queue.read(edit buffer, edit @accounts[task.user.index])
+  size = task.queue.read(edit buffer, edit @accounts[task.user.index])
+  if task.watched.is_empty() { task.queue.release_if_drained() }
+  size
 }
 
 pub fn TaskTable.sleep(edit self, id: TaskId) -> Bool fails Error {
