@@ -1,7 +1,7 @@
 # Notes
 
 ## Open questions
-- Should cancelling a watch inside another of the task's watched trees bring an overflow notice? Only the nearest watch reports a change, so with watches on `photos` and `photos/greek`, cancelling `greek` throws away the only record of a change that `photos` asked for. The ticket gives no notice, but rules 5 and 8 need one, so we give it in just that case.
+None.
 
 ## Rules that must always hold
 1. I hear about changes in the order that they happened.
@@ -19,6 +19,8 @@
 
 ## Other rules
 - A change is told to the watches on the file's folder, then to the tree watches on each folder above, nearest first, and last to those on the file itself. On one file or folder, the oldest goes first. That's also the order in which tasks wake, and in which they use up a shared limit.
+- A shared limit is used up by each half of a move in turn. So if there's room for just one task's two halves, an older watch may lose them to a younger one.
+- A task that's woken again before the scheduler is given it keeps its first place.
 - A tree watch covers what's under its folder when the change happens, and counts as one watch. On a file it's refused as not a folder.
 - Where several of a task's folder watches cover an entry, only the nearest that wants that kind reports it. Each half of a move chooses for itself. A watch on the changed file or folder itself gets a record too.
 - A folder's move reports only that folder, and nothing inside it.
@@ -32,7 +34,7 @@
 - `unwatch` queues no record, and leaves those that are already queued.
 - `cancel_watch` ends a watch as `unwatch` does, is refused just when that is, and throws away the watch's unread records. The task's other records and any notice stay, and a woken task stays woken. It may also take time in proportion to the task's unread records.
 - A record that was thrown away still keeps apart the repeats on either side of it.
-- A record stands in for each of the task's tree watches further out that covered the change and wanted it when it happened. Throwing it away brings a notice, unless those have all been cancelled. One that ended in another way still counts, since it would have left its records.
+- A record stands in for each of the task's tree watches further out that covered the change and wanted it when it happened. Throwing it away brings a notice, unless those have all been cancelled. One that ended in another way still counts, since it would have left its records, and so does one that has an earlier record of its own for that file. Apart from the allowance below, nothing else makes a cancel bring a notice.
 - A task keeps track of at least 256 such pairs of an inner and an outer watch, counted from when it last read everything. Beyond that, to bound its memory, it may get the notice even though that record's outer watches were cancelled. But once it has cancelled every tree watch that its records have stood in for in that time, it gets none.
 - Ending a folder's last tree watch may visit all that the folder holds.
 - A move onto a name that's taken follows POSIX, and the replaced file is reported as deleted before the move. A move to the same place reports nothing.

@@ -83,3 +83,13 @@ test "after a notice, a task can tell which of its watches have ended" {
   kernel.write(new)
   expect read_lines(edit kernel, task) == ["3 modified"]
 }
+
+test "a shared limit is used up by each half of a move in turn" {
+  var kernel = Kernel()
+  file = kernel.create_file(root, "a")
+  user = user_with_room(edit kernel, 2)
+  (older, younger) = (root_watcher(edit kernel, user), root_watcher(edit kernel, user))
+  kernel.move(file, root, "b")
+  expect read_lines(edit kernel, older) == ["0 overflow"]
+  expect read_lines(edit kernel, younger) == ["1 moved_from a #1", "1 moved_to b #1"]
+}

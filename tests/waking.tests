@@ -54,3 +54,18 @@ test "a task that has exited is refused, even once another has taken its place" 
   expect kernel.watch(gone, root) fails :no_such_task
   expect kernel.exit(gone) fails :no_such_task
 }
+
+test "a task that's woken again before the scheduler is given it keeps its first place" {
+  var kernel = Kernel()
+  (vase, coin) = (kernel.create_file(root, "vase"), kernel.create_file(root, "coin"))
+  (older, younger) = (new_task(edit kernel), new_task(edit kernel))
+  _ = kernel.watch(older, vase)
+  for file in [vase, coin] { _ = kernel.watch(younger, file) }
+  for task in [older, younger] { expect kernel.sleep(task) }
+  kernel.write(coin)
+  expect read_lines(edit kernel, younger).size == 1
+  expect kernel.sleep(younger)
+  kernel.write(vase)
+  for task in [younger, older] { expect kernel.next_woken() == task }
+  expect kernel.next_woken() is none
+}
