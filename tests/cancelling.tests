@@ -1,46 +1,25 @@
-import fsnotify { FileId, Kernel, Kind, Limits, TaskId, Usage, UserId, WatchId, root }
-import ./helpers { read_lines }
+import fsnotify { FileId, Kernel, Kind, Usage, WatchId, root }
+import ./helpers { Museum, ample_bytes, new_task, new_user, read_lines }
 
-// It has the file photos/a.jpg, and a task with tree watches 1 on photos and 2 on scratch.
-type Museum {
-  kernel: Kernel,
-  user: UserId,
-  task: TaskId,
-  photos: FileId,
-  scratch: FileId,
-  photo: FileId,
-}
-
-fn Museum.new(max_queued_bytes: Size = 65_536) -> Museum {
-  var kernel = Kernel()
-  photos = kernel.create_folder(root, "photos")
-  scratch = kernel.create_folder(root, "scratch")
-  photo = kernel.create_file(photos, "a.jpg")
-  user = kernel.add_user(Limits { max_watches: 100, max_queued_bytes })
-  task = kernel.spawn(user)
-  expect kernel.watch_tree(task, photos) == WatchId(1)
-  expect kernel.watch_tree(task, scratch) == WatchId(2)
-  Museum { kernel, user, task, photos, scratch, photo }
+// The vase is photos/a.jpg, and the task has tree watches 1 on photos and 2 on scratch.
+fn with_two_trees(max_queued_bytes: Size = ample_bytes) -> Museum {
+  var museum = Museum(vase_in: "photos", max_queued_bytes: max_queued_bytes)
+  expect museum.kernel.watch_tree(museum.task, museum.scratch) == WatchId(2)
+  museum
 }
 
 fn Museum.cancel(edit self, watch: u32) { @kernel.cancel_watch(@task, WatchId(watch)) }
 
 fn Museum.scan(edit self, name: Str) { _ = @kernel.create_file(@scratch, name) }
 
-fn Museum.retouch(edit self) { @kernel.write(@photo) }
-
-fn Museum.read(edit self, buffer_size: Size = 4096) -> List<Text> {
-  read_lines(edit @kernel, @task, buffer_size)
-}
-
-fn Museum.usage(self) -> Usage { @kernel.usage(@user) }
+fn Museum.retouch(edit self) { @kernel.write(@vase) }
 
 test "a cancelled watch's records are thrown away, and their bytes go back at once" {
-  var museum = Museum()
+  var museum = with_two_trees()
   scan = museum.kernel.create_file(museum.kernel.create_folder(museum.scratch, "dig"), "x.jpg")
   museum.retouch()
   museum.kernel.write(scan)
-  museum.kernel.set_attributes(museum.photo, 1)
+  museum.kernel.set_attributes(museum.vase, 1)
   expect museum.usage() == Usage { watches: 2, queued_bytes: 136 }
   museum.cancel(2)
   expect museum.usage() == Usage { watches: 1, queued_bytes: 48 }
@@ -49,7 +28,7 @@ test "a cancelled watch's records are thrown away, and their bytes go back at on
 }
 
 test "cancelling makes room for other records, and unwatching doesn't" {
-  var museum = Museum(max_queued_bytes: 72)
+  var museum = with_two_trees(max_queued_bytes: 72)
   for name in ["x.jpg", "y.jpg", "z.jpg"] { museum.scan(name) }
   if each(true, false) {
     museum.cancel(2)
@@ -63,7 +42,7 @@ test "cancelling makes room for other records, and unwatching doesn't" {
 }
 
 test "a retouch is heard once the 2,048 scans that filled the limit have been cancelled" {
-  var museum = Museum()
+  var museum = with_two_trees()
   for number in 0..2048 { museum.scan("scan{number}.jpg") }
   expect museum.usage().queued_bytes == 65_536
   museum.cancel(2)
@@ -72,9 +51,9 @@ test "a retouch is heard once the 2,048 scans that filled the limit have been ca
 }
 
 test "the half of a move that's left is read alone, with its cookie" {
-  var museum = Museum()
-  museum.kernel.move(museum.photo, museum.scratch, "a.jpg")
-  museum.kernel.move(museum.photo, museum.photos, "b.jpg")
+  var museum = with_two_trees()
+  museum.kernel.move(museum.vase, museum.scratch, "a.jpg")
+  museum.kernel.move(museum.vase, museum.photos, "b.jpg")
   museum.cancel(2)
   expect museum.read(24) == ["1 moved_from a.jpg #1"]
   expect museum.read(24) == ["1 moved_to b.jpg #2"]
@@ -82,7 +61,7 @@ test "the half of a move that's left is read alone, with its cookie" {
 }
 
 test "a repeat merges into a record that was kept, and not into one that was thrown away" {
-  var museum = Museum()
+  var museum = with_two_trees()
   museum.scan("x.jpg")
   museum.retouch()
   museum.cancel(2)
@@ -96,10 +75,10 @@ test "a repeat merges into a record that was kept, and not into one that was thr
 }
 
 test "a notice that's waiting stays, even if no record does" {
-  var museum = Museum(max_queued_bytes: 48)
+  var museum = with_two_trees(max_queued_bytes: 48)
   museum.scan("x.jpg")
   museum.retouch()
-  museum.kernel.set_attributes(museum.photo, 1)
+  museum.kernel.set_attributes(museum.vase, 1)
   museum.cancel(2)
   expect museum.usage().queued_bytes == 24
   if each(true, false) {
@@ -112,7 +91,7 @@ test "a notice that's waiting stays, even if no record does" {
 }
 
 test "a woken task stays woken, and another keeps its watch and record of the same number" {
-  var museum = Museum()
+  var museum = with_two_trees()
   other = museum.kernel.spawn(museum.user)
   expect museum.kernel.watch(other, museum.photos) == WatchId(1)
   expect museum.kernel.watch(other, museum.scratch) == WatchId(2)
@@ -128,7 +107,7 @@ test "a woken task stays woken, and another keeps its watch and record of the sa
 }
 
 test "a watch that has ended can't be cancelled" {
-  var museum = Museum()
+  var museum = with_two_trees()
   note = museum.kernel.create_file(root, "note")
   expect museum.kernel.watch(museum.task, note) == WatchId(3)
   museum.kernel.write(note)
@@ -141,7 +120,7 @@ test "a watch that has ended can't be cancelled" {
 }
 
 test "a cancel that's refused throws nothing away" {
-  var museum = Museum()
+  var museum = with_two_trees()
   museum.scan("x.jpg")
   museum.kernel.unwatch(museum.task, WatchId(2))
   expect museum.cancel(each(0, 2, 3)) fails :no_such_watch
@@ -151,10 +130,9 @@ test "a cancel that's refused throws nothing away" {
 }
 
 test "a record that was thrown away still keeps two repeats apart" {
-  var museum = Museum()
+  var museum = with_two_trees()
   _ = museum.kernel.watch_tree(museum.task, museum.photos, [Kind.modified])
-  greek = museum.kernel.create_folder(museum.photos, "greek")
-  (folder, path) = each((museum.photos, "b.jpg"), (greek, "greek/b.jpg"))
+  (folder, path) = each((museum.photos, "b.jpg"), (museum.greek, "greek/b.jpg"))
   vase = museum.kernel.create_file(folder, "b.jpg")
   _ = museum.kernel.watch(museum.task, vase)
   museum.kernel.write(vase)
@@ -171,7 +149,7 @@ fn Museum.nest(edit self) {
 }
 
 test "a tree watch gets a notice if the only record of its change is thrown away" {
-  var museum = Museum()
+  var museum = with_two_trees()
   museum.nest()
   if each(false, true) { _ = museum.kernel.watch(museum.task, museum.scratch) }
   museum.scan("x.jpg")
@@ -182,7 +160,7 @@ test "a tree watch gets a notice if the only record of its change is thrown away
 }
 
 test "it gets that notice even if the inner folder has left, or the tree was unwatched" {
-  var museum = Museum()
+  var museum = with_two_trees()
   museum.nest()
   _ = museum.kernel.watch_tree(museum.task, museum.photos, [:created])
   museum.scan("x.jpg")
@@ -193,7 +171,7 @@ test "it gets that notice even if the inner folder has left, or the tree was unw
 }
 
 test "it gets that notice for a repeat that merged into a record from before it covered the file" {
-  var museum = Museum()
+  var museum = with_two_trees()
   museum.retouch()
   _ = museum.kernel.watch_tree(museum.task, root)
   museum.retouch()
@@ -204,7 +182,7 @@ test "it gets that notice for a repeat that merged into a record from before it 
 type Excuse = unwanted | arrived_later | already_read | cancelled
 
 test "there's no notice if the outer watch has missed nothing" {
-  var museum = Museum()
+  var museum = with_two_trees()
   excuse = each(Excuse.all)
   if excuse is not :arrived_later { museum.nest() }
   wanted: Kind = if excuse is :unwanted { :deleted } else { :created }
@@ -225,7 +203,7 @@ test "however many outer watches are cancelled, one that's left gets its notice"
   (depth, left) = each((2, 1), (256, 0), (256, 1), (1000, 1))
   var kernel = Kernel(), boxes: List<FileId> = [root]
   for level in 0..depth { boxes.push(kernel.create_folder(boxes[level], "box")) }
-  task = kernel.spawn(kernel.add_user(Limits { max_watches: boxes.size, max_queued_bytes: 24 }))
+  task = new_task(edit kernel, max_watches: boxes.size, max_queued_bytes: 24)
   watches = boxes.map(box => kernel.watch_tree(task, box))
   _ = kernel.create_file(boxes[depth], "vase")
   for watch in watches[left..] { kernel.cancel_watch(task, watch) }
@@ -233,7 +211,7 @@ test "however many outer watches are cancelled, one that's left gets its notice"
 }
 
 test "a watch can be cancelled after its departure stood in for another, and was taken back" {
-  var museum = Museum(max_queued_bytes: 48)
+  var museum = with_two_trees(max_queued_bytes: 48)
   museum.nest()
   museum.kernel.move(museum.kernel.create_file(museum.scratch, "x.jpg"), museum.scratch, "y.jpg")
   museum.cancel(2)
@@ -245,7 +223,7 @@ test "300 watches inside four tree watches bring no notice, unless one of those 
   for level in 0..4 { boxes.push(kernel.create_folder(boxes[level], "box")) }
   digs = List.filled_by(300, number => kernel.create_folder(boxes[4], "dig{number}"))
   photos = digs.map(dig => kernel.create_file(dig, "a.jpg"))
-  user = kernel.add_user(Limits { max_watches: 304, max_queued_bytes: 65_536 })
+  user = new_user(edit kernel, max_watches: 304)
   task = kernel.spawn(user)
   for box in boxes[1..] { _ = kernel.watch_tree(task, box, [:modified]) }
   for dig in digs { _ = kernel.watch(task, dig, [:modified]) }
@@ -262,7 +240,7 @@ test "a record still stands in for a tree once an earlier one that took in a rep
   photos = kernel.create_folder(root, "photos")
   greek = kernel.create_folder(photos, "greek")
   files = ["a.jpg", "b.jpg", "c.jpg"].map(name => kernel.create_file(greek, name))
-  task = kernel.spawn(kernel.add_user(Limits { max_watches: 2, max_queued_bytes: 65_536 }))
+  task = new_task(edit kernel)
   _ = kernel.watch_tree(task, photos)
   inner = kernel.watch(task, greek)
   for file in files { kernel.write(file) }

@@ -1,7 +1,7 @@
 // Tree watches at scale, where a change mustn't visit all that's above or below it.
 
-import fsnotify { FileId, Kernel, Limits, root }
-import ./helpers { new_task, read_lines }
+import fsnotify { FileId, Kernel, root }
+import ./helpers { new_task, new_user, read_lines }
 
 test "folders nest 100,000 deep, under a tree watch or outside one" {
   set_time_limit(120s)
@@ -53,7 +53,7 @@ test "each of a crowd of tasks hears once, through its nearest watch" {
   var kernel = Kernel()
   photos = kernel.create_folder(root, "photos")
   greek = kernel.create_folder(photos, "greek")
-  user = kernel.add_user(Limits { max_watches: 9000, max_queued_bytes: 1 << 20 })
+  user = new_user(edit kernel, max_watches: 9000, max_queued_bytes: 1 << 20)
   crowd = List.filled_by(3000, _ => kernel.spawn(user))
   for number, task in crowd {
     for folder in [greek, photos, root][number % 3..] { _ = kernel.watch_tree(task, folder) }
@@ -70,7 +70,7 @@ test "a task with many nested tree watches exits quickly, and leaves other tasks
   set_time_limit(120s)
   var kernel = Kernel(), boxes: List<FileId> = [root]
   for depth in 0..66_000 { boxes.push(kernel.create_folder(boxes[depth], "box")) }
-  leaving = kernel.spawn(kernel.add_user(Limits { max_watches: boxes.size, max_queued_bytes: 0 }))
+  leaving = new_task(edit kernel, max_watches: boxes.size, max_queued_bytes: 0)
   for box in reverse boxes { _ = kernel.watch_tree(leaving, box) }
   staying = new_task(edit kernel)
   _ = kernel.watch_tree(staying, boxes[65_998])

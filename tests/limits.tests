@@ -1,9 +1,9 @@
-import fsnotify { Kernel, Limits, root }
-import ./helpers { new_task, read_lines }
+import fsnotify { Kernel, root }
+import ./helpers { new_task, new_user, read_lines }
 
 test "a user's tasks share a limit on watches, which doesn't bind other users" {
   var kernel = Kernel()
-  user = kernel.add_user(Limits { max_watches: 1, max_queued_bytes: 4096 })
+  user = new_user(edit kernel, max_watches: 1)
   first = kernel.spawn(user)
   second = kernel.spawn(user)
   watch = kernel.watch(first, root)
@@ -18,7 +18,7 @@ type Ending = unwatched | removed | replaced | exited
 
 test "a watch stops counting however it ends" {
   var kernel = Kernel()
-  user = kernel.add_user(Limits { max_watches: 1, max_queued_bytes: 4096 })
+  user = new_user(edit kernel, max_watches: 1)
   task = kernel.spawn(user)
   vase = kernel.create_file(root, "vase")
   watch = kernel.watch(task, vase)
@@ -35,7 +35,7 @@ test "a watch stops counting however it ends" {
 
 test "an unknown user is refused" {
   var kernel = Kernel(), other = Kernel()
-  stranger = other.add_user(Limits { max_watches: 1, max_queued_bytes: 4096 })
+  stranger = new_user(edit other)
   expect kernel.spawn(stranger) fails :no_such_user
   expect kernel.usage(stranger) fails :no_such_user
 }

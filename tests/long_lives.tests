@@ -1,8 +1,8 @@
 // Large folders, and files that change more often than a small counter can hold.
 
-import fsnotify { FileId, Kernel, Limits, root }
+import fsnotify { FileId, Kernel, root }
 import random { Rng }
-import ./helpers { new_task, read_lines }
+import ./helpers { new_task, new_user, read_lines }
 
 // Names come in every size, and often begin alike.
 fn any_name(edit rng: Rng, long_share: F64) -> Text {
@@ -121,7 +121,7 @@ test "a read or a new watch makes every file's next write news, however many the
   count = each(1500, 66_000)
   files = List.filled_by(count, number => kernel.create_file(root, "{number}"))
   expected = List.filled_by(count, number => "1 modified {number}")
-  user = kernel.add_user(Limits { max_watches: 2, max_queued_bytes: 48 * count })
+  user = new_user(edit kernel, max_watches: 2, max_queued_bytes: 48 * count)
   reader = kernel.spawn(user)
   _ = kernel.watch(reader, root)
   for file in files { kernel.write(file) }
@@ -168,7 +168,7 @@ test "a lost arrival doesn't take back another move's record, however their numb
   vault = kernel.create_folder(root, "vault")
   vase = kernel.create_file(vault, "vase")
   coin = kernel.create_file(vault, "coin")
-  task = kernel.spawn(kernel.add_user(Limits { max_watches: 1, max_queued_bytes: 24 }))
+  task = new_task(edit kernel, max_queued_bytes: 24)
   _ = kernel.watch(task, root)
   kernel.move(vase, root, "vase")
   for count in 1..each(1, 256, 65_536) { kernel.move(coin, vault, "{count % 2}") }
@@ -180,7 +180,7 @@ test "records have the right names among many watched folders and long names" {
   set_time_limit(120s)
   var kernel = Kernel()
   count = 66_000
-  task = kernel.spawn(kernel.add_user(Limits { max_watches: count, max_queued_bytes: 4096 }))
+  task = new_task(edit kernel, max_watches: count)
   names = List.filled_by(count, number => number.zero_pad(41))
   files = List.filled_by(count, number => {
     folder = kernel.create_folder(root, "{number}")
@@ -199,7 +199,7 @@ test "repeats still merge in a long queue once a read has reset the stamps" {
   var kernel = Kernel()
   count = 66_000
   files = List.filled_by(count, number => kernel.create_file(root, "{number}"))
-  task = kernel.spawn(kernel.add_user(Limits { max_watches: 1, max_queued_bytes: 24 * count }))
+  task = new_task(edit kernel, max_queued_bytes: 24 * count)
   _ = kernel.watch(task, root)
   for file in files { kernel.write(file) }
   expect read_lines(edit kernel, task, 24) == ["1 modified 0"]

@@ -1,4 +1,4 @@
-import fsnotify { FileId, Kernel, Kind, Limits, TaskId, root }
+import fsnotify { FileId, Kernel, Kind, TaskId, root }
 import ./helpers { new_task, read_lines }
 
 fn watched_vase(edit kernel: Kernel, kinds: [Kind] = Kind.all) -> (TaskId, FileId) {
@@ -60,7 +60,7 @@ test "each watch merges into its own record, and only while that's unread" {
 test "a repeat needs no room, so it doesn't overflow a full queue" {
   var kernel = Kernel()
   vase = kernel.create_file(root, "vase")
-  task = kernel.spawn(kernel.add_user(Limits { max_watches: 1, max_queued_bytes: 24 }))
+  task = new_task(edit kernel, max_queued_bytes: 24)
   _ = kernel.watch(task, root)
   for _ in 0..3 { kernel.write(vase) }
   expect read_lines(edit kernel, task) == ["1 modified vase"]

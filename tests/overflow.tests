@@ -1,9 +1,9 @@
-import fsnotify { Kernel, Limits, TaskId, Usage, UserId, WatchId, root }
-import ./helpers { read_lines }
+import fsnotify { Kernel, TaskId, Usage, UserId, WatchId, root }
+import ./helpers { new_user, read_lines }
 
 // Every name in these tests is short enough for a record of 24 bytes.
 fn user_with_room(edit kernel: Kernel, records: Size) -> UserId {
-  kernel.add_user(Limits { max_watches: 9, max_queued_bytes: 24 * records })
+  new_user(edit kernel, max_queued_bytes: 24 * records)
 }
 
 fn root_watcher(edit kernel: Kernel, user: UserId) -> TaskId {
@@ -71,7 +71,7 @@ test "after a notice, a task can tell which of its watches have ended" {
   var kernel = Kernel()
   [a, b, new] = ["a.jpg", "b.jpg", "new"].map(name => kernel.create_file(root, name))
     else panic("there are three")
-  user = kernel.add_user(Limits { max_watches: 9, max_queued_bytes: 16 })
+  user = new_user(edit kernel, max_queued_bytes: 16)
   task = kernel.spawn(user)
   expect [a, b].map(file => kernel.watch(task, file)) == [WatchId(1), WatchId(2)]
   kernel.write(a)

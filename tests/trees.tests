@@ -1,38 +1,5 @@
-import fsnotify {
-  FileId, Kernel, Kind, Limits, TaskId, Usage, UserId, WatchId, root, safe_buffer_size,
-}
-import ./helpers { new_task, read_lines }
-
-// It has the file photos/greek/a.jpg, and a task whose watch 1 is a tree watch on photos.
-type Museum {
-  kernel: Kernel,
-  user: UserId,
-  task: TaskId,
-  photos: FileId,
-  greek: FileId,
-  vase: FileId,
-}
-
-fn Museum.new(
-  kinds: [Kind] = Kind.all,
-  max_watches: Size = 100,
-  max_queued_bytes: Size = 65_536,
-) -> Museum {
-  var kernel = Kernel()
-  photos = kernel.create_folder(root, "photos")
-  greek = kernel.create_folder(photos, "greek")
-  vase = kernel.create_file(greek, "a.jpg")
-  user = kernel.add_user(Limits { max_watches, max_queued_bytes })
-  task = kernel.spawn(user)
-  expect kernel.watch_tree(task, photos, kinds) == WatchId(1)
-  Museum { kernel, user, task, photos, greek, vase }
-}
-
-fn Museum.read(edit self, buffer_size: Size = 4096) -> List<Text> {
-  read_lines(edit @kernel, @task, buffer_size)
-}
-
-fn Museum.usage(self) -> Usage { @kernel.usage(@user) }
+import fsnotify { Usage, WatchId, root, safe_buffer_size }
+import ./helpers { Museum, new_task, read_lines }
 
 test "one watch covers a new folder at once, and names its entries by their paths" {
   var museum = Museum(max_watches: 1)

@@ -1,4 +1,4 @@
-import fsnotify { Kernel, Kind, Limits, TaskId, root }
+import fsnotify { Kernel, Kind, TaskId, root }
 import ./helpers { new_task, read_lines }
 
 fn sleeping_watcher(edit kernel: Kernel, kind: Kind) -> TaskId {
@@ -21,7 +21,7 @@ test "tasks wake once each, in order, and only for what they watch" {
 
 test "an event or a notice wakes a task, and keeps it awake until it's read" {
   var kernel = Kernel()
-  task = kernel.spawn(kernel.add_user(Limits { max_watches: 1, max_queued_bytes: each(0, 24) }))
+  task = new_task(edit kernel, max_queued_bytes: each(0, 24))
   _ = kernel.watch(task, root)
   expect kernel.sleep(task)
   _ = kernel.create_file(root, "vase")
