@@ -23,6 +23,7 @@ table Action     | weight: F64 {
 
 const names: List<Text> = ["a", "b", "8-bytes!", "étrusque", "x".repeat(40), "x".repeat(41), "a/b"]
 const owners = [0, 0, 1]
+const model_root = 0
 
 // Four of the long ones and a short one come to just under 1,024 bytes, just that, or just over.
 const long_names: List<Text> = ["a", "bb", "x".repeat(254), "y".repeat(255), "z".repeat(255)]
@@ -79,7 +80,7 @@ fn Pair.pick_watch(edit self, task: Int) -> Int {
 fn Pair.step(edit self) {
   task = @rng.below(@tasks.size)
   file = @pick_file()
-  folder = if @rng.chance(@root_share) { 0 } else { @pick_file() }
+  folder = if @rng.chance(@root_share) { model_root } else { @pick_file() }
   name = @pick_name()
   choice = @rng.weighted(Action.all.map(action => action.weight)) else panic("there are weights")
   match Action.all[choice] {
@@ -106,7 +107,7 @@ fn Pair.step(edit self) {
 fn Pair.burst(edit self) {
   task = @rng.below(@tasks.size)
   file = @pick_file()
-  folder = @model.files.get(file)?.parent else 0
+  folder = @model.files.get(file)?.parent else model_root
   choice = @rng.below(4)
   for count in 0..255 + @rng.below(2) {
     match choice {
@@ -347,29 +348,51 @@ fn Pair.cancel_within_allowance(edit self, watch: Int) {
   expect has_notice == @model.tasks[0].queue.has(notice)
 }
 
-// Folders 1 to 24 are nested, the last holds folders 25 to 48, and each of those holds a file.
+// With a watch on each, the boxes and the digs make well over 256 pairs.
+const box_count = 24
+const dig_count = 24
+
+// Creates a file or a folder, and returns the model's number for it.
+fn Pair.add_to(edit self, folder: Int, is_folder: Bool) -> Int {
+  number = @files.size
+  @create(folder, "{number}", is_folder)
+  number
+}
+
+fn Pair.pick_from(edit self, files: [Int]) -> Int { files[@rng.below(files.size)] }
+
+// The boxes are nested, the deepest holds the digs, and each dig holds a photograph.
 test "it agrees on which cancels bring a notice, past the pairs that a task keeps track of" (
   seed: u64,
 ) {
   set_time_limit(120s)
   ample = Limits { max_watches: 100, max_queued_bytes: 60_000 }
   var pair = Pair.with_limits(random.new(seed), [ample, ample])
-  for number in 0..72 {
-    parent = if number < 48 { min(number, 24) } else { number - 23 }
-    pair.create(parent, "{number}", is_folder: number < 48)
+  var boxes = List<Int>()
+  for _ in 0..box_count {
+    boxes.push(pair.add_to(boxes.last() else model_root, is_folder: true))
   }
 
+  digs = List.filled_by(dig_count, _ => pair.add_to(boxes[box_count - 1], is_folder: true))
+  photos = digs.map(dig => pair.add_to(dig, is_folder: false))
+  outer_folders = [model_root] + boxes
+
   for _ in 0..3 {
-    for folder in 1..=48 {
-      if folder > 24 or pair.rng.chance(0.9) { pair.watch_writes(folder, is_tree: folder <= 24) }
+    for box in boxes {
+      if pair.rng.chance(0.9) { pair.watch_writes(box, is_tree: true) }
     }
 
+    for dig in digs { pair.watch_writes(dig, is_tree: false) }
     for _ in 0..60 {
       match pair.rng.below(30) {
-        0 | 1 => pair.watch_writes(pair.rng.below(25), is_tree: true)
+        0 | 1 => pair.watch_writes(pair.pick_from(outer_folders), is_tree: true)
         2 => pair.read(0, room: pair.rng.below(60))
-        3 => pair.move(25 + pair.rng.below(24), pair.rng.below(25), "moved{pair.model.moves}")
-        else => pair.write(49 + pair.rng.below(24))
+        3 => pair.move(
+          pair.pick_from(digs),
+          pair.pick_from(outer_folders),
+          "moved{pair.model.moves}",
+        )
+        else => pair.write(pair.pick_from(photos))
       }
     }
 
@@ -388,7 +411,7 @@ test "it agrees on which cancels bring a notice, past the pairs that a task keep
         pair.unwatch(0, watch.id)
       }
 
-      if pair.rng.chance(0.02) { pair.write(49 + pair.rng.below(24)) }
+      if pair.rng.chance(0.02) { pair.write(pair.pick_from(photos)) }
     }
 
     pair.read(0, room: 65_536)
