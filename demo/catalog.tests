@@ -5,6 +5,11 @@ import fsnotify { Limits, root }
 import random
 import tasks
 
+// Starts a catalog for a new user, who may hold a watch for each path.
+fn new_catalog(edit kernel: Kernel, given: [Str], max_queued_bytes: Size = 65_536) -> Catalog {
+  Catalog(edit kernel, kernel.add_user(Limits { max_watches: given.size, max_queued_bytes }), given)
+}
+
 const paths: List<Text> = ["inbox/a", "inbox/b", "inbox/c", "greek/a", "greek/amphora.jpg"]
 
 shared port Museum = Building { curate, run_next, is_up_to_date }
@@ -103,8 +108,7 @@ test "a catalog keeps up with a folder that has been renamed" {
   var kernel = Kernel()
   inbox = kernel.create_folder(root, "inbox")
   vase = kernel.create_file(inbox, "vase")
-  user = kernel.add_user(Limits { max_watches: 1, max_queued_bytes: 4096 })
-  var catalog = Catalog(edit kernel, user, ["inbox"])
+  var catalog = new_catalog(edit kernel, ["inbox"])
   kernel.move(inbox, root, "intake")
   kernel.write(vase)
   _ = kernel.create_file(inbox, "coin")
@@ -162,6 +166,12 @@ fn expect_each_listed_once(catalog: Catalog, kernel: Kernel, tops: [FileId], sta
   expect listed.sorted() == expected.sorted()
 }
 
+// Creates folders for a catalog, one of them inside another, and returns their ids and their paths.
+fn create_three_tops(edit kernel: Kernel) -> (List<FileId>, List<Text>) {
+  outer = kernel.create_folder(root, "a")
+  ([outer, kernel.create_folder(outer, "b"), kernel.create_folder(root, "b")], ["a", "a/b", "b"])
+}
+
 // Makes up to 30 changes among the files and folders, and keeps the list to those that exist.
 fn change_at_random(edit kernel: Kernel, edit files: List<FileId>, edit rng: random.Rng) {
   for _ in 0..rng.below(30) {
@@ -184,11 +194,9 @@ fn change_at_random(edit kernel: Kernel, edit files: List<FileId>, edit rng: ran
 test "a catalog is right about whole trees however folders move, even into each other" (seed: u64) {
   set_time_limit(120s)
   var kernel = Kernel(), rng = random.new(seed)
-  outer = kernel.create_folder(root, "a")
-  tops = [outer, kernel.create_folder(outer, "b"), kernel.create_folder(root, "b")]
-  starts = ["a", "a/b", "b"]
-  user = kernel.add_user(Limits { max_watches: 3, max_queued_bytes: [200, 1 << 20][rng.below(2)] })
-  var catalog = Catalog(edit kernel, user, starts), files: List<FileId> = [root] + tops
+  (tops, starts) = create_three_tops(edit kernel)
+  var catalog = new_catalog(edit kernel, starts, [200, 1 << 20][rng.below(2)])
+  var files: List<FileId> = [root] + tops
   for _ in 0..20 {
     change_at_random(edit kernel, edit files, edit rng)
     _ = catalog.run(edit kernel)
@@ -205,8 +213,7 @@ test "a catalog scans only the folder that has arrived or moved" {
     _ = kernel.create_file(folder, "a")
   }
 
-  user = kernel.add_user(Limits { max_watches: 1, max_queued_bytes: 4096 })
-  var catalog = Catalog(edit kernel, user, ["photos"])
+  var catalog = new_catalog(edit kernel, ["photos"])
 
   // A scan of greek would correct this.
   catalog.photos["photos/greek/a"] = -1
@@ -227,15 +234,10 @@ test "a catalog follows a photograph that's 100,000 folders down" {
   var kernel = Kernel(), deepest = root
   for _ in 0..100_000 { deepest = kernel.create_folder(deepest, "box") }
   vase = kernel.create_file(deepest, "vase")
-  user = kernel.add_user(Limits { max_watches: 1, max_queued_bytes: 4096 })
-  var catalog = Catalog(edit kernel, user, ["box"])
+  var catalog = new_catalog(edit kernel, ["box"])
   kernel.write(vase)
   expect catalog.run(edit kernel) == ["missed some changes, and rescanned 1 photographs"]
   expect catalog.photos.into_list() == [("box/".repeat(100_000) + "vase", 1)]
-}
-
-fn new_catalog(edit kernel: Kernel, given: [Str], max_queued_bytes: Size = 65_536) -> Catalog {
-  Catalog(edit kernel, kernel.add_user(Limits { max_watches: given.size, max_queued_bytes }), given)
 }
 
 fn create_and_remove(edit kernel: Kernel, folder: FileId, count: Size) {
@@ -265,9 +267,7 @@ test "each run tells of just the folders that have gone since the last, however 
 ) {
   set_time_limit(120s)
   var kernel = Kernel(), rng = random.new(seed)
-  outer = kernel.create_folder(root, "a")
-  tops = [outer, kernel.create_folder(outer, "b"), kernel.create_folder(root, "b")]
-  starts = ["a", "a/b", "b"]
+  (tops, starts) = create_three_tops(edit kernel)
   var catalog = new_catalog(edit kernel, starts, [0, 48, 200, 1 << 20][rng.below(4)])
   var files: List<FileId> = [root] + tops
   for _ in 0..10 {
