@@ -357,6 +357,24 @@ test "the root's photographs are listed with one slash, however it's given" {
   expect new_catalog(edit kernel, [each("", "/", "//")]).photos.into_list() == [("/a.jpg", 0)]
 }
 
+test "what takes a folder's place in the root is kept apart from it by just the first slash" {
+  var kernel = Kernel()
+  photos = kernel.create_folder(root, "photos")
+  first = kernel.create_file(photos, "a.jpg")
+  var catalog = new_catalog(edit kernel, ["/", "photos"])
+  kernel.write(first)
+  kernel.move(photos, root, "attic")
+  _ = kernel.create_file(kernel.create_folder(root, "photos"), "a.jpg")
+  expect catalog.run(edit kernel) == [
+    "modified photos/a.jpg",
+    "renamed /photos to /attic",
+    "created /photos",
+    "created /photos/a.jpg",
+  ]
+
+  expect catalog.photos == Map.of_pairs([("photos/a.jpg", 1), ("/photos/a.jpg", 0)])
+}
+
 fn with_extra_slashes(path: Str, edit rng: random.Rng) -> Text {
   var spelled = "/".repeat(rng.below(3))
   for name in path.split('/') { spelled.add(name + "/".repeat(1 + rng.below(2))) }

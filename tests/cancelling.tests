@@ -1,4 +1,4 @@
-import fsnotify { FileId, Kernel, Kind, Usage, WatchId, root }
+import fsnotify { FileId, Kernel, Kind, TaskId, Usage, UserId, WatchId, root }
 import ./helpers { Museum, ample_bytes, new_task, new_user, read_lines }
 
 // The vase is photos/a.jpg, and the task has tree watches 1 on photos and 2 on scratch.
@@ -218,21 +218,67 @@ test "a watch can be cancelled after its departure stood in for another, and was
   expect museum.read() == ["0 overflow"]
 }
 
-test "300 watches inside four tree watches bring no notice, unless one of those is kept" {
-  var kernel = Kernel(), boxes: List<FileId> = [root]
-  for level in 0..4 { boxes.push(kernel.create_folder(boxes[level], "box")) }
-  digs = List.filled_by(300, number => kernel.create_folder(boxes[4], "dig{number}"))
+// Four boxes are nested, and the deepest holds 300 digs with an a.jpg in each. The task has tree
+// watches 1 to 4 on the boxes, outermost first, and watches 5 to 304 on the digs, all for writes.
+type Site { kernel: Kernel, user: UserId, task: TaskId, boxes: List<FileId>, photos: List<FileId> }
+
+fn Site.new() -> Site {
+  var kernel = Kernel(), boxes = List<FileId>()
+  for _ in 0..4 {
+    boxes.push(kernel.create_folder(boxes.last() else root, "box"))
+  }
+
+  digs = List.filled_by(300, number => kernel.create_folder(boxes[3], "dig{number}"))
   photos = digs.map(dig => kernel.create_file(dig, "a.jpg"))
   user = new_user(edit kernel, max_watches: 304)
   task = kernel.spawn(user)
-  for box in boxes[1..] { _ = kernel.watch_tree(task, box, [:modified]) }
+  for box in boxes { _ = kernel.watch_tree(task, box, [:modified]) }
   for dig in digs { _ = kernel.watch(task, dig, [:modified]) }
-  for photo in photos { kernel.write(photo) }
-  expect kernel.usage(user).queued_bytes == 7200
+  Site { kernel, user, task, boxes, photos }
+}
+
+fn Site.write_each(edit self) {
+  for photo in @photos { @kernel.write(photo) }
+}
+
+fn Site.cancel(edit self, watch: Int) { @kernel.cancel_watch(@task, WatchId(u32(watch))) }
+
+fn Site.read_all(edit self) -> List<Text> { read_lines(edit @kernel, @task, ample_bytes) }
+
+test "300 watches inside four tree watches bring no notice, unless one of those is kept" {
+  var site = Site()
+  site.write_each()
+  expect site.kernel.usage(site.user).queued_bytes == 7200
 
   kept = each(0, 1)
-  for number in kept + 1..=304 { kernel.cancel_watch(task, WatchId(u32(number))) }
-  expect read_lines(edit kernel, task) == List<Text>.filled(kept, "0 overflow")
+  for watch in kept + 1..=304 { site.cancel(watch) }
+  expect site.read_all() == List<Text>.filled(kept, "0 overflow")
+}
+
+test "past 256 pairs, a tree watch that ended with its folder is still owed a notice" {
+  var site = Site()
+  site.write_each()
+  site.kernel.move(site.boxes[1], root, "attic")
+  site.kernel.remove(site.boxes[0])
+  for watch in [2, 3, 4, 304] { site.cancel(watch) }
+  expect site.kernel.usage(site.user) == Usage { watches: 299, queued_bytes: 7192 }
+
+  writes = List.filled_by(299, dig => "{5 + dig} modified a.jpg")
+  expect site.read_all() == writes + ["1 self_deleted/", "0 overflow"]
+}
+
+test "past 256 pairs, a tree watch that ended after everything was read is owed nothing" {
+  var site = Site()
+  site.write_each()
+  expect site.read_all().size == 300
+  site.kernel.unwatch(site.task, WatchId(1))
+  expect site.kernel.watch_tree(site.task, site.boxes[0], [:modified]) == WatchId(305)
+
+  site.write_each()
+  site.cancel(305)
+  for watch in 2..=304 { site.cancel(watch) }
+  expect site.kernel.usage(site.user) == Usage { watches: 0, queued_bytes: 0 }
+  expect site.read_all().is_empty()
 }
 
 test "a record still stands in for a tree once an earlier one that took in a repeat is read" {

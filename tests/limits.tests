@@ -1,4 +1,4 @@
-import fsnotify { Kernel, root }
+import fsnotify { Events, Kernel, root }
 import ./helpers { new_task, new_user, read_lines }
 
 test "a user's tasks share a limit on watches, which doesn't bind other users" {
@@ -38,4 +38,24 @@ test "an unknown user is refused" {
   stranger = new_user(edit other)
   expect kernel.spawn(stranger) fails :no_such_user
   expect kernel.usage(stranger) fails :no_such_user
+}
+
+fn error_text<E: Shown>(call: fn() fails E) -> Text? {
+  call() catch error { return "{error}" }
+  none
+}
+
+test "an error's text names the size, the limit or the byte that's at fault" {
+  var kernel = Kernel(), buffer = [u8(0); 48]
+  task = new_task(edit kernel, max_watches: 1)
+  _ = kernel.watch(task, root)
+  photo = kernel.create_file(root, "a.jpg")
+  kernel.write(photo)
+  expect error_text(() => { _ = kernel.read(task, edit buffer[..23]) })
+    == "the next read needs a buffer of 24 bytes"
+  expect error_text(() => { _ = kernel.watch(task, photo) })
+    == "the user has as many watches as max_watches allows"
+  expect kernel.read(task, edit buffer) == 48
+  expect error_text(() => { _ = Events(buffer[..47]).list() })
+    == "there's no whole record at byte 24"
 }

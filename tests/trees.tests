@@ -43,6 +43,18 @@ test "repeats are kept apart by the move of a folder between, but not of the wat
   expect museum.read() == ["1 modified greek/a.jpg", "1 modified greek/a.jpg"]
 }
 
+test "no number of moves of a folder between lets two writes merge" {
+  var museum = Museum([:modified])
+  museum.kernel.write(museum.vase)
+  for count in 0..each(256, 65_536) {
+    museum.kernel.move(museum.greek, museum.photos, ["attic", "greek"][count % 2])
+  }
+
+  museum.kernel.write(museum.vase)
+  expect museum.usage().queued_bytes == 64
+  expect museum.read() == ["1 modified greek/a.jpg", "1 modified greek/a.jpg"]
+}
+
 test "only the nearest watch that wants a kind reports it, for each half of a move too" {
   var museum = Museum()
   expect museum.kernel.watch(museum.task, museum.greek, [:modified, :moved_from]) == WatchId(2)

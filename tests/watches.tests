@@ -1,5 +1,5 @@
-import fsnotify { Kernel, root }
-import ./helpers { new_task, read_lines }
+import fsnotify { Kernel, Usage, WatchId, root }
+import ./helpers { new_task, new_user, read_lines }
 
 test "a folder's watch hears about the folder and its entries, in order, but nothing deeper" {
   var kernel = Kernel()
@@ -76,4 +76,23 @@ test "a task's exit ends its watches and nobody else's" {
   expect kernel.unwatch(leaving, watch) fails :no_such_task
   expect kernel.has_watch(leaving, watch) fails :no_such_task
   expect kernel.exit(leaving) fails :no_such_task
+}
+
+test "has_watch answers before anything is read, and neither wakes a task nor takes its records" {
+  var kernel = Kernel()
+  (a, b) = (kernel.create_file(root, "a.jpg"), kernel.create_file(root, "b.jpg"))
+  user = new_user(edit kernel)
+  task = kernel.spawn(user)
+  expect [a, b].map(file => kernel.watch(task, file)) == [WatchId(1), WatchId(2)]
+  expect kernel.sleep(task)
+  expect kernel.has_watch(task, WatchId(1)) and kernel.has_watch(task, WatchId(2))
+  expect kernel.next_woken() is none
+
+  kernel.write(a)
+  kernel.unwatch(task, WatchId(1))
+  kernel.move(b, root, "c.jpg")
+  expect [0, 1, 2, 3].filter(number => kernel.has_watch(task, WatchId(u32(number)))) == [2]
+  expect kernel.usage(user) == Usage { watches: 1, queued_bytes: 32 }
+  expect kernel.next_woken() == task
+  expect read_lines(edit kernel, task) == ["1 modified", "2 self_moved #1"]
 }
