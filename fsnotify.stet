@@ -6,8 +6,8 @@ part promises
 
 import ./kernel/accounts
 import ./kernel/audience {
-  are_flagged, are_held, detach, keep_listeners, own_target, own_watch, target_of, tell_file,
-  tell_folder, unmark_if_treeless,
+  are_flagged, are_held, detach, detach_and_hand_over, keep_listeners, own_target, own_watch,
+  target_of, tell_file, tell_folder, unmark_if_treeless,
 }
 import ./kernel/backlog { Record }
 import ./kernel/errors
@@ -260,39 +260,8 @@ pub fn Kernel.has_watch(self, task: TaskId, watch: WatchId) -> Bool fails Error 
 pub fn Kernel.unwatch(edit self, task: TaskId, watch: WatchId) fails Error {
   claim if succeeds { @ends_watches(old self, task, watch) }
 
-  @stop_watch(task, watch, is_cancelled: false)
-}
-
-inline fn Kernel.stop_watch(edit self, task: TaskId, watch: WatchId, is_cancelled: Bool)
-    fails Error {
-  claim if succeeds { @ends_watches(old self, task, watch) }
-
-  file = @tasks.remove_watch(task, watch, is_cancelled)
-
-  // What was a repeat to this watch is news to a tree watch above it, which takes over.
-  if @lineage.is_covered(@files.as_folder(file)) { @files.forget_repeats() }
-  detach(edit @files, edit @lineage, edit @watches, file, task)
-  proof if (old @files).as_folder(file) is some(folder) {
-    reach.uncovered_is_unheard(old @lineage, old @watches, folder)
-  }
-
-  proof reach.listeners_stay(old @lineage, old @watches, @lineage, @watches, none)
-  proof if not (old @lineage).is_covered((old @files).as_folder(file)) {
-    prove every other: TaskId {
-      reach.differ_at_leaf(old @lineage, old @watches, @lineage, @watches, other, none)
-    }
-
-    prove every slot: Slot {
-      every other: TaskId {
-        every kind: Kind {
-          listener = audience.folder_listener(@files, @lineage, @watches, slot, other, kind)
-          listener is none or listener == (old self).folder_listener(slot, other, kind)
-        }
-      }
-    }
-  }
-
-  prove @ends_watches(old self, task, watch)
+  file = @tasks.remove_watch(task, watch)
+  detach_and_hand_over(edit @files, edit @lineage, edit @watches, file, task)
 }
 
 // Ends a watch as `unwatch` does, and throws away its unread records. If one of them was also
@@ -311,17 +280,12 @@ pub fn Kernel.cancel_watch(edit self, task: TaskId, watch: WatchId) fails Error 
   claim @keeps_inboxes(old self, changed: task)
   claim if succeeds { @is_silent(task, watch) }
 
-  @stop_watch(task, watch, is_cancelled: true)
-  spec ended = self
-  @tasks.cancel_records(task, watch)
+  file = @tasks.cancel_watch(task, watch)
+  detach_and_hand_over(edit @files, edit @lineage, edit @watches, file, task)
 
   // The stamps can stay, since each watch that's left still has its records.
-  proof inbox.others_stay_covered(ended.inbox(task), @inbox(task), watch)
-  prove every file: Slot {
-    every kind: Kind { not ended.hears(file, task, watch, kind) }
-  } by {
-    listeners_want(ended, file, kind)
-  }
+  proof inbox.others_stay_covered((old self).inbox(task), @inbox(task), watch)
+  proof audience.ended_hears_nothing(@files, @lineage, @watches, @tasks, task, watch)
 }
 
 // Moves as many whole records as fit into the buffer, and returns their size, or 0 if there's
@@ -628,9 +592,7 @@ fn Kernel.end_watches(edit self, file: Slot) {
       }
     }
 
-    _ = @tasks.remove_watch(watch.task, watch.id, is_cancelled: false) catch _ {
-      panic("a task lists all its watches")
-    }
+    _ = @tasks.remove_watch(watch.task, watch.id) catch _ { panic("a task lists all its watches") }
   }
 }
 

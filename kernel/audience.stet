@@ -6,7 +6,7 @@ import ./inbox { News, listener_of }
 import ./lineage { Lineage }
 import ./reach { are_marked, entry_listener, if_tree, listener_above, listener_from }
 import ./records { Change, Kind, WatchId }
-import ./stamps { all_quiet }
+import ./stamps { all_quiet, is_repeat }
 import ./task_table { TaskId, TaskTable }
 import ./trail { Trail }
 import ./tree { FolderNumber, Slot, Tree }
@@ -55,6 +55,23 @@ pub spec fn keep_listeners(
   }
 }
 
+pub spec fn gain_no_listeners(
+  files: Tree,
+  was: Lineage,
+  had: WatchTable,
+  now: Lineage,
+  has: WatchTable,
+) -> Bool {
+  every file: Slot {
+    every task: TaskId {
+      every kind: Kind {
+        listener = folder_listener(files, now, has, file, task, kind)
+        listener is none or listener == folder_listener(files, was, had, file, task, kind)
+      }
+    }
+  }
+}
+
 // Every watch is on a file that exists, and whose flag says that it's watched.
 pub spec fn are_flagged(files: Tree, watches: WatchTable) -> Bool {
   every target: Target {
@@ -96,6 +113,29 @@ pub fn detach(
 
   if watches.remove(target_of(files, file), task) { files.set_watched(file, false) }
   unmark_if_treeless(edit files, edit lineage, watches, file)
+}
+
+// The same, for a task that lives on, and whose tree watch further out may take over.
+pub inline fn detach_and_hand_over(
+  edit files: Tree,
+  edit lineage: Lineage,
+  edit watches: WatchTable,
+  file: Slot,
+  task: TaskId,
+) {
+  proved require files.is_whole()
+    and files.standing(file) is not none
+    and are_flagged(files, watches)
+  proved require lineage.follows(files, changed: none) and are_marked(lineage, watches)
+  claim gain_no_listeners(old files, old lineage, old watches, lineage, watches)
+    or every other: Slot { not is_repeat(files.quiet(other)) }
+
+  // What was a repeat to this watch is news to the one that takes over.
+  if lineage.is_covered(files.as_folder(file)) { files.forget_repeats() }
+  detach(edit files, edit lineage, edit watches, file, task)
+  proof if not (old lineage).is_covered((old files).as_folder(file)) {
+    nobody_takes_over(old files, old lineage, old watches, lineage, watches, file, task)
+  }
 }
 
 // A folder stops being a top when its last tree watch is ended or replaced.
@@ -394,6 +434,48 @@ pub proof fn targets_differ(files: Tree, file: Slot) {
   claim every other: Slot {
     if other != file and own_target(files, other) is some(target) {
       own_target(files, file) != target
+    }
+  }
+}
+
+// When a watch ends on a file, or on a folder outside any watched tree, no other takes its place.
+proof fn nobody_takes_over(
+  files: Tree,
+  was: Lineage,
+  had: WatchTable,
+  now: Lineage,
+  has: WatchTable,
+  file: Slot,
+  task: TaskId,
+) {
+  require are_marked(was, had), now.keeps_nesting(was, changed: none)
+  require own_target(files, file) is some(target) and has.only_sets(had, target, task, none)
+  require if files.standing(file)?.folder is some(folder) {
+    was.top_of(folder) is none
+  } else {
+    true
+  }
+
+  claim gain_no_listeners(files, was, had, now, has)
+
+  if files.standing(file)?.folder is some(folder) { reach.uncovered_is_unheard(was, had, folder) }
+  reach.listeners_stay(was, had, now, has, none)
+  prove every other: TaskId { reach.differ_at_leaf(was, had, now, has, other, none) }
+}
+
+pub proof fn ended_hears_nothing(
+  files: Tree,
+  lineage: Lineage,
+  watches: WatchTable,
+  tasks: TaskTable,
+  task: TaskId,
+  watch: WatchId,
+) {
+  require are_flagged(files, watches), are_held(files, watches, tasks)
+  require tasks.watched(task, watch) is none
+  claim every file: Slot {
+    own_watch(files, watches, file, task)?.id != watch and every kind: Kind {
+      folder_listener(files, lineage, watches, file, task, kind) != watch
     }
   }
 }

@@ -150,9 +150,7 @@ pub fn EventQueue.pass_over(edit self, outer: WatchId) {
   @stand_ins.add(inner, outer, @last_heard, queue_size: @tail)
 }
 
-pub fn EventQueue.end_watch(edit self, watch: WatchId, is_cancelled: Bool) {
-  @stand_ins.end_watch(watch, is_cancelled)
-}
+pub fn EventQueue.end_watch(edit self, watch: WatchId) { @stand_ins.end_watch(watch) }
 
 // Marks an event as lost, whatever room there is.
 pub fn EventQueue.lose(edit self, kind: Kind, cookie: u64, edit account: Account) {
@@ -194,15 +192,14 @@ pub fn EventQueue.cancel(edit self, watch: WatchId, edit account: Account) {
   claim account.usage.queued_bytes - old account.usage.queued_bytes
     == @queued_bytes() - (old self).queued_bytes()
 
-  front = @discarded + @head
-  needs_notice = @has_overflowed or @stand_ins.is_relied_on(watch, front)
-  kept = compact(edit @storage[@head..@tail], front, watch, @pending)
+  kept = compact(edit @storage[@head..@tail], @discarded + @head, watch, @pending)
   freed = @tail - @head - kept.size
 
   // A notice answers for every stand-in, including a departure that was taken back.
-  if needs_notice { @stand_ins.clear() } else { @stand_ins.cancel(watch, kept) }
+  if @has_overflowed { @stand_ins.clear() }
+  is_loss = @stand_ins.cancel(watch, kept)
   if freed == 0 { return }
-  @has_overflowed = needs_notice
+  if is_loss { @has_overflowed = true }
 
   // Nothing merges while a notice is waiting, and the index may point at the record that was lost.
   if @has_overflowed {

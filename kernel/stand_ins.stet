@@ -9,16 +9,19 @@ import ./records { WatchId }
 const spare_pairs = 256
 const bytes_per_pair = 8
 
-// The outer watch of the pairs after those. No watch has this number.
-const unknown_watch = WatchId(0)
+// A pair past that bound has this in place of its outer watch. No watch has this number.
+const any_untracked = WatchId(0)
 
 data Pair { inner: WatchId, outer: WatchId }
 
 pub type StandIns {
   // The position of the inner watch's last record that stands in for the outer one.
   latest: Map<Pair, Int> = Map(),
-  // The outer watches that unknown_watch stands for, less those that have been cancelled.
+  // The outer watches of the pairs past the bound, for as long as the task holds them.
   untracked: Set<WatchId> = Set(),
+  // Whether one of those has ended without a cancel. It's still owed a notice, but it can't be
+  // cancelled any more, so its number needn't be kept.
+  owes_ended_watch: Bool = false,
 }
 
 pub fn StandIns.new() -> StandIns { StandIns {} }
@@ -28,7 +31,7 @@ pub fn StandIns.add(edit self, inner: WatchId, outer: WatchId, position: Int, qu
   var pair = Pair { inner, outer }
   if is_full and not @latest.has(pair) {
     @untracked.add(outer)
-    pair.outer = unknown_watch
+    pair.outer = any_untracked
   }
 
   // A repeat may have merged into an earlier record.
@@ -36,29 +39,42 @@ pub fn StandIns.add(edit self, inner: WatchId, outer: WatchId, position: Int, qu
   latest = max(latest, position)
 }
 
-// Says whether any of a watch's records, from the front on, stands in for another watch.
-pub fn StandIns.is_relied_on(self, watch: WatchId, front: Int) -> Bool {
-  @latest.any((pair, position) => pair.inner == watch and position >= front)
+// Stops keeping a watch's number, but not what it's owed.
+pub fn StandIns.end_watch(edit self, watch: WatchId) {
+  if @remove_untracked(watch) { @owes_ended_watch = true }
 }
 
-// Call this for each watch that ends, and before `cancel` if it was cancelled.
-pub fn StandIns.end_watch(edit self, watch: WatchId, is_cancelled: Bool) {
-  if not @untracked.swap_remove(watch) { return }
+// Forgets a cancelled watch, and follows the other watches' records to where they are now. Returns
+// true if one of its unread records stood in for another watch, which calls for a notice.
+pub fn StandIns.cancel(edit self, watch: WatchId, compaction: Compaction) -> Bool {
+  if @remove_untracked(watch) and @untracked.is_empty() and not @owes_ended_watch {
+    @latest.retain((pair, _) => pair.outer != any_untracked)
+  }
 
-  // Any number of watches may end in other ways. None can be cancelled, so one item does for all.
-  if not is_cancelled { @untracked.add(unknown_watch) }
-  if @untracked.is_empty() { @latest.retain((pair, _) => pair.outer != unknown_watch) }
-  if @untracked.size.is_power_of_two() { @untracked.shrink_to_fit() }
-}
+  if @latest.any((pair, position) => pair.inner == watch and position >= compaction.front) {
+    // The notice will answer for the other stand-ins too.
+    @clear()
+    return true
+  }
 
-// Forgets a cancelled watch, and follows the other watches' records to where they are now.
-pub fn StandIns.cancel(edit self, watch: WatchId, compaction: Compaction) {
   @latest.retain(
     (pair, position) => pair.outer != watch and compaction.new_position(position) is not none
   )
   for _, edit position in @latest {
     position = compaction.new_position(position) else panic("the record was kept")
   }
+
+  false
+}
+
+// Returns false if the watch wasn't in the set.
+inline fn StandIns.remove_untracked(edit self, watch: WatchId) -> Bool {
+  if @untracked.is_empty() or not @untracked.swap_remove(watch) { return false }
+
+  // The set mustn't keep room for watches that have gone. Shrinking copies it, so that's only done
+  // each time that it has halved.
+  if @untracked.size.is_power_of_two() { @untracked.shrink_to_fit() }
+  true
 }
 
 pub fn StandIns.forget_before(edit self, front: Int) {
@@ -68,6 +84,7 @@ pub fn StandIns.forget_before(edit self, front: Int) {
 pub fn StandIns.clear(edit self) {
   @latest.clear()
   if not @untracked.is_empty() { @untracked = Set() }
+  @owes_ended_watch = false
 }
 
 pub fn StandIns.shrink_to_fit(edit self) { @latest.shrink_to_fit() }

@@ -47,10 +47,12 @@ pub type TaskTable {
   claim every id: TaskId {
     if @tasks.get(id.key) is some(task) and task.is_in_run_queue { @run_queue.items().has(id) }
   }
-  claim every pub method except [exit, deliver, lose, cancel_records, read] {
+  claim every pub method except [exit, deliver, lose, cancel_watch, read] {
     every id: TaskId { @inbox(id) == (old self).inbox(id) }
   }
-  claim every pub method except [exit, add_watch, remove_watch] { @holds_same_watches(old self) }
+  claim every pub method except [exit, add_watch, remove_watch, cancel_watch] {
+    @holds_same_watches(old self)
+  }
   claim every pub method except [exit, next_woken] { @keeps_waiters(old self) }
   claim every pub method { @keeps_limits(old self) }
   claim every pub method except [exit] { @keeps_owners(old self, ended: none) }
@@ -245,9 +247,8 @@ pub fn TaskTable.has_watch(self, id: TaskId, watch: WatchId) -> Bool fails Error
   task.watched.has(watch)
 }
 
-// Returns the file that the watch was on. If it's cancelled, call cancel_records next.
-pub fn TaskTable.remove_watch(edit self, id: TaskId, watch: WatchId, is_cancelled: Bool) -> Slot
-    fails Error {
+// Ends a watch, leaves its records, and returns the file that it was on.
+pub fn TaskTable.remove_watch(edit self, id: TaskId, watch: WatchId) -> Slot fails Error {
   claim if fails {
     identical(self, old self) and @watched(id, watch) is none
   } else {
@@ -259,8 +260,8 @@ pub fn TaskTable.remove_watch(edit self, id: TaskId, watch: WatchId, is_cancelle
   edit task = @tasks.get(id.key) else fail :no_such_task
   file = task.watched.swap_remove(watch) else fail :no_such_watch
   @accounts[task.user.index].refund_watches(1)
-  task.queue.end_watch(watch, is_cancelled)
-  if task.watched.is_empty() { task.queue.release_if_drained() }
+  task.queue.end_watch(watch)
+  release_if_idle(task.watched, edit task.queue)
 
   // Otherwise each of a user's tasks in turn could keep the whole limit's worth of memory.
   if task.watched.size < task.most_watched / 4 {
@@ -269,6 +270,31 @@ pub fn TaskTable.remove_watch(edit self, id: TaskId, watch: WatchId, is_cancelle
   }
 
   file
+}
+
+// Throws away a watch's unread records, and then ends it as remove_watch does.
+pub fn TaskTable.cancel_watch(edit self, id: TaskId, watch: WatchId) -> Slot fails Error {
+  claim if fails {
+    identical(self, old self) and @watched(id, watch) is none
+  } else {
+    (old self).watched(id, watch) == result and @only_sets(old self, id, watch, none)
+  }
+
+  claim if succeeds {
+    @is_retired(id, watch) and @inbox(id).follows_cancel((old self).inbox(id), watch)
+  }
+
+  claim every other: TaskId { other == id or @inbox(other) == (old self).inbox(other) }
+
+  edit task = @tasks.get(id.key) else fail :no_such_task
+  if not task.watched.has(watch) { fail :no_such_watch }
+  task.queue.cancel(watch, edit @accounts[task.user.index])
+  @remove_watch(id, watch)
+}
+
+// A task with no watches gets no more events, so it needs no room for a next burst.
+inline fn release_if_idle(watched: Map<WatchId, Slot>, edit queue: EventQueue) {
+  if watched.is_empty() { queue.release_if_drained() }
 }
 
 pub spec fn TaskTable.only_sets(
@@ -339,15 +365,6 @@ inline fn wake(
   }
 }
 
-pub fn TaskTable.cancel_records(edit self, id: TaskId, watch: WatchId) {
-  claim @inbox(id).follows_cancel((old self).inbox(id), watch)
-  claim every other: TaskId { other == id or @inbox(other) == (old self).inbox(other) }
-
-  edit task = @tasks.at(id.key)
-  task.queue.cancel(watch, edit @accounts[task.user.index])
-  if task.watched.is_empty() { task.queue.release_if_drained() }
-}
-
 pub fn TaskTable.read(edit self, id: TaskId, edit buffer: [u8]) -> Size fails Error {
   claim if succeeds {
     @inbox(id).follows_read((old self).inbox(id), buffer[..result])
@@ -361,7 +378,7 @@ pub fn TaskTable.read(edit self, id: TaskId, edit buffer: [u8]) -> Size fails Er
 
   edit task = @tasks.get(id.key) else fail :no_such_task
   size = task.queue.read(edit buffer, edit @accounts[task.user.index])
-  if task.watched.is_empty() { task.queue.release_if_drained() }
+  release_if_idle(task.watched, edit task.queue)
   size
 }
 

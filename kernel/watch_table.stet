@@ -77,8 +77,11 @@ fn WatchList.remove(edit self, task: TaskId) {
 
   index = @watches.find_where(watch => watch.task == task) else panic("the task has a watch here")
   @watches.remove(index)
-  if @watches.size.is_power_of_two() { @watches.shrink_to_fit() }
   @flags = combined_mask(@watches)
+
+  // A file mustn't keep room for a crowd of watches that have gone. Shrinking copies the list, so
+  // that's only done each time that it has halved.
+  if @watches.size.is_power_of_two() { @watches.shrink_to_fit() }
 }
 
 spec fn WatchList.only_sets(self, before: WatchList, task: TaskId, watch: Watch?) -> Bool {
