@@ -11,7 +11,6 @@ import ./kernel/audience {
 }
 import ./kernel/backlog { Record }
 import ./kernel/errors
-import ./kernel/event_queue { Subject }
 import ./kernel/inbox { Inbox, News, listener_of }
 import ./kernel/lineage { Lineage }
 import ./kernel/reach { are_marked }
@@ -20,6 +19,7 @@ import ./kernel/stamps { Quiet, quiet_attributes, quiet_writes }
 import ./kernel/task_table { TaskTable }
 import ./kernel/tree { Place, Slot, Tree }
 import ./kernel/watch_table { Target, Watch, WatchTable, mask_of }
+import ./kernel/runs { Subject }
 
 pub type BadRecord = records.BadRecord
 pub type Error = errors.Error

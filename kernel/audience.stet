@@ -1,11 +1,11 @@
 // Which watches hear of a file: those on the folder that it's in, the tree watches above that, and
 // those on the file itself.
 
-import ./event_queue { Subject }
 import ./inbox { News, listener_of }
 import ./lineage { Lineage }
 import ./reach { are_marked, entry_listener, if_tree, listener_above, listener_from }
 import ./records { Change, Kind, WatchId }
+import ./runs { Subject }
 import ./stamps { all_quiet, is_repeat }
 import ./task_table { TaskId, TaskTable }
 import ./trail { Trail }

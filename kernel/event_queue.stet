@@ -7,10 +7,9 @@ import ./backlog {
 import ./compaction { compact }
 import ./errors { Error }
 import ./inbox { Inbox, completes_move }
-import ./records { Change, Event, Kind, WatchId, header_size, max_record_size }
-import ./runs { Placement, Route, Runs }
+import ./records { Change, Kind, WatchId, header_size, max_record_size }
+import ./runs { Runs, Subject }
 import ./stand_ins { StandIns }
-import ./tree { Link }
 
 // A queue may keep this much storage however little it holds, so a prompt reader's never allocates.
 const kept_capacity = 64 * 1024
@@ -20,15 +19,6 @@ const kept_capacity = 64 * 1024
 const idle_capacity = 512
 
 const no_watch = WatchId(0)
-
-// What a write or an attribute change is about. If it's the link's first of that kind, no queue has
-// a record that it could repeat.
-pub data Subject {
-  link: Link,
-  may_repeat: Bool,
-  // If there are folders between the watched one and the file, the latest move of any of them.
-  last_move_between: u64? = none,
-}
 
 pub type EventQueue {
   // The unread records are storage[head..tail].
@@ -79,23 +69,19 @@ pub inline fn EventQueue.push(
   require change.kind is not :overflow
 
   spec before = (old self).unread()
-  spec may_merge = change.kind is :modified | :attributes_changed
   spec record = record_of(change, watch, subject?.link)
   spec room = old account.limits.max_queued_bytes - old account.usage.queued_bytes
 
   claim @inbox().follows_offer((old self).inbox(), record)
-
-  // The rest say what that does to the bytes, and to the account.
-  claim is_appended(before, change, watch, @unread())
-    or (may_merge and @unread() == before)
-    or @has_overflowed
-  claim if old @has_overflowed {
-    @has_overflowed and @unread() == before
-  } else if @has_overflowed {
+  claim if @has_overflowed and not old @has_overflowed {
     records.record_size(change.name_size) > room
   }
 
-  claim account.usage.queued_bytes == old account.usage.queued_bytes + @unread().size - before.size
+  claim account.usage.queued_bytes - old account.usage.queued_bytes
+    == @queued_bytes() - (old self).queued_bytes()
+
+  // An Inbox says nothing of the earlier records' padding, which is left alone too.
+  claim if @has_overflowed == old @has_overflowed { before.is_prefix_of(@unread()) }
 
   // The rescan that follows an unread notice will find this change too.
   if @has_overflowed { return }
@@ -104,29 +90,18 @@ pub inline fn EventQueue.push(
   space = records.space_for(change.name_size)
   if @tail + space > @storage.size { @make_room(space) }
 
+  // The index notes a new record before it's paid for. If it's then lost, nothing is queued until
+  // the queue has emptied and forgotten that.
   spec earlier_runs = @runs
-  if subject is some(about) {
-    // If the record is then lost, nothing is queued until the queue has emptied and forgotten this.
-    placement = Placement {
-      link: about.link,
-      position: @discarded + @tail,
-      kind: change.kind,
-      side: u8(Int(change.name_size == 0)),
-    }
-
-    if about.last_move_between is some(last_move) {
-      route = Route { watch, link: about.link, last_move }
-      if @runs.merge_by_route(placement, route, @storage[@head..@tail], @pending) is some(earlier) {
-        @last_heard = earlier
-        return
-      }
-    } else if not about.may_repeat {
-      @runs.add(placement)
-    } else if @runs.merge(placement, watch, @storage[@head..@tail], @pending) is some(earlier) {
-      @last_heard = earlier
-      return
-    }
+  end = @discarded + @tail
+  repeated = if subject is some(about) {
+    @runs.merge(change, watch, about, @storage[@head..@tail], end, @pending)
+  } else {
+    none
   }
+
+  @last_heard = repeated else end
+  if repeated is not none { return }
 
   size = records.record_size(change.name_size)
   if not account.charge_bytes(size) {
@@ -135,7 +110,6 @@ pub inline fn EventQueue.push(
   }
 
   records.pack(change, watch, edit @storage[@tail..@tail + space])
-  @last_heard = @discarded + @tail
   @tail += size
   @last_record_size = size
   @pending = proof_only(@pending + [record])
@@ -219,21 +193,14 @@ pub fn EventQueue.cancel(edit self, watch: WatchId, edit account: Account) {
 pub fn EventQueue.read(edit self, edit buffer: [u8], edit account: Account) -> Size fails Error {
   spec before = (old self).unread()
 
-  claim before == buffer[..before.size - @unread().size] + @unread()
-  claim account.usage.queued_bytes == old account.usage.queued_bytes + @unread().size - before.size
-  claim if fails { identical(self, old self) } else { (result == 0) == (old self).is_empty() }
-
-  // The mark of a loss only goes away as a notice, after the last record.
-  claim if succeeds {
-    if @has_overflowed == old @has_overflowed {
-      result == before.size - @unread().size
-    } else {
-      @is_empty() and is_appended(before, Change { kind: :overflow }, no_watch, buffer[..result])
-    }
-  }
-
   claim if succeeds { @inbox().follows_read((old self).inbox(), buffer[..result]) }
+  claim if fails { identical(self, old self) } else { (result == 0) == (old self).is_empty() }
   claim if fails { buffer.size < 2 * max_record_size }
+  claim account.usage.queued_bytes - old account.usage.queued_bytes
+    == @queued_bytes() - (old self).queued_bytes()
+
+  // An Inbox says nothing of the records' padding, which is copied too.
+  claim before == buffer[..before.size - @unread().size] + @unread()
 
   if @is_empty() { return 0 }
   unread = @storage[@head..@tail]
@@ -382,10 +349,4 @@ spec fn EventQueue.has_same_events(self, other: EventQueue) -> Bool {
 
 spec fn ends_with_size(list: [Record], size: Int) -> Bool {
   if list.last() is some(last) { last.size() == size } else { true }
-}
-
-spec fn is_appended(before: [u8], change: Change, watch: WatchId, after: [u8]) -> Bool {
-  after.size == before.size + header_size + Int(change.name_size).round_up(8)
-    and after[..before.size] == before
-    and records.unpack(after[before.size..]) == change.event(watch)
 }

@@ -1,6 +1,6 @@
 import ./accounts { Limits }
 import ./records { Event, Events }
-import ./tree { root }
+import ./tree { Link, root }
 
 fn large_account() -> Account {
   Account(Limits { max_watches: 0, max_queued_bytes: 1 << 20 })

@@ -4,13 +4,34 @@ part proofs/runs
 
 import ./backlog { Record, count_within, has_repeat, is_open, size_of, spells, without }
 import ./compaction { Compaction }
-import ./records { Kind, WatchId }
+import ./records { Change, Kind, WatchId }
 import ./tree { Link }
 
 const no_position = -1
 
-// The kind of a file's latest event, and where its records of that kind are: first the one for its
-// folder's watch, and then the one for its own. A task has at most one watch on each.
+// What a write or an attribute change is about. If it's the link's first of that kind, no queue has
+// a record that it could repeat.
+pub data Subject {
+  link: Link,
+  may_repeat: Bool,
+  // If there are folders between the watched one and the file, the latest move of any of them.
+  last_move_between: u64? = none,
+}
+
+// A task may hear one change from two sides: its watch on a folder, and the file's own watch.
+pub type Side = u8
+
+const folder_side: Side = 0
+const own_side: Side = 1
+
+// A record's name leads from the watched file to the one that changed. So it's only empty if those
+// are the same file.
+inline fn side_of(change: Change) -> Side {
+  if change.name_size == 0 { own_side } else { folder_side }
+}
+
+// The kind of a file's latest event, and where its record of that kind is on each Side. A task has
+// at most one watch on the file's folder, and one on the file.
 pub type Run {
   kind: Kind,
   positions: [Int; 2] = [no_position; 2],
@@ -24,9 +45,8 @@ pub data Route { watch: WatchId, link: Link, last_move: u64 }
 
 pub type Routes = Map<Route, Int>
 
-// Where the record of a write or an attribute change is. The side is an index into a Run's
-// positions.
-pub data Placement { link: Link, position: Int, kind: Kind, side: u8 }
+// Where the record of a write or an attribute change is.
+pub data Placement { link: Link, position: Int, kind: Kind, side: Side }
 
 pub type Runs {
   pub readonly indexed: Map<Link, Run> = Map(),
@@ -61,17 +81,46 @@ pub spec fn Runs.follows(self, before: Runs, link: Link, kind: Kind, position: I
   }
 }
 
+// If a change repeats one of the unread records, this returns where that one is. If not, it notes
+// that a new one will go at their end.
+pub inline fn Runs.merge(
+  edit self,
+  change: Change,
+  watch: WatchId,
+  subject: Subject,
+  unread: [u8],
+  end: Int,
+  list: ProofOnly<List<Record>>,
+) -> Int? {
+  spec start = end - unread.size
+  proved require start >= 0 and spells(unread, list) and @describes(list, start)
+  claim if result is not none {
+    has_repeat(list, watch, subject.link, change.kind) and @describes(list, start)
+  } else {
+    @follows(old self, subject.link, change.kind, end)
+  }
+
+  link = subject.link
+  placement = Placement { link, position: end, kind: change.kind, side: side_of(change) }
+  if subject.last_move_between is some(last_move) {
+    return @merge_by_route(placement, Route { watch, link, last_move }, unread, list)
+  }
+
+  if subject.may_repeat { return @merge_by_side(placement, watch, unread, list) }
+  @add(placement)
+  none
+}
+
 // Notes where a record will go, when it can't be a repeat.
-pub inline fn Runs.add(edit self, placement: Placement) {
+inline fn Runs.add(edit self, placement: Placement) {
   proved require placement.position >= 0 and @ends_by(placement.position)
   claim @follows(old self, placement.link, placement.kind, placement.position)
 
   @unindexed.push(placement)
 }
 
-// If the change repeats one of the unread records, which end at its position, this returns where
-// that one is. If not, it notes where the new one will go.
-pub fn Runs.merge(
+// This is `merge` for a watch on the file or on its folder.
+fn Runs.merge_by_side(
   edit self,
   placement: Placement,
   watch: WatchId,
@@ -101,8 +150,8 @@ pub fn Runs.merge(
   none
 }
 
-// The same, for a watch that's above the file's own folder.
-pub fn Runs.merge_by_route(
+// This is `merge` for a tree watch that's above the file's own folder.
+fn Runs.merge_by_route(
   edit self,
   placement: Placement,
   route: Route,

@@ -5,9 +5,10 @@ import idmap { Id, IdMap }
 import ./accounts { Account, Limits, Usage }
 import ./backlog { record_of }
 import ./errors { Error }
-import ./event_queue { EventQueue, Subject }
+import ./event_queue { EventQueue }
 import ./inbox { Inbox }
 import ./records { Change, Kind, WatchId, max_record_size }
+import ./runs { Subject }
 import ./tree { Slot }
 
 pub type UserId { index: Size }

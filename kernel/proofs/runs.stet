@@ -207,7 +207,7 @@ proof fn describes_the_kept(
       link,
       position: before.indexed[link].positions[side],
       kind: run.kind,
-      side: 0,
+      side: folder_side,
     })
   }
 
@@ -222,7 +222,7 @@ proof fn describes_the_kept(
       link: route.link,
       position: before.routes[route],
       kind: before.indexed[route.link].kind,
-      side: 0,
+      side: folder_side,
     })
   }
 }
