@@ -1,7 +1,7 @@
 // The simulated tree of files. Of watches, it only knows which files have any, and which folders'
 // entries may be heard.
 
-part proofs/tree
+part tree/ids, tree/terms, proofs/tree
 
 import ./carries { Carries }
 import ./directory { Directories, Position }
@@ -11,49 +11,12 @@ import ./names { Name, NameStore, StoredName }
 import ./records { Change, Kind }
 import ./stamps { Quiet, Stamps, all_quiet, is_repeat, not_quiet, quiet_attributes, quiet_writes }
 
-// A file's position in the tree's storage. Slots are dense, and a removed file's is used again.
-pub type Slot = u32
-
-// Tells apart the files that have had one slot, or the folders that have had one number. A file's
-// counts up from 1, and a folder's from the middle of the range.
-pub type Generation = u32
-
-const first_folder_generation: Generation = 1 << 31
-
-// Refers to a file or a folder wherever it moves, and to nothing once it's removed. The index is a
-// file's slot or a folder's number, so a folder's entries are reached without reading its node.
-pub type FileId { index: u32, generation: Generation } where generation != vacant_generation
-
-pub FileId is Equal
-
-pub const root = FileId { index: 0, generation: first_folder_generation }
-const root_slot: Slot = 0
-
-fn FileId.is_folder(self) -> Bool { @generation >= first_folder_generation }
-
-// Returns the id that takes this one's place, or none if its index has to be retired.
-fn FileId.successor(self) -> FileId? {
-  next = FileId { index: @index, generation: try @generation.checked_add(1) }
-  if next.is_folder() == @is_folder() { next } else { none }
-}
-
-// Stands for one file under one name. A file gets a new link whenever it moves, and no link is ever
-// used again.
-pub data Link { file: FileId, moves: Int }
-
 pub data FileStatus {
   is_folder: Bool,
   // Files have no contents. This counts their writes instead.
   version: Int,
   attributes: u32,
 }
-
-const vacant_generation: Generation = 0
-
-// A folder's position in the list of folders. A removed folder's is used again.
-pub type FolderNumber = u32
-
-const no_folder: FolderNumber = u32.max_value()
 
 // This is 64 bytes, or one cache line.
 type Node {
@@ -109,146 +72,6 @@ pub type Tree {
   claim every pub method { @renews_no_links(old self) }
   claim every pub method except [add, remove, move] { @keeps_nesting(old self, changed: none) }
   claim every pub method except [remove, set_covered, note_unheard] { @only_hushes(old self, none) }
-
-// All that decides who hears of a change to a file, and whether it's a repeat.
-pub spec data Standing {
-  link: Link,
-  parent: FolderNumber?,
-  folder: FolderNumber?,
-  is_watched: Bool,
-}
-
-// This is none if the slot has no file.
-pub spec fn Tree.standing(self, file: Slot) -> Standing? {
-  opaque
-
-  if not is_used(@nodes, file) or file == @departing { return none }
-  Standing {
-    link: @link_of(file),
-    parent: @parent(file),
-    folder: @as_folder(file),
-    is_watched: @is_watched(file),
-  }
-}
-
-pub spec fn Tree.only_changes(self, before: Tree, file: Slot) -> Bool {
-  every other: Slot { other == file or @standing(other) == before.standing(other) }
-}
-
-// Only the files' flags have changed.
-pub spec fn Tree.only_flags(self, before: Tree) -> Bool {
-  every file: Slot {
-    if @standing(file) is some(now) {
-      before.standing(file) is some(was) and now == Standing { ..was, is_watched: now.is_watched }
-    } else {
-      before.standing(file) is none
-    }
-  }
-}
-
-pub spec fn Tree.has_folder(self, folder: FolderNumber) -> Bool {
-  any file: Slot { @standing(file)?.folder == folder }
-}
-
-// The folder that a folder is in. This is none for the root, and for a number that isn't in use.
-pub spec fn Tree.outer(self, folder: FolderNumber) -> FolderNumber? {
-  opaque
-
-  if is_open(@folders, folder) { @folder_parent(folder) } else { none }
-}
-
-pub spec fn Tree.keeps_nesting(self, before: Tree, changed: FolderNumber?) -> Bool {
-  every folder: FolderNumber { folder == changed or @outer(folder) == before.outer(folder) }
-}
-
-// The folder's entries are allowed to be all quiet.
-pub spec fn Tree.is_hushed(self, folder: FolderNumber) -> Bool {
-  opaque
-
-  not was_watched_lately(@folders, folder)
-}
-
-pub spec fn Tree.only_hushes(self, before: Tree, hushed: FolderNumber?) -> Bool {
-  every folder: FolderNumber {
-    if @is_hushed(folder) { folder == hushed or before.is_hushed(folder) }
-  }
-}
-
-pub spec fn Tree.keeps_folders(self, before: Tree) -> Bool {
-  @keeps_nesting(before, changed: none) and @only_hushes(before, none)
-}
-
-// At most, files have become all quiet or stopped being quiet.
-pub spec fn Tree.only_restamps(self, before: Tree) -> Bool {
-  @is_whole()
-    and @adds_no_repeats(before)
-    and @renews_no_links(before)
-    and @keeps_nesting(before, changed: none)
-    and every file: Slot { @standing(file) == before.standing(file) }
-}
-
-pub spec fn Tree.is_named(self, file: Slot, name: Str) -> Bool {
-  opaque
-
-  file < @nodes.size and @names.holds(@nodes[file].name, name)
-}
-
-pub spec fn Tree.can_remove(self, file: Slot) -> Bool {
-  opaque
-
-  file != root_slot
-    and @standing(file) is some(now)
-    and if now.folder is some(folder) { @entries.members.get(folder)?.size() == 0 } else { true }
-}
-
-// The changes to a file that will be skipped.
-pub spec fn Tree.quiet(self, file: Slot) -> Int { @stamps.quiet(file) }
-
-pub spec fn Tree.skips(self, file: Slot, change: Quiet) -> Bool {
-  @quiet(file) == change or @quiet(file) == all_quiet
-}
-
-pub spec fn Tree.adds_no_repeats(self, before: Tree) -> Bool {
-  every file: Slot {
-    if is_repeat(@quiet(file)) { @quiet(file) == before.quiet(file) }
-  }
-}
-
-// No file has had this link yet.
-pub spec fn Tree.is_fresh(self, link: Link) -> Bool {
-  opaque
-
-  id = link.file
-  (size, vacant) = if id.is_folder() {
-    (@folders.size, @vacant_folders)
-  } else {
-    (@nodes.size, @vacant)
-  }
-
-  if id.index >= size { return true }
-  is_taken = if id.is_folder() { is_open(@folders, id.index) } else { is_used(@nodes, id.index) }
-  if not is_taken {
-    return vacant.any(next => next.index == id.index and next.generation <= id.generation)
-  }
-
-  slot = if id.is_folder() { @folders[id.index].slot } else { id.index }
-  generation = if id.is_folder() { @folders[id.index].generation } else { @nodes[slot].generation }
-  generation < id.generation
-    or (generation == id.generation and @moves.total(slot, @nodes[slot].moves) < link.moves)
-}
-
-pub spec fn Tree.renews_no_links(self, before: Tree) -> Bool {
-  every link: Link {
-    if @is_fresh(link) { before.is_fresh(link) }
-  }
-}
-
-// This holds between public calls: every file is in its folder, and every stamp is true.
-pub spec fn Tree.is_whole(self) -> Bool {
-  opaque
-
-  @is_whole_except(root_slot)
-}
 
 pub fn Tree.new() -> Tree {
   claim result.is_whole()
