@@ -1,7 +1,7 @@
 // The simulated tree of files. Of watches, it only knows which files have any, and which folders'
 // entries may be heard.
 
-part tree/ids, tree/terms, proofs/tree
+part tree/ids, tree/listing, tree/stamping, tree/terms, proofs/tree
 
 import ./carries { Carries }
 import ./directory { Directories, Position }
@@ -147,97 +147,6 @@ pub fn Tree.subfolders(self, folder: FolderNumber) -> List<FolderNumber> {
 
 pub fn Tree.is_watched(self, file: Slot) -> Bool { @nodes[file].is_watched }
 
-pub fn Tree.set_watched(edit self, file: Slot, is_watched: Bool) {
-  proved require @is_whole() and @standing(file) is not none
-  claim @only_changes(old self, file)
-  claim (old self).standing(file) is some(was) and @standing(file) == Standing { ..was, is_watched }
-
-  @nodes[file].is_watched = is_watched
-  folder = @as_folder(file) else return @restamp(file)
-  if not @folders[folder].was_watched_lately { @restamp_entries(folder, true) }
-}
-
-// Call this when a folder's entries come under a tree watch, or are no longer under any.
-pub fn Tree.set_covered(edit self, folder: FolderNumber, is_covered: Bool) {
-  proved require @is_whole() and @has_folder(folder)
-  claim @only_hushes(old self, folder) and not (is_covered and @is_hushed(folder))
-
-  is_heard = is_covered or @nodes[@folders[folder].slot].is_watched
-  if @folders[folder].was_watched_lately == is_heard { return }
-  @finish_removal()
-  @restamp_entries(folder, is_heard)
-}
-
-// Counts a change that nobody wanted, though the file's stamp didn't show it. The file mustn't be
-// under a tree watch.
-pub fn Tree.note_unheard(edit self, file: Slot) {
-  proved require @is_whole() and @standing(file) is not none
-  claim @only_hushes(old self, @standing(file)?.parent)
-
-  number = @parent(file) else return
-  edit folder = @folders[number]
-  if not folder.was_watched_lately or @nodes[folder.slot].is_watched { return }
-  folder.unheard_changes += 1
-  if folder.unheard_changes < @entries.size(number) { return }
-
-  // A departing file's stamp would let its id be used again.
-  @finish_removal()
-  @restamp_entries(number, false)
-}
-
-inline fn Tree.restamp_entries(edit self, folder: FolderNumber, was_watched_lately: Bool) {
-  proved require is_open(@folders, folder) and (was_watched_lately or @departing is none)
-
-  @folders[folder].was_watched_lately = was_watched_lately
-  @folders[folder].unheard_changes = 0
-  entries = @entries.all(folder)
-  for done, entry in entries {
-    invariant every other: Slot {
-      if entries[..done].has(other) {
-        @is_stamp_true(other) and not is_repeat(@quiet(other))
-      } else {
-        @quiet(other) == (old self).quiet(other)
-          and @stamps.short_generation(other) == (old @stamps).short_generation(other)
-      }
-    }
-
-    @restamp(entry)
-  }
-}
-
-// A folder is never all quiet, since a write to it has to be refused.
-inline fn Tree.restamp(edit self, file: Slot) {
-  node = @nodes[file]
-  is_plain = not (@is_folder(file) | node.is_watched | @folders[node.parent].was_watched_lately)
-  @stamps.set_quiet(file, node.generation, if is_plain { all_quiet } else { not_quiet })
-}
-
-pub inline fn Tree.is_quiet(self, file: Slot, change: Quiet) -> Bool {
-  claim if change != not_quiet { result == @skips(file, change) }
-
-  @stamps.is_quiet(file, change)
-}
-
-// Returns true if such a change had been reported already, since the file last moved.
-pub inline fn Tree.note_report(edit self, file: Slot, change: Quiet) -> Bool {
-  proved require @is_whole() and @standing(file) is not none and is_repeat(change)
-  claim @quiet(file) == change
-  claim every other: Slot {
-    if other != file and is_repeat(@quiet(other)) { @quiet(other) == (old self).quiet(other) }
-  }
-
-  @stamps.quiet_repeats(file, change)
-  earlier = @nodes[file].reported
-  @nodes[file].reported = earlier | change
-  (earlier & change) != 0
-}
-
-pub fn Tree.forget_repeats(edit self) {
-  claim every file: Slot { not is_repeat(@quiet(file)) }
-
-  @stamps.forget_repeats()
-}
-
 // Describes a change as the file's folder hears of it.
 pub inline fn Tree.change(self, file: Slot, kind: Kind, cookie: u64) -> Change {
   name = @nodes[file].name
@@ -270,89 +179,9 @@ pub fn Tree.find(self, path: Str, folder: FileId) -> Slot? {
   file
 }
 
-pub fn Tree.list(self, folder: Slot) -> List<(Text, FileId)> fails Error {
-  number = @as_folder(folder) else fail :not_a_folder
-  var files = @entries.all(number)
-  if @departing is some(file) and @nodes[file].parent == number {
-    files.retain(other => other != file)
-  }
-
-  if 4 < files.size <= name_order.max_count {
-    // A caller that lists a folder usually goes on to ask for statuses, which need the stamps.
-    for file in files {
-      @nodes.prefetch(file)
-      @stamps.prefetch(file)
-    }
-
-    // Long names can stay tied for too many rounds.
-    long_count = files.count(file => @nodes[file].name.is_long())
-    if long_count <= files.size / 8 { return @list_short_names(files) }
-  }
-
-  listed = List.filled_by(files.size, index => {
-    @prefetch_ahead(files, index)
-    @entry(files[index])
-  })
-
-  listed.sorted_by(entry => entry.0[..])
-}
-
-inline fn Tree.prefetch_ahead(self, files: [Slot], index: Size) {
-  if files.get(index + 16) is some(later) { @nodes.prefetch(later) }
-}
-
-fn Tree.list_short_names(self, files: [Slot]) -> List<(Text, FileId)> {
-  order = name_order.order(files.size, (index, offset) => {
-    @names.word_at(@nodes[files[index]].name, offset)
-  })
-
-  order.map(index => @entry(files[index]))
-}
-
-inline fn Tree.entry(self, file: Slot) -> (Text, FileId) {
-  (@names.text(@nodes[file].name), @id_of(file))
-}
-
 pub fn Tree.write(edit self, file: Slot) fails Error {
   if @is_folder(file) { fail :is_a_folder }
   @stamps.count_write(file)
-}
-
-// The node is only read if the stamp can't tell, as when the generation has outgrown it.
-inline fn Tree.admits(self, file: FileId, change: Quiet) -> Bool {
-  claim if result and @is_whole() and change != not_quiet {
-    @slot_of(file) == file.index and @skips(file.index, change)
-  }
-
-  @stamps.admits(file.index, file.generation, change)
-    or (@nodes.get(file.index)?.generation == file.generation and @is_quiet(file.index, change))
-}
-
-// Makes the change and returns true, if the file's stamp shows that nobody need be told.
-pub inline fn Tree.write_if_quiet(edit self, file: FileId) -> Bool {
-  proved require @is_whole()
-  claim if result {
-    (old self).skips((old self).slot_of(file), quiet_writes)
-  } else {
-    identical(self, old self)
-  }
-
-  if not @admits(file, quiet_writes) { return false }
-  @stamps.count_write(file.index)
-  true
-}
-
-pub inline fn Tree.set_attributes_if_quiet(edit self, file: FileId, attributes: u32) -> Bool {
-  proved require @is_whole()
-  claim if result {
-    (old self).skips((old self).slot_of(file), quiet_attributes)
-  } else {
-    identical(self, old self)
-  }
-
-  if not @admits(file, quiet_attributes) { return false }
-  @set_attributes(file.index, attributes)
-  true
 }
 
 pub fn Tree.set_attributes(edit self, file: Slot, attributes: u32) {
@@ -413,26 +242,6 @@ pub fn Tree.check_remove(edit self, file: Slot) fails Error {
   if file == root_slot { fail :is_root }
   @finish_removal()
   if @entries.size(folder) > 0 { fail :not_empty }
-}
-
-// Removes the file and returns true, if its stamp alone shows that nobody need be told.
-pub inline fn Tree.remove_if_quiet(edit self, file: FileId) -> Bool {
-  proved require @is_whole()
-  claim if result {
-    slot = (old self).slot_of(file)
-    (old self).quiet(slot) == all_quiet
-      and @standing(slot) is none
-      and @only_changes(old self, slot)
-  } else {
-    identical(self, old self)
-  }
-
-  @nodes.prefetch(file.index)
-  if not @stamps.admits(file.index, file.generation, all_quiet) { return false }
-  @finish_removal()
-  @stamps.clear(file.index)
-  @departing = file.index
-  true
 }
 
 fn Tree.finish_removal(edit self) {
@@ -631,4 +440,8 @@ fn Tree.resize(edit self, folder: FolderNumber) {
     edit node = @nodes[file]
     node.position = @entries.add(folder, @names.bytes(node.name), @names.hash(node.name), file)
   }
+}
+
+inline fn Tree.prefetch_ahead(self, files: [Slot], index: Size) {
+  if files.get(index + 16) is some(later) { @nodes.prefetch(later) }
 }
