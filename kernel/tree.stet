@@ -1,5 +1,5 @@
-// The simulated tree of files. Of watches, it only knows which files have any, and which folders'
-// entries may be heard.
+// The simulated tree of files. Of watches, it only knows which files have any, and which folders
+// are hushed. tree/stamping.stet explains that word, and those like it.
 
 part tree/ids, tree/listing, tree/stamping, tree/terms, proofs/tree
 
@@ -38,9 +38,10 @@ type Node {
 type Folder {
   slot: Slot = 0,
   generation: Generation = vacant_generation,
-  // Changing this visits every entry's stamp. So it outlasts the folder's watches, until there have
-  // been enough unheard changes to pay for that.
-  was_watched_lately: Bool = false,
+  // Whether its entries may be all quiet. Changing this visits every entry's stamp. So it stays
+  // false after the folder's own watches end, until there have been enough unheard changes to pay
+  // for that.
+  is_hushed: Bool = true,
   unheard_changes: u32 = 0,
 }
 
@@ -228,7 +229,7 @@ pub inline fn Tree.add(edit self, folder: FileId, name: Str, is_folder: Bool) ->
   if @occupant(place) is not none { fail :already_exists }
 
   file = @add_node(is_folder)
-  @link(file, place)
+  @add_entry(file, place)
   file
 }
 
@@ -260,7 +261,7 @@ pub inline fn Tree.remove(edit self, file: Slot) {
   claim @keeps_nesting(old self, changed: (old self).standing(file)?.folder)
   claim @only_hushes(old self, (old self).standing(file)?.folder)
 
-  @unlink(file)
+  @remove_entry(file)
   if @as_folder(file) is some(folder) {
     if @id_of(file).successor() is some(next) { @vacant_folders.push(next) }
     @folders[folder] = Folder {}
@@ -308,10 +309,10 @@ pub inline fn Tree.move(edit self, file: Slot, place: Place) {
     and now == Standing { ..was, link: now.link, parent: place.folder }
     and (old self).is_fresh(now.link)
 
-  @unlink(file)
+  @remove_entry(file)
   @moves.increment(file, edit @nodes[file].moves)
   @nodes[file].reported = 0
-  @link(file, place)
+  @add_entry(file, place)
 }
 
 inline fn Tree.occupant(edit self, place: Place) -> Slot? {
@@ -369,10 +370,9 @@ fn Tree.add_folder(edit self, slot: Slot) {
   claim @nodes
     == (old @nodes).with_item_at(slot, Node { ..(old @nodes)[slot], folder: @nodes[slot].folder })
   claim @is_folder(slot) and every folder: FolderNumber {
-    was_watched_lately(@folders, folder) == was_watched_lately(old @folders, folder)
-      and every file: Slot {
-        @entries.position(folder, file) == (old @entries).position(folder, file)
-      }
+    is_hushed(@folders, folder) == is_hushed(old @folders, folder) and every file: Slot {
+      @entries.position(folder, file) == (old @entries).position(folder, file)
+    }
   }
 
   id = @vacant_folders.pop() else @add_folder_number()
@@ -387,7 +387,7 @@ fn Tree.add_folder_number(edit self) -> FileId {
   FileId { index: u32(@folders.size - 1), generation: first_folder_generation }
 }
 
-inline fn Tree.link(edit self, file: Slot, place: Place) {
+inline fn Tree.add_entry(edit self, file: Slot, place: Place) {
   proved require @is_whole_except(file) and @standing(file)?.parent is not none
   proved require @has_folder(place.folder)
   claim @renews_no_links(old self)
@@ -405,7 +405,7 @@ inline fn Tree.link(edit self, file: Slot, place: Place) {
   @restamp(file)
 }
 
-inline fn Tree.unlink(edit self, file: Slot) {
+inline fn Tree.remove_entry(edit self, file: Slot) {
   proved require @is_whole() and is_used(@nodes, file) and file != root_slot
   claim @renews_no_links(old self)
   claim @is_whole_except(file) and @keeps_folders(old self)

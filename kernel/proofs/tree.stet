@@ -11,8 +11,8 @@ spec fn is_open(folders: [Folder], folder: Int) -> Bool {
   0 <= folder < folders.size and folders[folder].generation != vacant_generation
 }
 
-spec fn was_watched_lately(folders: [Folder], folder: Int) -> Bool {
-  is_open(folders, folder) and folders[folder].was_watched_lately
+spec fn is_hushed(folders: [Folder], folder: Int) -> Bool {
+  not is_open(folders, folder) or folders[folder].is_hushed
 }
 
 // Each folder's node and its number lead to each other.
@@ -93,9 +93,7 @@ spec fn Tree.is_in_place(self, file: Slot, loose: Slot) -> Bool {
 
   node = @nodes[file]
   (file == root_slot or file == loose or @entries.position(node.parent, file) is not none)
-    and (node.folder == no_folder
-      or not node.is_watched
-      or was_watched_lately(@folders, node.folder))
+    and (node.folder == no_folder or not node.is_watched or not is_hushed(@folders, node.folder))
 }
 
 spec fn Tree.is_stamp_true(self, file: Slot) -> Bool {
@@ -104,9 +102,7 @@ spec fn Tree.is_stamp_true(self, file: Slot) -> Bool {
   if @quiet(file) == not_quiet { return true }
   if not is_used(@nodes, file) or file == @departing { return false }
   node = @nodes[file]
-  is_plain = node.folder == no_folder
-    and not node.is_watched
-    and not was_watched_lately(@folders, node.parent)
+  is_plain = node.folder == no_folder and not node.is_watched and is_hushed(@folders, node.parent)
   is_plain or @quiet(file) != all_quiet
 }
 

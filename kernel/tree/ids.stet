@@ -36,5 +36,5 @@ fn FileId.successor(self) -> FileId? {
 }
 
 // Stands for one file under one name. A file gets a new link whenever it moves, and no link is ever
-// used again.
+// used again. Two changes can only merge if they have the same link.
 pub data Link { file: FileId, moves: Int }

@@ -1,4 +1,13 @@
-// The rules for stamps, which let a change skip the search for watches to tell.
+// The rules for stamps, which let a change skip the search for watches to tell. Four words
+// sound alike here, and each is said of a different thing:
+//
+// - A file's stamp is *quiet* for a kind of change if nobody need be told of one. It's all quiet if
+//   no watch can hear the file, and quiet for just one kind if that would be a repeat.
+// - A folder is *covered* if a tree watch is on it or above it. Lineage keeps track of that.
+// - A folder is *hushed* if its entries' stamps may be all quiet. One that's watched or covered
+//   never is, and one whose watches have ended may not be for a while.
+// - A change is *unheard* if it got past the stamp, and then there was nobody to tell. Enough of
+//   those hush a folder that's no longer watched.
 
 part of tree
 
@@ -9,7 +18,7 @@ pub fn Tree.set_watched(edit self, file: Slot, is_watched: Bool) {
 
   @nodes[file].is_watched = is_watched
   folder = @as_folder(file) else return @restamp(file)
-  if not @folders[folder].was_watched_lately { @restamp_entries(folder, true) }
+  if @folders[folder].is_hushed { @restamp_entries(folder, is_hushed: false) }
 }
 
 // Call this when a folder's entries come under a tree watch, or are no longer under any.
@@ -17,10 +26,10 @@ pub fn Tree.set_covered(edit self, folder: FolderNumber, is_covered: Bool) {
   proved require @is_whole() and @has_folder(folder)
   claim @only_hushes(old self, folder) and not (is_covered and @is_hushed(folder))
 
-  is_heard = is_covered or @nodes[@folders[folder].slot].is_watched
-  if @folders[folder].was_watched_lately == is_heard { return }
+  is_hushed = not is_covered and not @nodes[@folders[folder].slot].is_watched
+  if @folders[folder].is_hushed == is_hushed { return }
   @finish_removal()
-  @restamp_entries(folder, is_heard)
+  @restamp_entries(folder, is_hushed)
 }
 
 // Counts a change that nobody wanted, though the file's stamp didn't show it. The file mustn't be
@@ -31,19 +40,19 @@ pub fn Tree.note_unheard(edit self, file: Slot) {
 
   number = @parent(file) else return
   edit folder = @folders[number]
-  if not folder.was_watched_lately or @nodes[folder.slot].is_watched { return }
+  if folder.is_hushed or @nodes[folder.slot].is_watched { return }
   folder.unheard_changes += 1
   if folder.unheard_changes < @entries.size(number) { return }
 
   // A departing file's stamp would let its id be used again.
   @finish_removal()
-  @restamp_entries(number, false)
+  @restamp_entries(number, is_hushed: true)
 }
 
-inline fn Tree.restamp_entries(edit self, folder: FolderNumber, was_watched_lately: Bool) {
-  proved require is_open(@folders, folder) and (was_watched_lately or @departing is none)
+inline fn Tree.restamp_entries(edit self, folder: FolderNumber, is_hushed: Bool) {
+  proved require is_open(@folders, folder) and (not is_hushed or @departing is none)
 
-  @folders[folder].was_watched_lately = was_watched_lately
+  @folders[folder].is_hushed = is_hushed
   @folders[folder].unheard_changes = 0
   entries = @entries.all(folder)
   for done, entry in entries {
@@ -63,7 +72,7 @@ inline fn Tree.restamp_entries(edit self, folder: FolderNumber, was_watched_late
 // A folder is never all quiet, since a write to it has to be refused.
 inline fn Tree.restamp(edit self, file: Slot) {
   node = @nodes[file]
-  is_plain = not (@is_folder(file) | node.is_watched | @folders[node.parent].was_watched_lately)
+  is_plain = (not (@is_folder(file) | node.is_watched)) & @folders[node.parent].is_hushed
   @stamps.set_quiet(file, node.generation, if is_plain { all_quiet } else { not_quiet })
 }
 

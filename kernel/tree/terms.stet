@@ -57,7 +57,7 @@ pub spec fn Tree.keeps_nesting(self, before: Tree, changed: FolderNumber?) -> Bo
 pub spec fn Tree.is_hushed(self, folder: FolderNumber) -> Bool {
   opaque
 
-  not was_watched_lately(@folders, folder)
+  is_hushed(@folders, folder)
 }
 
 pub spec fn Tree.only_hushes(self, before: Tree, hushed: FolderNumber?) -> Bool {
