@@ -1,8 +1,9 @@
-// File change notifications for a simulated kernel.
+// File change notifications for a simulated kernel. These are the public calls, and steps.stet has
+// their private steps.
 
 pub module
 
-part promises
+part promises, steps
 
 import ./kernel/accounts
 import ./kernel/audience {
@@ -202,48 +203,6 @@ pub fn Kernel.watch_tree(
   @start_watch(task, folder, kinds, is_tree: true)
 }
 
-fn Kernel.start_watch(
-  edit self,
-  task: TaskId,
-  file: FileId,
-  kinds: [Kind],
-  is_tree: Bool,
-) -> WatchId fails Error {
-  claim if succeeds {
-    @begins_watch(old self, (old @files).slot_of(file), task, result, kinds, is_tree)
-  } else {
-    @keeps_everything(old self)
-  }
-
-  claim @files.only_flags(old @files) and @keeps_inboxes(old self, changed: none)
-  claim @tasks.keeps_tasks(old @tasks)
-
-  slot = @files.slot_of(file)
-  top = if is_tree { some(@files.as_folder(slot) else fail :not_a_folder) } else { none }
-  id = @watches.find(target_of(@files, slot), task) else @tasks.add_watch(task, slot)
-  @files.set_watched(slot, true)
-
-  // What would be a repeat to the other watches is news to this one.
-  @files.forget_repeats()
-  watch = Watch { task, id, mask: mask_of(kinds) | mask_of([:self_deleted]), is_tree }
-  @watches.put(target_of(@files, slot), watch)
-  if top is some(folder) {
-    @lineage.set_top(edit @files, folder, true)
-  } else {
-    unmark_if_treeless(edit @files, edit @lineage, @watches, slot)
-  }
-
-  proof audience.targets_differ(@files, slot)
-  prove every other: Slot { own_target(@files, other) == own_target(old @files, other) }
-  prove every kind: Kind {
-    watch.wants(kind) == (kinds.has(kind) or kind is :self_deleted)
-  }
-
-  prove @tasks.only_sets(old @tasks, task, id, slot)
-  prove @begins_watch(old self, slot, task, id, kinds, is_tree)
-  id
-}
-
 // Says whether the task still holds a watch. Ask this of each one after an overflow notice, since
 // :self_deleted may be among the records that were lost.
 pub fn Kernel.has_watch(self, task: TaskId, watch: WatchId) -> Bool fails Error {
@@ -360,32 +319,6 @@ pub fn Kernel.create_folder(edit self, folder: FileId, name: Str) -> FileId fail
   @create(folder, name, is_folder: true)
 }
 
-simd fn Kernel.create(edit self, folder: FileId, name: Str, is_folder: Bool) -> FileId fails Error {
-  claim if succeeds { @creates(old self, result, folder) }
-  claim if succeeds { @only_tells_of(old self, @files.slot_of(result)) }
-  claim @keeps_watches(old self) and @only_reports(old self) and @announces_changes(old self)
-  claim if fails { @keeps_everything(old self) }
-
-  proof tree.nesting_is_true(@files)
-  slot = @files.add(folder, name, is_folder)
-  proof tree.nesting_is_true(@files)
-  proof tree.files_differ(@files, slot)
-  if @files.as_folder(slot) is some(number) { @lineage.add(edit @files, number) }
-  proof reach.listeners_stay(
-    old @lineage,
-    @watches,
-    @lineage,
-    @watches,
-    @files.standing(slot)?.folder,
-  )
-  prove @keeps_watches(old self)
-  proof listeners_want(self, slot, :created)
-  proof wants_stay(self, old self)
-  @notify_folder(slot, :created)
-  proof tree.id_leads_back(@files, slot)
-  @files.id_of(slot)
-}
-
 // Simulates a change to a file's contents, by adding one to its version.
 pub inline fn Kernel.write(edit self, file: FileId) fails Error {
   claim if succeeds { @has_reported((old @files).slot_of(file), :modified) }
@@ -396,16 +329,6 @@ pub inline fn Kernel.write(edit self, file: FileId) fails Error {
   }
 
   if not @files.write_if_quiet(file) { @write_and_notify(file) }
-}
-
-fn Kernel.write_and_notify(edit self, file: FileId) fails Error {
-  slot = @files.slot_of(file)
-  @files.write(slot)
-  if @is_news(slot, :modified, quiet_writes) {
-    @notify_change(slot, :modified, quiet_writes)
-  } else {
-    @note_unheard(slot)
-  }
 }
 
 // The attributes stand for a mode, an owner or the like, and mean nothing to the kernel.
@@ -421,58 +344,6 @@ pub inline fn Kernel.set_attributes(edit self, file: FileId, attributes: u32) fa
   }
 
   if not @files.set_attributes_if_quiet(file, attributes) { @set_and_notify(file, attributes) }
-}
-
-fn Kernel.set_and_notify(edit self, file: FileId, attributes: u32) fails Error {
-  slot = @files.slot_of(file)
-  @files.set_attributes(slot, attributes)
-  if @is_news(slot, :attributes_changed, quiet_attributes) {
-    @notify_change(slot, :attributes_changed, quiet_attributes)
-  } else {
-    @note_unheard(slot)
-  }
-}
-
-// False means that no watch wants the change, or that all of them would merge it.
-inline fn Kernel.is_news(self, file: Slot, kind: Kind, change: Quiet) -> Bool {
-  proved require @files.standing(file) is not none and repeat_of(kind) == change
-  claim result or @has_reported(file, kind)
-
-  proof audience.all_quiet_has_no_watches(@files, @lineage, @watches, file)
-  proof audience.unflagged_is_unwatched(@files, @watches, file)
-  proof if @files.parent(file) is some(folder) {
-    reach.uncovered_is_unheard(@lineage, @watches, folder)
-  }
-
-  if @files.is_quiet(file, change) { return false }
-  @files.is_watched(file)
-    or @lineage.is_covered(@files.parent(file))
-    or (@files.parent(file) is some(folder) and @watches.on(:folder(folder))?.wants(kind) == true)
-}
-
-// A folder under a tree watch may have no watch of its own, but its entries mustn't become quiet.
-inline fn Kernel.note_unheard(edit self, file: Slot) {
-  proved require @files.standing(file) is not none
-  claim @files.only_restamps(old @files)
-
-  if not @lineage.is_covered(@files.parent(file)) { @files.note_unheard(file) }
-}
-
-inline fn Kernel.notify_change(edit self, file: Slot, kind: Kind, change: Quiet) {
-  proved require @files.standing(file) is not none and repeat_of(kind) == change
-  claim @has_reported(file, kind) and @keeps_watches(old self)
-  claim @only_tells_of(old self, file)
-  claim @only_reports(old self)
-
-  proof listeners_want(self, file, kind)
-
-  // Each watch that wants this will now have an unread record of it, or a notice.
-  may_repeat = @files.note_report(file, change)
-  subject = Subject { link: @files.link_of(file), may_repeat }
-  tell_folder(@files, @lineage, @watches, edit @tasks, file, kind, subject: subject)
-  tell_file(@files, @watches, edit @tasks, file, kind, subject: subject)
-  proof tree.files_differ(@files, file)
-  prove @has_reported(file, kind)
 }
 
 // Removes a file or an empty folder.
@@ -493,107 +364,6 @@ pub fn Kernel.remove(edit self, file: FileId) fails Error {
   slot = @files.slot_of(file)
   @files.check_remove(slot)
   @delete(slot)
-}
-
-fn Kernel.delete(edit self, file: Slot) {
-  proved require @files.can_remove(file)
-  claim every task: TaskId { @announces_removal(old self, file, task) }
-  claim every task: TaskId {
-    every record in @inbox(task).records {
-      (old self).inbox(task).records.has(record)
-        or (record.kind is :deleted | :self_deleted
-          and (old self).hears(file, task, record.watch, record.kind))
-    }
-  }
-
-  claim own_target(old @files, file) is some(target) and @watches.only_clears(old @watches, target)
-  claim @last_cookie == old @last_cookie and @lineage.only_loses(old @lineage)
-  claim @files.standing(file) is none and @files.only_changes(old @files, file)
-  claim @keeps_watches(old self) and @only_reports(old self)
-  claim keep_listeners(@files, old @lineage, old @watches, @lineage, @watches)
-
-  proof audience.targets_differ(@files, file)
-  proof tree.removable_is_leaf(@files, file)
-  proof listeners_want(self, file, :deleted)
-
-  @notify_folder(file, :deleted)
-  prove @only_reports(old self)
-  proof wants_stay(self, old self)
-  proof audience.unflagged_is_unwatched(@files, @watches, file)
-  if @files.is_watched(file) { @end_watches(file) }
-
-  spec ended = self
-  if @files.as_folder(file) is some(folder) { @lineage.remove(folder) }
-  @files.remove(file)
-  proof tree.nesting_is_true(@files)
-  proof reach.listeners_stay(
-    old @lineage,
-    old @watches,
-    @lineage,
-    @watches,
-    (old @files).standing(file)?.folder,
-  )
-  prove keep_listeners(@files, old @lineage, old @watches, @lineage, @watches)
-  proof reach.listeners_stay(
-    old @lineage,
-    @watches,
-    @lineage,
-    @watches,
-    (old @files).standing(file)?.folder,
-  )
-  prove keep_listeners(@files, old @lineage, @watches, @lineage, @watches)
-  prove every other: Slot {
-    every kind: Kind {
-      if ended.has_reported(other, kind) { @has_reported(other, kind) }
-    }
-  }
-}
-
-fn Kernel.end_watches(edit self, file: Slot) {
-  proved require @files.can_remove(file)
-  claim own_target(@files, file) is some(target) and @watches.only_clears(old @watches, target)
-  claim every task: TaskId {
-    listener = (old self).own_listener(file, task, :self_deleted)
-    @inbox(task).follows_news((old self).inbox(task), listener, News { kind: :self_deleted })
-  }
-
-  claim @only_reports(old self)
-
-  @notify_file(file, :self_deleted)
-  spec told = @tasks
-  ended = @watches.remove_all(target_of(@files, file))
-  proof tree.removable_is_leaf(@files, file)
-  prove every task: TaskId {
-    reach.differ_at_leaf(
-      @lineage,
-      old @watches,
-      @lineage,
-      @watches,
-      task,
-      @files.standing(file)?.folder,
-    )
-  }
-
-  proof reach.listeners_stay(
-    @lineage,
-    old @watches,
-    @lineage,
-    @watches,
-    @files.standing(file)?.folder,
-  )
-  prove keep_listeners(@files, @lineage, old @watches, @lineage, @watches)
-  for done, watch in ended {
-    invariant @tasks.keeps_tasks(told)
-      and every task: TaskId { @tasks.inbox(task) == told.inbox(task) }
-    invariant every task: TaskId {
-      every id: WatchId {
-        is_gone = ended[..done].any(other => other.task == task and other.id == id)
-        @tasks.watched(task, id) == if is_gone { none } else { (old @tasks).watched(task, id) }
-      }
-    }
-
-    _ = @tasks.remove_watch(watch.task, watch.id) catch _ { panic("a task lists all its watches") }
-  }
 }
 
 // Moves or renames a file or a folder. As in POSIX, a file replaces any file that has the name, and
@@ -657,86 +427,4 @@ pub simd fn Kernel.move(edit self, file: FileId, folder: FileId, name: Str) fail
     inbox.stays_heard(start, start, cleared.inbox(task), end)
     inbox.stays_heard(start, cleared.inbox(task), end, end)
   }
-}
-
-// No file may have the place's name.
-inline fn Kernel.move_to(edit self, file: Slot, place: Place) {
-  proved require @files.standing(file)?.parent is not none and @files.has_folder(place.folder)
-  proved require not (@files.standing(file)?.folder is some(moved)
-    and @lineage.descends(place.folder, moved))
-  claim every task: TaskId { @announces_move(old self, file, task) }
-  claim @only_tells_of(old self, file)
-  claim @files.standing(file)?.parent == place.folder and @files.only_changes(old @files, file)
-  claim @keeps_watches(old self) and @only_reports(old self)
-
-  proof listeners_want(self, file, :moved_from)
-  @last_cookie += 1
-  @notify_folder(file, :moved_from, @last_cookie)
-  @files.move(file, place)
-  if @files.as_folder(file) is some(folder) {
-    @lineage.move(edit @files, folder, @last_cookie)
-
-    // To a tree watch above the folder, no change under it is a repeat any more.
-    if @lineage.is_covered(place.folder) { @files.forget_repeats() }
-    proof if @lineage.top_of(place.folder) is none {
-      reach.listeners_only_leave(old @lineage, @lineage, @watches, folder)
-    }
-  }
-
-  spec departed = @tasks
-  spec moved = self
-  proof listeners_want(self, file, :moved_to)
-  proof listeners_want(self, file, :self_moved)
-  proof wants_stay(self, old self)
-  @notify_folder(file, :moved_to, @last_cookie)
-  spec arrived = @tasks
-  @notify_file(file, :self_moved, @last_cookie)
-  prove every task: TaskId {
-    every record in @inbox(task).records {
-      (old self).inbox(task).records.has(record)
-        or (record.cookie == @last_cookie and match record.kind {
-          :moved_from => (old self).hears(file, task, record.watch, :moved_from)
-          :moved_to => moved.hears(file, task, record.watch, :moved_to)
-          :self_moved => moved.hears(file, task, record.watch, :self_moved)
-          else => false
-        })
-    }
-  }
-
-  prove every task: TaskId {
-    @announces_move(old self, file, task) and @inbox(task).extends((old self).inbox(task))
-  } by {
-    (start, end) = ((old self).inbox(task), @inbox(task))
-    source = (old self).folder_listener(file, task, :moved_from)
-    destination = @folder_listener(file, task, :moved_to)
-    inbox.hears_move(
-      start,
-      departed.inbox(task),
-      arrived.inbox(task),
-      end,
-      source,
-      destination,
-      @last_cookie,
-    )
-  }
-}
-
-inline fn Kernel.notify_folder(edit self, file: Slot, kind: Kind, cookie: u64 = 0) {
-  proved require @files.standing(file) is not none and cookie <= @last_cookie
-  claim @tasks.only_hears(old @tasks) and every task: TaskId {
-    listener = @folder_listener(file, task, kind)
-    @inbox(task).follows_news((old self).inbox(task), listener, News { kind, cookie })
-  }
-
-  tell_folder(@files, @lineage, @watches, edit @tasks, file, kind, cookie)
-}
-
-inline fn Kernel.notify_file(edit self, file: Slot, kind: Kind, cookie: u64 = 0) {
-  proved require @files.standing(file) is not none and cookie <= @last_cookie
-  claim @tasks.only_hears(old @tasks) and every task: TaskId {
-    listener = @own_listener(file, task, kind)
-    @inbox(task).follows_news((old self).inbox(task), listener, News { kind, cookie })
-  }
-
-  tell_file(@files, @watches, edit @tasks, file, kind, cookie)
 }
