@@ -73,20 +73,22 @@ simd fn Kernel.create(edit self, folder: FileId, name: Str, is_folder: Bool) -> 
 fn Kernel.write_and_notify(edit self, file: FileId) fails Error {
   slot = @files.slot_of(file)
   @files.write(slot)
-  if @is_news(slot, :modified, quiet_writes) {
-    @notify_change(slot, :modified, quiet_writes)
-  } else {
-    @note_unheard(slot)
-  }
+  @notify_if_news(slot, :modified, quiet_writes)
 }
 
 fn Kernel.set_and_notify(edit self, file: FileId, attributes: u32) fails Error {
   slot = @files.slot_of(file)
   @files.set_attributes(slot, attributes)
-  if @is_news(slot, :attributes_changed, quiet_attributes) {
-    @notify_change(slot, :attributes_changed, quiet_attributes)
+  @notify_if_news(slot, :attributes_changed, quiet_attributes)
+}
+
+inline fn Kernel.notify_if_news(edit self, file: Slot, kind: Kind, change: Quiet) {
+  proved require @files.standing(file) is not none and repeat_of(kind) == change
+
+  if @is_news(file, kind, change) {
+    @notify_change(file, kind, change)
   } else {
-    @note_unheard(slot)
+    @note_unheard(file)
   }
 }
 
