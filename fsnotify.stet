@@ -3,7 +3,7 @@
 
 pub module
 
-part promises, steps
+part promises, steps, proofs/steps
 
 import ./kernel/accounts
 import ./kernel/audience {
@@ -18,7 +18,7 @@ import ./kernel/reach { are_marked }
 import ./kernel/records
 import ./kernel/stamps { Quiet, quiet_attributes, quiet_writes }
 import ./kernel/task_table { TaskTable }
-import ./kernel/tree { Place, Slot, Tree }
+import ./kernel/tree { FolderNumber, Place, Slot, Tree }
 import ./kernel/watch_table { Target, Watch, WatchTable, mask_of }
 import ./kernel/runs { Subject }
 
@@ -399,32 +399,7 @@ pub simd fn Kernel.move(edit self, file: FileId, folder: FileId, name: Str) fail
   }
 
   spec cleared = self
-  proof if @files.standing(slot)?.folder is some(moved) {
-    lineage.stays_outside(old @lineage, @lineage, place.folder, moved)
-  }
-
-  proof wants_stay(self, old self)
-  prove @only_appends(old self)
-
+  proof place_stays_outside(old self, cleared, slot, place.folder)
   @move_to(slot, place)
-
-  // Only a watch that was held has a new record.
-  proof silence_stays(self, old self)
-  prove every task: TaskId {
-    every record in @inbox(task).records {
-      if @is_in_reach(cleared, slot, task, record) { @is_in_reach(old self, slot, task, record) }
-    }
-  }
-
-  prove every task: TaskId {
-    @announces_move(old self, slot, task) and every other: Slot {
-      if cleared.announces_removal(old self, other, task) {
-        @announces_removal(old self, other, task)
-      }
-    }
-  } by {
-    (start, end) = ((old self).inbox(task), @inbox(task))
-    inbox.stays_heard(start, start, cleared.inbox(task), end)
-    inbox.stays_heard(start, cleared.inbox(task), end, end)
-  }
+  proof move_follows_removal(old self, cleared, self, slot)
 }

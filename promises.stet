@@ -213,27 +213,3 @@ spec fn Kernel.keeps_silent(self, before: Kernel, ended: TaskId?) -> Bool {
     }
   }
 }
-
-proof fn listeners_want(kernel: Kernel, file: Slot, kind: Kind) {
-  claim every task: TaskId {
-    every watch: WatchId {
-      if kernel.hears(file, task, watch, kind) { kernel.wants(task, watch, kind) }
-    }
-  }
-}
-
-proof fn wants_stay(now: Kernel, was: Kernel) {
-  require now.keeps_watches(was)
-  claim every task: TaskId {
-    every watch: WatchId {
-      every kind: Kind {
-        if now.wants(task, watch, kind) { was.wants(task, watch, kind) }
-      }
-    }
-  }
-}
-
-proof fn silence_stays(now: Kernel, was: Kernel) {
-  require now.only_reports(was)
-  claim now.keeps_silent(was, ended: none)
-}

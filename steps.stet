@@ -245,9 +245,9 @@ inline fn Kernel.move_to(edit self, file: Slot, place: Place) {
   claim @files.standing(file)?.parent == place.folder and @files.only_changes(old @files, file)
   claim @keeps_watches(old self) and @only_reports(old self)
 
-  proof listeners_want(self, file, :moved_from)
   @last_cookie += 1
   @notify_folder(file, :moved_from, @last_cookie)
+  spec departed = @tasks
   @files.move(file, place)
   if @files.as_folder(file) is some(folder) {
     @lineage.move(edit @files, folder, @last_cookie)
@@ -259,42 +259,10 @@ inline fn Kernel.move_to(edit self, file: Slot, place: Place) {
     }
   }
 
-  spec departed = @tasks
-  spec moved = self
-  proof listeners_want(self, file, :moved_to)
-  proof listeners_want(self, file, :self_moved)
-  proof wants_stay(self, old self)
   @notify_folder(file, :moved_to, @last_cookie)
   spec arrived = @tasks
   @notify_file(file, :self_moved, @last_cookie)
-  prove every task: TaskId {
-    every record in @inbox(task).records {
-      (old self).inbox(task).records.has(record)
-        or (record.cookie == @last_cookie and match record.kind {
-          :moved_from => (old self).hears(file, task, record.watch, :moved_from)
-          :moved_to => moved.hears(file, task, record.watch, :moved_to)
-          :self_moved => moved.hears(file, task, record.watch, :self_moved)
-          else => false
-        })
-    }
-  }
-
-  prove every task: TaskId {
-    @announces_move(old self, file, task) and @inbox(task).extends((old self).inbox(task))
-  } by {
-    (start, end) = ((old self).inbox(task), @inbox(task))
-    source = (old self).folder_listener(file, task, :moved_from)
-    destination = @folder_listener(file, task, :moved_to)
-    inbox.hears_move(
-      start,
-      departed.inbox(task),
-      arrived.inbox(task),
-      end,
-      source,
-      destination,
-      @last_cookie,
-    )
-  }
+  proof move_is_announced(old self, departed, arrived, self, file)
 }
 
 inline fn Kernel.notify_folder(edit self, file: Slot, kind: Kind, cookie: u64 = 0) {
