@@ -7,8 +7,8 @@ part promises, steps, proofs/steps
 
 import ./kernel/accounts
 import ./kernel/audience {
-  are_flagged, are_held, detach, detach_and_hand_over, keep_listeners, own_target, own_watch,
-  target_of, tell_file, tell_folder, unmark_if_treeless,
+  are_flagged, are_held, detach_all, detach_and_hand_over, keep_listeners, own_target, own_watch,
+  target_of, take_from_tasks, tell_file, tell_folder, unmark_if_treeless,
 }
 import ./kernel/backlog { Record }
 import ./kernel/errors
@@ -19,7 +19,7 @@ import ./kernel/records
 import ./kernel/stamps { Quiet, quiet_attributes, quiet_writes }
 import ./kernel/task_table { TaskTable }
 import ./kernel/tree { FolderNumber, Place, Slot, Tree }
-import ./kernel/watch_table { Target, Watch, WatchTable, mask_of }
+import ./kernel/watch_table { Watch, WatchTable, mask_of }
 import ./kernel/runs { Subject }
 
 pub type BadRecord = records.BadRecord
@@ -144,36 +144,12 @@ pub fn Kernel.exit(edit self, task: TaskId) fails Error {
     other == task or @tasks.is_waiting(other) == (old @tasks).is_waiting(other)
   }
 
+  proof watches_are_held(self, task)
   held = @tasks.exit(task)
-  watched = @lineage.outermost_first(@files, held)
-  prove every file: Slot {
-    if (old self).watch_on(file, task) is some(watch) {
-      (old @tasks).watched(task, watch.id) == file and watched.has(file)
-    }
-  }
+  detach_all(edit @files, edit @lineage, edit @watches, held, task)
 
-  for done, file in watched {
-    invariant @lineage.keeps_nesting(old @lineage, changed: none)
-    invariant every target: Target {
-      every owner: TaskId {
-        owner == task or @watches.watch_of(target, owner) == (old @watches).watch_of(target, owner)
-      }
-    }
-
-    invariant @files.only_flags(old @files) and @files.adds_no_repeats(old @files)
-    invariant every slot: Slot {
-      every owner: TaskId {
-        is_gone = owner == task and watched[..done].has(slot)
-        own_watch(@files, @watches, slot, owner)
-          == if is_gone { none } else { (old self).watch_on(slot, owner) }
-      }
-    }
-
-    detach(edit @files, edit @lineage, edit @watches, file, task)
-  }
-
+  // The other tasks hear what they did, since they have the same tree watches.
   proof reach.listeners_stay(old @lineage, old @watches, @lineage, @watches, none)
-  prove every target: Target { @watches.watch_of(target, task) is none }
 }
 
 // Watches a file, or a folder and its entries. If the task already watches it, this replaces that
@@ -324,10 +300,7 @@ pub inline fn Kernel.write(edit self, file: FileId) fails Error {
   claim if succeeds { @has_reported((old @files).slot_of(file), :modified) }
   claim if succeeds { @only_tells_of(old self, (old @files).slot_of(file)) }
 
-  proof if @files.slot_of(file) returns slot {
-    audience.all_quiet_has_no_watches(@files, @lineage, @watches, slot)
-  }
-
+  proof all_quiet_has_no_listeners(self, file)
   if not @files.write_if_quiet(file) { @write_and_notify(file) }
 }
 
@@ -339,10 +312,7 @@ pub inline fn Kernel.set_attributes(edit self, file: FileId, attributes: u32) fa
 
   claim if succeeds { @only_tells_of(old self, (old @files).slot_of(file)) }
 
-  proof if @files.slot_of(file) returns slot {
-    audience.all_quiet_has_no_watches(@files, @lineage, @watches, slot)
-  }
-
+  proof all_quiet_has_no_listeners(self, file)
   if not @files.set_attributes_if_quiet(file, attributes) { @set_and_notify(file, attributes) }
 }
 
@@ -351,15 +321,8 @@ pub fn Kernel.remove(edit self, file: FileId) fails Error {
   claim if succeeds { @files.standing((old @files).slot_of(file)) is none }
   claim if succeeds { @only_tells_of(old self, (old @files).slot_of(file)) }
 
-  if @files.remove_if_quiet(file) {
-    proof audience.all_quiet_has_no_watches(
-      old @files,
-      old @lineage,
-      old @watches,
-      (old @files).slot_of(file),
-    )
-    return
-  }
+  proof all_quiet_has_no_listeners(self, file)
+  if @files.remove_if_quiet(file) { return }
 
   slot = @files.slot_of(file)
   @files.check_remove(slot)

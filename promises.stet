@@ -138,6 +138,16 @@ spec fn Kernel.wants(self, task: TaskId, watch: WatchId, kind: Kind) -> Bool {
   @tasks.watched(task, watch) is some(file) and @own_listener(file, task, kind) == watch
 }
 
+spec fn Kernel.wants_no_more(self, before: Kernel) -> Bool {
+  every task: TaskId {
+    every watch: WatchId {
+      every kind: Kind {
+        if @wants(task, watch, kind) { before.wants(task, watch, kind) }
+      }
+    }
+  }
+}
+
 // A move's records have the latest number, which is new in this call, and all others have 0.
 spec fn Kernel.numbers(self, before: Kernel, record: Record) -> Bool {
   if record.kind is :moved_from | :moved_to | :self_moved {

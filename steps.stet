@@ -63,7 +63,6 @@ simd fn Kernel.create(edit self, folder: FileId, name: Str, is_folder: Bool) -> 
     @files.standing(slot)?.folder,
   )
   prove @keeps_watches(old self)
-  proof listeners_want(self, slot, :created)
   proof wants_stay(self, old self)
   @notify_folder(slot, :created)
   proof tree.id_leads_back(@files, slot)
@@ -151,43 +150,27 @@ fn Kernel.delete(edit self, file: Slot) {
   claim @keeps_watches(old self) and @only_reports(old self)
   claim keep_listeners(@files, old @lineage, old @watches, @lineage, @watches)
 
+  // The file's flag tells whether it has watches, and those are no other file's.
+  proof audience.unflagged_is_unwatched(@files, @watches, file)
   proof audience.targets_differ(@files, file)
-  proof tree.removable_is_leaf(@files, file)
-  proof listeners_want(self, file, :deleted)
 
   @notify_folder(file, :deleted)
-  prove @only_reports(old self)
-  proof wants_stay(self, old self)
-  proof audience.unflagged_is_unwatched(@files, @watches, file)
   if @files.is_watched(file) { @end_watches(file) }
+  @remove_unwatched(file)
+}
 
-  spec ended = self
+inline fn Kernel.remove_unwatched(edit self, file: Slot) {
+  proved require @files.can_remove(file) and every task: TaskId { @watch_on(file, task) is none }
+  claim keep_listeners(old @files, old @lineage, @watches, @lineage, @watches)
+
+  proof tree.removable_is_leaf(@files, file)
   if @files.as_folder(file) is some(folder) { @lineage.remove(folder) }
   @files.remove(file)
   proof tree.nesting_is_true(@files)
-  proof reach.listeners_stay(
-    old @lineage,
-    old @watches,
-    @lineage,
-    @watches,
-    (old @files).standing(file)?.folder,
-  )
-  prove keep_listeners(@files, old @lineage, old @watches, @lineage, @watches)
-  proof reach.listeners_stay(
-    old @lineage,
-    @watches,
-    @lineage,
-    @watches,
-    (old @files).standing(file)?.folder,
-  )
-  prove keep_listeners(@files, old @lineage, @watches, @lineage, @watches)
-  prove every other: Slot {
-    every kind: Kind {
-      if ended.has_reported(other, kind) { @has_reported(other, kind) }
-    }
-  }
+  proof removal_keeps_listeners(old self, @lineage, @watches, file)
 }
 
+// Tells a file's watches that it's going, and ends them.
 fn Kernel.end_watches(edit self, file: Slot) {
   proved require @files.can_remove(file)
   claim own_target(@files, file) is some(target) and @watches.only_clears(old @watches, target)
@@ -197,42 +180,12 @@ fn Kernel.end_watches(edit self, file: Slot) {
   }
 
   claim @only_reports(old self)
+  claim keep_listeners(@files, @lineage, old @watches, @lineage, @watches)
 
   @notify_file(file, :self_deleted)
-  spec told = @tasks
   ended = @watches.remove_all(target_of(@files, file))
-  proof tree.removable_is_leaf(@files, file)
-  prove every task: TaskId {
-    reach.differ_at_leaf(
-      @lineage,
-      old @watches,
-      @lineage,
-      @watches,
-      task,
-      @files.standing(file)?.folder,
-    )
-  }
-
-  proof reach.listeners_stay(
-    @lineage,
-    old @watches,
-    @lineage,
-    @watches,
-    @files.standing(file)?.folder,
-  )
-  prove keep_listeners(@files, @lineage, old @watches, @lineage, @watches)
-  for done, watch in ended {
-    invariant @tasks.keeps_tasks(told)
-      and every task: TaskId { @tasks.inbox(task) == told.inbox(task) }
-    invariant every task: TaskId {
-      every id: WatchId {
-        is_gone = ended[..done].any(other => other.task == task and other.id == id)
-        @tasks.watched(task, id) == if is_gone { none } else { (old @tasks).watched(task, id) }
-      }
-    }
-
-    _ = @tasks.remove_watch(watch.task, watch.id) catch _ { panic("a task lists all its watches") }
-  }
+  take_from_tasks(ended, edit @tasks)
+  proof removal_keeps_listeners(old self, @lineage, @watches, file)
 }
 
 // No file may have the place's name.
@@ -272,7 +225,12 @@ inline fn Kernel.notify_folder(edit self, file: Slot, kind: Kind, cookie: u64 = 
     @inbox(task).follows_news((old self).inbox(task), listener, News { kind, cookie })
   }
 
+  claim if kind is :created | :deleted and cookie == 0 { @only_reports(old self) }
+  claim @wants_no_more(old self)
+
+  proof listeners_want(self, file, kind)
   tell_folder(@files, @lineage, @watches, edit @tasks, file, kind, cookie)
+  proof wants_stay(self, old self)
 }
 
 inline fn Kernel.notify_file(edit self, file: Slot, kind: Kind, cookie: u64 = 0) {

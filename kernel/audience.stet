@@ -93,7 +93,7 @@ pub spec fn are_held(files: Tree, watches: WatchTable, tasks: TaskTable) -> Bool
 }
 
 // Takes a task's watch off a file.
-pub fn detach(
+fn detach(
   edit files: Tree,
   edit lineage: Lineage,
   edit watches: WatchTable,
@@ -135,6 +135,68 @@ pub inline fn detach_and_hand_over(
   detach(edit files, edit lineage, edit watches, file, task)
   proof if not (old lineage).is_covered((old files).as_folder(file)) {
     nobody_takes_over(old files, old lineage, old watches, lineage, watches, file, task)
+  }
+}
+
+// Takes all of a task's watches off their files, which are those in the list.
+pub inline fn detach_all(
+  edit files: Tree,
+  edit lineage: Lineage,
+  edit watches: WatchTable,
+  take held: List<Slot>,
+  task: TaskId,
+) {
+  proved require files.is_whole() and are_flagged(files, watches)
+  proved require lineage.follows(files, changed: none) and are_marked(lineage, watches)
+  proved require every file: Slot {
+    held.has(file) == (own_watch(files, watches, file, task) is not none)
+  }
+
+  claim files.is_whole() and are_flagged(files, watches) and files.only_flags(old files)
+  claim files.adds_no_repeats(old files) and files.renews_no_links(old files)
+  claim lineage.follows(files, changed: none) and are_marked(lineage, watches)
+  claim lineage.keeps_nesting(old lineage, changed: none)
+  claim every target: Target {
+    watches.watch_of(target, task) is none and every owner: TaskId {
+      owner == task or watches.watch_of(target, owner) == (old watches).watch_of(target, owner)
+    }
+  }
+
+  watched = lineage.outermost_first(files, held)
+  for done, file in watched {
+    invariant lineage.keeps_nesting(old lineage, changed: none)
+    invariant every target: Target {
+      every owner: TaskId {
+        owner == task or watches.watch_of(target, owner) == (old watches).watch_of(target, owner)
+      }
+    }
+
+    invariant files.only_flags(old files) and files.adds_no_repeats(old files)
+    invariant every slot: Slot {
+      every owner: TaskId {
+        is_gone = owner == task and watched[..done].has(slot)
+        own_watch(files, watches, slot, owner)
+          == if is_gone { none } else { own_watch(old files, old watches, slot, owner) }
+      }
+    }
+
+    detach(edit files, edit lineage, edit watches, file, task)
+  }
+}
+
+// Takes watches that have left their file out of their tasks' lists too.
+pub inline fn take_from_tasks(ended: [Watch], edit tasks: TaskTable) {
+  for done, watch in ended {
+    invariant tasks.keeps_tasks(old tasks)
+      and every task: TaskId { tasks.inbox(task) == (old tasks).inbox(task) }
+    invariant every task: TaskId {
+      every id: WatchId {
+        is_gone = ended[..done].any(other => other.task == task and other.id == id)
+        tasks.watched(task, id) == if is_gone { none } else { (old tasks).watched(task, id) }
+      }
+    }
+
+    _ = tasks.remove_watch(watch.task, watch.id) catch _ { panic("a task lists all its watches") }
   }
 }
 

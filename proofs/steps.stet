@@ -2,6 +2,12 @@
 
 part of fsnotify
 
+proof fn watches_are_held(kernel: Kernel, task: TaskId) {
+  claim every file: Slot {
+    if kernel.watch_on(file, task) is some(watch) { kernel.tasks.watched(task, watch.id) == file }
+  }
+}
+
 proof fn listeners_want(kernel: Kernel, file: Slot, kind: Kind) {
   claim every task: TaskId {
     every watch: WatchId {
@@ -12,18 +18,45 @@ proof fn listeners_want(kernel: Kernel, file: Slot, kind: Kind) {
 
 proof fn wants_stay(now: Kernel, was: Kernel) {
   require now.keeps_watches(was)
-  claim every task: TaskId {
-    every watch: WatchId {
-      every kind: Kind {
-        if now.wants(task, watch, kind) { was.wants(task, watch, kind) }
-      }
-    }
-  }
+  claim now.wants_no_more(was)
 }
 
 proof fn silence_stays(now: Kernel, was: Kernel) {
   require now.only_reports(was)
   claim now.keeps_silent(was, ended: none)
+}
+
+// A change that stops at an all quiet stamp had nobody to tell.
+proof fn all_quiet_has_no_listeners(kernel: Kernel, file: FileId) {
+  claim if kernel.files.slot_of(file) returns slot
+      and kernel.files.quiet(slot) == stamps.all_quiet {
+    every task: TaskId {
+      kernel.watch_on(slot, task) is none
+        and every kind: Kind { kernel.folder_listener(slot, task, kind) is none }
+    }
+  }
+
+  if kernel.files.slot_of(file) returns slot {
+    audience.all_quiet_has_no_watches(kernel.files, kernel.lineage, kernel.watches, slot)
+  }
+}
+
+// A file that can be removed holds nothing, so no entry's listener depends on its watches or on its
+// place in the lineage.
+proof fn removal_keeps_listeners(start: Kernel, now: Lineage, has: WatchTable, file: Slot) {
+  spec leaf = start.files.standing(file)?.folder
+
+  require start.files.can_remove(file), now.keeps_nesting(start.lineage, changed: leaf)
+  require own_target(start.files, file) is some(target) and has.only_clears(start.watches, target)
+
+  claim keep_listeners(start.files, start.lineage, start.watches, now, has)
+
+  tree.removable_is_leaf(start.files, file)
+  prove every task: TaskId {
+    reach.differ_at_leaf(start.lineage, start.watches, now, has, task, leaf)
+  }
+
+  reach.listeners_stay(start.lineage, start.watches, now, has, leaf)
 }
 
 // A departure, an arrival and the file's own record announce a move, and tell of nothing else.
