@@ -1,6 +1,10 @@
 // A museum's catalog of the photographs in a few folders, at any depth. It scans them all when it
 // starts or is told that it has missed events, and otherwise only a folder that has arrived or
 // moved.
+//
+// A *path* is what the catalog lists a file under, such as photos/greek/a.jpg. A *subpath* leads
+// there from one of its folders, as greek/a.jpg does. A *prefix* is how all the subpaths in one
+// subfolder begin, such as greek/, so it ends with a slash unless it's empty.
 
 import fsnotify { Event, Events, FileId, Kernel, TaskId, UserId, WatchId }
 import sorted { SortedSet }
@@ -8,11 +12,11 @@ import sorted { SortedSet }
 type Folder {
   path: Text,
   id: FileId,
-  // Its photographs' paths from it. They're sorted so that one subfolder's can be dropped quickly.
-  names: SortedSet<Text> = SortedSet(),
-  // Where the catalog's other folders were inside this one at the start, each with a final slash.
-  reserved: List<Text>,
-  // Whether the catalog has said that it went.
+  // Its photographs. They're sorted so that those with one prefix can be dropped quickly.
+  subpaths: SortedSet<Text> = SortedSet(),
+  // Where the catalog's other folders were inside this one at the start.
+  reserved_prefixes: List<Text>,
+  // Whether the catalog has learned, and said, that it went.
   is_gone: Bool = false,
 }
 
@@ -23,8 +27,8 @@ pub type Catalog {
   pub readonly photos: Map<Text, Int> = Map(),
   folders: Map<WatchId, Folder>,
   watched: Set<FileId> = Set(),
-  // Where folders have arrived during this run, each with a final slash. They're scanned at its
-  // end, since many arrivals may lead to the same photographs.
+  // The prefixes of the folders that have arrived during this run. They're scanned at its end,
+  // since many arrivals may lead to the same photographs.
   arrivals: Map<WatchId, SortedSet<Text>> = Map(),
 }
 
@@ -49,8 +53,8 @@ fn Catalog.start(edit self, edit kernel: Kernel, paths: [Str]) {
   for path in paths {
     id = kernel.find(path) else fail fsnotify.Error.no_such_file
     watch = kernel.watch_tree(@task, id, [:created, :modified, :deleted, :moved_from, :moved_to])
-    reserved = paths.filter_map(other => other.strip_prefix("{path}/").map(rest => rest + "/"))
-    @folders[watch] = Folder { path, id, reserved }
+    inside = paths.filter_map(other => other.strip_prefix("{path}/").map(rest => rest + "/"))
+    @folders[watch] = Folder { path, id, reserved_prefixes: inside }
     @watched.add(id)
   }
 
@@ -87,55 +91,62 @@ pub fn Catalog.run(edit self, edit kernel: Kernel) -> List<Text> {
 }
 
 fn Catalog.handle(edit self, kernel: Kernel, event: Event) -> Text {
-  if event.kind is :self_deleted { @folders[event.watch].is_gone = true }
+  if event.kind is :self_deleted { return @folders[event.watch].report_gone() }
   @index(kernel, event)
   "{event.kind.name} {@path(event)}"
 }
 
-// A scan can't show that a watch has ended, and the record that said so may have been lost.
+// The record that said that a folder went may have been lost, so this asks about each one's watch.
 fn Catalog.recover(edit self, kernel: Kernel) -> List<Text> {
-  @scan(kernel)
-  var news: List<Text> = ["missed some changes, and rescanned {@photos.size} photographs"]
-  for watch in @folders.keys() {
-    if @folders[watch].is_gone or kernel.has_watch(@task, watch) { continue }
-    news.push(@handle(kernel, Event { watch, kind: :self_deleted, is_folder: true }))
+  var news = List<Text>()
+  for watch, edit folder in @folders {
+    if not folder.is_gone and not kernel.has_watch(@task, watch) { news.push(folder.report_gone()) }
   }
 
+  @scan(kernel)
+  news.insert(0, "missed some changes, and rescanned {@photos.size} photographs")
   news
+}
+
+// Marks the folder as gone, and returns the line that says so.
+fn Folder.report_gone(edit self) -> Text {
+  @is_gone = true
+  "self_deleted {@path}/"
 }
 
 fn Catalog.path(self, event: Event) -> Text { @folders[event.watch].path_of(event.name) }
 
 // What takes the place of another of the catalog's folders gets a second slash, to keep them apart.
-fn Folder.path_of(self, name: Str) -> Text {
-  is_reserved = @reserved.any(start => name.starts_with(start))
-  if is_reserved { "{@path}//{name}" } else { "{@path}/{name}" }
+fn Folder.path_of(self, subpath: Str) -> Text {
+  is_reserved = @reserved_prefixes.any(prefix => subpath.starts_with(prefix))
+  if is_reserved { "{@path}//{subpath}" } else { "{@path}/{subpath}" }
 }
 
 // An event only says where to look. The file may have changed again, or gone, since then. A folder
 // is empty when it's created or deleted, so only its moves matter.
 fn Catalog.index(edit self, kernel: Kernel, event: Event) {
+  (watch, subpath) = (event.watch, event.name)
   if not event.is_folder {
-    @drop(event.watch, event.name)
-    found = kernel.find(event.name, @folders[event.watch].id)
-    if found is some(file) { @add(kernel, event.watch, event.name, file) }
+    @drop(watch, subpath)
+    found = kernel.find(subpath, @folders[watch].id)
+    if found is some(file) { @add(kernel, watch, subpath, file) }
   } else if event.kind is :moved_from | :moved_to {
-    @drop_under(event.watch, event.name)
-    if event.kind is :moved_to {
-      _ = @arrivals.get_or_insert(event.watch, SortedSet()).add("{event.name}/")
-    }
+    prefix = subpath + "/"
+    @drop_under(watch, prefix)
+    if event.kind is :moved_to { _ = @arrivals.get_or_insert(watch, SortedSet()).add(prefix) }
   }
 }
 
-// The paths are sorted, so those inside another come just after it, and are left to its scan.
+// The prefixes are sorted, so the folders inside another come just after it, and are left to its
+// scan.
 fn Catalog.scan_arrivals(edit self, kernel: Kernel) {
-  for watch, paths in replace(edit @arrivals, Map()) {
+  for watch, prefixes in replace(edit @arrivals, Map()) {
     var outer: Text? = none
-    for path in paths.iter() {
-      if outer is some(start) and path.starts_with(start) { continue }
-      outer = path
-      if kernel.find(path, @folders[watch].id) is some(file) and @is_subfolder(kernel, file) {
-        @scan_under(kernel, watch, path, file)
+    for prefix in prefixes.iter() {
+      if outer is some(scanned) and prefix.starts_with(scanned) { continue }
+      outer = prefix
+      if kernel.find(prefix, @folders[watch].id) is some(file) and @is_subfolder(kernel, file) {
+        @scan_under(kernel, watch, prefix, file)
       }
     }
   }
@@ -145,22 +156,23 @@ fn Catalog.scan(edit self, kernel: Kernel) {
   @photos.clear()
   @arrivals.clear()
   for watch in @folders.keys() {
-    @folders[watch].names.clear()
-    @scan_under(kernel, watch, "", @folders[watch].id) catch :no_such_file { continue }
+    @folders[watch].subpaths.clear()
+    if not @folders[watch].is_gone { @scan_under(kernel, watch, "", @folders[watch].id) }
   }
 }
 
-// Folders may nest too deeply to recurse, or to copy a path for each. So an entry waits with just
-// the size of its folder's path.
-fn Catalog.scan_under(edit self, kernel: Kernel, watch: WatchId, take path: Text, folder: FileId) {
-  var pending = kernel.list(folder).reversed().map(entry => (path.size, entry))
-  while pending.pop() is some((size, (name, file))) {
-    path.truncate(size)
-    path.add(name)
-    @add(kernel, watch, path, file)
+// Folders may nest too deeply to recurse, or to copy a prefix for each. So an entry waits with just
+// the size of its folder's prefix.
+fn Catalog.scan_under(edit self, kernel: Kernel, watch: WatchId, prefix: Str, folder: FileId) {
+  var subpath: Text = copy prefix
+  var pending = kernel.list(folder).reversed().map(entry => (prefix.size, entry))
+  while pending.pop() is some((prefix_size, (name, file))) {
+    subpath.truncate(prefix_size)
+    subpath.add(name)
+    @add(kernel, watch, subpath, file)
     if @is_subfolder(kernel, file) {
-      path.add("/")
-      for entry in reverse kernel.list(file) { pending.push((path.size, entry)) }
+      subpath.add("/")
+      for entry in reverse kernel.list(file) { pending.push((subpath.size, entry)) }
     }
   }
 }
@@ -170,21 +182,26 @@ fn Catalog.is_subfolder(self, kernel: Kernel, file: FileId) -> Bool {
   kernel.status(file).is_folder and not @watched.has(file)
 }
 
-fn Catalog.add(edit self, kernel: Kernel, watch: WatchId, name: Str, file: FileId) {
+fn Catalog.add(edit self, kernel: Kernel, watch: WatchId, subpath: Str, file: FileId) {
   status = kernel.status(file)
   if status.is_folder { return }
-  _ = @folders[watch].names.add(name)
-  @photos[@folders[watch].path_of(name)] = status.version
+  _ = @folders[watch].subpaths.add(subpath)
+  @photos[@folders[watch].path_of(subpath)] = status.version
 }
 
-fn Catalog.drop(edit self, watch: WatchId, name: Str) {
-  if @folders[watch].names.remove(name) { @photos.swap_remove(@folders[watch].path_of(name)) }
+fn Catalog.drop(edit self, watch: WatchId, subpath: Str) {
+  if @folders[watch].subpaths.remove(subpath) {
+    @photos.swap_remove(@folders[watch].path_of(subpath))
+  }
 }
 
-fn Catalog.drop_under(edit self, watch: WatchId, folder: Str) {
+fn Catalog.drop_under(edit self, watch: WatchId, prefix: Str) {
   // The digit 0 is the byte after a slash.
-  (low, high) = (folder + "/", folder + "0")
-  var names = List<Text>()
-  for name in @folders[watch].names.iter().at_least(low).less_than(high) { names.push(name) }
-  for name in names { @drop(watch, name) }
+  end = prefix.trim_suffix("/") + "0"
+  var dropped = List<Text>()
+  for subpath in @folders[watch].subpaths.iter().at_least(prefix).less_than(end) {
+    dropped.push(subpath)
+  }
+
+  for subpath in dropped { @drop(watch, subpath) }
 }
