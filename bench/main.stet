@@ -71,6 +71,7 @@ fn main() {
   time("create, heard by 10,000 tasks", 100, n => { _ = kernel.create_file(root, names[n]) })
   time("exit from among them", crowd.size, n => kernel.exit(crowd[n]))
   time_tree_watch(names)
+  for outer_count in [0, 1, 8] { time_nested_watches(outer_count) }
   time_cancel()
 }
 
@@ -99,6 +100,24 @@ fn time_tree_watch(names: [Text]) {
   })
 
   time("move it out of the tree, or in", 10, n => kernel.move(wing, [root, photos][n % 2], "wing"))
+}
+
+// A thousand watched rooms are inside eight nested wings, some of which have tree watches.
+fn time_nested_watches(outer_count: Size) {
+  var kernel = Kernel(), wings = List<FileId>(), buffer = [u8(0); 4096]
+  for _ in 0..8 {
+    wings.push(kernel.create_folder(wings.last() else root, "wing"))
+  }
+
+  rooms = List.filled_by(folder_count, number => kernel.create_folder(wings[7], "room{number}"))
+  files = rooms.map(room => kernel.create_file(room, "a.jpg"))
+  task = kernel.spawn(kernel.add_user(generous))
+  for wing in wings[..outer_count] { _ = kernel.watch_tree(task, wing) }
+  for room in rooms { _ = kernel.watch(task, room) }
+  time("write under {outer_count} of 8 outer watches, queued and read", repeats, n => {
+    kernel.write(files[n % folder_count])
+    if n % 100 == 99 { _ = kernel.read(task, edit buffer) }
+  })
 }
 
 fn time_cancel() {
