@@ -16,11 +16,11 @@ import ./kernel/inbox { Inbox, News, listener_of }
 import ./kernel/lineage { Lineage }
 import ./kernel/reach { are_marked }
 import ./kernel/records
+import ./kernel/runs { Subject }
 import ./kernel/stamps { Quiet, quiet_attributes, quiet_writes }
 import ./kernel/task_table { TaskTable }
 import ./kernel/tree { FolderNumber, Place, Slot, Tree }
 import ./kernel/watch_table { Watch, WatchTable, mask_of }
-import ./kernel/runs { Subject }
 
 pub type BadRecord = records.BadRecord
 pub type Error = errors.Error

@@ -295,6 +295,9 @@ pub inline fn Tree.check_move(edit self, file: Slot, place: Place) -> Slot? fail
     if @is_folder(file) and not @is_folder(other) { fail :not_a_folder }
     if @is_folder(other) and not @is_folder(file) { fail :is_a_folder }
     @check_remove(other)
+
+    // An empty folder can't be the one that it's in.
+    proof removable_is_leaf(self, other)
   }
 
   occupant

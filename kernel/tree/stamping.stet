@@ -51,6 +51,11 @@ pub fn Tree.note_unheard(edit self, file: Slot) {
 
 inline fn Tree.restamp_entries(edit self, folder: FolderNumber, is_hushed: Bool) {
   proved require is_open(@folders, folder) and (not is_hushed or @departing is none)
+  claim if (old self).is_whole() and not (is_hushed and @is_watched(@folders[folder].slot)) {
+    @is_whole()
+  }
+
+  claim @only_hushes(old self, if is_hushed { folder } else { none }) and @renews_no_links(old self)
 
   @folders[folder].is_hushed = is_hushed
   @folders[folder].unheard_changes = 0
