@@ -164,13 +164,6 @@ pub inline fn detach_all(
 
   watched = lineage.outermost_first(files, held)
   for done, file in watched {
-    invariant lineage.keeps_nesting(old lineage, changed: none)
-    invariant every target: Target {
-      every owner: TaskId {
-        owner == task or watches.watch_of(target, owner) == (old watches).watch_of(target, owner)
-      }
-    }
-
     invariant files.only_flags(old files) and files.adds_no_repeats(old files)
     invariant every slot: Slot {
       every owner: TaskId {

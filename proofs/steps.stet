@@ -126,6 +126,7 @@ proof fn place_stays_outside(
     start.lineage.descends(destination, moved) or not cleared.lineage.descends(destination, moved)
   }
 
+  // Each folder that's above the destination now was above it before.
   if cleared.files.standing(file)?.folder is some(moved)
       and not start.lineage.descends(destination, moved) {
     lineage.stays_outside(start.lineage, cleared.lineage, destination, moved)
